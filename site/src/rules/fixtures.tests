@@ -1,0 +1,34 @@
+// Specimens whose numbers are round enough to work out by hand.
+import ./curve { Point }
+import ./specimen { Dimensions, FitWindow, Reading, Recording, Specimen }
+
+// It has 10 mm² and a 100 mm gauge, and is given as pairs of percent strain and megapascals.
+pub fn specimen_of(pairs: [(F64, F64)]) -> Specimen {
+  readings = pairs.map(((percent, stress)) => Reading { force: stress * 10.0, extension: percent })
+  Specimen {
+    name: "By hand",
+    recording: Frozen.of(Recording { readings }),
+    dimensions: Dimensions { section: :flat(5.0, 2.0), gauge_length: 100.0 },
+  }
+}
+
+// After 0.05% of slack, readings 1 to 7 rise at 100 GPa. The 0.2% offset line is 30 MPa under
+// reading 8 and 60 MPa over reading 9, so the yield is a third of the way between: 383⅓ MPa.
+pub fn ductile() -> Specimen {
+  specimen_of([
+    (0.0, 0.0), (0.1, 50.0), (0.15, 100.0), (0.2, 150.0), (0.25, 200.0), (0.3, 250.0),
+    (0.35, 300.0), (0.4, 350.0), (0.6, 380.0), (0.7, 390.0), (5.0, 500.0), (9.0, 470.0), (9.1, 0.0),
+  ])
+}
+
+// It snaps at 300 MPa while it's still straight.
+pub fn brittle() -> Specimen {
+  specimen_of([
+    (0.0, 0.0), (0.05, 50.0), (0.1, 100.0), (0.15, 150.0), (0.2, 200.0), (0.25, 250.0),
+    (0.3, 300.0), (0.4, 200.0), (0.9, 0.0),
+  ])
+}
+
+pub fn window(first: Size, last: Size) -> FitWindow { FitWindow { first, last } }
+
+pub fn indexes(points: [Point]) -> List<Int> { points.map(point => Int(point.index)) }

@@ -1,0 +1,59 @@
+// A specimen is what the machine recorded, and the choices that a technician has made about it.
+import json { Json }
+import math
+import ./units { ForceUnit, LengthUnit }
+
+// These bounds are far beyond any machine, and keep every stress and strain finite.
+pub type Measured = F64 where -1e12 <= it <= 1e12
+pub type Millimeters = F64 where 0.001 <= it <= 100_000.0
+
+pub data Reading is Json { force: Measured, extension: Measured }
+
+// The readings stay in the order and the units that they came in.
+pub data Recording is Json {
+  readings: List<Reading>,
+  force_unit: ForceUnit = :newton,
+  extension_unit: LengthUnit = :millimeter,
+} where readings.size >= 2
+
+pub type Section = round(diameter: Millimeters) | flat(width: Millimeters, thickness: Millimeters)
+pub Section is Json
+
+pub data Dimensions is Json { section: Section, gauge_length: Millimeters }
+
+// The stretch that's taken as straight. It names readings by index, and includes both ends.
+pub data FitWindow is Json { first: Size, last: Size } where first < last
+
+pub data Specimen is Json {
+  name: Text,
+  recording: Frozen<Recording>,
+  dimensions: Dimensions,
+  window: FitWindow = FitWindow { first: 0, last: 1 },
+  excluded: Set<Int> = Set(),
+  is_invented: Bool = false,
+} where window.last < recording.readings.size
+
+// In square millimeters.
+pub fn Section.area(self) -> F64 {
+  claim result > 0.0
+
+  match self {
+    :round(diameter) => math.pi * diameter * diameter / 4.0
+    :flat(width, thickness) => width * thickness
+  }
+}
+
+pub fn FitWindow.has(self, index: Int) -> Bool { @first <= index <= @last }
+
+pub fn Specimen.reading_count(self) -> Size { @recording.readings.size }
+
+pub fn Specimen.newtons(self, index: Int) -> F64 {
+  @recording.readings[index].force * @recording.force_unit.newtons
+}
+
+pub fn Specimen.millimeters(self, index: Int) -> F64 {
+  @recording.readings[index].extension * @recording.extension_unit.millimeters
+}
+
+expect Section.round(10.0).area().is_near(78.539816, 1e-6)
+expect Section.flat(12.5, 4.0).area() == 50.0
