@@ -1,0 +1,55 @@
+// The least-squares line of stress on strain.
+import ./curve { Point }
+
+pub type NoFit = too_few_readings | strain_is_constant | not_rising
+
+// The sums are taken about the means, and are kept so that the page can show its working.
+pub data Fit {
+  count: Size,
+  mean_strain: F64,
+  mean_stress: F64,
+  strain_squares: F64,
+  stress_squares: F64,
+  products: F64,
+  // The slope, in megapascals.
+  stiffness: F64,
+}
+
+pub fn Fit.new(points: [Point]) -> Fit fails NoFit {
+  claim if succeeds { result.stiffness > 0.0 and result.count == points.size }
+
+  if points.size < 2 { fail NoFit.too_few_readings }
+
+  // Rounding in a mean would give equal values a tiny spread, and so a meaningless slope.
+  if points.all(point => point.strain == points[0].strain) { fail NoFit.strain_is_constant }
+  if points.all(point => point.stress == points[0].stress) { fail NoFit.not_rising }
+
+  mean_strain = points.sum(point => point.strain) / F64(points.size)
+  mean_stress = points.sum(point => point.stress) / F64(points.size)
+  var strain_squares = 0.0, stress_squares = 0.0, products = 0.0
+  for point in points {
+    across = point.strain - mean_strain
+    up = point.stress - mean_stress
+    strain_squares += across * across
+    stress_squares += up * up
+    products += across * up
+  }
+
+  stiffness = products / strain_squares
+  if not (stiffness > 0.0 and stiffness.is_finite()) { fail NoFit.not_rising }
+  Fit {
+    count: points.size,
+    mean_strain,
+    mean_stress,
+    strain_squares,
+    stress_squares,
+    products,
+    stiffness,
+  }
+}
+
+// The strain at which the line has no stress, which the slack correction takes as the true zero.
+pub fn Fit.slack(self) -> F64 { @mean_strain - @mean_stress / @stiffness }
+
+// R², which is 1 for readings that lie exactly on the line.
+pub fn Fit.straightness(self) -> F64 { @stiffness * @products / @stress_squares }
