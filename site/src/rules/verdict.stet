@@ -1,0 +1,86 @@
+// Holds the figures against the technician's limits. Everything here is in unrounded megapascals,
+// and no rule imports the display's settings, so neither units nor rounding can reach a verdict.
+import json { Json }
+import ./curve { Curve }
+import ./interpretation { Interpretation }
+
+// A figure within one pascal of its limit meets it. Without this, an exact tie would be settled by
+// the last bit of a conversion, and so by the units that the limit happened to be typed in.
+const tie = 1e-6
+
+pub type Megapascals = F64 where 0.001 <= it <= 1e7
+
+pub table Criterion | label: Str           | is_minimum: Bool {
+  least_yield       | "Yield at least"     | true
+  most_yield        | "Yield at most"      | false
+  least_peak        | "Peak at least"      | true
+  least_stiffness   | "Stiffness at least" | true
+}
+
+pub Criterion is Json
+
+pub type Limits = Map<Criterion, Megapascals>
+
+pub data Figures { stiffness: F64?, yield_strength: F64?, peak: F64? }
+
+// A verdict is undecided if a figure that it needs is missing, or if there are no limits.
+pub table Verdict | label: Str {
+  pass            | "Pass"
+  failed          | "Fail"
+  undecided       | "No verdict"
+}
+
+pub fn Figures.new(curve: Curve, interpretation: Interpretation) -> Figures {
+  claim (result.yield_strength is not none) == (interpretation is :yields(_, _, _))
+
+  Figures {
+    stiffness: interpretation.fit()?.stiffness,
+    yield_strength: interpretation.crossing()?.stress,
+    peak: curve.peak?.stress,
+  }
+}
+
+pub fn Figures.tested_by(self, criterion: Criterion) -> F64? {
+  match criterion {
+    :least_yield | :most_yield => @yield_strength
+    :least_peak => @peak
+    :least_stiffness => @stiffness
+  }
+}
+
+pub fn Criterion.check(self, figures: Figures, limit: F64) -> Verdict {
+  figure = figures.tested_by(self) else return :undecided
+  is_met = if @is_minimum { figure >= limit - tie } else { figure <= limit + tie }
+  if is_met { :pass } else { :failed }
+}
+
+spec fn reaches(figure: F64?, limit: F64?) -> Bool {
+  if limit is some(least) { figure is some(value) and value >= least - 1e-6 } else { true }
+}
+
+spec fn stays_under(figure: F64?, limit: F64?) -> Bool {
+  if limit is some(most) { figure is some(value) and value <= most + 1e-6 } else { true }
+}
+
+pub fn judge(figures: Figures, limits: Limits) -> Verdict {
+  // Nothing passes on a figure that's missing or out of bounds, and all else passes.
+  claim (result == :pass)
+    == (not limits.is_empty()
+      and reaches(figures.yield_strength, limits.get(:least_yield))
+      and stays_under(figures.yield_strength, limits.get(:most_yield))
+      and reaches(figures.peak, limits.get(:least_peak))
+      and reaches(figures.stiffness, limits.get(:least_stiffness)))
+
+  // One broken limit fails the specimen, whatever else is missing.
+  claim (result == :failed)
+    == (any criterion, limit in limits { criterion.check(figures, limit) == :failed })
+
+  if limits.any((criterion, limit) => criterion.check(figures, limit) == :failed) { return :failed }
+  if limits.is_empty() { return :undecided }
+  if limits.all((criterion, limit) => criterion.check(figures, limit) == :pass) { return :pass }
+  :undecided
+}
+
+pub proof fn a_missing_figure_breaks_no_limit(figures: Figures, criterion: Criterion, limit: F64) {
+  claim (criterion.check(figures, limit) == :undecided) == (figures.tested_by(criterion) is none)
+}

@@ -1,0 +1,23 @@
+const steel = Figures { stiffness: 200_000.0, yield_strength: 350.0, peak: 500.0 }
+
+fn judged(figures: Figures, limits: [(Criterion, Megapascals)]) -> Verdict {
+  judge(figures, Map.of(limits, limit => limit))
+}
+
+test "each limit is held against its own figure, and a tie passes" {
+  expect judged(steel, [(:least_yield, 350.0), (:most_yield, 350.0)]) == :pass
+  expect judged(steel, [(:least_peak, 500.0), (:least_stiffness, 200_000.0)]) == :pass
+  expect judged(steel, [(:least_yield, 350.001)]) == :failed
+  expect judged(steel, [(:most_yield, 349.999)]) == :failed
+  expect judged(steel, [(:least_peak, 500.001)]) == :failed
+  expect judged(steel, [(:least_stiffness, 200_001.0)]) == :failed
+}
+
+test "a missing yield only matters if there's a limit on it" {
+  brittle = Figures { ..steel, yield_strength: none }
+  expect judged(brittle, [(:least_peak, 400.0)]) == :pass
+  expect judged(brittle, [(:least_peak, 400.0), (:most_yield, 900.0)]) == :undecided
+  expect judged(brittle, [(:least_peak, 600.0), (:least_yield, 100.0)]) == :failed
+}
+
+test "there's no verdict without a limit" { expect judged(steel, []) == :undecided }
