@@ -1,0 +1,34 @@
+// What makes a window one that another technician might reasonably have picked.
+import json { Json }
+import ./curve { Point }
+import ./fit { Fit }
+import ./rise { top_stress }
+
+pub const least_readings = 5
+
+// The span is a share of the stress at the knee.
+pub table Strictness | label: Str | least_span: F64 | least_straightness: F64 {
+  lenient            | "Lenient"  | 0.15            | 0.99
+  usual              | "Usual"    | 0.2             | 0.997
+  strict             | "Strict"   | 0.3             | 0.9995
+}
+
+pub Strictness is Json
+
+pub type Objection = too_few_readings | past_the_knee | too_short | not_straight
+
+pub data Standard { strictness: Strictness, knee_index: Size, knee_stress: F64 }
+
+pub fn Standard.new(rise: [Point], strictness: Strictness) -> Standard {
+  Standard { strictness, knee_index: rise.last()?.index else 0, knee_stress: top_stress(rise) }
+}
+
+// Takes a window's readings and their fit, and returns none if it's plausible.
+pub fn Standard.objection(self, points: [Point], fit: Fit?) -> Objection? {
+  if points.size < least_readings { return :too_few_readings }
+  (first, last) = (points[0], points[points.size - 1])
+  if last.index > @knee_index { return :past_the_knee }
+  if last.stress - first.stress < @strictness.least_span * @knee_stress { return :too_short }
+  line = fit else return :not_straight
+  if line.straightness() >= @strictness.least_straightness { none } else { :not_straight }
+}

@@ -1,0 +1,94 @@
+// Works the test out again for every plausible window, to see whether they agree on the verdict.
+import ./curve { Curve, Point }
+import ./interpretation { Offset, interpret }
+import ./plausible { Standard, Strictness }
+import ./rise { find_rise, spread_by_stress }
+import ./specimen { FitWindow }
+import ./verdict { Figures, Limits, Verdict, judge }
+
+// The number of windows grows with the square of this, so a longer rise is sampled.
+const most_ends = 120
+
+// A plausible window, which runs from `ends[column]` to `ends[row]` of its survey. Its `doubt` is
+// the variance of its slope, relative to the slope's square.
+pub data Trial { column: Size, row: Size, window: FitWindow, figures: Figures, doubt: F64 }
+
+// `ends` are the readings at which windows were begun and ended.
+pub data Survey { standard: Standard, ends: List<Point>, is_sampled: Bool, trials: List<Trial> }
+
+pub data Tally { passed: Int, failed: Int, undecided: Int }
+
+// How a technician's verdict stands up to those of the plausible windows.
+pub type Standing = unopposed | survives | contested | overruled
+
+pub fn Survey.new(curve: Curve, offset: Offset, strictness: Strictness) -> Survey {
+  // The map promises just the figures that choosing the window would give.
+  claim every trial in result.trials {
+    identical(trial.figures, Figures(curve, interpret(curve, trial.window, offset)))
+  }
+
+  rise = find_rise(curve)
+  standard = Standard(rise, strictness)
+  is_sampled = rise.size > most_ends
+  ends: List<Point> = if is_sampled { spread_by_stress(rise, most_ends - 1) } else { rise }
+  var trials = List<Trial>()
+  for row in 0..ends.size {
+    for column in 0..row {
+      window = FitWindow { first: ends[column].index, last: ends[row].index }
+      interpretation = interpret(curve, window, offset)
+      fit = interpretation.fit() else continue
+      if standard.objection(curve.within(window), fit) is not none { continue }
+      doubt = (1.0 / fit.straightness() - 1.0) / F64(fit.count - 2)
+      trials.push(Trial { column, row, window, figures: Figures(curve, interpretation), doubt })
+    }
+  }
+
+  Survey { standard, ends, is_sampled, trials }
+}
+
+// The plausible window whose slope is surest, or else the whole rise. The limits play no part.
+pub fn Survey.suggestion(self) -> FitWindow? {
+  if @trials.min_by(trial => trial.doubt) is some(surest) { return surest.window }
+  if @ends.size < 2 { return none }
+  FitWindow { first: @ends[0].index, last: @ends[@ends.size - 1].index }
+}
+
+pub fn Survey.tally(self, limits: Limits) -> Tally {
+  claim result.passed == @trials.count(trial => judge(trial.figures, limits) == :pass)
+  claim result.failed == @trials.count(trial => judge(trial.figures, limits) == :failed)
+  claim result.passed + result.failed + result.undecided == @trials.size
+
+  var tally = Tally { passed: 0, failed: 0, undecided: 0 }
+  for trial in @trials {
+    match judge(trial.figures, limits) {
+      :pass => tally.passed += 1
+      :failed => tally.failed += 1
+      :undecided => tally.undecided += 1
+    }
+  }
+
+  tally
+}
+
+pub fn Tally.total(self) -> Int { @passed + @failed + @undecided }
+
+pub fn Tally.count(self, verdict: Verdict) -> Int {
+  match verdict {
+    :pass => @passed
+    :failed => @failed
+    :undecided => @undecided
+  }
+}
+
+pub fn Tally.standing(self, verdict: Verdict) -> Standing {
+  if @total() == 0 { return :unopposed }
+  if @count(verdict) == @total() { return :survives }
+  if @count(verdict) == 0 { :overruled } else { :contested }
+}
+
+// A single window that disagrees, or having none to ask, stops a verdict from being called safe.
+pub proof fn survival_is_unanimous(survey: Survey, limits: Limits, verdict: Verdict) {
+  claim (survey.tally(limits).standing(verdict) == :survives)
+    == (not survey.trials.is_empty()
+      and every trial in survey.trials { judge(trial.figures, limits) == verdict })
+}

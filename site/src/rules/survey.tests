@@ -1,0 +1,64 @@
+import ./fixtures { brittle, ductile, indexes, specimen_of, window }
+import ./plausible { Objection }
+import ./specimen { Specimen }
+
+fn objection_to(specimen: Specimen, chosen: FitWindow) -> Objection? {
+  curve = Curve(specimen)
+  Standard(find_rise(curve), :strict)
+    .objection(curve.within(chosen), interpret(curve, chosen, 0.2).fit())
+}
+
+fn ramp(count: Int) -> Specimen {
+  specimen_of(List.filled_by(count, i => (F64(i) / 1000.0, F64(i))))
+}
+
+test "the rise ends at the knee, or at the peak if there's no knee" {
+  expect find_rise(Curve(ductile())).size == 9
+  expect find_rise(Curve(brittle())).size == 7
+}
+
+test "the plausible windows are those of five or more readings on the straight part" {
+  survey = Survey(Curve(ductile()), 0.2, :usual)
+  expect survey.trials.map(trial => trial.window)
+    == [window(1, 5), window(1, 6), window(2, 6), window(1, 7), window(2, 7), window(3, 7)]
+}
+
+test "each kind of implausible window is named" {
+  expect objection_to(ductile(), window(1, 4)) == some(:too_few_readings)
+  expect objection_to(ductile(), window(1, 9)) == some(:past_the_knee)
+  expect objection_to(ductile(), window(1, 8)) == some(:not_straight)
+  expect objection_to(ramp(100), window(10, 39)) == some(:too_short)
+  expect objection_to(ramp(100), window(10, 40)) is none
+}
+
+test "no window ends on an excluded reading" {
+  survey = Survey(Curve(Specimen { ..ductile(), excluded: Set.of([2]) }), 0.2, :usual)
+  expect indexes(survey.ends) == [0, 1, 3, 4, 5, 6, 7, 8]
+}
+
+test "a long rise is sampled" {
+  expect not Survey(Curve(ramp(120)), 0.2, :usual).is_sampled
+  survey = Survey(Curve(ramp(239)), 0.2, :usual)
+  expect survey.is_sampled and indexes(survey.ends) == List.filled_by(120, i => Int(i) * 2)
+}
+
+test "the suggestion avoids a reading that's slightly off" {
+  pairs = List.filled_by(8, i => (F64(i) / 10.0, F64(i) * 100.0 + (if i == 2 { 3.0 } else { 0.0 })))
+  expect Survey(Curve(specimen_of(pairs)), 0.2, :usual).suggestion() == window(3, 7)
+}
+
+test "one dissenter contests a verdict" {
+  tally = Tally { passed: 999, failed: 0, undecided: 1 }
+  expect tally.standing(:pass) == :contested and tally.standing(:failed) == :overruled
+  expect Tally { passed: 0, failed: 0, undecided: 0 }.standing(:pass) == :unopposed
+}
+
+test "nonsense gives finite figures, and no yield over the peak" (more: List<(i8, i8)>) {
+  pairs: List<(F64, F64)> = [(0.0, 0.0), (0.1, 1.0)]
+  curve = Curve(specimen_of(pairs + more.map(((x, y)) => (F64(x) / 10.0, F64(y)))))
+  chosen = Survey(curve, 0.2, :lenient).suggestion() else return
+  figures = Figures(curve, interpret(curve, chosen, 0.2))
+  if figures.yield_strength is some(strength) {
+    expect strength.is_finite() and figures.peak is some(peak) and strength <= peak
+  }
+}
