@@ -33,6 +33,12 @@ pub data Specimen is Json {
   is_invented: Bool = false,
 } where window.last < recording.readings.size
 
+pub type Change =
+  | set_window(FitWindow)
+  | measure(Dimensions)
+  | exclude(List<Int>)
+  | restore(List<Int>)
+
 // In square millimeters.
 pub fn Section.area(self) -> F64 {
   claim result > 0.0
@@ -53,6 +59,28 @@ pub fn Specimen.newtons(self, index: Int) -> F64 {
 
 pub fn Specimen.millimeters(self, index: Int) -> F64 {
   @recording.readings[index].extension * @recording.extension_unit.millimeters
+}
+
+pub fn Specimen.apply(edit self, change: Change) {
+  claim identical(@recording, old @recording)
+  claim if change is :exclude(indexes) {
+    every index: Int {
+      @excluded.has(index) == ((old @excluded).has(index) or indexes.has(index))
+    }
+  }
+
+  claim if change is :restore(indexes) {
+    every index: Int {
+      @excluded.has(index) == ((old @excluded).has(index) and not indexes.has(index))
+    }
+  }
+
+  match change {
+    :set_window(window) => @window = window
+    :measure(dimensions) => @dimensions = dimensions
+    :exclude(indexes) => for index in indexes { @excluded.add(index) }
+    :restore(indexes) => for index in indexes { @excluded.swap_remove(index) }
+  }
 }
 
 expect Section.round(10.0).area().is_near(78.539816, 1e-6)

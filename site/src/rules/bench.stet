@@ -1,0 +1,58 @@
+// All of a technician's work, and every way in which it can change.
+import json { Json }
+import ./interpretation { Offset, usual_offset }
+import ./plausible { Strictness }
+import ./specimen { Change, Specimen }
+import ./verdict { Criterion, Limits, Megapascals }
+
+// Sister specimens, which are held to the same limits. `chosen` is the one that's being worked on.
+pub data Batch is Json {
+  name: Text,
+  note: Text = "",
+  specimens: List<Specimen>,
+  chosen: Size = 0,
+  limits: Limits = Map(),
+  offset: Offset = usual_offset,
+  strictness: Strictness = :usual,
+} where chosen < specimens.size
+
+pub type Bench { pub readonly batches: List<Batch>, pub readonly chosen: Size = 0 }
+  where chosen < batches.size
+
+pub Bench is Json
+
+pub type Edit =
+  | open_batch(Size)
+  | open_specimen(Size)
+  | change_specimen(Size, Change)
+  | set_limit(Criterion, Megapascals?)
+  | set_offset(Offset)
+  | set_strictness(Strictness)
+
+pub fn Bench.new(take batches: List<Batch>) -> Bench { Bench { batches } }
+
+pub fn Bench.batch(self) -> read Batch { @batches[@chosen] }
+
+pub fn Batch.specimen(self) -> read Specimen { @specimens[@chosen] }
+
+spec fn keeps_readings(before: [Batch], after: [Batch]) -> Bool {
+  before.size <= after.size and every b in 0..before.size {
+    before[b].specimens.size <= after[b].specimens.size and every s in 0..before[b].specimens.size {
+      identical(after[b].specimens[s].recording, before[b].specimens[s].recording)
+    }
+  }
+}
+
+pub fn Bench.apply(edit self, wanted: Edit) {
+  claim keeps_readings(old @batches, @batches)
+
+  match wanted {
+    :open_batch(at) => @chosen = at
+    :open_specimen(at) => @batches[@chosen].chosen = at
+    :change_specimen(at, change) => @batches[@chosen].specimens[at].apply(change)
+    :set_limit(criterion, some(limit)) => @batches[@chosen].limits[criterion] = limit
+    :set_limit(criterion, none) => _ = @batches[@chosen].limits.swap_remove(criterion)
+    :set_offset(offset) => @batches[@chosen].offset = offset
+    :set_strictness(strictness) => @batches[@chosen].strictness = strictness
+  }
+}
