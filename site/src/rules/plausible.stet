@@ -8,9 +8,9 @@ pub const least_readings = 5
 
 // The span is a share of the stress at the knee.
 pub table Strictness | label: Str | least_span: F64 | least_straightness: F64 {
-  lenient            | "Lenient"  | 0.15            | 0.99
-  usual              | "Usual"    | 0.2             | 0.997
-  strict             | "Strict"   | 0.3             | 0.9995
+  lenient            | "Lenient"  | 0.15            | 0.98
+  usual              | "Usual"    | 0.2             | 0.995
+  strict             | "Strict"   | 0.3             | 0.999
 }
 
 pub Strictness is Json

@@ -1,9 +1,9 @@
 // Works the test out again for every plausible window, to see whether they agree on the verdict.
 import ./curve { Curve, Point }
-import ./interpretation { Offset, interpret }
+import ./interpretation { Offset, interpret, usual_offset }
 import ./plausible { Standard, Strictness }
 import ./rise { find_rise, spread_by_stress }
-import ./specimen { FitWindow }
+import ./specimen { FitWindow, Specimen }
 import ./verdict { Figures, Limits, Verdict, judge }
 
 // The number of windows grows with the square of this, so a longer rise is sampled.
@@ -91,4 +91,12 @@ pub proof fn survival_is_unanimous(survey: Survey, limits: Limits, verdict: Verd
   claim (survey.tally(limits).standing(verdict) == :survives)
     == (not survey.trials.is_empty()
       and every trial in survey.trials { judge(trial.figures, limits) == verdict })
+}
+
+// Gives a new specimen its first window.
+pub fn with_suggested_window(take specimen: Specimen) -> Specimen {
+  claim identical(result.recording, specimen.recording)
+
+  window = Survey(Curve(specimen), usual_offset, :usual).suggestion() else specimen.window
+  Specimen { ..specimen, window }
 }

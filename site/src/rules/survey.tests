@@ -1,6 +1,5 @@
 import ./fixtures { brittle, ductile, indexes, specimen_of, window }
 import ./plausible { Objection }
-import ./specimen { Specimen }
 
 fn objection_to(specimen: Specimen, chosen: FitWindow) -> Objection? {
   curve = Curve(specimen)

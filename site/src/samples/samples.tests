@@ -1,0 +1,42 @@
+// Each invented test has to show what its note says.
+import ../rules/curve { Curve }
+import ../rules/interpretation { interpret }
+import ../rules/survey { Survey, Tally }
+
+fn tally_of(batch: Batch, at: Int = 0) -> Tally {
+  Survey(Curve(batch.specimens[at]), batch.offset, batch.strictness).tally(batch.limits)
+}
+
+test "one stainless bar is borderline, and its sisters fall on either side" {
+  batch = borderline()
+  expect tally_of(batch).passed > 100 and tally_of(batch).failed > 100
+  expect tally_of(batch, at: 1).standing(:pass) == :survives
+  expect tally_of(batch, at: 2).standing(:failed) == :survives
+}
+
+test "the slipping gauge can pass a strip that really fails" {
+  batch = slipping_gauge()
+  expect batch.specimens[0].millimeters(40) < batch.specimens[0].millimeters(39)
+  expect tally_of(batch).standing(:pass) == :contested
+  expect tally_of(batch, at: 1).standing(:failed) == :survives
+}
+
+test "the suggested window sees through loose grips" {
+  batch = loose_grips()
+  rod = batch.specimens[0]
+  fit = interpret(Curve(rod), rod.window, 0.2).fit() else panic("no fit")
+  expect fit.stiffness.is_near(207_000.0, 2000.0) and fit.slack().is_near(0.0014, 0.00002)
+  expect tally_of(batch).standing(:pass) == :survives
+}
+
+test "excluding the dropout turns every fail to a pass" {
+  var batch = dropout()
+  expect tally_of(batch).standing(:failed) == :survives
+  batch.specimens[0].apply(:exclude([88]))
+  expect tally_of(batch).standing(:pass) == :survives
+}
+
+test "the brittle steel never has a yield, and the stopped copper only sometimes" {
+  expect tally_of(brittle()).standing(:undecided) == :survives
+  expect tally_of(stopped_early()).standing(:undecided) == :contested
+}
