@@ -6,7 +6,7 @@ import ./interpretation { Interpretation }
 
 // A figure within one pascal of its limit meets it. Without this, an exact tie would be settled by
 // the last bit of a conversion, and so by the units that the limit happened to be typed in.
-const tie = 1e-6
+pub const tie = 1e-6
 
 pub type Megapascals = F64 where 0.001 <= it <= 1e7
 

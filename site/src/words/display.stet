@@ -1,0 +1,101 @@
+// How numbers are shown. This is the only place where a figure is converted or rounded.
+import json { Json }
+import ../rules/verdict { tie }
+
+pub table System | label: Str {
+  metric         | "SI"
+  customary      | "US"
+}
+
+pub System is Json
+
+// Each size is that of the unit shown, in the newtons, millimeters and megapascals of the rules.
+pub table Quantity | metric: Str | metric_size: F64 | customary: Str | customary_size: F64 {
+  force            | "N"         | 1.0              | "kip"          | 4448.2216152605
+  length           | "mm"        | 1.0              | "in"           | 25.4
+  area             | "mm²"       | 1.0              | "in²"          | 645.16
+  stress           | "MPa"       | 1.0              | "ksi"          | 6.894757293168361
+  stiffness        | "GPa"       | 1000.0           | "Msi"          | 6894.757293168361
+  strain           | "%"         | 0.01             | "%"            | 0.01
+}
+
+pub type Digits = Int where 2 <= it <= 12
+
+// `digits` is the number of significant figures.
+pub data Display is Json { system: System = :metric, digits: Digits = 4 }
+
+pub fn Display.unit(self, quantity: Quantity) -> Text {
+  if @system == :metric { quantity.metric } else { quantity.customary }
+}
+
+pub fn Display.unit_size(self, quantity: Quantity) -> F64 {
+  if @system == :metric { quantity.metric_size } else { quantity.customary_size }
+}
+
+pub fn Display.number(self, quantity: Quantity, value: F64) -> Text {
+  significant(value / @unit_size(quantity), @digits)
+}
+
+pub fn Display.show(self, quantity: Quantity, value: F64) -> Text {
+  space = if quantity == :strain { "" } else { " " }
+  "{@number(quantity, value)}{space}{@unit(quantity)}"
+}
+
+// What somebody has typed, such as a limit, is shown in full whatever the rounding.
+pub fn Display.entry(self, quantity: Quantity, value: F64) -> Text {
+  plain(value / @unit_size(quantity))
+}
+
+pub fn Display.show_entry(self, quantity: Quantity, value: F64) -> Text {
+  "{@entry(quantity, value)} {@unit(quantity)}"
+}
+
+// Shows a figure with enough digits to be seen on the right side of a limit, since "240 is under
+// 240" would look like a mistake.
+pub fn Display.show_against(self, quantity: Quantity, value: F64, limit: F64) -> Text {
+  shown_limit = read_back(@entry(quantity, limit))
+  var finer = self
+  while finer.digits < 12 and not value.is_near(limit, tie) {
+    shown = read_back(finer.number(quantity, value))
+    if shown != shown_limit and (shown < shown_limit) == (value < limit) { break }
+    finer.digits += 1
+  }
+
+  if value.is_near(limit, tie) { @show_entry(quantity, limit) } else { finer.show(quantity, value) }
+}
+
+fn read_back(number: Str) -> F64 {
+  number.replace("−", "-").to_float() else panic("this module wrote the number")
+}
+
+pub fn significant(value: F64, digits: Int) -> Text {
+  // Anything this small is what's left of a zero after rounding errors.
+  if value.abs() < 1e-13 { return "0" }
+
+  // Rounding comes first, since it can carry 9.996 up to 10.0, which has one place fewer.
+  step = F64(10).powi(magnitude(value) + 1 - digits)
+  rounded = (value.abs() / step).round() * step
+  sign = if value < 0.0 { "−" } else { "" }
+  "{sign}{rounded.to_fixed((digits - 1 - magnitude(rounded + step / 2.0)).clamp(0, 30))}"
+}
+
+fn magnitude(value: F64) -> Int { value.abs().log10().floor().to_int_clamped(-400, 400) }
+
+// Up to seven significant figures, with no zeros trailing after the point.
+pub fn plain(value: F64) -> Text {
+  var text = significant(value, 7)
+  while text.has('.') and (text.ends_with("0") or text.ends_with(".")) {
+    text.truncate(text.size - 1)
+  }
+
+  text
+}
+
+// A share is only called 0% or 100% if it's exactly that.
+pub fn percent(part: Int, whole: Int) -> Text {
+  if part == 0 { return "0%" }
+  if part == whole { return "100%" }
+  if part * 100 < whole { return "under 1%" }
+  if part * 100 > whole * 99 { return "over 99%" }
+  "{(part * 200 + whole) / (whole * 2)}%"
+}

@@ -1,0 +1,27 @@
+expect significant(239.586, 4) == "239.6"
+expect significant(188_651.0, 3) == "189000"
+expect significant(9.996, 3) == "10.0"
+expect significant(0.001, 2) == "0.0010"
+expect significant(-0.012345, 3) == "−0.0123"
+expect significant(1e-17, 4) == "0"
+expect plain(240.0) == "240" and plain(0.1 + 0.2) == "0.3"
+expect percent(1, 3) == "33%" and percent(2, 3) == "67%"
+expect percent(1, 1000) == "under 1%" and percent(999, 1000) == "over 99%"
+
+test "US units match the published factors" {
+  display = Display { system: :customary, digits: 6 }
+  expect display.show(:stress, 100.0) == "14.5038 ksi"
+  expect display.show(:stiffness, 200_000.0) == "29.0075 Msi"
+  expect display.show(:force, 1000.0) == "0.224809 kip"
+  expect display.show(:area, 100.0) == "0.155000 in²"
+  expect display.show(:length, 50.8) == "2.00000 in"
+  expect display.show(:strain, 0.002) == "0.200000%"
+}
+
+test "rounding never puts a figure on its limit, or across it" {
+  display = Display { digits: 2 }
+  expect display.show_against(:stress, 239.96, 240.0) == "239.96 MPa"
+  expect display.show_against(:stress, 244.0, 243.0) == "244 MPa"
+  expect display.show_against(:stress, 243.0, 243.0) == "243 MPa"
+  expect display.show_against(:stress, 566.1, 515.0) == "570 MPa"
+}
