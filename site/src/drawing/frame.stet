@@ -1,0 +1,78 @@
+// The geometry of the chart. Places in a frame are percentages, from its top left corner.
+import ../rules/curve { Curve, Point }
+import ../rules/interpretation { usual_offset }
+import ../rules/offset_yield { Line }
+import ../rules/rise { find_rise }
+import ./span { Span }
+
+pub data Frame { strain: Span, stress: Span }
+
+// This has room for every reading, including those that are excluded.
+pub fn Frame.whole(curve: Curve) -> Frame {
+  all = curve.points + curve.after_break + curve.excluded
+  Frame {
+    strain: Span.around(all.map(point => point.strain)).padded(0.03, 0.04),
+    stress: stress_span(all),
+  }
+}
+
+// This closes in on the first rise. It ignores the window, so it holds still during a drag.
+pub fn Frame.knee(curve: Curve, offset: F64) -> Frame {
+  rise = find_rise(curve)
+  knee = rise.last() else return Frame.whole(curve)
+  early = curve.excluded.filter(point => point.index < knee.index) + rise
+  near = Span.around(early.map(point => point.strain)).padded(0.04, 0.28)
+  further = max(offset - usual_offset, 0.0) / 100.0 * 1.2
+  strain = Span { ..near, high: max(near.high + further, near.low + offset / 100.0 * 1.5) }
+  shown = (curve.points + curve.excluded).filter(point => strain.has(point.strain))
+  Frame { strain, stress: stress_span(shown) }
+}
+
+fn stress_span(points: [Point]) -> Span {
+  Span.around(points.map(point => point.stress) + [0.0]).padded(0.04, 0.12)
+}
+
+pub fn Frame.x(self, strain: F64) -> F64 { @strain.percent(strain) }
+
+pub fn Frame.y(self, stress: F64) -> F64 { 100.0 - @stress.percent(stress) }
+
+pub fn Frame.has(self, point: Point) -> Bool {
+  @strain.has(point.strain) and @stress.has(point.stress)
+}
+
+fn Frame.place(self, strain: F64, stress: F64) -> Text {
+  "{@x(strain).to_fixed(2)} {@y(stress).to_fixed(2)}"
+}
+
+// Leaves out each reading that would be drawn on top of the one before it.
+fn Frame.thinned(self, points: [Point]) -> List<Point> {
+  var kept = List<Point>()
+  for point in points {
+    is_hidden = kept.last() is some(last)
+      and @x(last.strain).is_near(@x(point.strain), 0.1)
+      and @y(last.stress).is_near(@y(point.stress), 0.2)
+    if not is_hidden { kept.push(point) }
+  }
+
+  kept
+}
+
+// An SVG path through the points.
+pub fn Frame.trace(self, points: [Point]) -> Text {
+  if points.is_empty() { return "" }
+  "M" + @thinned(points).map(point => @place(point.strain, point.stress)).join("L")
+}
+
+// A stroke of no length at each point, which a round cap turns into a dot.
+pub fn Frame.dots(self, points: [Point]) -> Text {
+  shown = @thinned(points.filter(point => @has(point)))
+  shown.map(point => "M{@place(point.strain, point.stress)}h0").join("")
+}
+
+// The part of a line that's in the frame and above zero stress.
+pub fn Frame.line(self, line: Line) -> Text {
+  low = max(0.0, line.stress_at(@strain.low))
+  high = min(@stress.high, line.stress_at(@strain.high))
+  if not (low < high) { return "" }
+  "M{@place(line.strain_at(low), low)}L{@place(line.strain_at(high), high)}"
+}

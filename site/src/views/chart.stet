@@ -1,0 +1,90 @@
+// The stress–strain chart. The readings hold still, and the slack correction slides the strain
+// ruler under them, so the curve never moves away from a pointer that's dragging along it.
+import ../drawing/frame { Frame }
+import ../rules/offset_yield { Line }
+import ../state/focus { Zoom }
+import ../state/prefs
+import ../state/work
+import ../words/display { plain }
+import ./plot { Axis, Glow, Grid, Marker }
+
+pub view Chart() {
+  <section class="panel chart-panel" aria-label="Curve">
+    <header>
+      <h2>"Curve"</h2>
+      <ul class="legend">
+        <li class="curve">{work.specimen.name}</li>
+        <li class="fit">"Fitted line"</li>
+        <li class="offset">"{plain(work.offset)}% offset"</li>
+      </ul>
+      <div class="segmented" role="group" aria-label="Zoom">
+        for zoom in Zoom.all {
+          <button aria-pressed={focus.zoom == zoom} on.click={focus.set_zoom(zoom)}>
+            {zoom.label}
+          </button>
+        }
+      </div>
+    </header>
+    <div class="chart">
+      <Rulers frame={focus.frame}/>
+      <div class="plot">
+        <Traces frame={focus.frame}/>
+        <Landmarks frame={focus.frame}/>
+      </div>
+    </div>
+  </section>
+}
+
+// The top and right rulers are in the machine's own units, so a raw reading can be read off them.
+view Rulers(frame: Frame) {
+  (recording, dimensions) = (work.specimen.recording, work.specimen.dimensions)
+  stresses = frame.stress.ticks(prefs.display.unit_size(:stress))
+  strains = frame.strain.ticks(0.01, zero: work.slack)
+  forces = frame.stress.ticks(recording.force_unit.newtons / dimensions.section.area())
+  extensions = frame.strain.ticks(recording.extension_unit.millimeters / dimensions.gauge_length)
+  strain_title = if work.interpretation is :unfitted(_) {
+    "Uncorrected strain, %"
+  } else {
+    "Strain less slack, %"
+  }
+
+  <Grid across={strains} up={stresses}/>
+  <Axis side={:left} title="Stress, {prefs.display.unit(:stress)}" ticks={stresses}/>
+  <Axis side={:bottom} title={strain_title} ticks={strains}/>
+  <Axis side={:right} title="Raw force, {recording.force_unit.symbol}" ticks={forces}/>
+  <Axis side={:top} title="Raw extension, {recording.extension_unit.symbol}" ticks={extensions}/>
+}
+
+view Traces(frame: Frame) {
+  live curve_path = frame.trace(work.curve.points)
+  live reading_dots = frame.dots(work.curve.points)
+
+  <svg
+    viewBox="0 0 100 100"
+    preserveAspectRatio="none"
+    role="img"
+    aria-label="Stress against strain"
+  >
+    <path class="dots after-break" d={frame.dots(work.curve.after_break)}/>
+    <Glow class="curve" path={@curve_path}/>
+    <path class="dots curve" d={@reading_dots}/>
+    if work.interpretation.offset_line() is some(line) {
+      <Glow class="fit" path={frame.line(Line { ..line, foot: work.slack })}/>
+      <Glow class="offset" path={frame.line(line)}/>
+    }
+    <path class="dots fit" d={frame.dots(work.curve.within(work.window))}/>
+  </svg>
+}
+
+view Landmarks(frame: Frame) {
+  if work.interpretation.crossing() is some(crossing) {
+    <Marker class="offset" frame={frame} strain={crossing.strain} stress={crossing.stress}>
+      "Yield {prefs.display.show(:stress, crossing.stress)}"
+    </Marker>
+  }
+  if work.curve.peak is some(peak) {
+    <Marker class="curve above" frame={frame} strain={peak.strain} stress={peak.stress}>
+      "Peak {prefs.display.show(:stress, peak.stress)}"
+    </Marker>
+  }
+}

@@ -1,0 +1,31 @@
+import icons { Icon }
+import ../state/prefs
+import ../state/work
+import ../words/display { System }
+
+pub view TopBar() {
+  <header class="top-bar">
+    <h1><Icon name={icons.chart_spline}/>"Tensile Test Working"</h1>
+    <select aria-label="Test" value={work.bench.chosen} on.change={work.apply(:open_batch(value))}>
+      for at, batch in work.bench.batches key at {
+        <option value="{at}">{batch.name}</option>
+      }
+    </select>
+    <div class="row end">
+      <DisplayChoices/>
+    </div>
+  </header>
+}
+
+view DisplayChoices() {
+  <div class="segmented" role="group" aria-label="Units">
+    for system in System.all {
+      <button aria-pressed={prefs.display.system == system} on.click={prefs.set_system(system)}>
+        {system.label}
+      </button>
+    }
+  </div>
+  <select aria-label="Rounding" value={prefs.display.digits} on.change={prefs.set_digits(value)}>
+    for digits in 2..=6 { <option value="{digits}">"{digits} figures"</option> }
+  </select>
+}

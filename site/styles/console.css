@@ -1,0 +1,67 @@
+/* The console's colors, its frame and its panels. */
+:root {
+  color-scheme: dark;
+  --font-size: 14px;
+  --spacing: 3.5px;
+  --radius: 7px;
+  --mono: ui-monospace, "SF Mono", "Cascadia Mono", "DejaVu Sans Mono", monospace;
+  --console: #05090f;
+  --panel: #0b121c;
+  --screen: #04080d;
+  --edge: #1b2a3b;
+  --dim: #8da2b8;
+  --bright: #f2faff;
+  --curve: #45d4ff;
+  --fit: #ffc75a;
+  --offset: #d79bff;
+  --pass: #35e0a6;
+  --fail: #ff6a5f;
+  --undecided: #a3b1e0;
+
+  /* These tint the controls that Stet's look draws. */
+  --background: var(--console);
+  --card: var(--panel);
+  --popover: #101a27;
+  --muted: #142030;
+  --secondary: #142030;
+  --accent: #182739;
+  --muted-foreground: var(--dim);
+  --border: var(--edge);
+  --input: #5b7189;
+}
+
+/* Each of these sets the ink for an element and all that's in it. */
+.curve { --ink: var(--curve); }
+.fit { --ink: var(--fit); }
+.offset { --ink: var(--offset); }
+
+.console { max-width: 120rem; margin: auto; padding: 0 14px 24px; }
+.console main { display: grid; gap: 10px; }
+
+.top-bar { display: flex; flex-wrap: wrap; align-items: center; gap: 10px; padding: 10px 0; }
+.top-bar h1 { display: flex; align-items: center; gap: 8px; margin: 0 12px 0 0; font-size: 17px; }
+.top-bar h1 svg { color: var(--curve); filter: drop-shadow(0 0 5px var(--curve)); }
+.top-bar select { width: auto; max-width: 16rem; }
+
+.panel {
+  display: flex;
+  flex-direction: column;
+  gap: 10px;
+  min-width: 0;
+  padding: 12px 14px;
+  border: 1px solid var(--edge);
+  border-radius: 10px;
+  background: var(--panel);
+}
+
+.panel > header { display: flex; flex-wrap: wrap; align-items: center; gap: 6px 14px; }
+.panel > header > :last-child:not(h2) { margin-left: auto; }
+.panel p { margin: 0; }
+
+.panel h2 {
+  margin: 0;
+  color: var(--dim);
+  font-size: 11.5px;
+  letter-spacing: 0.1em;
+  text-transform: uppercase;
+}

@@ -1,0 +1,80 @@
+/* Plots, with their rulers, traces and markers. */
+.chart {
+  display: grid;
+  flex: 1;
+  grid-template:
+    ". top ." 34px
+    "left plot right" minmax(330px, 1fr)
+    ". bottom ." 36px / 54px minmax(0, 1fr) 50px;
+}
+
+.plot, .grid { grid-area: plot; }
+.plot { position: relative; border: 1px solid var(--edge); user-select: none; }
+.plot > svg { position: absolute; inset: 0; width: 100%; height: 100%; overflow: hidden; }
+.grid { width: 100%; height: 0; min-height: 100%; background: radial-gradient(at 40% 40%, #08151f, var(--screen)); }
+.grid path { stroke: #13212f; vector-effect: non-scaling-stroke; }
+
+.haze, .halo, .core, .dots {
+  fill: none;
+  stroke: var(--ink);
+  stroke-linecap: round;
+  stroke-linejoin: round;
+  vector-effect: non-scaling-stroke;
+}
+
+.haze { stroke-width: 13; opacity: 0.06; }
+.halo { stroke-width: 6; opacity: 0.15; }
+.core { stroke-width: 1.4; }
+.dots { stroke-width: 3.4; }
+.dots.fit { stroke-width: 5; }
+.dots.after-break { --ink: #61758a; stroke-width: 5; }
+
+.axis { position: relative; color: var(--dim); font-size: 11px; line-height: 1.2; }
+.axis > span { position: absolute; white-space: nowrap; }
+.tick { font-family: var(--mono); font-size: 10.5px; }
+.axis-left { grid-area: left; }
+.axis-right { grid-area: right; }
+.axis-top { grid-area: top; }
+.axis-bottom { grid-area: bottom; }
+.axis-top, .axis-right { color: #70869c; }
+:is(.axis-left, .axis-right) .tick { bottom: var(--at); translate: 0 50%; }
+:is(.axis-top, .axis-bottom) .tick { left: var(--at); translate: -50%; }
+:is(.axis-left, .axis-right) .axis-title { top: 50%; translate: 0 -50%; writing-mode: vertical-rl; }
+:is(.axis-top, .axis-bottom) .axis-title { left: 50%; translate: -50%; }
+.axis-left .tick { right: 6px; }
+.axis-right .tick { left: 6px; }
+.axis-top .tick { bottom: 4px; }
+.axis-bottom .tick { top: 5px; }
+.axis-left .axis-title { left: 0; rotate: 180deg; }
+.axis-right .axis-title { right: 0; }
+.axis-bottom .axis-title { bottom: 0; }
+
+.marker {
+  position: absolute;
+  width: 16px;
+  height: 16px;
+  border: 2px solid var(--ink);
+  border-radius: 50%;
+  box-shadow: 0 0 12px var(--ink);
+  translate: -50% -50%;
+  pointer-events: none;
+}
+
+.marker span {
+  position: absolute;
+  top: 16px;
+  left: 12px;
+  padding: 1px 5px;
+  border-radius: 4px;
+  background: #04080dcc;
+  color: var(--ink);
+  font: 12px var(--mono);
+  white-space: nowrap;
+}
+
+.marker.above span { top: -24px; }
+.marker.flipped span { right: 12px; left: auto; }
+
+.legend { display: flex; flex-wrap: wrap; gap: 2px 14px; margin: 0; padding: 0; font-size: 12px; }
+.legend li { display: flex; align-items: center; gap: 6px; margin: 0; color: var(--dim); }
+.legend li::before { content: ""; width: 14px; height: 2px; background: var(--ink); }
