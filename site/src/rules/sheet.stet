@@ -1,0 +1,135 @@
+// Reads pasted text as columns of numbers. A line that can't be read is refused, and never
+// skipped or guessed at, since either would alter the readings.
+import csv
+import ./specimen { Measured, Reading, Recording }
+import ./units { ForceUnit, LengthUnit }
+
+pub const least_rows = 5
+
+// A browser gives a page about 5 MB to save in, which is room for several pulls of this length.
+pub const most_rows = 20_000
+
+pub type Problem =
+  | too_few_rows
+  | too_many_rows
+  | unreadable(line_number: Int, text: Text)
+  | same_column
+
+pub data Row { line_number: Int, text: Text, cells: List<Measured?> }
+
+// There's a heading for each column, which is blank if the text has none.
+pub data Sheet { headings: List<Text>, lines_above: Int, rows: List<Row> }
+
+pub data Columns { force: Size, force_unit: ForceUnit, extension: Size, extension_unit: LengthUnit }
+
+type Separator = tab | semicolon | spaces | comma
+
+// `has_points` says that the decimal mark is a point, so a comma can only group thousands.
+data Dialect { separator: Separator, has_points: Bool }
+
+pub fn Sheet.new(text: Str) -> Sheet fails Problem {
+  tidied = text.replace("\u{feff}", "").replace("\r\n", "\n").replace("\r", "\n")
+  lines = tidied.lines()
+  dialect = guess_dialect(lines)
+  start = lines.find_where(line => dialect.is_reading(line)) else fail Problem.too_few_rows
+  width = dialect.cells(lines[start]).size
+  var rows = List<Row>()
+  for at in start..lines.size {
+    cells = dialect.cells(lines[at])
+    if cells.is_empty() { continue }
+    if cells.size != width { fail Problem.unreadable(at + 1, lines[at]) }
+    rows.push(Row {
+      line_number: at + 1,
+      text: lines[at],
+      cells: cells.map(cell => dialect.number(cell)),
+    })
+  }
+
+  if rows.size < least_rows { fail Problem.too_few_rows }
+  if rows.size > most_rows { fail Problem.too_many_rows }
+  above = lines[..start].filter(line => not line.is_blank())
+  Sheet { headings: dialect.headings(above, width), lines_above: above.size, rows }
+}
+
+pub fn Sheet.recording(self, columns: Columns) -> Recording fails Problem {
+  // Every row becomes a reading, in order, with just the numbers that it had.
+  claim if succeeds {
+    result.readings.size == @rows.size and every at in 0..@rows.size {
+      @rows[at].number(columns.force) == some(result.readings[at].force)
+        and @rows[at].number(columns.extension) == some(result.readings[at].extension)
+    }
+  }
+
+  if columns.force == columns.extension { fail Problem.same_column }
+  var readings = List<Reading>()
+  for row in @rows {
+    (some(force), some(extension)) = (row.number(columns.force), row.number(columns.extension))
+      else fail Problem.unreadable(row.line_number, row.text)
+    readings.push(Reading { force, extension })
+  }
+
+  Recording { readings, force_unit: columns.force_unit, extension_unit: columns.extension_unit }
+}
+
+fn Row.number(self, column: Size) -> Measured? { try @cells.get(column) }
+
+// This goes by lines from the middle, which are clear of any heading or footer.
+fn guess_dialect(lines: [Str]) -> Dialect {
+  filled = lines.filter(line => not line.is_blank())
+  middle = filled[filled.size / 2..min(filled.size / 2 + 20, filled.size)]
+  separator = Separator.all.min_by(separator => {
+    middle.count(line => not Dialect { separator, has_points: line.has('.') }.is_reading(line))
+  }) else panic("there are four")
+
+  pointed = Dialect { separator, has_points: true }
+  has_points = filled.any(line => {
+    line.has('.')
+      and pointed.cells(line).any(cell => cell.has('.') and pointed.number(cell) is not none)
+  })
+
+  Dialect { separator, has_points }
+}
+
+fn Dialect.is_reading(self, line: Str) -> Bool {
+  @cells(line).count(cell => @number(cell) is not none) >= 2
+}
+
+fn Dialect.cells(self, line: Str) -> List<Text> {
+  var cells = match @separator {
+    :tab => split_quoted(line, '\t')
+    :semicolon => split_quoted(line, ';')
+    :comma => split_quoted(line, ',')
+    // A heading such as "Force (kN)" stays in one piece.
+    :spaces => line.replace(" (", "(").replace(" [", "[").words().map(word => Text(word))
+  }
+
+  while cells.last() == "" { _ = cells.pop() }
+  cells
+}
+
+// A line with a stray quote is one cell, which won't read as a row.
+fn split_quoted(line: Str, separator: csv.Separator) -> List<Text> {
+  rows = csv.rows(line, separator) catch _ { return [line] }
+  rows.flat_map(row => row.map(cell => Text(cell.trim())))
+}
+
+fn Dialect.number(self, cell: Str) -> Measured? {
+  if cell.starts_with(",") or cell.ends_with(",") { return none }
+  if @has_points and cell.has(',') and not is_grouped_in_thousands(cell) { return none }
+  spelled = cell.replace("−", "-").replace(",", if @has_points { "" } else { "." })
+  Measured.of(try spelled.to_float())
+}
+
+fn is_grouped_in_thousands(cell: Str) -> Bool {
+  (whole, fraction) = cell.cut('.')
+  groups = (whole.strip_prefix("-") else whole).split(',').list()
+  not (fraction else "").has(',')
+    and groups[0].parse_digits(10) is some(1..=999)
+    and groups[1..].all(group => group.size == 3)
+}
+
+// Some machines put the names on one line, and their units on the next.
+fn Dialect.headings(self, above: [Str], width: Size) -> List<Text> {
+  rows = above[max(above.size - 2, 0)..].map(line => @cells(line)).filter(row => row.size == width)
+  List.filled_by(width, column => rows.map(row => row[column]).join(" "))
+}

@@ -1,0 +1,62 @@
+import ./headings { guess_columns }
+
+fn read(text: Str) -> Recording {
+  sheet = Sheet(text)
+  sheet.recording(guess_columns(sheet.headings))
+}
+
+fn first_of(heading: Str, line: Str) -> (F64, F64) {
+  reading = read("{heading}\n{"{line}\r\n".repeat(5)}").readings[0]
+  (reading.force, reading.extension)
+}
+
+test "the usual separators and decimal marks are read" {
+  line = each(
+    "1234.5\t0.25",
+    "1234.5,0.25",
+    "1234.5, 0.25",
+    " 1234.5   0.25 ",
+    "1234,5;0,25",
+    "1234,5 0,25",
+    "1,234.5\t0.25",
+    `"1,234.5","0.25"`,
+    `"1234,5","0,25"`,
+    "1.2345E+03\t2.5e-1\t",
+  )
+  expect first_of("", line) == (1234.5, 0.25)
+}
+
+expect first_of("", "100,2") == (100.0, 2.0) and first_of("", "100, 2") == (100.0, 2.0)
+
+test "headings choose the columns and the units" {
+  expect first_of("Time,Stroke,Extension,Load", "12:00:01,3,2,1") == (1.0, 2.0)
+  expect first_of("Extension (mm) Force (N)", "2 1") == (1.0, 2.0)
+  two_lines = read("Specimen 7\n\nLoad;Extension\n(lbf);(in)\n{"1;2\n".repeat(5)}")
+  expect two_lines.force_unit == :pound and two_lines.extension_unit == :inch
+  worded = read("Force in kN\tExtension in µm\n{"1\t2\n".repeat(5)}")
+  expect worded.force_unit == :kilonewton and worded.extension_unit == :micrometer
+}
+
+test "a damaged line is refused by its number" {
+  line = each("1O0\t0.5", "100", "1\t2\t3", "1,5\t0.5", "0,012\t0.5", "NaN\t1", "1e99\t1", "End")
+  text = "Force\tExtension\n1\t0.1\n\n{line}\n{"2\t0.2\n".repeat(5)}"
+  expect read(text) fails Problem.unreadable(4, _)
+}
+
+test "there have to be enough rows" {
+  expect read(
+    each("", "hello", "1\n2\n3\n4\n5\n6", "1 2\n3 4\n5 6\n7 8")
+  ) fails Problem.too_few_rows
+}
+
+test "the longest pull is read, and a longer one is refused" {
+  expect read("1 2\n".repeat(20_000)).readings.size == 20_000
+  expect read("1 2\n".repeat(20_001)) fails Problem.too_many_rows
+}
+
+test "any readings come back exactly as they were written" (more: List<Reading>) {
+  readings = List.filled(5, Reading { force: 0.0, extension: 0.0 }) + more
+  separator = each("\t", ",", ";", " ")
+  text = readings.map(reading => "{reading.force}{separator}{reading.extension}").join("\n")
+  expect read(text).readings == readings
+}
