@@ -1,5 +1,6 @@
 @import "stet/look";
 @import "./styles/console.css";
 @import "./styles/plot.css";
+@import "./styles/setup.css";
 
 @palette { color: #35c4f0; gray: cool }

@@ -36,7 +36,15 @@
 .offset { --ink: var(--offset); }
 
 .console { max-width: 120rem; margin: auto; padding: 0 14px 24px; }
-.console main { display: grid; gap: 10px; }
+
+.console main {
+  display: grid;
+  grid-template: "setup chart" / 262px minmax(0, 1fr);
+  gap: 10px;
+}
+
+.setup { grid-area: setup; }
+.chart-panel { grid-area: chart; }
 
 .top-bar { display: flex; flex-wrap: wrap; align-items: center; gap: 10px; padding: 10px 0; }
 .top-bar h1 { display: flex; align-items: center; gap: 8px; margin: 0 12px 0 0; font-size: 17px; }

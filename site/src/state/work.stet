@@ -2,6 +2,7 @@
 import ../rules/bench { Edit }
 import ../rules/curve { Curve }
 import ../rules/interpretation { interpret }
+import ../rules/specimen { Change }
 import ../samples/samples { invented_bench }
 
 pub var bench = invented_bench()
@@ -15,3 +16,5 @@ pub live interpretation = interpret(@curve, @window, @offset)
 pub live slack = @interpretation.fit()?.slack() else 0.0
 
 pub fn apply(wanted: Edit) { @bench.apply(wanted) }
+
+pub fn change(wanted: Change) { apply(:change_specimen(@batch.chosen, wanted)) }

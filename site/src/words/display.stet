@@ -64,7 +64,7 @@ pub fn Display.show_against(self, quantity: Quantity, value: F64, limit: F64) ->
   if value.is_near(limit, tie) { @show_entry(quantity, limit) } else { finer.show(quantity, value) }
 }
 
-fn read_back(number: Str) -> F64 {
+pub fn read_back(number: Str) -> F64 {
   number.replace("−", "-").to_float() else panic("this module wrote the number")
 }
 
