@@ -2,5 +2,6 @@
 @import "./styles/console.css";
 @import "./styles/plot.css";
 @import "./styles/setup.css";
+@import "./styles/paste.css";
 
 @palette { color: #35c4f0; gray: cool }

@@ -24,6 +24,8 @@ pub Bench is Json
 pub type Edit =
   | open_batch(Size)
   | open_specimen(Size)
+  | add_batch(Specimen)
+  | add_sister(Specimen)
   | change_specimen(Size, Change)
   | set_limit(Criterion, Megapascals?)
   | set_offset(Offset)
@@ -34,6 +36,13 @@ pub fn Bench.new(take batches: List<Batch>) -> Bench { Bench { batches } }
 pub fn Bench.batch(self) -> read Batch { @batches[@chosen] }
 
 pub fn Batch.specimen(self) -> read Specimen { @specimens[@chosen] }
+
+pub fn Bench.unused_name(self) -> Text {
+  names = @batches.flat_map(batch => batch.specimens.map(specimen => specimen.name))
+  var number = 1
+  while names.has("Specimen {number}") { number += 1 }
+  "Specimen {number}"
+}
 
 spec fn keeps_readings(before: [Batch], after: [Batch]) -> Bool {
   before.size <= after.size and every b in 0..before.size {
@@ -49,6 +58,15 @@ pub fn Bench.apply(edit self, wanted: Edit) {
   match wanted {
     :open_batch(at) => @chosen = at
     :open_specimen(at) => @batches[@chosen].chosen = at
+    :add_batch(specimen) => {
+      @batches.push(Batch { name: specimen.name, specimens: [specimen] })
+      @chosen = @batches.size - 1
+    }
+    :add_sister(specimen) => {
+      edit batch = @batches[@chosen]
+      batch.specimens.push(specimen)
+      batch.chosen = batch.specimens.size - 1
+    }
     :change_specimen(at, change) => @batches[@chosen].specimens[at].apply(change)
     :set_limit(criterion, some(limit)) => @batches[@chosen].limits[criterion] = limit
     :set_limit(criterion, none) => _ = @batches[@chosen].limits.swap_remove(criterion)

@@ -2,8 +2,11 @@ import icons { Icon }
 import ../state/prefs
 import ../state/work
 import ../words/display { System }
+import ./paste_dialog { PasteDialog }
 
 pub view TopBar() {
+  var is_pasting = false
+
   <header class="top-bar">
     <h1><Icon name={icons.chart_spline}/>"Tensile Test Working"</h1>
     <select aria-label="Test" value={work.bench.chosen} on.change={work.apply(:open_batch(value))}>
@@ -11,10 +14,14 @@ pub view TopBar() {
         <option value="{at}">{batch.name}</option>
       }
     </select>
+    <button class="primary" on.click={@is_pasting = true}>
+      <Icon name={icons.clipboard_paste}/>"Paste readings"
+    </button>
     <div class="row end">
       <DisplayChoices/>
     </div>
   </header>
+  if @is_pasting { <PasteDialog on.close={@is_pasting = false}/> }
 }
 
 view DisplayChoices() {

@@ -1,0 +1,180 @@
+// Takes pasted readings or a file, and shows what it makes of them before they're added.
+import uploads
+import widgets/dialog
+import widgets/toasts
+import ../drawing/frame { Frame }
+import ../rules/curve { Curve }
+import ../rules/headings { guess_columns }
+import ../rules/sheet { Columns, Problem, Sheet, least_rows, most_rows }
+import ../rules/specimen { Dimensions, Specimen }
+import ../rules/survey { with_suggested_window }
+import ../rules/units { ForceUnit, LengthUnit }
+import ../state/prefs
+import ../state/work
+import ./fields { DimensionFields }
+import ./plot { Glow }
+
+type Attempt<T> = ready(T) | refused(Problem)
+
+pub view PasteDialog(on.close) {
+  var text = ""
+  var name = ""
+  var columns = guess_columns(["", ""])
+  var guessed_from = List<Text>()
+  var dimensions = work.specimen.dimensions
+  var is_sister = false
+
+  live sheet = read_sheet(@text)
+  live title = if @name.is_blank() { work.bench.unused_name() } else { Text(@name.trim()) }
+  live attempt = build_specimen(@sheet, @columns, @title, @dimensions)
+
+  // Mending a line mustn't undo a correction to the columns, so only new headings get a new guess.
+  fn enter(entered: Str) {
+    @text = entered
+    if @sheet is :ready(found) and found.headings != @guessed_from {
+      (@columns, @guessed_from) = (guess_columns(found.headings), found.headings)
+    }
+  }
+
+  action open_file(file: File) {
+    restart if running
+
+    match await Files.read_bytes(file) {
+      some(bytes) => enter(decode(bytes))
+      none => toasts.show("That file couldn't be read.", kind: :error)
+    }
+  }
+
+  fn add() {
+    :ready(specimen) = @attempt else return
+    fitted = with_suggested_window(specimen)
+    work.apply(if @is_sister { :add_sister(fitted) } else { :add_batch(fitted) })
+    on.close()
+  }
+
+  <dialog.AlertDialog class="paste" aria-label="Your readings" on.close={on.close()}>
+    <h2>"Your readings"</h2>
+    <div class="paste-columns">
+      <uploads.DropZone class="paste-text" on.files={for file in value { open_file(file) }}>
+        <textarea
+          aria-label="Force and extension"
+          autofocus
+          spellcheck="false"
+          placeholder="Force (kN), Extension (mm)\n0.00, 0.0000\n0.52, 0.0017\n1.04, 0.0033\n…"
+          value={@text}
+          on.input={enter(value)}
+        ></textarea>
+        <uploads.FileButton multiple={false} on.files={for file in value { open_file(file) }}>
+          "Open a text or CSV file"
+        </uploads.FileButton>
+      </uploads.DropZone>
+      <div class="paste-details">
+        <label class="field">
+          <span>"Name"</span>
+          <input maxlength="40" placeholder={work.bench.unused_name()} value={edit @name}/>
+        </label>
+        <DimensionFields dimensions={@dimensions} on.change={@dimensions = value}/>
+        if @sheet is :ready(found) {
+          <ColumnFields headings={found.headings} columns={edit @columns}/>
+        }
+        if @attempt is :ready(specimen) { <Preview specimen={specimen}/> }
+      </div>
+    </div>
+    if @text.is_blank() {
+      <p class="note">
+        "Paste columns from a spreadsheet or the machine. They stay in this browser."
+      </p>
+    } else if @attempt is :refused(problem) {
+      <p class="danger" role="alert">{explain(problem)}</p>
+    } else if @sheet is :ready(found) {
+      <p class="note" role="status">
+        "Found {found.rows.size.with_noun("reading", "readings")}, "
+        "under {found.lines_above.with_noun("line", "lines")} of headings. Check the units and dimensions."
+      </p>
+    }
+    <footer class="row">
+      <label>
+        <input type="checkbox" checked={edit @is_sister}/>"Add as a sister of {work.specimen.name}"
+      </label>
+      <button class="end" on.click={on.close()}>"Cancel"</button>
+      <button class="primary" disabled={@attempt is :refused(_)} on.click={add()}>
+        "Work it out"
+      </button>
+    </footer>
+  </dialog.AlertDialog>
+}
+
+view ColumnFields(headings: [Text], edit columns: Columns) {
+  <div class="column-choice">
+    "Force"
+    <ColumnSelect label="Force column" headings={headings} column={edit @columns.force}/>
+    <select aria-label="Force unit" value={edit @columns.force_unit}>
+      for unit in ForceUnit.all { <option value={unit.name}>{unit.symbol}</option> }
+    </select>
+    "Extension"
+    <ColumnSelect label="Extension column" headings={headings} column={edit @columns.extension}/>
+    <select aria-label="Extension unit" value={edit @columns.extension_unit}>
+      for unit in LengthUnit.all { <option value={unit.name}>{unit.symbol}</option> }
+    </select>
+  </div>
+}
+
+view ColumnSelect(label: Str, headings: [Text], edit column: Size) {
+  <select aria-label={label} value={edit @column}>
+    for at, heading in headings key at {
+      <option value="{at}">
+        if heading.is_blank() { "Column {at + 1}" } else { {heading} }
+      </option>
+    }
+  </select>
+}
+
+view Preview(specimen: Specimen) {
+  curve = Curve(specimen)
+
+  <figure class="preview plot">
+    <svg viewBox="0 0 100 100" preserveAspectRatio="none" role="img" aria-label="Preview">
+      <Glow class="curve" path={Frame.whole(curve).trace(curve.points)}/>
+    </svg>
+    if curve.peak is some(peak) {
+      <figcaption>"Peak {prefs.display.show(:stress, peak.stress)}"</figcaption>
+    }
+  </figure>
+}
+
+fn read_sheet(text: Str) -> Attempt<Sheet> {
+  :ready(Sheet(text) catch problem { return :refused(problem) })
+}
+
+fn build_specimen(
+  sheet: Attempt<Sheet>,
+  columns: Columns,
+  name: Str,
+  dimensions: Dimensions,
+) -> Attempt<Specimen> {
+  match sheet {
+    :refused(problem) => :refused(problem)
+    :ready(found) => {
+      recording = found.recording(columns) catch problem { return :refused(problem) }
+      :ready(Specimen { name, recording: Frozen.of(recording), dimensions })
+    }
+  }
+}
+
+// Older machines write Latin-1, and losing the µ from "µm" would make every strain wrong.
+fn decode(bytes: [u8]) -> Text {
+  if bytes.utf8() is some(text) { return text }
+  var text = ""
+  for byte in bytes { text.push_char(Char(byte)) }
+  text
+}
+
+fn explain(problem: Problem) -> Text {
+  match problem {
+    :too_few_rows => "This needs at least {least_rows} lines, each with a force and an extension."
+    :too_many_rows => "This page takes up to {most_rows.with_commas()} readings for a specimen."
+    :unreadable(number, line) =>
+      "Line {number} doesn't read like the others: “{line.first_bytes(60)}”. Mend it or delete it."
+    :same_column => "Force and extension have to be different columns."
+  }
+}

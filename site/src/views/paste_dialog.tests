@@ -1,0 +1,51 @@
+import test_tabs { css, open_tab }
+import ../rules/fixtures { ductile }
+import ./helpers { as_text, open_with, paste }
+
+with test_tabs
+
+test "pasted readings become a test of their own" {
+  tab = open_with(ductile())
+  expect tab.texts(css(".specimens .plain")) == ["Specimen 1"]
+  expect tab.texts(css(".marker.offset")) == ["Yield 383.3 MPa"]
+}
+
+test "a sister joins the open test" {
+  tab = open_tab("/")
+  paste(tab, ductile())
+  tab.type("Name", " Bar 4 ")
+  tab.click("Add as a sister of Bar 1")
+  tab.click("Work it out")
+  expect tab.texts(css(".specimens .plain")) == ["Bar 1", "Bar 2", "Bar 3", "Bar 4"]
+  expect tab.value("Width") == "5"
+}
+
+test "a bad line is named, and mending it keeps the units that were chosen" {
+  tab = open_tab("/")
+  paste(tab, ductile())
+  tab.type("Force unit", "kilonewton")
+  tab.type("Force and extension", "{as_text(ductile())}\n12O\t9")
+  expect tab.has_text(css("dialog .danger"), "Line 14 doesn't read")
+    and tab.is_disabled("Work it out")
+  tab.type("Force and extension", as_text(ductile()))
+  expect tab.texts(css(".preview figcaption")) == ["Peak 500000 MPa"]
+}
+
+test "one column can't be both force and extension" {
+  tab = open_tab("/")
+  paste(tab, ductile())
+  tab.type("Force column", "1")
+  expect tab.has_text(css("dialog .danger"), "different columns") and tab.is_disabled("Work it out")
+  tab.click("Cancel")
+  expect tab.value("Diameter") == "10"
+}
+
+test "a Latin-1 file keeps its micrometers" {
+  tab = open_tab("/")
+  tab.click("Paste readings")
+  micro: [u8] = [0xb5]
+  tab.add_file("pull.txt", "text/plain", concat(["kN\t", micro, "m\n", as_text(ductile())]))
+  tab.drop_files(css(".paste-text"), ["pull.txt"])
+  expect tab.value("Extension unit") == "micrometer"
+  expect tab.has_text(css("dialog .note"), "Found 13 readings, under 1 line of headings.")
+}
