@@ -1,20 +1,48 @@
 // Works a tensile test through from its raw readings, and shows how much of the verdict hangs on
 // the choice of fitting window.
 import site
+import widgets/shortcuts { Command }
 import widgets/toasts
+import widgets/tooltips
+import ./state/work
 import ./views/chart { Chart }
 import ./views/setup { Setup }
 import ./views/top_bar { TopBar }
 
 const config = site.Config { base: "./" }
 
+type Shortcut = undo | redo
+
+const commands = [
+  Command { id: Shortcut.undo, label: "Undo", keys: "mod+z" },
+  Command { id: Shortcut.redo, label: "Redo", keys: "mod+shift+z" },
+]
+
+fn run(shortcut: Shortcut) {
+  match shortcut {
+    :undo => work.step_back()
+    :redo => work.step_forward()
+  }
+}
+
 view Page() {
-  <div class="console dark">
+  var listener = shortcuts.Listener()
+
+  <div
+    class="console dark"
+    on.keydown={if @listener.press(event, commands) is some(id) { run(id) }}
+  >
     <TopBar/>
+    if work.is_unreadable {
+      <p class="alert warning">
+        "The work saved in this browser couldn't be read, so the page has started afresh."
+      </p>
+    }
     <main>
       <Setup/>
       <Chart/>
     </main>
     <toasts.ToastList/>
+    <tooltips.Tooltips/>
   </div>
 }

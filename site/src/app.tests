@@ -1,4 +1,6 @@
-import test_tabs { css, open_tab }
+import test_tabs { css, open_tab, wait }
+import ./rules/fixtures { ductile }
+import ./views/helpers { enter, open_with, paste }
 
 with test_tabs
 
@@ -10,4 +12,50 @@ test "the page opens on a borderline curve, whose peak is in the whole pull" {
   expect tab.texts(css(".marker")) == ["Yield 240 MPa", "Peak 566 MPa"]
   tab.click("US")
   expect tab.texts(css(".marker")) == ["Yield 34.8 ksi", "Peak 82.1 ksi"]
+}
+
+test "work and display settings outlast a reload" {
+  tab = open_with(ductile())
+  enter(tab, "Width", "10")
+  tab.type("Rounding", "5")
+  tab.reload()
+  expect tab.texts(css(".marker.offset")) == ["Yield 191.67 MPa"]
+}
+
+test "a removal can be undone and redone" {
+  tab = open_with(ductile())
+  tab.click("Remove Specimen 1")
+  expect not tab.has_text(css("[aria-label=Test]"), "Specimen 1")
+  tab.press("ctrl+z")
+  expect tab.has_text(css("[aria-label=Test]"), "Specimen 1")
+  expect tab.texts(css(".marker.offset")) == ["Yield 383.3 MPa"]
+  tab.click("Redo")
+  expect not tab.has_text(css("[aria-label=Test]"), "Specimen 1") and tab.is_disabled("Redo")
+}
+
+test "removing a sister leaves the others" {
+  tab = open_tab("/")
+  paste(tab, ductile())
+  tab.click("Add as a sister of Bar 1")
+  tab.click("Work it out")
+  tab.click("Remove Specimen 1")
+  expect tab.texts(css(".specimens .plain")) == ["Bar 1", "Bar 2", "Bar 3"]
+  expect not tab.is_visible("Remove Bar 3")
+}
+
+test "a second tab's change shows in the first, which can't undo it" {
+  tab = open_tab("/")
+  enter(tab, "Diameter", "9")
+  other = open_tab("/")
+  enter(other, "Gauge length", "80")
+  wait(1s)
+  expect (tab.value("Diameter"), tab.value("Gauge length")) == ("9", "80")
+  expect tab.is_disabled("Undo")
+}
+
+test "damaged saved work is reported" {
+  tab = open_tab("/")
+  tab.store(:local, "bench", `{"batches":[],"chosen":0}`)
+  tab.reload()
+  expect tab.has_text(css(".alert"), "couldn't be read") and tab.value("Diameter") == "10"
 }

@@ -74,3 +74,23 @@ pub fn Bench.apply(edit self, wanted: Edit) {
     :set_strictness(strictness) => @batches[@chosen].strictness = strictness
   }
 }
+
+// The invented specimens stay, so there's always something on the bench.
+pub fn Bench.can_remove_specimen(self) -> Bool {
+  not @batch().specimen().is_invented and (@batches.size > 1 or @batch().specimens.size > 1)
+}
+
+// Removes the open specimen, along with its batch if it has no sisters.
+pub fn Bench.remove_specimen(edit self) {
+  if not @can_remove_specimen() { return }
+  if @batch().specimens.size == 1 {
+    gone = @chosen
+    @chosen = max(gone - 1, 0)
+    _ = @batches.remove(gone)
+  } else {
+    edit batch = @batches[@chosen]
+    gone = batch.chosen
+    batch.chosen = max(gone - 1, 0)
+    _ = batch.specimens.remove(gone)
+  }
+}

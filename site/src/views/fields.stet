@@ -1,4 +1,4 @@
-// Fields for the numbers that a technician enters.
+// The controls that several panels share.
 import widgets/toasts
 import ../rules/specimen { Dimensions, Millimeters, Section }
 import ../state/prefs
@@ -85,4 +85,8 @@ pub view DimensionFields(dimensions: Dimensions, on.change: Dimensions) {
     length={dimensions.gauge_length}
     on.change={on.change(Dimensions { ..dimensions, gauge_length: value })}
   />
+}
+
+pub view IconButton(label: Str, children: view(), ...button) {
+  <button class="ghost icon small" aria-label={label} data-tip={label} ...>children()</button>
 }

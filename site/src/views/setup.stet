@@ -1,6 +1,8 @@
 // The panels in which a technician says what was pulled.
+import icons { Icon }
+import widgets/toasts
 import ../state/work
-import ./fields { DimensionFields }
+import ./fields { DimensionFields, IconButton }
 
 pub view Setup() {
   <div class="setup">
@@ -29,8 +31,18 @@ view Specimens() {
           >
             {specimen.name}
           </button>
+          if at == work.batch.chosen and work.bench.can_remove_specimen() {
+            <IconButton label="Remove {specimen.name}" on.click={remove()}>
+              <Icon name={icons.trash_2}/>
+            </IconButton>
+          }
         </li>
       }
     </ul>
   </section>
+}
+
+fn remove() {
+  toasts.show("Removed {work.specimen.name}. Undo brings it back.")
+  work.remove_specimen()
 }

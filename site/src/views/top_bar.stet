@@ -2,6 +2,7 @@ import icons { Icon }
 import ../state/prefs
 import ../state/work
 import ../words/display { System }
+import ./fields { IconButton }
 import ./paste_dialog { PasteDialog }
 
 pub view TopBar() {
@@ -18,6 +19,12 @@ pub view TopBar() {
       <Icon name={icons.clipboard_paste}/>"Paste readings"
     </button>
     <div class="row end">
+      <IconButton label="Undo" disabled={not work.can_undo} on.click={work.step_back()}>
+        <Icon name={icons.undo_2}/>
+      </IconButton>
+      <IconButton label="Redo" disabled={not work.can_redo} on.click={work.step_forward()}>
+        <Icon name={icons.redo_2}/>
+      </IconButton>
       <DisplayChoices/>
     </div>
   </header>
