@@ -3,5 +3,6 @@
 @import "./styles/plot.css";
 @import "./styles/setup.css";
 @import "./styles/paste.css";
+@import "./styles/steps.css";
 
 @palette { color: #35c4f0; gray: cool }

@@ -7,6 +7,7 @@ import widgets/tooltips
 import ./state/work
 import ./views/chart { Chart }
 import ./views/setup { Setup }
+import ./views/steps { Arithmetic, Steps }
 import ./views/top_bar { TopBar }
 
 const config = site.Config { base: "./" }
@@ -40,7 +41,9 @@ view Page() {
     }
     <main>
       <Setup/>
+      <Steps/>
       <Chart/>
+      <Arithmetic/>
     </main>
     <toasts.ToastList/>
     <tooltips.Tooltips/>

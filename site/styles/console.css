@@ -39,11 +39,16 @@
 
 .console main {
   display: grid;
-  grid-template: "setup chart" / 262px minmax(0, 1fr);
+  grid-template:
+    "setup steps"
+    "setup chart"
+    "setup arithmetic" / 262px minmax(0, 1fr);
   gap: 10px;
 }
 
 .setup { grid-area: setup; }
+.steps { grid-area: steps; }
+.arithmetic { grid-area: arithmetic; }
 .chart-panel { grid-area: chart; }
 
 .top-bar { display: flex; flex-wrap: wrap; align-items: center; gap: 10px; padding: 10px 0; }

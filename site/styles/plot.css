@@ -27,6 +27,9 @@
 .core { stroke-width: 1.4; }
 .dots { stroke-width: 3.4; }
 .dots.fit { stroke-width: 5; }
+.lit, .lit-halo { --ink: var(--bright); }
+.dots.lit { stroke-width: 5.5; }
+.dots.lit-halo { stroke-width: 15; opacity: 0.2; }
 .dots.after-break { --ink: #61758a; stroke-width: 5; }
 
 .axis { position: relative; color: var(--dim); font-size: 11px; line-height: 1.2; }
@@ -78,3 +81,4 @@
 .legend { display: flex; flex-wrap: wrap; gap: 2px 14px; margin: 0; padding: 0; font-size: 12px; }
 .legend li { display: flex; align-items: center; gap: 6px; margin: 0; color: var(--dim); }
 .legend li::before { content: ""; width: 14px; height: 2px; background: var(--ink); }
+.legend .lit::before { width: 6px; height: 6px; border-radius: 50%; box-shadow: 0 0 6px 1px; }

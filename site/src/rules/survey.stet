@@ -5,12 +5,12 @@ import ./plausible { Standard, Strictness }
 import ./rise { find_rise, spread_by_stress }
 import ./specimen { FitWindow, Specimen }
 import ./verdict { Figures, Limits, Verdict, judge }
+import ./fit
 
 // The number of windows grows with the square of this, so a longer rise is sampled.
 const most_ends = 120
 
-// A plausible window, which runs from `ends[column]` to `ends[row]` of its survey. Its `doubt` is
-// the variance of its slope, relative to the slope's square.
+// A plausible window, which runs from `ends[column]` to `ends[row]` of its survey.
 pub data Trial { column: Size, row: Size, window: FitWindow, figures: Figures, doubt: F64 }
 
 // `ends` are the readings at which windows were begun and ended.
@@ -38,12 +38,18 @@ pub fn Survey.new(curve: Curve, offset: Offset, strictness: Strictness) -> Surve
       interpretation = interpret(curve, window, offset)
       fit = interpretation.fit() else continue
       if standard.objection(curve.within(window), fit) is not none { continue }
-      doubt = (1.0 / fit.straightness() - 1.0) / F64(fit.count - 2)
-      trials.push(Trial { column, row, window, figures: Figures(curve, interpretation), doubt })
+      figures = Figures(curve, interpretation)
+      trials.push(Trial { column, row, window, figures, doubt: doubt(fit) })
     }
   }
 
   Survey { standard, ends, is_sampled, trials }
+}
+
+// The variance of a slope, relative to its square. The floor on the scatter means that among
+// perfect fits the longest is surest, and rounding errors have no say.
+fn doubt(fit: fit.Fit) -> F64 {
+  max(1.0 / fit.straightness() - 1.0, 1e-12) / F64(fit.count - 2)
 }
 
 // The plausible window whose slope is surest, or else the whole rise. The limits play no part.

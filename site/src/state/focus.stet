@@ -1,5 +1,7 @@
 // What the technician is looking at. None of it is saved, and none of it affects a result.
 import ../drawing/frame { Frame }
+import ../words/working { Step, Subject, work_out }
+import ./prefs
 import ./work
 
 pub table Zoom | label: Str {
@@ -8,9 +10,30 @@ pub table Zoom | label: Str {
 }
 
 pub var zoom = Zoom.knee
+pub var step = Step.offset_yield
 
 pub live whole_frame = Frame.whole(work.curve)
 live knee_frame = Frame.knee(work.curve, work.offset)
 pub live frame = if @zoom == :knee { @knee_frame } else { @whole_frame }
+
+live subject = Subject {
+  specimen: work.specimen,
+  curve: work.curve,
+  window: work.window,
+  offset: work.offset,
+  interpretation: work.interpretation,
+  inspected: work.window.last,
+}
+
+pub live workings = Step.all.map(each_step => work_out(each_step, @subject, prefs.display))
+pub live working = @workings[Int(@step)]
+
+// The chart zooms out if that's what it takes to show the readings behind the step.
+pub fn select(wanted: Step) {
+  @step = wanted
+  is_far =
+    not @working.readings.is_empty() and not @working.readings.any(point => @knee_frame.has(point))
+  @zoom = if is_far { :whole } else { :knee }
+}
 
 pub fn set_zoom(wanted: Zoom) { @zoom = wanted }

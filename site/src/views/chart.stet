@@ -16,6 +16,7 @@ pub view Chart() {
         <li class="curve">{work.specimen.name}</li>
         <li class="fit">"Fitted line"</li>
         <li class="offset">"{plain(work.offset)}% offset"</li>
+        <li class="lit">"Behind this result"</li>
       </ul>
       <div class="segmented" role="group" aria-label="Zoom">
         for zoom in Zoom.all {
@@ -60,6 +61,7 @@ view Traces(frame: Frame) {
   live reading_dots = frame.dots(work.curve.points)
 
   <svg
+    class="traces"
     viewBox="0 0 100 100"
     preserveAspectRatio="none"
     role="img"
@@ -73,6 +75,9 @@ view Traces(frame: Frame) {
       <Glow class="offset" path={frame.line(line)}/>
     }
     <path class="dots fit" d={frame.dots(work.curve.within(work.window))}/>
+    lit = frame.dots(focus.working.readings)
+    <path class="dots lit-halo" d={lit}/>
+    <path class="dots lit" d={lit}/>
   </svg>
 }
 

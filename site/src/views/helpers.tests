@@ -1,6 +1,7 @@
 // Steps that the page tests share.
 import test_tabs { BrowserTab, css, open_tab }
 import ../rules/specimen { Specimen }
+import ../words/working { Step }
 
 pub fn as_text(specimen: Specimen) -> Text {
   specimen.recording.readings.map(reading => "{reading.force}\t{reading.extension}").join("\n")
@@ -26,4 +27,18 @@ pub fn open_with(specimen: Specimen) -> BrowserTab {
 pub fn enter(tab: BrowserTab, field: Str, text: Str) {
   tab.type(field, text)
   tab.press("enter")
+}
+
+pub fn select(tab: BrowserTab, step: Step) { tab.click(css(".step.step-{step.name}")) }
+
+pub fn headline(tab: BrowserTab, step: Step) -> Text {
+  tab.texts(css(".step.step-{step.name} strong"))[0]
+}
+
+pub fn path_of(tab: BrowserTab, selector: Str) -> Text {
+  tab.attribute(css(selector), "d") else panic("that isn't a path")
+}
+
+pub fn count_dots(tab: BrowserTab, class: Str) -> Int {
+  path_of(tab, ".traces .dots{class}").bytes.count(byte => byte == 'M')
 }

@@ -41,6 +41,8 @@ pub fn Display.show(self, quantity: Quantity, value: F64) -> Text {
   "{@number(quantity, value)}{space}{@unit(quantity)}"
 }
 
+pub fn Display.ratio(self, value: F64) -> Text { significant(value, @digits) }
+
 // What somebody has typed, such as a limit, is shown in full whatever the rounding.
 pub fn Display.entry(self, quantity: Quantity, value: F64) -> Text {
   plain(value / @unit_size(quantity))

@@ -1,0 +1,44 @@
+// The row of results, and the arithmetic of the one that's selected.
+import widgets/tabs
+import ../state/focus
+import ../words/working { Step }
+
+pub view Steps() {
+  <tabs.Tabs
+    id="steps"
+    class="steps"
+    aria-label="Results"
+    items={Step.all}
+    selected={focus.step}
+    on.select={focus.select(value)}
+  >
+    view label(step) {
+      working = focus.workings[Int(step)]
+      <span class="step step-{step.name}">
+        <span class="step-name">{step.label}</span>
+        <strong>{working.headline}</strong>
+        <small>{working.caption}</small>
+      </span>
+    }
+  </tabs.Tabs>
+}
+
+pub view Arithmetic() {
+  <tabs.Panel id="steps" class="panel arithmetic step-{focus.step.name}">
+    <header>
+      <h2 id="arithmetic">"Working: {focus.step.label}"</h2>
+      <small class="muted">"Rounded for display only"</small>
+    </header>
+    <p class="story">{focus.working.story}</p>
+    <dl class="sums">
+      for at, sum in focus.working.sums key at {
+        <div>
+          <dt>{sum.name}</dt>
+          <dd class="formula">{sum.formula}</dd>
+          <dd class="numbers">{sum.numbers}</dd>
+          <dd class="answer">{sum.answer}</dd>
+        </div>
+      }
+    </dl>
+  </tabs.Panel>
+}

@@ -1,0 +1,86 @@
+// The working for the results that come from a single reading.
+import ../rules/curve { Point, point_at }
+import ../rules/specimen { Section, Specimen }
+import ./display { Display }
+import ./working { Subject, Sum, Working }
+
+const pick_another = "Pick any other reading on the curve or in the table."
+
+pub fn stress(subject: Subject, display: Display) -> Working {
+  point = point_at(subject.specimen, subject.inspected)
+  Working {
+    headline: display.show(:stress, point.stress),
+    caption: "at reading {point.index + 1}",
+    story: "Each force is divided by the area that the specimen had before the pull. {pick_another}",
+    sums: stress_sums(subject.specimen, point, display),
+    readings: [point],
+  }
+}
+
+pub fn strain(subject: Subject, display: Display) -> Working {
+  specimen = subject.specimen
+  point = point_at(specimen, subject.inspected)
+  raw = specimen.recording.readings[point.index].extension.without_exponent()
+  extension = display.show(:length, specimen.millimeters(point.index))
+  gauge = display.show_entry(:length, specimen.dimensions.gauge_length)
+  Working {
+    headline: display.show(:strain, point.strain),
+    caption: "at reading {point.index + 1}",
+    story: "Each extension is divided by the gauge length. This strain still has the slack in it. {pick_another}",
+    sums: [
+      Sum(
+        "Extension",
+        "ΔL",
+        "{raw} {specimen.recording.extension_unit.symbol}, as recorded",
+        extension,
+      ),
+      Sum("Strain", "ε = ΔL ÷ L₀", "{extension} ÷ {gauge}", display.show(:strain, point.strain)),
+    ],
+    readings: [point],
+  }
+}
+
+pub fn peak(subject: Subject, display: Display) -> Working {
+  curve = subject.curve
+  point = curve.peak else return Working {
+    headline: "No peak",
+    caption: "no readings",
+    story: "Every reading is excluded.",
+  }
+
+  var story = "This comes from the highest force that isn't excluded, so no window can change it."
+  if curve.points.last()?.index == point.index and curve.after_break.is_empty() {
+    story += " The force was still rising at the last reading, so the specimen may be stronger."
+  }
+
+  Working {
+    headline: display.show(:stress, point.stress),
+    caption: "at reading {point.index + 1}",
+    story,
+    sums: stress_sums(subject.specimen, point, display),
+    readings: [point],
+  }
+}
+
+fn stress_sums(specimen: Specimen, point: Point, display: Display) -> List<Sum> {
+  raw = specimen.recording.readings[point.index].force.without_exponent()
+  force = display.show(:force, specimen.newtons(point.index))
+  area = area_sum(specimen.dimensions.section, display)
+  [
+    Sum("Force", "F", "{raw} {specimen.recording.force_unit.symbol}, as recorded", force),
+    area,
+    Sum("Stress", "σ = F ÷ A", "{force} ÷ {area.answer}", display.show(:stress, point.stress)),
+  ]
+}
+
+fn area_sum(section: Section, display: Display) -> Sum {
+  (formula, numbers) = match section {
+    :round(diameter) => ("A = π × d² ÷ 4", "π × ({display.show_entry(:length, diameter)})² ÷ 4")
+    :flat(width, thickness) => (
+      "A = w × t",
+      "{display.show_entry(:length, width)} × {display.show_entry(:length, thickness)}",
+    )
+  }
+
+  Sum("Area", formula, numbers, display.show(:area, section.area()))
+}

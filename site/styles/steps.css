@@ -1,0 +1,61 @@
+/* The row of results, and their arithmetic. */
+.step-stress, .step-strain, .step-peak { --ink: var(--curve); }
+.step-slack, .step-stiffness { --ink: var(--fit); }
+.step-offset_yield { --ink: var(--offset); }
+
+.steps {
+  display: grid;
+  grid-template-columns: repeat(auto-fit, minmax(112px, 1fr));
+  gap: 10px;
+  width: auto;
+  height: auto;
+  padding: 0;
+  border: 0;
+  background: none;
+  box-shadow: none;
+  overflow: visible;
+  counter-reset: step;
+}
+
+.steps [role="tab"] { display: block; height: auto; margin: 0; padding: 0; border: 0; border-radius: 10px; box-shadow: none; }
+.steps [role="tab"]::after { content: none; }
+
+.step {
+  display: grid;
+  padding: 7px 12px;
+  border: 1px solid var(--edge);
+  border-radius: 10px;
+  background: var(--panel);
+  line-height: 1.35;
+  text-align: left;
+  counter-increment: step;
+  transition: border-color 0.15s, box-shadow 0.15s;
+}
+
+.step > * { min-width: 0; }
+.step:hover { border-color: color-mix(in srgb, var(--ink) 50%, var(--edge)); }
+.step-name { color: var(--dim); font-size: 12px; }
+.step-name::before { content: counter(step) " › "; font-family: var(--mono); font-size: 11px; }
+.step strong { color: var(--ink); font: 600 clamp(15px, 1.4vw, 20px) / 1.35 var(--mono); text-shadow: 0 0 14px color-mix(in srgb, var(--ink) 55%, transparent); }
+.step small { overflow: hidden; color: var(--dim); font-size: 11.5px; font-weight: 400; text-overflow: ellipsis; }
+
+[aria-selected="true"] > .step {
+  border-color: var(--ink);
+  background: color-mix(in srgb, var(--ink) 9%, var(--panel));
+  box-shadow: 0 0 16px -5px var(--ink);
+}
+
+.arithmetic { gap: 6px; margin: 0; container-type: inline-size; }
+.story { font-size: 13px; line-height: 1.45; }
+.sums { display: grid; grid-template-columns: auto auto 1fr auto; gap: 0 14px; margin: 0; }
+.sums > div { display: grid; grid-column: 1 / -1; grid-template-columns: subgrid; align-items: baseline; padding: 4px 0; border-top: 1px solid var(--edge); }
+.sums dt { color: var(--dim); font-size: 12.5px; }
+.sums dd { margin: 0; font-size: 12.5px; font-variant-numeric: tabular-nums; }
+.sums .formula { color: var(--dim); }
+.sums .answer { font-family: var(--mono); text-align: right; }
+.sums > :last-child .answer { color: var(--ink); font-weight: 600; }
+
+@container (max-width: 600px) {
+  .sums { grid-template-columns: 1fr auto; }
+  .sums .formula { text-align: right; }
+}
