@@ -34,6 +34,9 @@
 .curve { --ink: var(--curve); }
 .fit { --ink: var(--fit); }
 .offset { --ink: var(--offset); }
+.is-pass { --ink: var(--pass); }
+.is-failed { --ink: var(--fail); }
+.is-undecided { --ink: var(--undecided); }
 
 .console { max-width: 120rem; margin: auto; padding: 0 14px 24px; }
 

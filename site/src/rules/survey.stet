@@ -1,11 +1,11 @@
 // Works the test out again for every plausible window, to see whether they agree on the verdict.
 import ./curve { Curve, Point }
+import ./fit { Fit }
 import ./interpretation { Offset, interpret, usual_offset }
 import ./plausible { Standard, Strictness }
 import ./rise { find_rise, spread_by_stress }
 import ./specimen { FitWindow, Specimen }
 import ./verdict { Figures, Limits, Verdict, judge }
-import ./fit
 
 // The number of windows grows with the square of this, so a longer rise is sampled.
 const most_ends = 120
@@ -48,7 +48,7 @@ pub fn Survey.new(curve: Curve, offset: Offset, strictness: Strictness) -> Surve
 
 // The variance of a slope, relative to its square. The floor on the scatter means that among
 // perfect fits the longest is surest, and rounding errors have no say.
-fn doubt(fit: fit.Fit) -> F64 {
+fn doubt(fit: Fit) -> F64 {
   max(1.0 / fit.straightness() - 1.0, 1e-12) / F64(fit.count - 2)
 }
 

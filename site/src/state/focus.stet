@@ -22,6 +22,7 @@ live subject = Subject {
   window: work.window,
   offset: work.offset,
   interpretation: work.interpretation,
+  limits: work.limits,
   inspected: work.window.last,
 }
 

@@ -5,6 +5,7 @@ import ../rules/bench { Bench, Edit }
 import ../rules/curve { Curve }
 import ../rules/interpretation { interpret }
 import ../rules/specimen { Change }
+import ../rules/verdict { Figures, judge }
 import ../samples/samples { invented_bench }
 
 const first_bench = invented_bench()
@@ -22,10 +23,13 @@ pub live bench = @saved.value
 pub live batch = @bench.batch()
 pub live specimen = @batch.specimen()
 pub live offset = @batch.offset
+pub live limits = @batch.limits
 pub live curve = Curve(@specimen)
 pub live window = @specimen.window
 pub live interpretation = interpret(@curve, @window, @offset)
 pub live slack = @interpretation.fit()?.slack() else 0.0
+pub live figures = Figures(@curve, @interpretation)
+pub live own_verdict = judge(@figures, @limits)
 
 pub fn apply(wanted: Edit) {
   var next = copy @bench

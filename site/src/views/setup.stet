@@ -1,8 +1,11 @@
-// The panels in which a technician says what was pulled.
+// The panels in which a technician says what was pulled, and what it has to meet.
 import icons { Icon }
 import widgets/toasts
+import ../rules/interpretation { Offset }
+import ../rules/verdict { Criterion, Megapascals }
 import ../state/work
-import ./fields { DimensionFields, IconButton }
+import ../words/verdict_working { quantity_of }
+import ./fields { AmountField, DimensionFields, IconButton, refuse }
 
 pub view Setup() {
   <div class="setup">
@@ -14,6 +17,7 @@ pub view Setup() {
         on.change={work.change(:measure(value))}
       />
     </section>
+    <Limits/>
   </div>
 }
 
@@ -45,4 +49,39 @@ view Specimens() {
 fn remove() {
   toasts.show("Removed {work.specimen.name}. Undo brings it back.")
   work.remove_specimen()
+}
+
+view Limits() {
+  <section class="panel" aria-label="Your limits">
+    <h2>"Your limits"</h2>
+    for criterion in Criterion.all {
+      <AmountField
+        label={criterion.label}
+        quantity={quantity_of(criterion)}
+        amount={work.limits.get(criterion)}
+        on.change={set_limit(criterion, value)}
+      />
+    }
+    <AmountField
+      label="Yield offset"
+      quantity={:strain}
+      amount={work.offset / 100.0}
+      on.change={set_offset(value)}
+    />
+  </section>
+}
+
+fn set_limit(criterion: Criterion, amount: F64?) {
+  typed = amount else return work.apply(:set_limit(criterion, none))
+  limit =
+    Megapascals.of(typed) else return refuse(criterion.label, "a figure from 1 kPa to 10,000 GPa")
+  work.apply(:set_limit(criterion, limit))
+}
+
+fn set_offset(strain: F64?) {
+  if strain is some(typed) and Offset.of((typed * 100.0).round_to(9)) is some(offset) {
+    work.apply(:set_offset(offset))
+  } else {
+    refuse("Yield offset", "a strain from 0.01% to 5%")
+  }
 }

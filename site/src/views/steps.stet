@@ -1,12 +1,13 @@
 // The row of results, and the arithmetic of the one that's selected.
 import widgets/tabs
 import ../state/focus
+import ../state/work
 import ../words/working { Step }
 
 pub view Steps() {
   <tabs.Tabs
     id="steps"
-    class="steps"
+    class="steps is-{work.own_verdict.name}"
     aria-label="Results"
     items={Step.all}
     selected={focus.step}
@@ -24,7 +25,7 @@ pub view Steps() {
 }
 
 pub view Arithmetic() {
-  <tabs.Panel id="steps" class="panel arithmetic step-{focus.step.name}">
+  <tabs.Panel id="steps" class="panel arithmetic is-{work.own_verdict.name} step-{focus.step.name}">
     <header>
       <h2 id="arithmetic">"Working: {focus.step.label}"</h2>
       <small class="muted">"Rounded for display only"</small>

@@ -2,9 +2,11 @@
 import ../rules/curve { Curve, Point }
 import ../rules/interpretation { Interpretation }
 import ../rules/specimen { FitWindow, Specimen }
+import ../rules/verdict { Limits }
 import ./display { Display }
 import ./line_working
 import ./reading_working
+import ./verdict_working
 
 pub table Step | label: Str {
   stress       | "Stress"
@@ -13,6 +15,7 @@ pub table Step | label: Str {
   stiffness    | "Stiffness"
   offset_yield | "Offset yield"
   peak         | "Peak strength"
+  verdict      | "Verdict"
 }
 
 // Stress and strain are worked for the one reading that's `inspected`.
@@ -22,6 +25,7 @@ pub data Subject {
   window: FitWindow,
   offset: F64,
   interpretation: Interpretation,
+  limits: Limits,
   inspected: Size,
 }
 
@@ -48,6 +52,7 @@ pub fn work_out(step: Step, subject: Subject, display: Display) -> Working {
     :stiffness => line_working.stiffness(subject, display)
     :offset_yield => line_working.offset_yield(subject, display)
     :peak => reading_working.peak(subject, display)
+    :verdict => verdict_working.against_limits(subject, display)
   }
 }
 

@@ -1,0 +1,65 @@
+// The working for the verdict.
+import ../rules/curve { Point }
+import ../rules/verdict { Criterion, Figures, Verdict, judge }
+import ./display { Display, Quantity }
+import ./working { Step, Subject, Sum, Working, work_out }
+
+pub fn quantity_of(criterion: Criterion) -> Quantity {
+  if criterion == :least_stiffness { :stiffness } else { :stress }
+}
+
+table step_behind(criterion: Criterion) -> Step {
+  :least_yield or :most_yield => :offset_yield
+  :least_peak                 => :peak
+  :least_stiffness            => :stiffness
+}
+
+table finding(verdict: Verdict) -> Str {
+  :pass      => "Met"
+  :failed    => "Not met"
+  :undecided => "Can't tell"
+}
+
+pub fn against_limits(subject: Subject, display: Display) -> Working {
+  figures = Figures(subject.curve, subject.interpretation)
+  overall = judge(figures, subject.limits)
+  if subject.limits.is_empty() {
+    return Working {
+      headline: overall.label,
+      caption: "enter a limit",
+      story: "Enter at least one limit to get a verdict.",
+    }
+  }
+
+  var sums = List<Sum>(), readings = List<Point>(), caption = "every limit is met"
+  for criterion in Criterion.all {
+    limit = subject.limits.get(criterion) else continue
+    step = step_behind(criterion)
+    if overall != :pass and criterion.check(figures, limit) == overall {
+      caption = "{if overall == :failed { "on" } else { "no" }} {step.label.lower_ascii()}"
+    }
+
+    sums.push(comparison(criterion, figures, limit, display))
+    readings.extend(work_out(step, subject, display).readings)
+  }
+
+  Working {
+    headline: overall.label,
+    caption,
+    story: "A pass needs every limit to be met. Figures are compared before they're rounded, and get "
+      + "extra digits here if that's what it takes to see which side they're on.",
+    sums,
+    readings,
+  }
+}
+
+fn comparison(criterion: Criterion, figures: Figures, limit: F64, display: Display) -> Sum {
+  quantity = quantity_of(criterion)
+  shown = figures.tested_by(criterion).map(figure => display.show_against(quantity, figure, limit))
+  Sum(
+    criterion.label,
+    display.show_entry(quantity, limit),
+    "found {shown else "none"}",
+    finding(criterion.check(figures, limit)),
+  )
+}
