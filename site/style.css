@@ -4,5 +4,6 @@
 @import "./styles/setup.css";
 @import "./styles/paste.css";
 @import "./styles/steps.css";
+@import "./styles/window.css";
 
 @palette { color: #35c4f0; gray: cool }

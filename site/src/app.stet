@@ -12,17 +12,19 @@ import ./views/top_bar { TopBar }
 
 const config = site.Config { base: "./" }
 
-type Shortcut = undo | redo
+type Shortcut = undo | redo | cancel_drag
 
 const commands = [
   Command { id: Shortcut.undo, label: "Undo", keys: "mod+z" },
   Command { id: Shortcut.redo, label: "Redo", keys: "mod+shift+z" },
+  Command { id: Shortcut.cancel_drag, label: "Abandon a drag", keys: "escape" },
 ]
 
 fn run(shortcut: Shortcut) {
   match shortcut {
     :undo => work.step_back()
     :redo => work.step_forward()
+    :cancel_drag => work.cancel_drag()
   }
 }
 

@@ -9,7 +9,7 @@ pub data Frame { strain: Span, stress: Span }
 
 // This has room for every reading, including those that are excluded.
 pub fn Frame.whole(curve: Curve) -> Frame {
-  all = curve.points + curve.after_break + curve.excluded
+  all = curve.every_point()
   Frame {
     strain: Span.around(all.map(point => point.strain)).padded(0.03, 0.04),
     stress: stress_span(all),

@@ -77,6 +77,8 @@ fn count_intact(points: [Point], peak_at: Size) -> Size {
   if top == fallen { points.size } else { top + 1 }
 }
 
+pub fn Curve.every_point(self) -> List<Point> { @points + @after_break + @excluded }
+
 // The position in `points` of the first one at or after a reading.
 pub fn Curve.position(self, index: Int) -> Size {
   @points.partition_point(point => point.index < index)

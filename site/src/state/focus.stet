@@ -1,5 +1,6 @@
 // What the technician is looking at. None of it is saved, and none of it affects a result.
 import ../drawing/frame { Frame }
+import ../rules/curve { point_at }
 import ../words/working { Step, Subject, work_out }
 import ./prefs
 import ./work
@@ -12,6 +13,19 @@ pub table Zoom | label: Str {
 pub var zoom = Zoom.knee
 pub var step = Step.offset_yield
 
+// A picked reading belongs to one specimen, which is known by its place on the bench.
+data Pick { place: (Size, Size), index: Size }
+
+var pick: Pick? = none
+
+live place = (work.bench.chosen, work.batch.chosen)
+
+pub live inspected = match @pick {
+  some(picked) if picked.place == @place and picked.index < work.specimen.reading_count() =>
+    picked.index
+  else => work.window.last
+}
+
 pub live whole_frame = Frame.whole(work.curve)
 live knee_frame = Frame.knee(work.curve, work.offset)
 pub live frame = if @zoom == :knee { @knee_frame } else { @whole_frame }
@@ -23,7 +37,7 @@ live subject = Subject {
   offset: work.offset,
   interpretation: work.interpretation,
   limits: work.limits,
-  inspected: work.window.last,
+  inspected: @inspected,
 }
 
 pub live workings = Step.all.map(each_step => work_out(each_step, @subject, prefs.display))
@@ -38,3 +52,9 @@ pub fn select(wanted: Step) {
 }
 
 pub fn set_zoom(wanted: Zoom) { @zoom = wanted }
+
+pub fn inspect(index: Size) {
+  @pick = Pick { place: @place, index }
+  if @step != :strain { @step = :stress }
+  if not @frame.has(point_at(work.specimen, index)) { @zoom = :whole }
+}

@@ -4,7 +4,8 @@ import extra/undo
 import ../rules/bench { Bench, Edit }
 import ../rules/curve { Curve }
 import ../rules/interpretation { interpret }
-import ../rules/specimen { Change }
+import ../rules/specimen { Change, FitWindow }
+import ../rules/survey { Survey }
 import ../rules/verdict { Figures, judge }
 import ../samples/samples { invented_bench }
 
@@ -12,8 +13,10 @@ const first_bench = invented_bench()
 
 var history = undo.History<Bench>.new(max_steps: 200)
 
-// Undoing past another tab's change would erase it.
-live saved = storage.slot("bench", first_bench, on.outside_change: @history.clear())
+// The window during a drag, which is only saved when that ends.
+var dragged: FitWindow? = none
+
+live saved = storage.slot("bench", first_bench, on.outside_change: follow_other_tab())
 
 pub live can_undo = @history.can_undo()
 pub live can_redo = @history.can_redo()
@@ -25,11 +28,16 @@ pub live specimen = @batch.specimen()
 pub live offset = @batch.offset
 pub live limits = @batch.limits
 pub live curve = Curve(@specimen)
-pub live window = @specimen.window
+pub live window = @dragged else @specimen.window
 pub live interpretation = interpret(@curve, @window, @offset)
 pub live slack = @interpretation.fit()?.slack() else 0.0
 pub live figures = Figures(@curve, @interpretation)
 pub live own_verdict = judge(@figures, @limits)
+
+pub live strictness = @batch.strictness
+pub live survey = Survey(@curve, @offset, @strictness)
+pub live suggestion = @survey.suggestion()
+pub live objection = @survey.standard.objection(@curve.within(@window), @interpretation.fit())
 
 pub fn apply(wanted: Edit) {
   var next = copy @bench
@@ -48,15 +56,40 @@ pub fn remove_specimen() {
 fn keep(next: Bench) {
   if next == @bench { return }
   @history.record(@bench)
-  @saved.set(next)
+  save(next)
 }
 
 pub fn step_back() {
   var next = copy @bench
-  if @history.undo(edit next) { @saved.set(next) }
+  if @history.undo(edit next) { save(next) }
 }
 
 pub fn step_forward() {
   var next = copy @bench
-  if @history.redo(edit next) { @saved.set(next) }
+  if @history.redo(edit next) { save(next) }
 }
+
+// A drag can't outlive the specimen that it began on.
+fn save(next: Bench) {
+  cancel_drag()
+  @saved.set(next)
+}
+
+// Undoing past another tab's change would erase it.
+fn follow_other_tab() {
+  cancel_drag()
+  @history.clear()
+}
+
+pub fn begin_drag() { @dragged = @window }
+
+// This does nothing once a drag has been canceled.
+pub fn drag_to(moved: FitWindow) {
+  if @dragged is not none { @dragged = moved }
+}
+
+pub fn end_drag() {
+  if @dragged.take() is some(moved) { change(:set_window(moved)) }
+}
+
+pub fn cancel_drag() { @dragged = none }

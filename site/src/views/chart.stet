@@ -7,6 +7,8 @@ import ../state/prefs
 import ../state/work
 import ../words/display { plain }
 import ./plot { Axis, Glow, Grid, Marker }
+import ./window_bar { WindowBar }
+import ./window_grips { WindowGrips }
 
 pub view Chart() {
   <section class="panel chart-panel" aria-label="Curve">
@@ -31,8 +33,10 @@ pub view Chart() {
       <div class="plot">
         <Traces frame={focus.frame}/>
         <Landmarks frame={focus.frame}/>
+        <WindowGrips frame={focus.frame}/>
       </div>
     </div>
+    <WindowBar/>
   </section>
 }
 

@@ -42,3 +42,7 @@ pub fn path_of(tab: BrowserTab, selector: Str) -> Text {
 pub fn count_dots(tab: BrowserTab, class: Str) -> Int {
   path_of(tab, ".traces .dots{class}").bytes.count(byte => byte == 'M')
 }
+
+pub fn window_span(tab: BrowserTab) -> Text {
+  tab.texts(css(".window-span"))[0].replace("Readings ", "")
+}

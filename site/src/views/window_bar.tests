@@ -1,0 +1,32 @@
+import test_tabs { css }
+import ../rules/fixtures { ductile }
+import ./helpers { headline, open_with, window_span }
+
+with test_tabs
+
+test "the keys move the window, and Suggest brings back a plausible one" {
+  tab = open_with(ductile())
+  expect tab.texts(css(".window-bar > span")) == ["Readings 2–8", "R² 1.00000", "Plausible"]
+  tab.press_in("Last reading", "right")
+  expect tab.texts(css(".window-bar > span")) == ["Readings 2–9", "R² 0.89842", "Not straight"]
+  tab.reload()
+  expect tab.value("Last reading") == "9"
+  tab.click("Suggest")
+  expect tab.value("Last reading") == "8" and tab.is_disabled("Suggest")
+}
+
+test "the window keeps two readings" {
+  tab = open_with(ductile())
+  for _ in 0..9 { tab.press_in("First reading", "right") }
+  expect window_span(tab) == "7–8" and tab.value("First reading") == "7"
+  expect tab.is_visible("Under 5 readings")
+}
+
+test "a window on the falling part has no line, and the page says why" {
+  tab = open_with(ductile())
+  tab.click("Whole pull")
+  tab.type("Last reading", "12")
+  tab.type("First reading", "11")
+  expect (headline(tab, :stiffness), headline(tab, :offset_yield)) == ("No line", "No yield")
+  expect tab.has_text(css(".story"), "stress doesn't rise with strain")
+}
