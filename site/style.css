@@ -5,5 +5,6 @@
 @import "./styles/paste.css";
 @import "./styles/steps.css";
 @import "./styles/window.css";
+@import "./styles/map.css";
 
 @palette { color: #35c4f0; gray: cool }

@@ -6,6 +6,7 @@ import widgets/toasts
 import widgets/tooltips
 import ./state/work
 import ./views/chart { Chart }
+import ./views/second_opinion { SecondOpinion }
 import ./views/setup { Setup }
 import ./views/steps { Arithmetic, Steps }
 import ./views/top_bar { TopBar }
@@ -46,6 +47,7 @@ view Page() {
       <Steps/>
       <Chart/>
       <Arithmetic/>
+      <SecondOpinion/>
     </main>
     <toasts.ToastList/>
     <tooltips.Tooltips/>

@@ -43,15 +43,16 @@
 .console main {
   display: grid;
   grid-template:
-    "setup steps"
-    "setup chart"
-    "setup arithmetic" / 262px minmax(0, 1fr);
+    "setup steps steps" auto
+    "setup chart opinion" auto
+    "setup arithmetic opinion" minmax(232px, 1fr) / 262px minmax(0, 1.8fr) minmax(340px, 1fr);
   gap: 10px;
 }
 
 .setup { grid-area: setup; }
 .steps { grid-area: steps; }
 .arithmetic { grid-area: arithmetic; }
+.second-opinion { grid-area: opinion; }
 .chart-panel { grid-area: chart; }
 
 .top-bar { display: flex; flex-wrap: wrap; align-items: center; gap: 10px; padding: 10px 0; }

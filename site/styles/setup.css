@@ -5,6 +5,7 @@
 .note { color: var(--dim); font-size: 12.5px; line-height: 1.45; }
 
 .field { display: grid; grid-template-columns: 1fr 122px; align-items: center; gap: 6px; font-size: 13px; font-weight: 400; }
+.field > * { grid-column: auto; }
 .field input { min-width: 0; padding-inline: 0; font: 12.5px var(--mono); text-align: right; }
 .field .input { gap: 4px; padding-inline: 6px; }
 .field .muted { flex: none; font-size: 11.5px; }

@@ -29,6 +29,15 @@ pub fn brittle() -> Specimen {
   ])
 }
 
+// Its plausible windows are 0 to 4, 0 to 5 and 1 to 5. Python's statistics module puts their
+// yields at 566.67, 568.09 and 568.37 MPa.
+pub fn bowed() -> Specimen {
+  specimen_of([
+    (0.0, 0.0), (0.1, 100.0), (0.2, 200.0), (0.3, 300.0), (0.4, 400.0), (0.5, 480.0),
+    (0.7, 560.0), (0.9, 580.0), (5.0, 650.0),
+  ])
+}
+
 pub fn window(first: Size, last: Size) -> FitWindow { FitWindow { first, last } }
 
 pub fn indexes(points: [Point]) -> List<Int> { points.map(point => Int(point.index)) }

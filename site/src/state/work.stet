@@ -36,6 +36,7 @@ pub live own_verdict = judge(@figures, @limits)
 
 pub live strictness = @batch.strictness
 pub live survey = Survey(@curve, @offset, @strictness)
+pub live tally = @survey.tally(@limits)
 pub live suggestion = @survey.suggestion()
 pub live objection = @survey.standard.objection(@curve.within(@window), @interpretation.fit())
 

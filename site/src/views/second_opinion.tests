@@ -1,0 +1,71 @@
+import test_tabs { BrowserTab, css }
+import ../rules/fixtures { bowed, specimen_of }
+import ./helpers { enter, headline, open_with, path_of, window_span }
+
+with test_tabs
+
+fn open_bowed(limit: Str) -> BrowserTab {
+  tab = open_with(bowed())
+  enter(tab, "Yield at least", limit)
+  tab
+}
+
+// The map has a column for each of readings 1 to 4, and a row for each of 7 down to 3.
+fn point_at_window(tab: BrowserTab, first: Int, last: Int) {
+  box = tab.bounding_box(css(".cells"))
+  tab.point_at(
+    css(".cells"),
+    (F64(first) - 0.5) / 4.0 * box.width,
+    (7.5 - F64(last)) / 5.0 * box.height,
+  )
+}
+
+test "the map and the count show which windows pass" {
+  tab = open_bowed("567.5")
+  expect tab.texts(css(".votes li")) == ["Pass 2", "Fail 1"]
+  expect tab.texts(css(".opinion > *")) == [
+    "It depends on the line",
+    "Your window gives a fail. Of the 3 plausible windows, 67% say otherwise.",
+  ]
+  expect path_of(tab, ".cells .is-failed") == "M0 2h.88v.88h-.88z"
+}
+
+test "a verdict survives only if every window agrees" {
+  tab = open_bowed("566")
+  expect tab.texts(css(".opinion strong")) == ["The pass survives"]
+  enter(tab, "Yield at least", "568.2")
+  expect tab.texts(css(".opinion strong")) == ["It depends on the line"]
+  enter(tab, "Yield at least", "569")
+  expect tab.texts(css(".opinion strong")) == ["The fail survives"]
+}
+
+test "a stricter standard drops the bent windows" {
+  tab = open_bowed("567.5")
+  tab.click("Usual standard")
+  tab.click("Strict")
+  expect tab.texts(css(".votes li")) == ["Fail 1"]
+  expect tab.texts(css(".plausibility li"))[1..3]
+    == ["ends by the knee, at reading 7", "rises by at least 30% of the knee's 560.0 MPa"]
+  tab.press("escape")
+  tab.press_in("Last reading", "right")
+  expect tab.texts(css(".opinion strong")) == ["No plausible window agrees"]
+}
+
+test "pointing at a cell previews it, and clicking takes it" {
+  tab = open_bowed("567.5")
+  point_at_window(tab, 2, 6)
+  expect tab.texts(css(".readout")) == ["Readings 2–6 · 568.4 MPa · Pass"]
+  expect window_span(tab) == "1–5"
+  tab.pointer_down()
+  tab.pointer_up()
+  point_at_window(tab, 3, 4)
+  expect tab.has_text(css(".readout"), "Under 5 readings")
+  expect (window_span(tab), headline(tab, :verdict)) == ("2–6", "Pass")
+  expect tab.attribute(css(".sight"), "style") == "left: 37.5%; top: 30%;"
+}
+
+test "a curve with no straight part has no map, and doesn't claim to be safe" {
+  tab = open_with(specimen_of([(0.0, 0.0), (0.1, 300.0), (0.2, 320.0), (0.3, 330.0), (0.9, 335.0)]))
+  enter(tab, "Peak at least", "100")
+  expect tab.texts(css(".opinion strong")) == ["No window is plausible"]
+}

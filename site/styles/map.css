@@ -1,0 +1,56 @@
+/* The second opinion, and its map of windows. */
+.second-opinion { gap: 8px; }
+.inked { color: var(--ink); }
+
+.opinion { min-height: 68px; }
+.opinion strong { color: var(--ink); font-size: 19px; text-shadow: 0 0 18px color-mix(in srgb, var(--ink) 50%, transparent); }
+.opinion p { font-size: 13px; line-height: 1.45; }
+.standing-contested, .standing-overruled { --ink: var(--fit); }
+.standing-unopposed { --ink: var(--undecided); }
+
+.votes { display: flex; gap: 3px; margin: 0; padding: 0; list-style: none; }
+.votes li { flex-basis: 0; margin: 0; padding: 3px 6px 0 0; border-top: 5px solid; color: var(--ink); font: 12px var(--mono); white-space: nowrap; }
+
+.map {
+  display: grid;
+  flex: 1;
+  grid-template:
+    "left plot" minmax(270px, 1fr)
+    ". bottom" 36px / 48px minmax(0, 1fr);
+}
+
+.cells { overflow: clip; background: var(--screen); cursor: crosshair; touch-action: none; }
+.cells path { fill: var(--ink); }
+.shade-0 { opacity: 0.5; }
+.shade-1 { opacity: 0.66; }
+.shade-2 { opacity: 0.83; }
+
+/* A failing cell is smaller too, for anyone who can't tell it by its color. */
+.cells .is-failed { stroke: var(--screen); stroke-width: 0.2; }
+
+.sight {
+  position: absolute;
+  width: 17px;
+  height: 17px;
+  border: 2.5px solid var(--bright);
+  border-radius: 50%;
+  box-shadow: 0 0 0 2px var(--screen), 0 0 14px 2px var(--bright);
+  translate: -50% -50%;
+  pointer-events: none;
+}
+
+.sight.off { border-style: dotted; }
+.sight::before, .sight::after { content: ""; position: absolute; background: #ffffff40; }
+.sight::before { inset: calc(50% - 0.5px) -100vmax; }
+.sight::after { inset: -100vmax calc(50% - 0.5px); }
+
+.map-key { position: absolute; right: 8px; bottom: 6px; margin: 0; padding: 0; color: var(--dim); font-size: 11px; pointer-events: none; }
+.map-key li { display: flex; align-items: center; gap: 6px; margin: 0; }
+.map-key li::before { content: ""; width: 10px; height: 10px; }
+.map-key .yours::before { border: 2px solid var(--bright); border-radius: 50%; }
+.map-key .near::before { background: linear-gradient(90deg, var(--fail) 50%, var(--pass) 0); opacity: 0.5; }
+.map-key .blank::before { border: 1px solid #3a4d62; }
+.readout { overflow: hidden; text-align: center; text-overflow: ellipsis; white-space: nowrap; }
+
+.plausibility { --popover-width: 23rem; font-size: 13px; }
+.plausibility ul { margin: 6px 0; padding-left: 18px; list-style: disc; }
