@@ -11,22 +11,22 @@
 .votes { display: flex; gap: 3px; margin: 0; padding: 0; list-style: none; }
 .votes li { flex-basis: 0; margin: 0; padding: 3px 6px 0 0; border-top: 5px solid; color: var(--ink); font: 12px var(--mono); white-space: nowrap; }
 
+/* Its height is fixed, so that it holds still under a drag while the words around it change. */
 .map {
   display: grid;
-  flex: 1;
   grid-template:
-    "left plot" minmax(270px, 1fr)
+    "left plot" clamp(280px, 100dvh - 552px, 520px)
     ". bottom" 36px / 48px minmax(0, 1fr);
 }
 
 .cells { overflow: clip; background: var(--screen); cursor: crosshair; touch-action: none; }
 .cells path { fill: var(--ink); }
-.shade-0 { opacity: 0.5; }
-.shade-1 { opacity: 0.66; }
-.shade-2 { opacity: 0.83; }
+.shade-0 { opacity: calc(0.5 + var(--lift, 0)); }
+.shade-1 { opacity: calc(0.66 + var(--lift, 0)); }
+.shade-2 { opacity: calc(0.83 + var(--lift, 0)); }
 
 /* A failing cell is smaller too, for anyone who can't tell it by its color. */
-.cells .is-failed { stroke: var(--screen); stroke-width: 0.2; }
+.cells .is-failed { --lift: 0.22; stroke: var(--screen); stroke-width: 0.14; }
 
 .sight {
   position: absolute;
@@ -51,6 +51,17 @@
 .map-key .near::before { background: linear-gradient(90deg, var(--fail) 50%, var(--pass) 0); opacity: 0.5; }
 .map-key .blank::before { border: 1px solid #3a4d62; }
 .readout { overflow: hidden; text-align: center; text-overflow: ellipsis; white-space: nowrap; }
+
+.spread { display: grid; gap: 6px; margin-top: 4px; }
+.histogram { position: relative; height: 64px; margin-bottom: 14px; padding-top: 16px; border-bottom: 1px solid #3a4d62; }
+.histogram svg { display: block; width: 100%; height: 100%; }
+.histogram path { fill: var(--ink); opacity: 0.85; }
+.rule { position: absolute; inset-block: 0; border-left: 1px dashed; color: var(--dim); font: 11px / 14px var(--mono); }
+.rule span { position: absolute; left: 4px; white-space: nowrap; }
+.rule.flipped span { right: 5px; left: auto; }
+.rule.own { inset-block: 16px -15px; border-left: 2px solid; color: var(--bright); }
+.rule.own span { bottom: 0; }
+.extremes { display: flex; flex-wrap: wrap; justify-content: space-between; gap: 4px; }
 
 .plausibility { --popover-width: 23rem; font-size: 13px; }
 .plausibility ul { margin: 6px 0; padding-left: 18px; list-style: disc; }

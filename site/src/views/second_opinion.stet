@@ -9,6 +9,7 @@ import ../state/work
 import ../words/display { plain }
 import ../words/judgment { opinion }
 import ./window_map { WindowMap }
+import ./yield_spread { YieldSpread }
 
 pub view SecondOpinion() {
   live atlas = Atlas.of(work.survey)
@@ -22,6 +23,7 @@ pub view SecondOpinion() {
     if @atlas is some(atlas) {
       <Votes/>
       <WindowMap atlas={atlas}/>
+      <YieldSpread/>
     }
   </section>
 }

@@ -64,6 +64,19 @@ test "pointing at a cell previews it, and clicking takes it" {
   expect tab.attribute(css(".sight"), "style") == "left: 37.5%; top: 30%;"
 }
 
+test "the histogram places each yield and the limit, and its extremes can be tried" {
+  tab = open_bowed("567.5")
+
+  // The yields are at 4.5%, 80.3% and 95.5% of a span that has a twentieth added at each end.
+  expect path_of(tab, ".histogram .is-failed") == "M4 100V7h1.6V100z"
+  expect path_of(tab, ".histogram .is-pass") == "M80 100V7h1.6V100zM94 100V7h1.6V100z"
+  expect tab.attribute(css(".rule.limit"), "style") == "left: 48.97%;"
+  tab.click("Highest 568.4 MPa")
+  expect window_span(tab) == "2–6" and tab.attribute(css(".rule.own"), "style") == "left: 95.45%;"
+  tab.click("Lowest 566.7 MPa")
+  expect window_span(tab) == "1–5"
+}
+
 test "a curve with no straight part has no map, and doesn't claim to be safe" {
   tab = open_with(specimen_of([(0.0, 0.0), (0.1, 300.0), (0.2, 320.0), (0.3, 330.0), (0.9, 335.0)]))
   enter(tab, "Peak at least", "100")
