@@ -6,5 +6,6 @@
 @import "./styles/steps.css";
 @import "./styles/window.css";
 @import "./styles/map.css";
+@import "./styles/readings.css";
 
 @palette { color: #35c4f0; gray: cool }

@@ -4,8 +4,10 @@ import site
 import widgets/shortcuts { Command }
 import widgets/toasts
 import widgets/tooltips
+import ./state/focus
 import ./state/work
 import ./views/chart { Chart }
+import ./views/readings { Readings }
 import ./views/second_opinion { SecondOpinion }
 import ./views/setup { Setup }
 import ./views/steps { Arithmetic, Steps }
@@ -48,6 +50,7 @@ view Page() {
       <Chart/>
       <Arithmetic/>
       <SecondOpinion/>
+      <Readings key="{focus.place.0}-{focus.place.1}"/>
     </main>
     <toasts.ToastList/>
     <tooltips.Tooltips/>

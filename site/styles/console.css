@@ -45,7 +45,8 @@
   grid-template:
     "setup steps steps" auto
     "setup chart opinion" auto
-    "setup arithmetic opinion" minmax(232px, 1fr) / 262px minmax(0, 1.8fr) minmax(340px, 1fr);
+    "setup arithmetic opinion" minmax(232px, 1fr)
+    "readings readings readings" auto / 262px minmax(0, 1.8fr) minmax(340px, 1fr);
   gap: 10px;
 }
 
@@ -53,6 +54,7 @@
 .steps { grid-area: steps; }
 .arithmetic { grid-area: arithmetic; }
 .second-opinion { grid-area: opinion; }
+.readings { grid-area: readings; }
 .chart-panel { grid-area: chart; }
 
 .top-bar { display: flex; flex-wrap: wrap; align-items: center; gap: 10px; padding: 10px 0; }

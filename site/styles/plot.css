@@ -30,6 +30,8 @@
 .lit, .lit-halo { --ink: var(--bright); }
 .dots.lit { stroke-width: 5.5; }
 .dots.lit-halo { stroke-width: 15; opacity: 0.2; }
+.dots.excluded { --ink: var(--fail); stroke-width: 10; }
+.dots.hollow { --ink: var(--screen); stroke-width: 6; }
 .dots.after-break { --ink: #61758a; stroke-width: 5; }
 
 .axis { position: relative; color: var(--dim); font-size: 11px; line-height: 1.2; }
@@ -82,3 +84,4 @@
 .legend li { display: flex; align-items: center; gap: 6px; margin: 0; color: var(--dim); }
 .legend li::before { content: ""; width: 14px; height: 2px; background: var(--ink); }
 .legend .lit::before { width: 6px; height: 6px; border-radius: 50%; box-shadow: 0 0 6px 1px; }
+.legend .excluded::before { width: 10px; height: 10px; border: 2px solid var(--fail); border-radius: 50%; }

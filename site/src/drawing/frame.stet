@@ -20,11 +20,15 @@ pub fn Frame.whole(curve: Curve) -> Frame {
 pub fn Frame.knee(curve: Curve, offset: F64) -> Frame {
   rise = find_rise(curve)
   knee = rise.last() else return Frame.whole(curve)
-  early = curve.excluded.filter(point => point.index < knee.index) + rise
+  next = curve.points.get(rise.size) else knee
+
+  // It makes room for readings that were excluded from the rise, unless they're wildly far off.
+  sane = Span.around(rise.map(point => point.strain)).padded(1.0, 1.0)
+  early = curve.excluded.filter(point => point.index < next.index and sane.has(point.strain)) + rise
   near = Span.around(early.map(point => point.strain)).padded(0.04, 0.28)
   further = max(offset - usual_offset, 0.0) / 100.0 * 1.2
   strain = Span { ..near, high: max(near.high + further, near.low + offset / 100.0 * 1.5) }
-  shown = (curve.points + curve.excluded).filter(point => strain.has(point.strain))
+  shown = curve.points.filter(point => strain.has(point.strain))
   Frame { strain, stress: stress_span(shown) }
 }
 
@@ -67,6 +71,15 @@ pub fn Frame.trace(self, points: [Point]) -> Text {
 pub fn Frame.dots(self, points: [Point]) -> Text {
   shown = @thinned(points.filter(point => @has(point)))
   shown.map(point => "M{@place(point.strain, point.stress)}h0").join("")
+}
+
+// The same, except that a point outside the frame is drawn on its edge, so none is out of sight.
+pub fn Frame.dots_kept_in_sight(self, points: [Point]) -> Text {
+  @dots(points.map(point => Point {
+    ..point,
+    strain: point.strain.clamp(@strain.low, @strain.high),
+    stress: point.stress.clamp(@stress.low, @stress.high),
+  }))
 }
 
 // The part of a line that's in the frame and above zero stress.

@@ -10,6 +10,7 @@ test "a trace runs out of the frame, but dots and lines stop at it" {
   points = Curve(ductile()).points
   expect frame.trace(points[8..11]) == "M60.00 24.00L70.00 22.00L500.00 0.00"
   expect frame.dots(points[8..11]) == "M60.00 24.00h0M70.00 22.00h0"
+  expect frame.dots_kept_in_sight(points[9..11]) == "M70.00 22.00h0M100.00 0.00h0"
   expect frame.line(Line { foot: 0.0025, stiffness: 100_000.0 }) == "M25.00 100.00L75.00 0.00"
   expect frame.line(Line { foot: -0.01, stiffness: 10_000.0 }) == "M0.00 80.00L100.00 60.00"
 }

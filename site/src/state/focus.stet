@@ -18,7 +18,7 @@ data Pick { place: (Size, Size), index: Size }
 
 var pick: Pick? = none
 
-live place = (work.bench.chosen, work.batch.chosen)
+pub live place = (work.bench.chosen, work.batch.chosen)
 
 pub live inspected = match @pick {
   some(picked) if picked.place == @place and picked.index < work.specimen.reading_count() =>
@@ -53,8 +53,8 @@ pub fn select(wanted: Step) {
 
 pub fn set_zoom(wanted: Zoom) { @zoom = wanted }
 
-pub fn inspect(index: Size) {
+pub fn inspect(index: Size, wanted: Step) {
   @pick = Pick { place: @place, index }
-  if @step != :strain { @step = :stress }
+  @step = wanted
   if not @frame.has(point_at(work.specimen, index)) { @zoom = :whole }
 }

@@ -19,6 +19,7 @@ pub view Chart() {
         <li class="fit">"Fitted line"</li>
         <li class="offset">"{plain(work.offset)}% offset"</li>
         <li class="lit">"Behind this result"</li>
+        if not work.curve.excluded.is_empty() { <li class="excluded">"Excluded"</li> }
       </ul>
       <div class="segmented" role="group" aria-label="Zoom">
         for zoom in Zoom.all {
@@ -82,6 +83,9 @@ view Traces(frame: Frame) {
     lit = frame.dots(focus.working.readings)
     <path class="dots lit-halo" d={lit}/>
     <path class="dots lit" d={lit}/>
+    excluded = frame.dots_kept_in_sight(work.curve.excluded)
+    <path class="dots excluded" d={excluded}/>
+    <path class="dots hollow" d={excluded}/>
   </svg>
 }
 

@@ -3,6 +3,7 @@ import widgets/tabs
 import ../state/focus
 import ../state/work
 import ../words/working { Step }
+import ./readings { ExcludeButton }
 
 pub view Steps() {
   <tabs.Tabs
@@ -28,6 +29,9 @@ pub view Arithmetic() {
   <tabs.Panel id="steps" class="panel arithmetic is-{work.own_verdict.name} step-{focus.step.name}">
     <header>
       <h2 id="arithmetic">"Working: {focus.step.label}"</h2>
+      if focus.step is :stress | :strain {
+        <ExcludeButton index={focus.inspected}>" reading {focus.inspected + 1}"</ExcludeButton>
+      }
       <small class="muted">"Rounded for display only"</small>
     </header>
     <p class="story">{focus.working.story}</p>

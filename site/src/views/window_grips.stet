@@ -85,5 +85,7 @@ pub view WindowGrips(frame: Frame) {
 
 fn pick(screen: Screen, event: PointerEvent) {
   point = screen.nearest(work.curve.every_point(), event.x, event.y) else return
-  if screen.distance(point, event.x, event.y) <= pick_reach { focus.inspect(point.index) }
+  if screen.distance(point, event.x, event.y) <= pick_reach {
+    focus.inspect(point.index, if focus.step == :strain { :strain } else { :stress })
+  }
 }

@@ -1,5 +1,5 @@
 // The working for the results that depend on where the line is drawn.
-import ../rules/curve { Point }
+import ../rules/curve { Point, point_at }
 import ../rules/fit { Fit, NoFit }
 import ../rules/offset_yield { Crossing, Line }
 import ./display { Display, plain }
@@ -7,8 +7,7 @@ import ./working { Subject, Sum, Working, span_of }
 
 pub fn slack(subject: Subject, display: Display) -> Working {
   fit = subject.interpretation.fit() else return unfitted("No line", subject)
-  readings = subject.curve.within(subject.window)
-  top = readings[readings.size - 1]
+  example = point_at(subject.specimen, subject.inspected)
   zero = display.show(:strain, fit.slack())
   elastic = "{display.show(:stress, fit.mean_stress)} ÷ {display.show(:stiffness, fit.stiffness)}"
   Working {
@@ -25,13 +24,13 @@ pub fn slack(subject: Subject, display: Display) -> Working {
         zero,
       ),
       Sum(
-        "Reading {top.index + 1}",
+        "Reading {example.index + 1}",
         "ε − ε₀",
-        "{display.show(:strain, top.strain)} − {bracketed(zero)}",
-        display.show(:strain, top.strain - fit.slack()),
+        "{display.show(:strain, example.strain)} − {bracketed(zero)}",
+        display.show(:strain, example.strain - fit.slack()),
       ),
     ],
-    readings,
+    readings: subject.curve.within(subject.window) + [example],
   }
 }
 
