@@ -80,6 +80,20 @@
 .marker.above span { top: -24px; }
 .marker.flipped span { right: 12px; left: auto; }
 
+.pinned { --ink: var(--offset); stroke-width: 1; stroke-dasharray: 3 5; opacity: 0.8; }
+
+.flag {
+  display: inline-block;
+  width: 15px;
+  border-radius: 4px;
+  background: var(--offset);
+  color: var(--screen);
+  font: 700 11px / 15px var(--mono);
+  text-align: center;
+}
+
+.plot .flag { position: absolute; box-shadow: 0 0 0 2px var(--screen); translate: -50% -50%; pointer-events: none; }
+
 .legend { display: flex; flex-wrap: wrap; gap: 2px 14px; margin: 0; padding: 0; font-size: 12px; }
 .legend li { display: flex; align-items: center; gap: 6px; margin: 0; color: var(--dim); }
 .legend li::before { content: ""; width: 14px; height: 2px; background: var(--ink); }

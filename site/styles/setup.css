@@ -12,8 +12,21 @@
 .field .segmented { width: 100%; }
 .field .segmented button { flex: 1; padding-inline: 0; }
 
-.specimens { display: grid; gap: 2px; margin: 0; padding: 0; }
-.specimens li { display: flex; align-items: center; gap: 8px; min-width: 0; margin: 0; }
-.specimens .plain { flex: 1; padding: 4px 8px; border-radius: 6px; overflow-wrap: anywhere; }
-.specimens .plain:hover { background: var(--muted); }
-.specimens .plain[aria-pressed="true"] { background: #45d4ff1c; color: var(--curve); }
+.choices { display: grid; gap: 2px; margin: 0; padding: 0; }
+.choices li { display: flex; align-items: center; gap: 4px; min-width: 0; margin: 0; }
+
+.choices .plain {
+  display: flex;
+  flex: 1;
+  flex-wrap: wrap;
+  align-items: baseline;
+  gap: 0 6px;
+  padding: 4px 6px;
+  border-radius: 6px;
+  font-size: 13px;
+  overflow-wrap: anywhere;
+}
+
+.choices .plain:hover { background: var(--muted); }
+.choices .plain[aria-pressed="true"] { background: #45d4ff1c; color: var(--curve); }
+.outcome { margin-left: auto; color: var(--foreground); font: 11.5px var(--mono); }

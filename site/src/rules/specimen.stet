@@ -24,12 +24,30 @@ pub data Dimensions is Json { section: Section, gauge_length: Millimeters }
 // The stretch that's taken as straight. It names readings by index, and includes both ends.
 pub data FitWindow is Json { first: Size, last: Size } where first < last
 
+pub table Letter | label: Str {
+  a              | "A"
+  b              | "B"
+  c              | "C"
+  d              | "D"
+  e              | "E"
+  f              | "F"
+  g              | "G"
+  h              | "H"
+}
+
+pub Letter is Json
+
+// A pin keeps the judgment calls. Its figures follow the dimensions and the offset, as all others
+// do.
+pub data Pin is Json { letter: Letter, window: FitWindow, excluded: Set<Int> }
+
 pub data Specimen is Json {
   name: Text,
   recording: Frozen<Recording>,
   dimensions: Dimensions,
   window: FitWindow = FitWindow { first: 0, last: 1 },
   excluded: Set<Int> = Set(),
+  pins: List<Pin> = [],
   is_invented: Bool = false,
 } where window.last < recording.readings.size
 
@@ -38,6 +56,9 @@ pub type Change =
   | measure(Dimensions)
   | exclude(List<Int>)
   | restore(List<Int>)
+  | pin
+  | unpin(Letter)
+  | recall(Letter)
 
 // In square millimeters.
 pub fn Section.area(self) -> F64 {
@@ -61,8 +82,20 @@ pub fn Specimen.millimeters(self, index: Int) -> F64 {
   @recording.readings[index].extension * @recording.extension_unit.millimeters
 }
 
+pub fn Specimen.matches(self, pin: Pin) -> Bool {
+  pin.window == @window and pin.excluded == @excluded
+}
+
+// There's none if this interpretation is pinned already, or if the letters have run out.
+pub fn Specimen.next_pin(self) -> Pin? {
+  if @pins.any(pin => @matches(pin)) { return none }
+  letter = try Letter.all.first_where(letter => @pins.all(pin => pin.letter != letter))
+  Pin { letter, window: @window, excluded: @excluded }
+}
+
 pub fn Specimen.apply(edit self, change: Change) {
   claim identical(@recording, old @recording)
+  claim change is :pin | :unpin(_) or identical(@pins, old @pins)
   claim if change is :exclude(indexes) {
     every index: Int {
       @excluded.has(index) == ((old @excluded).has(index) or indexes.has(index))
@@ -80,6 +113,12 @@ pub fn Specimen.apply(edit self, change: Change) {
     :measure(dimensions) => @dimensions = dimensions
     :exclude(indexes) => for index in indexes { @excluded.add(index) }
     :restore(indexes) => for index in indexes { @excluded.swap_remove(index) }
+    :pin => @pins.push(@next_pin() else return)
+    :unpin(letter) => @pins.retain(pin => pin.letter != letter)
+    :recall(letter) => {
+      pin = @pins.first_where(pin => pin.letter == letter) else return
+      (@window, @excluded) = (pin.window, pin.excluded)
+    }
   }
 }
 

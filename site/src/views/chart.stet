@@ -2,6 +2,7 @@
 // ruler under them, so the curve never moves away from a pointer that's dragging along it.
 import ../drawing/frame { Frame }
 import ../rules/offset_yield { Line }
+import ../state/comparisons
 import ../state/focus { Zoom }
 import ../state/prefs
 import ../state/work
@@ -73,6 +74,11 @@ view Traces(frame: Frame) {
     aria-label="Stress against strain"
   >
     <path class="dots after-break" d={frame.dots(work.curve.after_break)}/>
+    for at, pinned in comparisons.pinned key at {
+      if pinned.interpretation.offset_line() is some(line) {
+        <path class="core pinned" d={frame.line(line)}/>
+      }
+    }
     <Glow class="curve" path={@curve_path}/>
     <path class="dots curve" d={@reading_dots}/>
     if work.interpretation.offset_line() is some(line) {
@@ -90,6 +96,19 @@ view Traces(frame: Frame) {
 }
 
 view Landmarks(frame: Frame) {
+  // Pinned lines lie close together, so each has its letter at a different height.
+  for at, pin in work.specimen.pins key pin.letter.name {
+    line = comparisons.pinned.get(at)?.interpretation.offset_line() else continue
+    stress = frame.stress.high * (0.6 - 0.07 * F64(at))
+    if not frame.strain.has(line.strain_at(stress)) { continue }
+    <span
+      class="flag"
+      style.left="{frame.x(line.strain_at(stress))}%"
+      style.top="{frame.y(stress)}%"
+    >
+      {pin.letter.label}
+    </span>
+  }
   if work.interpretation.crossing() is some(crossing) {
     <Marker class="offset" frame={frame} strain={crossing.strain} stress={crossing.stress}>
       "Yield {prefs.display.show(:stress, crossing.stress)}"

@@ -6,6 +6,7 @@ import ../rules/verdict { Criterion, Megapascals }
 import ../state/work
 import ../words/verdict_working { quantity_of }
 import ./fields { AmountField, DimensionFields, IconButton, refuse }
+import ./pins { Pins }
 
 pub view Setup() {
   <div class="setup">
@@ -18,6 +19,7 @@ pub view Setup() {
       />
     </section>
     <Limits/>
+    <Pins/>
   </div>
 }
 
@@ -25,7 +27,7 @@ view Specimens() {
   <section class="panel" aria-label="Specimens">
     <h2>"Specimens"</h2>
     if not work.batch.note.is_empty() { <p class="note">"Invented. {work.batch.note}"</p> }
-    <ul class="specimens">
+    <ul class="choices specimens">
       for at, specimen in work.batch.specimens key at {
         <li>
           <button

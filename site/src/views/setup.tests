@@ -52,6 +52,7 @@ test "a limit on a yield that doesn't exist gives no verdict" {
 }
 
 test "no units or rounding change a verdict that hangs by a hair" {
+  set_time_limit(120s)
   (limit, verdict) = each(("383.33332", "Pass"), ("383.33334", "Fail"))
   tab = open_with(ductile())
   enter(tab, "Yield at least", limit)

@@ -59,6 +59,11 @@ pub view WindowMap(atlas: Atlas) {
           <path class="is-{layer.verdict.name} shade-{layer.shade}" d={layer.path}/>
         }
       </svg>
+      for pin in work.specimen.pins key pin.letter.name {
+        spot = atlas.spot(pin.window)
+        if spot.is_off { continue }
+        <span class="flag" style.left="{spot.x}%" style.top="{spot.y}%">{pin.letter.label}</span>
+      }
       own = atlas.spot(work.window)
       <div class="sight" class.off={own.is_off} style.left="{own.x}%" style.top="{own.y}%"></div>
       <ul class="map-key">
@@ -85,7 +90,7 @@ view Readout(window: FitWindow) {
   verdict = judge(figures, work.limits)
 
   "Readings {span_of(window)} · "
-  "{figures.yield_strength.map(strength => prefs.display.show(:stress, strength)) else "No yield"} · "
+  "{prefs.display.show_yield(figures.yield_strength)} · "
   <b class="inked is-{verdict.name}">{verdict.label}</b>
   if work.survey.standard.objection(work.curve.within(window), interpretation.fit())
       is some(objection) {

@@ -41,6 +41,10 @@ pub fn Display.show(self, quantity: Quantity, value: F64) -> Text {
   "{@number(quantity, value)}{space}{@unit(quantity)}"
 }
 
+pub fn Display.show_yield(self, strength: F64?) -> Text {
+  @show(:stress, strength else return "No yield")
+}
+
 pub fn Display.ratio(self, value: F64) -> Text { significant(value, @digits) }
 
 // What somebody has typed, such as a limit, is shown in full whatever the rounding.

@@ -1,0 +1,22 @@
+// The other interpretations that the open one is compared with.
+import ../rules/curve { Curve }
+import ../rules/interpretation { Interpretation, Offset, interpret }
+import ../rules/specimen { Specimen }
+import ../rules/verdict { Figures }
+import ./work
+
+pub data Worked { curve: Curve, interpretation: Interpretation, figures: Figures }
+
+fn work_through(specimen: Specimen, offset: Offset) -> Worked {
+  curve = Curve(specimen)
+  interpretation = interpret(curve, specimen.window, offset)
+  Worked { figures: Figures(curve, interpretation), curve, interpretation }
+}
+
+// There's one for each of the open specimen's pins.
+pub live pinned = work.specimen.pins.map(pin => {
+  work_through(
+    Specimen { ..work.specimen, window: pin.window, excluded: pin.excluded },
+    work.offset,
+  )
+})

@@ -1,0 +1,33 @@
+import test_tabs { css }
+import ../rules/fixtures { bowed, ductile }
+import ./helpers { enter, headline, open_with, path_of, window_span }
+
+with test_tabs
+
+test "a pin keeps its line as the window moves, and is judged by the latest limits" {
+  tab = open_with(bowed())
+  (line, place) = (path_of(tab, ".traces .offset .core"), tab.attribute(css(".sight"), "style"))
+  tab.click("Pin this one")
+  expect tab.is_disabled("Pin this one")
+  tab.click("Highest 568.4 MPa")
+  expect path_of(tab, ".traces .pinned") == line and path_of(tab, ".traces .offset .core") != line
+  expect tab.attribute(css(".cells .flag"), "style") == place
+  tab.click("Pin this one")
+  enter(tab, "Yield at least", "567.5")
+  expect tab.texts(css(".pins .name")) == ["A 1–5", "B 2–6"]
+  expect tab.texts(css(".pins .outcome")) == ["566.7 MPa Fail", "568.4 MPa Pass"]
+  tab.click("Unpin A")
+  tab.reload()
+  expect tab.texts(css(".pins .name")) == ["B 2–6"]
+}
+
+test "recalling a pin brings back its window and its exclusions" {
+  tab = open_with(ductile())
+  tab.click("Exclude reading 9")
+  tab.click("Pin this one")
+  tab.click("Restore all")
+  tab.press_in("First reading", "right")
+  expect tab.texts(css(".pins .outcome")) == ["380.8 MPa No verdict"]
+  tab.click(css(".pins .plain"))
+  expect (window_span(tab), headline(tab, :offset_yield)) == ("2–8", "380.8 MPa")
+}
