@@ -1,6 +1,6 @@
 import test_tabs { css, open_tab, wait }
 import ./rules/fixtures { ductile }
-import ./views/helpers { enter, open_with, paste }
+import ./views/helpers { add_sister, enter, open_with }
 
 with test_tabs
 
@@ -35,11 +35,9 @@ test "a removal can be undone and redone" {
 
 test "removing a sister leaves the others" {
   tab = open_tab("/")
-  paste(tab, ductile())
-  tab.click("Add as a sister of Bar 1")
-  tab.click("Work it out")
+  add_sister(tab, ductile())
   tab.click("Remove Specimen 1")
-  expect tab.texts(css(".specimens .plain")) == ["Bar 1", "Bar 2", "Bar 3"]
+  expect tab.texts(css(".specimens .name")) == ["Bar 1", "Bar 2", "Bar 3"]
   expect not tab.is_visible("Remove Bar 3")
 }
 

@@ -34,6 +34,11 @@
 .curve { --ink: var(--curve); }
 .fit { --ink: var(--fit); }
 .offset { --ink: var(--offset); }
+.sister-0 { --ink: #7f9dff; }
+.sister-1 { --ink: #c3e86b; }
+.sister-2 { --ink: #ff94c8; }
+.sister-3 { --ink: #e0b896; }
+.sister-4 { --ink: #d5dee8; }
 .is-pass { --ink: var(--pass); }
 .is-failed { --ink: var(--fail); }
 .is-undecided { --ink: var(--undecided); }

@@ -80,6 +80,8 @@
 .marker.above span { top: -24px; }
 .marker.flipped span { right: 12px; left: auto; }
 
+.sister { opacity: 0.55; }
+.sister .core { stroke-width: 1; }
 .pinned { --ink: var(--offset); stroke-width: 1; stroke-dasharray: 3 5; opacity: 0.8; }
 
 .flag {

@@ -30,3 +30,5 @@
 .choices .plain:hover { background: var(--muted); }
 .choices .plain[aria-pressed="true"] { background: #45d4ff1c; color: var(--curve); }
 .outcome { margin-left: auto; color: var(--foreground); font: 11.5px var(--mono); }
+.specimens input { --primary: var(--ink); flex: none; accent-color: var(--ink); }
+.specimens input:disabled { --ink: var(--curve); }

@@ -36,6 +36,21 @@ fn stress_span(points: [Point]) -> Span {
   Span.around(points.map(point => point.stress) + [0.0]).padded(0.04, 0.12)
 }
 
+// Makes room for another curve, whose strains read `shift` higher. The frame always grows upward
+// if it has to, and to the right only if it `may_widen`.
+pub fn Frame.make_room(edit self, points: [Point], shift: F64, may_widen: Bool) {
+  for point in points {
+    strain = point.strain - shift
+    if may_widen { @strain.high = max(@strain.high, strain) }
+    if @strain.has(strain) { @stress.high = max(@stress.high, point.stress * 1.04) }
+  }
+}
+
+// The frame for a curve whose strains all read higher by this much.
+pub fn Frame.shifted(self, strain: F64) -> Frame {
+  Frame { ..self, strain: Span { low: @strain.low + strain, high: @strain.high + strain } }
+}
+
 pub fn Frame.x(self, strain: F64) -> F64 { @strain.percent(strain) }
 
 pub fn Frame.y(self, stress: F64) -> F64 { 100.0 - @stress.percent(stress) }

@@ -21,3 +21,11 @@ test "the whole frame has every reading, whichever are excluded" (excluded: List
     point => Frame.whole(curve).has(point)
   )
 }
+
+test "a frame makes room for a stronger sister" {
+  var small = Frame { ..frame, stress: Span { low: 0.0, high: 100.0 } }
+  small.make_room(Curve(ductile()).points, 0.0, false)
+  expect small.strain == frame.strain and 390.0 < small.stress.high < 420.0
+  small.make_room(Curve(ductile()).points, 0.0, true)
+  expect Curve(ductile()).points.all(point => small.has(point))
+}

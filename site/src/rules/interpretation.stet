@@ -33,6 +33,9 @@ pub fn Interpretation.fit(self) -> Fit? {
   }
 }
 
+// Without a line, strain is left uncorrected.
+pub fn Interpretation.slack(self) -> F64 { @fit()?.slack() else 0.0 }
+
 pub fn Interpretation.offset_line(self) -> Line? {
   match self {
     :unfitted(_) => none

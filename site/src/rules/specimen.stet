@@ -48,6 +48,8 @@ pub data Specimen is Json {
   window: FitWindow = FitWindow { first: 0, last: 1 },
   excluded: Set<Int> = Set(),
   pins: List<Pin> = [],
+  // Whether it's drawn while one of its sisters is open.
+  is_overlaid: Bool = true,
   is_invented: Bool = false,
 } where window.last < recording.readings.size
 
@@ -56,6 +58,7 @@ pub type Change =
   | measure(Dimensions)
   | exclude(List<Int>)
   | restore(List<Int>)
+  | overlay(Bool)
   | pin
   | unpin(Letter)
   | recall(Letter)
@@ -113,6 +116,7 @@ pub fn Specimen.apply(edit self, change: Change) {
     :measure(dimensions) => @dimensions = dimensions
     :exclude(indexes) => for index in indexes { @excluded.add(index) }
     :restore(indexes) => for index in indexes { @excluded.swap_remove(index) }
+    :overlay(is_overlaid) => @is_overlaid = is_overlaid
     :pin => @pins.push(@next_pin() else return)
     :unpin(letter) => @pins.retain(pin => pin.letter != letter)
     :recall(letter) => {

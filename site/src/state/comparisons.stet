@@ -20,3 +20,10 @@ pub live pinned = work.specimen.pins.map(pin => {
     work.offset,
   )
 })
+
+// There's one for each specimen in the batch, including the open one.
+pub live sisters = work.batch.specimens.map(specimen => work_through(specimen, work.offset))
+
+pub fn is_overlaid(at: Size) -> Bool {
+  at != work.batch.chosen and work.batch.specimens[at].is_overlaid
+}

@@ -2,6 +2,7 @@
 import ../drawing/frame { Frame }
 import ../rules/curve { point_at }
 import ../words/working { Step, Subject, work_out }
+import ./comparisons
 import ./prefs
 import ./work
 
@@ -26,8 +27,8 @@ pub live inspected = match @pick {
   else => work.window.last
 }
 
-pub live whole_frame = Frame.whole(work.curve)
-live knee_frame = Frame.knee(work.curve, work.offset)
+live whole_frame = with_sisters(Frame.whole(work.curve), :whole)
+live knee_frame = with_sisters(Frame.knee(work.curve, work.offset), :knee)
 pub live frame = if @zoom == :knee { @knee_frame } else { @whole_frame }
 
 live subject = Subject {
@@ -42,6 +43,17 @@ live subject = Subject {
 
 pub live workings = Step.all.map(each_step => work_out(each_step, @subject, prefs.display))
 pub live working = @workings[Int(@step)]
+
+// This goes by the saved window's slack, so that the frame holds still during a drag.
+fn with_sisters(take own: Frame, kind: Zoom) -> Frame {
+  own_slack = comparisons.sisters[work.batch.chosen].interpretation.slack()
+  for at, sister in comparisons.sisters {
+    if not comparisons.is_overlaid(at) { continue }
+    own.make_room(sister.curve.points, sister.interpretation.slack() - own_slack, kind == :whole)
+  }
+
+  own
+}
 
 // The chart zooms out if that's what it takes to show the readings behind the step.
 pub fn select(wanted: Step) {

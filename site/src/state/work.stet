@@ -30,7 +30,7 @@ pub live limits = @batch.limits
 pub live curve = Curve(@specimen)
 pub live window = @dragged else @specimen.window
 pub live interpretation = interpret(@curve, @window, @offset)
-pub live slack = @interpretation.fit()?.slack() else 0.0
+pub live slack = @interpretation.slack()
 pub live figures = Figures(@curve, @interpretation)
 pub live own_verdict = judge(@figures, @limits)
 

@@ -8,6 +8,7 @@ import ../state/prefs
 import ../state/work
 import ../words/display { plain }
 import ./plot { Axis, Glow, Grid, Marker }
+import ./specimens { sister_inks }
 import ./window_bar { WindowBar }
 import ./window_grips { WindowGrips }
 
@@ -17,6 +18,11 @@ pub view Chart() {
       <h2>"Curve"</h2>
       <ul class="legend">
         <li class="curve">{work.specimen.name}</li>
+        for at, sister in work.batch.specimens key at {
+          if comparisons.is_overlaid(at) {
+            <li class="sister-{at % sister_inks}">{sister.name}</li>
+          }
+        }
         <li class="fit">"Fitted line"</li>
         <li class="offset">"{plain(work.offset)}% offset"</li>
         <li class="lit">"Behind this result"</li>
@@ -74,6 +80,11 @@ view Traces(frame: Frame) {
     aria-label="Stress against strain"
   >
     <path class="dots after-break" d={frame.dots(work.curve.after_break)}/>
+    for at, sister in comparisons.sisters key at {
+      if not comparisons.is_overlaid(at) { continue }
+      aligned = frame.shifted(sister.interpretation.slack() - work.slack)
+      <Glow class="sister sister-{at % sister_inks}" path={aligned.trace(sister.curve.points)}/>
+    }
     for at, pinned in comparisons.pinned key at {
       if pinned.interpretation.offset_line() is some(line) {
         <path class="core pinned" d={frame.line(line)}/>

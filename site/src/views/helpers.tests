@@ -24,6 +24,12 @@ pub fn open_with(specimen: Specimen) -> BrowserTab {
   tab
 }
 
+pub fn add_sister(tab: BrowserTab, specimen: Specimen) {
+  paste(tab, specimen)
+  tab.click(css("dialog [type=checkbox]"))
+  tab.click("Work it out")
+}
+
 pub fn enter(tab: BrowserTab, field: Str, text: Str) {
   tab.type(field, text)
   tab.press("enter")

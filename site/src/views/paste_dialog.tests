@@ -6,7 +6,7 @@ with test_tabs
 
 test "pasted readings become a test of their own" {
   tab = open_with(ductile())
-  expect tab.texts(css(".specimens .plain")) == ["Specimen 1"]
+  expect tab.texts(css(".specimens .name")) == ["Specimen 1"]
   expect tab.texts(css(".marker.offset")) == ["Yield 383.3 MPa"]
 }
 
@@ -16,7 +16,7 @@ test "a sister joins the open test" {
   tab.type("Name", " Bar 4 ")
   tab.click("Add as a sister of Bar 1")
   tab.click("Work it out")
-  expect tab.texts(css(".specimens .plain")) == ["Bar 1", "Bar 2", "Bar 3", "Bar 4"]
+  expect tab.texts(css(".specimens .name")) == ["Bar 1", "Bar 2", "Bar 3", "Bar 4"]
   expect tab.value("Width") == "5"
 }
 

@@ -1,12 +1,11 @@
 // The panels in which a technician says what was pulled, and what it has to meet.
-import icons { Icon }
-import widgets/toasts
 import ../rules/interpretation { Offset }
 import ../rules/verdict { Criterion, Megapascals }
 import ../state/work
 import ../words/verdict_working { quantity_of }
-import ./fields { AmountField, DimensionFields, IconButton, refuse }
+import ./fields { AmountField, DimensionFields, refuse }
 import ./pins { Pins }
+import ./specimens { Specimens }
 
 pub view Setup() {
   <div class="setup">
@@ -21,36 +20,6 @@ pub view Setup() {
     <Limits/>
     <Pins/>
   </div>
-}
-
-view Specimens() {
-  <section class="panel" aria-label="Specimens">
-    <h2>"Specimens"</h2>
-    if not work.batch.note.is_empty() { <p class="note">"Invented. {work.batch.note}"</p> }
-    <ul class="choices specimens">
-      for at, specimen in work.batch.specimens key at {
-        <li>
-          <button
-            class="plain"
-            aria-pressed={at == work.batch.chosen}
-            on.click={work.apply(:open_specimen(at))}
-          >
-            {specimen.name}
-          </button>
-          if at == work.batch.chosen and work.bench.can_remove_specimen() {
-            <IconButton label="Remove {specimen.name}" on.click={remove()}>
-              <Icon name={icons.trash_2}/>
-            </IconButton>
-          }
-        </li>
-      }
-    </ul>
-  </section>
-}
-
-fn remove() {
-  toasts.show("Removed {work.specimen.name}. Undo brings it back.")
-  work.remove_specimen()
 }
 
 view Limits() {

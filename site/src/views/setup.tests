@@ -10,7 +10,7 @@ test "halving the diameter quadruples the stresses, for that specimen alone" {
   tab.type("Diameter", "5")
   tab.press("enter")
   expect tab.texts(css(".marker.offset")) == ["Yield 959 MPa"]
-  tab.click(css(".specimens button", text: "Bar 2"))
+  tab.click(css(".specimens .name", text: "Bar 2"))
   expect tab.value("Diameter") == "10"
 }
 
