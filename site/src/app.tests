@@ -1,6 +1,6 @@
 import test_tabs { css, open_tab, wait }
 import ./rules/fixtures { ductile }
-import ./views/helpers { add_sister, enter, open_with }
+import ./views/helpers { add_sister, enter, open_and_paste }
 
 with test_tabs
 
@@ -15,7 +15,7 @@ test "the page opens on a borderline curve, whose peak is in the whole pull" {
 }
 
 test "work and display settings outlast a reload" {
-  tab = open_with(ductile())
+  tab = open_and_paste(ductile())
   enter(tab, "Width", "10")
   tab.type("Rounding", "5")
   tab.reload()
@@ -23,7 +23,7 @@ test "work and display settings outlast a reload" {
 }
 
 test "a removal can be undone and redone" {
-  tab = open_with(ductile())
+  tab = open_and_paste(ductile())
   tab.click("Remove Specimen 1")
   expect not tab.has_text(css("[aria-label=Test]"), "Specimen 1")
   tab.press("ctrl+z")

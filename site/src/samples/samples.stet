@@ -1,7 +1,6 @@
 // The invented tests that the page opens with. Each is awkward in its own way.
 import ../rules/bench { Batch, Bench }
-import ../rules/specimen { Dimensions, Specimen }
-import ../rules/survey { with_suggested_window }
+import ../rules/specimen { Dimensions, FitWindow, Specimen }
 import ../rules/verdict { Limits, Megapascals }
 import ./machine { Metal, State, harden, load, record, snap, with_slack }
 
@@ -12,9 +11,11 @@ pub fn invented_bench() -> Bench {
   Bench([borderline(), slipping_gauge(), loose_grips(), dropout(), brittle(), stopped_early()])
 }
 
-fn invent(name: Str, dimensions: Dimensions, pull: [State]) -> Specimen {
+// Each comes with a window, since surveying them all for suggestions would slow the page's start.
+fn invent(name: Str, dimensions: Dimensions, pull: [State], fitted: (Size, Size)) -> Specimen {
   recording = Frozen.of(record(pull, dimensions, name.bytes.sum(byte => Int(byte))))
-  with_suggested_window(Specimen { name, recording, dimensions, is_invented: true })
+  window = FitWindow { first: fitted.0, last: fitted.1 }
+  Specimen { name, recording, dimensions, window, is_invented: true }
 }
 
 fn at_least(yield_strength: Megapascals, peak: Megapascals) -> Limits {
@@ -26,7 +27,12 @@ fn at_least(yield_strength: Megapascals, peak: Megapascals) -> Limits {
 
 fn stainless(name: Str, proof: F64, peak: F64, slack: F64) -> Specimen {
   rise = load(Metal { stiffness: 195_000.0, proof, sharpness: 5.5 }, proof * 1.12, 110)
-  invent(name, bar, with_slack(harden(rise, State { strain: 0.4, stress: peak }), slack, 16.0))
+  invent(
+    name,
+    bar,
+    with_slack(harden(rise, State { strain: 0.4, stress: peak }), slack, 16.0),
+    (8, 39),
+  )
 }
 
 fn borderline() -> Batch {
@@ -50,7 +56,10 @@ fn slipping_gauge() -> Batch {
   Batch {
     name: "Slipping gauge",
     note: "On Strip 1 of this aluminum, the gauge jumps back at reading 41 and then creeps. Both sides of the jump look straight. Strip 2 was pulled properly.",
-    specimens: [invent("Strip 1", strip, slipped), invent("Strip 2", strip, pull)],
+    specimens: [
+      invent("Strip 1", strip, slipped, (5, 34)),
+      invent("Strip 2", strip, pull, (5, 55)),
+    ],
     limits: at_least(245.0, 260.0),
   }
 }
@@ -66,7 +75,7 @@ fn loose_grips() -> Batch {
   Batch {
     name: "Loose grips",
     note: "The grips take a long time to bite on this mild steel. It yields on a plateau, so the line hardly matters.",
-    specimens: [invent("Rod 1", bar, whole)],
+    specimens: [invent("Rod 1", bar, whole, (28, 64))],
     limits: at_least(355.0, 470.0),
   }
 }
@@ -78,7 +87,7 @@ fn dropout() -> Batch {
   Batch {
     name: "Load cell dropout",
     note: "The force signal drops out at reading 89 of this titanium, and the dip passes for a yield. Exclude it, and see what follows.",
-    specimens: [invent("Pin stock", bar, pull)],
+    specimens: [invent("Pin stock", bar, pull, (10, 65))],
     limits: at_least(828.0, 895.0),
   }
 }
@@ -88,7 +97,7 @@ fn brittle() -> Batch {
   Batch {
     name: "Brittle break",
     note: "This hardened tool steel snaps before it has stretched 0.2% for good.",
-    specimens: [invent("Blank 1", strip, with_slack(snap(rise), 0.0002, 120.0))],
+    specimens: [invent("Blank 1", strip, with_slack(snap(rise), 0.0002, 120.0), (8, 50))],
     limits: at_least(1300.0, 1400.0),
   }
 }
@@ -98,7 +107,7 @@ fn stopped_early() -> Batch {
   Batch {
     name: "Stopped too soon",
     note: "Somebody stopped this copper just as it yielded. Some offset lines catch the end of the curve, and others miss it.",
-    specimens: [invent("Busbar", strip, pull)],
+    specimens: [invent("Busbar", strip, pull, (3, 25))],
     limits: at_least(85.0, 90.0),
   }
 }

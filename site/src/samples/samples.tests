@@ -1,10 +1,16 @@
 // Each invented test has to show what its note says.
 import ../rules/curve { Curve }
 import ../rules/interpretation { interpret }
-import ../rules/survey { Survey, Tally }
+import ../rules/survey { Survey, Tally, with_suggested_window }
 
 fn tally_of(batch: Batch, at: Int = 0) -> Tally {
   Survey(Curve(batch.specimens[at]), batch.offset, batch.strictness).tally(batch.limits)
+}
+
+test "every specimen opens on a plausible window" {
+  for specimen in invented_bench().batches.flat_map(batch => batch.specimens) {
+    expect Survey(Curve(specimen), 0.2, :usual).trials.any(trial => trial.window == specimen.window)
+  }
 }
 
 test "one stainless bar is borderline, and its sisters fall on either side" {
@@ -23,7 +29,7 @@ test "the slipping gauge can pass a strip that really fails" {
 
 test "the suggested window sees through loose grips" {
   batch = loose_grips()
-  rod = batch.specimens[0]
+  rod = with_suggested_window(batch.specimens[0])
   fit = interpret(Curve(rod), rod.window, 0.2).fit() else panic("no fit")
   expect fit.stiffness.is_near(207_000.0, 2000.0) and fit.slack().is_near(0.0014, 0.00002)
   expect tally_of(batch).standing(:pass) == :survives

@@ -9,14 +9,12 @@ import ../rules/survey { Survey }
 import ../rules/verdict { Figures, judge }
 import ../samples/samples { invented_bench }
 
-const first_bench = invented_bench()
-
 var history = undo.History<Bench>.new(max_steps: 200)
 
 // The window during a drag, which is only saved when that ends.
 var dragged: FitWindow? = none
 
-live saved = storage.slot("bench", first_bench, on.outside_change: follow_other_tab())
+live saved = storage.slot("bench", invented_bench(), on.outside_change: follow_other_tab())
 
 pub live can_undo = @history.can_undo()
 pub live can_redo = @history.can_redo()

@@ -1,6 +1,9 @@
 // Steps that the page tests share.
-import test_tabs { BrowserTab, css, open_tab }
+import json
+import test_tabs { BrowserTab, css, open_blank_tab, open_tab }
+import ../rules/bench { Batch, Bench }
 import ../rules/specimen { Specimen }
+import ../rules/survey { with_suggested_window }
 import ../words/working { Step }
 
 pub fn as_text(specimen: Specimen) -> Text {
@@ -17,7 +20,16 @@ pub fn paste(tab: BrowserTab, specimen: Specimen) {
   tab.type(css("dialog [aria-label='Gauge length']"), "100")
 }
 
+// Opens the page with just this specimen saved, which is quicker than pasting it.
 pub fn open_with(specimen: Specimen) -> BrowserTab {
+  named = with_suggested_window(Specimen { ..specimen, name: "Specimen 1" })
+  tab = open_blank_tab()
+  tab.store(:local, "bench", json.encode(Bench([Batch { name: named.name, specimens: [named] }])))
+  tab.visit("/")
+  tab
+}
+
+pub fn open_and_paste(specimen: Specimen) -> BrowserTab {
   tab = open_tab("/")
   paste(tab, specimen)
   tab.click("Work it out")

@@ -1,11 +1,11 @@
 import test_tabs { css, open_tab }
 import ../rules/fixtures { ductile }
-import ./helpers { as_text, open_with, paste }
+import ./helpers { as_text, open_and_paste, paste }
 
 with test_tabs
 
 test "pasted readings become a test of their own" {
-  tab = open_with(ductile())
+  tab = open_and_paste(ductile())
   expect tab.texts(css(".specimens .name")) == ["Specimen 1"]
   expect tab.texts(css(".marker.offset")) == ["Yield 383.3 MPa"]
 }
