@@ -32,7 +32,7 @@
 .dots.lit-halo { stroke-width: 15; opacity: 0.2; }
 .dots.excluded { --ink: var(--fail); stroke-width: 10; }
 .dots.hollow { --ink: var(--screen); stroke-width: 6; }
-.dots.after-break { --ink: #61758a; stroke-width: 5; }
+.after-break { --ink: #61758a; stroke-width: 5; }
 
 .axis { position: relative; color: var(--dim); font-size: 11px; line-height: 1.2; }
 .axis > span { position: absolute; white-space: nowrap; }
@@ -80,6 +80,17 @@
 .marker.above span { top: -24px; }
 .marker.flipped span { right: 12px; left: auto; }
 
+.guide { position: absolute; color: var(--dim); font: 10.5px / 16px var(--mono); }
+.guide span { position: absolute; white-space: nowrap; }
+.guide.across { inset-inline: 0; border-top: 1px dashed; }
+.guide.down { inset-block: 0; border-left: 1px dashed; }
+.guide.reading { color: var(--bright); }
+.guide.limit-line { border-color: #8da2b877; }
+.limit-line span { bottom: 1px; left: 6px; }
+.limit-line .under { top: 0; }
+.slack-band { inset-block: 0; border-inline: 1px solid #ffc75a66; background: #ffc75a1c; color: var(--fit); }
+.slack-band span { top: 32%; left: calc(100% + 5px); }
+
 .sister { opacity: 0.55; }
 .sister .core { stroke-width: 1; }
 .pinned { --ink: var(--offset); stroke-width: 1; stroke-dasharray: 3 5; opacity: 0.8; }
@@ -101,3 +112,4 @@
 .legend li::before { content: ""; width: 14px; height: 2px; background: var(--ink); }
 .legend .lit::before { width: 6px; height: 6px; border-radius: 50%; box-shadow: 0 0 6px 1px; }
 .legend .excluded::before { width: 10px; height: 10px; border: 2px solid var(--fail); border-radius: 50%; }
+.legend .after-break::before { width: 6px; height: 6px; border-radius: 50%; }

@@ -7,6 +7,7 @@ import ../state/focus { Zoom }
 import ../state/prefs
 import ../state/work
 import ../words/display { plain }
+import ./guides { Guides }
 import ./plot { Axis, Glow, Grid, Marker }
 import ./specimens { sister_inks }
 import ./window_bar { WindowBar }
@@ -27,6 +28,9 @@ pub view Chart() {
         <li class="offset">"{plain(work.offset)}% offset"</li>
         <li class="lit">"Behind this result"</li>
         if not work.curve.excluded.is_empty() { <li class="excluded">"Excluded"</li> }
+        if work.curve.after_break.any(point => focus.frame.has(point)) {
+          <li class="after-break">"After the break"</li>
+        }
       </ul>
       <div class="segmented" role="group" aria-label="Zoom">
         for zoom in Zoom.all {
@@ -39,6 +43,7 @@ pub view Chart() {
     <div class="chart">
       <Rulers frame={focus.frame}/>
       <div class="plot">
+        <Guides frame={focus.frame}/>
         <Traces frame={focus.frame}/>
         <Landmarks frame={focus.frame}/>
         <WindowGrips frame={focus.frame}/>

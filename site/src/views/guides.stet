@@ -1,0 +1,46 @@
+// Marks on the chart that show the limits, and what the selected step does.
+import ../drawing/frame { Frame }
+import ../rules/curve { point_at }
+import ../state/focus
+import ../state/prefs
+import ../state/work
+
+pub view Guides(frame: Frame) {
+  for criterion, limit in work.limits {
+    if criterion == :least_stiffness or not frame.stress.has(limit) { continue }
+    <div class="guide across limit-line" style.top="{frame.y(limit).round_to(2)}%">
+      <span class.under={criterion == :least_yield}>
+        "{criterion.label} {prefs.display.entry(:stress, limit)}"
+      </span>
+    </div>
+  }
+
+  // A guide joins a raw ruler to the one that's worked out from it.
+  point = point_at(work.specimen, focus.inspected)
+
+  match focus.step {
+    :stress if frame.has(point) => <div
+      class="guide across reading"
+      style.top="{frame.y(point.stress).round_to(2)}%"
+    ></div>
+    :strain if frame.has(point) => <div
+      class="guide down reading"
+      style.left="{frame.x(point.strain).round_to(2)}%"
+    ></div>
+    :slack if work.interpretation.fit() is not none => <SlackBand frame={frame}/>
+    else => {}
+  }
+}
+
+// This reaches from the machine's zero to the corrected one.
+view SlackBand(frame: Frame) {
+  (raw, corrected) = (frame.x(0.0).clamp(0.0, 100.0), frame.x(work.slack).clamp(0.0, 100.0))
+
+  <div
+    class="guide slack-band"
+    style.left="{min(raw, corrected)}%"
+    style.width="{(raw - corrected).abs()}%"
+  >
+    <span>"← slack {prefs.display.show(:strain, work.slack)}"</span>
+  </div>
+}
