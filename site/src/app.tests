@@ -1,6 +1,6 @@
 import test_tabs { css, open_tab, wait }
 import ./rules/fixtures { ductile }
-import ./views/helpers { add_sister, enter, open_and_paste }
+import ./views/helpers { add_sister, enter, open_and_paste, open_with }
 
 with test_tabs
 
@@ -56,4 +56,16 @@ test "damaged saved work is reported" {
   tab.store(:local, "bench", `{"batches":[],"chosen":0}`)
   tab.reload()
   expect tab.has_text(css(".alert"), "couldn't be read") and tab.value("Diameter") == "10"
+}
+
+test "the download has the choices, the working and the second opinion" {
+  tab = open_with(ductile())
+  tab.click("Exclude reading 9")
+  enter(tab, "Yield at least", "381")
+  tab.click("Download the working")
+  lines = tab.downloads()[0].text().lines().map(line => Text(line))
+  expect lines[..4] == ["Specimen 1", "Readings: 13", "Excluded: 9", "Window: 2–8 (Plausible)"]
+  expect lines.has("Offset yield: 380.8 MPa (at 0.2% offset)")
+  expect lines.has("  Yield at least: 381 MPa | found 380.8 MPa | Not met")
+  expect lines.has("The fail survives (usual standard)")
 }

@@ -31,7 +31,7 @@ live whole_frame = with_sisters(Frame.whole(work.curve), :whole)
 live knee_frame = with_sisters(Frame.knee(work.curve, work.offset), :knee)
 pub live frame = if @zoom == :knee { @knee_frame } else { @whole_frame }
 
-live subject = Subject {
+pub live subject = Subject {
   specimen: work.specimen,
   curve: work.curve,
   window: work.window,

@@ -34,7 +34,10 @@ pub view Arithmetic() {
       }
       <small class="muted">"Rounded for display only"</small>
     </header>
-    <p class="story">{focus.working.story}</p>
+    <p class="story">
+      {focus.working.story}
+      if focus.step is :stress | :strain { " Pick any other reading on the curve or in the table." }
+    </p>
     <dl class="sums">
       for at, sum in focus.working.sums key at {
         <div>

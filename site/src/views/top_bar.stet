@@ -1,7 +1,9 @@
 import icons { Icon }
+import ../state/focus
 import ../state/prefs
 import ../state/work
 import ../words/display { System }
+import ../words/report
 import ./fields { IconButton }
 import ./paste_dialog { PasteDialog }
 
@@ -25,6 +27,9 @@ pub view TopBar() {
       <IconButton label="Redo" disabled={not work.can_redo} on.click={work.step_forward()}>
         <Icon name={icons.redo_2}/>
       </IconButton>
+      <IconButton label="Download the working" on.click={download()}>
+        <Icon name={icons.download}/>
+      </IconButton>
       <DisplayChoices/>
     </div>
   </header>
@@ -42,4 +47,9 @@ view DisplayChoices() {
   <select aria-label="Rounding" value={prefs.display.digits} on.change={prefs.set_digits(value)}>
     for digits in 2..=6 { <option value="{digits}">"{digits} figures"</option> }
   </select>
+}
+
+fn download() {
+  text = report.write(focus.subject, work.survey, prefs.display)
+  Files.download(Files.from_bytes("{work.specimen.name} working.txt", "text/plain", text))
 }

@@ -4,14 +4,12 @@ import ../rules/specimen { Section, Specimen }
 import ./display { Display }
 import ./working { Subject, Sum, Working }
 
-const pick_another = "Pick any other reading on the curve or in the table."
-
 pub fn stress(subject: Subject, display: Display) -> Working {
   point = point_at(subject.specimen, subject.inspected)
   Working {
     headline: display.show(:stress, point.stress),
     caption: "at reading {point.index + 1}",
-    story: "Each force is divided by the area that the specimen had before the pull. {pick_another}",
+    story: "Each force is divided by the area that the specimen had before the pull.",
     sums: stress_sums(subject.specimen, point, display),
     readings: [point],
   }
@@ -26,7 +24,7 @@ pub fn strain(subject: Subject, display: Display) -> Working {
   Working {
     headline: display.show(:strain, point.strain),
     caption: "at reading {point.index + 1}",
-    story: "Each extension is divided by the gauge length. This strain still has the slack in it. {pick_another}",
+    story: "Each extension is divided by the gauge length. This strain still has the slack in it.",
     sums: [
       Sum(
         "Extension",

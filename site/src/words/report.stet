@@ -1,0 +1,41 @@
+// The whole working as plain text, so that another technician can repeat it.
+import ../rules/survey { Survey }
+import ../rules/verdict { Figures, judge }
+import ./display { Display }
+import ./judgment { describe_objection, opinion }
+import ./working { Step, Subject, span_of, work_out }
+
+pub fn write(subject: Subject, survey: Survey, display: Display) -> Text {
+  var parts: List<Text> = [choices(subject, survey)]
+  for step in Step.all { parts.push(section(step, subject, display)) }
+
+  verdict = judge(Figures(subject.curve, subject.interpretation), subject.limits)
+  (title, detail) =
+    opinion(survey.tally(subject.limits), verdict, subject.limits, survey.is_sampled)
+  parts.push("{title} ({survey.standard.strictness.name} standard)\n{detail}\n")
+  parts.join("\n")
+}
+
+fn choices(subject: Subject, survey: Survey) -> Text {
+  specimen = subject.specimen
+  objection =
+    survey.standard.objection(subject.curve.within(subject.window), subject.interpretation.fit())
+  excluded = subject.curve.excluded.map(point => "{point.index + 1}").join(", ")
+  """
+    {specimen.name}{if specimen.is_invented { " (invented)" } else { "" }}
+    Readings: {specimen.reading_count()}
+    Excluded: {if excluded.is_empty() { "none" } else { excluded }}
+    Window: {span_of(subject.window)} ({objection.map(describe_objection) else "Plausible"})
+
+    """
+}
+
+fn section(step: Step, subject: Subject, display: Display) -> Text {
+  working = work_out(step, subject, display)
+  var text = "{step.label}: {working.headline} ({working.caption})\n{working.story}\n"
+  for sum in working.sums {
+    text.add("  {sum.name}: {sum.formula} | {sum.numbers} | {sum.answer}\n")
+  }
+
+  text
+}
