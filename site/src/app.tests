@@ -69,3 +69,11 @@ test "the download has the choices, the working and the second opinion" {
   expect lines.has("  Yield at least: 381 MPa | found 380.8 MPa | Not met")
   expect lines.has("The fail survives (usual standard)")
 }
+
+test "the page fits a phone, a tablet and a laptop" {
+  tab = open_tab("/")
+  for width in [360, 820, 1280] {
+    tab.resize(width, 800)
+    expect not tab.overflows_horizontally(css("html"))
+  }
+}

@@ -18,16 +18,16 @@
   --fail: #ff6a5f;
   --undecided: #a3b1e0;
 
-  /* These tint the controls that Stet's look draws. */
-  --background: var(--console);
-  --card: var(--panel);
-  --popover: #101a27;
-  --muted: #142030;
-  --secondary: #142030;
-  --accent: #182739;
-  --muted-foreground: var(--dim);
-  --border: var(--edge);
-  --input: #5b7189;
+  /* These tint the controls that Stet's look draws, which wants a light color for each too. */
+  --background: light-dark(#fff, #05090f);
+  --card: light-dark(#fff, #0b121c);
+  --popover: light-dark(#fff, #101a27);
+  --muted: light-dark(#f5f7f9, #142030);
+  --secondary: light-dark(#f5f7f9, #142030);
+  --accent: light-dark(#f5f7f9, #182739);
+  --muted-foreground: light-dark(#4a5a6a, #8da2b8);
+  --border: light-dark(#dde3e9, #1b2a3b);
+  --input: light-dark(#5b7189, #667d96);
 }
 
 /* Each of these sets the ink for an element and all that's in it. */
@@ -50,7 +50,7 @@
   grid-template:
     "setup steps steps" auto
     "setup chart opinion" auto
-    "setup arithmetic opinion" minmax(232px, 1fr)
+    "setup arithmetic opinion" minmax(218px, 1fr)
     "readings readings readings" auto / 262px minmax(0, 1.8fr) minmax(340px, 1fr);
   gap: 10px;
 }
@@ -65,6 +65,7 @@
 .top-bar { display: flex; flex-wrap: wrap; align-items: center; gap: 10px; padding: 10px 0; }
 .top-bar h1 { display: flex; align-items: center; gap: 8px; margin: 0 12px 0 0; font-size: 17px; }
 .top-bar h1 svg { color: var(--curve); filter: drop-shadow(0 0 5px var(--curve)); }
+.tagline { margin: 0; }
 .top-bar select { width: auto; max-width: 16rem; }
 
 .panel {
@@ -88,4 +89,35 @@
   font-size: 11.5px;
   letter-spacing: 0.1em;
   text-transform: uppercase;
+}
+
+/* Where there's room, the results stay in sight while the readings are worked on. */
+@media (min-width: 900px) and (min-height: 600px) {
+  :root { scroll-padding-top: 96px; }
+  .console .steps { position: sticky; top: 6px; z-index: 5; background: var(--console); box-shadow: 0 0 0 6px var(--console); }
+}
+
+@media (max-width: 1379px) {
+  .tagline { display: none; }
+}
+
+@media (max-width: 1179px) {
+  .console main {
+    grid-template:
+      "steps steps" auto
+      "chart opinion" auto
+      "arithmetic opinion" 1fr
+      "setup setup" auto
+      "readings readings" auto / minmax(0, 1.6fr) minmax(320px, 1fr);
+  }
+
+  .console .setup { display: grid; grid-template-columns: repeat(auto-fit, minmax(max(240px, 40%), 1fr)); }
+}
+
+@media (max-width: 799px) {
+  .console { padding-inline: 8px; }
+  .console main { grid-template: "steps" "chart" "arithmetic" "opinion" "setup" "readings" / minmax(0, 1fr); }
+  .top-bar h1 { flex-basis: 100%; }
+  .top-bar > select { flex: 1; max-width: none; min-width: 0; }
+  .panel { padding-inline: 10px; }
 }

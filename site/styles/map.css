@@ -15,12 +15,13 @@
 .map {
   display: grid;
   grid-template:
-    "left plot" clamp(280px, 100dvh - 552px, 520px)
+    "left plot" clamp(280px, 100dvh - 522px, min(680px, 85vw))
     ". bottom" 36px / 48px minmax(0, 1fr);
 }
 
-.cells { overflow: clip; background: var(--screen); cursor: crosshair; touch-action: none; }
+.cells { overflow: clip; overflow-clip-margin: 7px; background: var(--screen); cursor: crosshair; touch-action: none; }
 .cells path { fill: var(--ink); }
+.cells .is-undecided { fill-opacity: 0.6; }
 .shade-0 { opacity: calc(0.5 + var(--lift, 0)); }
 .shade-1 { opacity: calc(0.66 + var(--lift, 0)); }
 .shade-2 { opacity: calc(0.83 + var(--lift, 0)); }
@@ -64,4 +65,5 @@
 .extremes { display: flex; flex-wrap: wrap; justify-content: space-between; gap: 4px; }
 
 .plausibility { --popover-width: 23rem; font-size: 13px; }
+.plausibility .segmented { margin-bottom: 10px; }
 .plausibility ul { margin: 6px 0; padding-left: 18px; list-style: disc; }

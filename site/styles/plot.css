@@ -1,10 +1,9 @@
 /* Plots, with their rulers, traces and markers. */
 .chart {
   display: grid;
-  flex: 1;
   grid-template:
     ". top ." 34px
-    "left plot right" minmax(330px, 1fr)
+    "left plot right" clamp(270px, 100dvh - 566px, min(640px, 85vw))
     ". bottom ." 36px / 54px minmax(0, 1fr) 50px;
 }
 
@@ -67,8 +66,8 @@
 
 .marker span {
   position: absolute;
-  top: 16px;
-  left: 12px;
+  top: 24px;
+  left: -2px;
   padding: 1px 5px;
   border-radius: 4px;
   background: #04080dcc;
@@ -77,7 +76,7 @@
   white-space: nowrap;
 }
 
-.marker.above span { top: -24px; }
+.marker:is(.above, .flipped) span { top: -22px; }
 .marker.flipped span { right: 12px; left: auto; }
 
 .guide { position: absolute; color: var(--dim); font: 10.5px / 16px var(--mono); }
@@ -87,9 +86,10 @@
 .guide.reading { color: var(--bright); }
 .guide.limit-line { border-color: #8da2b877; }
 .limit-line span { bottom: 1px; left: 6px; }
+.limit-line.far span { right: 6px; left: auto; }
 .limit-line .under { top: 0; }
 .slack-band { inset-block: 0; border-inline: 1px solid #ffc75a66; background: #ffc75a1c; color: var(--fit); }
-.slack-band span { top: 32%; left: calc(100% + 5px); }
+.slack-band span { top: 2px; left: calc(100% + 5px); }
 
 .sister { opacity: 0.55; }
 .sister .core { stroke-width: 1; }
@@ -107,9 +107,15 @@
 
 .plot .flag { position: absolute; box-shadow: 0 0 0 2px var(--screen); translate: -50% -50%; pointer-events: none; }
 
-.legend { display: flex; flex-wrap: wrap; gap: 2px 14px; margin: 0; padding: 0; font-size: 12px; }
+.legend { display: flex; flex: 1; flex-wrap: wrap; gap: 0 12px; margin: 0; padding: 0; font-size: 12px; }
 .legend li { display: flex; align-items: center; gap: 6px; margin: 0; color: var(--dim); }
 .legend li::before { content: ""; width: 14px; height: 2px; background: var(--ink); }
 .legend .lit::before { width: 6px; height: 6px; border-radius: 50%; box-shadow: 0 0 6px 1px; }
 .legend .excluded::before { width: 10px; height: 10px; border: 2px solid var(--fail); border-radius: 50%; }
 .legend .after-break::before { width: 6px; height: 6px; border-radius: 50%; }
+
+@media (max-width: 560px) {
+  .chart { grid-template-columns: 44px minmax(0, 1fr) 0; }
+  .axis-right { display: none; }
+  .legend { flex-basis: 100%; order: 1; }
+}

@@ -1,6 +1,7 @@
 /* The table of readings. */
 .readings > :last-child { max-height: 26rem; }
-.readings td { font: 12.5px var(--mono); }
+.readings td { height: 30px; padding-block: 0; font: 12.5px var(--mono); }
+.readings tr > :first-child { padding-left: 10px; }
 .readings td .link { color: var(--curve); font: inherit; text-decoration: none; }
 .readings td .link:hover { text-decoration: underline; }
 .readings .use, .readings td .ghost { font-family: var(--font-sans); }

@@ -6,7 +6,7 @@
 
 .field { display: grid; grid-template-columns: 1fr 122px; align-items: center; gap: 6px; font-size: 13px; font-weight: 400; }
 .field > * { grid-column: auto; }
-.field input { min-width: 0; padding-inline: 0; font: 12.5px var(--mono); text-align: right; }
+.field .input input { min-width: 0; padding-inline: 0; font: 12.5px var(--mono); text-align: right; }
 .field .input { gap: 4px; padding-inline: 6px; }
 .field .muted { flex: none; font-size: 11.5px; }
 .field .segmented { width: 100%; }
@@ -30,5 +30,6 @@
 .choices .plain:hover { background: var(--muted); }
 .choices .plain[aria-pressed="true"] { background: #45d4ff1c; color: var(--curve); }
 .outcome { margin-left: auto; color: var(--foreground); font: 11.5px var(--mono); }
-.specimens input { --primary: var(--ink); flex: none; accent-color: var(--ink); }
+.specimens input { flex: none; }
+.specimens input:checked { border-color: var(--ink); background-color: var(--ink); }
 .specimens input:disabled { --ink: var(--curve); }

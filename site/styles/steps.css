@@ -5,7 +5,7 @@
 
 .steps {
   display: grid;
-  grid-template-columns: repeat(auto-fit, minmax(112px, 1fr));
+  grid-template-columns: repeat(7, minmax(0, 1fr));
   gap: 10px;
   width: auto;
   height: auto;
@@ -17,7 +17,7 @@
   counter-reset: step;
 }
 
-.steps [role="tab"] { display: block; height: auto; margin: 0; padding: 0; border: 0; border-radius: 10px; box-shadow: none; }
+.steps [role="tab"] { display: block; height: auto; margin: 0; padding: 0; border: 0; border-radius: 10px; box-shadow: none; counter-increment: step; }
 .steps [role="tab"]::after { content: none; }
 
 .step {
@@ -28,7 +28,7 @@
   background: var(--panel);
   line-height: 1.35;
   text-align: left;
-  counter-increment: step;
+  container-type: inline-size;
   transition: border-color 0.15s, box-shadow 0.15s;
 }
 
@@ -36,7 +36,14 @@
 .step:hover { border-color: color-mix(in srgb, var(--ink) 50%, var(--edge)); }
 .step-name { color: var(--dim); font-size: 12px; }
 .step-name::before { content: counter(step) " › "; font-family: var(--mono); font-size: 11px; }
-.step strong { color: var(--ink); font: 600 clamp(15px, 1.4vw, 20px) / 1.35 var(--mono); text-shadow: 0 0 14px color-mix(in srgb, var(--ink) 55%, transparent); }
+
+/* A long figure shrinks to fit, so that the row keeps its height during a drag. */
+.step strong {
+  color: var(--ink);
+  font: 600 min(20px, 160cqw / max(var(--characters), 9)) / 27px var(--mono);
+  text-shadow: 0 0 14px color-mix(in srgb, var(--ink) 55%, transparent);
+}
+
 .step small { overflow: hidden; color: var(--dim); font-size: 11.5px; font-weight: 400; text-overflow: ellipsis; }
 
 [aria-selected="true"] > .step {
@@ -58,4 +65,12 @@
 @container (max-width: 600px) {
   .sums { grid-template-columns: 1fr auto; }
   .sums .formula { text-align: right; }
+}
+
+@media (max-width: 799px) {
+  .steps { grid-template-columns: repeat(4, minmax(0, 1fr)); gap: 5px; }
+  .steps > :last-child { grid-column: span 2; }
+  .step { padding: 5px 7px; }
+  .step-name { font-size: 11px; }
+  .step-name::before, .step small { display: none; }
 }

@@ -37,9 +37,10 @@
   white-space: nowrap;
 }
 
+.grip.flipped span { right: 26px; left: auto; }
 .grip:hover span { background: #3a2f10; }
 
 .window-bar { display: flex; flex-wrap: wrap; align-items: center; gap: 2px 10px; }
-.window-slider { flex: 1 0 100%; --primary: var(--fit); accent-color: var(--fit); }
+.window-slider { flex: 1 0 100%; }
 .window-span { color: var(--fit); font: 12.5px var(--mono); }
 .straightness { color: var(--dim); font: 12.5px var(--mono); }

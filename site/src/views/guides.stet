@@ -8,8 +8,12 @@ import ../state/work
 pub view Guides(frame: Frame) {
   for criterion, limit in work.limits {
     if criterion == :least_stiffness or not frame.stress.has(limit) { continue }
-    <div class="guide across limit-line" style.top="{frame.y(limit).round_to(2)}%">
-      <span class.under={criterion == :least_yield}>
+    <div
+      class="guide across limit-line"
+      class.far={focus.zoom == :whole}
+      style.top="{frame.y(limit).round_to(2)}%"
+    >
+      <span class.under={criterion.is_minimum}>
         "{criterion.label} {prefs.display.entry(:stress, limit)}"
       </span>
     </div>

@@ -37,14 +37,20 @@ pub view Readings() {
   live places =
     (most_places(@all.map(entry => entry.force)), most_places(@all.map(entry => entry.extension)))
   live columns = [
-    column("number", "Reading"),
-    column("force", "Raw force, {@recording.force_unit.symbol}"),
-    column("extension", "Raw extension, {@recording.extension_unit.symbol}"),
-    column("stress", "Stress, {prefs.display.unit(:stress)}", numeric: true, has_data: false),
-    column("strain", "Strain, %", numeric: true, has_data: false),
-    column("slack", "Less slack, %", numeric: true, has_data: false),
-    column("use", "Use", width: 150, has_data: false),
-    data_table.actions_column("Exclude or restore", width: 100),
+    column("number", "No.", width: 80),
+    column("force", "Raw force, {@recording.force_unit.symbol}", width: 135),
+    column("extension", "Raw extension, {@recording.extension_unit.symbol}", width: 165),
+    column(
+      "stress",
+      "Stress, {prefs.display.unit(:stress)}",
+      width: 108,
+      numeric: true,
+      has_data: false,
+    ),
+    column("strain", "Strain, %", width: 108, numeric: true, has_data: false),
+    column("slack", "Less slack, %", width: 108, numeric: true, has_data: false),
+    column("use", "Use", width: 125, has_data: false),
+    data_table.actions_column("Exclude or restore", width: 84),
   ]
   live table = data_table.table(
     @listed,

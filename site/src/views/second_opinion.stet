@@ -1,5 +1,6 @@
 // Shows whether the verdict would survive another technician's choice of window.
 import icons { Icon }
+import widgets/floating
 import widgets/menus
 import ../drawing/atlas { Atlas }
 import ../rules/plausible { Strictness, least_readings }
@@ -52,8 +53,14 @@ view Votes() {
   </ul>
 }
 
+// This opens to the side, so that it covers less of the map that it changes.
 view Plausibility() {
-  <menus.Popover class="ghost small end" popup_label="What's plausible" popup_class="plausibility">
+  <menus.Popover
+    class="ghost small end"
+    popup_label="What's plausible"
+    placement={floating.Placement { side: :left }}
+    popup_class="plausibility"
+  >
     view label() {
       <Icon name={icons.sliders_horizontal}/>"{work.strictness.label} standard"
     }

@@ -12,13 +12,16 @@ pub view Steps() {
     aria-label="Results"
     items={Step.all}
     selected={focus.step}
-    on.select={focus.select(value)}
+    on.select={
+      focus.select(value)
+      Window.scroll_into_view("arithmetic")
+    }
   >
     view label(step) {
       working = focus.workings[Int(step)]
       <span class="step step-{step.name}">
         <span class="step-name">{step.label}</span>
-        <strong>{working.headline}</strong>
+        <strong style.--characters={working.headline.char_count()}>{working.headline}</strong>
         <small>{working.caption}</small>
       </span>
     }
@@ -28,7 +31,7 @@ pub view Steps() {
 pub view Arithmetic() {
   <tabs.Panel id="steps" class="panel arithmetic is-{work.own_verdict.name} step-{focus.step.name}">
     <header>
-      <h2 id="arithmetic">"Working: {focus.step.label}"</h2>
+      <h2>"Working: {focus.step.label}"</h2>
       if focus.step is :stress | :strain {
         <ExcludeButton index={focus.inspected}>" reading {focus.inspected + 1}"</ExcludeButton>
       }
@@ -38,7 +41,7 @@ pub view Arithmetic() {
       {focus.working.story}
       if focus.step is :stress | :strain { " Pick any other reading on the curve or in the table." }
     </p>
-    <dl class="sums">
+    <dl class="sums" id="arithmetic">
       for at, sum in focus.working.sums key at {
         <div>
           <dt>{sum.name}</dt>

@@ -20,6 +20,7 @@ pub view TopBar() {
     <button class="primary" on.click={@is_pasting = true}>
       <Icon name={icons.clipboard_paste}/>"Paste readings"
     </button>
+    <p class="note tagline">"Drag the gold window along the curve. Does the verdict hold?"</p>
     <div class="row end">
       <IconButton label="Undo" disabled={not work.can_undo} on.click={work.step_back()}>
         <Icon name={icons.undo_2}/>

@@ -72,12 +72,13 @@ pub view WindowGrips(frame: Frame) {
     ></div>
     for (part, point) in [(Part.start, first), (Part.end, last)] key part.name {
       <div
-        class="grip grip-{part.name}"
+        class="grip"
+        class.flipped={frame.x(point.strain) > 35.0}
         style.left="{frame.x(point.strain).clamp(0.0, 100.0)}%"
         style.top="{frame.y(point.stress).clamp(0.0, 100.0)}%"
         on.pointerdown={@touched = part}
       >
-        <span>"⇕ {part.name} {prefs.display.show(:stress, point.stress)}"</span>
+        <span>"⇕ {prefs.display.show(:stress, point.stress)}"</span>
       </div>
     }
   </div>
