@@ -8,6 +8,8 @@
 .standing-contested, .standing-overruled { --ink: var(--fit); }
 .standing-unopposed { --ink: var(--undecided); }
 
+.fault { padding: 5px 9px; border-left: 3px solid var(--fit); background: #ffc75a14; font-size: 12.5px; line-height: 1.4; }
+
 .votes { display: flex; gap: 3px; margin: 0; padding: 0; list-style: none; }
 .votes li { flex-basis: 0; margin: 0; padding: 3px 6px 0 0; border-top: 5px solid; color: var(--ink); font: 12px var(--mono); white-space: nowrap; }
 

@@ -1,5 +1,6 @@
 // Each invented test has to show what its note says.
 import ../rules/curve { Curve }
+import ../rules/faults { Fault, find_faults }
 import ../rules/interpretation { interpret }
 import ../rules/survey { Survey, Tally, with_suggested_window }
 
@@ -45,4 +46,10 @@ test "excluding the dropout turns every fail to a pass" {
 test "the brittle steel never has a yield, and the stopped copper only sometimes" {
   expect tally_of(brittle()).standing(:undecided) == :survives
   expect tally_of(stopped_early()).standing(:undecided) == :contested
+}
+
+test "the planted faults are found, and no others" {
+  specimens = invented_bench().batches.flat_map(batch => batch.specimens)
+  expect specimens.flat_map(specimen => find_faults(Curve(specimen)))
+    == [Fault { kind: :slip, index: 40 }, Fault { kind: :dropout, index: 88 }]
 }

@@ -70,3 +70,9 @@ pub fn inspect(index: Size, wanted: Step) {
   @step = wanted
   if not @frame.has(point_at(work.specimen, index)) { @zoom = :whole }
 }
+
+// The same, from a part of the page where the arithmetic may be out of sight.
+pub fn go_to(index: Size, wanted: Step) {
+  inspect(index, wanted)
+  Window.scroll_into_view("arithmetic")
+}

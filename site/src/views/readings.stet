@@ -136,15 +136,7 @@ view Cell(entry: Entry, field: Str, places: (Int, Int)) {
 }
 
 view Result(step: Step, index: Size, text: Str) {
-  <button
-    class="link"
-    on.click={
-      focus.inspect(index, step)
-      Window.scroll_into_view("arithmetic")
-    }
-  >
-    {text}
-  </button>
+  <button class="link" on.click={focus.go_to(index, step)}>{text}</button>
 }
 
 pub view ExcludeButton(index: Size, children: view(), ...button) {

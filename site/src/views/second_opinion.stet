@@ -3,12 +3,14 @@ import icons { Icon }
 import widgets/floating
 import widgets/menus
 import ../drawing/atlas { Atlas }
+import ../rules/faults { find_faults }
 import ../rules/plausible { Strictness, least_readings }
 import ../rules/verdict { Verdict }
+import ../state/focus
 import ../state/prefs
 import ../state/work
 import ../words/display { plain }
-import ../words/judgment { opinion }
+import ../words/judgment { describe_faults, opinion }
 import ./window_map { WindowMap }
 import ./yield_spread { YieldSpread }
 
@@ -21,6 +23,7 @@ pub view SecondOpinion() {
       <Plausibility/>
     </header>
     <Opinion/>
+    <FaultWarning/>
     if @atlas is some(atlas) {
       <Votes/>
       <WindowMap atlas={atlas}/>
@@ -39,6 +42,25 @@ view Opinion() {
     <strong>{title}</strong>
     <p>{detail}</p>
   </div>
+}
+
+view FaultWarning() {
+  live found = find_faults(work.curve)
+
+  warning = describe_faults(@found) else return
+
+  <p class="fault">
+    "{warning} "
+    <button
+      class="link"
+      on.click={focus.go_to(
+        @found[0].index,
+        if @found[0].kind == :slip { :strain } else { :stress },
+      )}
+    >
+      "Show it"
+    </button>
+  </p>
 }
 
 view Votes() {

@@ -1,4 +1,5 @@
 import test_tabs { BrowserTab, css }
+import ../rules/curve { Curve }
 import ../rules/fixtures { bowed, specimen_of }
 import ./helpers { enter, headline, open_with, path_of, window_span }
 
@@ -81,4 +82,19 @@ test "a curve with no straight part has no map, and doesn't claim to be safe" {
   tab = open_with(specimen_of([(0.0, 0.0), (0.1, 300.0), (0.2, 320.0), (0.3, 330.0), (0.9, 335.0)]))
   enter(tab, "Peak at least", "100")
   expect tab.texts(css(".opinion strong")) == ["No window is plausible"]
+}
+
+test "a glitch that decides the verdict is pointed out, until it's excluded" {
+  var pairs = Curve(bowed()).points.map(point => (point.strain * 100.0, point.stress))
+  pairs.insert(8, (2.0, 900.0))
+
+  // Without a second reading after it, the spike would look just like a break.
+  pairs.push((6.0, 640.0))
+  tab = open_with(specimen_of(pairs))
+  enter(tab, "Peak at least", "700")
+  expect headline(tab, :verdict) == "Pass"
+    and tab.has_text(css(".fault"), "At reading 9 the force leaps")
+  tab.click("Show it")
+  tab.click(css(".arithmetic button"))
+  expect headline(tab, :verdict) == "Fail" and tab.count(css(".fault")) == 0
 }

@@ -1,4 +1,5 @@
-// What the page says about a technician's window.
+// What the page says about a technician's window, and how far her verdict can be trusted.
+import ../rules/faults { Fault }
 import ../rules/plausible { Objection, least_readings }
 import ../rules/survey { Tally }
 import ../rules/verdict { Limits, Verdict }
@@ -50,4 +51,22 @@ pub fn opinion(tally: Tally, verdict: Verdict, limits: Limits, is_sampled: Bool)
       ("It depends on the line", "{own} Of the {windows}, {dissent} say otherwise.")
     }
   }
+}
+
+// This names the first fault, and counts the rest.
+pub fn describe_faults(faults: [Fault]) -> Text? {
+  first = try faults.first()
+  sign = match first.kind {
+    :slip => "the extension jumps backward under load, so the gauge may have slipped"
+    :dropout => "the force drops and comes straight back, so the signal may have cut out"
+    :spike => "the force leaps and comes straight back, so it may be a glitch"
+  }
+
+  others = if faults.size > 1 {
+    " It's the first of {faults.size.with_commas()} odd readings."
+  } else {
+    ""
+  }
+
+  "At reading {first.index + 1} {sign}.{others}"
 }

@@ -1,8 +1,9 @@
 // The whole working as plain text, so that another technician can repeat it.
+import ../rules/faults { find_faults }
 import ../rules/survey { Survey }
 import ../rules/verdict { Figures, judge }
 import ./display { Display }
-import ./judgment { describe_objection, opinion }
+import ./judgment { describe_faults, describe_objection, opinion }
 import ./working { Step, Subject, span_of, work_out }
 
 pub fn write(subject: Subject, survey: Survey, display: Display) -> Text {
@@ -13,6 +14,7 @@ pub fn write(subject: Subject, survey: Survey, display: Display) -> Text {
   (title, detail) =
     opinion(survey.tally(subject.limits), verdict, subject.limits, survey.is_sampled)
   parts.push("{title} ({survey.standard.strictness.name} standard)\n{detail}\n")
+  if describe_faults(find_faults(subject.curve)) is some(warning) { parts.push("{warning}\n") }
   parts.join("\n")
 }
 
