@@ -1,6 +1,10 @@
+import json
 import test_tabs { css, open_tab, wait }
-import ./rules/fixtures { ductile }
-import ./views/helpers { add_sister, enter, open_and_paste, open_with }
+import ./rules/bench { Bench }
+import ./rules/fixtures { ductile, specimen_of }
+import ./rules/specimen { Specimen }
+import ./views/helpers { add_sister, enter, headline, open_and_paste, open_with, select }
+import ./words/working { Step }
 
 with test_tabs
 
@@ -76,4 +80,56 @@ test "the page fits a phone, a tablet and a laptop" {
     tab.resize(width, 800)
     expect not tab.overflows_horizontally(css("html"))
   }
+}
+
+// Half of it is a straight rise at 100 GPa, and the rest is a plateau at 400 MPa.
+fn longest_pull() -> Specimen {
+  specimen_of(List.filled_by(20_000, at => (F64(at) / 25_000.0, min(F64(at) / 25.0, 400.0))))
+}
+
+test "the longest pull that's allowed can be worked on and saved" {
+  set_time_limit(120s)
+  tab = open_and_paste(longest_pull())
+  expect headline(tab, :offset_yield) == "400.0 MPa"
+  enter(tab, "Yield at least", "399")
+  expect tab.has_text(
+    css(".opinion"),
+    "So does every plausible window sampled from this long pull.",
+  )
+  enter(tab, "Width", "10")
+  expect headline(tab, :stiffness) == "50.00 GPa"
+  tab.reload()
+  expect headline(tab, :offset_yield) == "200.0 MPa"
+  select(tab, :stiffness)
+  tab.point_at(css(".cells"), 30.0, 30.0)
+  tab.pointer_down()
+  expect headline(tab, :stiffness) == "50.00 GPa"
+  tab.point_at(css(".cells"), 60.0, 50.0)
+  expect headline(tab, :stiffness) == "50.00 GPa"
+}
+
+test "readings that aren't a pull get no yield, at every step and zoom" {
+  (across, up) = each((0.0, 0.0), (0.0, 10.0), (0.1, 0.0), (-0.1, -10.0), (-0.1, 10.0))
+  tab = open_with(specimen_of(List.filled_by(8, at => (F64(at) * across, F64(at) * up))))
+  enter(tab, "Yield at least", "1")
+  for step in Step.all { select(tab, step) }
+  tab.click("Whole pull")
+  expect (headline(tab, :offset_yield), headline(tab, :verdict)) == ("No yield", "No verdict")
+}
+
+test "work goes on when the browser has no room to save it" {
+  tab = open_with(ductile())
+  tab.set_storage_full(true)
+  enter(tab, "Width", "10")
+  enter(tab, "Yield at least", "190")
+  expect (headline(tab, :offset_yield), headline(tab, :verdict)) == ("191.7 MPa", "Pass")
+  expect tab.screen().contains("save")
+}
+
+test "random use doesn't break the page, or alter a reading" {
+  set_time_limit(120s)
+  tab = open_with(ductile())
+  tab.run_random_steps(120)
+  saved = json.decode<Bench>(tab.stored(:local, "bench") else "")
+  expect saved.batches[0].specimens[0].recording == ductile().recording
 }

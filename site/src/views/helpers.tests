@@ -13,7 +13,7 @@ pub fn as_text(specimen: Specimen) -> Text {
 // Fills in the dialog with one of the fixtures, whose figures are worked out by hand.
 pub fn paste(tab: BrowserTab, specimen: Specimen) {
   tab.click("Paste readings")
-  tab.type("Force and extension", as_text(specimen))
+  tab.paste("Force and extension", as_text(specimen))
   tab.click(css("dialog button", text: "Flat"))
   tab.type(css("dialog [aria-label=Width]"), "5")
   tab.type(css("dialog [aria-label=Thickness]"), "2")
