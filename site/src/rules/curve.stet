@@ -29,6 +29,14 @@ pub fn Curve.new(specimen: Specimen) -> Curve {
     == specimen.reading_count()
   claim every point in result.points { not specimen.excluded.has(point.index) }
   claim every point in result.excluded { specimen.excluded.has(point.index) }
+  claim every point in result.after_break { not specimen.excluded.has(point.index) }
+
+  // The peak is a reading that counts, and no reading that counts is higher.
+  claim (result.peak is none) == result.points.is_empty()
+  claim if result.peak is some(peak) {
+    not specimen.excluded.has(peak.index)
+      and every point in result.points + result.after_break { not (point.stress > peak.stress) }
+  }
 
   var points = List<Point>(), excluded = List<Point>()
   for index in 0..specimen.reading_count() {

@@ -19,6 +19,8 @@ pub table Quantity | metric: Str | metric_size: F64 | customary: Str | customary
   strain           | "%"         | 0.01             | "%"            | 0.01
 }
 
+const entry_digits = 7
+
 pub type Digits = Int where 2 <= it <= 12
 
 // `digits` is the number of significant figures.
@@ -47,7 +49,7 @@ pub fn Display.show_yield(self, strength: F64?) -> Text {
 
 pub fn Display.ratio(self, value: F64) -> Text { significant(value, @digits) }
 
-// What somebody has typed, such as a limit, is shown in full whatever the rounding.
+// What somebody has typed, such as a limit, isn't affected by the rounding.
 pub fn Display.entry(self, quantity: Quantity, value: F64) -> Text {
   plain(value / @unit_size(quantity))
 }
@@ -56,18 +58,23 @@ pub fn Display.show_entry(self, quantity: Quantity, value: F64) -> Text {
   "{@entry(quantity, value)} {@unit(quantity)}"
 }
 
-// Shows a figure with enough digits to be seen on the right side of a limit, since "240 is under
-// 240" would look like a mistake.
-pub fn Display.show_against(self, quantity: Quantity, value: F64, limit: F64) -> Text {
-  shown_limit = read_back(@entry(quantity, limit))
-  var finer = self
-  while finer.digits < 12 and not value.is_near(limit, tie) {
-    shown = read_back(finer.number(quantity, value))
-    if shown != shown_limit and (shown < shown_limit) == (value < limit) { break }
-    finer.digits += 1
+// Shows a figure and its limit with enough digits to see which is greater, since "240 is under 240"
+// would look like a mistake.
+pub fn Display.compare(self, quantity: Quantity, figure: F64, limit: F64) -> (Text, Text) {
+  if figure.is_near(limit, tie) {
+    return (@show_entry(quantity, limit), @show_entry(quantity, limit))
   }
 
-  if value.is_near(limit, tie) { @show_entry(quantity, limit) } else { finer.show(quantity, value) }
+  var finer = self
+  loop {
+    bound = plain(limit / @unit_size(quantity), digits: max(finer.digits, entry_digits))
+    apart = read_back(finer.number(quantity, figure)) - read_back(bound)
+    if finer.digits == 12 or (apart != 0.0 and (apart < 0.0) == (figure < limit)) {
+      return (finer.show(quantity, figure), "{bound} {@unit(quantity)}")
+    }
+
+    finer.digits += 1
+  }
 }
 
 pub fn read_back(number: Str) -> F64 {
@@ -87,9 +94,9 @@ pub fn significant(value: F64, digits: Int) -> Text {
 
 fn magnitude(value: F64) -> Int { value.abs().log10().floor().to_int_clamped(-400, 400) }
 
-// Up to seven significant figures, with no zeros trailing after the point.
-pub fn plain(value: F64) -> Text {
-  var text = significant(value, 7)
+// This leaves no zeros trailing after the point.
+pub fn plain(value: F64, digits: Int = entry_digits) -> Text {
+  var text = significant(value, digits)
   while text.has('.') and (text.ends_with("0") or text.ends_with(".")) {
     text.truncate(text.size - 1)
   }

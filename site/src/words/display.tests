@@ -20,8 +20,9 @@ test "US units match the published factors" {
 
 test "rounding never puts a figure on its limit, or across it" {
   display = Display { digits: 2 }
-  expect display.show_against(:stress, 239.96, 240.0) == "239.96 MPa"
-  expect display.show_against(:stress, 244.0, 243.0) == "244 MPa"
-  expect display.show_against(:stress, 243.0, 243.0) == "243 MPa"
-  expect display.show_against(:stress, 566.1, 515.0) == "570 MPa"
+  expect display.compare(:stress, 239.96, 240.0) == ("239.96 MPa", "240 MPa")
+  expect display.compare(:stress, 244.0, 243.0) == ("244 MPa", "243 MPa")
+  expect display.compare(:stress, 243.0, 243.0) == ("243 MPa", "243 MPa")
+  expect display.compare(:stress, 566.1, 515.0) == ("570 MPa", "515 MPa")
+  expect display.compare(:stress, 240.00001, 240.00002) == ("240.00001 MPa", "240.00002 MPa")
 }

@@ -55,11 +55,10 @@ pub fn against_limits(subject: Subject, display: Display) -> Working {
 
 fn comparison(criterion: Criterion, figures: Figures, limit: F64, display: Display) -> Sum {
   quantity = quantity_of(criterion)
-  shown = figures.tested_by(criterion).map(figure => display.show_against(quantity, figure, limit))
-  Sum(
-    criterion.label,
-    display.show_entry(quantity, limit),
-    "found {shown else "none"}",
-    finding(criterion.check(figures, limit)),
-  )
+  (found, bound) = match figures.tested_by(criterion) {
+    some(figure) => display.compare(quantity, figure, limit)
+    none => ("none", display.show_entry(quantity, limit))
+  }
+
+  Sum(criterion.label, bound, "found {found}", finding(criterion.check(figures, limit)))
 }
