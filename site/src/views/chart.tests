@@ -1,6 +1,6 @@
 import test_tabs { BrowserTab, css }
 import ../rules/fixtures { ductile }
-import ./helpers { enter, open_with, path_of, select }
+import ./helpers { count_dots, enter, open_with, path_of, select }
 
 with test_tabs
 
@@ -11,6 +11,7 @@ test "the lines are drawn from the slack, and from the offset beyond it" {
   expect path_of(tab, ".traces .fit .core") == "M9.34 96.55L64.49 0.00"
   expect path_of(tab, ".traces .offset .core") == "M34.60 96.55L89.75 0.00"
   expect path_of(tab, ".traces .dots.lit") == "M78.79 12.56h0M91.41 10.34h0"
+  expect count_dots(tab, ".fit") == 7
 }
 
 test "the strain ruler starts at the slack, and the raw rulers ignore the units" {

@@ -29,6 +29,9 @@ test "the map and the count show which windows pass" {
     "Your window gives a fail. Of the 3 plausible windows, 67% say otherwise.",
   ]
   expect path_of(tab, ".cells .is-failed") == "M0 2h.88v.88h-.88z"
+  expect path_of(tab, ".cells .is-pass") == "M0 1h.88v.88h-.88zM1 1h.88v.88h-.88z"
+  expect tab.texts(css(".map .axis-bottom .tick")) == ["0", "100", "200", "300"]
+  expect tab.texts(css(".map .axis-left .tick")) == ["200", "300", "400", "480", "560"]
 }
 
 test "a verdict survives only if every window agrees" {
@@ -63,6 +66,8 @@ test "pointing at a cell previews it, and clicking takes it" {
   expect tab.has_text(css(".readout"), "Under 5 readings")
   expect (window_span(tab), headline(tab, :verdict)) == ("2–6", "Pass")
   expect tab.attribute(css(".sight"), "style") == "left: 37.5%; top: 30%;"
+  tab.reload()
+  expect window_span(tab) == "2–6"
 }
 
 test "the histogram places each yield and the limit, and its extremes can be tried" {

@@ -14,6 +14,14 @@ test "stress and strain are worked for the reading at the top of the window" {
   expect headline(tab, :strain) == "0.4000%" and count_dots(tab, ".lit") == 1
 }
 
+test "a round section's area is worked from its diameter" {
+  tab = open_with(ductile())
+  tab.click("Round")
+  select(tab, :peak)
+  expect tab.texts(css(".numbers"))[1] == "π × (5 mm)² ÷ 4"
+  expect tab.texts(css(".answer")) == ["5000 N", "19.63 mm²", "254.6 MPa"]
+}
+
 test "the slack and the stiffness are worked from the window's readings" {
   tab = open_with(ductile())
   select(tab, :slack)
