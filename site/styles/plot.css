@@ -77,6 +77,7 @@
 }
 
 .marker:is(.above, .flipped) span { top: -22px; }
+.marker.below span { top: 28px; }
 .marker.flipped span { right: 12px; left: auto; }
 
 .guide { position: absolute; color: var(--dim); font: 10.5px / 16px var(--mono); }

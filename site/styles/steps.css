@@ -60,7 +60,7 @@
 .sums dd { margin: 0; font-size: 12.5px; font-variant-numeric: tabular-nums; }
 .sums .formula { color: var(--dim); }
 .sums .answer { font-family: var(--mono); text-align: right; }
-.sums > :last-child .answer { color: var(--ink); font-weight: 600; }
+.sums > :last-child .answer, .step-verdict .answer { color: var(--ink); font-weight: 600; }
 
 @container (max-width: 600px) {
   .sums { grid-template-columns: 1fr auto; }

@@ -126,7 +126,15 @@ view Landmarks(frame: Frame) {
     </span>
   }
   if work.interpretation.crossing() is some(crossing) {
-    <Marker class="offset" frame={frame} strain={crossing.strain} stress={crossing.stress}>
+    // The peak's label goes above the curve, so this one keeps out of its way.
+    has_company = work.curve.peak is some(peak) and frame.has(peak)
+    <Marker
+      class="offset"
+      class.below={has_company}
+      frame={frame}
+      strain={crossing.strain}
+      stress={crossing.stress}
+    >
       "Yield {prefs.display.show(:stress, crossing.stress)}"
     </Marker>
   }

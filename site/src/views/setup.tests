@@ -39,6 +39,7 @@ test "the verdict follows the limits, and its working names each one" {
   expect tab.texts(css(".step.step-verdict > *")) == ["Verdict", "Fail", "on stiffness"]
   expect tab.texts(css(".sums dd"))
     == ["380 MPa", "found 383.3 MPa", "Met", "101 GPa", "found 100.0 GPa", "Not met"]
+  expect tab.texts(css(".answer.is-failed")) == ["Not met"]
   enter(tab, "Stiffness at least", "")
   expect headline(tab, :verdict) == "Pass"
 }

@@ -47,7 +47,7 @@ pub view Arithmetic() {
           <dt>{sum.name}</dt>
           <dd class="formula">{sum.formula}</dd>
           <dd class="numbers">{sum.numbers}</dd>
-          <dd class="answer">{sum.answer}</dd>
+          <dd class="answer is-{sum.finding?.name else "figure"}">{sum.answer}</dd>
         </div>
       }
     </dl>

@@ -14,7 +14,7 @@ table step_behind(criterion: Criterion) -> Step {
   :least_stiffness            => :stiffness
 }
 
-table finding(verdict: Verdict) -> Str {
+table describe(verdict: Verdict) -> Str {
   :pass      => "Met"
   :failed    => "Not met"
   :undecided => "Can't tell"
@@ -60,5 +60,6 @@ fn comparison(criterion: Criterion, figures: Figures, limit: F64, display: Displ
     none => ("none", display.show_entry(quantity, limit))
   }
 
-  Sum(criterion.label, bound, "found {found}", finding(criterion.check(figures, limit)))
+  finding = criterion.check(figures, limit)
+  Sum { ..Sum(criterion.label, bound, "found {found}", describe(finding)), finding }
 }

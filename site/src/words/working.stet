@@ -2,7 +2,7 @@
 import ../rules/curve { Curve, Point }
 import ../rules/interpretation { Interpretation }
 import ../rules/specimen { FitWindow, Specimen }
-import ../rules/verdict { Limits }
+import ../rules/verdict { Limits, Verdict }
 import ./display { Display }
 import ./line_working
 import ./reading_working
@@ -29,8 +29,8 @@ pub data Subject {
   inspected: Size,
 }
 
-// One line of arithmetic, in symbols and then in numbers.
-pub data Sum { name: Text, formula: Text, numbers: Text, answer: Text }
+// One line of arithmetic, in symbols and then in numbers. A comparison with a limit has a finding.
+pub data Sum { name: Text, formula: Text, numbers: Text, answer: Text, finding: Verdict? = none }
 
 pub data Working {
   headline: Text,
