@@ -1,4 +1,6 @@
-import ./fixtures { brittle, ductile, indexes, specimen_of, window }
+import ./fixtures {
+  brittle, continued, ductile, indexes, slow_break, specimen_of, straight_rise, window,
+}
 import ./specimen { Dimensions, Reading, Recording }
 
 test "kips and inches become megapascals and strain" {
@@ -24,6 +26,15 @@ test "necking is part of the curve, and the fall at the break isn't" {
 
 test "a fall that takes several readings is all after the break" {
   expect indexes(Curve(brittle()).after_break) == [7, 8]
+}
+
+test "a steep fall is a break, however small its steps" {
+  expect indexes(Curve(slow_break()).after_break) == List.filled_by(12, at => 11 + Int(at))
+}
+
+test "a fall with no advance in strain is a break" {
+  curve = Curve(specimen_of(continued(straight_rise(), 100, (0.0, -10.0))))
+  expect indexes(curve.after_break) == List.filled_by(100, at => 11 + Int(at))
 }
 
 test "a drop to a yield plateau isn't a break" {

@@ -29,6 +29,18 @@ pub fn brittle() -> Specimen {
   ])
 }
 
+// Carries a pull on in equal steps, each of so much percent strain and so many megapascals.
+pub fn continued(pull: [(F64, F64)], steps: Size, step: (F64, F64)) -> List<(F64, F64)> {
+  (percent, stress) = pull[pull.size - 1]
+  pull + List.filled_by(steps, at => (percent + F64(at + 1) * step.0, stress + F64(at + 1) * step.1))
+}
+
+// Eleven readings that rise at 200 GPa to 1000 MPa.
+pub fn straight_rise() -> List<(F64, F64)> { continued([(0.0, 0.0)], 10, (0.05, 100.0)) }
+
+// It breaks while it's still straight, and loses only 8% of its peak at each reading.
+pub fn slow_break() -> Specimen { specimen_of(continued(straight_rise(), 12, (0.001, -80.0))) }
+
 // Its plausible windows are 0 to 4, 0 to 5 and 1 to 5. Python's statistics module puts their
 // yields at 566.67, 568.09 and 568.37 MPa.
 pub fn bowed() -> Specimen {

@@ -2,7 +2,7 @@
 import json
 import test_tabs { BrowserTab, css, open_blank_tab, open_tab }
 import ../rules/bench { Batch, Bench }
-import ../rules/specimen { Specimen }
+import ../rules/specimen { FitWindow, Specimen }
 import ../rules/survey { with_suggested_window }
 import ../words/working { Step }
 
@@ -21,8 +21,17 @@ pub fn paste(tab: BrowserTab, specimen: Specimen) {
 }
 
 // Opens the page with just this specimen saved, which is quicker than pasting it.
-pub fn open_with(specimen: Specimen) -> BrowserTab {
-  named = with_suggested_window(Specimen { ..specimen, name: "Specimen 1" })
+pub fn open_with(specimen: Specimen) -> BrowserTab { open_saved(with_suggested_window(specimen)) }
+
+// The same, with readings 1 to 11 as the window, and the one limit of a 395 MPa yield.
+pub fn open_judged(specimen: Specimen) -> BrowserTab {
+  tab = open_saved(Specimen { ..specimen, window: FitWindow { first: 0, last: 10 } })
+  enter(tab, "Yield at least", "395")
+  tab
+}
+
+fn open_saved(specimen: Specimen) -> BrowserTab {
+  named = Specimen { ..specimen, name: "Specimen 1" }
   tab = open_blank_tab()
   tab.store(:local, "bench", json.encode(Bench([Batch { name: named.name, specimens: [named] }])))
   tab.visit("/")
@@ -51,6 +60,10 @@ pub fn select(tab: BrowserTab, step: Step) { tab.click(css(".step.step-{step.nam
 
 pub fn headline(tab: BrowserTab, step: Step) -> Text {
   tab.texts(css(".step.step-{step.name} strong"))[0]
+}
+
+pub fn figures(tab: BrowserTab) -> List<Text> {
+  [Step.stiffness, :offset_yield, :peak, :verdict].map(step => headline(tab, step))
 }
 
 pub fn path_of(tab: BrowserTab, selector: Str) -> Text {

@@ -1,0 +1,52 @@
+// What the page makes of the ways in which a pull can end.
+import test_tabs { css, open_blank_tab }
+import ../rules/fixtures { continued, slow_break, specimen_of, straight_rise }
+import ./helpers { count_dots, figures, open_judged }
+
+with test_tabs
+
+test "a brittle break has no yield, however fast it was logged" {
+  tab = open_judged(each(slow_break(), specimen_of(continued(straight_rise(), 100, (0.0, -10.0)))))
+  expect figures(tab) == ["200.0 GPa", "No yield", "1000 MPa", "No verdict"]
+  expect tab.has_text(css(".story"), "The specimen broke or was unloaded after reading 11,")
+  expect tab.texts(css(".opinion strong")) == ["No window settles it"]
+}
+
+test "a yield that comes before a slow break still counts" {
+  necked =
+    straight_rise() + [(0.52, 900.0), (1.0, 900.0), (5.0, 950.0), (8.0, 900.0), (10.0, 820.0)]
+  tab = open_judged(specimen_of(continued(necked, 10, (0.001, -80.0))))
+  expect figures(tab) == ["200.0 GPa", "900.0 MPa", "1000 MPa", "Pass"]
+  expect tab.texts(css(".use"))[15..] == [""] + List.filled(10, Text("After the break"))
+}
+
+test "a slight fall at the last reading isn't a break" {
+  tab = open_judged(specimen_of(straight_rise() + [(0.5, 999.0)]))
+  expect figures(tab) == ["200.0 GPa", "No yield", "1000 MPa", "No verdict"]
+  expect tab.has_text(css(".story"), "The readings stop at reading 12,")
+}
+
+// This is just what the first release of the page saved.
+const first_release_bench = `{"batches":[{"name":"Specimen 1","note":"","specimens":[{`
+  + `"name":"Specimen 1","recording":{"readings":[{"force":0,"extension":0},`
+  + `{"force":2000,"extension":0.1},{"force":4000,"extension":0.2},{"force":6000,"extension":0.3},`
+  + `{"force":8000,"extension":0.4},{"force":10000,"extension":0.5},{"force":9200,"extension":0.5},`
+  + `{"force":8400,"extension":0.5},{"force":7600,"extension":0.5},{"force":6800,"extension":0.5},`
+  + `{"force":5900,"extension":0.5},{"force":5100,"extension":0.5},{"force":4300,"extension":0.5}],`
+  + `"force_unit":"newton","extension_unit":"millimeter"},`
+  + `"dimensions":{"section":{"flat":[5,2]},"gauge_length":100},"window":{"first":0,"last":5},`
+  + `"excluded":[1],"pins":[{"letter":"a","window":{"first":0,"last":5},"excluded":[1]}],`
+  + `"is_overlaid":true,"is_invented":false}],"chosen":0,"limits":[["least_yield",395]],`
+  + `"offset":0.2,"strictness":"usual"}],"chosen":0}`
+
+test "work that's already saved opens, and its unloading gives no yield as a pin or a sister" {
+  tab = open_blank_tab()
+  tab.store(:local, "bench", first_release_bench)
+  tab.visit("/")
+  expect figures(tab) == ["200.0 GPa", "No yield", "1000 MPa", "No verdict"]
+  expect tab.texts(css(".pins .outcome")) == ["No yield No verdict"]
+  expect tab.texts(css(".specimens .outcome")) == ["No yield No verdict"]
+  expect count_dots(tab, ".after-break") == 7
+  expect tab.texts(css(".readings tbody tr:last-child td"))[1..8]
+    == ["13", "4300", "0.5", "430.0", "0.5000", "0.5000", "After the break"]
+}
