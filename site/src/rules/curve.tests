@@ -1,6 +1,7 @@
 import ./fixtures {
   brittle, continued, ductile, indexes, slow_break, specimen_of, straight_rise, window,
 }
+import ./interpretation { Offset, interpret }
 import ./specimen { Dimensions, Reading, Recording }
 
 test "kips and inches become megapascals and strain" {
@@ -57,4 +58,82 @@ test "an excluded reading is kept, but is neither the peak nor in a window" {
 test "with every reading excluded there's no peak" {
   curve = Curve(Specimen { ..specimen_of([(0.0, 0.0), (1.0, 1.0)]), excluded: Set.of([0, 1]) })
   expect curve.peak is none and curve.within(window(0, 1)).is_empty()
+}
+
+type Steps = Int where 1 <= it <= 150
+
+type Episode = dip | necking | long_necking
+type Episodes = List<Episode> where it.size <= 4
+
+// What a specimen goes through between its peak and its break. Each part takes `pace` readings.
+data Life { has_plateau: Bool, episodes: Episodes, pace: Steps }
+
+// What the gauge does as the force falls away.
+type Recoil = springs_back | holds | opens
+
+// The percent of strain that's gained for each megapascal lost.
+table give(recoil: Recoil) -> F64 {
+  :springs_back => -0.0005
+  :holds        => 0.0
+  :opens        => 0.00099
+}
+
+fn lived_through(life: Life) -> List<(F64, F64)> {
+  var pull = straight_rise()
+  share = 1.0 / F64(life.pace)
+  if life.has_plateau {
+    pull = continued(pull, life.pace, (0.0, -400.0 * share))
+    pull = continued(pull, life.pace, (share, 0.0))
+  }
+
+  for episode in life.episodes {
+    (percent, stress) = pull[pull.size - 1]
+    gentle = (0.1 * share, -0.09 * stress * share)
+    pull = match episode {
+      :dip => continued(pull, life.pace, (0.0, -0.9 * stress * share)) + [(percent, stress)]
+      :necking => continued(pull, life.pace, gentle)
+      :long_necking => continued(pull, life.pace * 7, gentle)
+    }
+  }
+
+  pull
+}
+
+// The force falls to nothing, and the machine may go on logging.
+fn broken(pull: [(F64, F64)], steps: Steps, recoil: Recoil, idle: u8) -> Specimen {
+  lost = pull[pull.size - 1].1 / F64(steps)
+  specimen_of(continued(continued(pull, steps, (give(recoil) * lost, -lost)), idle, (0.01, 0.0)))
+}
+
+test "a specimen that breaks while it's straight has no yield, in any window" (
+  steps: Steps,
+  recoil: Recoil,
+  idle: u8,
+  offset: Offset,
+) {
+  specimen = broken(straight_rise(), steps, recoil, idle)
+  curve = Curve(specimen)
+  for last in 1..specimen.reading_count() {
+    for first in 0..min(last, 13) {
+      expect interpret(curve, window(first, last), offset).crossing() is none
+    }
+  }
+}
+
+test "the curve ends where the specimen broke, whatever came before" (
+  life: Life,
+  steps: Steps,
+  recoil: Recoil,
+  idle: u8,
+) {
+  pull = lived_through(life)
+  specimen = broken(pull, steps, recoil, idle)
+  curve = Curve(specimen)
+  expect curve.points.size == pull.size
+  expect curve.every_point()
+    == List.filled_by(specimen.reading_count(), at => point_at(specimen, at))
+}
+
+test "a specimen that didn't break keeps its whole curve" (life: Life) {
+  expect Curve(specimen_of(lived_through(life))).after_break.is_empty()
 }
