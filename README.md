@@ -22,7 +22,7 @@ It runs in the browser with no server, and saves your work there. It's written i
 - Stress and strain are engineering values. Stiffness is the least-squares slope through the window.
 - Slack is the strain at which that line has no stress. The chart corrects for it by sliding the ruler, so the readings never move. Overlaid sisters are lined up by their own slack.
 - Yield is the first place, from the window's start on, where the curve comes down onto the offset line. It's interpolated between two readings.
-- The curve ends at the break, which is a final fall of over 10% of the peak per reading. That fall would cut any offset line, so it doesn't count as a yield.
+- The curve ends at the break, where the final fall begins. That fall would cut any offset line, so it doesn't count as a yield.
 - One broken limit is a fail. Otherwise, a limit on a missing figure gives no verdict. A figure within one pascal of its limit meets it, so that a conversion can't settle an exact tie.
 - Sisters share their limits, offset and standard of plausibility. A pin keeps a window and its exclusions, and is judged by the current dimensions, offset and limits. A specimen can have eight.
 - An apparent slip, dropout or spike is pointed out, and never excluded for you.
@@ -37,6 +37,20 @@ A window is **plausible** if it has at least five readings, ends by the knee, an
 
 With up to 120 readings before the knee, every window is tried. With more, windows begin and end at up to 120 evenly spaced stresses, and the page says that they're sampled.
 
+### The break
+
+The **final fall** is one unbroken run of falling steps, among the readings that aren't excluded. A step belongs to it if it loses over 10% of the peak. Where the record ends under half of its peak, a step also belongs if the strain doesn't advance, or if the stress falls more steeply than 10% of the peak per 0.1% of strain. A final unloading meets this rule too, so the page says that the specimen broke or was unloaded.
+
+It's the run in which the force goes under half of the peak for good. If necking takes the force there gently, it's the run in which it halves again, and so on, or else the run that ends the record. Gentler necking, a drop to a yield plateau and a dip that recovers stay on the curve.
+
+The page can't recognize these breaks. Their falls can still pass for a yield, unless you exclude them:
+
+- A fall in small steps that ends at half of the peak or more, because the logging stopped or the rest is excluded.
+- A fall in small steps that's as gentle as necking, as in a slow tear, or when the gauge flies open.
+- The part of a fall that comes before a pause, a repeated force or a bounce.
+
+Nor can it tell a break from a sudden drop to a plateau that stays under half of the peak. That counts as a break.
+
 ## Its rules
 
 | Rule | Proved | Only tested |
@@ -44,6 +58,7 @@ With up to 120 readings before the knee, every window is tried. With more, windo
 | Raw readings are never altered. | Every parsed row becomes a reading, in order and with the same numbers. No edit to the bench changes a reading. | Parsing the text, saving, undoing, and removing a whole specimen. |
 | Excluded points stay visible and restorable. | Excluding or restoring affects just the readings named. An excluded reading isn't among the points that results are worked from, and the used, excluded and after-break points add up to the number of readings. | That the chart and the table show them. One that's out of view is drawn on the chart's edge. |
 | If the offset line never meets the curve, there's no yield, and the page says why. | A curve that stays above the line gets no yield. Among the readings searched, a crossing is found exactly when there is one. It's the first, and its stress isn't outside those of its two readings. | Placing the line, choosing the readings to search, finding the break, and the explanation. |
+| The fall at a break never gives a yield. | In any window, a yield lies between two readings of the curve that's left once the break is cut off. | Finding the break, which is tried on generated pulls that break in 1 to 150 steps. That pins and sisters use that curve, and that the readings after it are shown. |
 | Units and rounding never change a verdict. | Nothing, but no file in site/src/rules imports the display's settings. | That every choice of units and rounding leaves a hairline verdict and the saved work as they were. |
 | A verdict follows from the limits. | Given the figures, it's a pass exactly when there's a limit, and every limited figure exists and meets its limit. No reading that counts is higher than the peak. | The arithmetic of stress, strain, slack, stiffness and yield, against answers worked out separately. |
 | The map can be trusted. | Each surveyed window has just the figures that choosing it would give. A verdict "survives" exactly when there are such windows and all of them agree. | Which windows are plausible, that none is missed, and how they're drawn. |

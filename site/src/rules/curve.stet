@@ -1,8 +1,10 @@
 // Turns readings into stress and strain, and finds the peak and the break.
 import ./specimen { FitWindow, Specimen }
+import ./verdict { tie }
 
-// A step that loses more than this share of the peak is a snap, and not necking.
+// Losing more than this share of the peak, in one step or in this much strain, isn't necking.
 const snap_share = 0.1
+const snap_strain = 0.001
 
 // A reading as stress in megapascals, and as strain before any correction for slack.
 pub data Point { index: Size, strain: F64, stress: F64 }
@@ -72,17 +74,38 @@ fn count_intact(points: [Point], peak_at: Size) -> Size {
   claim peak_at < result <= points.size
 
   peak = points[peak_at].stress
+  ends_low = points[points.size - 1].stress < peak / 2.0
 
-  // A dip that recovers isn't a break, so this looks back from the end for the last collapse.
-  var fallen = points.size - 1
-  while fallen > peak_at and points[fallen - 1].stress < peak / 2.0 { fallen -= 1 }
-
-  var top = fallen
-  while top > peak_at and points[top - 1].stress - points[top].stress > peak * snap_share {
-    top -= 1
+  // Necking can halve the force gently, and the break is then further on.
+  var fallen = peak_at
+  while fallen < points.size - 1 and points[fallen].stress >= 0.0 {
+    fallen = find_halved(points, fallen)
+    var top = fallen
+    while top > peak_at and is_collapse(points[top - 1], points[top], peak, ends_low) { top -= 1 }
+    if top < fallen { return top + 1 }
   }
 
-  if top == fallen { points.size } else { top + 1 }
+  points.size
+}
+
+// Where the stress goes under half of that at `from` for good, or else the last point. A dip that
+// recovers isn't a break, so this looks back from the end.
+fn find_halved(points: [Point], from: Size) -> Size {
+  require from < points.size - 1
+  claim from < result < points.size
+
+  var at = points.size
+  while at > from + 1 and points[at - 1].stress < points[from].stress / 2.0 { at -= 1 }
+  min(at, points.size - 1)
+}
+
+// A fast logger cuts a break into small steps, which only their steepness gives away. Noise is as
+// steep, so those count only if the record `ends_low`, at under half of its peak.
+fn is_collapse(from: Point, to: Point, peak: F64, ends_low: Bool) -> Bool {
+  (lost, advance) = (from.stress - to.stress, to.strain - from.strain)
+  snap = peak * snap_share
+  is_steep = if advance > 0.0 { lost > snap * advance / snap_strain + tie } else { lost > 0.0 }
+  lost > snap or (ends_low and is_steep)
 }
 
 pub fn Curve.every_point(self) -> List<Point> { @points + @after_break + @excluded }

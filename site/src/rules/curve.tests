@@ -4,6 +4,10 @@ import ./fixtures {
 import ./interpretation { Offset, interpret }
 import ./specimen { Dimensions, Reading, Recording }
 
+fn count_after_break(steps: Size, step: (F64, F64)) -> Int {
+  Curve(specimen_of(continued(straight_rise(), steps, step))).after_break.size
+}
+
 test "kips and inches become megapascals and strain" {
   readings: List<Reading> = [
     Reading { force: 0.0, extension: 0.0 },
@@ -46,6 +50,31 @@ test "a drop to a yield plateau isn't a break" {
 test "a dip that recovers isn't a break" {
   curve = Curve(specimen_of([(0.0, 0.0), (0.2, 400.0), (0.3, 0.0), (0.4, 390.0), (1.0, 380.0)]))
   expect curve.after_break.is_empty()
+}
+
+test "a dip that recovers at the very last reading isn't a break" {
+  expect Curve(specimen_of(straight_rise() + [(0.5, 100.0), (0.5, 990.0)])).after_break.is_empty()
+}
+
+test "a snap is found after necking to under half of the peak" {
+  necked = continued(straight_rise(), 7, (0.5, -90.0))
+  expect indexes(Curve(specimen_of(necked + [(4.0, 0.0), (4.1, 0.0)])).after_break) == [18, 19]
+}
+
+test "small steps have to lose over 10% of the peak per 0.1% of strain" {
+  expect count_after_break(19, (0.0499, -50.0)) == 19
+  expect count_after_break(19, (0.05, -50.0)) == 0
+}
+
+test "small steps have to end under half of the peak, and large ones needn't" {
+  expect count_after_break(51, (0.0, -10.0)) == 51
+  expect count_after_break(50, (0.0, -10.0)) == 0
+  expect count_after_break(2, (0.5, -110.0)) == 2
+}
+
+test "the final fall may mix small and large steps, but doesn't reach back past a pause" {
+  fall: List<(F64, F64)> = [(0.5, 950.0), (0.5, 950.0), (0.5, 900.0), (1.5, 520.0), (1.51, 480.0)]
+  expect indexes(Curve(specimen_of(straight_rise() + fall)).after_break) == [13, 14, 15]
 }
 
 test "an excluded reading is kept, but is neither the peak nor in a window" {

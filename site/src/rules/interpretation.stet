@@ -20,6 +20,12 @@ pub fn interpret(curve: Curve, window: FitWindow, offset: Offset) -> Interpretat
     any point in curve.points { line.gap(point) <= 0.0 }
   }
 
+  // Whatever the window, a yield lies between two readings that count, and so not after the break.
+  claim if result is :yields(_, _, crossing) {
+    curve.points.any(point => identical(point, crossing.before))
+      and curve.points.any(point => identical(point, crossing.after))
+  }
+
   fit = Fit(curve.within(window)) catch reason { return :unfitted(reason) }
   line = Line { foot: fit.slack() + offset / 100.0, stiffness: fit.stiffness }
   crossing = find_crossing(curve.onward(window), line) else return :never_meets(fit, line)

@@ -47,6 +47,7 @@ test "work that's already saved opens, and its unloading gives no yield as a pin
   expect tab.texts(css(".pins .outcome")) == ["No yield No verdict"]
   expect tab.texts(css(".specimens .outcome")) == ["No yield No verdict"]
   expect count_dots(tab, ".after-break") == 7
-  expect tab.texts(css(".readings tbody tr:last-child td"))[1..8]
+  cells = tab.texts(css(".readings td")).filter(cell => not cell.is_blank())
+  expect cells[cells.size - 8..cells.size - 1]
     == ["13", "4300", "0.5", "430.0", "0.5000", "0.5000", "After the break"]
 }

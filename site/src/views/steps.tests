@@ -56,7 +56,10 @@ test "selecting the peak zooms out to light its reading" {
 test "a brittle specimen gets no yield, and is told why" {
   tab = open_with(brittle())
   expect headline(tab, :offset_yield) == "No yield" and tab.count(css(".marker.offset")) == 0
-  expect tab.has_text(css(".story"), "never meets the curve. The specimen breaks after reading 7")
+  expect tab.has_text(
+    css(".story"),
+    "never meets the curve. The specimen broke or was unloaded after reading 7",
+  )
 }
 
 test "a pull that was stopped gets no yield, and a warning about its peak" {

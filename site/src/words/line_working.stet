@@ -97,7 +97,7 @@ fn missed_yield(subject: Subject, fit: Fit, line: Line, display: Display) -> Wor
   (ending, moral) = if subject.curve.after_break.is_empty() {
     ("The readings stop at", "A yield isn't guessed from beyond them.")
   } else {
-    ("The specimen breaks after", "The fall at the break isn't a yield.")
+    ("The specimen broke or was unloaded after", "The fall that follows isn't a yield.")
   }
 
   Working {
