@@ -41,6 +41,16 @@ pub fn straight_rise() -> List<(F64, F64)> { continued([(0.0, 0.0)], 10, (0.05, 
 // It breaks while it's still straight, and loses only 8% of its peak at each reading.
 pub fn slow_break() -> Specimen { specimen_of(continued(straight_rise(), 12, (0.001, -80.0))) }
 
+// It rises at 200 GPa to 400 MPa, and yields at 413.6 MPa.
+pub fn sound_pull() -> List<(F64, F64)> {
+  continued([(0.0, 0.0)], 20, (0.01, 20.0)) + [(0.3, 410.0), (0.6, 420.0), (2.0, 440.0), (5.0, 450.0)]
+}
+
+// The gauge reads `jump` percent more, from the index `from` on.
+pub fn slipped(pull: [(F64, F64)], from: Int, jump: F64) -> List<(F64, F64)> {
+  pull[..from] + pull[from..].map(((percent, stress)) => (percent + jump, stress))
+}
+
 // Its plausible windows are 0 to 4, 0 to 5 and 1 to 5. Python's statistics module puts their
 // yields at 566.67, 568.09 and 568.37 MPa.
 pub fn bowed() -> Specimen {

@@ -1,7 +1,9 @@
 import test_tabs { BrowserTab, css }
 import ../rules/curve { Curve }
-import ../rules/fixtures { bowed, specimen_of }
-import ./helpers { enter, headline, open_with, path_of, window_span }
+import ../rules/fixtures { bowed, slipped, sound_pull, specimen_of }
+import ./helpers {
+  count_dots, enter, figures, headline, open_judged, open_with, path_of, window_span,
+}
 
 with test_tabs
 
@@ -102,4 +104,24 @@ test "a glitch that decides the verdict is pointed out, until it's excluded" {
   tab.click("Show it")
   tab.click(css(".arithmetic button"))
   expect headline(tab, :verdict) == "Fail" and tab.count(css(".fault")) == 0
+}
+
+test "a sound pull gets no warning" {
+  tab = open_judged(specimen_of(sound_pull()))
+  expect figures(tab) == ["200.0 GPa", "413.6 MPa", "450.0 MPa", "Pass"]
+  expect tab.count(css(".fault")) == 0
+}
+
+test "a forward slip is pointed out on the page and in the download, and changes no figure" {
+  (jump, strength, verdict) = each((0.25, "256.0 MPa", "Fail"), (0.1, "410.2 MPa", "Pass"))
+  tab = open_judged(specimen_of(slipped(sound_pull(), 13, jump)))
+  expect figures(tab) == ["200.0 GPa", strength, "450.0 MPa", verdict]
+  warning = "At reading 14 the extension jumps forward under load, so the gauge may have slipped."
+  expect tab.texts(css(".fault")) == ["{warning} Show it"]
+  expect tab.is_visible("25 readings, 0 excluded") and count_dots(tab, ".excluded") == 0
+  tab.click("Show it")
+  expect tab.texts(css(".sums dt")) == ["Extension", "Strain"]
+  expect tab.has_text(css(".step.step-strain"), "at reading 14")
+  tab.click("Download the working")
+  expect tab.downloads()[0].text().lines().last() == warning
 }
