@@ -1,0 +1,72 @@
+import ../samples/machine { Metal, State, harden, load, record, with_slack }
+import ../words/judgment { describe_faults }
+import ./specimen { Dimensions, Specimen }
+
+table Alloy | stiffness: F64 | proof: F64 | sharpness: F64 {
+  steel     | 207_000.0      | 420.0      | 50.0
+  stainless | 195_000.0      | 240.0      | 5.5
+  aluminum  | 69_000.0       | 238.0      | 16.0
+  titanium  | 114_000.0      | 868.0      | 28.0
+}
+
+type Steps = Int where 120 <= it <= 600
+type Stride = Int where 1 <= it <= 60
+type PlateauSteps = Int where 0 <= it <= 30
+
+// A place on the straight rise, in percent of the proof stress.
+type Height = Int where 25 <= it <= 55
+
+// In thousandths of the gauge length.
+type Jump = Int where 1 <= it <= 20
+
+data Pull { alloy: Alloy, steps: Steps, plateau: PlateauSteps, slack: u8, seed: Int }
+
+fn Pull.states(self) -> List<State> {
+  metal = Metal { stiffness: @alloy.stiffness, proof: @alloy.proof, sharpness: @alloy.sharpness }
+  rise = load(metal, metal.proof, @steps)
+  plateau = List.filled_by(@plateau, at => State {
+    strain: rise[@steps].strain + 0.02 * F64(at + 1) / F64(@plateau),
+    stress: metal.proof * (1.0 + 0.02 * F64(at).sin()),
+  })
+
+  whole = harden(rise + plateau, State { strain: 0.2, stress: metal.proof * 1.4 })
+  with_slack(whole, F64(@slack) * 1e-5, metal.proof * 0.1)
+}
+
+// The machine adds noise to every reading.
+fn Pull.faults(self, states: [State]) -> List<Fault> {
+  dimensions = Dimensions { section: :round(10.0), gauge_length: 50.0 }
+  recording = Frozen.of(record(states, dimensions, @seed))
+  find_faults(Curve(Specimen { name: "Drawn", recording, dimensions }))
+}
+
+test "a gauge that jumps either way on the rise gets one warning, with its reading and direction" (
+  pull: Pull,
+  height: Height,
+  jump: Jump,
+) {
+  (direction, sign) = each(("forward", 1.0), ("backward", -1.0))
+  at = pull.steps * height / 100
+  var states = pull.states()
+  for edit state in states[at..] { state.strain += sign * F64(jump) / 1000.0 }
+  expect describe_faults(pull.faults(states))
+    == "At reading {at + 1} the extension jumps {direction} under load, so the gauge may have slipped."
+}
+
+test "a sound pull has no slip, however its rate of logging changes" (
+  pull: Pull,
+  rates: List<(Stride, Stride)>,
+) {
+  states = pull.states()
+  var logged = List<State>(), at = 0
+  for (stride, count) in rates {
+    for _ in 0..count {
+      if at + stride >= states.size { break }
+      logged.push(states[at])
+      at += stride
+    }
+  }
+
+  // A peak that's logged coarsely enough is one high reading, just as a spike is.
+  expect pull.faults(logged + states[at..]).all(fault => fault.kind == :spike)
+}
