@@ -25,7 +25,7 @@ It runs in the browser with no server, and saves your work there. It's written i
 - The curve ends at the break, where the final fall begins. That fall would cut any offset line, so it doesn't count as a yield.
 - One broken limit is a fail. Otherwise, a limit on a missing figure gives no verdict. A figure within one pascal of its limit meets it, so that a conversion can't settle an exact tie.
 - Sisters share their limits, offset and standard of plausibility. A pin keeps a window and its exclusions, and is judged by the current dimensions, offset and limits. A specimen can have eight.
-- An apparent slip, dropout or spike is pointed out, and never excluded for you.
+- An apparent slip in either direction, dropout or spike is pointed out, on the page and in the download. The warning changes no figure, and excludes nothing.
 
 A window is **plausible** if it has at least five readings, ends by the knee, and meets a row of this table. The knee is the 0.2% yield of the curve's steepest straight stretch, or else its peak. This is the page's own yardstick, and isn't from a testing standard.
 
@@ -51,6 +51,15 @@ The page can't recognize these breaks. Their falls can still pass for a yield, u
 
 Nor can it tell a break from a sudden drop to a plateau that stays under half of the peak. That counts as a break.
 
+### A forward slip
+
+A step is a **forward slip** if the curve rises about as steeply on both sides of it, and the step is too long for that slope.
+
+- A line is fitted on each side, through readings that rise by over 4% of the peak. The gentler has to be at least half as steep as the other, and as the whole pull up to that step.
+- The step has to gain over 0.03% more strain than the gentler line accounts for, and so leave its reading over 4% of the peak under that line.
+
+So the page misses a smaller jump, one that's spread over several readings, and one that hasn't 4% of the peak's worth of steep rise on each side: at the very start, at the knee, or once the curve has bent over. Noise that comes near 0.03% of strain can hide a slip, or pass for one.
+
 ## Its rules
 
 | Rule | Proved | Only tested |
@@ -59,6 +68,7 @@ Nor can it tell a break from a sudden drop to a plateau that stays under half of
 | Excluded points stay visible and restorable. | Excluding or restoring affects just the readings named. An excluded reading isn't among the points that results are worked from, and the used, excluded and after-break points add up to the number of readings. | That the chart and the table show them. One that's out of view is drawn on the chart's edge. |
 | If the offset line never meets the curve, there's no yield, and the page says why. | A curve that stays above the line gets no yield. Among the readings searched, a crossing is found exactly when there is one. It's the first, and its stress isn't outside those of its two readings. | Placing the line, choosing the readings to search, finding the break, and the explanation. |
 | The fall at a break never gives a yield. | In any window, a yield lies between two readings of the curve that's left once the break is cut off. | Finding the break, which is tried on generated pulls that break in 1 to 150 steps. That pins and sisters use that curve, and that the readings after it are shown. |
+| A slipped gauge is pointed out. | Nothing. | That a jump planted on a generated pull gets one warning, and that yielding, a plateau, slack, slight noise and a change in the rate of logging aren't called slips. |
 | Units and rounding never change a verdict. | Nothing, but no file in site/src/rules imports the display's settings. | That every choice of units and rounding leaves a hairline verdict and the saved work as they were. |
 | A verdict follows from the limits. | Given the figures, it's a pass exactly when there's a limit, and every limited figure exists and meets its limit. No reading that counts is higher than the peak. | The arithmetic of stress, strain, slack, stiffness and yield, against answers worked out separately. |
 | The map can be trusted. | Each surveyed window has just the figures that choosing it would give. A verdict "survives" exactly when there are such windows and all of them agree. | Which windows are plausible, that none is missed, and how they're drawn. |

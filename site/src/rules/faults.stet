@@ -1,23 +1,31 @@
 // Spots readings that look like trouble with the instruments. Every window can agree on a verdict
 // that comes from one of these, so the page points them out. It never excludes them by itself.
 import ./curve { Curve, Point }
+import ./fit { Fit }
 import ./rise { find_rise, top_stress }
 
-pub type Kind = slip | dropout | spike
+pub type Kind = backward_slip | forward_slip | dropout | spike
 
 pub data Fault { kind: Kind, index: Size }
 
 // A lone jump in force has to be this share of the highest stress.
 const least_jump = 0.1
 
-// A slip has to be this many of the rise's ordinary steps, and this share of its whole strain.
+// A backward slip has to be this many of the rise's ordinary steps, and this share of its whole
+// strain.
 const least_slip_steps = 5.0
 const least_slip_share = 0.02
+
+// A forward slip has to add this much strain. It's judged by a stretch on either side, which rises
+// by this share of the highest stress.
+const least_forward_slip = 0.0003
+const stretch_share = 0.04
 
 pub fn find_faults(curve: Curve) -> List<Fault> {
   points = curve.points
   jump = top_stress(points) * least_jump
-  slip = least_slip(find_rise(curve))
+  height = top_stress(points) * stretch_share
+  slip = least_backward_slip(find_rise(curve))
   var faults = List<Fault>()
   for at in 1..points.size - 1 {
     (before, point, after) = (points[at - 1], points[at], points[at + 1])
@@ -26,7 +34,9 @@ pub fn find_faults(curve: Curve) -> List<Fault> {
     } else if point.stress > max(before.stress, after.stress) + jump {
       :spike
     } else if point.strain < before.strain - slip and point.stress > before.stress - jump / 10.0 {
-      :slip
+      :backward_slip
+    } else if slips_forward(points, at, height) {
+      :forward_slip
     } else {
       continue
     }
@@ -37,10 +47,41 @@ pub fn find_faults(curve: Curve) -> List<Fault> {
   faults
 }
 
-fn least_slip(rise: [Point]) -> F64 {
+fn least_backward_slip(rise: [Point]) -> F64 {
   if rise.size < 2 { return F64.infinity() }
   steps =
     List.filled_by(rise.size - 1, at => (rise[at + 1].strain - rise[at].strain).abs()).sorted()
   whole = (rise[rise.size - 1].strain - rise[0].strain).abs()
   max(steps[steps.size / 2] * least_slip_steps, whole * least_slip_share)
+}
+
+// Many sound steps are long. A slip is one that the slope on both sides of it can't account for.
+fn slips_forward(points: [Point], at: Size, height: F64) -> Bool {
+  (before, point) = (points[at - 1], points[at])
+  advance = point.strain - before.strain
+  if advance <= least_forward_slip { return false }
+
+  earlier = slope_from(points, at - 1, -1, height, advance) else return false
+  later = slope_from(points, at, 1, height, advance) else return false
+
+  // The two sides of a step on a plateau can be alike, but they're far gentler than the pull so
+  // far.
+  so_far = (before.stress - points[0].stress) / (before.strain - points[0].strain)
+  slope = min(earlier, later)
+  if slope < max(so_far, max(earlier, later)) / 2.0 { return false }
+
+  unexplained = advance - max(point.stress - before.stress, 0.0) / slope
+  unexplained > max(least_forward_slip, height / slope)
+}
+
+// The slope of the stretch of this `height` that goes on from a point, or back if `way` is -1.
+// There's none if it's still short of that after `width` of strain, which keeps a long pull quick.
+fn slope_from(points: [Point], from: Int, way: Int, height: F64, width: F64) -> F64? {
+  var to = from
+  while ((try points.get(to)).stress - points[from].stress) * F64(way) <= height {
+    if (points[to].strain - points[from].strain).abs() >= width { return none }
+    to += way
+  }
+
+  (Fit(points[min(from, to)..max(from, to) + 1]) catch _ { return none }).stiffness
 }

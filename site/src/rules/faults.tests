@@ -1,6 +1,37 @@
 import ../samples/machine { Metal, State, harden, load, record, with_slack }
 import ../words/judgment { describe_faults }
+import ./fixtures { continued, slipped, sound_pull, specimen_of, straight_rise }
 import ./specimen { Dimensions, Specimen }
+
+fn faults_of(pull: [(F64, F64)]) -> List<Fault> { find_faults(Curve(specimen_of(pull))) }
+
+test "a forward slip is found wherever the rise goes on for a step on each side" {
+  pull = each(sound_pull(), straight_rise())
+  at = each(2..min(pull.size - 1, 20))
+  expect faults_of(slipped(pull, at, each(0.031, 0.25, 3.0)))
+    == [Fault { kind: :forward_slip, index: at }]
+  expect faults_of(slipped(pull, at, 0.029)).is_empty()
+}
+
+test "a second slip is found beyond the first" {
+  expect faults_of(slipped(slipped(sound_pull(), 6, 0.25), 13, 0.25)).map(fault => Int(fault.index))
+    == [6, 13]
+}
+
+test "a plateau isn't a slip, even if it's as steep on both sides of a step" {
+  plateau: List<(F64, F64)> = [(0.9, 1060.0), (2.5, 1060.0), (2.9, 1120.0), (9.0, 1200.0)]
+  expect faults_of(straight_rise() + plateau).is_empty()
+}
+
+test "slack that's taken up at once under a small preload isn't a slip" {
+  preload: List<(F64, F64)> = [(0.0, 0.0), (0.005, 10.0), (0.5, 10.0)]
+  expect faults_of(continued(preload, 20, (0.01, 20.0))).is_empty()
+}
+
+test "a gauge that reads in coarse steps doesn't slip" {
+  stairs = List.filled_by(200, at => (F64(at / 20) * 0.02, F64(at) * 2.0))
+  expect faults_of(stairs).is_empty()
+}
 
 table Alloy | stiffness: F64 | proof: F64 | sharpness: F64 {
   steel     | 207_000.0      | 420.0      | 50.0

@@ -51,5 +51,5 @@ test "the brittle steel never has a yield, and the stopped copper only sometimes
 test "the planted faults are found, and no others" {
   specimens = invented_bench().batches.flat_map(batch => batch.specimens)
   expect specimens.flat_map(specimen => find_faults(Curve(specimen)))
-    == [Fault { kind: :slip, index: 40 }, Fault { kind: :dropout, index: 88 }]
+    == [Fault { kind: :backward_slip, index: 40 }, Fault { kind: :dropout, index: 88 }]
 }

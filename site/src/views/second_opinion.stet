@@ -55,7 +55,7 @@ view FaultWarning() {
       class="link"
       on.click={focus.go_to(
         @found[0].index,
-        if @found[0].kind == :slip { :strain } else { :stress },
+        if @found[0].kind is :backward_slip | :forward_slip { :strain } else { :stress },
       )}
     >
       "Show it"

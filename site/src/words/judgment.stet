@@ -57,7 +57,8 @@ pub fn opinion(tally: Tally, verdict: Verdict, limits: Limits, is_sampled: Bool)
 pub fn describe_faults(faults: [Fault]) -> Text? {
   first = try faults.first()
   sign = match first.kind {
-    :slip => "the extension jumps backward under load, so the gauge may have slipped"
+    :backward_slip => "the extension jumps backward under load, so the gauge may have slipped"
+    :forward_slip => "the extension jumps forward under load, so the gauge may have slipped"
     :dropout => "the force drops and comes straight back, so the signal may have cut out"
     :spike => "the force leaps and comes straight back, so it may be a glitch"
   }
