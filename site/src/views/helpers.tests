@@ -11,9 +11,11 @@ pub fn as_text(specimen: Specimen) -> Text {
 }
 
 // Fills in the dialog with one of the fixtures, whose figures are worked out by hand.
-pub fn paste(tab: BrowserTab, specimen: Specimen) {
+pub fn paste(tab: BrowserTab, specimen: Specimen) { paste_text(tab, as_text(specimen)) }
+
+pub fn paste_text(tab: BrowserTab, text: Str) {
   tab.click("Paste readings")
-  tab.paste("Force and extension", as_text(specimen))
+  tab.paste("Force and extension", text)
   tab.click(css("dialog button", text: "Flat"))
   tab.type(css("dialog [aria-label=Width]"), "5")
   tab.type(css("dialog [aria-label=Thickness]"), "2")

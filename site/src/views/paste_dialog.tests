@@ -1,6 +1,6 @@
-import test_tabs { css, open_tab }
+import test_tabs { BrowserTab, css, open_tab }
 import ../rules/fixtures { ductile }
-import ./helpers { as_text, open_and_paste, paste }
+import ./helpers { as_text, headline, open_and_paste, paste, paste_text, select }
 
 with test_tabs
 
@@ -48,4 +48,49 @@ test "a Latin-1 file keeps its micrometers" {
   tab.drop_files(css(".paste-text"), ["pull.txt"])
   expect tab.value("Extension unit") == "micrometer"
   expect tab.has_text(css("dialog .note"), "Found 13 readings, under 1 line of headings.")
+}
+
+const two_columns = "0,0\n100,0.05\n200,0.1\n300,0.15\n400,0.2\n500,0.25"
+const three_columns = "0,0,0\n1,100,0.05\n2,200,0.1\n3,300,0.15\n4,400,0.2\n5,500,0.25"
+
+fn open_sheet(headings: Str, rows: Str) -> BrowserTab {
+  tab = open_tab("/")
+  paste_text(tab, "{headings}\n{rows}")
+  tab
+}
+
+fn is_held_back(tab: BrowserTab, heading: Str) -> Bool {
+  tab.is_disabled("Work it out")
+    and tab.count(css(".preview")) == 0
+    and tab.has_text(css("dialog .danger"), "“{heading}”")
+}
+
+test "a heading's kgf is converted, and stays in the table" {
+  tab = open_sheet("Load (kgf),Extension (mm)", two_columns)
+  tab.click("Work it out")
+  expect headline(tab, :peak) == "490.3 MPa"
+  tab.reload()
+  select(tab, :peak)
+  expect tab.is_visible("Raw force, kgf")
+  expect tab.texts(css(".is-lit td"))[1..5] == ["6", "500", "0.25", "490.3"]
+}
+
+test "a unit that the page doesn't know holds the sheet back, until she picks one" {
+  (unit, peak) = each(("newton", "50.00 MPa"), ("kilogram_force", "490.3 MPa"))
+  tab = open_sheet("Force (daN),Extension (mm)", two_columns)
+  expect is_held_back(tab, "Force (daN)") and tab.value("Force unit") == ""
+  tab.type("Force unit", unit)
+  expect tab.texts(css(".preview figcaption")) == ["Peak {peak}"]
+  tab.click("Work it out")
+  expect headline(tab, :peak) == peak
+}
+
+test "neither seconds nor percent are taken for millimeters" {
+  tab = open_sheet("Time (s),Load (N),Strain (%)", three_columns)
+  expect is_held_back(tab, "Time (s)")
+  tab.type("Extension column", "2")
+  expect is_held_back(tab, "Strain (%)")
+  tab.type("Extension unit", "millimeter")
+  tab.click("Work it out")
+  expect headline(tab, :stiffness) == "200.0 GPa"
 }
