@@ -37,6 +37,42 @@ test "headings choose the columns and the units" {
   expect worded.force_unit == :kilonewton and worded.extension_unit == :micrometer
 }
 
+const force_symbols: List<Text> = ["N", "kN", "kgf", "lbf", "kip"]
+const length_symbols: List<Text> = ["mm", "µm", "in"]
+const symbols = force_symbols + length_symbols + ["daN", "%", "N/mm", "10 N", "in m", "mm x 0.01"]
+
+fn units_read(headings: Str, separator: Str) -> (Text, Text)? {
+  recording = read("{headings}\n{"1{separator}2\n".repeat(5)}") catch _ { return none }
+  (recording.force_unit.symbol, recording.extension_unit.symbol)
+}
+
+test "a sheet is read in just the units that it has in brackets, or else refused" {
+  (force, length, separator) = (each(symbols), each(symbols), each(",", "\t"))
+  headings = each(
+    "Load ({force})|Extension ({length})",
+    "Travel [{length}]|Force[{force}]",
+    "Load in lbf ( {force} )|Extension in inches ( {length} )",
+    "Load|Extension\n({force})|[{length}]",
+  )
+  found = units_read(headings.replace("|", separator), separator)
+  if force_symbols.has(force) and length_symbols.has(length) {
+    expect found == (force, length)
+  } else {
+    expect found is none
+  }
+}
+
+test "headings that are hard to split into columns don't get other units either" {
+  (force, length, separator) = (each(symbols), each(symbols), each(" ", "\t"))
+  headings = each(
+    "Load ({force}) Extension ({length})",
+    "Axial load ({force}) Gauge 1 [{length}]\n--------",
+    "Load{separator}Extension\n({force}) ({length})",
+    "Load ({force}){separator}Extension ({length}){separator}Remarks",
+  )
+  if units_read(headings, separator) is some(found) { expect found == (force, length) }
+}
+
 test "a damaged line is refused by its number" {
   line = each("1O0\t0.5", "100", "1\t2\t3", "1,5\t0.5", "0,012\t0.5", "NaN\t1", "1e99\t1", "End")
   text = "Force\tExtension\n1\t0.1\n\n{line}\n{"2\t0.2\n".repeat(5)}"

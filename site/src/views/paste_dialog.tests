@@ -94,3 +94,16 @@ test "neither seconds nor percent are taken for millimeters" {
   tab.click("Work it out")
   expect headline(tab, :stiffness) == "200.0 GPa"
 }
+
+test "whichever column she picks, from whichever other, the unit is that column's own" {
+  tab = open_sheet("Load (kN),Ext (µm),Cell [lbf],Stroke [in],Time (s)", "1,2,3,4,5\n".repeat(5))
+  units = [("kilonewton", ""), ("", "micrometer"), ("pound", ""), ("", "inch"), ("", "")]
+
+  // This goes from each column to each other.
+  for column in [1, 2, 3, 4, 0, 2, 4, 1, 3, 0, 3, 1, 4, 2, 0, 4, 3, 2, 1, 0] {
+    tab.type("Force column", "{column}")
+    tab.type("Extension column", "{column}")
+    expect tab.value("Force unit") == units[column].0
+    expect tab.value("Extension unit") == units[column].1
+  }
+}
