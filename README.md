@@ -17,6 +17,15 @@ It runs in the browser with no server, and saves your work there. It's written i
 4. **Read the map.** Each cell is a plausible window, colored by its verdict. Click one to try it.
 5. Exclude doubtful readings, pin interpretations, overlay sister specimens, and download the working.
 
+### Units in headings
+
+Force can be in N, kN, kgf, lbf or kip, and extension in mm, µm or in.
+
+- If a chosen column's heading has one of its units in round or square brackets, that's its unit, until you pick another.
+- If the brackets hold anything else, or nothing, or two pairs disagree, the page assumes no unit. It names the heading, and shows no preview and works nothing out until you pick the unit or another column.
+- With no brackets, the first guess goes by the heading's words, or else is N and mm. Moving to such a column keeps the unit that's showing.
+- The headings are the last two lines above the readings. If they don't split into one for each column, they count as every column's heading, so you'll be asked for units. A line with just one pair of brackets is taken for a title, unless it names both a force and an extension.
+
 ## How it works things out
 
 - Stress and strain are engineering values. Stiffness is the least-squares slope through the window.
@@ -69,6 +78,7 @@ So the page misses a smaller jump, one that's spread over several readings, and 
 | If the offset line never meets the curve, there's no yield, and the page says why. | A curve that stays above the line gets no yield. Among the readings searched, a crossing is found exactly when there is one. It's the first, and its stress isn't outside those of its two readings. | Placing the line, choosing the readings to search, finding the break, and the explanation. |
 | The fall at a break never gives a yield. | In any window, a yield lies between two readings of the curve that's left once the break is cut off. | Finding the break, which is tried on generated pulls that break in 1 to 150 steps. That pins and sisters use that curve, and that the readings after it are shown. |
 | A slipped gauge is pointed out. | Nothing. | That a jump planted on a generated pull gets one warning, and that yielding, a plateau, slack, slight noise and a change in the rate of logging aren't called slips. |
+| The page never puts its own unit in place of one in a heading's brackets. | A sheet is taken only once both of its columns have a unit, and it's recorded in just those units. | Reading a unit from a heading, following a change of column, and what the dialog shows. |
 | Units and rounding never change a verdict. | Nothing, but no file in site/src/rules imports the display's settings. | That every choice of units and rounding leaves a hairline verdict and the saved work as they were. |
 | A verdict follows from the limits. | Given the figures, it's a pass exactly when there's a limit, and every limited figure exists and meets its limit. No reading that counts is higher than the peak. | The arithmetic of stress, strain, slack, stiffness and yield, against answers worked out separately. |
 | The map can be trusted. | Each surveyed window has just the figures that choosing it would give. A verdict "survives" exactly when there are such windows and all of them agree. | Which windows are plausible, that none is missed, and how they're drawn. |

@@ -32,7 +32,8 @@ pub fn brittle() -> Specimen {
 // Carries a pull on in equal steps, each of so much percent strain and so many megapascals.
 pub fn continued(pull: [(F64, F64)], steps: Size, step: (F64, F64)) -> List<(F64, F64)> {
   (percent, stress) = pull[pull.size - 1]
-  pull + List.filled_by(steps, at => (percent + F64(at + 1) * step.0, stress + F64(at + 1) * step.1))
+  pull
+    + List.filled_by(steps, at => (percent + F64(at + 1) * step.0, stress + F64(at + 1) * step.1))
 }
 
 // Eleven readings that rise at 200 GPa to 1000 MPa.
@@ -43,7 +44,8 @@ pub fn slow_break() -> Specimen { specimen_of(continued(straight_rise(), 12, (0.
 
 // It rises at 200 GPa to 400 MPa, and yields at 413.6 MPa.
 pub fn sound_pull() -> List<(F64, F64)> {
-  continued([(0.0, 0.0)], 20, (0.01, 20.0)) + [(0.3, 410.0), (0.6, 420.0), (2.0, 440.0), (5.0, 450.0)]
+  continued([(0.0, 0.0)], 20, (0.01, 20.0))
+    + [(0.3, 410.0), (0.6, 420.0), (2.0, 440.0), (5.0, 450.0)]
 }
 
 // The gauge reads `jump` percent more, from the index `from` on.

@@ -1,8 +1,8 @@
 // Reads pasted text as columns of numbers. A line that can't be read is refused, and never
 // skipped or guessed at, since either would alter the readings.
 import csv
+import ./headings { Columns, Headings }
 import ./specimen { Measured, Reading, Recording }
-import ./units { ForceUnit, LengthUnit }
 
 pub const least_rows = 5
 
@@ -14,13 +14,12 @@ pub type Problem =
   | too_many_rows
   | unreadable(line_number: Int, text: Text)
   | same_column
+  | no_force_unit(heading: Text)
+  | no_extension_unit(heading: Text)
 
 pub data Row { line_number: Int, text: Text, cells: List<Measured?> }
 
-// There's a heading for each column, which is blank if the text has none.
-pub data Sheet { headings: List<Text>, lines_above: Int, rows: List<Row> }
-
-pub data Columns { force: Size, force_unit: ForceUnit, extension: Size, extension_unit: LengthUnit }
+pub data Sheet { headings: Headings, lines_above: Int, rows: List<Row> }
 
 type Separator = tab | semicolon | spaces | comma
 
@@ -60,7 +59,16 @@ pub fn Sheet.recording(self, columns: Columns) -> Recording fails Problem {
     }
   }
 
+  // No unit is made up for a column that has none.
+  claim if succeeds {
+    columns.force_unit == some(result.force_unit)
+      and columns.extension_unit == some(result.extension_unit)
+  }
+
   if columns.force == columns.extension { fail Problem.same_column }
+  force_unit = columns.force_unit else fail Problem.no_force_unit(@headings.over(columns.force))
+  extension_unit =
+    columns.extension_unit else fail Problem.no_extension_unit(@headings.over(columns.extension))
   var readings = List<Reading>()
   for row in @rows {
     (some(force), some(extension)) = (row.number(columns.force), row.number(columns.extension))
@@ -68,7 +76,7 @@ pub fn Sheet.recording(self, columns: Columns) -> Recording fails Problem {
     readings.push(Reading { force, extension })
   }
 
-  Recording { readings, force_unit: columns.force_unit, extension_unit: columns.extension_unit }
+  Recording { readings, force_unit, extension_unit }
 }
 
 fn Row.number(self, column: Size) -> Measured? { try @cells.get(column) }
@@ -129,7 +137,22 @@ fn is_grouped_in_thousands(cell: Str) -> Bool {
 }
 
 // Some machines put the names on one line, and their units on the next.
-fn Dialect.headings(self, above: [Str], width: Size) -> List<Text> {
-  rows = above[max(above.size - 2, 0)..].map(line => @cells(line)).filter(row => row.size == width)
-  List.filled_by(width, column => rows.map(row => row[column]).join(" "))
+fn Dialect.headings(self, above: [Str], width: Size) -> Headings {
+  var rows = List<List<Text>>(), unsplit = List<Text>()
+  for line in above[max(above.size - 2, 0)..] {
+    row = @cells(line)
+    if row.size != width {
+      unsplit.push(line)
+      continue
+    }
+
+    // What's above the names is a title, but what's above a ruled line may be the headings.
+    if line.bytes.any(byte => byte is 'a'..='z' | 'A'..='Z') { unsplit.clear() }
+    rows.push(row)
+  }
+
+  Headings {
+    names: List.filled_by(width, column => rows.map(row => row[column]).join(" ")),
+    unsplit: unsplit.join(" "),
+  }
 }

@@ -66,12 +66,31 @@ test "headings that are hard to split into columns don't get other units either"
   (force, length, separator) = (each(symbols), each(symbols), each(" ", "\t"))
   headings = each(
     "Load ({force}) Extension ({length})",
-    "Axial load ({force}) Gauge 1 [{length}]\n--------",
+    "Axial load ({force}) Gauge 1 [{length}]\n----{separator}----",
     "Load{separator}Extension\n({force}) ({length})",
     "Load ({force}){separator}Extension ({length}){separator}Remarks",
   )
   if units_read(headings, separator) is some(found) { expect found == (force, length) }
 }
+
+test "a known unit may be spelled loosely, and needs no brackets" {
+  expect units_read("LOAD (LBS.),Extension [in.]", ",") == ("lbf", "in")
+  expect units_read("um,kgf", ",") == ("kgf", "µm")
+}
+
+test "brackets that are empty, left open or at odds give no unit" {
+  heading = each("Load ()", "Load (daN", "Load (kN) [N]", "Load (x10) (kN)", "Load (10 [kN])")
+  expect units_read("{heading},Extension (mm)", ",") is none
+}
+
+test "without brackets in a chosen column's heading, the units are the usual ones" {
+  headings =
+    each("", "Load daN,Extension", "Bar 7 (annealed)", "Bar (A) of heat (7)\nLoad,Extension")
+  expect units_read(headings, ",") == ("N", "mm")
+}
+
+expect first_of("Time (s),Load,Extension", "3,1,2") == (1.0, 2.0)
+expect units_read("Axial load (daN) Extension", " ") is none
 
 test "a damaged line is refused by its number" {
   line = each("1O0\t0.5", "100", "1\t2\t3", "1,5\t0.5", "0,012\t0.5", "NaN\t1", "1e99\t1", "End")

@@ -4,6 +4,7 @@ import json { Json }
 pub table ForceUnit | symbol: Str | newtons: F64 {
   newton            | "N"         | 1.0
   kilonewton        | "kN"        | 1000.0
+  kilogram_force    | "kgf"       | 9.80665
   pound             | "lbf"       | 4.4482216152605
   kip               | "kip"       | 4448.2216152605
 }

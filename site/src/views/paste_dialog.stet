@@ -4,8 +4,8 @@ import widgets/dialog
 import widgets/toasts
 import ../drawing/frame { Frame }
 import ../rules/curve { Curve }
-import ../rules/headings { guess_columns }
-import ../rules/sheet { Columns, Problem, Sheet, least_rows, most_rows }
+import ../rules/headings { Columns, Headings, guess_columns }
+import ../rules/sheet { Problem, Sheet, least_rows, most_rows }
 import ../rules/specimen { Dimensions, Specimen }
 import ../rules/survey { with_suggested_window }
 import ../rules/units { ForceUnit, LengthUnit }
@@ -19,8 +19,8 @@ type Attempt<T> = ready(T) | refused(Problem)
 pub view PasteDialog(on.close) {
   var text = ""
   var name = ""
-  var columns = guess_columns(["", ""])
-  var guessed_from = List<Text>()
+  var columns = guess_columns(Headings { names: ["", ""] })
+  var guessed_from: Headings? = none
   var dimensions = work.specimen.dimensions
   var is_sister = false
 
@@ -104,23 +104,35 @@ pub view PasteDialog(on.close) {
   </dialog.AlertDialog>
 }
 
-view ColumnFields(headings: [Text], edit columns: Columns) {
+view ColumnFields(headings: Headings, edit columns: Columns) {
   <div class="column-choice">
     "Force"
-    <ColumnSelect label="Force column" headings={headings} column={edit @columns.force}/>
+    <ColumnSelect
+      label="Force column"
+      headings={headings.names}
+      column={@columns.force}
+      on.change={@columns.choose_force(value, headings)}
+    />
     <select aria-label="Force unit" value={edit @columns.force_unit}>
+      <option value="" disabled hidden>"Unit?"</option>
       for unit in ForceUnit.all { <option value={unit.name}>{unit.symbol}</option> }
     </select>
     "Extension"
-    <ColumnSelect label="Extension column" headings={headings} column={edit @columns.extension}/>
+    <ColumnSelect
+      label="Extension column"
+      headings={headings.names}
+      column={@columns.extension}
+      on.change={@columns.choose_extension(value, headings)}
+    />
     <select aria-label="Extension unit" value={edit @columns.extension_unit}>
+      <option value="" disabled hidden>"Unit?"</option>
       for unit in LengthUnit.all { <option value={unit.name}>{unit.symbol}</option> }
     </select>
   </div>
 }
 
-view ColumnSelect(label: Str, headings: [Text], edit column: Size) {
-  <select aria-label={label} value={edit @column}>
+view ColumnSelect(label: Str, headings: [Text], column: Size, on.change: Size) {
+  <select aria-label={label} value={column} on.change={on.change(value)}>
     for at, heading in headings key at {
       <option value="{at}">
         if heading.is_blank() { "Column {at + 1}" } else { {heading} }
@@ -176,5 +188,11 @@ fn explain(problem: Problem) -> Text {
     :unreadable(number, line) =>
       "Line {number} doesn't read like the others: “{line.first_bytes(60)}”. Mend it or delete it."
     :same_column => "Force and extension have to be different columns."
+    :no_force_unit(heading) => ask_for_unit("force", heading)
+    :no_extension_unit(heading) => ask_for_unit("extension", heading)
   }
+}
+
+fn ask_for_unit(quantity: Str, heading: Str) -> Text {
+  "The page can't take a unit of {quantity} from the heading “{heading}”. Pick the unit yourself, or pick another column."
 }

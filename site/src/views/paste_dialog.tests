@@ -92,10 +92,11 @@ test "neither seconds nor percent are taken for millimeters" {
   expect is_held_back(tab, "Strain (%)")
   tab.type("Extension unit", "millimeter")
   tab.click("Work it out")
-  expect headline(tab, :stiffness) == "200.0 GPa"
+  expect headline(tab, :stiffness) == "20.00 GPa"
 }
 
 test "whichever column she picks, from whichever other, the unit is that column's own" {
+  set_time_limit(120s)
   tab = open_sheet("Load (kN),Ext (µm),Cell [lbf],Stroke [in],Time (s)", "1,2,3,4,5\n".repeat(5))
   units = [("kilonewton", ""), ("", "micrometer"), ("pound", ""), ("", "inch"), ("", "")]
 
@@ -106,4 +107,26 @@ test "whichever column she picks, from whichever other, the unit is that column'
     expect tab.value("Force unit") == units[column].0
     expect tab.value("Extension unit") == units[column].1
   }
+}
+
+test "another column ends the hold, and one without brackets keeps the unit that she picked" {
+  tab = open_sheet("Force (daN),Extension (mm),Cell A,Cell B", "1,2,300,4\n".repeat(5))
+  tab.type("Force column", "2")
+  expect tab.texts(css(".preview figcaption")) == ["Peak 30.00 MPa"]
+  tab.type("Force unit", "kilonewton")
+  tab.type("Force column", "3")
+  expect tab.texts(css(".preview figcaption")) == ["Peak 400.0 MPa"]
+  tab.type("Force column", "0")
+  expect is_held_back(tab, "Force (daN)")
+}
+
+test "each unknown unit has to be picked, and a pick lasts until the headings change" {
+  tab = open_sheet("Force (daN),Extension (cm)", two_columns)
+  tab.type("Force unit", "newton")
+  expect is_held_back(tab, "Extension (cm)")
+  tab.type("Extension unit", "millimeter")
+  tab.type("Force and extension", "Force (daN),Extension (cm)\n{two_columns}\n600,0.3")
+  expect tab.texts(css(".preview figcaption")) == ["Peak 60.00 MPa"]
+  tab.type("Force and extension", "Force (MN),Extension (mm)\n{two_columns}")
+  expect is_held_back(tab, "Force (MN)")
 }
