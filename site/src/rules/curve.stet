@@ -1,5 +1,5 @@
 // Turns readings into stress and strain, and finds the peak and the break.
-import ./specimen { FitWindow, Specimen }
+import ./specimen { FitWindow, Reading, Specimen }
 import ./verdict { tie }
 
 // Losing more than this share of the peak, in one step or in this much strain, isn't necking.
@@ -10,14 +10,58 @@ const snap_strain = 0.001
 pub data Point { index: Size, strain: F64, stress: F64 }
 
 // Each reading is in one of the three lists, and only those in `points` feed a result.
-pub data Curve {
-  points: List<Point>,
-  after_break: List<Point>,
-  excluded: List<Point>,
-  peak: Point?,
+pub type Curve {
+  pub readonly points: List<Point>,
+  pub readonly after_break: List<Point>,
+  pub readonly excluded: List<Point>,
+  pub readonly peak: Point?,
+}
+  claim is_in_order(@points)
+
+pub spec fn is_in_order(points: [Point]) -> Bool {
+  every later in 0..points.size {
+    every earlier in 0..later { points[earlier].index < points[later].index }
+  }
+}
+
+// The factors are written out again here, so that a slip in the tables of units can't go unnoticed.
+spec fn engineering_stress(specimen: Specimen, reading: Reading) -> F64 {
+  newtons = match specimen.recording.force_unit {
+    :newton => 1.0
+    :kilonewton => 1000.0
+    :kilogram_force => 9.80665
+    :pound => 4.4482216152605
+    :kip => 4448.2216152605
+  }
+
+  area = match specimen.dimensions.section {
+    :round(diameter) => 3.141592653589793 * diameter * diameter / 4.0
+    :flat(width, thickness) => width * thickness
+  }
+
+  reading.force * newtons / area
+}
+
+spec fn engineering_strain(specimen: Specimen, reading: Reading) -> F64 {
+  millimeters = match specimen.recording.extension_unit {
+    :millimeter => 1.0
+    :micrometer => 0.001
+    :inch => 25.4
+  }
+
+  reading.extension * millimeters / specimen.dimensions.gauge_length
+}
+
+spec fn is_its_reading(point: Point, specimen: Specimen) -> Bool {
+  specimen.recording.readings.get(point.index) is some(reading)
+    and identical(point.stress, engineering_stress(specimen, reading))
+    and identical(point.strain, engineering_strain(specimen, reading))
 }
 
 pub fn point_at(specimen: Specimen, index: Size) -> Point {
+  claim result.index == index and is_its_reading(result, specimen)
+  claim result.stress.is_finite() and result.strain.is_finite()
+
   Point {
     index,
     strain: specimen.millimeters(index) / specimen.dimensions.gauge_length,
@@ -25,13 +69,23 @@ pub fn point_at(specimen: Specimen, index: Size) -> Point {
   }
 }
 
+spec fn indexes_of(points: [Point]) -> [Int] { points.map(point => Int(point.index)) }
+
 pub fn Curve.new(specimen: Specimen) -> Curve {
-  // No reading is lost, and an excluded one is never used.
+  spec record = result.points + result.after_break
+  spec all = range_list(0, specimen.recording.readings.size)
+
+  // Each reading appears just once and in order, and an excluded one is never used.
+  claim indexes_of(record) == all.filter(index => not specimen.excluded.has(index))
+  claim indexes_of(result.excluded) == all.filter(index => specimen.excluded.has(index))
   claim result.points.size + result.after_break.size + result.excluded.size
     == specimen.reading_count()
   claim every point in result.points { not specimen.excluded.has(point.index) }
   claim every point in result.excluded { specimen.excluded.has(point.index) }
   claim every point in result.after_break { not specimen.excluded.has(point.index) }
+
+  // Each point has its own reading's stress and strain.
+  claim every point in record + result.excluded { is_its_reading(point, specimen) }
 
   // The peak is a reading that counts, and no reading that counts is higher.
   claim (result.peak is none) == result.points.is_empty()
@@ -39,6 +93,8 @@ pub fn Curve.new(specimen: Specimen) -> Curve {
     not specimen.excluded.has(peak.index)
       and every point in result.points + result.after_break { not (point.stress > peak.stress) }
   }
+
+  claim if result.peak is some(peak) { result.points.any(point => identical(point, peak)) }
 
   var points = List<Point>(), excluded = List<Point>()
   for index in 0..specimen.reading_count() {
@@ -112,11 +168,20 @@ pub fn Curve.every_point(self) -> List<Point> { @points + @after_break + @exclud
 
 // The position in `points` of the first one at or after a reading.
 pub fn Curve.position(self, index: Int) -> Size {
+  claim result <= @points.size
+  claim every at, point in @points { (at < result) == (point.index < index) }
+
   @points.partition_point(point => point.index < index)
 }
 
 pub fn Curve.within(self, window: FitWindow) -> [Point] {
+  claim identical(result, @points.filter(point => window.first <= point.index <= window.last))
+
   @points[@position(window.first)..@position(window.last + 1)]
 }
 
-pub fn Curve.onward(self, window: FitWindow) -> [Point] { @points[@position(window.first)..] }
+pub fn Curve.onward(self, window: FitWindow) -> [Point] {
+  claim identical(result, @points.filter(point => window.first <= point.index))
+
+  @points[@position(window.first)..]
+}

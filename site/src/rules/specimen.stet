@@ -65,7 +65,7 @@ pub type Change =
 
 // In square millimeters.
 pub fn Section.area(self) -> F64 {
-  claim result > 0.0
+  claim 1e-7 <= result <= 1e11
 
   match self {
     :round(diameter) => math.pi * diameter * diameter / 4.0
