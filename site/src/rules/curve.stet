@@ -1,4 +1,7 @@
 // Turns readings into stress and strain, and finds the peak and the break.
+import ./final_fall {
+  ends_in_a_snap, halved_for_good, is_cut_at_the_break, is_first_peak, step_in_final_fall,
+}
 import ./specimen { FitWindow, Reading, Specimen }
 import ./verdict { tie }
 
@@ -60,13 +63,18 @@ spec fn is_its_reading(point: Point, specimen: Specimen) -> Bool {
 
 pub fn point_at(specimen: Specimen, index: Size) -> Point {
   claim result.index == index and is_its_reading(result, specimen)
-  claim result.stress.is_finite() and result.strain.is_finite()
+  claim result.stress.abs() <= 1e24 and result.strain.is_finite()
 
   Point {
     index,
     strain: specimen.millimeters(index) / specimen.dimensions.gauge_length,
     stress: specimen.newtons(index) / specimen.dimensions.section.area(),
   }
+}
+
+// No reading can give more than this, which keeps sums of stresses far from overflowing.
+spec fn are_bounded(points: [Point]) -> Bool {
+  every point in points { point.stress.abs() <= 1e24 }
 }
 
 spec fn indexes_of(points: [Point]) -> [Int] { points.map(point => Int(point.index)) }
@@ -96,6 +104,21 @@ pub fn Curve.new(specimen: Specimen) -> Curve {
 
   claim if result.peak is some(peak) { result.points.any(point => identical(point, peak)) }
 
+  // The curve ends just where the final fall begins, and is whole if there's none.
+  claim record.is_empty() or any peak_at in 0..record.size {
+    is_first_peak(record, peak_at) and is_cut_at_the_break(record, peak_at, result.points.size)
+  }
+
+  // Whatever the rule, a load that the specimen went on to carry again wasn't where it broke.
+  claim if result.points.last() is some(last) {
+    every point in result.after_break { point.stress < last.stress }
+  }
+
+  // And a last step that snaps from half of the peak to nothing is never left on the curve.
+  claim if result.peak is some(peak) and ends_in_a_snap(record, peak.stress) {
+    not result.after_break.is_empty()
+  }
+
   var points = List<Point>(), excluded = List<Point>()
   for index in 0..specimen.reading_count() {
     point = point_at(specimen, index)
@@ -109,10 +132,13 @@ pub fn Curve.new(specimen: Specimen) -> Curve {
 
 // Of several equal peaks, this finds the first.
 fn find_peak(points: [Point]) -> Size? {
+  proved require are_bounded(points)
   claim (result is none) == points.is_empty()
   claim if result is some(at) {
     at < points.size and every point in points { not (point.stress > points[at].stress) }
   }
+
+  claim if result is some(at) { is_first_peak(points, at) }
 
   if points.is_empty() { return none }
   var highest: Size = 0
@@ -127,7 +153,11 @@ fn find_peak(points: [Point]) -> Size? {
 // line and pass for a yield, so the curve ends where it begins.
 fn count_intact(points: [Point], peak_at: Size) -> Size {
   require peak_at < points.size
+  proved require are_bounded(points) and is_first_peak(points, peak_at)
   claim peak_at < result <= points.size
+  claim is_cut_at_the_break(points, peak_at, result)
+  claim every at in result..points.size { points[at].stress < points[result - 1].stress }
+  claim if ends_in_a_snap(points, points[peak_at].stress) { result < points.size }
 
   peak = points[peak_at].stress
   ends_low = points[points.size - 1].stress < peak / 2.0
@@ -135,9 +165,28 @@ fn count_intact(points: [Point], peak_at: Size) -> Size {
   // Necking can halve the force gently, and the break is then further on.
   var fallen = peak_at
   while fallen < points.size - 1 and points[fallen].stress >= 0.0 {
+    invariant step_in_final_fall(points, peak_at, peak_at)
+      == step_in_final_fall(points, peak_at, fallen)
+    invariant fallen == peak_at or not ends_in_a_snap(points, peak)
+
+    spec from = fallen
     fallen = find_halved(points, fallen)
+    prove peak >= 0.0
+    prove if ends_in_a_snap(points, peak) { fallen == points.size - 1 }
+    prove if ends_in_a_snap(points, peak) {
+      is_collapse(points[fallen - 1], points[fallen], peak, ends_low)
+    }
+
+    prove points[from].stress >= points[from].stress / 2.0
+    prove every at in fallen + 1..points.size { points[at].stress < points[fallen - 1].stress }
     var top = fallen
-    while top > peak_at and is_collapse(points[top - 1], points[top], peak, ends_low) { top -= 1 }
+    while top > peak_at and is_collapse(points[top - 1], points[top], peak, ends_low) {
+      invariant top == fallen
+        or every at in top + 1..points.size { points[at].stress < points[top].stress }
+
+      top -= 1
+    }
+
     if top < fallen { return top + 1 }
   }
 
@@ -149,6 +198,7 @@ fn count_intact(points: [Point], peak_at: Size) -> Size {
 fn find_halved(points: [Point], from: Size) -> Size {
   require from < points.size - 1
   claim from < result < points.size
+  claim result == halved_for_good(points, from)
 
   var at = points.size
   while at > from + 1 and points[at - 1].stress < points[from].stress / 2.0 { at -= 1 }
@@ -158,6 +208,13 @@ fn find_halved(points: [Point], from: Size) -> Size {
 // A fast logger cuts a break into small steps, which only their steepness gives away. Noise is as
 // steep, so those count only if the record `ends_low`, at under half of its peak.
 fn is_collapse(from: Point, to: Point, peak: F64, ends_low: Bool) -> Bool {
+  claim if result and peak >= 0.0 { to.stress < from.stress }
+  claim if 0.001 <= peak <= 1e24
+      and peak / 2.0 <= from.stress <= peak
+      and -1e24 <= to.stress <= 0.0 {
+    result
+  }
+
   (lost, advance) = (from.stress - to.stress, to.strain - from.strain)
   snap = peak * snap_share
   is_steep = if advance > 0.0 { lost > snap * advance / snap_strain + tie } else { lost > 0.0 }
