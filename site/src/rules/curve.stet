@@ -19,7 +19,7 @@ pub type Curve {
   pub readonly excluded: List<Point>,
   pub readonly peak: Point?,
 }
-  claim is_in_order(@points)
+  claim is_in_order(@points) and are_bounded(@points)
 
 pub spec fn is_in_order(points: [Point]) -> Bool {
   every later in 0..points.size {
@@ -73,8 +73,8 @@ pub fn point_at(specimen: Specimen, index: Size) -> Point {
 }
 
 // No reading can give more than this, which keeps sums of stresses far from overflowing.
-spec fn are_bounded(points: [Point]) -> Bool {
-  every point in points { point.stress.abs() <= 1e24 }
+pub spec fn are_bounded(points: [Point]) -> Bool {
+  every point in points { point.stress.abs() <= 1e24 and point.strain.is_finite() }
 }
 
 spec fn indexes_of(points: [Point]) -> [Int] { points.map(point => Int(point.index)) }

@@ -1,5 +1,6 @@
 // The least-squares line of stress on strain.
 import ./curve { Point }
+import ./least_squares
 
 pub type NoFit = too_few_readings | strain_is_constant | not_rising
 
@@ -17,6 +18,13 @@ pub data Fit {
 
 pub fn Fit.new(points: [Point]) -> Fit fails NoFit {
   claim if succeeds { result.stiffness > 0.0 and result.count == points.size }
+  claim succeeds == least_squares.has_rising_line(points)
+  claim if succeeds { least_squares.is_fit_of(result, points) }
+
+  // The reason that the page gives for having no line is the true one.
+  claim (fails :too_few_readings) == (points.size < 2)
+  claim (fails :strain_is_constant)
+    == (points.size >= 2 and every point in points { point.strain == points[0].strain })
 
   if points.size < 2 { fail NoFit.too_few_readings }
 
@@ -27,7 +35,11 @@ pub fn Fit.new(points: [Point]) -> Fit fails NoFit {
   mean_strain = points.sum(point => point.strain) / F64(points.size)
   mean_stress = points.sum(point => point.stress) / F64(points.size)
   var strain_squares = 0.0, stress_squares = 0.0, products = 0.0
-  for point in points {
+  for at, point in points {
+    invariant identical(strain_squares, least_squares.strain_squares(points[..at], mean_strain))
+    invariant identical(stress_squares, least_squares.stress_squares(points[..at], mean_stress))
+    invariant identical(products, least_squares.products(points[..at], mean_strain, mean_stress))
+
     across = point.strain - mean_strain
     up = point.stress - mean_stress
     strain_squares += across * across
