@@ -20,6 +20,11 @@ pub type Curve {
   pub readonly peak: Point?,
 }
   claim is_in_order(@points) and are_bounded(@points)
+  claim match @peak {
+    none => @points.is_empty()
+    some(peak) => @points.any(point => identical(point, peak))
+      and every point in @points { point.stress <= peak.stress }
+  }
 
 pub spec fn is_in_order(points: [Point]) -> Bool {
   every later in 0..points.size {
@@ -96,13 +101,10 @@ pub fn Curve.new(specimen: Specimen) -> Curve {
   claim every point in record + result.excluded { is_its_reading(point, specimen) }
 
   // The peak is a reading that counts, and no reading that counts is higher.
-  claim (result.peak is none) == result.points.is_empty()
   claim if result.peak is some(peak) {
     not specimen.excluded.has(peak.index)
       and every point in result.points + result.after_break { not (point.stress > peak.stress) }
   }
-
-  claim if result.peak is some(peak) { result.points.any(point => identical(point, peak)) }
 
   // The curve ends just where the final fall begins, and is whole if there's none.
   claim record.is_empty() or any peak_at in 0..record.size {

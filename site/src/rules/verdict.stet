@@ -2,7 +2,8 @@
 // and no rule imports the display's settings, so neither units nor rounding can reach a verdict.
 import json { Json }
 import ./curve { Curve }
-import ./interpretation { Interpretation }
+import ./interpretation { Interpretation, Offset, interpret }
+import ./specimen { FitWindow }
 
 // A figure within one pascal of its limit meets it. Without this, an exact tie would be settled by
 // the last bit of a conversion, and so by the units that the limit happened to be typed in.
@@ -33,10 +34,33 @@ pub table Verdict | label: Str {
 pub fn Figures.new(curve: Curve, interpretation: Interpretation) -> Figures {
   claim (result.yield_strength is not none) == (interpretation is :yields(_, _, _))
 
+  // Each figure that's judged is the very number that was worked out, with no rounding.
+  claim identical(result.peak, curve.peak?.stress)
+  claim match interpretation {
+    :unfitted(_) => result.stiffness is none
+    :never_meets(fit, _) => identical(result.stiffness, some(fit.stiffness))
+    :yields(fit, _, crossing) => identical(result.stiffness, some(fit.stiffness))
+      and identical(result.yield_strength, some(crossing.stress))
+  }
+
   Figures {
     stiffness: interpretation.fit()?.stiffness,
     yield_strength: interpretation.crossing()?.stress,
     peak: curve.peak?.stress,
+  }
+}
+
+// No choice of window can credit a specimen with a strength that it never showed.
+pub proof fn strengths_were_reached(curve: Curve, window: FitWindow, offset: Offset) {
+  claim if interpret(curve, window, offset) returns interpretation {
+    figures = Figures(curve, interpretation)
+    if figures.peak is some(peak) {
+      (any point in curve.points { point.stress == peak })
+        and (every point in curve.points { point.stress <= peak })
+        and not (figures.yield_strength is some(strength) and strength > peak)
+    } else {
+      curve.points.is_empty() and figures.yield_strength is none
+    }
   }
 }
 
