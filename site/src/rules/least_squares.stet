@@ -23,6 +23,11 @@ spec fn slope(points: [Point]) -> F64 {
     / strain_squares(points, mean_strain(points))
 }
 
+pub spec fn r_squared(points: [Point]) -> F64 {
+  slope(points) * products(points, mean_strain(points), mean_stress(points))
+    / stress_squares(points, mean_stress(points))
+}
+
 pub spec fn has_rising_line(points: [Point]) -> Bool {
   points.size >= 2
     and (any point in points { point.strain != points[0].strain })

@@ -2,6 +2,7 @@
 import json { Json }
 import ./curve { Point }
 import ./fit { Fit }
+import ./least_squares
 import ./rise { top_stress }
 
 pub const least_readings = 5
@@ -23,8 +24,31 @@ pub fn Standard.new(rise: [Point], strictness: Strictness) -> Standard {
   Standard { strictness, knee_index: rise.last()?.index else 0, knee_stress: top_stress(rise) }
 }
 
+// README.md's rule for a window's readings. Its numbers are written out again, so that a slip in
+// the table above can't go unnoticed.
+pub spec fn is_plausible(points: [Point], standard: Standard) -> Bool {
+  (share, r_squared) = match standard.strictness {
+    :lenient => (0.15, 0.98)
+    :usual => (0.2, 0.995)
+    :strict => (0.3, 0.999)
+  }
+
+  points.size >= 5
+    and points[points.size - 1].index <= standard.knee_index
+    and not (points[points.size - 1].stress - points[0].stress < share * standard.knee_stress)
+    and least_squares.has_rising_line(points)
+    and least_squares.r_squared(points) >= r_squared
+}
+
 // Takes a window's readings and their fit, and returns none if it's plausible.
 pub fn Standard.objection(self, points: [Point], fit: Fit?) -> Objection? {
+  spec is_their_fit = match fit {
+    some(line) => least_squares.has_rising_line(points) and least_squares.is_fit_of(line, points)
+    none => not least_squares.has_rising_line(points)
+  }
+
+  claim if is_their_fit { (result is none) == is_plausible(points, self) }
+
   if points.size < least_readings { return :too_few_readings }
   (first, last) = (points[0], points[points.size - 1])
   if last.index > @knee_index { return :past_the_knee }

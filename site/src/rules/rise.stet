@@ -1,5 +1,5 @@
 // Finds the first rise of a curve, which is where anybody would look for a straight stretch.
-import ./curve { Curve, Point }
+import ./curve { Curve, Point, are_bounded }
 import ./fit { Fit }
 import ./interpretation { interpret, usual_offset }
 import ./specimen { FitWindow }
@@ -50,6 +50,12 @@ pub fn spread_by_stress(points: [Point], levels: Int) -> List<Point> {
 }
 
 pub fn top_stress(points: [Point]) -> F64 {
+  claim if are_bounded(points) {
+    result >= 0.0
+      and (every point in points { point.stress <= result })
+      and (result == 0.0 or any point in points { point.stress == result })
+  }
+
   var top = 0.0
   for point in points { top = max(top, point.stress) }
   top

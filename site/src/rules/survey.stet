@@ -2,8 +2,8 @@
 import ./curve { Curve, Point }
 import ./fit { Fit }
 import ./interpretation { Offset, interpret, usual_offset }
-import ./plausible { Standard, Strictness }
-import ./rise { find_rise, spread_by_stress }
+import ./plausible { Standard, Strictness, is_plausible }
+import ./rise { find_rise, spread_by_stress, top_stress }
 import ./specimen { FitWindow, Specimen }
 import ./verdict { Figures, Limits, Verdict, judge }
 
@@ -21,21 +21,105 @@ pub data Tally { passed: Int, failed: Int, undecided: Int }
 // How a technician's verdict stands up to those of the plausible windows.
 pub type Standing = unopposed | survives | contested | overruled
 
+spec fn is_plausible_between(curve: Curve, standard: Standard, first: Int, last: Int) -> Bool {
+  opaque
+
+  is_plausible(curve.points.filter(point => first <= point.index <= last), standard)
+}
+
+spec fn is_earlier(column: Int, row: Int, other_column: Int, other_row: Int) -> Bool {
+  row < other_row or (row == other_row and column < other_column)
+}
+
+// Whether the trials have every plausible window that comes before a cell of the map.
+spec fn misses_none(
+  trials: [Trial],
+  curve: Curve,
+  standard: Standard,
+  ends: [Point],
+  next: (Int, Int),
+) -> Bool {
+  every row in 0..ends.size {
+    every column in 0..row {
+      if is_earlier(column, row, next.0, next.1)
+          and is_plausible_between(curve, standard, ends[column].index, ends[row].index) {
+        any trial in trials { trial.column == column and trial.row == row }
+      }
+    }
+  }
+}
+
+spec fn are_plausible(trials: [Trial], curve: Curve, standard: Standard, ends: [Point]) -> Bool {
+  every trial in trials {
+    trial.column < trial.row < ends.size
+      and trial.window.first == ends[trial.column].index
+      and trial.window.last == ends[trial.row].index
+      and is_plausible_between(curve, standard, trial.window.first, trial.window.last)
+  }
+}
+
+spec fn has_no_repeats(trials: [Trial]) -> Bool {
+  every at, later in trials {
+    every earlier in trials[..at] {
+      is_earlier(earlier.column, earlier.row, later.column, later.row)
+    }
+  }
+}
+
 pub fn Survey.new(curve: Curve, offset: Offset, strictness: Strictness) -> Survey {
   // The map promises just the figures that choosing the window would give.
   claim every trial in result.trials {
     identical(trial.figures, Figures(curve, interpret(curve, trial.window, offset)))
   }
 
+  // Every plausible window between two of the ends is on the map, just once, and no other is.
+  claim misses_none(result.trials, curve, result.standard, result.ends, (0, result.ends.size))
+  claim are_plausible(result.trials, curve, result.standard, result.ends)
+  claim has_no_repeats(result.trials)
+
+  // The standard is the one that was asked for, and only a rise of over 120 readings is sampled.
+  spec to_knee = find_rise(curve)
+  claim result.standard.strictness == strictness
+    and result.standard.knee_index == (to_knee.last()?.index else 0)
+    and identical(result.standard.knee_stress, top_stress(to_knee))
+  claim result.is_sampled == (to_knee.size > 120)
+  claim if result.is_sampled {
+    identical(result.ends, spread_by_stress(to_knee, 119))
+  } else {
+    identical(result.ends[..], to_knee)
+  }
+
   rise = find_rise(curve)
   standard = Standard(rise, strictness)
   is_sampled = rise.size > most_ends
   ends: List<Point> = if is_sampled { spread_by_stress(rise, most_ends - 1) } else { rise }
+  Survey { standard, trials: try_windows(curve, offset, standard, ends), ends, is_sampled }
+}
+
+fn try_windows(curve: Curve, offset: Offset, standard: Standard, ends: [Point]) -> List<Trial> {
+  claim every trial in result {
+    identical(trial.figures, Figures(curve, interpret(curve, trial.window, offset)))
+  }
+
+  claim misses_none(result, curve, standard, ends, (0, ends.size))
+  claim are_plausible(result, curve, standard, ends) and has_no_repeats(result)
+
   var trials = List<Trial>()
   for row in 0..ends.size {
+    invariant misses_none(trials, curve, standard, ends, (0, row))
+    invariant are_plausible(trials, curve, standard, ends) and has_no_repeats(trials)
+    invariant every trial in trials { trial.row < row }
+
     for column in 0..row {
+      invariant misses_none(trials, curve, standard, ends, (column, row))
+      invariant are_plausible(trials, curve, standard, ends) and has_no_repeats(trials)
+      invariant every trial in trials { is_earlier(trial.column, trial.row, column, row) }
+
       window = FitWindow { first: ends[column].index, last: ends[row].index }
       interpretation = interpret(curve, window, offset)
+      prove is_plausible_between(curve, standard, window.first, window.last)
+        == (interpretation.fit() is not none
+          and standard.objection(curve.within(window), interpretation.fit()) is none)
       fit = interpretation.fit() else continue
       if standard.objection(curve.within(window), fit) is not none { continue }
       figures = Figures(curve, interpretation)
@@ -43,7 +127,7 @@ pub fn Survey.new(curve: Curve, offset: Offset, strictness: Strictness) -> Surve
     }
   }
 
-  Survey { standard, ends, is_sampled, trials }
+  trials
 }
 
 // The variance of a slope, relative to its square. The floor on the scatter means that among
