@@ -18,7 +18,7 @@ pub spec fn products(points: [Point], strain: F64, stress: F64) -> F64 {
   points.sum(point => (point.strain - strain) * (point.stress - stress))
 }
 
-spec fn slope(points: [Point]) -> F64 {
+pub spec fn slope(points: [Point]) -> F64 {
   products(points, mean_strain(points), mean_stress(points))
     / strain_squares(points, mean_strain(points))
 }

@@ -2,6 +2,7 @@
 import ./curve { Curve, Point, are_bounded }
 import ./fit { Fit }
 import ./interpretation { interpret, usual_offset }
+import ./least_squares
 import ./specimen { FitWindow }
 
 // The curve is probed in overlapping stretches, each about 15% of its height.
@@ -12,6 +13,22 @@ const least_probe_straightness = 0.99
 // The readings up to the knee, which is where the usual offset from the steepest straight stretch
 // meets the curve. If it never does, they go up to the peak. No choice of window affects this.
 pub fn find_rise(curve: Curve) -> [Point] {
+  claim result.size <= curve.points.size and identical(result, curve.points[..result.size])
+  claim if curve.peak is some(peak) {
+    to_peak = curve.points[..curve.position(peak.index + 1)]
+    knee = if find_steepest(curve, to_peak) is some(steepest) {
+      interpret(curve, steepest, 0.2).crossing()
+    } else {
+      none
+    }
+
+    every at, point in curve.points {
+      (at < result.size)
+        == (point.index <= peak.index
+          and not (knee is some(found) and point.index >= found.after.index))
+    }
+  }
+
   peak = curve.peak else return curve.points
   to_peak = curve.points[..curve.position(peak.index + 1)]
   steepest = find_steepest(curve, to_peak) else return to_peak
@@ -19,11 +36,51 @@ pub fn find_rise(curve: Curve) -> [Point] {
   curve.points[..min(curve.position(knee.after.index), to_peak.size)]
 }
 
+// The slope of a stretch that's straight, and otherwise zero.
+spec fn steepness(curve: Curve, first: Int, last: Int) -> F64 {
+  opaque
+
+  points = curve.points.filter(point => first <= point.index <= last)
+  is_straight = least_squares.has_rising_line(points) and least_squares.r_squared(points) >= 0.99
+  if is_straight { least_squares.slope(points) } else { 0.0 }
+}
+
 fn find_steepest(curve: Curve, points: [Point]) -> FitWindow? {
+  spec marks = spread_by_stress(points, 40)
+  spec width = (marks.size / 4).clamp(2, 6)
+  spec found = if result is some(window) {
+    steepness(curve, window.first, window.last)
+  } else {
+    0.0
+  }
+
+  claim every at in width..marks.size {
+    steepness(curve, marks[at - width].index, marks[at].index) <= found
+  }
+
+  claim if result is some(window) {
+    found > 0.0 and any at in width..marks.size {
+      window.first == marks[at - width].index and window.last == marks[at].index
+    }
+  }
+
   ends = spread_by_stress(points, probe_levels)
   reach = (ends.size / 4).clamp(2, levels_in_probe)
   var steepest: FitWindow? = none, stiffness = 0.0
   for at in reach..ends.size {
+    invariant every done in reach..min(at, ends.size) {
+      steepness(curve, ends[done - reach].index, ends[done].index) <= stiffness
+    }
+
+    invariant match steepest {
+      none => stiffness == 0.0
+      some(best) => stiffness > 0.0
+        and stiffness == steepness(curve, best.first, best.last)
+        and any done in reach..ends.size {
+          best.first == ends[done - reach].index and best.last == ends[done].index
+        }
+    }
+
     window = FitWindow { first: ends[at - reach].index, last: ends[at].index }
     fit = Fit(curve.within(window)) catch _ { continue }
     if fit.straightness() >= least_probe_straightness and fit.stiffness > stiffness {
@@ -34,11 +91,37 @@ fn find_steepest(curve: Curve, points: [Point]) -> FitWindow? {
   steepest
 }
 
+spec fn level_of(point: Point, step: F64, levels: Size) -> Int {
+  (point.stress / step).floor().to_int_clamped(0, levels)
+}
+
+spec fn reaches_new_level(points: [Point], at: Int, step: F64, levels: Size) -> Bool {
+  0 <= at < points.size and every earlier in 0..at {
+    level_of(points[earlier], step, levels) < level_of(points[at], step, levels)
+  }
+}
+
 // The first reading, and then the first to reach each of some evenly spaced levels of stress.
-pub fn spread_by_stress(points: [Point], levels: Int) -> List<Point> {
+pub fn spread_by_stress(points: [Point], levels: Size) -> List<Point> {
+  spec height = top_stress(points) / F64(levels)
+  claim every at, point in points {
+    if reaches_new_level(points, at, height, levels) {
+      any kept in result { identical(kept, point) }
+    }
+  }
+
+  claim every kept in result {
+    any at, point in points {
+      identical(kept, point) and reaches_new_level(points, at, height, levels)
+    }
+  }
+
   step = top_stress(points) / F64(levels)
   var spread = List<Point>(), reached = -1
-  for point in points {
+  for at, point in points {
+    invariant every done in 0..at { level_of(points[done], step, levels) <= reached }
+    invariant reached == -1 or any done in 0..at { level_of(points[done], step, levels) == reached }
+
     level = (point.stress / step).floor().to_int_clamped(0, levels)
     if level > reached {
       spread.push(point)

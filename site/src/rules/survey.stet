@@ -183,6 +183,41 @@ pub proof fn survival_is_unanimous(survey: Survey, limits: Limits, verdict: Verd
       and every trial in survey.trials { judge(trial.figures, limits) == verdict })
 }
 
+// Unless the page says that it sampled, nobody can overturn a verdict that survives by choosing
+// another plausible window, even one that begins or ends on an excluded reading.
+pub proof fn nobody_overturns_a_survivor(
+  curve: Curve,
+  offset: Offset,
+  strictness: Strictness,
+  limits: Limits,
+  verdict: Verdict,
+  other: FitWindow,
+) {
+  claim if Survey(curve, offset, strictness) returns survey
+      and not survey.is_sampled
+      and survey.tally(limits).standing(verdict) == :survives
+      and is_plausible_between(curve, survey.standard, other.first, other.last) {
+    judge(Figures(curve, interpret(curve, other, offset)), limits) == verdict
+  }
+
+  if Survey(curve, offset, strictness) returns survey
+      and not survey.is_sampled
+      and is_plausible_between(curve, survey.standard, other.first, other.last) {
+    survival_is_unanimous(survey, limits, verdict)
+    (column, row) = (curve.position(other.first), curve.position(other.last + 1) - 1)
+    prove is_plausible(curve.within(other), survey.standard)
+    prove column < row < survey.ends.size
+    window = FitWindow { first: curve.points[column].index, last: curve.points[row].index }
+    prove curve.position(window.first) == column and curve.position(window.last + 1) == row + 1
+    prove identical(curve.within(window), curve.within(other))
+    prove identical(curve.onward(window), curve.onward(other))
+    prove is_plausible_between(curve, survey.standard, window.first, window.last)
+    prove any trial in survey.trials { trial.column == column and trial.row == row }
+    prove any trial in survey.trials { trial.window == window }
+    prove identical(interpret(curve, window, offset), interpret(curve, other, offset))
+  }
+}
+
 // Gives a new specimen its first window.
 pub fn with_suggested_window(take specimen: Specimen) -> Specimen {
   claim identical(result.recording, specimen.recording)
