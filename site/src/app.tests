@@ -1,7 +1,7 @@
 import json
-import test_tabs { css, open_tab, wait }
+import test_tabs { BrowserTab, css, open_tab, wait }
 import ./rules/bench { Bench }
-import ./rules/fixtures { ductile, specimen_of }
+import ./rules/fixtures { bowed, brittle, ductile, specimen_of }
 import ./rules/specimen { Specimen }
 import ./views/helpers { add_sister, enter, headline, open_and_paste, open_with, select }
 import ./words/working { Step }
@@ -43,6 +43,24 @@ test "removing a sister leaves the others" {
   tab.click("Remove Specimen 1")
   expect tab.texts(css(".specimens .name")) == ["Bar 1", "Bar 2", "Bar 3"]
   expect not tab.is_visible("Remove Bar 3")
+}
+
+fn saved_specimens(tab: BrowserTab) -> List<Specimen> {
+  json.decode<Bench>(tab.stored(:local, "bench") else "").batch().specimens
+}
+
+test "removing a sister from between two others, and undoing that, alters nothing that's saved" {
+  tab = open_with(ductile())
+  add_sister(tab, brittle())
+  add_sister(tab, bowed())
+  tab.click(css(".specimens .name", text: "Specimen 2"))
+  before = saved_specimens(tab)
+  expect before.map(specimen => specimen.recording)
+    == [ductile().recording, brittle().recording, bowed().recording]
+  tab.click("Remove Specimen 2")
+  expect saved_specimens(tab) == [before[0], before[2]]
+  tab.click("Undo")
+  expect saved_specimens(tab) == before
 }
 
 test "a second tab's change shows in the first, which can't undo it" {

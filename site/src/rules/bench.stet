@@ -55,6 +55,11 @@ spec fn keeps_readings(before: [Batch], after: [Batch]) -> Bool {
 pub fn Bench.apply(edit self, wanted: Edit) {
   claim keeps_readings(old @batches, @batches)
 
+  // A new specimen goes on the bench just as it was pasted, and is opened.
+  claim if wanted is :add_batch(added) | :add_sister(added) {
+    identical(@batch().specimen(), added)
+  }
+
   match wanted {
     :open_batch(at) => @chosen = at
     :open_specimen(at) => @batches[@chosen].chosen = at
@@ -82,6 +87,23 @@ pub fn Bench.can_remove_specimen(self) -> Bool {
 
 // Removes the open specimen, along with its batch if it has no sisters.
 pub fn Bench.remove_specimen(edit self) {
+  spec before = old @batches
+  spec open = before[old @chosen]
+  spec is_kept =
+    open.specimens[open.chosen].is_invented or (before.size == 1 and open.specimens.size == 1)
+
+  // Just the open specimen goes. The others keep their readings, choices, limits and order.
+  claim if is_kept {
+    identical(self, old self)
+  } else if open.specimens.size == 1 {
+    identical(@batches[..], before.without(old @chosen))
+  } else {
+    left = @batches[old @chosen]
+    identical(@batches[..], before.with_item_at(old @chosen, left))
+      and identical(left.specimens[..], open.specimens.without(open.chosen))
+      and identical(left, Batch { ..open, specimens: left.specimens, chosen: left.chosen })
+  }
+
   if not @can_remove_specimen() { return }
   if @batch().specimens.size == 1 {
     gone = @chosen

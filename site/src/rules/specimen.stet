@@ -111,6 +111,15 @@ pub fn Specimen.apply(edit self, change: Change) {
     }
   }
 
+  // Nothing else excludes or restores a reading, apart from going back to a pin.
+  claim change is :exclude(_) | :restore(_) | :recall(_) or identical(@excluded, old @excluded)
+  claim if change is :recall(letter) {
+    match (old @pins).first_where(pin => pin.letter == letter) {
+      some(pin) => @window == pin.window and identical(@excluded, pin.excluded)
+      none => identical(self, old self)
+    }
+  }
+
   match change {
     :set_window(window) => @window = window
     :measure(dimensions) => @dimensions = dimensions
