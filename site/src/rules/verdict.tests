@@ -1,3 +1,7 @@
+import ./fixtures { ductile, window }
+import ./specimen { Reading, Recording, Specimen }
+import ./units { ForceUnit, LengthUnit }
+
 const steel = Figures { stiffness: 200_000.0, yield_strength: 350.0, peak: 500.0 }
 
 fn judged(figures: Figures, limits: [(Criterion, Megapascals)]) -> Verdict {
@@ -21,3 +25,22 @@ test "a missing yield only matters if there's a limit on it" {
 }
 
 test "there's no verdict without a limit" { expect judged(steel, []) == :undecided }
+
+test "a pull gets the same hairline verdicts, whatever units it was recorded in" {
+  (force_unit, extension_unit) = (each(ForceUnit.all), each(LengthUnit.all))
+  readings = ductile().recording.readings.map(reading => Reading {
+    force: reading.force / force_unit.newtons,
+    extension: reading.extension / extension_unit.millimeters,
+  })
+
+  recording = Frozen.of(Recording { readings, force_unit, extension_unit })
+  curve = Curve(Specimen { ..ductile(), recording })
+  figures = Figures(curve, interpret(curve, window(1, 7), 0.2))
+  strength = 1150.0 / 3.0
+  expect judged(figures, [(:least_yield, strength), (:most_yield, strength)]) == :pass
+  expect judged(figures, [(:least_peak, 500.0), (:least_stiffness, 100_000.0)]) == :pass
+  expect judged(figures, [(:least_yield, strength + 2e-6)]) == :failed
+  expect judged(figures, [(:most_yield, strength - 2e-6)]) == :failed
+  expect judged(figures, [(:least_peak, 500.000002)]) == :failed
+  expect judged(figures, [(:least_stiffness, 100_000.000002)]) == :failed
+}

@@ -17,7 +17,7 @@ pub view AmountField(label: Str, quantity: Quantity, amount: F64?, on.change: F6
         aria-label={label}
         placeholder="none"
         value={@shown}
-        on.change={on.change(value.map(typed => typed * prefs.display.unit_size(quantity)))}
+        on.change={on.change(value.map(typed => prefs.display.amount(quantity, typed)))}
       />
       <span class="muted">{prefs.display.unit(quantity)}</span>
     </span>

@@ -57,6 +57,7 @@ test "no units or rounding change a verdict that hangs by a hair" {
   (limit, verdict) = each(("383.33332", "Pass"), ("383.33334", "Fail"))
   tab = open_with(ductile())
   enter(tab, "Yield at least", limit)
+  tab.click("Pin this one")
   saved = tab.stored(:local, "bench")
   for system in ["US", "SI"] {
     tab.click(system)
@@ -65,6 +66,7 @@ test "no units or rounding change a verdict that hangs by a hair" {
       tab.press_in("Yield at least", "enter")
       tab.press_in("Width", "enter")
       expect headline(tab, :verdict) == verdict
+      expect tab.texts(css(".outcome b, .votes li")) == [verdict, verdict, "{verdict} 6"]
     }
   }
 

@@ -38,6 +38,9 @@ pub view TopBar() {
 }
 
 view DisplayChoices() {
+  // Switching the units or the rounding saves that choice, and never touches the work.
+  claim never uses Storage.set except [prefs.set_system, prefs.set_digits]
+
   <div class="segmented" role="group" aria-label="Units">
     for system in System.all {
       <button aria-pressed={prefs.display.system == system} on.click={prefs.set_system(system)}>

@@ -1,6 +1,6 @@
 // How numbers are shown. This is the only place where a figure is converted or rounded.
 import json { Json }
-import ../rules/verdict { tie }
+import ../rules/verdict { Criterion, Figures, Megapascals, tie }
 
 pub table System | label: Str {
   metric         | "SI"
@@ -19,6 +19,18 @@ pub table Quantity | metric: Str | metric_size: F64 | customary: Str | customary
   strain           | "%"         | 0.01             | "%"            | 0.01
 }
 
+// A limit or a dimension that's typed in US units means the same as one in SI, going by the pound
+// of 0.45359237 kg under standard gravity, and the inch of 25.4 mm.
+pub proof fn the_units_are_true_to_size() {
+  spec (si, us) = (Display { system: :metric }, Display { system: :customary })
+  spec ksi = 1000.0 * 0.45359237 * 9.80665 / (25.4 * 25.4)
+
+  claim si.amount(:length, 1.0) == 1.0 and us.amount(:length, 1.0) == 25.4
+  claim si.amount(:stress, 1.0) == 1.0 and (us.amount(:stress, 1.0) - ksi).abs() <= 1e-14
+  claim si.amount(:stiffness, 1.0) == 1000.0
+    and (us.amount(:stiffness, 1.0) - 1000.0 * ksi).abs() <= 1e-11
+}
+
 const entry_digits = 7
 
 pub type Digits = Int where 2 <= it <= 12
@@ -32,6 +44,29 @@ pub fn Display.unit(self, quantity: Quantity) -> Text {
 
 pub fn Display.unit_size(self, quantity: Quantity) -> F64 {
   if @system == :metric { quantity.metric_size } else { quantity.customary_size }
+}
+
+// Turns a number that was typed in the units shown into the rules' units.
+pub fn Display.amount(self, quantity: Quantity, typed: F64) -> F64 {
+  // The rounding has no say in it.
+  claim identical(result, typed * Display { system: @system }.unit_size(quantity))
+
+  typed * @unit_size(quantity)
+}
+
+// The last bit of a conversion never settles a tie: a figure meets a limit that equals it in the
+// units that the limit is typed in.
+pub proof fn a_tie_passes_in_any_units(
+  display: Display,
+  quantity: Quantity,
+  criterion: Criterion,
+  figure: Megapascals,
+) {
+  require quantity is :stress | :stiffness
+
+  spec limit = display.amount(quantity, figure / display.unit_size(quantity))
+  claim criterion.check(Figures { stiffness: figure, yield_strength: figure, peak: figure }, limit)
+    == :pass
 }
 
 pub fn Display.number(self, quantity: Quantity, value: F64) -> Text {

@@ -20,7 +20,28 @@ table describe(verdict: Verdict) -> Str {
   :undecided => "Can't tell"
 }
 
+spec fn findings(subject: Subject, criteria: [Criterion]) -> [Verdict?] {
+  figures = Figures(subject.curve, subject.interpretation)
+  criteria
+    .filter(criterion => subject.limits.has(criterion))
+    .map(criterion => some(criterion.check(figures, subject.limits.get(criterion) else 0.0)))
+}
+
+// Whatever the units and the rounding, she reads the same verdict, and the same finding on each
+// limit.
+pub proof fn the_display_changes_no_verdict(subject: Subject, one: Display, other: Display) {
+  claim if work_out(:verdict, subject, one) returns first
+      and work_out(:verdict, subject, other) returns second {
+    first.headline == second.headline
+      and first.sums.map(sum => sum.finding) == second.sums.map(sum => sum.finding)
+  }
+}
+
 pub fn against_limits(subject: Subject, display: Display) -> Working {
+  claim result.headline
+    == judge(Figures(subject.curve, subject.interpretation), subject.limits).label
+  claim result.sums.map(sum => sum.finding) == findings(subject, Criterion.all)
+
   figures = Figures(subject.curve, subject.interpretation)
   overall = judge(figures, subject.limits)
   if subject.limits.is_empty() {
@@ -54,6 +75,9 @@ pub fn against_limits(subject: Subject, display: Display) -> Working {
 }
 
 fn comparison(criterion: Criterion, figures: Figures, limit: F64, display: Display) -> Sum {
+  claim result.finding == some(criterion.check(figures, limit))
+  claim (result.answer == "Met") == (result.finding == some(:pass))
+
   quantity = quantity_of(criterion)
   (found, bound) = match figures.tested_by(criterion) {
     some(figure) => display.compare(quantity, figure, limit)
