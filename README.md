@@ -24,7 +24,9 @@ Force can be in N, kN, kgf, lbf or kip, and extension in mm, µm or in.
 - If a chosen column's heading has one of its units in round or square brackets, that's its unit, until you pick another.
 - If the brackets hold anything else, or nothing, or two pairs disagree, the page assumes no unit. It names the heading, and shows no preview and works nothing out until you pick the unit or another column.
 - With no brackets, the first guess goes by the heading's words, or else is N and mm. Moving to such a column keeps the unit that's showing.
-- The headings are the last two lines above the readings. If they don't split into one for each column, they count as every column's heading, so you'll be asked for units. A line with just one pair of brackets is taken for a title, unless it names both a force and an extension.
+- The last two lines above the readings are headings. So is any line higher up that splits into one cell for each column, if it has two pairs of brackets, or has one and names both a force and an extension. Any other lone pair up there counts for its column, unless the last two lines give that column brackets of its own.
+- Headings just above the readings that don't split into columns count as every column's, so you'll be asked for units. You're also asked about a column with no brackets, if a line that doesn't split has a known unit in brackets, or brackets where a unit would go, as in "Load (daN)".
+- Other lines give no unit. Those are titles, such as "Bar 7 (annealed)", and settings with a number, such as "Gauge length (in): 2".
 
 ## How it works things out
 

@@ -1,9 +1,17 @@
 // Guesses from a sheet's headings what its columns are. The technician can correct each guess.
 import ./units { ForceUnit, LengthUnit }
 
-// There's a name for each column, which is blank if the text has none. `unsplit` is what stands
-// just above the readings, if that doesn't split into a cell for each column.
-pub data Headings { names: List<Text>, unsplit: Text = "" }
+// A line that stands above the readings, and isn't blank.
+pub data Line { text: Text, cells: List<Text> }
+
+pub data Headings {
+  // For each column, the cells that head it, from the top down.
+  cells: List<List<Text>>,
+  // Headings just above the readings that don't split into columns, and so count for them all.
+  unsplit: Text = "",
+  // Other lines that seem to give units, but not column by column.
+  strays: List<Text> = [],
+}
 
 // A unit is none while the technician has still to pick it.
 pub data Columns {
@@ -38,10 +46,94 @@ table length_unit(word: Str) -> LengthUnit? {
   else                              => none
 }
 
-pub fn guess_columns(headings: Headings) -> Columns {
-  require headings.names.size >= 2
+// A `fallback` line's brackets count for a column that has none in the last two lines.
+type Role = headings | fallback | stray | title
 
-  named = headings.names.map(words_of)
+fn role_of(lines: [Line], at: Size, width: Size) -> Role {
+  (text, splits) = (lines[at].text[..], lines[at].cells.size == width)
+  if splits and at >= lines.size - 2 { return :headings }
+  if splits and not has_value(text) {
+    return if reads_as_headings(text) { :headings } else { :fallback }
+  }
+
+  is_setting = has_value(text) and not reads_as_headings(text)
+  if hints_at_units(text) and not is_setting { :stray } else { :title }
+}
+
+pub fn Headings.new(lines: [Line], width: Size) -> Headings {
+  roles = List.filled_by(lines.size, at => role_of(lines, at, width))
+  var cells = List<List<Text>>(), strays = List<Text>()
+  for column in 0..width { cells.push(cells_over(lines, roles, column)) }
+  for at, line in lines {
+    if roles[at] == :stray { strays.push(line.text) }
+  }
+
+  Headings { cells, unsplit: find_unsplit(lines, width), strays }
+}
+
+fn cells_over(lines: [Line], roles: [Role], column: Size) -> List<Text> {
+  var has_own = false, cells = List<Text>()
+  for at in max(lines.size - 2, 0)..lines.size {
+    if roles[at] == :headings and has_brackets(lines[at].cells[column]) { has_own = true }
+  }
+
+  for at, line in lines {
+    is_needed = roles[at] == :fallback and not has_own and has_brackets(line.cells[column])
+    if roles[at] == :headings or is_needed { cells.push(line.cells[column]) }
+  }
+
+  cells
+}
+
+fn find_unsplit(lines: [Line], width: Size) -> Text {
+  var unsplit = List<Text>()
+  for line in lines[max(lines.size - 2, 0)..] {
+    if line.cells.size != width {
+      unsplit.push(line.text)
+    } else if line.text.bytes.any(byte => byte is 'a'..='z' | 'A'..='Z') {
+      // What's above the names may be a title, but what's above a ruled line may be the headings.
+      unsplit.clear()
+    }
+  }
+
+  joined = unsplit.join(" ")
+  if reads_as_headings(joined) { joined } else { "" }
+}
+
+// A title such as "Bar 7 (annealed)" doesn't.
+fn reads_as_headings(text: Str) -> Bool {
+  brackets = in_brackets(text).size
+  brackets > 1 or (brackets == 1 and names_both(text))
+}
+
+// It has a known unit in brackets, or brackets where a unit would go, as in "Load (daN)".
+fn hints_at_units(text: Str) -> Bool {
+  open = text.bytes.find_where(byte => byte is '(' | '[') else return false
+  before = words_of(text[..open]).last() else return true
+  meaning(before) != :other
+    or names_both(text)
+    or in_brackets(text).any(word => force_unit(word) is not none or length_unit(word) is not none)
+}
+
+// It gives a number, as a setting such as "Width (mm): 12.5" does.
+fn has_value(text: Str) -> Bool {
+  var parted = text.replace(`"`, "")
+  for mark in ["=", ",", ";", "\t", ")", "]"] { parted = parted.replace(mark, ":") }
+  parted.split(':').any(part => part.trim().cut(' ').0.to_float() is not none)
+}
+
+fn names_both(text: Str) -> Bool {
+  meanings = words_of(text).map(word => meaning(word))
+  meanings.has(:force) and (meanings.has(:extension) or meanings.has(:travel))
+}
+
+// A column's name is blank if the text has none.
+pub fn Headings.names(self) -> List<Text> { @cells.map(cells => cells.join(" ")) }
+
+pub fn guess_columns(headings: Headings) -> Columns {
+  require headings.cells.size >= 2
+
+  named = headings.names().map(words_of)
 
   // A gauge on the specimen is better than the crosshead's travel, if the sheet has both.
   stretch = find(named, :extension) else find(named, :travel)
@@ -56,40 +148,49 @@ pub fn guess_columns(headings: Headings) -> Columns {
 
 pub fn Columns.choose_force(edit self, column: Size, headings: Headings) {
   @force = column
-  @force_unit = unit_under(headings.over(column), word => force_unit(word), @force_unit, :newton)
+  @force_unit = unit_under(headings, column, word => force_unit(word), @force_unit, :newton)
 }
 
 pub fn Columns.choose_extension(edit self, column: Size, headings: Headings) {
   @extension = column
   @extension_unit =
-    unit_under(headings.over(column), word => length_unit(word), @extension_unit, :millimeter)
+    unit_under(headings, column, word => length_unit(word), @extension_unit, :millimeter)
 }
 
-// The text that a column's unit is read from. Headings that couldn't be split still give units,
-// but a title such as "Bar 7 (annealed)" doesn't.
+// All the text that bears on a column's unit.
 pub fn Headings.over(self, column: Size) -> Text {
-  brackets = in_brackets(@unsplit).size
-  meanings = words_of(@unsplit).map(word => meaning(word))
-  names_both = meanings.has(:force) and (meanings.has(:extension) or meanings.has(:travel))
-  if brackets == 0 or (brackets == 1 and not names_both) { return @names[column] }
-  "{@names[column]} {@unsplit}".trim()
+  strays = if @bracketed(column).is_empty() { @strays.join(" ") } else { "" }
+  "{strays} {@cells[column].join(" ")} {@unsplit}".trim()
+}
+
+fn Headings.bracketed(self, column: Size) -> List<Text> {
+  var found = in_brackets(@unsplit)
+  for cell in @cells[column] { found.append(in_brackets(cell)) }
+  found
 }
 
 // Brackets have the last word, so if they hold anything but one known unit, there's none.
 fn unit_under<Unit: Equal + Copy + Owned>(
-  heading: Str,
+  headings: Headings,
+  column: Size,
   known: fn(Str) -> Unit?,
   current: Unit?,
   usual: Unit,
 ) -> Unit? {
-  given = in_brackets(heading).map(text => known(text))
+  given = headings.bracketed(column).map(text => known(text))
   if given.is_empty() {
+    if not headings.strays.is_empty() { return none }
+
     // The unit comes last, as in "Extension in mm".
-    return current else words_of(heading).filter_map(word => known(word)).last() else usual
+    return current
+      else words_of(headings.over(column)).filter_map(word => known(word)).last()
+      else usual
   }
 
   if given.all(unit => unit == given[0]) { given[0] } else { none }
 }
+
+fn has_brackets(text: Str) -> Bool { text.has('(') or text.has('[') }
 
 // What each bracket holds, even if it's left open, without the stop of an abbreviation like "in.".
 fn in_brackets(heading: Str) -> List<Text> {

@@ -1,7 +1,7 @@
 // Reads pasted text as columns of numbers. A line that can't be read is refused, and never
 // skipped or guessed at, since either would alter the readings.
 import csv
-import ./headings { Columns, Headings }
+import ./headings { Columns, Headings, Line }
 import ./specimen { Measured, Reading, Recording }
 
 pub const least_rows = 5
@@ -46,8 +46,8 @@ pub fn Sheet.new(text: Str) -> Sheet fails Problem {
 
   if rows.size < least_rows { fail Problem.too_few_rows }
   if rows.size > most_rows { fail Problem.too_many_rows }
-  above = lines[..start].filter(line => not line.is_blank())
-  Sheet { headings: dialect.headings(above, width), lines_above: above.size, rows }
+  above = dialect.split_filled(lines[..start])
+  Sheet { headings: Headings(above, width), lines_above: above.size, rows }
 }
 
 pub fn Sheet.recording(self, columns: Columns) -> Recording fails Problem {
@@ -136,23 +136,6 @@ fn is_grouped_in_thousands(cell: Str) -> Bool {
     and groups[1..].all(group => group.size == 3)
 }
 
-// Some machines put the names on one line, and their units on the next.
-fn Dialect.headings(self, above: [Str], width: Size) -> Headings {
-  var rows = List<List<Text>>(), unsplit = List<Text>()
-  for line in above[max(above.size - 2, 0)..] {
-    row = @cells(line)
-    if row.size != width {
-      unsplit.push(line)
-      continue
-    }
-
-    // What's above the names is a title, but what's above a ruled line may be the headings.
-    if line.bytes.any(byte => byte is 'a'..='z' | 'A'..='Z') { unsplit.clear() }
-    rows.push(row)
-  }
-
-  Headings {
-    names: List.filled_by(width, column => rows.map(row => row[column]).join(" ")),
-    unsplit: unsplit.join(" "),
-  }
+fn Dialect.split_filled(self, lines: [Str]) -> List<Line> {
+  lines.filter(line => not line.is_blank()).map(text => Line { text, cells: @cells(text) })
 }

@@ -73,6 +73,83 @@ test "headings that are hard to split into columns don't get other units either"
   if units_read(headings, separator) is some(found) { expect found == (force, length) }
 }
 
+test "units aren't lost above a line of channels and a ruled line" {
+  expect units_read("Load (kN),Extension (in)\nCh1,Ch2\n-----,-----", ",") == ("kN", "in")
+  expect first_of("Extension (in),Load (kN)\nCh1,Ch2\n-----,-----", "2,1") == (1.0, 2.0)
+}
+
+// What else a machine may write above its readings. A bar stands for the separator.
+table Clutter | text: Str {
+  channels    | "Ch1|Ch2"
+  ruled       | "-----|-----"
+  long_ruled  | "==========="
+  blank       | ""
+  title       | "Run started"
+  operator    | "Operator|Ann"
+}
+
+type Clutters = List<Clutter> where it.size <= 5
+
+fn amid(above: Clutters, headings: Str, below: Clutters, separator: Str) -> Text {
+  lines = above.map(line => Text(line.text)) + [Text(headings)] + below.map(line => Text(line.text))
+  lines.join("\n").replace("|", separator)
+}
+
+test "a column's brackets count, however far above the readings they are" (
+  above: Clutters,
+  below: Clutters,
+) {
+  (force, length, separator) = (each("kN", "daN"), each("in", "%"), each(",", "\t"))
+  headings = each(
+    "Load ({force})|Extension ({length})",
+    "F [{force}]|dL [{length}]",
+    "Load|Extension\n({force})|({length})",
+  )
+  found = units_read(amid(above, headings, below, separator), separator)
+  if (force, length) == ("kN", "in") {
+    expect found == (force, length)
+  } else {
+    expect found is none
+  }
+}
+
+test "units that can't be matched to their columns are asked for, wherever they are" (
+  above: Clutters,
+  below: Clutters,
+) {
+  headings = each(
+    "Load (kN) Extension (in)",
+    "Load cell (daN) Extension gauge (cm)",
+    "Load (kN)|Extension (in)|Remarks",
+    "F1 [kip] L1 [in]",
+    "Load (daN)\nExtension (cm)",
+    "Load|Extension\n(kN)|",
+    "Load|Extension\n(daN)|",
+  )
+  expect units_read(amid(above, headings, below, ","), ",") is none
+}
+
+test "just one column may have brackets higher up" {
+  expect units_read("Load (kN),Extension\nCh1,Ch2\n--,--", ",") == ("kN", "mm")
+  expect units_read("Load,dL (cm)\nCh1,Ch2\n--,--", ",") is none
+}
+
+test "headings higher up that disagree give no unit" {
+  expect units_read("Load (kN),Extension (in)\nCh1,Ch2\n(N),(mm)", ",") is none
+}
+
+test "settings and titles higher up aren't taken for headings" {
+  note = each("Capacity (kN),50", "Gauge length (in): 2.0", "Bar 7 (annealed)", "Load test (bar 7)")
+  expect units_read("{note}\nLoad,Extension\n--,--", ",") == ("N", "mm")
+  expect units_read("{note}\nExtension,Load\num,lbf", ",") == ("lbf", "µm")
+}
+
+test "remarks higher up don't hold back columns that have their own brackets" {
+  note =
+    each("Material,Steel (annealed)", "Load cell (50 kN),Instron", "Width (mm) 5, gauge (in) 2")
+  expect units_read("{note}\nExtension,Load\n(um),(lbf)", ",") == ("lbf", "µm")
+}
+
 test "a known unit may be spelled loosely, and needs no brackets" {
   expect units_read("LOAD (LBS.),Extension [in.]", ",") == ("lbf", "in")
   expect units_read("um,kgf", ",") == ("kgf", "µm")

@@ -19,7 +19,7 @@ type Attempt<T> = ready(T) | refused(Problem)
 pub view PasteDialog(on.close) {
   var text = ""
   var name = ""
-  var columns = guess_columns(Headings { names: ["", ""] })
+  var columns = guess_columns(Headings([], 2))
   var guessed_from: Headings? = none
   var dimensions = work.specimen.dimensions
   var is_sister = false
@@ -109,7 +109,7 @@ view ColumnFields(headings: Headings, edit columns: Columns) {
     "Force"
     <ColumnSelect
       label="Force column"
-      headings={headings.names}
+      headings={headings.names()}
       column={@columns.force}
       on.change={@columns.choose_force(value, headings)}
     />
@@ -120,7 +120,7 @@ view ColumnFields(headings: Headings, edit columns: Columns) {
     "Extension"
     <ColumnSelect
       label="Extension column"
-      headings={headings.names}
+      headings={headings.names()}
       column={@columns.extension}
       on.change={@columns.choose_extension(value, headings)}
     />

@@ -75,6 +75,21 @@ test "a heading's kgf is converted, and stays in the table" {
   expect tab.texts(css(".is-lit td"))[1..5] == ["6", "500", "0.25", "490.3"]
 }
 
+test "units that stand three lines above the readings are used" {
+  tab = open_sheet("Load (kN),Extension (in)\nCh1,Ch2\n-----,-----", two_columns)
+  expect (tab.value("Force unit"), tab.value("Extension unit")) == ("kilonewton", "inch")
+  tab.click("Work it out")
+  expect (headline(tab, :stiffness), headline(tab, :peak)) == ("787.4 GPa", "50000 MPa")
+}
+
+test "units that can't be matched to a column hold the sheet back, by their line" {
+  tab = open_sheet("Load (kN) Extension (in)\nCh1,Ch2", two_columns)
+  expect is_held_back(tab, "Load (kN) Extension (in) Ch1")
+  tab.type("Force unit", "kilonewton")
+  tab.type("Extension unit", "inch")
+  expect tab.texts(css(".preview figcaption")) == ["Peak 50000 MPa"]
+}
+
 test "a unit that the page doesn't know holds the sheet back, until she picks one" {
   (unit, peak) = each(("newton", "50.00 MPa"), ("kilogram_force", "490.3 MPa"))
   tab = open_sheet("Force (daN),Extension (mm)", two_columns)
