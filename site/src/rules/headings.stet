@@ -1,4 +1,5 @@
 // Guesses from a sheet's headings what its columns are. The technician can correct each guess.
+import ./brackets { has_brackets, has_opening, held_at, in_brackets, opens_at }
 import ./units { ForceUnit, LengthUnit }
 
 // A line that stands above the readings, and isn't blank.
@@ -130,8 +131,64 @@ fn names_both(text: Str) -> Bool {
 // A column's name is blank if the text has none.
 pub fn Headings.names(self) -> List<Text> { @cells.map(cells => cells.join(" ")) }
 
+// The spellings are written out again, so that a slip in the tables can't go unnoticed.
+spec fn spells_force(word: [u8], unit: ForceUnit) -> Bool {
+  match unit {
+    :newton => word == "n"
+    :kilonewton => word == "kn"
+    :kilogram_force => word == "kgf"
+    :pound => word == "lbf" or word == "lb" or word == "lbs"
+    :kip => word == "kip" or word == "kips"
+  }
+}
+
+spec fn spells_length(word: [u8], unit: LengthUnit) -> Bool {
+  match unit {
+    :millimeter => word == "mm"
+    :micrometer => word == "um" or word == "µm" or word == "μm" or word == "microns"
+    :inch => word == "in" or word == "inch" or word == "inches"
+  }
+}
+
+pub spec fn Headings.has_brackets_over(self, column: Int) -> Bool {
+  0 <= column < @cells.size
+    and (has_opening(@unsplit) or any cell in @cells[column] { has_opening(cell) })
+}
+
+// If a column has brackets, it has a unit just if all of them spell that one. If it has none, it
+// has a unit unless a stray line puts that in doubt.
+spec fn Columns.heeds_force_heading(self, headings: Headings) -> Bool {
+  if not headings.has_brackets_over(@force) {
+    return (@force_unit is none) == (headings.strays.size > 0)
+  }
+
+  every unit: ForceUnit {
+    (@force_unit == some(unit)) == every text in headings.cells[@force] + [headings.unsplit] {
+      every at in 0..text.size {
+        if opens_at(text, at) { spells_force(held_at(text, at), unit) }
+      }
+    }
+  }
+}
+
+spec fn Columns.heeds_extension_heading(self, headings: Headings) -> Bool {
+  if not headings.has_brackets_over(@extension) {
+    return (@extension_unit is none) == (headings.strays.size > 0)
+  }
+
+  every unit: LengthUnit {
+    (@extension_unit == some(unit))
+      == every text in headings.cells[@extension] + [headings.unsplit] {
+        every at in 0..text.size {
+          if opens_at(text, at) { spells_length(held_at(text, at), unit) }
+        }
+      }
+  }
+}
+
 pub fn guess_columns(headings: Headings) -> Columns {
   require headings.cells.size >= 2
+  claim result.heeds_force_heading(headings) and result.heeds_extension_heading(headings)
 
   named = headings.names().map(words_of)
 
@@ -147,11 +204,17 @@ pub fn guess_columns(headings: Headings) -> Columns {
 }
 
 pub fn Columns.choose_force(edit self, column: Size, headings: Headings) {
+  claim @force == column and @heeds_force_heading(headings)
+  claim @extension == old @extension and @extension_unit == old @extension_unit
+
   @force = column
   @force_unit = unit_under(headings, column, word => force_unit(word), @force_unit, :newton)
 }
 
 pub fn Columns.choose_extension(edit self, column: Size, headings: Headings) {
+  claim @extension == column and @heeds_extension_heading(headings)
+  claim @force == old @force and @force_unit == old @force_unit
+
   @extension = column
   @extension_unit =
     unit_under(headings, column, word => length_unit(word), @extension_unit, :millimeter)
@@ -164,9 +227,24 @@ pub fn Headings.over(self, column: Size) -> Text {
 }
 
 fn Headings.bracketed(self, column: Size) -> List<Text> {
-  var found = in_brackets(@unsplit)
-  for cell in @cells[column] { found.append(in_brackets(cell)) }
-  found
+  require column < @cells.size
+  spec texts = @cells[column] + [@unsplit]
+  claim result.is_empty() == not @has_brackets_over(column)
+  claim every text in texts {
+    every at in 0..text.size {
+      if opens_at(text, at) {
+        any word in result { word.bytes == held_at(text, at) }
+      }
+    }
+  }
+
+  claim every word in result {
+    any text in texts {
+      any at in 0..text.size { opens_at(text, at) and word.bytes == held_at(text, at) }
+    }
+  }
+
+  (@cells[column] + [@unsplit]).flat_map(text => in_brackets(text))
 }
 
 // Brackets have the last word, so if they hold anything but one known unit, there's none.
@@ -188,17 +266,6 @@ fn unit_under<Unit: Equal + Copy + Owned>(
   }
 
   if given.all(unit => unit == given[0]) { given[0] } else { none }
-}
-
-fn has_brackets(text: Str) -> Bool { text.has('(') or text.has('[') }
-
-// What each bracket holds, even if it's left open, without the stop of an abbreviation like "in.".
-fn in_brackets(heading: Str) -> List<Text> {
-  rounded = heading.lower_ascii().replace("[", "(").replace("]", ")")
-  rounded.split('(').list()[1..].map(rest => {
-    inside = rest.cut(')').0.trim()
-    Text(inside.strip_suffix(".") else inside)
-  })
 }
 
 fn find(named: [List<Text>], wanted: Meaning) -> Size? {
