@@ -62,6 +62,39 @@ fn role_of(lines: [Line], at: Size, width: Size) -> Role {
 }
 
 pub fn Headings.new(lines: [Line], width: Size) -> Headings {
+  claim result.cells.size == width
+
+  // A column is headed only by cells that stand over it.
+  claim every column, cells in result.cells {
+    every cell in cells {
+      any line in lines { line.cells.size == width and line.cells[column] == cell }
+    }
+  }
+
+  // Brackets over a column count at any height. Higher than the last two lines, they're passed over
+  // only in a setting, or as a lone pair over a column that has its own.
+  claim every at, line in lines {
+    every column, cell in line.cells {
+      if line.cells.size == width and has_opening(cell) and not result.cells[column].has(cell) {
+        at < lines.size - 2
+          and (has_value(line.text)
+            or (result.has_brackets_over(column) and not reads_as_headings(line.text)))
+      }
+    }
+  }
+
+  // A known unit on a line that doesn't split stops the page from guessing, unless it's in a
+  // setting.
+  claim every line in lines {
+    if line.cells.size != width and gives_known_unit(line.text) and not has_value(line.text) {
+      result.strays.size > 0
+    }
+  }
+
+  claim if result.strays.size > 0 {
+    any line in lines { has_opening(line.text) }
+  }
+
   roles = List.filled_by(lines.size, at => role_of(lines, at, width))
   var cells = List<List<Text>>(), strays = List<Text>()
   for column in 0..width { cells.push(cells_over(lines, roles, column)) }
@@ -73,12 +106,40 @@ pub fn Headings.new(lines: [Line], width: Size) -> Headings {
 }
 
 fn cells_over(lines: [Line], roles: [Role], column: Size) -> List<Text> {
+  proved require roles.size == lines.size
+  claim every cell in result {
+    any at, line in lines {
+      roles[at] is :headings | :fallback and line.cells.get(column) == cell
+    }
+  }
+
+  claim every at, line in lines {
+    if line.cells.get(column) is some(cell) and not result.has(cell) {
+      roles[at] != :headings
+        and if roles[at] == :fallback and has_opening(cell) {
+          any own in result { has_opening(own) }
+        }
+    }
+  }
+
   var has_own = false, cells = List<Text>()
   for at in max(lines.size - 2, 0)..lines.size {
+    invariant if has_own {
+      any own, line in lines {
+        roles[own] == :headings and line.cells.get(column) is some(cell) and has_opening(cell)
+      }
+    }
+
     if roles[at] == :headings and has_brackets(lines[at].cells[column]) { has_own = true }
   }
 
   for at, line in lines {
+    invariant every done in 0..at {
+      if lines[done].cells.get(column) is some(cell) and not cells.has(cell) {
+        roles[done] != :headings and (roles[done] != :fallback or has_own or not has_opening(cell))
+      }
+    }
+
     is_needed = roles[at] == :fallback and not has_own and has_brackets(line.cells[column])
     if roles[at] == :headings or is_needed { cells.push(line.cells[column]) }
   }
@@ -109,6 +170,9 @@ fn reads_as_headings(text: Str) -> Bool {
 
 // It has a known unit in brackets, or brackets where a unit would go, as in "Load (daN)".
 fn hints_at_units(text: Str) -> Bool {
+  claim if gives_known_unit(text) { result }
+  claim if result { has_opening(text) }
+
   open = text.bytes.find_where(byte => byte is '(' | '[') else return false
   before = words_of(text[..open]).last() else return true
   meaning(before) != :other
@@ -147,6 +211,14 @@ spec fn spells_length(word: [u8], unit: LengthUnit) -> Bool {
     :millimeter => word == "mm"
     :micrometer => word == "um" or word == "µm" or word == "μm" or word == "microns"
     :inch => word == "in" or word == "inch" or word == "inches"
+  }
+}
+
+spec fn gives_known_unit(text: [u8]) -> Bool {
+  any at in 0..text.size {
+    opens_at(text, at)
+      and ((any unit: ForceUnit { spells_force(held_at(text, at), unit) })
+        or any unit: LengthUnit { spells_length(held_at(text, at), unit) })
   }
 }
 

@@ -27,27 +27,55 @@ type Separator = tab | semicolon | spaces | comma
 data Dialect { separator: Separator, has_points: Bool }
 
 pub fn Sheet.new(text: Str) -> Sheet fails Problem {
-  tidied = text.replace("\u{feff}", "").replace("\r\n", "\n").replace("\r", "\n")
-  lines = tidied.lines()
+  read_lines(text.replace("\u{feff}", "").replace("\r\n", "\n").replace("\r", "\n").lines())
+}
+
+fn read_lines(lines: [Str]) -> Sheet fails Problem {
+  // Every line above the first reading is looked at for headings, and no line below it is skipped.
+  claim if succeeds {
+    spoken = guess_dialect(lines)
+    lines.find_where(line => spoken.is_reading(line)) is some(first)
+      and identical(
+        result.headings,
+        Headings(spoken.split_filled(lines[..first]), spoken.cells(lines[first]).size),
+      )
+      and identical(result.rows, spoken.rows(lines, first, spoken.cells(lines[first]).size))
+  }
+
   dialect = guess_dialect(lines)
   start = lines.find_where(line => dialect.is_reading(line)) else fail Problem.too_few_rows
   width = dialect.cells(lines[start]).size
-  var rows = List<Row>()
-  for at in start..lines.size {
-    cells = dialect.cells(lines[at])
-    if cells.is_empty() { continue }
-    if cells.size != width { fail Problem.unreadable(at + 1, lines[at]) }
-    rows.push(Row {
-      line_number: at + 1,
-      text: lines[at],
-      cells: cells.map(cell => dialect.number(cell)),
-    })
-  }
-
+  rows = dialect.rows(lines, start, width)
   if rows.size < least_rows { fail Problem.too_few_rows }
   if rows.size > most_rows { fail Problem.too_many_rows }
   above = dialect.split_filled(lines[..start])
   Sheet { headings: Headings(above, width), lines_above: above.size, rows }
+}
+
+fn Dialect.rows(self, lines: [Str], start: Size, width: Size) -> List<Row> fails Problem {
+  claim if succeeds {
+    every at in start..lines.size {
+      if @cells(lines[at]) returns cells and not cells.is_empty() {
+        any row in result { row.line_number == at + 1 }
+      }
+    }
+  }
+
+  claim if succeeds {
+    every at in 1..result.size { result[at - 1].line_number < result[at].line_number }
+  }
+
+  var rows = List<Row>()
+  for at in start..lines.size {
+    invariant every row in rows { row.line_number <= at }
+
+    cells = @cells(lines[at])
+    if cells.is_empty() { continue }
+    if cells.size != width { fail Problem.unreadable(at + 1, lines[at]) }
+    rows.push(Row { line_number: at + 1, text: lines[at], cells: cells.map(cell => @number(cell)) })
+  }
+
+  rows
 }
 
 pub fn Sheet.recording(self, columns: Columns) -> Recording fails Problem {
@@ -65,6 +93,15 @@ pub fn Sheet.recording(self, columns: Columns) -> Recording fails Problem {
       and columns.extension_unit == some(result.extension_unit)
   }
 
+  // And a sheet that has both units and all of its numbers is taken.
+  claim succeeds
+    == (columns.force != columns.extension
+      and columns.force_unit is not none
+      and columns.extension_unit is not none
+      and every row in @rows {
+        row.number(columns.force) is not none and row.number(columns.extension) is not none
+      })
+
   if columns.force == columns.extension { fail Problem.same_column }
   force_unit = columns.force_unit else fail Problem.no_force_unit(@headings.over(columns.force))
   extension_unit =
@@ -79,7 +116,11 @@ pub fn Sheet.recording(self, columns: Columns) -> Recording fails Problem {
   Recording { readings, force_unit, extension_unit }
 }
 
-fn Row.number(self, column: Size) -> Measured? { try @cells.get(column) }
+fn Row.number(self, column: Size) -> Measured? {
+  claim if column < @cells.size { result == @cells[column] } else { result is none }
+
+  try @cells.get(column)
+}
 
 // This goes by lines from the middle, which are clear of any heading or footer.
 fn guess_dialect(lines: [Str]) -> Dialect {
@@ -137,5 +178,9 @@ fn is_grouped_in_thousands(cell: Str) -> Bool {
 }
 
 fn Dialect.split_filled(self, lines: [Str]) -> List<Line> {
+  claim every text in lines {
+    text.is_blank() or any line in result { line.text == text and line.cells == @cells(text) }
+  }
+
   lines.filter(line => not line.is_blank()).map(text => Line { text, cells: @cells(text) })
 }
