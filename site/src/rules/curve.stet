@@ -171,16 +171,8 @@ fn count_intact(points: [Point], peak_at: Size) -> Size {
       == step_in_final_fall(points, peak_at, fallen)
     invariant fallen == peak_at or not ends_in_a_snap(points, peak)
 
-    spec from = fallen
+    prove points[fallen].stress >= points[fallen].stress / 2.0
     fallen = find_halved(points, fallen)
-    prove peak >= 0.0
-    prove if ends_in_a_snap(points, peak) { fallen == points.size - 1 }
-    prove if ends_in_a_snap(points, peak) {
-      is_collapse(points[fallen - 1], points[fallen], peak, ends_low)
-    }
-
-    prove points[from].stress >= points[from].stress / 2.0
-    prove every at in fallen + 1..points.size { points[at].stress < points[fallen - 1].stress }
     var top = fallen
     while top > peak_at and is_collapse(points[top - 1], points[top], peak, ends_low) {
       invariant top == fallen

@@ -67,8 +67,6 @@ fn Dialect.rows(self, lines: [Str], start: Size, width: Size) -> List<Row> fails
 
   var rows = List<Row>()
   for at in start..lines.size {
-    invariant every row in rows { row.line_number <= at }
-
     cells = @cells(lines[at])
     if cells.is_empty() { continue }
     if cells.size != width { fail Problem.unreadable(at + 1, lines[at]) }

@@ -106,10 +106,6 @@ fn try_windows(curve: Curve, offset: Offset, standard: Standard, ends: [Point]) 
 
   var trials = List<Trial>()
   for row in 0..ends.size {
-    invariant misses_none(trials, curve, standard, ends, (0, row))
-    invariant are_plausible(trials, curve, standard, ends) and has_no_repeats(trials)
-    invariant every trial in trials { trial.row < row }
-
     for column in 0..row {
       invariant misses_none(trials, curve, standard, ends, (column, row))
       invariant are_plausible(trials, curve, standard, ends) and has_no_repeats(trials)
@@ -117,9 +113,6 @@ fn try_windows(curve: Curve, offset: Offset, standard: Standard, ends: [Point]) 
 
       window = FitWindow { first: ends[column].index, last: ends[row].index }
       interpretation = interpret(curve, window, offset)
-      prove is_plausible_between(curve, standard, window.first, window.last)
-        == (interpretation.fit() is not none
-          and standard.objection(curve.within(window), interpretation.fit()) is none)
       fit = interpretation.fit() else continue
       if standard.objection(curve.within(window), fit) is not none { continue }
       figures = Figures(curve, interpretation)
@@ -204,16 +197,16 @@ pub proof fn nobody_overturns_a_survivor(
       and not survey.is_sampled
       and is_plausible_between(curve, survey.standard, other.first, other.last) {
     survival_is_unanimous(survey, limits, verdict)
+
+    // The map has a window with just the same readings that count.
     (column, row) = (curve.position(other.first), curve.position(other.last + 1) - 1)
     prove is_plausible(curve.within(other), survey.standard)
     prove column < row < survey.ends.size
     window = FitWindow { first: curve.points[column].index, last: curve.points[row].index }
     prove curve.position(window.first) == column and curve.position(window.last + 1) == row + 1
     prove identical(curve.within(window), curve.within(other))
-    prove identical(curve.onward(window), curve.onward(other))
     prove is_plausible_between(curve, survey.standard, window.first, window.last)
     prove any trial in survey.trials { trial.column == column and trial.row == row }
-    prove any trial in survey.trials { trial.window == window }
     prove identical(interpret(curve, window, offset), interpret(curve, other, offset))
   }
 }
