@@ -60,6 +60,26 @@ pub fn Bench.apply(edit self, wanted: Edit) {
     identical(@batch().specimen(), added)
   }
 
+  // What she enters is what's kept, and nothing else alters what a batch is judged by.
+  claim every at, before in old @batches {
+    (after, is_open) = (@batches[at], at == old @chosen)
+    after.offset == (if is_open and wanted is :set_offset(offset) { offset } else { before.offset })
+      and after.strictness
+        == (if is_open and wanted is :set_strictness(strictness) {
+          strictness
+        } else {
+          before.strictness
+        })
+      and every criterion: Criterion {
+        after.limits.get(criterion)
+          == if is_open and wanted is :set_limit(named, limit) and named == criterion {
+            limit
+          } else {
+            before.limits.get(criterion)
+          }
+      }
+  }
+
   match wanted {
     :open_batch(at) => @chosen = at
     :open_specimen(at) => @batches[@chosen].chosen = at

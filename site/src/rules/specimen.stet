@@ -120,6 +120,24 @@ pub fn Specimen.apply(edit self, change: Change) {
     }
   }
 
+  // What she enters is what's kept, and pinning or unpinning leaves the other pins alone.
+  claim @dimensions == if change is :measure(entered) { entered } else { old @dimensions }
+  claim change is :recall(_)
+    or @window == if change is :set_window(chosen) { chosen } else { old @window }
+  claim if change is :unpin(letter) {
+    identical(@pins[..], (old @pins).filter(pin => pin.letter != letter))
+  }
+
+  claim if change is :pin {
+    (old @pins).size <= @pins.size and every at, pin in @pins {
+      if at < (old @pins).size {
+        identical(pin, (old @pins)[at])
+      } else {
+        pin.window == @window and identical(pin.excluded, @excluded)
+      }
+    }
+  }
+
   match change {
     :set_window(window) => @window = window
     :measure(dimensions) => @dimensions = dimensions

@@ -1,6 +1,6 @@
 import test_tabs { css }
 import ../rules/fixtures { bowed, ductile }
-import ./helpers { enter, headline, open_with, path_of, window_span }
+import ./helpers { add_sister, enter, headline, open_with, path_of, window_span }
 
 with test_tabs
 
@@ -30,4 +30,14 @@ test "recalling a pin brings back its window and its exclusions" {
   expect tab.texts(css(".pins .outcome")) == ["380.8 MPa No verdict"]
   tab.click(css(".pins .plain"))
   expect (window_span(tab), headline(tab, :offset_yield)) == ("2–8", "380.8 MPa")
+}
+
+test "a pin follows the latest dimensions and offset, and a sister the offset alone" {
+  tab = open_with(ductile())
+  add_sister(tab, ductile())
+  tab.click("Pin this one")
+  enter(tab, "Width", "10")
+  enter(tab, "Yield offset", "0.1")
+  expect tab.texts(css(".pins .outcome")) == ["183.8 MPa No verdict"]
+  expect tab.texts(css(".specimens .outcome")) == ["367.6 MPa No verdict", "183.8 MPa No verdict"]
 }
