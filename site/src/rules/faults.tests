@@ -18,6 +18,28 @@ test "a second slip is found beyond the first" {
     == [6, 13]
 }
 
+test "a backward slip has to be over five of the rise's ordinary steps" {
+  // The steps are 0.01%, and the reading would have gained one of them.
+  pull = continued([(0.0, 0.0)], 40, (0.01, 20.0))
+  expect faults_of(slipped(pull, 20, -0.061)) == [Fault { kind: :backward_slip, index: 20 }]
+  expect faults_of(slipped(pull, 20, -0.059)).is_empty()
+}
+
+test "on a finely logged rise, a backward slip has to be over 2% of its strain" {
+  pull = continued([(0.0, 0.0)], 1000, (0.001, 1.0))
+  expect faults_of(slipped(pull, 500, -0.021)) == [Fault { kind: :backward_slip, index: 500 }]
+  expect faults_of(slipped(pull, 500, -0.020)).is_empty()
+}
+
+test "a dropout or a spike has to stand out by over 10% of the highest stress" {
+  (kind, over, under) = each((Kind.dropout, 899.0, 901.0), (Kind.spike, 1112.0, 1110.0))
+  var pull = continued(straight_rise(), 6, (0.5, 0.0))
+  pull[13].1 = over
+  expect faults_of(pull) == [Fault { kind, index: 13 }]
+  pull[13].1 = under
+  expect faults_of(pull).is_empty()
+}
+
 test "a plateau isn't a slip, even if it's as steep on both sides of a step" {
   plateau: List<(F64, F64)> = [(0.9, 1060.0), (2.5, 1060.0), (2.9, 1120.0), (9.0, 1200.0)]
   expect faults_of(straight_rise() + plateau).is_empty()
