@@ -38,7 +38,7 @@ Force can be in N, kN, kgf, lbf or kip, and extension in mm, µm or in.
 - Sisters share their limits, offset and standard of plausibility. A pin keeps a window and its exclusions, and is judged by the current dimensions, offset and limits. A specimen can have eight.
 - An apparent slip in either direction, dropout or spike is pointed out, on the page and in the download. The warning changes no figure, and excludes nothing.
 
-A window is **plausible** if it has at least five readings, ends by the knee, and meets a row of this table. The knee is the 0.2% yield of the curve's steepest straight stretch, or else its peak. This is the page's own yardstick, and isn't from a testing standard.
+A window is **plausible** if it has at least five readings, ends by the knee, and meets a row of this table. The knee is the 0.2% yield of the curve's steepest straight stretch, or else its peak, and its stress is that of the highest reading up to there. This is the page's own yardstick, and isn't from a testing standard.
 
 | Standard | Rise in stress, as a share of the knee's | R² |
 |-|-|-|
@@ -52,7 +52,7 @@ With up to 120 readings before the knee, every window is tried. With more, windo
 
 The **final fall** is one unbroken run of falling steps, among the readings that aren't excluded. A step belongs to it if it loses over 10% of the peak. Where the record ends under half of its peak, a step also belongs if the strain doesn't advance, or if the stress falls more steeply than 10% of the peak per 0.1% of strain. A final unloading meets this rule too, so the page says that the specimen broke or was unloaded.
 
-It's the run in which the force goes under half of the peak for good. If necking takes the force there gently, it's the run in which it halves again, and so on, or else the run that ends the record. Gentler necking, a drop to a yield plateau and a dip that recovers stay on the curve.
+It's the run in which the force goes under half of the peak for good. If necking takes the force there gently, it's the run in which it halves again, and so on, or else the run that ends the record. The search stops once the force is under zero. Gentler necking, a drop to a yield plateau and a dip that recovers stay on the curve.
 
 The page can't recognize these breaks. Their falls can still pass for a yield, unless you exclude them:
 
@@ -75,23 +75,28 @@ So the page misses a smaller jump, one that's spread over several readings, and 
 
 | Rule | Proved | Only tested |
 |-|-|-|
-| Raw readings are never altered. | Every parsed row becomes a reading, in order and with the same numbers. No edit to the bench changes a reading. | Parsing the text, saving, undoing, and removing a whole specimen. |
-| Excluded points stay visible and restorable. | Excluding or restoring affects just the readings named. An excluded reading isn't among the points that results are worked from, and the used, excluded and after-break points add up to the number of readings. | That the chart and the table show them. One that's out of view is drawn on the chart's edge. |
-| If the offset line never meets the curve, there's no yield, and the page says why. | A curve that stays above the line gets no yield. Among the readings searched, a crossing is found exactly when there is one. It's the first, and its stress isn't outside those of its two readings. | Placing the line, choosing the readings to search, finding the break, and the explanation. |
-| The fall at a break never gives a yield. | In any window, a yield lies between two readings of the curve that's left once the break is cut off. | Finding the break, which is tried on generated pulls that break in 1 to 150 steps. That pins and sisters use that curve, and that the readings after it are shown. |
-| A slipped gauge is pointed out. | Nothing. | That a jump planted on a generated pull gets one warning, and that yielding, a plateau, slack, slight noise and a change in the rate of logging aren't called slips. |
-| The page never puts its own unit in place of one in a heading's brackets. | A sheet is taken only once both of its columns have a unit, and it's recorded in just those units. | Reading a unit from a heading, following a change of column, and what the dialog shows. |
-| Units and rounding never change a verdict. | Nothing, but no file in site/src/rules imports the display's settings. | That every choice of units and rounding leaves a hairline verdict and the saved work as they were. |
-| A verdict follows from the limits. | Given the figures, it's a pass exactly when there's a limit, and every limited figure exists and meets its limit. No reading that counts is higher than the peak. | The arithmetic of stress, strain, slack, stiffness and yield, against answers worked out separately. |
-| The map can be trusted. | Each surveyed window has just the figures that choosing it would give. A verdict "survives" exactly when there are such windows and all of them agree. | Which windows are plausible, that none is missed, and how they're drawn. |
+| Raw readings are never altered. | From the first reading down, every line that has cells becomes a row, and every row a reading, in order and with the row's numbers. No edit to the bench changes a reading. Removing a specimen takes just that one, and leaves the others as they were. | Finding the first reading, splitting a line into cells and reading their numbers, saving, and undoing. |
+| Excluded points stay visible and restorable. | Excluding or restoring affects just the readings named, and nothing else does either, but recalling a pin. Each reading is just once, and in order, among the used, excluded or after-break points, with its own stress and strain. An excluded one is never used. | That the chart and the table show them. One that's out of view is drawn on the chart's edge. |
+| Yield is where the offset line first meets the curve. If it never does, there's no yield, and the page says why. | There's a line exactly when the window's readings have a rising least-squares fit, and it's that fit, moved by the offset. There's a yield exactly when the curve comes down onto it, from the window's start on. It's the first such place, interpolated between two readings. | The explanation, and that rounding errors stay small, against answers worked out separately. |
+| The fall at a break never gives a yield. | The curve ends just where "The break" says, and in any window a yield lies between two readings before that. Whatever the rule, the stress never comes back to where it broke, and a last step from half of the peak to nothing is a break, for a peak of 1 kPa or more. | That the rule finds real breaks, on generated pulls that break in 1 to 150 steps. That pins and sisters use that curve, and that the readings after it are shown. |
+| A slipped gauge is pointed out. | Nothing. | That a jump planted on a generated pull gets one warning, and that yielding, a plateau, slack, slight noise and a change in the rate of logging aren't called slips. The least slip, dropout and spike that get one. |
+| The page never puts its own unit in place of one in a heading's brackets. | Brackets in a cell over a column count, however high they stand, apart from those in a setting, and a lone pair over a column that has its own. The column gets a unit exactly when all that count spell it, at the first guess and on each change of column. A known unit on a line that doesn't split, and isn't a setting, stops any guess. A sheet is taken only once both columns have a unit, and it's recorded in just those. | Splitting a line into cells, and telling a setting or a lone pair from headings. That an unknown unit on a line that doesn't split stops a guess too. The guess from a heading's words, and what the dialog does and shows. |
+| Units and rounding never change a verdict. | The verdict's working has the same verdict, and the same finding on each limit, under any units and rounding. A typed limit or length is converted by its unit's true size, and an exact tie passes in either system. The compiler checks that the rules and the work can't read the display's settings (package.stet), and that their controls save nothing else. | That the page shows a hairline verdict unchanged, on the pins and in the map's count too. That a pull gets the same verdicts in any units that it's recorded in. The digits shown, and the download. |
+| A verdict follows from the limits. | It's a pass exactly when there's a limit, and every limited figure exists and meets its limit. Those figures are the fit's slope, the crossing's stress and the highest reading that counts, so no yield is over the peak. Limits, offset, dimensions, windows and pins are kept as they were set. | That each control reaches the right specimen, and that the page judges it, its pins and its sisters by the current settings. |
+| The map can be trusted. | The knee follows its rule. The map has every plausible window between the readings that it tries, once, and no other, each with the figures that choosing it would give. A verdict "survives" exactly when there are such windows and all of them agree. Unless the map is sampled, no plausible window at all can then overturn it. | How the windows are drawn, and which is suggested. |
 
-The proofs are about calls that return. That nothing panics is only tested.
+The proofs stop here:
+
+- They're about calls that return. That nothing panics is only tested, and the ranges of readings, dimensions, limits and windows are checked as the page runs.
+- They follow the formulas as a computer rounds them, and don't say how far a figure is from what exact arithmetic would give.
+- On a sampled map, a plausible window that begins or ends between the sampled readings isn't tried, and could disagree.
+- None says what the page draws.
 
 ## The code
 
 | In site/src | What it has |
 |-|-|
-| rules/ | The mechanics, the verdict and the parser, with their claims |
+| rules/ | The mechanics, the verdict and the parser, with their claims. final_fall.stet and least_squares.stet only state rules for the proofs, and never run |
 | samples/ | The invented tests |
 | words/ | Units, rounding, and the working as text |
 | drawing/ | The geometry of the chart, the map and the histogram |
