@@ -99,6 +99,7 @@ test "a column's brackets count, however far above the readings they are" (
   above: Clutters,
   below: Clutters,
 ) {
+  set_time_limit(120s)
   (force, length, separator) = (each("kN", "daN"), each("in", "%"), each(",", "\t"))
   headings = each(
     "Load ({force})|Extension ({length})",
