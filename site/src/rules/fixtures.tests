@@ -62,6 +62,14 @@ pub fn bowed() -> Specimen {
   ])
 }
 
+// It bends gradually, and has 266 readings before its knee, so its map is sampled.
+pub fn finely_logged() -> List<(F64, F64)> {
+  List.filled_by(301, at => {
+    stress = F64(at) * 0.9
+    (stress / 1950.0 + 0.2 * (stress / 239.0).pow(5.5), stress)
+  })
+}
+
 pub fn window(first: Size, last: Size) -> FitWindow { FitWindow { first, last } }
 
 pub fn indexes(points: [Point]) -> List<Int> { points.map(point => Int(point.index)) }

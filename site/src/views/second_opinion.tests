@@ -1,6 +1,6 @@
 import test_tabs { BrowserTab, css }
 import ../rules/curve { Curve }
-import ../rules/fixtures { bowed, slipped, sound_pull, specimen_of }
+import ../rules/fixtures { bowed, finely_logged, slipped, sound_pull, specimen_of }
 import ./helpers {
   count_dots, enter, figures, headline, open_judged, open_with, path_of, window_span,
 }
@@ -43,6 +43,19 @@ test "a verdict survives only if every window agrees" {
   expect tab.texts(css(".opinion strong")) == ["It depends on the line"]
   enter(tab, "Yield at least", "569")
   expect tab.texts(css(".opinion strong")) == ["The fail survives"]
+}
+
+test "a sampled map doesn't speak for a plausible window between its samples" {
+  tab = open_with(specimen_of(finely_logged()))
+  enter(tab, "Yield at least", "246")
+  before = tab.texts(css(".opinion strong"))
+  tab.type("Last reading", "162")
+  tab.type("First reading", "109")
+  expect tab.texts(css(".window-bar .badge")) == ["Plausible"] and headline(tab, :verdict) == "Pass"
+  expect before + tab.texts(css(".opinion strong"))
+    == ["The sampled windows agree", "No sampled window agrees"]
+  tab.click("Download the working")
+  expect tab.downloads()[0].text().contains("No sampled window agrees (usual standard)")
 }
 
 test "a stricter standard drops the bent windows" {
