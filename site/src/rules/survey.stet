@@ -176,9 +176,9 @@ pub proof fn survival_is_unanimous(survey: Survey, limits: Limits, verdict: Verd
       and every trial in survey.trials { judge(trial.figures, limits) == verdict })
 }
 
-// Unless the page says that it sampled, nobody can overturn a verdict that survives by choosing
-// another plausible window, even one that begins or ends on an excluded reading.
-pub proof fn nobody_overturns_a_survivor(
+// Nobody can prove the page wrong by choosing another plausible window, even one that begins or
+// ends on an excluded reading.
+pub proof fn no_window_belies_the_standing(
   curve: Curve,
   offset: Offset,
   strictness: Strictness,
@@ -187,10 +187,13 @@ pub proof fn nobody_overturns_a_survivor(
   other: FitWindow,
 ) {
   claim if Survey(curve, offset, strictness) returns survey
-      and not survey.is_sampled
-      and survey.tally(limits).standing(verdict) == :survives
       and is_plausible_between(curve, survey.standard, other.first, other.last) {
-    judge(Figures(curve, interpret(curve, other, offset)), limits) == verdict
+    match survey.tally(limits).standing(verdict) {
+      :survives => judge(Figures(curve, interpret(curve, other, offset)), limits) == verdict
+      :overruled => judge(Figures(curve, interpret(curve, other, offset)), limits) != verdict
+      :unopposed => false
+      else => true
+    }
   }
 
   if Survey(curve, offset, strictness) returns survey
