@@ -46,7 +46,7 @@ A window is **plausible** if it has at least five readings, ends by the knee, an
 | Usual | 20% | 0.995 |
 | Strict | 30% | 0.999 |
 
-With up to 120 readings before the knee, every window is tried. With more, windows begin and end at up to 120 evenly spaced stresses, and the page says that they're sampled.
+With up to 120 readings before the knee, every window is tried. With more, windows begin and end at up to 120 evenly spaced stresses, and the page speaks only of the sampled windows. It never says that a verdict survives on a sample.
 
 ### The break
 
@@ -83,7 +83,7 @@ So the page misses a smaller jump, one that's spread over several readings, and 
 | The page never puts its own unit in place of one in a heading's brackets. | Brackets in a cell over a column count, however high they stand, apart from those in a setting, and a lone pair over a column that has its own. The column gets a unit exactly when all that count spell it, at the first guess and on each change of column. A known unit on a line that doesn't split, and isn't a setting, stops any guess. A sheet is taken only once both columns have a unit, and it's recorded in just those. | Splitting a line into cells, and telling a setting or a lone pair from headings. That an unknown unit on a line that doesn't split stops a guess too. The guess from a heading's words, and what the dialog does and shows. |
 | Units and rounding never change a verdict. | The verdict's working has the same verdict, and the same finding on each limit, under any units and rounding. A typed limit or length is converted by its unit's true size, and an exact tie passes in either system. The compiler checks that the rules and the work can't read the display's settings (package.stet), and that their controls save nothing else. | That the page shows a hairline verdict unchanged, on the pins and in the map's count too. That a pull gets the same verdicts in any units that it's recorded in. The digits shown, and the download. |
 | A verdict follows from the limits. | It's a pass exactly when there's a limit, and every limited figure exists and meets its limit. Those figures are the fit's slope, the crossing's stress and the highest reading that counts, so no yield is over the peak. Limits, offset, dimensions, windows and pins are kept as they were set. | That each control reaches the right specimen, and that the page judges it, its pins and its sisters by the current settings. |
-| The map can be trusted. | The knee follows its rule. The map has every plausible window between the readings that it tries, once, and no other, each with the figures that choosing it would give. A verdict "survives" exactly when there are such windows and all of them agree. Unless the map is sampled, no plausible window at all can then overturn it. | How the windows are drawn, and which is suggested. |
+| The map can be trusted. | The knee follows its rule. The map has every plausible window between the readings that it tries, once, and no other, each with the figures that choosing it would give. A verdict "survives" exactly when the map isn't sampled, there are such windows, and all of them agree. If the finding is that it survives, that no plausible window agrees or that none is plausible, no window at all shows otherwise. | The words for each finding, how the windows are drawn, and which is suggested. |
 
 The proofs stop here:
 

@@ -5,8 +5,8 @@
 .opinion { min-height: 68px; }
 .opinion strong { color: var(--ink); font-size: 19px; text-shadow: 0 0 18px color-mix(in srgb, var(--ink) 50%, transparent); }
 .opinion p { font-size: 13px; line-height: 1.45; }
-.standing-contested, .standing-overruled { --ink: var(--fit); }
-.standing-unopposed { --ink: var(--undecided); }
+.standing-contested, .standing-overruled, .standing-sample_disagrees { --ink: var(--fit); }
+.standing-unopposed, .standing-sample_is_empty { --ink: var(--undecided); }
 
 .fault { padding: 5px 9px; border-left: 3px solid var(--fit); background: #ffc75a14; font-size: 12.5px; line-height: 1.4; }
 

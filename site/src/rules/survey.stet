@@ -16,10 +16,18 @@ pub data Trial { column: Size, row: Size, window: FitWindow, figures: Figures, d
 // `ends` are the readings at which windows were begun and ended.
 pub data Survey { standard: Standard, ends: List<Point>, is_sampled: Bool, trials: List<Trial> }
 
-pub data Tally { passed: Int, failed: Int, undecided: Int }
+pub data Tally { passed: Int, failed: Int, undecided: Int, is_sampled: Bool = false }
 
-// How a technician's verdict stands up to those of the plausible windows.
-pub type Standing = unopposed | survives | contested | overruled
+// How a technician's verdict stands up to those of the plausible windows. A sample can show that
+// they differ, but not that they all agree, or that there are none.
+pub type Standing =
+  | unopposed
+  | survives
+  | contested
+  | overruled
+  | sample_is_empty
+  | sample_agrees
+  | sample_disagrees
 
 spec fn is_plausible_between(curve: Curve, standard: Standard, first: Int, last: Int) -> Bool {
   opaque
@@ -139,9 +147,11 @@ pub fn Survey.suggestion(self) -> FitWindow? {
 pub fn Survey.tally(self, limits: Limits) -> Tally {
   claim result.passed == @trials.count(trial => judge(trial.figures, limits) == :pass)
   claim result.failed == @trials.count(trial => judge(trial.figures, limits) == :failed)
+  claim result.undecided == @trials.count(trial => judge(trial.figures, limits) == :undecided)
   claim result.passed + result.failed + result.undecided == @trials.size
+  claim result.is_sampled == @is_sampled
 
-  var tally = Tally { passed: 0, failed: 0, undecided: 0 }
+  var tally = Tally { passed: 0, failed: 0, undecided: 0, is_sampled: @is_sampled }
   for trial in @trials {
     match judge(trial.figures, limits) {
       :pass => tally.passed += 1
@@ -164,16 +174,32 @@ pub fn Tally.count(self, verdict: Verdict) -> Int {
 }
 
 pub fn Tally.standing(self, verdict: Verdict) -> Standing {
-  if @total() == 0 { return :unopposed }
-  if @count(verdict) == @total() { return :survives }
-  if @count(verdict) == 0 { :overruled } else { :contested }
+  if @total() == 0 {
+    return if @is_sampled { :sample_is_empty } else { :unopposed }
+  }
+
+  if @count(verdict) == @total() {
+    return if @is_sampled { :sample_agrees } else { :survives }
+  }
+
+  if @count(verdict) == 0 {
+    return if @is_sampled { :sample_disagrees } else { :overruled }
+  }
+
+  :contested
 }
 
-// A single window that disagrees, or having none to ask, stops a verdict from being called safe.
-pub proof fn survival_is_unanimous(survey: Survey, limits: Limits, verdict: Verdict) {
+// A verdict is called safe just if there are windows, all of them were asked, and none disagrees.
+pub proof fn standings_are_unanimous(survey: Survey, limits: Limits, verdict: Verdict) {
   claim (survey.tally(limits).standing(verdict) == :survives)
-    == (not survey.trials.is_empty()
+    == (not survey.is_sampled
+      and not survey.trials.is_empty()
       and every trial in survey.trials { judge(trial.figures, limits) == verdict })
+
+  // And it's called overruled only if none agrees.
+  claim if survey.tally(limits).standing(verdict) == :overruled {
+    every trial in survey.trials { judge(trial.figures, limits) != verdict }
+  }
 }
 
 // Nobody can prove the page wrong by choosing another plausible window, even one that begins or
@@ -199,7 +225,7 @@ pub proof fn no_window_belies_the_standing(
   if Survey(curve, offset, strictness) returns survey
       and not survey.is_sampled
       and is_plausible_between(curve, survey.standard, other.first, other.last) {
-    survival_is_unanimous(survey, limits, verdict)
+    standings_are_unanimous(survey, limits, verdict)
 
     // The map has a window with just the same readings that count.
     (column, row) = (curve.position(other.first), curve.position(other.last + 1) - 1)

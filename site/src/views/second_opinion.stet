@@ -33,7 +33,7 @@ pub view SecondOpinion() {
 }
 
 view Opinion() {
-  (title, detail) = opinion(work.tally, work.own_verdict, work.limits, work.survey.is_sampled)
+  (title, detail) = opinion(work.tally, work.own_verdict, work.limits)
 
   <div
     class="opinion is-{work.own_verdict.name} standing-{work.tally.standing(work.own_verdict).name}"

@@ -27,7 +27,7 @@ table survival(verdict: Verdict) -> Str {
 }
 
 // A title and a sentence on how a verdict stands up to the plausible windows.
-pub fn opinion(tally: Tally, verdict: Verdict, limits: Limits, is_sampled: Bool) -> (Text, Text) {
+pub fn opinion(tally: Tally, verdict: Verdict, limits: Limits) -> (Text, Text) {
   if limits.is_empty() and tally.total() > 0 {
     return (
       "Enter a limit",
@@ -36,15 +36,25 @@ pub fn opinion(tally: Tally, verdict: Verdict, limits: Limits, is_sampled: Bool)
   }
 
   own = "Your window gives {outcome(verdict)}."
-  sampled = if is_sampled { " sampled from this long pull" } else { "" }
+  sampled = if tally.is_sampled { " sampled from this long pull" } else { "" }
+  untried = "Those between the samples weren't tried."
   match tally.standing(verdict) {
     :unopposed => (
       "No window is plausible",
       "{own} No stretch of this curve is long and straight enough to check that against.",
     )
-    :survives => (survival(verdict), "{own} So does every plausible window{sampled}.")
-    :overruled =>
-      ("No plausible window agrees", "{own} Every plausible window{sampled} says otherwise.")
+    :survives => (survival(verdict), "{own} So does every plausible window.")
+    :overruled => ("No plausible window agrees", "{own} Every plausible window says otherwise.")
+    :sample_is_empty => (
+      "No sampled window is plausible",
+      "{own} No window{sampled} is fit to check that against. {untried}",
+    )
+    :sample_agrees =>
+      ("The sampled windows agree", "{own} So does every plausible window{sampled}. {untried}")
+    :sample_disagrees => (
+      "No sampled window agrees",
+      "{own} Every plausible window{sampled} says otherwise. {untried}",
+    )
     :contested => {
       dissent = percent(tally.total() - tally.count(verdict), tally.total())
       windows = "{tally.total().with_commas()} plausible windows{sampled}"

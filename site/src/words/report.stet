@@ -11,8 +11,7 @@ pub fn write(subject: Subject, survey: Survey, display: Display) -> Text {
   for step in Step.all { parts.push(section(step, subject, display)) }
 
   verdict = judge(Figures(subject.curve, subject.interpretation), subject.limits)
-  (title, detail) =
-    opinion(survey.tally(subject.limits), verdict, subject.limits, survey.is_sampled)
+  (title, detail) = opinion(survey.tally(subject.limits), verdict, subject.limits)
   parts.push("{title} ({survey.standard.strictness.name} standard)\n{detail}\n")
   if describe_faults(find_faults(subject.curve)) is some(warning) { parts.push("{warning}\n") }
   parts.join("\n")
