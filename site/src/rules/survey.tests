@@ -1,4 +1,4 @@
-import ./fixtures { brittle, ductile, indexes, specimen_of, window }
+import ./fixtures { brittle, continued, ductile, indexes, specimen_of, window }
 import ./plausible { Objection }
 
 fn objection_to(specimen: Specimen, chosen: FitWindow) -> Objection? {
@@ -39,6 +39,17 @@ test "a long rise is sampled" {
   expect not Survey(Curve(ramp(120)), 0.2, :usual).is_sampled
   survey = Survey(Curve(ramp(239)), 0.2, :usual)
   expect survey.is_sampled and indexes(survey.ends) == List.filled_by(120, i => Int(i) * 2)
+}
+
+test "the sample has windows on the rise that follows a preload" {
+  // It's loaded at 160 GPa, let down and reloaded at 200 GPa, and then goes on at 160 GPa.
+  var pull: List<(F64, F64)> = [(0.0, 0.0)]
+  for step in [(0.00125, 2.0), (-0.001, -2.0), (0.001, 2.0), (0.00125, 2.0)] {
+    pull = continued(pull, 100, step)
+  }
+
+  trials = Survey(Curve(specimen_of(pull)), 0.2, :usual).trials
+  expect trials.any(trial => 200 <= trial.window.first and trial.window.last <= 300)
 }
 
 test "the suggestion avoids a reading that's slightly off" {
