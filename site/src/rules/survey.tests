@@ -52,6 +52,31 @@ test "the sample has windows on the rise that follows a preload" {
   expect trials.any(trial => 200 <= trial.window.first and trial.window.last <= 300)
 }
 
+// The load goes to this stress, in this many readings.
+type Turn = Int where 0 <= it <= 390
+type Pace = Int where 1 <= it <= 60
+type Cycles = List<(Turn, Pace)> where it.size <= 4
+
+test "however the load goes up and down, each reading is near one that the map tries" (
+  cycles: Cycles,
+) {
+  set_time_limit(120s)
+  var pull: List<(F64, F64)> = [(0.0, 0.0)]
+  for (stress, pace) in cycles.map(((turn, pace)) => (F64(turn), Int(pace))) + [(400.0, 130)] {
+    step = (stress - pull[pull.size - 1].1) / F64(pace)
+    pull = continued(pull, pace, (step / 2000.0, step))
+  }
+
+  curve = Curve(specimen_of(pull))
+  ends = Survey(curve, 0.2, :usual).ends
+  expect ends.size <= 120
+  for point in curve.points {
+    // The shortest plausible window rises by 60 MPa.
+    expect ends.last_where(end => end.index <= point.index) is some(end)
+      and end.stress.is_near(point.stress, 60.0)
+  }
+}
+
 test "the suggestion avoids a reading that's slightly off" {
   pairs = List.filled_by(8, i => (F64(i) / 10.0, F64(i) * 100.0 + (if i == 2 { 3.0 } else { 0.0 })))
   expect Survey(Curve(specimen_of(pairs)), 0.2, :usual).suggestion() == window(3, 7)
