@@ -46,7 +46,7 @@ A window is **plausible** if it has at least five readings, ends by the knee, an
 | Usual | 20% | 0.995 |
 | Strict | 30% | 0.999 |
 
-With up to 120 readings before the knee, every window is tried. With more, windows begin and end at up to 120 evenly spaced stresses, and the page speaks only of the sampled windows. It never says that a verdict survives on a sample.
+With up to 120 readings before the knee, every window is tried. With more, windows begin and end at up to 120 readings, which follow the load up and down through evenly spaced stresses. The page then speaks only of the sampled windows. It never says that a verdict survives on a sample.
 
 ### The break
 

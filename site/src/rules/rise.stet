@@ -91,7 +91,7 @@ fn find_steepest(curve: Curve, points: [Point]) -> FitWindow? {
   steepest
 }
 
-spec fn level_of(point: Point, step: F64, levels: Size) -> Int {
+pub spec fn level_of(point: Point, step: F64, levels: Size) -> Int {
   (point.stress / step).floor().to_int_clamped(0, levels)
 }
 
@@ -102,7 +102,7 @@ spec fn reaches_new_level(points: [Point], at: Int, step: F64, levels: Size) -> 
 }
 
 // The first reading, and then the first to reach each of some evenly spaced levels of stress.
-pub fn spread_by_stress(points: [Point], levels: Size) -> List<Point> {
+fn spread_by_stress(points: [Point], levels: Size) -> List<Point> {
   spec height = top_stress(points) / F64(levels)
   claim every at, point in points {
     if reaches_new_level(points, at, height, levels) {

@@ -3,12 +3,10 @@ import ./curve { Curve, Point }
 import ./fit { Fit }
 import ./interpretation { Offset, interpret, usual_offset }
 import ./plausible { Standard, Strictness, is_plausible }
-import ./rise { find_rise, spread_by_stress, top_stress }
+import ./rise { find_rise, top_stress }
+import ./sample { most_ends, sample_ends }
 import ./specimen { FitWindow, Specimen }
 import ./verdict { Figures, Limits, Verdict, judge }
-
-// The number of windows grows with the square of this, so a longer rise is sampled.
-const most_ends = 120
 
 // A plausible window, which runs from `ends[column]` to `ends[row]` of its survey.
 pub data Trial { column: Size, row: Size, window: FitWindow, figures: Figures, doubt: F64 }
@@ -92,7 +90,7 @@ pub fn Survey.new(curve: Curve, offset: Offset, strictness: Strictness) -> Surve
     and identical(result.standard.knee_stress, top_stress(to_knee))
   claim result.is_sampled == (to_knee.size > 120)
   claim if result.is_sampled {
-    identical(result.ends, spread_by_stress(to_knee, 119))
+    identical(result.ends, sample_ends(to_knee))
   } else {
     identical(result.ends[..], to_knee)
   }
@@ -100,7 +98,7 @@ pub fn Survey.new(curve: Curve, offset: Offset, strictness: Strictness) -> Surve
   rise = find_rise(curve)
   standard = Standard(rise, strictness)
   is_sampled = rise.size > most_ends
-  ends: List<Point> = if is_sampled { spread_by_stress(rise, most_ends - 1) } else { rise }
+  ends: List<Point> = if is_sampled { sample_ends(rise) } else { rise }
   Survey { standard, trials: try_windows(curve, offset, standard, ends), ends, is_sampled }
 }
 
