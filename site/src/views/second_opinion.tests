@@ -119,6 +119,16 @@ test "a glitch that decides the verdict is pointed out, until it's excluded" {
   expect headline(tab, :verdict) == "Fail" and tab.count(css(".fault")) == 0
 }
 
+test "a spike is pointed out, even if it's over twice the peak or lasts for two readings" {
+  (stress, length) = each((1000.0, 1), (600.0, 2))
+  spike = List.filled(length, (5.1, stress))
+  tab = open_judged(specimen_of(sound_pull() + spike + [(5.2, 450.0), (6.0, 445.0)]))
+  enter(tab, "Peak at least", "500")
+  expect headline(tab, :verdict) == "Pass"
+  expect tab.texts(css(".fault"))
+    == ["At reading 26 the force leaps and comes straight back, so it may be a glitch. Show it"]
+}
+
 test "a sound pull gets no warning" {
   tab = open_judged(specimen_of(sound_pull()))
   expect figures(tab) == ["200.0 GPa", "413.6 MPa", "450.0 MPa", "Pass"]
