@@ -106,6 +106,24 @@ test "a gauge that jumps either way on the rise gets one warning, with its readi
     == "At reading {at + 1} the extension jumps {direction} under load, so the gauge may have slipped."
 }
 
+type Length = Int where 1 <= it <= 10
+
+// A place in the whole pull, in percent of its readings.
+type Place = Int where 25 <= it <= 90
+
+test "a force that leaps or drops and comes back gets one warning, whatever its size" (
+  pull: Pull,
+  place: Place,
+  length: Length,
+  excess: u8,
+) {
+  (kind, share) = each((Kind.dropout, 0.0), (Kind.spike, 1.7 + F64(excess) / 10.0))
+  var states = pull.states()
+  at = states.size * place / 100
+  for edit state in states[at..at + length] { state.stress = pull.alloy.proof * share }
+  expect pull.faults(states) == [Fault { kind, index: at }]
+}
+
 test "a sound pull has no slip, however its rate of logging changes" (
   pull: Pull,
   rates: List<(Stride, Stride)>,
