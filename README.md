@@ -62,6 +62,10 @@ The page can't recognize these breaks. Their falls can still pass for a yield, u
 
 Nor can it tell a break from a sudden drop to a plateau that stays under half of the peak. That counts as a break.
 
+### A spike or a dropout
+
+These are readings that stand over 10% of the peak clear of the reading on each side. One that lasts for 2 to 10 readings, or is so tall that it passes for the break, also needs two steady readings on each side. So the page misses a longer one, and one that's right at an end of the pull. A very coarsely logged peak can pass for a spike.
+
 ### A forward slip
 
 A step is a **forward slip** if the curve rises about as steeply on both sides of it, and the step is too long for that slope.
@@ -79,7 +83,7 @@ So the page misses a smaller jump, one that's spread over several readings, and 
 | Excluded points stay visible and restorable. | Excluding or restoring affects just the readings named, and nothing else does either, but recalling a pin. Each reading is just once, and in order, among the used, excluded or after-break points, with its own stress and strain. An excluded one is never used. | That the chart and the table show them. One that's out of view is drawn on the chart's edge. |
 | Yield is where the offset line first meets the curve. If it never does, there's no yield, and the page says why. | There's a line exactly when the window's readings have a rising least-squares fit, and it's that fit, moved by the offset. There's a yield exactly when the curve comes down onto it, from the window's start on. It's the first such place, interpolated between two readings. | The explanation, and that rounding errors stay small, against answers worked out separately. |
 | The fall at a break never gives a yield. | The curve ends just where "The break" says, and in any window a yield lies between two readings before that. Whatever the rule, the stress never comes back to where it broke, and a last step from half of the peak to nothing is a break, for a peak of 1 kPa or more. | That the rule finds real breaks, on generated pulls that break in 1 to 150 steps. That pins and sisters use that curve, and that the readings after it are shown. |
-| A slipped gauge is pointed out. | Nothing. | That a jump planted on a generated pull gets one warning, and that yielding, a plateau, slack, slight noise and a change in the rate of logging aren't called slips. The least slip, dropout and spike that get one. |
+| A slipped gauge is pointed out. | Nothing. | That a jump planted on a generated pull gets one warning, and that yielding, a plateau, slack, slight noise and a change in the rate of logging aren't called slips. That a planted spike or dropout gets one, and the least slip, dropout and spike that do. |
 | The page never puts its own unit in place of one in a heading's brackets. | Brackets in a cell over a column count, however high they stand, apart from those in a setting, and a lone pair over a column that has its own. The column gets a unit exactly when all that count spell it, at the first guess and on each change of column. A known unit on a line that doesn't split, and isn't a setting, stops any guess. A sheet is taken only once both columns have a unit, and it's recorded in just those. | Splitting a line into cells, and telling a setting or a lone pair from headings. That an unknown unit on a line that doesn't split stops a guess too. The guess from a heading's words, and what the dialog does and shows. |
 | Units and rounding never change a verdict. | The verdict's working has the same verdict, and the same finding on each limit, under any units and rounding. A typed limit or length is converted by its unit's true size, and an exact tie passes in either system. The compiler checks that the rules and the work can't read the display's settings (package.stet), and that their controls save nothing else. | That the page shows a hairline verdict unchanged, on the pins and in the map's count too. That a pull gets the same verdicts in any units that it's recorded in. The digits shown, and the download. |
 | A verdict follows from the limits. | It's a pass exactly when there's a limit, and every limited figure exists and meets its limit. Those figures are the fit's slope, the crossing's stress and the highest reading that counts, so no yield is over the peak. Limits, offset, dimensions, windows and pins are kept as they were set. | That each control reaches the right specimen, and that the page judges it, its pins and its sisters by the current settings. |

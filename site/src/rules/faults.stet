@@ -8,8 +8,12 @@ pub type Kind = backward_slip | forward_slip | dropout | spike
 
 pub data Fault { kind: Kind, index: Size }
 
-// A lone jump in force has to be this share of the highest stress.
+// A spike or a dropout, and how many readings it lasts.
+data Glitch { kind: Kind, length: Size }
+
+// A glitch in force has to be this share of the highest stress, and may last this many readings.
 const least_jump = 0.1
+const longest_glitch = 10
 
 // A backward slip has to be this many of the rise's ordinary steps, and this share of its whole
 // strain.
@@ -22,29 +26,69 @@ const least_forward_slip = 0.0003
 const stretch_share = 0.04
 
 pub fn find_faults(curve: Curve) -> List<Fault> {
-  points = curve.points
-  jump = top_stress(points) * least_jump
-  height = top_stress(points) * stretch_share
-  slip = least_backward_slip(find_rise(curve))
-  var faults = List<Fault>()
-  for at in 1..points.size - 1 {
-    (before, point, after) = (points[at - 1], points[at], points[at + 1])
-    kind: Kind = if point.stress < min(before.stress, after.stress) - jump {
-      :dropout
-    } else if point.stress > max(before.stress, after.stress) + jump {
-      :spike
-    } else if point.strain < before.strain - slip and point.stress > before.stress - jump / 10.0 {
-      :backward_slip
-    } else if slips_forward(points, at, height) {
-      :forward_slip
+  // A tall spike passes for a break, so this has to look beyond the curve's end.
+  record = curve.points + curve.after_break
+  jump = top_stress(record) * least_jump
+  var faults = List<Fault>(), sound = List<Point>(), at: Size = 0
+  while at < curve.points.size {
+    if (steady_glitch(record, at, jump) else lone_glitch(curve.points, at, jump)) is some(glitch) {
+      faults.push(Fault { kind: glitch.kind, index: record[at].index })
+      at += glitch.length
     } else {
-      continue
+      sound.push(record[at])
+      at += 1
     }
-
-    faults.push(Fault { kind, index: point.index })
   }
 
-  faults
+  slips = find_slips(sound, least_backward_slip(find_rise(curve)))
+  (faults + slips).sorted_by(fault => fault.index)
+}
+
+fn lone_glitch(points: [Point], at: Size, jump: F64) -> Glitch? {
+  stands_out(try points.get(at - 1), [points[at]], try points.get(at + 1), jump)
+}
+
+// A coarsely logged peak or break stands out too, but hasn't a steady load on both sides of it.
+fn steady_glitch(record: [Point], at: Size, jump: F64) -> Glitch? {
+  before = try record.get(at - 1)
+  ahead = record[at..min(at + longest_glitch + 1, record.size)]
+  length = try ahead.find_where(point => point.stress.is_near(before.stress, jump))
+  outer = [try record.get(at - 2), try record.get(at + length + 1)]
+  if length == 0 or not outer.all(point => point.stress.is_near(before.stress, jump)) {
+    return none
+  }
+
+  stands_out(before, ahead[..length], ahead[length], jump)
+}
+
+fn stands_out(before: Point, run: [Point], after: Point, jump: F64) -> Glitch? {
+  kind: Kind = if run.all(point => point.stress < min(before.stress, after.stress) - jump) {
+    :dropout
+  } else if run.all(point => point.stress > max(before.stress, after.stress) + jump) {
+    :spike
+  } else {
+    return none
+  }
+
+  Glitch { kind, length: run.size }
+}
+
+// The points have no glitch among them, since a spike would stretch every yardstick here.
+fn find_slips(points: [Point], least_backward: F64) -> List<Fault> {
+  jump = top_stress(points) * least_jump
+  height = top_stress(points) * stretch_share
+  var slips = List<Fault>()
+  for at in 1..points.size - 1 {
+    (before, point) = (points[at - 1], points[at])
+    if point.strain < before.strain - least_backward
+        and point.stress > before.stress - jump / 10.0 {
+      slips.push(Fault { kind: :backward_slip, index: point.index })
+    } else if slips_forward(points, at, height) {
+      slips.push(Fault { kind: :forward_slip, index: point.index })
+    }
+  }
+
+  slips
 }
 
 fn least_backward_slip(rise: [Point]) -> F64 {

@@ -1,6 +1,8 @@
 import ../samples/machine { Metal, State, harden, load, record, with_slack }
 import ../words/judgment { describe_faults }
-import ./fixtures { continued, slipped, sound_pull, specimen_of, straight_rise }
+import ./fixtures {
+  brittle, continued, ductile, slipped, slow_break, sound_pull, specimen_of, straight_rise,
+}
 import ./specimen { Dimensions, Specimen }
 
 fn faults_of(pull: [(F64, F64)]) -> List<Fault> { find_faults(Curve(specimen_of(pull))) }
@@ -38,6 +40,14 @@ test "a dropout or a spike has to stand out by over 10% of the highest stress" {
   expect faults_of(pull) == [Fault { kind, index: 13 }]
   pull[13].1 = under
   expect faults_of(pull).is_empty()
+}
+
+test "a coarsely logged peak or break isn't a long spike" {
+  by_hand = specimen_of([
+    (0.0, 0.0), (0.2, 350.0), (1.0, 350.0), (5.0, 450.0), (10.0, 500.0), (15.0, 470.0),
+    (20.0, 380.0),
+  ])
+  expect find_faults(Curve(each(by_hand, brittle(), ductile(), slow_break()))).is_empty()
 }
 
 test "a plateau isn't a slip, even if it's as steep on both sides of a step" {
@@ -122,6 +132,13 @@ test "a force that leaps or drops and comes back gets one warning, whatever its 
   at = states.size * place / 100
   for edit state in states[at..at + length] { state.stress = pull.alloy.proof * share }
   expect pull.faults(states) == [Fault { kind, index: at }]
+}
+
+test "a tall spike doesn't make a plateau look like a slip" {
+  pull = Pull { alloy: :aluminum, steps: 120, plateau: 1, slack: 12, seed: 0 }
+  var states = pull.states()
+  states[142].stress = pull.alloy.proof * 6.1
+  expect pull.faults(states) == [Fault { kind: :spike, index: 142 }]
 }
 
 test "a sound pull has no slip, however its rate of logging changes" (
