@@ -20,6 +20,17 @@ test "a yield that comes before a slow break still counts" {
   expect tab.texts(css(".use"))[15..] == [""] + List.filled(10, Text("After the break"))
 }
 
+test "a yield on a fall that one repeated force hides comes with a caution" {
+  paused = continued(straight_rise(), 45, (0.0, -10.0)) + [(0.5, 550.0)]
+  tab = open_judged(specimen_of(continued(paused, 55, (0.0, -10.0))))
+  expect figures(tab) == ["200.0 GPa", "600.0 MPa", "1000 MPa", "Pass"]
+  caution = "The force is already down from its peak at reading 11. If the specimen was breaking "
+    + "or being unloaded, this isn't a yield, so exclude the readings of that fall."
+  expect tab.has_text(css(".story"), caution)
+  tab.click("Download the working")
+  expect tab.downloads()[0].text().contains(caution)
+}
+
 test "a slight fall at the last reading isn't a break" {
   tab = open_judged(specimen_of(straight_rise() + [(0.5, 999.0)]))
   expect figures(tab) == ["200.0 GPa", "No yield", "1000 MPa", "No verdict"]
