@@ -54,7 +54,7 @@ The **final fall** is one unbroken run of falling steps, among the readings that
 
 It's the run in which the force goes under half of the peak for good. If necking takes the force there gently, it's the run in which it halves again, and so on, or else the run that ends the record. The search stops once the force is under zero. Gentler necking, a drop to a yield plateau and a dip that recovers stay on the curve.
 
-The page can't recognize these breaks. Their falls can still pass for a yield, unless you exclude them:
+The page can't recognize these breaks. Their falls can still pass for a yield, and so give a pass, unless you exclude them. The yield's working has a caution whenever the force is already down from its peak.
 
 - A fall in small steps that ends at half of the peak or more, because the logging stopped or the rest is excluded.
 - A fall in small steps that's as gentle as necking, as in a slow tear, or when the gauge flies open.

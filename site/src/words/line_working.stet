@@ -77,7 +77,8 @@ fn found_yield(
     headline: strength,
     caption: "at {plain(subject.offset)}% offset",
     story: "The fitted line is moved {plain(subject.offset)}% to the right. Reading {before.index + 1} "
-      + "is above it and reading {after.index + 1} isn't, so the curve meets it between those two.",
+      + "is above it and reading {after.index + 1} isn't, so the curve meets it between those two."
+      + caution(subject, crossing),
     sums: [
       foot(subject, fit, line, display),
       gap("g₁ = σ₁ − E(ε₁ − f)", before, line, display),
@@ -86,6 +87,14 @@ fn found_yield(
     ],
     readings: [before, after],
   }
+}
+
+// The rule for the break misses some falls, and those cut the offset line just as a yield does.
+fn caution(subject: Subject, crossing: Crossing) -> Text {
+  peak = subject.curve.peak else panic("a yield has readings")
+  if crossing.after.index <= peak.index or crossing.after.stress == peak.stress { return "" }
+  " The force is already down from its peak at reading {peak.index + 1}. If the specimen was "
+    + "breaking or being unloaded, this isn't a yield, so exclude the readings of that fall."
 }
 
 fn missed_yield(subject: Subject, fit: Fit, line: Line, display: Display) -> Working {
