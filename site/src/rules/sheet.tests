@@ -156,6 +156,15 @@ test "a known unit may be spelled loosely, and needs no brackets" {
   expect units_read("um,kgf", ",") == ("kgf", "µm")
 }
 
+test "an extension in millimeters isn't in inches" {
+  expect units_read("Force in N,Extension in millimeters", ",") == ("N", "mm")
+}
+
+test "names and units without brackets aren't lost above a line of channels and a ruled line" {
+  expect first_of("Extension,Load\nCh1,Ch2\n--,--", "2,1") == (1.0, 2.0)
+  expect units_read("Load,Extension\nkN,in\nCh1,Ch2\n--,--", ",") == ("kN", "in")
+}
+
 test "brackets that are empty, left open or at odds give no unit" {
   heading = each("Load ()", "Load (daN", "Load (kN) [N]", "Load (x10) (kN)", "Load (10 [kN])")
   expect units_read("{heading},Extension (mm)", ",") is none

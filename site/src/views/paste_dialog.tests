@@ -135,6 +135,13 @@ test "another column ends the hold, and one without brackets keeps the unit that
   expect is_held_back(tab, "Force (daN)")
 }
 
+test "a column that names its unit without brackets doesn't keep the last one's" {
+  tab = open_sheet("Load,Stroke,Extensometer\nkN,mm,µm", three_columns)
+  expect tab.value("Extension unit") == "micrometer"
+  tab.type("Extension column", "1")
+  expect tab.value("Extension unit") == "millimeter"
+}
+
 test "each unknown unit has to be picked, and a pick lasts until the headings change" {
   tab = open_sheet("Force (daN),Extension (cm)", two_columns)
   tab.type("Force unit", "newton")
