@@ -1,4 +1,5 @@
 import ./headings { guess_columns }
+import ./units { ForceUnit, LengthUnit }
 
 fn read(text: Str) -> Recording {
   sheet = Sheet(text)
@@ -112,6 +113,30 @@ test "a column's brackets count, however far above the readings they are" (
   } else {
     expect found is none
   }
+}
+
+test "a unit without brackets counts, however it's worded and whatever was showing" (
+  above: Clutters,
+  below: Clutters,
+  named: (ForceUnit, LengthUnit),
+  showing: (ForceUnit?, LengthUnit?),
+) {
+  (force, length) = (named.0.symbol, named.1.symbol)
+  wording = each(
+    "Extension in {length}|Force in {force}",
+    "Extension {length} in gauge|Load/{force}",
+    "Elongation in gauge|Load\n{length}|{force}",
+  )
+  headings = Sheet("{amid(above, wording, below, ",")}\n{"1,2\n".repeat(5)}").headings
+  var columns = Columns {
+    ..guess_columns(headings),
+    force_unit: showing.0,
+    extension_unit: showing.1,
+  }
+
+  columns.choose_force(columns.force, headings)
+  columns.choose_extension(columns.extension, headings)
+  expect columns == Columns { force: 1, force_unit: named.0, extension: 0, extension_unit: named.1 }
 }
 
 test "units that can't be matched to their columns are asked for, wherever they are" (
