@@ -23,8 +23,8 @@ Force can be in N, kN, kgf, lbf or kip, and extension in mm, µm or in.
 
 - If a chosen column's heading has one of its units in round or square brackets, that's its unit, until you pick another.
 - If the brackets hold anything else, or nothing, or two pairs disagree, the page assumes no unit. It names the heading, and shows no preview and works nothing out until you pick the unit or another column.
-- With no brackets, the first guess goes by the heading's words, or else is N and mm. Moving to such a column keeps the unit that's showing.
-- The last two lines above the readings are headings. So is any line higher up that splits into one cell for each column, if it has two pairs of brackets, or has one and names both a force and an extension. Any other lone pair up there counts for its column, unless the last two lines give that column brackets of its own.
+- With no brackets, a column gets the last unit among its heading's words, as in "Force in kN". If the page knows none of them, as in "Load daN", it keeps the unit that's showing, which at first is N or mm.
+- The last two lines above the readings are headings. So is any line higher up that splits into one cell for each column, if it has two pairs of brackets, or names both a force and an extension. Any other lone pair up there counts for its column, unless the last two lines give that column brackets of its own.
 - Headings just above the readings that don't split into columns count as every column's, so you'll be asked for units. You're also asked about a column with no brackets, if a line that doesn't split has a known unit in brackets, or brackets where a unit would go, as in "Load (daN)".
 - Other lines give no unit. Those are titles, such as "Bar 7 (annealed)", and settings with a number, such as "Gauge length (in): 2".
 

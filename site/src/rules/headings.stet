@@ -54,7 +54,7 @@ fn role_of(lines: [Line], at: Size, width: Size) -> Role {
   (text, splits) = (lines[at].text[..], lines[at].cells.size == width)
   if splits and at >= lines.size - 2 { return :headings }
   if splits and not has_value(text) {
-    return if reads_as_headings(text) { :headings } else { :fallback }
+    return if reads_as_headings(text) or is_bare_headings(lines[at]) { :headings } else { :fallback }
   }
 
   is_setting = has_value(text) and not reads_as_headings(text)
@@ -166,6 +166,20 @@ fn find_unsplit(lines: [Line], width: Size) -> Text {
 fn reads_as_headings(text: Str) -> Bool {
   brackets = in_brackets(text).size
   brackets > 1 or (brackets == 1 and names_both(text))
+}
+
+// It has no brackets, but one cell for a force and another for a length, as "Load,Travel" and
+// "N,mm" do.
+fn is_bare_headings(line: Line) -> Bool {
+  kinds = line.cells.map(cell => {
+    words = words_of(cell)
+    (
+      words.any(word => meaning(word) == :force or force_unit(word) is not none),
+      words.any(word => meaning(word) is :extension | :travel or length_unit(word) is not none),
+    )
+  })
+
+  not has_brackets(line.text) and kinds.has((true, false)) and kinds.has((false, true))
 }
 
 // It has a known unit in brackets, or brackets where a unit would go, as in "Load (daN)".
@@ -331,10 +345,8 @@ fn unit_under<Unit: Equal + Copy + Owned>(
   if given.is_empty() {
     if not headings.strays.is_empty() { return none }
 
-    // The unit comes last, as in "Extension in mm".
-    return current
-      else words_of(headings.over(column)).filter_map(word => known(word)).last()
-      else usual
+    words = headings.cells[column].flat_map(cell => words_of(cell))
+    return words.filter_map(word => known(word)).last() else current else usual
   }
 
   if given.all(unit => unit == given[0]) { given[0] } else { none }
@@ -345,7 +357,8 @@ fn find(named: [List<Text>], wanted: Meaning) -> Size? {
 }
 
 fn words_of(heading: Str) -> List<Text> {
-  var spaced = heading.lower_ascii()
+  // The "in" of "Extension in millimeters" isn't inches.
+  var spaced = heading.lower_ascii().replace(" in ", " ")
   for mark in ["(", ")", "[", "]", "/", "_", ",", "."] { spaced = spaced.replace(mark, " ") }
   spaced.words().map(word => Text(word))
 }
