@@ -210,6 +210,10 @@ test "a damaged line is refused by its number" {
   expect read(text) fails Problem.unreadable(4, _)
 }
 
+test "a damaged first reading isn't dropped as a heading" {
+  expect read("Force\tExtension\n1O0\t0.1\n{"200\t0.2\n".repeat(5)}") fails Problem.unreadable(2, _)
+}
+
 test "there have to be enough rows" {
   expect read(
     each("", "hello", "1\n2\n3\n4\n5\n6", "1 2\n3 4\n5 6\n7 8")
