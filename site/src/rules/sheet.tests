@@ -214,6 +214,27 @@ test "a damaged first reading isn't dropped as a heading" {
   expect read("Force\tExtension\n1O0\t0.1\n{"200\t0.2\n".repeat(5)}") fails Problem.unreadable(2, _)
 }
 
+fn refused_line(text: Str) -> Int? {
+  _ = read(text) catch problem {
+    return if problem is :unreadable(number, _) { number } else { none }
+  }
+
+  none
+}
+
+test "the first damaged reading is refused by its number, wherever it is" {
+  line =
+    each("1O0|0.5", "100|O.5", "100", "100|", "|0.5", "-|0.5", "100|n/a", "NaN|0.5", "1e99|0.5")
+  (heading, sound, damaged) = (each("", "Force|Extension"), each(0..3), each(1, 2))
+  text = "{heading}\n{"1|0.1\n".repeat(sound)}{"{line}\n".repeat(damaged)}{"2|0.2\n".repeat(9)}"
+  expect refused_line(text.replace("|", each("\t", ",", " "))) == sound + 2
+}
+
+test "a setting, a title or a date just above the readings isn't a damaged one" {
+  line = each("Diameter,10", "# L0,50", "Ø,10", "304 stainless", "2027-01-08,12:00", "---,---")
+  expect first_of(line, "1,2") == (1.0, 2.0)
+}
+
 test "there have to be enough rows" {
   expect read(
     each("", "hello", "1\n2\n3\n4\n5\n6", "1 2\n3 4\n5 6\n7 8")
