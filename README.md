@@ -17,6 +17,10 @@ It runs in the browser with no server, and saves your work there. It's written i
 4. **Read the map.** Each cell is a plausible window, colored by its verdict. Click one to try it.
 5. Exclude doubtful readings, pin interpretations, overlay sister specimens, and download the working.
 
+### What's read
+
+A line that doesn't read like the others is refused, by its number. So is one just above the first reading that has a number in a cell, unless it begins with a word, as "Diameter,10" does. A first reading that's mistyped as "O,0" therefore passes for a setting.
+
 ### Units in headings
 
 Force can be in N, kN, kgf, lbf or kip, and extension in mm, µm or in.

@@ -48,6 +48,7 @@ fn read_lines(lines: [Str]) -> Sheet fails Problem {
   rows = dialect.rows(lines, start, width)
   if rows.size < least_rows { fail Problem.too_few_rows }
   if rows.size > most_rows { fail Problem.too_many_rows }
+  if dialect.find_damaged(lines[..start]) is some(at) { fail Problem.unreadable(at + 1, lines[at]) }
   above = dialect.split_filled(lines[..start])
   Sheet { headings: Headings(above, width), lines_above: above.size, rows }
 }
@@ -139,6 +140,25 @@ fn guess_dialect(lines: [Str]) -> Dialect {
 
 fn Dialect.is_reading(self, line: Str) -> Bool {
   @cells(line).count(cell => @number(cell) is not none) >= 2
+}
+
+// The first of any damaged readings that end these lines, which would otherwise pass for headings.
+fn Dialect.find_damaged(self, lines: [Str]) -> Size? {
+  var first: Size? = none
+  for at, line in reverse lines {
+    cells = @cells(line)
+    if cells.is_empty() { continue }
+    if is_label(cells[0]) or cells.all(cell => @number(cell) is none) { break }
+    first = at
+  }
+
+  first
+}
+
+// It begins with a word, as a setting such as "Diameter,10" does.
+fn is_label(cell: Str) -> Bool {
+  start = cell.replace("−", "-").bytes.first_where(byte => byte.is_digit() or byte >= 'A')
+  start is some(byte) and not byte.is_digit() and cell.lower_ascii() is not "nan" | "n/a" | "#n/a"
 }
 
 fn Dialect.cells(self, line: Str) -> List<Text> {
