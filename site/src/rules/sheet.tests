@@ -29,6 +29,14 @@ test "the usual separators and decimal marks are read" {
 
 expect first_of("", "100,2") == (100.0, 2.0) and first_of("", "100, 2") == (100.0, 2.0)
 
+test "1,000 N isn't read as 1 N, when nothing shows what the comma is" {
+  expect read("N\tµm\n0\t0\n500\t5\n1,000\t10\n1,500\t15\n2,000\t20") fails _
+}
+
+test "a point in a setting doesn't turn decimal commas into thousands" {
+  expect first_of("Version;1.2\nLoad (kN);Extension (mm)", "1,500;1,250") == (1.5, 1.25)
+}
+
 test "headings choose the columns and the units" {
   expect first_of("Time,Stroke,Extension,Load", "12:00:01,3,2,1") == (1.0, 2.0)
   expect first_of("Extension (mm) Force (N)", "2 1") == (1.0, 2.0)
