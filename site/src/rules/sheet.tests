@@ -260,3 +260,23 @@ test "any readings come back exactly as they were written" (more: List<Reading>)
   text = readings.map(reading => "{reading.force}{separator}{reading.extension}").join("\n")
   expect read(text).readings == readings
 }
+
+test "numbers with commas come back as they were meant, unless they could mean two things" (
+  more: List<u16>,
+  has_decimals: Bool,
+) {
+  thousandths = [1500, 2000, 2500, 3000, 3500].map(n => Int(n)) + more.map(n => Int(n))
+  (is_decimal, setting) = (each(false, true), each("", "Version\t1.2", "Diameter\t9,5"))
+  lines = thousandths.map(n => {
+    force = if is_decimal { "{n / 1000},{(n % 1000).zero_pad(3)}" } else { n.with_commas() }
+    "{force}\t7{if not has_decimals { "" } else if is_decimal { ",0" } else { ".0" }}"
+  })
+
+  text = "{setting}\n{lines.join("\n")}"
+  if has_decimals or (is_decimal and thousandths.any(n => n < 1000)) {
+    expect read(text).readings.map(reading => F64(reading.force))
+      == thousandths.map(n => F64(n) / if is_decimal { 1000.0 } else { 1.0 })
+  } else {
+    expect read(text) fails _
+  }
+}
