@@ -21,6 +21,8 @@ It runs in the browser with no server, and saves your work there. It's written i
 
 A line that doesn't read like the others is refused, by its number. So is one just above the first reading that has a number in a cell, unless it begins with a word, as "Diameter,10" does. A first reading that's mistyped as "O,0" therefore passes for a setting.
 
+A point is always a decimal mark, so "1.000" is one. A comma groups thousands if any reading has a point, and is otherwise a decimal mark. If every comma could be either, as in "1,500", the sheet is refused, unless semicolons part its columns.
+
 ### Units in headings
 
 Force can be in N, kN, kgf, lbf or kip, and extension in mm, µm or in.

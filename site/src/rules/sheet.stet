@@ -13,6 +13,7 @@ pub type Problem =
   | too_few_rows
   | too_many_rows
   | unreadable(line_number: Int, text: Text)
+  | doubtful_comma(number: Text)
   | same_column
   | no_force_unit(heading: Text)
   | no_extension_unit(heading: Text)
@@ -49,6 +50,7 @@ fn read_lines(lines: [Str]) -> Sheet fails Problem {
   if rows.size < least_rows { fail Problem.too_few_rows }
   if rows.size > most_rows { fail Problem.too_many_rows }
   if dialect.find_damaged(lines[..start]) is some(at) { fail Problem.unreadable(at + 1, lines[at]) }
+  if dialect.find_doubtful(lines[start..]) is some(number) { fail Problem.doubtful_comma(number) }
   above = dialect.split_filled(lines[..start])
   Sheet { headings: Headings(above, width), lines_above: above.size, rows }
 }
@@ -132,6 +134,7 @@ fn guess_dialect(lines: [Str]) -> Dialect {
   pointed = Dialect { separator, has_points: true }
   has_points = filled.any(line => {
     line.has('.')
+      and pointed.is_reading(line)
       and pointed.cells(line).any(cell => cell.has('.') and pointed.number(cell) is not none)
   })
 
@@ -185,6 +188,19 @@ fn Dialect.number(self, cell: Str) -> Measured? {
   if @has_points and cell.has(',') and not is_grouped_in_thousands(cell) { return none }
   spelled = cell.replace("−", "-").replace(",", if @has_points { "" } else { "." })
   Measured.of(try spelled.to_float())
+}
+
+// A number such as "1,500", if no other shows whether that's one and a half. Semicolons go with
+// decimal commas.
+fn Dialect.find_doubtful(self, lines: [Str]) -> Text? {
+  if @has_points or @separator == :semicolon { return none }
+  numbers =
+    lines.flat_map(line => @cells(line).filter(cell => cell.has(',') and @number(cell) is not none))
+  if numbers.all(number => is_grouped_in_thousands(number.replace("−", "-"))) {
+    numbers.first()
+  } else {
+    none
+  }
 }
 
 fn is_grouped_in_thousands(cell: Str) -> Bool {

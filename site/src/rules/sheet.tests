@@ -30,7 +30,9 @@ test "the usual separators and decimal marks are read" {
 expect first_of("", "100,2") == (100.0, 2.0) and first_of("", "100, 2") == (100.0, 2.0)
 
 test "1,000 N isn't read as 1 N, when nothing shows what the comma is" {
-  expect read("N\tµm\n0\t0\n500\t5\n1,000\t10\n1,500\t15\n2,000\t20") fails _
+  expect read("N\tµm\n0\t0\n500\t5\n1,000\t10\n1,500\t15\n2,000\t20") fails Problem.doubtful_comma(
+    "1,000"
+  )
 }
 
 test "a point in a setting doesn't turn decimal commas into thousands" {
@@ -277,6 +279,6 @@ test "numbers with commas come back as they were meant, unless they could mean t
     expect read(text).readings.map(reading => F64(reading.force))
       == thousandths.map(n => F64(n) / if is_decimal { 1000.0 } else { 1.0 })
   } else {
-    expect read(text) fails _
+    expect read(text) fails Problem.doubtful_comma(_)
   }
 }

@@ -187,6 +187,8 @@ fn explain(problem: Problem) -> Text {
     :too_many_rows => "This page takes up to {most_rows.with_commas()} readings for a specimen."
     :unreadable(number, line) =>
       "Line {number} doesn't read like the others: “{line.first_bytes(60)}”. Mend it or delete it."
+    :doubtful_comma(number) => "The page can't tell whether “{number}” is {number.replace(",", "")} or {number.replace(",", ".")}. "
+      + "Paste the readings with another decimal place, or without commas for thousands."
     :same_column => "Force and extension have to be different columns."
     :no_force_unit(heading) => ask_for_unit("force", heading)
     :no_extension_unit(heading) => ask_for_unit("extension", heading)

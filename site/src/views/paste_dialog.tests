@@ -31,6 +31,13 @@ test "a bad line is named, and mending it keeps the units that were chosen" {
   expect tab.texts(css(".preview figcaption")) == ["Peak 500000 MPa"]
 }
 
+test "a comma that could mean two things is named" {
+  tab = open_tab("/")
+  paste_text(tab, "0\t0\n500\t5\n1,000\t10\n1,500\t15\n2,000\t20")
+  expect tab.has_text(css("dialog .danger"), "whether “1,000” is 1000 or 1.000.")
+    and tab.is_disabled("Work it out")
+}
+
 test "one column can't be both force and extension" {
   tab = open_tab("/")
   paste(tab, ductile())
