@@ -15,6 +15,20 @@ test "the keys move the window, and Suggest brings back a plausible one" {
   expect tab.value("Last reading") == "8" and tab.is_disabled("Suggest")
 }
 
+test "Escape abandons a drag of the slider, even if the pointer moves on" {
+  tab = open_with(ductile())
+  box = tab.bounding_box("Last reading")
+  tab.point_at("Last reading", box.width * 0.4, box.height / 2.0)
+  tab.pointer_down()
+  expect window_span(tab) != "2–8"
+  tab.press("escape")
+  tab.point_at("Last reading", box.width * 0.6, box.height / 2.0)
+  tab.pointer_up()
+  expect window_span(tab) == "2–8" and tab.value("Last reading") == "8"
+  tab.press_in("Last reading", "right")
+  expect window_span(tab) == "2–9"
+}
+
 test "the window keeps two readings" {
   tab = open_with(ductile())
   for _ in 0..9 { tab.press_in("First reading", "right") }
