@@ -3,7 +3,9 @@ import test_tabs { BrowserTab, css, open_tab, wait }
 import ./rules/bench { Bench }
 import ./rules/fixtures { bowed, brittle, ductile, specimen_of }
 import ./rules/specimen { Specimen }
-import ./views/helpers { add_sister, enter, headline, open_and_paste, open_with, select }
+import ./views/helpers {
+  add_sister, enter, headline, open_and_paste, open_with, select, window_span,
+}
 import ./words/working { Step }
 
 with test_tabs
@@ -61,6 +63,24 @@ test "removing a sister from between two others, and undoing that, alters nothin
   expect saved_specimens(tab) == [before[0], before[2]]
   tab.click("Undo")
   expect saved_specimens(tab) == before
+}
+
+test "whichever control she drags, nothing is saved after Escape" {
+  set_time_limit(120s)
+  control = css(
+    each(".cells", ".window-box", "[aria-label='First reading']", "[aria-label='Last reading']")
+  )
+  tab = open_with(ductile())
+  saved = tab.stored(:local, "bench")
+  box = tab.bounding_box(control)
+  tab.point_at(control, box.width * 0.5, box.height * 0.5)
+  tab.pointer_down()
+  tab.point_at(control, box.width * 0.65, box.height * 0.3)
+  expect window_span(tab) != "2–8"
+  tab.press("escape")
+  tab.point_at(control, box.width * 0.55, box.height * 0.3)
+  tab.pointer_up()
+  expect window_span(tab) == "2–8" and tab.stored(:local, "bench") == saved
 }
 
 test "a second tab's change shows in the first, which can't undo it" {
