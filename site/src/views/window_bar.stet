@@ -34,6 +34,7 @@ pub view WindowBar() {
 
 view WindowSlider() {
   var range = as_range(work.window)
+  var is_held = false
 
   // The slider covers the readings that the chart shows.
   live last_shown = work.curve.points.last_where(point => focus.frame.has(point))?.index else 0
@@ -45,13 +46,20 @@ view WindowSlider() {
     @range = as_range(work.window)
   }
 
+  // A pointer's drag begins just once, so that it stays abandoned after Escape.
+  fn hold() {
+    @is_held = true
+    work.begin_drag()
+  }
+
   fn slide() {
     if @range.low == @range.high { return }
-    work.begin_drag()
+    if not @is_held { work.begin_drag() }
     work.drag_to(FitWindow { first: @range.low - 1, last: @range.high - 1 })
   }
 
   fn settle() {
+    @is_held = false
     work.end_drag()
     @range = as_range(work.window)
   }
@@ -64,6 +72,8 @@ view WindowSlider() {
     min={1}
     max={@reach}
     value={edit @range}
+    on.pointerdown={if event.button == 0 { hold() }}
+    on.pointerup={settle()}
     on.input={slide()}
     on.change={settle()}
   />
