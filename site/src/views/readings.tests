@@ -1,6 +1,6 @@
 import test_tabs { css }
-import ../rules/fixtures { ductile }
-import ./helpers { count_dots, headline, open_with, select }
+import ../rules/fixtures { bowed, ductile }
+import ./helpers { add_sister, count_dots, headline, open_with, select }
 
 with test_tabs
 
@@ -37,6 +37,17 @@ test "excluding everything leaves no results, and loses nothing" {
   expect count_dots(tab, ".excluded") == 13 and tab.is_disabled("Exclude ticked")
   tab.click("Restore all")
   expect tab.stored(:local, "bench") == before
+}
+
+test "a removed specimen's ticks don't pass to the one that takes its place" {
+  tab = open_with(ductile())
+  add_sister(tab, bowed())
+  tab.click(css(".specimens .name", text: "Specimen 1"))
+  tab.click("Select 3")
+  tab.click("Pin this one")
+  expect tab.is_checked("Select 3")
+  tab.click("Remove Specimen 1")
+  expect not tab.is_checked("Select 3") and tab.is_disabled("Exclude ticked")
 }
 
 test "a figure in the table opens its own arithmetic" {
