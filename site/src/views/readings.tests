@@ -50,6 +50,17 @@ test "a removed specimen's ticks don't pass to the one that takes its place" {
   expect not tab.is_checked("Select 3") and tab.is_disabled("Exclude ticked")
 }
 
+test "however another specimen comes to be open, it has no ticks" {
+  tab = open_with(ductile())
+  add_sister(tab, bowed())
+  tab.click(css(".specimens .name", text: "Specimen 1"))
+  for way in ["Remove Specimen 1", "Undo", "Undo", "Redo", "Redo"] {
+    tab.click("Select 3")
+    tab.click(way)
+    expect tab.is_disabled("Exclude ticked")
+  }
+}
+
 test "a figure in the table opens its own arithmetic" {
   tab = open_with(ductile())
   tab.click(css(".readings .link", text: "0.6500"))
