@@ -60,6 +60,13 @@ pub view Readings() {
     selectable: true,
   )
 
+  // After a removal, another specimen can have this one's place, and so this view.
+  task forget_ticks {
+    restart on @recording
+
+    @table.clear_selection()
+  }
+
   fn exclude_ticked() {
     work.change(:exclude(@table.selected_rows().map(entry => entry.number - 1)))
     @table.clear_selection()
