@@ -60,6 +60,14 @@ pub fn Bench.apply(edit self, wanted: Edit) {
     identical(@batch().specimen(), added)
   }
 
+  // No edit reaches a specimen that it doesn't name, so the others keep every choice.
+  claim every b, batch in old @batches {
+    every s, before in batch.specimens {
+      (b == old @chosen and wanted is :change_specimen(at, _) and at == s)
+        or identical(@batches[b].specimens[s], before)
+    }
+  }
+
   // What she enters is what's kept, and nothing else alters what a batch is judged by.
   claim every at, before in old @batches {
     (after, is_open) = (@batches[at], at == old @chosen)

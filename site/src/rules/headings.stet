@@ -54,7 +54,11 @@ fn role_of(lines: [Line], at: Size, width: Size) -> Role {
   (text, splits) = (lines[at].text[..], lines[at].cells.size == width)
   if splits and at >= lines.size - 2 { return :headings }
   if splits and not has_value(text) {
-    return if reads_as_headings(text) or is_bare_headings(lines[at]) { :headings } else { :fallback }
+    return if reads_as_headings(text) or is_bare_headings(lines[at]) {
+      :headings
+    } else {
+      :fallback
+    }
   }
 
   is_setting = has_value(text) and not reads_as_headings(text)

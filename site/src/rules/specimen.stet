@@ -138,6 +138,19 @@ pub fn Specimen.apply(edit self, change: Change) {
     }
   }
 
+  // A new interpretation does get its pin while there's a letter free, and it takes no other's.
+  claim if change is :pin {
+    is_new = every pin in old @pins { pin.window != @window or pin.excluded != @excluded }
+    has_room = any letter: Letter {
+      every pin in old @pins { pin.letter != letter }
+    }
+
+    @pins.size == (old @pins).size + (if is_new and has_room { 1 } else { 0 })
+      and every added in @pins[(old @pins).size..] {
+        every pin in old @pins { pin.letter != added.letter }
+      }
+  }
+
   match change {
     :set_window(window) => @window = window
     :measure(dimensions) => @dimensions = dimensions

@@ -241,6 +241,7 @@ pub proof fn no_window_belies_the_standing(
 // Gives a new specimen its first window.
 pub fn with_suggested_window(take specimen: Specimen) -> Specimen {
   claim identical(result.recording, specimen.recording)
+  claim result.dimensions == specimen.dimensions and identical(result.excluded, specimen.excluded)
 
   window = Survey(Curve(specimen), usual_offset, :usual).suggestion() else specimen.window
   Specimen { ..specimen, window }
