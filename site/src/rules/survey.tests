@@ -1,5 +1,7 @@
 import ./fixtures { brittle, continued, ductile, indexes, specimen_of, window }
 import ./plausible { Objection }
+import ./specimen { Reading, Recording }
+import ./units { ForceUnit }
 
 fn objection_to(specimen: Specimen, chosen: FitWindow) -> Objection? {
   curve = Curve(specimen)
@@ -95,5 +97,22 @@ test "nonsense gives finite figures, and no yield over the peak" (more: List<(i8
   figures = Figures(curve, interpret(curve, chosen, 0.2))
   if figures.yield_strength is some(strength) {
     expect strength.is_finite() and figures.peak is some(peak) and strength <= peak
+  }
+}
+
+// The same pull, given as pairs of millimeters and pounds, recorded in lbf and in kip.
+fn in_both_units(pull: [(F64, F64)]) -> List<Curve> {
+  [(ForceUnit.pound, 1.0), (ForceUnit.kip, 1000.0)].map(((force_unit, size)) => {
+    readings = pull.map(((extension, pounds)) => Reading { force: pounds / size, extension })
+    Curve(Specimen {
+      ..specimen_of(pull),
+      recording: Frozen.of(Recording { readings, force_unit }),
+    })
+  })
+}
+
+test "a step that loses just 10% of the peak isn't a break, in lbf or in kip" {
+  for curve in in_both_units(continued([(0.0, 0.0)], 10, (0.05, 210.0)) + [(0.9, 1890.0)]) {
+    expect interpret(curve, window(0, 10), 0.2) is :yields(_, _, _)
   }
 }
