@@ -116,3 +116,27 @@ test "a step that loses just 10% of the peak isn't a break, in lbf or in kip" {
     expect interpret(curve, window(0, 10), 0.2) is :yields(_, _, _)
   }
 }
+
+type Pounds = Int where 1 <= it <= 999
+
+test "a pull in even steps, which is full of ties, has one break and one map in any unit" (
+  step: Pounds,
+) {
+  set_time_limit(120s)
+  (count, pounds) = (each(10, 20, 40), F64(step))
+  rise = List.filled_by(count + 1, at => (F64(at) * (0.01 + 0.0001 * F64(at)), F64(at) * pounds))
+  curves = in_both_units(continued(rise, 1, (0.5, -pounds * F64(count / 10))))
+  expect curves[0].points.size == curves[1].points.size
+  strictness = each(Strictness.all)
+  maps = curves.map(curve => Survey(curve, 0.2, strictness).trials.map(trial => trial.window))
+  expect maps[0] == maps[1]
+}
+
+test "a long pull in even steps has one knee and one sample in any unit" (step: Pounds, bend: u8) {
+  rise = List.filled_by(each(201, 239), at => {
+    (F64(at) * (0.001 + 1e-7 * F64(bend) * F64(at)), F64(at * step))
+  })
+
+  samples = in_both_units(rise).map(curve => indexes(sample_ends(find_rise(curve))))
+  expect samples[0] == samples[1]
+}
