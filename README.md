@@ -40,7 +40,7 @@ Force can be in N, kN, kgf, lbf or kip, and extension in mm, µm or in.
 - Slack is the strain at which that line has no stress. The chart corrects for it by sliding the ruler, so the readings never move. Overlaid sisters are lined up by their own slack.
 - Yield is the first place, from the window's start on, where the curve comes down onto the offset line. It's interpolated between two readings.
 - The curve ends at the break, where the final fall begins. That fall would cut any offset line, so it doesn't count as a yield.
-- One broken limit is a fail. Otherwise, a limit on a missing figure gives no verdict. A figure within one pascal of its limit meets it, so that a conversion can't settle an exact tie.
+- One broken limit is a fail. Otherwise, a limit on a missing figure gives no verdict. A figure within one pascal of its limit meets it, so that a conversion can't settle an exact tie. A step's fall and a window's rise get the same allowance.
 - Sisters share their limits, offset and standard of plausibility. A pin keeps a window and its exclusions, and is judged by the current dimensions, offset and limits. A specimen can have eight.
 - An apparent slip in either direction, dropout or spike is pointed out, on the page and in the download. The warning changes no figure, and excludes nothing.
 

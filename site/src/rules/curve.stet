@@ -212,7 +212,7 @@ fn is_collapse(from: Point, to: Point, peak: F64, ends_low: Bool) -> Bool {
   (lost, advance) = (from.stress - to.stress, to.strain - from.strain)
   snap = peak * snap_share
   is_steep = if advance > 0.0 { lost > snap * advance / snap_strain + tie } else { lost > 0.0 }
-  lost > snap or (ends_low and is_steep)
+  lost > snap + tie or (ends_low and is_steep)
 }
 
 pub fn Curve.every_point(self) -> List<Point> { @points + @after_break + @excluded }

@@ -9,13 +9,14 @@ pub spec fn is_first_peak(record: [Point], peak_at: Int) -> Bool {
     and every at in 0..peak_at { record[at].stress < record[peak_at].stress }
 }
 
-// The 1e-6 leaves a step that's exactly as steep as the limit on the curve, however it rounds.
+// The 1e-6 leaves a step that's just as big or as steep as the limit on the curve, however it
+// rounds.
 spec fn is_falling(record: [Point], peak_at: Int, step: Int) -> Bool {
   if not (0 <= peak_at < step < record.size) { return false }
   peak = record[peak_at].stress
   lost = record[step - 1].stress - record[step].stress
   advance = record[step].strain - record[step - 1].strain
-  if lost > peak * 0.1 { return true }
+  if lost > peak * 0.1 + 1e-6 { return true }
   record[record.size - 1].stress < peak / 2.0
     and if advance > 0.0 { lost > peak * 0.1 * advance / 0.001 + 1e-6 } else { lost > 0.0 }
 }

@@ -4,6 +4,7 @@ import ./curve { Point }
 import ./fit { Fit }
 import ./least_squares
 import ./rise { top_stress }
+import ./verdict { tie }
 
 pub const least_readings = 5
 
@@ -35,7 +36,8 @@ pub spec fn is_plausible(points: [Point], standard: Standard) -> Bool {
 
   points.size >= 5
     and points[points.size - 1].index <= standard.knee_index
-    and not (points[points.size - 1].stress - points[0].stress < share * standard.knee_stress)
+    and not (points[points.size - 1].stress - points[0].stress
+      < share * standard.knee_stress - 1e-6)
     and least_squares.has_rising_line(points)
     and least_squares.r_squared(points) >= r_squared
 }
@@ -52,7 +54,7 @@ pub fn Standard.objection(self, points: [Point], fit: Fit?) -> Objection? {
   if points.size < least_readings { return :too_few_readings }
   (first, last) = (points[0], points[points.size - 1])
   if last.index > @knee_index { return :past_the_knee }
-  if last.stress - first.stress < @strictness.least_span * @knee_stress { return :too_short }
+  if last.stress - first.stress < @strictness.least_span * @knee_stress - tie { return :too_short }
   line = fit else return :not_straight
   if line.straightness() >= @strictness.least_straightness { none } else { :not_straight }
 }

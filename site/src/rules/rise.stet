@@ -92,7 +92,7 @@ fn find_steepest(curve: Curve, points: [Point]) -> FitWindow? {
 }
 
 pub spec fn level_of(point: Point, step: F64, levels: Size) -> Int {
-  (point.stress / step).floor().to_int_clamped(0, levels)
+  (point.stress / step + 1e-9).floor().to_int_clamped(0, levels)
 }
 
 spec fn reaches_new_level(points: [Point], at: Int, step: F64, levels: Size) -> Bool {
@@ -122,7 +122,7 @@ fn spread_by_stress(points: [Point], levels: Size) -> List<Point> {
     invariant every done in 0..at { level_of(points[done], step, levels) <= reached }
     invariant reached == -1 or any done in 0..at { level_of(points[done], step, levels) == reached }
 
-    level = (point.stress / step).floor().to_int_clamped(0, levels)
+    level = find_level(point, step, levels)
     if level > reached {
       spread.push(point)
       reached = level
@@ -130,6 +130,11 @@ fn spread_by_stress(points: [Point], levels: Size) -> List<Point> {
   }
 
   spread
+}
+
+// A reading that's exactly on a level has reached it, however its unit's conversion rounded.
+pub fn find_level(point: Point, step: F64, levels: Size) -> Int {
+  (point.stress / step + 1e-9).floor().to_int_clamped(0, levels)
 }
 
 pub fn top_stress(points: [Point]) -> F64 {

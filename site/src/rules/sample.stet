@@ -1,6 +1,6 @@
 // Picks the readings of a long rise at which the map's windows begin and end.
 import ./curve { Point }
-import ./rise { level_of, top_stress }
+import ./rise { find_level, level_of, top_stress }
 
 // The number of windows grows with the square of this, so a longer rise is sampled.
 pub const most_ends = 120
@@ -67,7 +67,7 @@ fn follow_load(rise: [Point], levels: Size) -> List<Point> {
       }
     }
 
-    level = (point.stress / step).floor().to_int_clamped(0, levels)
+    level = find_level(point, step, levels)
     if level > current or level < current - noise_levels {
       ends.push(point)
       current = level
