@@ -9,6 +9,16 @@ It runs in the browser with no server, and saves your work there. It's written i
     stet prove
     stet release        # writes the site to site/dist
 
+## Questions for the owner
+
+Each of the first three can give a wrong verdict today, so settle them before a release.
+
+1. **Should a yield that comes after the peak give a verdict?** Under "The break", one repeated force or an early stop lets a brittle specimen's fall pass for a yield. The working has a caution, but the verdict can still be a pass that "survives". Withholding it would also withhold it from a metal that really yields after its peak. A narrower change is to let the final fall run through pauses.
+2. **Should a heading without brackets hold a sheet back, if it has no unit that the page knows?** "Load daN", "Force in kilonewtons" and "Extension in cm" get N and mm, and under "Time,Load,Position" the time is taken for the extension. Asking would also hold back a plain "Load,Extension".
+3. **Should brackets outrank a unit without them?** A remark such as "Load cell (kN),Instron" gives kN to a column that's headed "Load" and "N". The page could ask instead.
+4. **Is a sample enough for a long pull?** Between the samples, yields up to 0.6 MPa outside the map's range were found on an invented stainless pull. Trying every window could mean 200 million fits.
+5. **Should each tab have its own open specimen?** Opening one in a tab opens it in all of them, even under a half-filled dialog.
+
 ## Using it
 
 1. Open one of six invented tests, or **paste readings**: 5 to 20,000 lines of force and extension. Enter the dimensions and your limits.
@@ -70,7 +80,7 @@ Nor can it tell a break from a sudden drop to a plateau that stays under half of
 
 ### A spike or a dropout
 
-These are readings that stand over 10% of the peak clear of the reading on each side. One that lasts for 2 to 10 readings, or is so tall that it passes for the break, also needs two steady readings on each side. So the page misses a longer one, and one that's right at an end of the pull. A very coarsely logged peak can pass for a spike.
+These are readings that stand over 10% of the peak clear of the reading on each side. One that lasts for 2 to 10 readings, or is so tall that it passes for the break, also needs two steady readings on each side. So the page misses a longer one, and one that's right at an end of the pull. A very coarsely logged peak can pass for a spike. Until it's excluded, a spike can move the knee, and so change which windows are plausible.
 
 ### A forward slip
 
@@ -86,14 +96,14 @@ So the page misses a smaller jump, one that's spread over several readings, and 
 | Rule | Proved | Only tested |
 |-|-|-|
 | Raw readings are never altered. | From the first reading down, every line that has cells becomes a row, and every row a reading, in order and with the row's numbers. No edit to the bench changes a reading. Removing a specimen takes just that one, and leaves the others as they were. | Finding the first reading, splitting a line into cells and reading their numbers, saving, and undoing. |
-| Excluded points stay visible and restorable. | Excluding or restoring affects just the readings named, and nothing else does either, but recalling a pin. Each reading is just once, and in order, among the used, excluded or after-break points, with its own stress and strain. An excluded one is never used. | That the chart and the table show them. One that's out of view is drawn on the chart's edge. |
+| Excluded points stay visible and restorable. | Excluding or restoring affects just the readings named, and nothing else does either, but recalling a pin. No edit reaches another specimen. Each reading is just once, and in order, among the used, excluded or after-break points, with its own stress and strain. An excluded one is never used. | That the chart and the table show them. One that's out of view is drawn on the chart's edge. |
 | Yield is where the offset line first meets the curve. If it never does, there's no yield, and the page says why. | There's a line exactly when the window's readings have a rising least-squares fit, and it's that fit, moved by the offset. There's a yield exactly when the curve comes down onto it, from the window's start on. It's the first such place, interpolated between two readings. | The explanation, and that rounding errors stay small, against answers worked out separately. |
-| The fall at a break never gives a yield. | The curve ends just where "The break" says, and in any window a yield lies between two readings before that. Whatever the rule, the stress never comes back to where it broke, and a last step from half of the peak to nothing is a break, for a peak of 1 kPa or more. | That the rule finds real breaks, on generated pulls that break in 1 to 150 steps. That pins and sisters use that curve, and that the readings after it are shown. |
+| The fall at a break never gives a yield. | The curve ends just where "The break" says, and in any window a yield lies between two readings before that. Whatever the rule, the stress never comes back to where it broke, and a last step from half of the peak to nothing is a break, for a peak of 1 kPa or more. | That the rule finds real breaks, on generated pulls that break in 1 to 150 steps. That pins and sisters use that curve, that the readings after it are shown, and that a fall which the rule misses gets the caution. |
 | A slipped gauge is pointed out. | Nothing. | That a jump planted on a generated pull gets one warning, and that yielding, a plateau, slack, slight noise and a change in the rate of logging aren't called slips. That a planted spike or dropout gets one, and the least slip, dropout and spike that do. |
 | The page never puts its own unit in place of one in a heading's brackets. | Brackets in a cell over a column count, however high they stand, apart from those in a setting, and a lone pair over a column that has its own. The column gets a unit exactly when all that count spell it, at the first guess and on each change of column. A known unit on a line that doesn't split, and isn't a setting, stops any guess. A sheet is taken only once both columns have a unit, and it's recorded in just those. | Splitting a line into cells, and telling a setting or a lone pair from headings. That an unknown unit on a line that doesn't split stops a guess too. The guess from a heading's words, and what the dialog does and shows. |
-| Units and rounding never change a verdict. | The verdict's working has the same verdict, and the same finding on each limit, under any units and rounding. A typed limit or length is converted by its unit's true size, and an exact tie passes in either system. The compiler checks that the rules and the work can't read the display's settings (package.stet), and that their controls save nothing else. | That the page shows a hairline verdict unchanged, on the pins and in the map's count too. That a pull gets the same verdicts in any units that it's recorded in. The digits shown, and the download. |
-| A verdict follows from the limits. | It's a pass exactly when there's a limit, and every limited figure exists and meets its limit. Those figures are the fit's slope, the crossing's stress and the highest reading that counts, so no yield is over the peak. Limits, offset, dimensions, windows and pins are kept as they were set. | That each control reaches the right specimen, and that the page judges it, its pins and its sisters by the current settings. |
-| The map can be trusted. | The knee follows its rule. The map has every plausible window between the readings that it tries, once, and no other, each with the figures that choosing it would give. A verdict "survives" exactly when the map isn't sampled, there are such windows, and all of them agree. If the finding is that it survives, that no plausible window agrees or that none is plausible, no window at all shows otherwise. | The words for each finding, how the windows are drawn, and which is suggested. |
+| Units and rounding never change a verdict. | The verdict's working has the same verdict, and the same finding on each limit, under any units and rounding. A typed limit or length is converted by its unit's true size, and an exact tie passes in either system. The compiler checks that the rules and the work can't read the display's settings (package.stet), and that their controls save nothing else. | That the page shows a hairline verdict unchanged, on the pins and in the map's count too. That a pull gets the same verdicts in any units that it's recorded in, and the same break and map in lbf as in kip. The digits shown, and the download. |
+| A verdict follows from the limits. | It's a pass exactly when there's a limit, and every limited figure exists and meets its limit. Those figures are the fit's slope, the crossing's stress and the highest reading that counts, so no yield is over the peak. A batch keeps its limits and offset as they were set, and a specimen its dimensions, window and pins. | That each control's change reaches the right specimen, and that the page judges it, its pins and its sisters by the current settings. |
+| The map can be trusted. | The knee follows its rule. A sample has as many levels of stress as fit in 120 readings, and every reading of the rise is within six levels of a sampled one before it. The map has every plausible window between the readings that it tries, once, and no other, each with the figures that choosing it would give. A verdict "survives" exactly when the map isn't sampled, there are such windows, and all of them agree. If the finding is that it survives, that no plausible window agrees or that none is plausible, no window at all shows otherwise. | That a sample's levels are fine enough, the words for each finding, how the windows are drawn, and which is suggested. |
 
 The proofs stop here:
 
