@@ -42,6 +42,11 @@ pub fn straight_rise() -> List<(F64, F64)> { continued([(0.0, 0.0)], 10, (0.05, 
 // It breaks while it's still straight, and loses only 8% of its peak at each reading.
 pub fn slow_break() -> Specimen { specimen_of(continued(straight_rise(), 12, (0.001, -80.0))) }
 
+// It breaks while it's still straight, and 550 MPa is logged twice on the way down.
+pub fn paused_break() -> Specimen {
+  specimen_of(straight_rise() + [800.0, 550.0, 550.0, 300.0, 0.0].map(stress => (0.5, stress)))
+}
+
 // It rises at 200 GPa to 400 MPa, and yields at 413.6 MPa.
 pub fn sound_pull() -> List<(F64, F64)> {
   continued([(0.0, 0.0)], 20, (0.01, 20.0))

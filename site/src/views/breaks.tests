@@ -1,6 +1,6 @@
 // What the page makes of the ways in which a pull can end.
 import test_tabs { css, open_blank_tab }
-import ../rules/fixtures { continued, slow_break, specimen_of, straight_rise }
+import ../rules/fixtures { continued, paused_break, slow_break, specimen_of, straight_rise }
 import ./helpers { count_dots, figures, open_judged }
 
 with test_tabs
@@ -29,6 +29,13 @@ test "a yield on a fall that one repeated force hides comes with a caution" {
   expect tab.has_text(css(".story"), caution)
   tab.click("Download the working")
   expect tab.downloads()[0].text().contains(caution)
+}
+
+test "a brittle bar doesn't pass because one force was logged twice as it broke" {
+  tab = open_judged(paused_break())
+  expect figures(tab) == ["200.0 GPa", "600.0 MPa", "1000 MPa", "No verdict"]
+  expect tab.texts(css(".use"))[13..] == ["", "After the break", "After the break"]
+  expect tab.texts(css(".opinion strong, .votes li")) == ["No window settles it", "No verdict 28"]
 }
 
 test "a slight fall at the last reading isn't a break" {
