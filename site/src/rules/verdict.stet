@@ -2,6 +2,7 @@
 // and no rule imports the display's settings, so neither units nor rounding can reach a verdict.
 import json { Json }
 import ./curve { Curve }
+import ./doubt { is_in_doubt }
 import ./interpretation { Interpretation, Offset, interpret }
 import ./specimen { FitWindow }
 
@@ -107,4 +108,45 @@ pub fn judge(figures: Figures, limits: Limits) -> Verdict {
 
 pub proof fn a_missing_figure_breaks_no_limit(figures: Figures, criterion: Criterion, limit: F64) {
   claim (criterion.check(figures, limit) == :undecided) == (figures.tested_by(criterion) is none)
+}
+
+// In any window, a doubtful yield is judged as a missing one is, and any other yield is judged.
+pub proof fn a_doubtful_yield_decides_nothing(
+  curve: Curve,
+  interpretation: Interpretation,
+  limits: Limits,
+  limit: F64,
+) {
+  spec figures = Figures(curve, interpretation)
+  claim if interpretation is :yields(_, _, crossing) {
+    if is_in_doubt(curve, crossing) {
+      judge(figures, limits) == judge(Figures { ..figures, yield_strength: none }, limits)
+    } else {
+      every criterion: Criterion {
+        if criterion is :least_yield | :most_yield { criterion.check(figures, limit) != :undecided }
+      }
+    }
+  }
+}
+
+// Whatever the rule, a specimen that stretched no further as its force fell isn't judged on that
+// fall, however it was logged.
+pub proof fn a_sheer_fall_meets_and_breaks_no_limit(
+  curve: Curve,
+  window: FitWindow,
+  offset: Offset,
+  criterion: Criterion,
+  limit: F64,
+) {
+  require criterion is :least_yield | :most_yield
+
+  claim if interpret(curve, window, offset) returns interpretation
+      and interpretation is :yields(_, _, crossing)
+      and curve.peak is some(peak)
+      and crossing.after.index > peak.index
+      and every point in curve.points {
+        point.index <= peak.index or (point.stress < peak.stress and point.strain == peak.strain)
+      } {
+    criterion.check(Figures(curve, interpretation), limit) == :undecided
+  }
 }

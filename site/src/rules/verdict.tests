@@ -1,4 +1,4 @@
-import ./fixtures { ductile, window }
+import ./fixtures { ductile, specimen_of, straight_rise, window }
 import ./specimen { Reading, Recording, Specimen }
 import ./units { ForceUnit, LengthUnit }
 
@@ -43,4 +43,13 @@ test "a pull gets the same hairline verdicts, whatever units it was recorded in"
   expect judged(figures, [(:most_yield, strength - 2e-6)]) == :failed
   expect judged(figures, [(:least_peak, 500.000002)]) == :failed
   expect judged(figures, [(:least_stiffness, 100_000.000002)]) == :failed
+}
+
+test "a break decides nothing, however its force pauses or bounces and its gauge trembles" (
+  fall: List<(i8, u8)>,
+) {
+  logged = fall.map(((tremor, left)) => (0.5 + F64(tremor) / 1000.0, F64(left) * 3.9))
+  curve = Curve(specimen_of(straight_rise() + logged))
+  figures = Figures(curve, interpret(curve, each(window(0, 10), window(3, 7)), each(0.05, 0.2)))
+  expect judged(figures, [(each(Criterion.least_yield, :most_yield), 395.0)]) == :undecided
 }
