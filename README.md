@@ -2,22 +2,12 @@
 
 Two technicians can get different yield strengths from the same pull, because each picks a different stretch of the curve as straight. This page works a tensile test through from its raw readings, and shows whether the verdict depends on where you drew the line.
 
-It runs in the browser with no server, and saves your work there. It's written in Stet, whose pages are experimental, and it has been tried only in Chromium.
+It runs in the browser with no server, and saves your work there. All its tabs share that work, and the open specimen too. It's written in Stet, whose pages are experimental, and it has been tried only in Chromium.
 
     stet run --watch    # serves it, and shows each change that you save
     stet test           # needs Node 22.15 or later, and Chromium
     stet prove
     stet release        # writes the site to site/dist
-
-## Questions for the owner
-
-Each of the first three can give a wrong verdict today, so settle them before a release.
-
-1. **Should a yield that comes after the peak give a verdict?** Under "The break", one repeated force or an early stop lets a brittle specimen's fall pass for a yield. The working has a caution, but the verdict can still be a pass that "survives". Withholding it would also withhold it from a metal that really yields after its peak. A narrower change is to let the final fall run through pauses.
-2. **Should a heading without brackets hold a sheet back, if it has no unit that the page knows?** "Load daN", "Force in kilonewtons" and "Extension in cm" get N and mm, and under "Time,Load,Position" the time is taken for the extension. Asking would also hold back a plain "Load,Extension".
-3. **Should brackets outrank a unit without them?** A remark such as "Load cell (kN),Instron" gives kN to a column that's headed "Load" and "N". The page could ask instead.
-4. **Is a sample enough for a long pull?** Between the samples, yields up to 0.6 MPa outside the map's range were found on an invented stainless pull. Trying every window could mean 200 million fits.
-5. **Should each tab have its own open specimen?** Opening one in a tab opens it in all of them, even under a half-filled dialog.
 
 ## Using it
 
@@ -25,7 +15,7 @@ Each of the first three can give a wrong verdict today, so settle them before a 
 2. **Select a result** in the top row, to see its arithmetic and light the readings behind it.
 3. **Drag the gold window** by either end or by its middle, or use the slider under the chart. Escape abandons a drag, and Ctrl+Z undoes a change.
 4. **Read the map.** Each cell is a plausible window, colored by its verdict. Click one to try it.
-5. Exclude doubtful readings, pin interpretations, overlay sister specimens, and download the working.
+5. Exclude suspect readings, pin interpretations, overlay sister specimens, and download the working.
 
 ### What's read
 
@@ -50,7 +40,7 @@ Force can be in N, kN, kgf, lbf or kip, and extension in mm, µm or in.
 - Slack is the strain at which that line has no stress. The chart corrects for it by sliding the ruler, so the readings never move. Overlaid sisters are lined up by their own slack.
 - Yield is the first place, from the window's start on, where the curve comes down onto the offset line. It's interpolated between two readings.
 - The curve ends at the break, where the final fall begins. That fall would cut any offset line, so it doesn't count as a yield.
-- One broken limit is a fail. Otherwise, a limit on a missing figure gives no verdict. A figure within one pascal of its limit meets it, so that a conversion can't settle an exact tie. A step's fall and a window's rise get the same allowance.
+- One broken limit is a fail. Otherwise, a limit on a missing figure or a doubtful yield gives no verdict. A figure within one pascal of its limit meets it, so that a conversion can't settle an exact tie. A step's fall and a window's rise get the same allowance.
 - Sisters share their limits, offset and standard of plausibility. A pin keeps a window and its exclusions, and is judged by the current dimensions, offset and limits. A specimen can have eight.
 - An apparent slip in either direction, dropout or spike is pointed out, on the page and in the download. The warning changes no figure, and excludes nothing.
 
@@ -70,13 +60,25 @@ The **final fall** is one unbroken run of falling steps, among the readings that
 
 It's the run in which the force goes under half of the peak for good. If necking takes the force there gently, it's the run in which it halves again, and so on, or else the run that ends the record. The search stops once the force is under zero. Gentler necking, a drop to a yield plateau and a dip that recovers stay on the curve.
 
-The page can't recognize these breaks. Their falls can still pass for a yield, and so give a pass, unless you exclude them. The yield's working has a caution whenever the force is already down from its peak.
+The page can't recognize these breaks, so their falls stay on the curve and can cut the offset line, unless you exclude them.
 
 - A fall in small steps that ends at half of the peak or more, because the logging stopped or the rest is excluded.
 - A fall in small steps that's as gentle as necking, as in a slow tear, or when the gauge flies open.
 - The part of a fall that comes before a pause, a repeated force or a bounce.
 
 Nor can it tell a break from a sudden drop to a plateau that stays under half of the peak. That counts as a break.
+
+### A doubtful yield
+
+A yield's working has a caution if the force is already down from its peak: the reading just after the yield comes after the peak, and is lower. Such a yield is **doubtful** unless the curve goes on. It goes on if a later reading, neither excluded nor after the break, has a strain at least 0.5 percentage points above that reading's. Exactly 0.5 is enough, in any recorded units.
+
+A doubtful yield keeps its figure and its working, which says why it's doubtful. It's marked wherever the figure is shown, and in the download. Limits on yield treat it as missing, in every window, pin and sister.
+
+These falls can still pass for a yield, and so give a verdict, unless you exclude them:
+
+- One that the rule for the break misses, if the gauge then opens by another 0.5 points before the curve ends, as in a slow tear or when it flies open. It has the caution.
+- One that comes before the highest reading, such as a dropout. It has no caution.
+- A break in which the gauge jumps while the force still reads its peak. It has no caution either.
 
 ### A spike or a dropout
 
@@ -99,10 +101,11 @@ So the page misses a smaller jump, one that's spread over several readings, and 
 | Excluded points stay visible and restorable. | Excluding or restoring affects just the readings named, and nothing else does either, but recalling a pin. No edit reaches another specimen. Each reading is just once, and in order, among the used, excluded or after-break points, with its own stress and strain. An excluded one is never used. | That the chart and the table show them. One that's out of view is drawn on the chart's edge. |
 | Yield is where the offset line first meets the curve. If it never does, there's no yield, and the page says why. | There's a line exactly when the window's readings have a rising least-squares fit, and it's that fit, moved by the offset. There's a yield exactly when the curve comes down onto it, from the window's start on. It's the first such place, interpolated between two readings. | The explanation, and that rounding errors stay small, against answers worked out separately. |
 | The fall at a break never gives a yield. | The curve ends just where "The break" says, and in any window a yield lies between two readings before that. Whatever the rule, the stress never comes back to where it broke, and a last step from half of the peak to nothing is a break, for a peak of 1 kPa or more. | That the rule finds real breaks, on generated pulls that break in 1 to 150 steps. That pins and sisters use that curve, that the readings after it are shown, and that a fall which the rule misses gets the caution. |
+| A doubtful yield never passes or fails a specimen. | In any window, a yield is doubtful just when "A doubtful yield" says so. The verdict is then the one that no yield would give, and any other yield is held against its limits. Whatever the rule, a yield after the peak meets and breaks no limit if all the rest of the curve is lower than the peak and at its strain. | That pins and sisters are judged by their own curves, that exactly 0.5 is enough in each unit, and the marks and the explanation. |
 | A slipped gauge is pointed out. | Nothing. | That a jump planted on a generated pull gets one warning, and that yielding, a plateau, slack, slight noise and a change in the rate of logging aren't called slips. That a planted spike or dropout gets one, and the least slip, dropout and spike that do. |
 | The page never puts its own unit in place of one in a heading's brackets. | Brackets in a cell over a column count, however high they stand, apart from those in a setting, and a lone pair over a column that has its own. The column gets a unit exactly when all that count spell it, at the first guess and on each change of column. A known unit on a line that doesn't split, and isn't a setting, stops any guess. A sheet is taken only once both columns have a unit, and it's recorded in just those. | Splitting a line into cells, and telling a setting or a lone pair from headings. That an unknown unit on a line that doesn't split stops a guess too. The guess from a heading's words, and what the dialog does and shows. |
 | Units and rounding never change a verdict. | The verdict's working has the same verdict, and the same finding on each limit, under any units and rounding. A typed limit or length is converted by its unit's true size, and an exact tie passes in either system. The compiler checks that the rules and the work can't read the display's settings (package.stet), and that their controls save nothing else. | That the page shows a hairline verdict unchanged, on the pins and in the map's count too. That a pull gets the same verdicts in any units that it's recorded in, and the same break and map in lbf as in kip. The digits shown, and the download. |
-| A verdict follows from the limits. | It's a pass exactly when there's a limit, and every limited figure exists and meets its limit. Those figures are the fit's slope, the crossing's stress and the highest reading that counts, so no yield is over the peak. A batch keeps its limits and offset as they were set, and a specimen its dimensions, window and pins. | That each control's change reaches the right specimen, and that the page judges it, its pins and its sisters by the current settings. |
+| A verdict follows from the limits. | It's a pass exactly when there's a limit, and every limited figure exists, isn't doubtful and meets its limit. Those figures are the fit's slope, the crossing's stress and the highest reading that counts, so no yield is over the peak. A batch keeps its limits and offset as they were set, and a specimen its dimensions, window and pins. | That each control's change reaches the right specimen, and that the page judges it, its pins and its sisters by the current settings. |
 | The map can be trusted. | The knee follows its rule. A sample has as many levels of stress as fit in 120 readings, and every reading of the rise is within six levels of a sampled one before it. The map has every plausible window between the readings that it tries, once, and no other, each with the figures that choosing it would give. A verdict "survives" exactly when the map isn't sampled, there are such windows, and all of them agree. If the finding is that it survives, that no plausible window agrees or that none is plausible, no window at all shows otherwise. | That a sample's levels are fine enough, the words for each finding, how the windows are drawn, and which is suggested. |
 
 The proofs stop here:

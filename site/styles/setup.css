@@ -30,6 +30,7 @@
 .choices .plain:hover { background: var(--muted); }
 .choices .plain[aria-pressed="true"] { background: #45d4ff1c; color: var(--curve); }
 .outcome { margin-left: auto; color: var(--foreground); font: 11.5px var(--mono); }
+.outcome b { white-space: nowrap; }
 .specimens input { flex: none; }
 .specimens input:checked { border-color: var(--ink); background-color: var(--ink); }
 .specimens input:disabled { --ink: var(--curve); }

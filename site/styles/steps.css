@@ -45,6 +45,7 @@
 }
 
 .step small { overflow: hidden; color: var(--dim); font-size: 11.5px; font-weight: 400; text-overflow: ellipsis; }
+.step .doubt { color: var(--fit); font-weight: 600; }
 
 [aria-selected="true"] > .step {
   border-color: var(--ink);
@@ -73,4 +74,8 @@
   .step { padding: 5px 7px; }
   .step-name { font-size: 11px; }
   .step-name::before, .step small { display: none; }
+
+  /* This caption has to stay. It sits on the card's edge, so the row keeps its height. */
+  .step { position: relative; }
+  .step .doubt { display: block; position: absolute; bottom: -6px; left: 4px; padding-inline: 3px; border-radius: 4px; background: var(--panel); line-height: 1.1; }
 }

@@ -1,12 +1,12 @@
 // A histogram of the yields that the plausible windows give.
 import ../rules/specimen { FitWindow }
 import ../rules/survey { Survey }
-import ../rules/verdict { Limits, Verdict, judge }
+import ../rules/verdict { Figures, Limits, Verdict, judge }
 import ./span { Span }
 
 const bins = 50
 
-pub data Finding { window: FitWindow, strength: F64, verdict: Verdict }
+pub data Finding { window: FitWindow, strength: F64, figures: Figures, verdict: Verdict }
 
 // `limits` are those on the yield that are near enough to draw. `bars` are SVG paths, in percent.
 pub data Spread {
@@ -22,6 +22,7 @@ pub fn Spread.of(survey: Survey, limits: Limits) -> Spread? {
   findings = survey.trials.filter_map(trial => Finding {
     window: trial.window,
     strength: try trial.figures.yield_strength,
+    figures: trial.figures,
     verdict: judge(trial.figures, limits),
   })
 

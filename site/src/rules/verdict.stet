@@ -2,7 +2,7 @@
 // and no rule imports the display's settings, so neither units nor rounding can reach a verdict.
 import json { Json }
 import ./curve { Curve }
-import ./doubt { is_in_doubt }
+import ./doubt { is_doubtful, is_in_doubt }
 import ./interpretation { Interpretation, Offset, interpret }
 import ./specimen { FitWindow }
 
@@ -23,9 +23,16 @@ pub Criterion is Json
 
 pub type Limits = Map<Criterion, Megapascals>
 
-pub data Figures { stiffness: F64?, yield_strength: F64?, peak: F64? }
+// A doubtful yield is shown, but no limit is held against it.
+pub data Figures {
+  stiffness: F64?,
+  yield_strength: F64?,
+  is_yield_doubtful: Bool = false,
+  peak: F64?,
+}
 
-// A verdict is undecided if a figure that it needs is missing, or if there are no limits.
+// A verdict is undecided if a figure that it needs is missing or doubtful, or if there are no
+// limits.
 pub table Verdict | label: Str {
   pass            | "Pass"
   failed          | "Fail"
@@ -34,6 +41,8 @@ pub table Verdict | label: Str {
 
 pub fn Figures.new(curve: Curve, interpretation: Interpretation) -> Figures {
   claim (result.yield_strength is not none) == (interpretation is :yields(_, _, _))
+  claim result.is_yield_doubtful
+    == (interpretation is :yields(_, _, crossing) and is_in_doubt(curve, crossing))
 
   // Each figure that's judged is the very number that was worked out, with no rounding.
   claim identical(result.peak, curve.peak?.stress)
@@ -47,6 +56,7 @@ pub fn Figures.new(curve: Curve, interpretation: Interpretation) -> Figures {
   Figures {
     stiffness: interpretation.fit()?.stiffness,
     yield_strength: interpretation.crossing()?.stress,
+    is_yield_doubtful: interpretation.crossing() is some(crossing) and is_doubtful(curve, crossing),
     peak: curve.peak?.stress,
   }
 }
@@ -67,7 +77,7 @@ pub proof fn strengths_were_reached(curve: Curve, window: FitWindow, offset: Off
 
 pub fn Figures.tested_by(self, criterion: Criterion) -> F64? {
   match criterion {
-    :least_yield | :most_yield => @yield_strength
+    :least_yield | :most_yield => if @is_yield_doubtful { none } else { @yield_strength }
     :least_peak => @peak
     :least_stiffness => @stiffness
   }
@@ -88,11 +98,13 @@ spec fn stays_under(figure: F64?, limit: F64?) -> Bool {
 }
 
 pub fn judge(figures: Figures, limits: Limits) -> Verdict {
-  // Nothing passes on a figure that's missing or out of bounds, and all else passes.
+  spec firm_yield = if figures.is_yield_doubtful { none } else { figures.yield_strength }
+
+  // Nothing passes on a figure that's missing, doubtful or out of bounds, and all else passes.
   claim (result == :pass)
     == (not limits.is_empty()
-      and reaches(figures.yield_strength, limits.get(:least_yield))
-      and stays_under(figures.yield_strength, limits.get(:most_yield))
+      and reaches(firm_yield, limits.get(:least_yield))
+      and stays_under(firm_yield, limits.get(:most_yield))
       and reaches(figures.peak, limits.get(:least_peak))
       and reaches(figures.stiffness, limits.get(:least_stiffness)))
 
@@ -148,5 +160,11 @@ pub proof fn a_sheer_fall_meets_and_breaks_no_limit(
         point.index <= peak.index or (point.stress < peak.stress and point.strain == peak.strain)
       } {
     criterion.check(Figures(curve, interpretation), limit) == :undecided
+  }
+
+  prove every one in curve.points {
+    every other in curve.points {
+      if one.strain == other.strain { one.strain - other.strain == 0.0 }
+    }
   }
 }

@@ -53,3 +53,50 @@ test "a break decides nothing, however its force pauses or bounces and its gauge
   figures = Figures(curve, interpret(curve, each(window(0, 10), window(3, 7)), each(0.05, 0.2)))
   expect judged(figures, [(each(Criterion.least_yield, :most_yield), 395.0)]) == :undecided
 }
+
+fn after_the_rise(rest: [(F64, F64)]) -> Figures {
+  curve = Curve(specimen_of(straight_rise() + rest))
+  Figures(curve, interpret(curve, window(0, 10), 0.2))
+}
+
+test "a curve that stops just short hasn't gone on, however far its gauge flies at the break" {
+  short: List<(F64, F64)> = [(0.52, 900.0), (0.7, 900.0), (1.19, 900.0)]
+  figures = after_the_rise(each(short, short + [(3.0, 0.0)]))
+  expect figures.yield_strength == 900.0 and figures.is_yield_doubtful
+  expect judged(figures, [(:least_yield, 395.0)]) == :undecided
+}
+
+test "a curve that goes on and comes back has still gone on" {
+  figures = after_the_rise([(0.52, 900.0), (0.7, 900.0), (1.2, 900.0), (0.8, 900.0)])
+  expect judged(figures, [(:least_yield, 395.0)]) == :pass
+}
+
+test "a yield isn't doubtful while the force is still rising" {
+  figures = after_the_rise([(0.6, 1010.0), (0.8, 1020.0)])
+  expect figures.yield_strength?.round() == 1015.0 and not figures.is_yield_doubtful
+  expect judged(figures, [(:least_yield, 395.0)]) == :pass
+}
+
+test "exactly 0.5% more strain is enough, from any strain and in any recorded unit" (later: u8) {
+  (extension_unit, gauge, gauge_in_unit) =
+    each((LengthUnit.millimeter, 100.0, 100.0), (:micrometer, 100.0, 100_000.0), (:inch, 50.8, 2.0))
+  further = each(49, 50)
+
+  // These are hundredths of a percent, and newtons.
+  pull = List.filled_by(11, at => (5 * Int(at), 1000.0 * F64(at)))
+    + [52, 70 + Int(later), 70 + Int(later) + further].map(strain => (strain, 9000.0))
+  readings = pull.map(((strain, force)) => Reading {
+    force,
+    extension: F64(strain) * gauge_in_unit / 10_000.0,
+  })
+
+  var specimen = Specimen {
+    ..ductile(),
+    recording: Frozen.of(Recording { readings, extension_unit }),
+  }
+
+  specimen.dimensions.gauge_length = gauge
+  curve = Curve(specimen)
+  figures = Figures(curve, interpret(curve, window(0, 10), 0.2))
+  expect judged(figures, [(:least_yield, 395.0)]) == if further == 50 { :pass } else { :undecided }
+}

@@ -1,7 +1,9 @@
 // What the page makes of the ways in which a pull can end.
 import test_tabs { css, open_blank_tab }
-import ../rules/fixtures { continued, paused_break, slow_break, specimen_of, straight_rise }
-import ./helpers { count_dots, figures, open_judged }
+import ../rules/fixtures {
+  continued, ductile, paused_break, slow_break, specimen_of, straight_rise,
+}
+import ./helpers { add_sister, count_dots, enter, figures, headline, open_judged, select }
 
 with test_tabs
 
@@ -23,7 +25,7 @@ test "a yield that comes before a slow break still counts" {
 test "a yield on a fall that one repeated force hides comes with a caution" {
   paused = continued(straight_rise(), 45, (0.0, -10.0)) + [(0.5, 550.0)]
   tab = open_judged(specimen_of(continued(paused, 55, (0.0, -10.0))))
-  expect figures(tab) == ["200.0 GPa", "600.0 MPa", "1000 MPa", "Pass"]
+  expect figures(tab) == ["200.0 GPa", "600.0 MPa", "1000 MPa", "No verdict"]
   caution = "The force is already down from its peak at reading 11. If the specimen was breaking "
     + "or being unloaded, this isn't a yield, so exclude the readings of that fall."
   expect tab.has_text(css(".story"), caution)
@@ -36,6 +38,59 @@ test "a brittle bar doesn't pass because one force was logged twice as it broke"
   expect figures(tab) == ["200.0 GPa", "600.0 MPa", "1000 MPa", "No verdict"]
   expect tab.texts(css(".use"))[13..] == ["", "After the break", "After the break"]
   expect tab.texts(css(".opinion strong, .votes li")) == ["No window settles it", "No verdict 28"]
+}
+
+test "a doubtful yield keeps its working, says why, and is marked wherever it's shown" {
+  tab = open_judged(paused_break())
+  why =
+    "The curve doesn't go on for another 0.5% of strain after reading 13, so this yield is doubtful"
+  expect tab.texts(css(".step.step-offset_yield > *")) == ["Offset yield", "600.0 MPa", "doubtful"]
+  expect tab.has_text(css(".story"), why) and tab.texts(css(".answer")).last() == "600.0 MPa"
+  expect tab.texts(css(".marker.offset")) == ["Yield 600.0 MPa (doubtful)"]
+  expect tab.texts(css(".extremes b")) == ["600.0 MPa (doubtful)", "600.0 MPa (doubtful)"]
+  select(tab, :verdict)
+  expect tab.texts(css(".step.step-verdict small")) == ["doubtful offset yield"]
+  expect tab.texts(css(".sums dd")) == ["395 MPa", "found 600.0 MPa (doubtful)", "Can't tell"]
+  tab.click("Download the working")
+  report = tab.downloads()[0].text()
+  expect report.contains("Offset yield: 600.0 MPa (doubtful)") and report.contains(why)
+  expect report.contains("Verdict: No verdict")
+  tab.resize(360, 800)
+  expect tab.is_visible("doubtful")
+}
+
+test "a doubtful yield decides nothing on a pin or a sister, but other limits still do" {
+  tab = open_judged(paused_break())
+  tab.click("Pin this one")
+  expect tab.texts(css(".pins .outcome")) == ["600.0 MPa (doubtful) No verdict"]
+  for (field, limit, verdict) in [
+    ("Yield at least", "700", "No verdict"),
+    ("Peak at least", "1001", "Fail"),
+    ("Peak at least", "900", "No verdict"),
+    ("Yield at least", "", "Pass"),
+    ("Yield at most", "500", "No verdict"),
+  ] {
+    enter(tab, field, limit)
+    expect headline(tab, :verdict) == verdict and tab.texts(css(".votes li")) == ["{verdict} 28"]
+    expect tab.texts(css(".pins .outcome")) == ["600.0 MPa (doubtful) {verdict}"]
+  }
+
+  add_sister(tab, ductile())
+  enter(tab, "Peak at least", "")
+  expect tab.texts(css(".specimens .outcome"))
+    == ["600.0 MPa (doubtful) No verdict", "383.3 MPa Pass"]
+}
+
+test "a yield after the peak counts while the curve goes on, and a pin goes by its own exclusions" {
+  tab = open_judged(specimen_of(straight_rise() + [(0.52, 900.0), (0.7, 900.0), (1.2, 900.0)]))
+  expect figures(tab) == ["200.0 GPa", "900.0 MPa", "1000 MPa", "Pass"]
+  expect tab.has_text(css(".story"), "Reading 12 is above it and reading 13 isn't")
+  expect tab.has_text(css(".story"), "already down from its peak")
+  expect not tab.screen().contains("doubtful")
+  tab.click("Pin this one")
+  tab.click("Exclude reading 14")
+  expect figures(tab) == ["200.0 GPa", "900.0 MPa", "1000 MPa", "No verdict"]
+  expect tab.texts(css(".outcome")) == ["900.0 MPa (doubtful) No verdict", "900.0 MPa Pass"]
 }
 
 test "a slight fall at the last reading isn't a break" {

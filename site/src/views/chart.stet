@@ -135,7 +135,7 @@ view Landmarks(frame: Frame) {
       strain={crossing.strain}
       stress={crossing.stress}
     >
-      "Yield {prefs.display.show(:stress, crossing.stress)}"
+      "Yield {prefs.display.show_yield(work.figures)}"
     </Marker>
   }
   if work.curve.peak is some(peak) {

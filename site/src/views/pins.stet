@@ -61,7 +61,7 @@ pub view Outcome(figures: Figures) {
   verdict = judge(figures, work.limits)
 
   <span class="outcome">
-    "{prefs.display.show_yield(figures.yield_strength)} "
+    "{prefs.display.show_yield(figures)} "
     <b class="inked is-{verdict.name}">{verdict.label}</b>
   </span>
 }

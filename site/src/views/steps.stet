@@ -22,7 +22,9 @@ pub view Steps() {
       <span class="step step-{step.name}">
         <span class="step-name">{step.label}</span>
         <strong style.--characters={working.headline.char_count()}>{working.headline}</strong>
-        <small>{working.caption}</small>
+        <small class.doubt={step == :offset_yield and work.figures.is_yield_doubtful}>
+          {working.caption}
+        </small>
       </span>
     }
   </tabs.Tabs>

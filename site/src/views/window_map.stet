@@ -90,7 +90,7 @@ view Readout(window: FitWindow) {
   verdict = judge(figures, work.limits)
 
   "Readings {span_of(window)} · "
-  "{prefs.display.show_yield(figures.yield_strength)} · "
+  "{prefs.display.show_yield(figures)} · "
   <b class="inked is-{verdict.name}">{verdict.label}</b>
   if work.survey.standard.objection(work.curve.within(window), interpretation.fit())
       is some(objection) {

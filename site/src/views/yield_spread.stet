@@ -52,6 +52,6 @@ view Extreme(label: Str, finding: Finding) {
     }
   >
     "{label} "
-    <b class="inked is-{finding.verdict.name}">{prefs.display.show(:stress, finding.strength)}</b>
+    <b class="inked is-{finding.verdict.name}">{prefs.display.show_yield(finding.figures)}</b>
   </button>
 }

@@ -78,8 +78,9 @@ pub fn Display.show(self, quantity: Quantity, value: F64) -> Text {
   "{@number(quantity, value)}{space}{@unit(quantity)}"
 }
 
-pub fn Display.show_yield(self, strength: F64?) -> Text {
-  @show(:stress, strength else return "No yield")
+pub fn Display.show_yield(self, figures: Figures) -> Text {
+  strength = @show(:stress, figures.yield_strength else return "No yield")
+  if figures.is_yield_doubtful { "{strength} (doubtful)" } else { strength }
 }
 
 pub fn Display.ratio(self, value: F64) -> Text { significant(value, @digits) }

@@ -1,5 +1,6 @@
 // The working for the results that depend on where the line is drawn.
 import ../rules/curve { Point, point_at }
+import ../rules/doubt { going_on_strain, is_doubtful, is_down_from_peak }
 import ../rules/fit { Fit, NoFit }
 import ../rules/offset_yield { Crossing, Line }
 import ./display { Display, plain }
@@ -75,10 +76,15 @@ fn found_yield(
   numbers = "{from} + ({to} − {bracketed(from)}) × {display.ratio(crossing.share)}"
   Working {
     headline: strength,
-    caption: "at {plain(subject.offset)}% offset",
+    caption: if is_doubtful(subject.curve, crossing) {
+      "doubtful"
+    } else {
+      "at {plain(subject.offset)}% offset"
+    },
     story: "The fitted line is moved {plain(subject.offset)}% to the right. Reading {before.index + 1} "
       + "is above it and reading {after.index + 1} isn't, so the curve meets it between those two."
-      + caution(subject, crossing),
+      + caution(subject, crossing)
+      + explain_doubt(subject, crossing),
     sums: [
       foot(subject, fit, line, display),
       gap("g₁ = σ₁ − E(ε₁ − f)", before, line, display),
@@ -89,12 +95,17 @@ fn found_yield(
   }
 }
 
-// The rule for the break misses some falls, and those cut the offset line just as a yield does.
 fn caution(subject: Subject, crossing: Crossing) -> Text {
+  if not is_down_from_peak(subject.curve, crossing) { return "" }
   peak = subject.curve.peak else panic("a yield has readings")
-  if crossing.after.index <= peak.index or crossing.after.stress == peak.stress { return "" }
   " The force is already down from its peak at reading {peak.index + 1}. If the specimen was "
     + "breaking or being unloaded, this isn't a yield, so exclude the readings of that fall."
+}
+
+fn explain_doubt(subject: Subject, crossing: Crossing) -> Text {
+  if not is_doubtful(subject.curve, crossing) { return "" }
+  " The curve doesn't go on for another {plain(going_on_strain * 100.0)}% of strain after reading "
+    + "{crossing.after.index + 1}, so this yield is doubtful, and can't pass or fail the specimen."
 }
 
 fn missed_yield(subject: Subject, fit: Fit, line: Line, display: Display) -> Working {

@@ -57,7 +57,8 @@ pub fn against_limits(subject: Subject, display: Display) -> Working {
     limit = subject.limits.get(criterion) else continue
     step = step_behind(criterion)
     if overall != :pass and criterion.check(figures, limit) == overall {
-      caption = "{if overall == :failed { "on" } else { "no" }} {step.label.lower_ascii()}"
+      lack = if figures.is_yield_doubtful { "doubtful" } else { "no" }
+      caption = "{if overall == :failed { "on" } else { lack }} {step.label.lower_ascii()}"
     }
 
     sums.push(comparison(criterion, figures, limit, display))
@@ -81,6 +82,8 @@ fn comparison(criterion: Criterion, figures: Figures, limit: F64, display: Displ
   quantity = quantity_of(criterion)
   (found, bound) = match figures.tested_by(criterion) {
     some(figure) => display.compare(quantity, figure, limit)
+    none if step_behind(criterion) == :offset_yield and figures.is_yield_doubtful =>
+      (display.show_yield(figures), display.show_entry(quantity, limit))
     none => ("none", display.show_entry(quantity, limit))
   }
 
