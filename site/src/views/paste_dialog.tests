@@ -1,5 +1,5 @@
 import test_tabs { BrowserTab, css, open_tab }
-import ../rules/fixtures { ductile }
+import ../rules/fixtures { ductile, specimen_of, straight_rise }
 import ./helpers { as_text, headline, open_and_paste, paste, paste_text, select }
 
 with test_tabs
@@ -158,4 +158,26 @@ test "each unknown unit has to be picked, and a pick lasts until the headings ch
   expect tab.texts(css(".preview figcaption")) == ["Peak 60.00 MPa"]
   tab.type("Force and extension", "Force (MN),Extension (mm)\n{two_columns}")
   expect is_held_back(tab, "Force (MN)")
+}
+
+fn the_rise() -> Text { as_text(specimen_of(straight_rise())) }
+
+fn units_showing(tab: BrowserTab) -> (Text, Text) {
+  (tab.value("Force unit"), tab.value("Extension unit"))
+}
+
+test "a unit that a heading doesn't give, or contradicts, is asked for" {
+  set_time_limit(120s)
+  (headings, named, units) = each(
+    ("Load daN,Extension mm", "Load daN", ("", "millimeter")),
+    ("Force in N,Extension in cm", "Extension in cm", ("newton", "")),
+    ("Load,Extension", "Load", ("", "")),
+    ("Load cell (kN),Instron\nLoad,Extension\nN,mm", "Load cell (kN) Load N", ("", "millimeter")),
+  )
+  tab = open_sheet(headings, the_rise())
+  expect units_showing(tab) == units and is_held_back(tab, named)
+  if units.0 == "" { tab.type("Force unit", "newton") }
+  if units.1 == "" { tab.type("Extension unit", "millimeter") }
+  tab.click("Work it out")
+  expect headline(tab, :peak) == "1000 MPa"
 }
