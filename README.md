@@ -27,10 +27,11 @@ A point is always a decimal mark, so "1.000" is one. A comma groups thousands if
 
 Force can be in N, kN, kgf, lbf or kip, and extension in mm, µm or in.
 
-- If a chosen column's heading has one of its units in round or square brackets, that's its unit, until you pick another.
-- If the brackets hold anything else, or nothing, or two pairs disagree, the page assumes no unit. It names the heading, and shows no preview and works nothing out until you pick the unit or another column.
-- With no brackets, a column gets the last unit among its heading's words, as in "Force in kN". If the page knows none of them, as in "Load daN", it keeps the unit that's showing, which at first is N or mm.
-- The last two lines above the readings are headings. So is any line higher up that splits into one cell for each column, if it has two pairs of brackets, or names both a force and an extension. Any other lone pair up there counts for its column, unless the last two lines give that column brackets of its own.
+- A sheet of bare numbers starts at N and mm.
+- Under any text, even a title, a chosen column gets a unit only if its heading gives one of these, with or without brackets, as "Load (kN)" and "Force in kN" do. That goes for the first guess, and for each change of column.
+- If the heading gives none, or two that differ, you're asked. The page names the heading, and shows no preview and works nothing out until you pick the unit or another column. So it does if round or square brackets hold anything but the unit.
+- Some words give no unit, but can contradict one: common units that the page doesn't take, such as daN, kg, cm and %, ratios such as N/mm², and names that are written out, such as "kilonewtons". Any other word outside brackets is passed over, even a factor, as in "Load N x10".
+- The last two lines above the readings are headings. So is any line higher up that splits into one cell for each column, if it has two pairs of brackets, or names both a force and an extension. Any other lone pair up there counts for its column, unless the last two lines give that column brackets of its own. So a setting or a remark can pass for a heading: "Load cell (kN),Instron" gives kN to a column that names no other unit, and holds back one that's headed "N".
 - Headings just above the readings that don't split into columns count as every column's, so you'll be asked for units. You're also asked about a column with no brackets, if a line that doesn't split has a known unit in brackets, or brackets where a unit would go, as in "Load (daN)".
 - Other lines give no unit. Those are titles, such as "Bar 7 (annealed)", and settings with a number, such as "Gauge length (in): 2".
 
@@ -103,7 +104,7 @@ So the page misses a smaller jump, one that's spread over several readings, and 
 | The fall at a break never gives a yield. | The curve ends just where "The break" says, and in any window a yield lies between two readings before that. Whatever the rule, the stress never comes back to where it broke, and a last step from half of the peak to nothing is a break, for a peak of 1 kPa or more. | That the rule finds real breaks, on generated pulls that break in 1 to 150 steps. That pins and sisters use that curve, that the readings after it are shown, and that a fall which the rule misses gets the caution. |
 | A doubtful yield never passes or fails a specimen. | In any window, a yield is doubtful just when "A doubtful yield" says so. The verdict is then the one that no yield would give, and any other yield is held against its limits. Whatever the rule, a yield after the peak meets and breaks no limit if all the rest of the curve is lower than the peak and at its strain. | That pins and sisters are judged by their own curves, that exactly 0.5 is enough in each unit, and the marks and the explanation. |
 | A slipped gauge is pointed out. | Nothing. | That a jump planted on a generated pull gets one warning, and that yielding, a plateau, slack, slight noise and a change in the rate of logging aren't called slips. That a planted spike or dropout gets one, and the least slip, dropout and spike that do. |
-| The page never puts its own unit in place of one in a heading's brackets. | Brackets in a cell over a column count, however high they stand, apart from those in a setting, and a lone pair over a column that has its own. The column gets a unit exactly when all that count spell it, at the first guess and on each change of column. A known unit on a line that doesn't split, and isn't a setting, stops any guess. A sheet is taken only once both columns have a unit, and it's recorded in just those. | Splitting a line into cells, and telling a setting or a lone pair from headings. That an unknown unit on a line that doesn't split stops a guess too. The guess from a heading's words, and what the dialog does and shows. |
+| Under any text, a column's unit is one that its heading gives without contradiction, or one that you picked. | Brackets in a cell over a column count, however high they stand, apart from those in a setting, and a lone pair over a column that has its own. The column gets a unit exactly when all that count spell it, or with no brackets one of its words does, and none of its words is another unit. That holds at the first guess and on each change of column. Bare numbers start at N and mm. A known unit in brackets on a line that doesn't split, and isn't a setting, holds back a column with no brackets. A sheet is taken only once both columns have a unit, and it's recorded in just those. | Splitting a line into cells, and telling a setting or a lone pair from headings. That an unknown unit on a line that doesn't split stops a guess too. Splitting a heading into words, and telling which are ratios, other units or written-out names. The guess of columns, and what the dialog does and shows. |
 | Units and rounding never change a verdict. | The verdict's working has the same verdict, and the same finding on each limit, under any units and rounding. A typed limit or length is converted by its unit's true size, and an exact tie passes in either system. The compiler checks that the rules and the work can't read the display's settings (package.stet), and that their controls save nothing else. | That the page shows a hairline verdict unchanged, on the pins and in the map's count too. That a pull gets the same verdicts in any units that it's recorded in, and the same break and map in lbf as in kip. The digits shown, and the download. |
 | A verdict follows from the limits. | It's a pass exactly when there's a limit, and every limited figure exists, isn't doubtful and meets its limit. Those figures are the fit's slope, the crossing's stress and the highest reading that counts, so no yield is over the peak. A batch keeps its limits and offset as they were set, and a specimen its dimensions, window and pins. | That each control's change reaches the right specimen, and that the page judges it, its pins and its sisters by the current settings. |
 | The map can be trusted. | The knee follows its rule. A sample has as many levels of stress as fit in 120 readings, and every reading of the rise is within six levels of a sampled one before it. The map has every plausible window between the readings that it tries, once, and no other, each with the figures that choosing it would give. A verdict "survives" exactly when the map isn't sampled, there are such windows, and all of them agree. If the finding is that it survives, that no plausible window agrees or that none is plausible, no window at all shows otherwise. | That a sample's levels are fine enough, the words for each finding, how the windows are drawn, and which is suggested. |

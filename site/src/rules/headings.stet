@@ -1,4 +1,5 @@
 // Guesses from a sheet's headings what its columns are. The technician can correct each guess.
+import ./bare_units { bare_words, is_other_force, is_other_length, symbol_for }
 import ./brackets { has_brackets, has_opening, held_at, in_brackets, opens_at }
 import ./units { ForceUnit, LengthUnit }
 
@@ -12,6 +13,8 @@ pub data Headings {
   unsplit: Text = "",
   // Other lines that seem to give units, but not column by column.
   strays: List<Text> = [],
+  // Whether anything at all stands above the readings, even a title.
+  has_text: Bool,
 }
 
 // A unit is none while the technician has still to pick it.
@@ -66,7 +69,7 @@ fn role_of(lines: [Line], at: Size, width: Size) -> Role {
 }
 
 pub fn Headings.new(lines: [Line], width: Size) -> Headings {
-  claim result.cells.size == width
+  claim result.cells.size == width and result.has_text == (lines.size > 0)
 
   // A column is headed only by cells that stand over it.
   claim every column, cells in result.cells {
@@ -106,7 +109,7 @@ pub fn Headings.new(lines: [Line], width: Size) -> Headings {
     if roles[at] == :stray { strays.push(line.text) }
   }
 
-  Headings { cells, unsplit: find_unsplit(lines, width), strays }
+  Headings { cells, unsplit: find_unsplit(lines, width), strays, has_text: not lines.is_empty() }
 }
 
 fn cells_over(lines: [Line], roles: [Role], column: Size) -> List<Text> {
@@ -245,40 +248,53 @@ pub spec fn Headings.has_brackets_over(self, column: Int) -> Bool {
     and (has_opening(@unsplit) or any cell in @cells[column] { has_opening(cell) })
 }
 
-// If a column has brackets, it has a unit just if all of them spell that one. If it has none, it
-// has a unit unless a stray line puts that in doubt.
-spec fn Columns.heeds_force_heading(self, headings: Headings) -> Bool {
-  if not headings.has_brackets_over(@force) {
-    return (@force_unit is none) == (headings.strays.size > 0)
+// All of a column's brackets have to spell the unit. If it has none, one of its words has to, and
+// no stray line may put that in doubt.
+spec fn Headings.gives(self, column: Size, spells: fn([u8]) -> Bool) -> Bool {
+  require column < @cells.size
+
+  if not @has_brackets_over(column) {
+    return @strays.is_empty() and any word in @words(column) { spells(word) }
   }
 
-  every unit: ForceUnit {
-    (@force_unit == some(unit)) == every text in headings.cells[@force] + [headings.unsplit] {
-      every at in 0..text.size {
-        if opens_at(text, at) { spells_force(held_at(text, at), unit) }
-      }
+  every text in @cells[column] + [@unsplit] {
+    every at in 0..text.size {
+      if opens_at(text, at) { spells(held_at(text, at)) }
     }
   }
 }
 
-spec fn Columns.heeds_extension_heading(self, headings: Headings) -> Bool {
-  if not headings.has_brackets_over(@extension) {
-    return (@extension_unit is none) == (headings.strays.size > 0)
+// Under any text, a column has a unit just if its heading gives that one and names no other.
+spec fn Columns.heeds_force_heading(self, headings: Headings) -> Bool {
+  if not headings.has_text { return @force_unit is not none }
+  @force < headings.cells.size and every unit: ForceUnit {
+    (@force_unit == some(unit))
+      == (headings.gives(@force, word => spells_force(word, unit))
+        and every word in headings.mentions(@force) {
+          not (is_other_force(word) or is_ratio(word))
+            and every other: ForceUnit { other == unit or not spells_force(word, other) }
+        })
   }
+}
 
-  every unit: LengthUnit {
+spec fn Columns.heeds_extension_heading(self, headings: Headings) -> Bool {
+  if not headings.has_text { return @extension_unit is not none }
+  @extension < headings.cells.size and every unit: LengthUnit {
     (@extension_unit == some(unit))
-      == every text in headings.cells[@extension] + [headings.unsplit] {
-        every at in 0..text.size {
-          if opens_at(text, at) { spells_length(held_at(text, at), unit) }
-        }
-      }
+      == (headings.gives(@extension, word => spells_length(word, unit))
+        and every word in headings.mentions(@extension) {
+          not (is_other_length(word) or is_ratio(word))
+            and every other: LengthUnit { other == unit or not spells_length(word, other) }
+        })
   }
 }
 
 pub fn guess_columns(headings: Headings) -> Columns {
   require headings.cells.size >= 2
   claim result.heeds_force_heading(headings) and result.heeds_extension_heading(headings)
+  claim if not headings.has_text {
+    result.force_unit == some(:newton) and result.extension_unit == some(:millimeter)
+  }
 
   named = headings.names().map(words_of)
 
@@ -294,20 +310,29 @@ pub fn guess_columns(headings: Headings) -> Columns {
 }
 
 pub fn Columns.choose_force(edit self, column: Size, headings: Headings) {
+  require column < headings.cells.size
   claim @force == column and @heeds_force_heading(headings)
   claim @extension == old @extension and @extension_unit == old @extension_unit
 
   @force = column
-  @force_unit = unit_under(headings, column, word => force_unit(word), @force_unit, :newton)
+  @force_unit = if headings.has_text {
+    unit_under(headings, column, word => force_unit(word), is_other_force)
+  } else {
+    @force_unit else :newton
+  }
 }
 
 pub fn Columns.choose_extension(edit self, column: Size, headings: Headings) {
+  require column < headings.cells.size
   claim @extension == column and @heeds_extension_heading(headings)
   claim @force == old @force and @force_unit == old @force_unit
 
   @extension = column
-  @extension_unit =
-    unit_under(headings, column, word => length_unit(word), @extension_unit, :millimeter)
+  @extension_unit = if headings.has_text {
+    unit_under(headings, column, word => length_unit(word), is_other_length)
+  } else {
+    @extension_unit else :millimeter
+  }
 }
 
 // All the text that bears on a column's unit.
@@ -337,23 +362,39 @@ fn Headings.bracketed(self, column: Size) -> List<Text> {
   (@cells[column] + [@unsplit]).flat_map(text => in_brackets(text))
 }
 
-// Brackets have the last word, so if they hold anything but one known unit, there's none.
+fn Headings.words(self, column: Size) -> List<Text> {
+  (@cells[column] + [@unsplit]).flat_map(text => bare_words(text))
+}
+
+// A column's words, and the symbols that any of them stand for.
+fn Headings.mentions(self, column: Size) -> List<Text> {
+  words = @words(column)
+  words + words.filter_map(word => symbol_for(word))
+}
+
+// It's the top of a ratio such as mm/min, which is neither a force nor a length.
+fn is_ratio(word: Str) -> Bool {
+  top = word.strip_suffix("/") else return false
+  force_unit(top) is not none or length_unit(top) is not none
+}
+
 fn unit_under<Unit: Equal + Copy + Owned>(
   headings: Headings,
   column: Size,
   known: fn(Str) -> Unit?,
-  current: Unit?,
-  usual: Unit,
+  is_other: fn(Str) -> Bool,
 ) -> Unit? {
-  given = headings.bracketed(column).map(text => known(text))
-  if given.is_empty() {
-    if not headings.strays.is_empty() { return none }
-
-    words = headings.cells[column].flat_map(cell => words_of(cell))
-    return words.filter_map(word => known(word)).last() else current else usual
+  var given = headings.bracketed(column)
+  if given.is_empty() and headings.strays.is_empty() {
+    given.push(try headings.words(column).first_where(word => known(word) is not none))
   }
 
-  if given.all(unit => unit == given[0]) { given[0] } else { none }
+  unit = try known(try given.first())
+  is_contradicted = given.any(text => known(text) != some(unit))
+    or headings.mentions(column).any(
+      word => is_other(word) or is_ratio(word) or (known(word) is some(other) and other != unit)
+    )
+  if is_contradicted { none } else { unit }
 }
 
 fn find(named: [List<Text>], wanted: Meaning) -> Size? {

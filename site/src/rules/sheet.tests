@@ -1,9 +1,15 @@
 import ./headings { guess_columns }
 import ./units { ForceUnit, LengthUnit }
 
+// She picks N or mm wherever she's asked for a unit.
 fn read(text: Str) -> Recording {
   sheet = Sheet(text)
-  sheet.recording(guess_columns(sheet.headings))
+  guess = guess_columns(sheet.headings)
+  sheet.recording(Columns {
+    ..guess,
+    force_unit: guess.force_unit else :newton,
+    extension_unit: guess.extension_unit else :millimeter,
+  })
 }
 
 fn first_of(heading: Str, line: Str) -> (F64, F64) {
@@ -53,8 +59,15 @@ const length_symbols: List<Text> = ["mm", "µm", "in"]
 const symbols = force_symbols + length_symbols + ["daN", "%", "N/mm", "10 N", "in m", "mm x 0.01"]
 
 fn units_read(headings: Str, separator: Str) -> (Text, Text)? {
-  recording = read("{headings}\n{"1{separator}2\n".repeat(5)}") catch _ { return none }
+  sheet = Sheet("{headings}\n{"1{separator}2\n".repeat(5)}") catch _ { return none }
+  recording = sheet.recording(guess_columns(sheet.headings)) catch _ { return none }
   (recording.force_unit.symbol, recording.extension_unit.symbol)
+}
+
+// A unit is "?" if she's asked for it.
+fn units_guessed(headings: Str) -> (Text, Text) {
+  guess = guess_columns(Sheet("{headings}\n{"1,2\n".repeat(5)}").headings)
+  (guess.force_unit?.symbol else "?", guess.extension_unit?.symbol else "?")
 }
 
 test "a sheet is read in just the units that it has in brackets, or else refused" {
@@ -62,7 +75,7 @@ test "a sheet is read in just the units that it has in brackets, or else refused
   headings = each(
     "Load ({force})|Extension ({length})",
     "Travel [{length}]|Force[{force}]",
-    "Load in lbf ( {force} )|Extension in inches ( {length} )",
+    "Load in ( {force} )|Extension in ( {length} )",
     "Load|Extension\n({force})|[{length}]",
   )
   found = units_read(headings.replace("|", separator), separator)
@@ -166,8 +179,9 @@ test "units that can't be matched to their columns are asked for, wherever they 
 }
 
 test "just one column may have brackets higher up" {
-  expect units_read("Load (kN),Extension\nCh1,Ch2\n--,--", ",") == ("kN", "mm")
-  expect units_read("Load,dL (cm)\nCh1,Ch2\n--,--", ",") is none
+  expect units_guessed("Load (kN),Extension\nCh1,Ch2\n--,--") == ("kN", "?")
+  expect units_guessed("Load,dL (cm)\nCh1,Ch2\n--,--") == ("?", "?")
+  expect units_guessed("Load,dL (cm)\nCh1,Ch2\nN,mm") == ("N", "?")
 }
 
 test "headings higher up that disagree give no unit" {
@@ -176,7 +190,7 @@ test "headings higher up that disagree give no unit" {
 
 test "settings and titles higher up aren't taken for headings" {
   note = each("Capacity (kN),50", "Gauge length (in): 2.0", "Bar 7 (annealed)", "Load test (bar 7)")
-  expect units_read("{note}\nLoad,Extension\n--,--", ",") == ("N", "mm")
+  expect units_guessed("{note}\nLoad,Extension\n--,--") == ("?", "?")
   expect units_read("{note}\nExtension,Load\num,lbf", ",") == ("lbf", "µm")
 }
 
@@ -192,7 +206,7 @@ test "a known unit may be spelled loosely, and needs no brackets" {
 }
 
 test "an extension in millimeters isn't in inches" {
-  expect units_read("Force in N,Extension in millimeters", ",") == ("N", "mm")
+  expect units_guessed("Force in N,Extension in millimeters") == ("N", "?")
 }
 
 test "names and units without brackets aren't lost above a line of channels and a ruled line" {
@@ -205,10 +219,26 @@ test "brackets that are empty, left open or at odds give no unit" {
   expect units_read("{heading},Extension (mm)", ",") is none
 }
 
-test "without brackets in a chosen column's heading, the units are the usual ones" {
-  headings =
-    each("", "Load daN,Extension", "Bar 7 (annealed)", "Bar (A) of heat (7)\nLoad,Extension")
-  expect units_read(headings, ",") == ("N", "mm")
+test "brackets give no unit if a word names another" {
+  (force, length) = (each(symbols), each(symbols))
+  expect units_guessed("Load in lbf ( {force} ),Extension in inches ( {length} )")
+    == (if force == "lbf" { "lbf" } else { "?" }, if length == "in" { "in" } else { "?" })
+}
+
+test "a unit that's written out gives none, but can contradict one" {
+  expect units_guessed("Force in kilonewtons,Extension in millimetres") == ("?", "?")
+  expect units_guessed("Force in kilonewtons (kN),Extension in millimetres (mm)") == ("kN", "mm")
+  expect units_guessed("Cell (kN),Gauge (mm)\nForce in newtons,Extension in centimeters")
+    == ("?", "?")
+}
+
+test "a stray line still holds back columns that give their units without brackets" {
+  expect units_guessed("Load (kN) Extension (in)\nLoad,Extension\nkN,in") == ("?", "?")
+}
+
+test "only a sheet of bare numbers gets the usual units" {
+  headings = each("Load daN,Extension", "Bar 7 (annealed)", "Bar (A) of heat (7)\nLoad,Extension")
+  expect units_guessed(headings) == ("?", "?") and units_read(" \n", ",") == ("N", "mm")
 }
 
 expect first_of("Time (s),Load,Extension", "3,1,2") == (1.0, 2.0)

@@ -196,5 +196,9 @@ fn explain(problem: Problem) -> Text {
 }
 
 fn ask_for_unit(quantity: Str, heading: Str) -> Text {
+  if heading.is_empty() {
+    return "No heading gives a unit of {quantity} for this column. Pick the unit yourself."
+  }
+
   "The page can't take a unit of {quantity} from the heading “{heading}”. Pick the unit yourself, or pick another column."
 }

@@ -131,12 +131,14 @@ test "whichever column she picks, from whichever other, the unit is that column'
   }
 }
 
-test "another column ends the hold, and one without brackets keeps the unit that she picked" {
-  tab = open_sheet("Force (daN),Extension (mm),Cell A,Cell B", "1,2,300,4\n".repeat(5))
+test "another column ends the hold, but one with no unit doesn't keep the one that she picked" {
+  tab = open_sheet("Force (daN),Extension (mm),Cell A in N,Cell B", "1,2,300,4\n".repeat(5))
   tab.type("Force column", "2")
   expect tab.texts(css(".preview figcaption")) == ["Peak 30.00 MPa"]
   tab.type("Force unit", "kilonewton")
   tab.type("Force column", "3")
+  expect is_held_back(tab, "Cell B")
+  tab.type("Force unit", "kilonewton")
   expect tab.texts(css(".preview figcaption")) == ["Peak 400.0 MPa"]
   tab.type("Force column", "0")
   expect is_held_back(tab, "Force (daN)")
@@ -160,7 +162,7 @@ test "each unknown unit has to be picked, and a pick lasts until the headings ch
   expect is_held_back(tab, "Force (MN)")
 }
 
-fn the_rise() -> Text { as_text(specimen_of(straight_rise())) }
+fn the_rise() -> Text { as_text(specimen_of(straight_rise())).replace("\t", ",") }
 
 fn units_showing(tab: BrowserTab) -> (Text, Text) {
   (tab.value("Force unit"), tab.value("Extension unit"))
@@ -180,4 +182,26 @@ test "a unit that a heading doesn't give, or contradicts, is asked for" {
   if units.1 == "" { tab.type("Extension unit", "millimeter") }
   tab.click("Work it out")
   expect headline(tab, :peak) == "1000 MPa"
+}
+
+test "bare numbers ask for no unit, and a title or a column of times above them asks for both" {
+  tab = open_sheet("", the_rise())
+  expect tab.texts(css(".preview figcaption")) == ["Peak 1000 MPa"]
+  tab.type("Force and extension", "Bar 7\n{the_rise()}")
+  expect units_showing(tab) == ("", "") and tab.is_disabled("Work it out")
+  expect tab.has_text(css("dialog .danger"), "No heading gives a unit of force")
+  tab.type("Force unit", "newton")
+  tab.type("Extension unit", "millimeter")
+  expect tab.texts(css(".preview figcaption")) == ["Peak 1000 MPa"]
+  tab.type("Force and extension", "Time,Load,Position\n{three_columns}")
+  expect units_showing(tab) == ("", "") and is_held_back(tab, "Load")
+  tab.type("Force and extension", "Load,Extension\nN,mm\n{the_rise()}")
+  expect tab.texts(css(".preview figcaption")) == ["Peak 1000 MPa"]
+}
+
+test "bare numbers keep the unit that she picked, on a change of column" {
+  tab = open_sheet("", three_columns)
+  tab.type("Force unit", "kilonewton")
+  tab.type("Force column", "2")
+  expect units_showing(tab) == ("kilonewton", "millimeter")
 }
