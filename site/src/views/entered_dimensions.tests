@@ -1,5 +1,8 @@
+import json
 import test_tabs { BrowserTab, css, open_tab }
+import ../rules/bench { Bench }
 import ../rules/fixtures { specimen_of, straight_rise }
+import ../rules/specimen { Dimensions }
 import ./helpers { headline, paste }
 
 with test_tabs
@@ -28,4 +31,34 @@ test "a refused thickness adds no specimen, until it's mended" {
   tab.type(field("Thickness"), "2.5")
   press_work_it_out(tab)
   expect headline(tab, :peak) == "800.0 MPa"
+}
+
+fn added_dimensions(tab: BrowserTab) -> Dimensions {
+  press_work_it_out(tab)
+  json.decode<Bench>(tab.stored(:local, "bench") else "").batch().specimen().dimensions
+}
+
+test "whichever dimension is refused, and however she leaves it, only what she mends it to is added" {
+  set_time_limit(240s)
+  (section, label, mended) = each(
+    ("Round", "Diameter", Dimensions { section: :round(7.5), gauge_length: 100.0 }),
+    ("Flat", "Width", Dimensions { section: :flat(7.5, 2.0), gauge_length: 100.0 }),
+    ("Flat", "Thickness", Dimensions { section: :flat(5.0, 7.5), gauge_length: 100.0 }),
+    ("Flat", "Gauge length", Dimensions { section: :flat(5.0, 2.0), gauge_length: 7.5 }),
+  )
+  tab = open_dialog()
+  tab.click(css("dialog button", text: section))
+  for typed in ["0", "", "2,5", "3 mm", "-3", "100001"] {
+    tab.type(field(label), typed)
+    expect tab.is_disabled("Work it out")
+    tab.press("enter")
+    press_work_it_out(tab)
+    tab.click(css("dialog [type=checkbox]"))
+    expect tab.value(field(label)) == typed and tab.count(css(".preview")) == 0
+    expect tab.texts(css("dialog .danger")) == ["“{label}” needs a length from 1 µm to 100 m."]
+    expect tab.stored(:local, "bench") is none
+  }
+
+  tab.type(field(label), "7.5")
+  expect tab.count(css(".preview")) == 1 and added_dimensions(tab) == mended
 }
