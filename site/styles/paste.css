@@ -5,6 +5,7 @@ dialog.paste { width: min(56rem, 100vw - 20px); max-width: none; }
 .paste textarea { flex: 1; min-height: 16rem; max-height: none; font: 12.5px/1.5 var(--mono); field-sizing: fixed; white-space: pre; resize: none; }
 .paste-details { display: flex; flex-direction: column; gap: 6px; }
 .paste .field { grid-template-columns: 1fr 190px; }
+.paste .input:has([aria-invalid="true"]) { border-color: var(--fail); }
 .column-choice { display: grid; grid-template-columns: auto minmax(0, 1fr) 74px; align-items: center; gap: 6px; font-size: 13px; }
 .column-choice select { width: 100%; }
 .preview { height: 130px; margin: 4px 0 0; background: var(--screen); }

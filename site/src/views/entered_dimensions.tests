@@ -1,9 +1,9 @@
 import json
-import test_tabs { BrowserTab, css, open_tab }
+import test_tabs { BrowserTab, css, open_blank_tab, open_tab, wait }
 import ../rules/bench { Bench }
 import ../rules/fixtures { specimen_of, straight_rise }
 import ../rules/specimen { Dimensions }
-import ./helpers { headline, paste }
+import ./helpers { as_text, headline, paste }
 
 with test_tabs
 
@@ -17,7 +17,8 @@ fn field(label: Str) -> Text { css("dialog [aria-label='{label}']") }
 
 // She presses where the button is, whether or not it's disabled.
 fn press_work_it_out(tab: BrowserTab) {
-  tab.point_at(css("dialog .primary"), 10.0, 10.0)
+  (button, footer) = (tab.bounding_box("Work it out"), tab.bounding_box(css("dialog footer")))
+  tab.point_at(css("dialog footer"), button.x - footer.x + 10.0, button.y - footer.y + 10.0)
   tab.pointer_down()
   tab.pointer_up()
 }
@@ -61,4 +62,41 @@ test "whichever dimension is refused, and however she leaves it, only what she m
 
   tab.type(field(label), "7.5")
   expect tab.count(css(".preview")) == 1 and added_dimensions(tab) == mended
+}
+
+test "each refused field is named, but a round section needs no thickness" {
+  tab = open_dialog()
+  tab.type(field("Thickness"), "0")
+  tab.type(field("Gauge length"), "")
+  expect tab.count(css("dialog .danger")) == 2
+  tab.type(field("Gauge length"), "80")
+  expect tab.is_disabled("Work it out")
+  tab.click(css("dialog button", text: "Round"))
+  expect tab.count(css("dialog .danger")) == 0
+  expect added_dimensions(tab) == Dimensions { section: :round(5.0), gauge_length: 80.0 }
+}
+
+test "a decimal comma is still a length where her language has one" {
+  tab = open_blank_tab()
+  tab.set_language("de")
+  tab.visit("/")
+  paste(tab, specimen_of(straight_rise()))
+  tab.type(field("Thickness"), "2,5")
+  expect added_dimensions(tab).section == :flat(5.0, 2.5)
+}
+
+test "showing a length in other units doesn't change it, even if another tab switches them" {
+  tab = open_tab("/")
+  tab.click("US")
+  tab.click("Paste readings")
+  tab.paste("Force and extension", as_text(specimen_of(straight_rise())))
+  tab.type(field("Gauge length"), "2")
+  expect tab.value(field("Diameter")) == "0.3937008"
+  if each(false, true) {
+    open_tab("/").click("SI")
+    wait(1s)
+    expect tab.value(field("Gauge length")) == "50.8"
+  }
+
+  expect added_dimensions(tab) == Dimensions { section: :round(10.0), gauge_length: 50.8 }
 }

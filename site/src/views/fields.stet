@@ -4,24 +4,29 @@ import ../rules/specimen { Dimensions, Millimeters, Section }
 import ../state/prefs
 import ../words/display { Quantity, read_back }
 
+pub const valid_length = "a length from 1 µm to 100 m"
+
+pub view Field(label: Str, unit: Str, children: view()) {
+  <label class="field">
+    <span>{label}</span>
+    <span class="input">children()<span class="muted">{unit}</span></span>
+  </label>
+}
+
 // The `amount` and what's sent are in the rules' units. Only typing sends anything, so showing an
 // amount in other units can't change it.
 pub view AmountField(label: Str, quantity: Quantity, amount: F64?, on.change: F64?) {
   live shown = amount.map(given => read_back(prefs.display.entry(quantity, given)))
 
-  <label class="field">
-    <span>{label}</span>
-    <span class="input">
-      <input
-        inputmode="decimal"
-        aria-label={label}
-        placeholder="none"
-        value={@shown}
-        on.change={on.change(value.map(typed => prefs.display.amount(quantity, typed)))}
-      />
-      <span class="muted">{prefs.display.unit(quantity)}</span>
-    </span>
-  </label>
+  <Field label={label} unit={prefs.display.unit(quantity)}>
+    <input
+      inputmode="decimal"
+      aria-label={label}
+      placeholder="none"
+      value={@shown}
+      on.change={on.change(value.map(typed => prefs.display.amount(quantity, typed)))}
+    />
+  </Field>
 }
 
 pub fn refuse(label: Str, wanted: Str) {
@@ -37,34 +42,36 @@ view LengthField(label: Str, length: Millimeters, on.change: Millimeters) {
       if value is some(typed) and Millimeters.of(typed) is some(valid) {
         on.change(valid)
       } else {
-        refuse(label, "a length from 1 µm to 100 m")
+        refuse(label, valid_length)
       }
     }
   />
 }
 
-pub view DimensionFields(dimensions: Dimensions, on.change: Dimensions) {
-  fn set_section(section: Section) { on.change(Dimensions { ..dimensions, section }) }
-
+pub view SectionChoice(is_round: Bool, on.switch) {
   <div class="field">
     <span>"Section"</span>
     <div class="segmented" role="group" aria-label="Section">
-      <button
-        type="button"
-        aria-pressed={dimensions.section is :round(_)}
-        on.click={if dimensions.section is :flat(width, _) { set_section(:round(width)) }}
-      >
+      <button type="button" aria-pressed={is_round} on.click={if not is_round { on.switch() }}>
         "Round"
       </button>
-      <button
-        type="button"
-        aria-pressed={dimensions.section is :flat(_, _)}
-        on.click={if dimensions.section is :round(across) { set_section(:flat(across, across)) }}
-      >
+      <button type="button" aria-pressed={not is_round} on.click={if is_round { on.switch() }}>
         "Flat"
       </button>
     </div>
   </div>
+}
+
+pub view DimensionFields(dimensions: Dimensions, on.change: Dimensions) {
+  fn set_section(section: Section) { on.change(Dimensions { ..dimensions, section }) }
+
+  <SectionChoice
+    is_round={dimensions.section is :round(_)}
+    on.switch={set_section(match dimensions.section {
+      :round(across) => :flat(across, across)
+      :flat(width, _) => :round(width)
+    })}
+  />
   match dimensions.section {
     :round(diameter) => <LengthField
       label="Diameter"

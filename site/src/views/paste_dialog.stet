@@ -6,12 +6,13 @@ import ../drawing/frame { Frame }
 import ../rules/curve { Curve }
 import ../rules/headings { Columns, Headings, guess_columns }
 import ../rules/sheet { Problem, Sheet, least_rows, most_rows }
-import ../rules/specimen { Dimensions, Specimen }
+import ../rules/specimen { Dimensions, Recording, Specimen }
 import ../rules/survey { with_suggested_window }
 import ../rules/units { ForceUnit, LengthUnit }
 import ../state/prefs
 import ../state/work
-import ./fields { DimensionFields }
+import ./entered_dimensions { Entered, EnteredFields }
+import ./fields { valid_length }
 import ./plot { Glow }
 
 type Attempt<T> = ready(T) | refused(Problem)
@@ -21,12 +22,13 @@ pub view PasteDialog(on.close) {
   var name = ""
   var columns = guess_columns(Headings([], 2))
   var guessed_from: Headings? = none
-  var dimensions = work.specimen.dimensions
+  var lengths = Entered(work.specimen.dimensions, prefs.display)
   var is_sister = false
 
   live sheet = read_sheet(@text)
   live title = if @name.is_blank() { work.bench.unused_name() } else { Text(@name.trim()) }
-  live attempt = build_specimen(@sheet, @columns, @title, @dimensions)
+  live recording = read_recording(@sheet, @columns)
+  live specimen = build_specimen(@recording, @title, @lengths.dimensions())
 
   // Mending a line mustn't undo a correction to the columns, so only new headings get a new guess.
   fn enter(entered: Str) {
@@ -46,8 +48,7 @@ pub view PasteDialog(on.close) {
   }
 
   fn add() {
-    :ready(specimen) = @attempt else return
-    fitted = with_suggested_window(specimen)
+    fitted = with_suggested_window(@specimen else return)
     work.apply(if @is_sister { :add_sister(fitted) } else { :add_batch(fitted) })
     on.close()
   }
@@ -73,18 +74,18 @@ pub view PasteDialog(on.close) {
           <span>"Name"</span>
           <input maxlength="40" placeholder={work.bench.unused_name()} value={edit @name}/>
         </label>
-        <DimensionFields dimensions={@dimensions} on.change={@dimensions = value}/>
+        <EnteredFields entered={edit @lengths}/>
         if @sheet is :ready(found) {
           <ColumnFields headings={found.headings} columns={edit @columns}/>
         }
-        if @attempt is :ready(specimen) { <Preview specimen={specimen}/> }
+        if @specimen is some(specimen) { <Preview specimen={specimen}/> }
       </div>
     </div>
     if @text.is_blank() {
       <p class="note">
         "Paste columns from a spreadsheet or the machine. They stay in this browser."
       </p>
-    } else if @attempt is :refused(problem) {
+    } else if @recording is :refused(problem) {
       <p class="danger" role="alert">{explain(problem)}</p>
     } else if @sheet is :ready(found) {
       <p class="note" role="status">
@@ -92,14 +93,15 @@ pub view PasteDialog(on.close) {
         "under {found.lines_above.with_noun("line", "lines")} of headings. Check the units and dimensions."
       </p>
     }
+    for label in @lengths.refused() {
+      <p class="danger" role="alert">"“{label}” needs {valid_length}."</p>
+    }
     <footer class="row">
       <label>
         <input type="checkbox" checked={edit @is_sister}/>"Add as a sister of {work.specimen.name}"
       </label>
       <button class="end" on.click={on.close()}>"Cancel"</button>
-      <button class="primary" disabled={@attempt is :refused(_)} on.click={add()}>
-        "Work it out"
-      </button>
+      <button class="primary" disabled={@specimen is none} on.click={add()}>"Work it out"</button>
     </footer>
   </dialog.AlertDialog>
 }
@@ -158,19 +160,21 @@ fn read_sheet(text: Str) -> Attempt<Sheet> {
   :ready(Sheet(text) catch problem { return :refused(problem) })
 }
 
-fn build_specimen(
-  sheet: Attempt<Sheet>,
-  columns: Columns,
-  name: Str,
-  dimensions: Dimensions,
-) -> Attempt<Specimen> {
+fn read_recording(sheet: Attempt<Sheet>, columns: Columns) -> Attempt<Frozen<Recording>> {
   match sheet {
     :refused(problem) => :refused(problem)
-    :ready(found) => {
-      recording = found.recording(columns) catch problem { return :refused(problem) }
-      :ready(Specimen { name, recording: Frozen.of(recording), dimensions })
-    }
+    :ready(found) =>
+      :ready(Frozen.of(found.recording(columns) catch problem { return :refused(problem) }))
   }
+}
+
+fn build_specimen(
+  attempt: Attempt<Frozen<Recording>>,
+  name: Str,
+  dimensions: Dimensions?,
+) -> Specimen? {
+  :ready(recording) = attempt else return none
+  Specimen { name, recording, dimensions: try dimensions }
 }
 
 // Older machines write Latin-1, and losing the µ from "µm" would make every strain wrong.

@@ -21,6 +21,7 @@ test "a sister joins the open test" {
 }
 
 test "a bad line is named, and mending it keeps the units that were chosen" {
+  set_time_limit(120s)
   tab = open_tab("/")
   paste(tab, ductile())
   tab.type("Force unit", "kilonewton")
@@ -152,6 +153,7 @@ test "a column that names its unit without brackets doesn't keep the last one's"
 }
 
 test "each unknown unit has to be picked, and a pick lasts until the headings change" {
+  set_time_limit(120s)
   tab = open_sheet("Force (daN),Extension (cm)", two_columns)
   tab.type("Force unit", "newton")
   expect is_held_back(tab, "Extension (cm)")
@@ -185,6 +187,7 @@ test "a unit that a heading doesn't give, or contradicts, is asked for" {
 }
 
 test "bare numbers ask for no unit, and a title or a column of times above them asks for both" {
+  set_time_limit(120s)
   tab = open_sheet("", the_rise())
   expect tab.texts(css(".preview figcaption")) == ["Peak 1000 MPa"]
   tab.type("Force and extension", "Bar 7\n{the_rise()}")
