@@ -1,10 +1,10 @@
 import json
 import test_tabs { BrowserTab, css, open_tab, wait }
 import ./rules/bench { Bench }
-import ./rules/fixtures { bowed, brittle, ductile, specimen_of }
+import ./rules/fixtures { bowed, brittle, ductile, specimen_of, straight_rise }
 import ./rules/specimen { Specimen }
 import ./views/helpers {
-  add_sister, enter, headline, open_and_paste, open_with, select, window_span,
+  add_sister, enter, headline, open_and_paste, open_judged, open_with, select, window_span,
 }
 import ./words/working { Step }
 
@@ -96,6 +96,16 @@ test "a second tab's change shows in the first, which can't undo it" {
 test "damaged saved work is reported" {
   tab = open_tab("/")
   tab.store(:local, "bench", `{"batches":[],"chosen":0}`)
+  tab.reload()
+  expect tab.has_text(css(".alert"), "couldn't be read") and tab.value("Diameter") == "10"
+}
+
+test "saved work whose pin ends beyond the readings is reported" {
+  tab = open_judged(specimen_of(straight_rise()))
+  tab.click("Pin this one")
+  pin = `"letter":"a","window":{"first":0,"last":`
+  damaged = (tab.stored(:local, "bench") else "").replace("{pin}10", "{pin}99")
+  tab.store(:local, "bench", damaged, is_heard: false)
   tab.reload()
   expect tab.has_text(css(".alert"), "couldn't be read") and tab.value("Diameter") == "10"
 }
