@@ -31,3 +31,26 @@ test "a bench reads back as it was saved" {
   bench.apply(:change_specimen(0, :exclude([4])))
   expect json.try_decode<Bench>(json.encode(bench)) == bench
 }
+
+test "whichever number is damaged, saved work is refused or else each pin can be recalled" {
+  var bench = two_batches()
+  bench.apply(:open_batch(1))
+  for at in 0..2 {
+    for change in [Change.pin, :set_window(window(2, 8)), :exclude([4]), :pin] {
+      bench.apply(:change_specimen(at, change))
+    }
+  }
+
+  saved = json.encode(bench)
+  places = List.filled_by(saved.size, at => at)
+  at = each(places.filter(at => saved[at].is_digit()))
+  damaged = "{saved[..at]}{each("-1", "0", "9", "13", "99")}{saved[at + 1..]}"
+  opened = json.try_decode<Bench>(damaged) else return
+  for specimen in opened.batches.flat_map(batch => batch.specimens) {
+    for pin in specimen.pins {
+      var recalled = copy specimen
+      recalled.apply(:recall(pin.letter))
+      expect recalled.matches(pin)
+    }
+  }
+}
