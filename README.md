@@ -2,7 +2,7 @@
 
 Two technicians can get different yield strengths from the same pull, because each picks a different stretch of the curve as straight. This page works a tensile test through from its raw readings, and shows whether the verdict depends on where you drew the line.
 
-It runs in the browser with no server, and saves your work there. All its tabs share that work, and the open specimen too. It's written in Stet, whose pages are experimental, and it has been tried only in Chromium.
+It runs in the browser with no server, and saves your work there. All its tabs share that work, and the open specimen too. If saved work can't be read, or has a window or a pin that ends beyond its readings, the page starts afresh and says so. It's written in Stet, whose pages are experimental, and it has been tried only in Chromium.
 
     stet run --watch    # serves it, and shows each change that you save
     stet test           # needs Node 22.15 or later, and Chromium
@@ -108,6 +108,7 @@ So the page misses a smaller jump, one that's spread over several readings, and 
 | A slipped gauge is pointed out. | Nothing. | That a jump planted on a generated pull gets one warning, and that yielding, a plateau, slack, slight noise and a change in the rate of logging aren't called slips. That a planted spike or dropout gets one, and the least slip, dropout and spike that do. |
 | Under any text, a column's unit is one that its heading gives without contradiction, or one that you picked. | Brackets in a cell over a column count, however high they stand, apart from those in a setting, and a lone pair over a column that has its own. The column gets a unit exactly when all that count spell it, or with no brackets one of its words does, and none of its words is another unit. That holds at the first guess and on each change of column. Bare numbers start at N and mm. A known unit in brackets on a line that doesn't split, and isn't a setting, holds back a column with no brackets. A sheet is taken only once both columns have a unit, and it's recorded in just those. | Splitting a line into cells, and telling a setting or a lone pair from headings. That an unknown unit on a line that doesn't split stops a guess too. Splitting a heading into words, and telling which are ratios, other units or written-out names. The guess of columns, and what the dialog does and shows. |
 | A specimen is added only with the dimensions that you left in the dialog. | It goes on the bench with the dimensions that the dialog hands over. | That those are what the fields show, in either units, and that a blank or refused one holds the specimen back. |
+| A pin never ends beyond its specimen's readings. | No edit or removal leaves such a pin on the bench. A specimen that's added is checked as the page runs. | That saved work with one is reported as unreadable, and that sound work from the first release still opens. |
 | Units and rounding never change a verdict. | The verdict's working has the same verdict, and the same finding on each limit, under any units and rounding. A typed limit or length is converted by its unit's true size, and an exact tie passes in either system. The compiler checks that the rules and the work can't read the display's settings (package.stet), and that their controls save nothing else. | That the page shows a hairline verdict unchanged, on the pins and in the map's count too. That a pull gets the same verdicts in any units that it's recorded in, and the same break and map in lbf as in kip. The digits shown, and the download. |
 | A verdict follows from the limits. | It's a pass exactly when there's a limit, and every limited figure exists, isn't doubtful and meets its limit. Those figures are the fit's slope, the crossing's stress and the highest reading that counts, so no yield is over the peak. A batch keeps its limits and offset as they were set, and a specimen its dimensions, window and pins. | That each control's change reaches the right specimen, and that the page judges it, its pins and its sisters by the current settings. |
 | The map can be trusted. | The knee follows its rule. A sample has as many levels of stress as fit in 120 readings, and every reading of the rise is within six levels of a sampled one before it. The map has every plausible window between the readings that it tries, once, and no other, each with the figures that choosing it would give. A verdict "survives" exactly when the map isn't sampled, there are such windows, and all of them agree. If the finding is that it survives, that no plausible window agrees or that none is plausible, no window at all shows otherwise. | That a sample's levels are fine enough, the words for each finding, how the windows are drawn, and which is suggested. |

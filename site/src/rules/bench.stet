@@ -18,6 +18,10 @@ pub data Batch is Json {
 
 pub type Bench { pub readonly batches: List<Batch>, pub readonly chosen: Size = 0 }
   where chosen < batches.size
+  // No pin ends beyond its specimen's readings. Saved work that breaks this is unreadable.
+  claim every batch in @batches {
+    every specimen in batch.specimens { specimen.pins_fit() }
+  }
 
 pub Bench is Json
 
@@ -31,7 +35,11 @@ pub type Edit =
   | set_offset(Offset)
   | set_strictness(Strictness)
 
-pub fn Bench.new(take batches: List<Batch>) -> Bench { Bench { batches } }
+pub fn Bench.new(take batches: List<Batch>) -> Bench {
+  require batches.all(batch => batch.specimens.all(specimen => specimen.pins_fit()))
+
+  Bench { batches }
+}
 
 pub fn Bench.batch(self) -> read Batch { @batches[@chosen] }
 
@@ -53,6 +61,7 @@ spec fn keeps_readings(before: [Batch], after: [Batch]) -> Bool {
 }
 
 pub fn Bench.apply(edit self, wanted: Edit) {
+  require if wanted is :add_batch(added) | :add_sister(added) { added.pins_fit() }
   claim keeps_readings(old @batches, @batches)
 
   // A new specimen goes on the bench just as it was pasted, and is opened.

@@ -89,6 +89,8 @@ pub fn Specimen.matches(self, pin: Pin) -> Bool {
   pin.window == @window and pin.excluded == @excluded
 }
 
+pub fn Specimen.pins_fit(self) -> Bool { @pins.all(pin => pin.window.last < @reading_count()) }
+
 // There's none if this interpretation is pinned already, or if the letters have run out.
 pub fn Specimen.next_pin(self) -> Pin? {
   if @pins.any(pin => @matches(pin)) { return none }
