@@ -35,7 +35,7 @@ Force can be in N, kN, kgf, lbf or kip, and extension in mm, µm or in.
 - Some words give no unit, but can contradict one: common units that the page doesn't take, such as daN, kg, cm and %, ratios such as N/mm², and names that are written out, such as "kilonewtons". Any other word outside brackets is passed over, even a factor, as in "Load N x10".
 - The last two lines above the readings are headings. So is any line higher up that splits into one cell for each column, if it has two pairs of brackets, or names both a force and an extension. Any other lone pair up there counts for its column, unless the last two lines give that column brackets of its own. So a setting or a remark can pass for a heading: "Load cell (kN),Instron" gives kN to a column that names no other unit, and holds back one that's headed "N".
 - Headings just above the readings that don't split into columns count as every column's, so you'll be asked for units. You're also asked about a column with no brackets, if a line that doesn't split has a known unit in brackets, or brackets where a unit would go, as in "Load (daN)".
-- Other lines give no unit. Those are titles, such as "Bar 7 (annealed)", and settings with a number, such as "Gauge length (in): 2".
+- Other lines give no unit, and contradict none. Those are titles, such as "Bar 7 (annealed)", and settings with a number, such as "Gauge length (in): 2".
 
 ## How it works things out
 
@@ -130,7 +130,7 @@ The proofs stop here:
 | drawing/ | The geometry of the chart, the map and the histogram |
 | state/, views/ | What the page remembers, and what it draws |
 
-It uses Stet's look, data table, undo, drafts, uploads, icons, dialog, toasts, tabs, popover, tooltips, shortcuts and range slider. These parts were left out:
+It uses Stet's look, data table, undo, editing, uploads, icons, dialog, toasts, tabs, popover, tooltips, shortcuts and range slider. These parts were left out:
 
 - extra/zoomable scales a picture along with its labels, and takes drags for panning. The chart needs fresh rulers, and its drags move the window.
 - extra/panes fills a parent of fixed size, where this page scrolls and reflows to one column.
