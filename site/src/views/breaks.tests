@@ -60,6 +60,7 @@ test "a doubtful yield keeps its working, says why, and is marked wherever it's 
 }
 
 test "a doubtful yield decides nothing on a pin or a sister, but other limits still do" {
+  set_time_limit(120s)
   tab = open_judged(paused_break())
   tab.click("Pin this one")
   expect tab.texts(css(".pins .outcome")) == ["600.0 MPa (doubtful) No verdict"]

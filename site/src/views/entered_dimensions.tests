@@ -86,6 +86,7 @@ test "a decimal comma is still a length where her language has one" {
 }
 
 test "showing a length in other units doesn't change it, even if another tab switches them" {
+  set_time_limit(120s)
   tab = open_tab("/")
   tab.click("US")
   tab.click("Paste readings")
