@@ -15,9 +15,10 @@ It runs in the browser with no server, and saves your work there. All its tabs s
 2. **Select a result** in the top row, to see its arithmetic and light the readings behind it.
 3. **Drag the gold window** by either end or by its middle, or use the slider under the chart. Escape abandons a drag, and Ctrl+Z undoes a change.
 4. **Read the map.** Each cell is a plausible window, colored by its verdict. Click one to try it.
-5. Exclude suspect readings, pin interpretations, overlay sister specimens, and download the working.
+5. **Measure the broken pieces**, if you have them, and enter that under the dimensions.
+6. Exclude suspect readings, pin interpretations, overlay sister specimens, and download the working.
 
-In the paste dialog, each dimension of the chosen section and the gauge length has to be a length from 1 µm to 100 m. While one is blank or refused, the dialog keeps what you typed, names the field, shows no preview and adds nothing. Outside it, a refused field goes back to what it was.
+In the paste dialog, each dimension of the chosen section and the gauge length has to be a length from 1 µm to 100 m. While one is blank or refused, the dialog keeps what you typed, names the field, shows no preview and adds nothing. Outside it, a refused field goes back to what it was. The broken pieces' fields take the same lengths, and can also be blank.
 
 ### What's read
 
@@ -44,8 +45,8 @@ Force can be in N, kN, kgf, lbf or kip, and extension in mm, µm or in.
 - Yield is the first place, from the window's start on, where the curve comes down onto the offset line. It's interpolated between two readings.
 - The curve ends at the break, where the final fall begins. That fall would cut any offset line, so it doesn't count as a yield.
 - One broken limit is a fail. Otherwise, a limit on a missing figure or a doubtful yield gives no verdict. A figure within one pascal of its limit meets it, so that a conversion can't settle an exact tie. A step's fall and a window's rise get the same allowance.
-- Sisters share their limits, offset and standard of plausibility. A pin keeps a window and its exclusions, and is judged by the current dimensions, offset and limits. A specimen can have eight.
-- An apparent slip in either direction, dropout or spike is pointed out, on the page and in the download. The warning changes no figure, and excludes nothing.
+- Sisters share their limits, offset and standard of plausibility. A pin keeps a window and its exclusions, and is judged by the current dimensions, broken pieces, offset and limits. A specimen can have eight.
+- An apparent slip in either direction, dropout or spike is pointed out, on the page and in the download. The warning excludes nothing and changes no figure, except that a slip or a spike leaves the curve with no elongation.
 
 A window is **plausible** if it has at least five readings, ends by the knee, and meets a row of this table. The knee is the 0.2% yield of the curve's steepest straight stretch, or else its peak, and its stress is that of the highest reading up to there. This is the page's own yardstick, and isn't from a testing standard.
 
@@ -95,6 +96,33 @@ A step is a **forward slip** if the curve rises about as steeply on both sides o
 - The step has to gain over 0.03% more strain than the gentler line accounts for, and so leave its reading over 4% of the peak under that line.
 
 So the page misses a smaller jump, one that's spread over several readings, and one that hasn't 4% of the peak's worth of steep rise on each side: at the very start, at the knee, or once the curve has bent over. Noise that comes near 0.03% of strain can hide a slip, or pass for one.
+
+### Elongation from the curve
+
+This is the permanent strain at the curve's last reading: its strain, less the slack, less its stress over the stiffness, and never under 0%. Each window, pin and sister has its own. There's none without a fitted line, or while that curve has a slip or a spike, even one that the warning only counts. A dropout doesn't matter.
+
+It's only a **lower bound**, marked "at least", if the curve has no break or the gauge had stopped. The gauge had stopped if the curve's last reading is one of three in a row with the same extension, counting readings after the break and skipping excluded ones.
+
+These can still mislead, and so give a wrong verdict. A final gauge length settles each of them.
+
+- A final unloading passes for a break, so a bar that never broke gets a plain figure, and can fail.
+- Crosshead travel passes for the gauge's extension, though it includes stretch from outside the gauge length.
+- A removed gauge that jitters or drifts isn't seen to have stopped, and nor is one that repeats its extension only once. Its figure is plain, and too low.
+- If the rule for the break misses all or part of a fall, the last reading is in that fall. A gauge that flew open then makes the figure too high, even as a lower bound.
+- A slip that the page misses is counted as stretch.
+- Excluding the readings just before the break ends the curve earlier, with a figure that's still plain.
+
+### The broken pieces
+
+These measurements belong to one specimen, and are saved and undone like its dimensions. Switching between round and flat clears the neck's.
+
+- With a final gauge length, the elongation is its gain as a percentage of the gauge length, marked "measured". That replaces the curve's figure in every window, and the working shows both.
+- **Reduction of area** is the area lost at the neck, as a percentage of the original area. It needs the final diameter, or both the final width and thickness, and never comes from the curve.
+- Pieces that are shorter than the gauge length, or a neck with more than the original area, stay as you entered them and give no figure. The curve's isn't used in its place. A change within a millionth of a percentage point, either way, is 0%.
+
+### Limits on ductility
+
+"Elongation at least" takes 0.01% to 1000%, and "Reduction at least" takes 0.01% to 100%. A figure within a millionth of a percentage point meets its limit. A lower bound that reaches its limit meets it, and one that falls short counts as a missing figure. While elongation has a limit, pins, sisters and the map's readout show it too.
 
 ## Its rules
 
