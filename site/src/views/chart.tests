@@ -38,3 +38,13 @@ test "guides mark the limits, and the reading that's being worked" {
   select(tab, :slack)
   expect tab.texts(css(".slack-band")) == ["← slack 0.05000%"]
 }
+
+test "a limit's label is rounded as other figures are, and has its unit" {
+  tab = open_with(ductile())
+  enter(tab, "Yield at least", "240")
+  expect tab.texts(css(".limit-line")) == ["Yield at least 240.0 MPa"]
+  tab.click("US")
+  expect tab.texts(css(".limit-line")) == ["Yield at least 34.81 ksi"]
+  tab.type("Rounding", "2")
+  expect tab.texts(css(".limit-line")) == ["Yield at least 35 ksi"]
+}

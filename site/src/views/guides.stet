@@ -14,7 +14,7 @@ pub view Guides(frame: Frame) {
       style.top="{frame.y(limit).round_to(2)}%"
     >
       <span class.under={criterion.is_minimum}>
-        "{criterion.label} {prefs.display.entry(:stress, limit)}"
+        "{criterion.label} {prefs.display.show(:stress, limit)}"
       </span>
     </div>
   }
