@@ -21,6 +21,14 @@ pub Section is Json
 
 pub data Dimensions is Json { section: Section, gauge_length: Millimeters }
 
+// What's been measured on the broken pieces: the final gauge length, and the size of the neck.
+pub data Pieces is Json {
+  gauge_length: Millimeters? = none,
+  diameter: Millimeters? = none,
+  width: Millimeters? = none,
+  thickness: Millimeters? = none,
+}
+
 // The stretch that's taken as straight. It names readings by index, and includes both ends.
 pub data FitWindow is Json { first: Size, last: Size } where first < last
 
@@ -37,14 +45,15 @@ pub table Letter | label: Str {
 
 pub Letter is Json
 
-// A pin keeps the judgment calls. Its figures follow the dimensions and the offset, as all others
-// do.
+// A pin keeps the judgment calls. Its figures follow the dimensions, the pieces and the offset, as
+// all others do.
 pub data Pin is Json { letter: Letter, window: FitWindow, excluded: Set<Int> }
 
 pub data Specimen is Json {
   name: Text,
   recording: Frozen<Recording>,
   dimensions: Dimensions,
+  pieces: Pieces = Pieces {},
   window: FitWindow = FitWindow { first: 0, last: 1 },
   excluded: Set<Int> = Set(),
   pins: List<Pin> = [],
@@ -56,6 +65,7 @@ pub data Specimen is Json {
 pub type Change =
   | set_window(FitWindow)
   | measure(Dimensions)
+  | measure_pieces(Pieces)
   | exclude(List<Int>)
   | restore(List<Int>)
   | overlay(Bool)
@@ -153,9 +163,26 @@ pub fn Specimen.apply(edit self, change: Change) {
       }
   }
 
+  // Measuring the pieces changes nothing else. Only a switch between round and flat changes them,
+  // and that clears just the neck.
+  claim match change {
+    :measure_pieces(pieces) => identical(self, Specimen { ..old self, pieces })
+    else => match (old @dimensions.section, @dimensions.section) {
+      (:round(_), :round(_)) | (:flat(_, _), :flat(_, _)) => @pieces == old @pieces
+      else => @pieces == Pieces { gauge_length: old @pieces.gauge_length }
+    }
+  }
+
   match change {
     :set_window(window) => @window = window
-    :measure(dimensions) => @dimensions = dimensions
+    :measure(dimensions) => {
+      if (dimensions.section is :round(_)) != (@dimensions.section is :round(_)) {
+        @pieces = Pieces { gauge_length: @pieces.gauge_length }
+      }
+
+      @dimensions = dimensions
+    }
+    :measure_pieces(pieces) => @pieces = pieces
     :exclude(indexes) => for index in indexes { @excluded.add(index) }
     :restore(indexes) => for index in indexes { @excluded.swap_remove(index) }
     :overlay(is_overlaid) => @is_overlaid = is_overlaid

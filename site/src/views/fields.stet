@@ -1,6 +1,6 @@
 // The controls that several panels share.
 import widgets/toasts
-import ../rules/specimen { Dimensions, Millimeters, Section }
+import ../rules/specimen { Dimensions, Millimeters, Pieces, Section }
 import ../state/prefs
 import ../words/display { Quantity, read_back }
 
@@ -33,18 +33,28 @@ pub fn refuse(label: Str, wanted: Str) {
   toasts.show("“{label}” needs {wanted}, so it's been left as it was.", kind: :warning)
 }
 
-view LengthField(label: Str, length: Millimeters, on.change: Millimeters) {
+view OptionalLengthField(label: Str, length: Millimeters?, on.change: Millimeters?) {
   <AmountField
     label={label}
     quantity={:length}
     amount={length}
     on.change={
-      if value is some(typed) and Millimeters.of(typed) is some(valid) {
+      if value is none {
+        on.change(none)
+      } else if value is some(typed) and Millimeters.of(typed) is some(valid) {
         on.change(valid)
       } else {
         refuse(label, valid_length)
       }
     }
+  />
+}
+
+view LengthField(label: Str, length: Millimeters, on.change: Millimeters) {
+  <OptionalLengthField
+    label={label}
+    length={length}
+    on.change={if value is some(valid) { on.change(valid) } else { refuse(label, valid_length) }}
   />
 }
 
@@ -92,6 +102,32 @@ pub view DimensionFields(dimensions: Dimensions, on.change: Dimensions) {
     length={dimensions.gauge_length}
     on.change={on.change(Dimensions { ..dimensions, gauge_length: value })}
   />
+}
+
+pub view PieceFields(pieces: Pieces, section: Section, on.change: Pieces) {
+  <OptionalLengthField
+    label="Final gauge length"
+    length={pieces.gauge_length}
+    on.change={on.change(Pieces { ..pieces, gauge_length: value })}
+  />
+  if section is :round(_) {
+    <OptionalLengthField
+      label="Final diameter"
+      length={pieces.diameter}
+      on.change={on.change(Pieces { ..pieces, diameter: value })}
+    />
+  } else {
+    <OptionalLengthField
+      label="Final width"
+      length={pieces.width}
+      on.change={on.change(Pieces { ..pieces, width: value })}
+    />
+    <OptionalLengthField
+      label="Final thickness"
+      length={pieces.thickness}
+      on.change={on.change(Pieces { ..pieces, thickness: value })}
+    />
+  }
 }
 
 pub view IconButton(label: Str, children: view(), ...button) {

@@ -3,7 +3,7 @@ import ../rules/interpretation { Offset }
 import ../rules/verdict { Criterion, Megapascals }
 import ../state/work
 import ../words/verdict_working { quantity_of }
-import ./fields { AmountField, DimensionFields, refuse }
+import ./fields { AmountField, DimensionFields, PieceFields, refuse }
 import ./pins { Pins }
 import ./specimens { Specimens }
 
@@ -15,6 +15,14 @@ pub view Setup() {
       <DimensionFields
         dimensions={work.specimen.dimensions}
         on.change={work.change(:measure(value))}
+      />
+    </section>
+    <section class="panel" aria-label="Broken pieces">
+      <h2>"Broken pieces"</h2>
+      <PieceFields
+        pieces={work.specimen.pieces}
+        section={work.specimen.dimensions.section}
+        on.change={work.change(:measure_pieces(value))}
       />
     </section>
     <Limits/>
