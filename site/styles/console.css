@@ -14,6 +14,7 @@
   --curve: #45d4ff;
   --fit: #ffc75a;
   --offset: #d79bff;
+  --ductility: #ffab7a;
   --pass: #35e0a6;
   --fail: #ff6a5f;
   --undecided: #a3b1e0;
@@ -48,7 +49,7 @@
 .console main {
   display: grid;
   grid-template:
-    "setup steps steps" auto
+    "steps steps steps" auto
     "setup chart opinion" auto
     "setup arithmetic opinion" minmax(218px, 1fr)
     "readings readings readings" auto / 262px minmax(0, 1.8fr) minmax(340px, 1fr);

@@ -2,10 +2,11 @@
 .step-stress, .step-strain, .step-peak { --ink: var(--curve); }
 .step-slack, .step-stiffness { --ink: var(--fit); }
 .step-offset_yield { --ink: var(--offset); }
+.step-reduction { --ink: var(--ductility); }
 
 .steps {
   display: grid;
-  grid-template-columns: repeat(7, minmax(0, 1fr));
+  grid-template-columns: repeat(8, minmax(0, 1fr));
   gap: 10px;
   width: auto;
   height: auto;
@@ -70,7 +71,6 @@
 
 @media (max-width: 799px) {
   .steps { grid-template-columns: repeat(4, minmax(0, 1fr)); gap: 5px; }
-  .steps > :last-child { grid-column: span 2; }
   .step { padding: 5px 7px; }
   .step-name { font-size: 11px; }
   .step-name::before, .step small { display: none; }

@@ -53,6 +53,15 @@ pub fn sound_pull() -> List<(F64, F64)> {
     + [(0.3, 410.0), (0.6, 420.0), (2.0, 440.0), (5.0, 450.0)]
 }
 
+// Its 18 readings rise at 200 GPa, yield at 413.6 MPa and peak at 500 MPa. It breaks after reading
+// 17, with a permanent strain of 20%.
+pub fn necked_pull() -> List<(F64, F64)> {
+  List.filled_by(11, at => (F64(at) / 50.0, F64(at) * 40.0)) + [
+    (0.3, 410.0), (0.6, 420.0), (5.0, 460.0), (12.0, 500.0), (18.0, 460.0), (20.21, 420.0),
+    (23.0, 0.0),
+  ]
+}
+
 // The gauge reads `jump` percent more, from the index `from` on.
 pub fn slipped(pull: [(F64, F64)], from: Int, jump: F64) -> List<(F64, F64)> {
   pull[..from] + pull[from..].map(((percent, stress)) => (percent + jump, stress))

@@ -6,8 +6,9 @@ import ./doubt { is_doubtful, is_in_doubt }
 import ./interpretation { Interpretation, Offset, interpret }
 import ./specimen { FitWindow }
 
-// A figure within one pascal of its limit meets it. Without this, an exact tie would be settled by
-// the last bit of a conversion, and so by the units that the limit happened to be typed in.
+// A figure within one pascal of its limit meets it, as does one within a millionth of a percentage
+// point. Without this, an exact tie would be settled by the last bit of a conversion, and so by the
+// units that the limit happened to be typed in.
 pub const tie = 1e-6
 
 pub type Megapascals = F64 where 0.001 <= it <= 1e7

@@ -2,6 +2,7 @@
 import json
 import test_tabs { BrowserTab, css, open_blank_tab, open_tab }
 import ../rules/bench { Batch, Bench }
+import ../rules/fixtures { specimen_of }
 import ../rules/specimen { FitWindow, Specimen }
 import ../rules/survey { with_suggested_window }
 import ../words/working { Step }
@@ -30,6 +31,11 @@ pub fn open_judged(specimen: Specimen) -> BrowserTab {
   tab = open_saved(Specimen { ..specimen, window: FitWindow { first: 0, last: 10 } })
   enter(tab, "Yield at least", "395")
   tab
+}
+
+// The same window, with no limit.
+pub fn open_pull(pull: [(F64, F64)]) -> BrowserTab {
+  open_saved(Specimen { ..specimen_of(pull), window: FitWindow { first: 0, last: 10 } })
 }
 
 fn open_saved(specimen: Specimen) -> BrowserTab {
@@ -62,6 +68,11 @@ pub fn select(tab: BrowserTab, step: Step) { tab.click(css(".step.step-{step.nam
 
 pub fn headline(tab: BrowserTab, step: Step) -> Text {
   tab.texts(css(".step.step-{step.name} strong"))[0]
+}
+
+// A result's headline and its caption.
+pub fn card(tab: BrowserTab, step: Step) -> List<Text> {
+  tab.texts(css(".step.step-{step.name} > *"))[1..]
 }
 
 pub fn figures(tab: BrowserTab) -> List<Text> {

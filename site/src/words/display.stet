@@ -10,6 +10,7 @@ pub table System | label: Str {
 pub System is Json
 
 // Each size is that of the unit shown, in the newtons, millimeters and megapascals of the rules.
+// They keep a strain as a ratio, and an elongation or a reduction of area in percent.
 pub table Quantity | metric: Str | metric_size: F64 | customary: Str | customary_size: F64 {
   force            | "N"         | 1.0              | "kip"          | 4448.2216152605
   length           | "mm"        | 1.0              | "in"           | 25.4
@@ -17,6 +18,7 @@ pub table Quantity | metric: Str | metric_size: F64 | customary: Str | customary
   stress           | "MPa"       | 1.0              | "ksi"          | 6.894757293168361
   stiffness        | "GPa"       | 1000.0           | "Msi"          | 6894.757293168361
   strain           | "%"         | 0.01             | "%"            | 0.01
+  percent          | "%"         | 1.0              | "%"            | 1.0
 }
 
 // A limit or a dimension that's typed in US units means the same as one in SI, going by the pound
@@ -74,8 +76,12 @@ pub fn Display.number(self, quantity: Quantity, value: F64) -> Text {
 }
 
 pub fn Display.show(self, quantity: Quantity, value: F64) -> Text {
-  space = if quantity == :strain { "" } else { " " }
-  "{@number(quantity, value)}{space}{@unit(quantity)}"
+  @with_unit(quantity, @number(quantity, value))
+}
+
+fn Display.with_unit(self, quantity: Quantity, number: Str) -> Text {
+  space = if quantity is :strain | :percent { "" } else { " " }
+  "{number}{space}{@unit(quantity)}"
 }
 
 pub fn Display.show_yield(self, figures: Figures) -> Text {
@@ -91,7 +97,7 @@ pub fn Display.entry(self, quantity: Quantity, value: F64) -> Text {
 }
 
 pub fn Display.show_entry(self, quantity: Quantity, value: F64) -> Text {
-  "{@entry(quantity, value)} {@unit(quantity)}"
+  @with_unit(quantity, @entry(quantity, value))
 }
 
 // Shows a figure and its limit with enough digits to see which is greater, since "240 is under 240"
@@ -106,7 +112,7 @@ pub fn Display.compare(self, quantity: Quantity, figure: F64, limit: F64) -> (Te
     bound = plain(limit / @unit_size(quantity), digits: max(finer.digits, entry_digits))
     apart = read_back(finer.number(quantity, figure)) - read_back(bound)
     if finer.digits == 12 or (apart != 0.0 and (apart < 0.0) == (figure < limit)) {
-      return (finer.show(quantity, figure), "{bound} {@unit(quantity)}")
+      return (finer.show(quantity, figure), @with_unit(quantity, bound))
     }
 
     finer.digits += 1

@@ -71,14 +71,14 @@ fn stress_sums(specimen: Specimen, point: Point, display: Display) -> List<Sum> 
   ]
 }
 
-fn area_sum(section: Section, display: Display) -> Sum {
+pub fn area_sum(section: Section, display: Display, name: Str = "Area", symbol: Str = "A") -> Sum {
   (formula, numbers) = match section {
-    :round(diameter) => ("A = π × d² ÷ 4", "π × ({display.show_entry(:length, diameter)})² ÷ 4")
+    :round(diameter) => ("π × d² ÷ 4", "π × ({display.show_entry(:length, diameter)})² ÷ 4")
     :flat(width, thickness) => (
-      "A = w × t",
+      "w × t",
       "{display.show_entry(:length, width)} × {display.show_entry(:length, thickness)}",
     )
   }
 
-  Sum("Area", formula, numbers, display.show(:area, section.area()))
+  Sum(name, "{symbol} = {formula}", numbers, display.show(:area, section.area()))
 }

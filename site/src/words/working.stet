@@ -6,6 +6,7 @@ import ../rules/verdict { Limits, Verdict }
 import ./display { Display }
 import ./line_working
 import ./reading_working
+import ./reduction_working
 import ./verdict_working
 
 pub table Step | label: Str {
@@ -15,6 +16,7 @@ pub table Step | label: Str {
   stiffness    | "Stiffness"
   offset_yield | "Offset yield"
   peak         | "Peak strength"
+  reduction | "Reduction of area"
   verdict      | "Verdict"
 }
 
@@ -52,6 +54,7 @@ pub fn work_out(step: Step, subject: Subject, display: Display) -> Working {
     :stiffness => line_working.stiffness(subject, display)
     :offset_yield => line_working.offset_yield(subject, display)
     :peak => reading_working.peak(subject, display)
+    :reduction => reduction_working.reduction(subject, display)
     :verdict => verdict_working.against_limits(subject, display)
   }
 }
