@@ -63,5 +63,10 @@ pub fn Fit.new(points: [Point]) -> Fit fails NoFit {
 // The strain at which the line has no stress, which the slack correction takes as the true zero.
 pub fn Fit.slack(self) -> F64 { @mean_strain - @mean_stress / @stiffness }
 
+// What would be left of a reading's strain, less the slack, if it were unloaded at this slope.
+pub fn Fit.permanent_strain(self, point: Point) -> F64 {
+  point.strain - @slack() - point.stress / @stiffness
+}
+
 // R², which is 1 for readings that lie exactly on the line.
 pub fn Fit.straightness(self) -> F64 { @stiffness * @products / @stress_squares }

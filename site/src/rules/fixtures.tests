@@ -67,6 +67,11 @@ pub fn slipped(pull: [(F64, F64)], from: Int, jump: F64) -> List<(F64, F64)> {
   pull[..from] + pull[from..].map(((percent, stress)) => (percent + jump, stress))
 }
 
+// The gauge stays as it was at the index `from`.
+pub fn stalled(pull: [(F64, F64)], from: Int) -> List<(F64, F64)> {
+  pull[..from] + pull[from..].map(((_, stress)) => (pull[from].0, stress))
+}
+
 // Its plausible windows are 0 to 4, 0 to 5 and 1 to 5. Python's statistics module puts their
 // yields at 566.67, 568.09 and 568.37 MPa.
 pub fn bowed() -> Specimen {

@@ -110,7 +110,7 @@ fn explain_doubt(subject: Subject, crossing: Crossing) -> Text {
 
 fn missed_yield(subject: Subject, fit: Fit, line: Line, display: Display) -> Working {
   last = subject.curve.points.last() else panic("a fit has readings")
-  lasting = display.show(:strain, last.strain - fit.slack() - last.stress / fit.stiffness)
+  lasting = display.show(:strain, fit.permanent_strain(last))
   corrected =
     "{display.show(:strain, last.strain)} − {bracketed(display.show(:strain, fit.slack()))}"
   elastic = "{display.show(:stress, last.stress)} ÷ {display.show(:stiffness, fit.stiffness)}"
