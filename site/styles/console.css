@@ -35,6 +35,7 @@
 .curve { --ink: var(--curve); }
 .fit { --ink: var(--fit); }
 .offset { --ink: var(--offset); }
+.unloading { --ink: var(--ductility); }
 .sister-0 { --ink: #7f9dff; }
 .sister-1 { --ink: #c3e86b; }
 .sister-2 { --ink: #ff94c8; }

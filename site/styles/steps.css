@@ -2,11 +2,11 @@
 .step-stress, .step-strain, .step-peak { --ink: var(--curve); }
 .step-slack, .step-stiffness { --ink: var(--fit); }
 .step-offset_yield { --ink: var(--offset); }
-.step-reduction { --ink: var(--ductility); }
+.step-elongation, .step-reduction { --ink: var(--ductility); }
 
 .steps {
   display: grid;
-  grid-template-columns: repeat(8, minmax(0, 1fr));
+  grid-template-columns: repeat(9, minmax(0, 1fr));
   gap: 10px;
   width: auto;
   height: auto;
@@ -47,6 +47,7 @@
 
 .step small { overflow: hidden; color: var(--dim); font-size: 11.5px; font-weight: 400; text-overflow: ellipsis; }
 .step .doubt { color: var(--fit); font-weight: 600; }
+.step .basis { color: var(--ink); font-weight: 600; }
 
 [aria-selected="true"] > .step {
   border-color: var(--ink);
@@ -70,12 +71,12 @@
 }
 
 @media (max-width: 799px) {
-  .steps { grid-template-columns: repeat(4, minmax(0, 1fr)); gap: 5px; }
+  .steps { grid-template-columns: repeat(3, minmax(0, 1fr)); gap: 5px; }
   .step { padding: 5px 7px; }
   .step-name { font-size: 11px; }
   .step-name::before, .step small { display: none; }
 
-  /* This caption has to stay. It sits on the card's edge, so the row keeps its height. */
+  /* These captions have to stay. They sit on the card's edge, so the row keeps its height. */
   .step { position: relative; }
-  .step .doubt { display: block; position: absolute; bottom: -6px; left: 4px; padding-inline: 3px; border-radius: 4px; background: var(--panel); line-height: 1.1; }
+  .step :is(.doubt, .basis) { display: block; position: absolute; bottom: -6px; left: 4px; padding-inline: 3px; border-radius: 4px; background: var(--panel); line-height: 1.1; }
 }

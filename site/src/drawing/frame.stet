@@ -104,3 +104,8 @@ pub fn Frame.line(self, line: Line) -> Text {
   if not (low < high) { return "" }
   "M{@place(line.strain_at(low), low)}L{@place(line.strain_at(high), high)}"
 }
+
+// The line from a reading down to zero stress, at this slope.
+pub fn Frame.unloading(self, from: Point, stiffness: F64) -> Text {
+  "M{@place(from.strain, from.stress)}L{@place(from.strain - from.stress / stiffness, 0.0)}"
+}

@@ -34,6 +34,7 @@ pub live frame = if @zoom == :knee { @knee_frame } else { @whole_frame }
 pub live subject = Subject {
   specimen: work.specimen,
   curve: work.curve,
+  ductility: work.ductility,
   window: work.window,
   offset: work.offset,
   interpretation: work.interpretation,

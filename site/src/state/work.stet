@@ -3,6 +3,7 @@ import storage
 import extra/undo
 import ../rules/bench { Bench, Edit }
 import ../rules/curve { Curve }
+import ../rules/ductility { Ductility }
 import ../rules/interpretation { interpret }
 import ../rules/specimen { Change, FitWindow }
 import ../rules/survey { Survey }
@@ -26,6 +27,7 @@ pub live specimen = @batch.specimen()
 pub live offset = @batch.offset
 pub live limits = @batch.limits
 pub live curve = Curve(@specimen)
+pub live ductility = Ductility(@specimen, @curve)
 pub live window = @dragged else @specimen.window
 pub live interpretation = interpret(@curve, @window, @offset)
 pub live slack = @interpretation.slack()

@@ -101,6 +101,12 @@ view Traces(frame: Frame) {
       <Glow class="fit" path={frame.line(Line { ..line, foot: work.slack })}/>
       <Glow class="offset" path={frame.line(line)}/>
     }
+    if focus.step == :elongation
+        and work.ductility.ending is not :disturbed(_)
+        and work.interpretation.fit() is some(fit)
+        and work.curve.points.last() is some(last) {
+      <Glow class="unloading" path={frame.unloading(last, fit.stiffness)}/>
+    }
     <path class="dots fit" d={frame.dots(work.curve.within(work.window))}/>
     lit = frame.dots(focus.working.readings)
     <path class="dots lit-halo" d={lit}/>

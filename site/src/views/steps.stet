@@ -6,6 +6,9 @@ import ../words/working { Step }
 import ./readings { ExcludeButton }
 
 pub view Steps() {
+  live is_marked = work.ductility.elongation(work.curve, work.interpretation.fit()) is some(found)
+    and found.basis != :at_the_break
+
   <tabs.Tabs
     id="steps"
     class="steps is-{work.own_verdict.name}"
@@ -22,7 +25,10 @@ pub view Steps() {
       <span class="step step-{step.name}">
         <span class="step-name">{step.label}</span>
         <strong style.--characters={working.headline.char_count()}>{working.headline}</strong>
-        <small class.doubt={step == :offset_yield and work.figures.is_yield_doubtful}>
+        <small
+          class.doubt={step == :offset_yield and work.figures.is_yield_doubtful}
+          class.basis={step == :elongation and @is_marked}
+        >
           {working.caption}
         </small>
       </span>

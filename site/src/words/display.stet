@@ -1,5 +1,6 @@
 // How numbers are shown. This is the only place where a figure is converted or rounded.
 import json { Json }
+import ../rules/ductility { Basis, Elongation }
 import ../rules/verdict { Criterion, Figures, Megapascals, tie }
 
 pub table System | label: Str {
@@ -87,6 +88,18 @@ fn Display.with_unit(self, quantity: Quantity, number: Str) -> Text {
 pub fn Display.show_yield(self, figures: Figures) -> Text {
   strength = @show(:stress, figures.yield_strength else return "No yield")
   if figures.is_yield_doubtful { "{strength} (doubtful)" } else { strength }
+}
+
+pub fn Display.show_elongation(self, elongation: Elongation) -> Text {
+  marked(@show(:percent, elongation.percent), elongation.basis)
+}
+
+fn marked(elongation: Str, basis: Basis) -> Text {
+  match basis {
+    :at_the_break => elongation
+    :lower_bound => "at least {elongation}"
+    :measured => "{elongation} (measured)"
+  }
 }
 
 pub fn Display.ratio(self, value: F64) -> Text { significant(value, @digits) }

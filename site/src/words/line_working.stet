@@ -110,10 +110,7 @@ fn explain_doubt(subject: Subject, crossing: Crossing) -> Text {
 
 fn missed_yield(subject: Subject, fit: Fit, line: Line, display: Display) -> Working {
   last = subject.curve.points.last() else panic("a fit has readings")
-  lasting = display.show(:strain, fit.permanent_strain(last))
-  corrected =
-    "{display.show(:strain, last.strain)} − {bracketed(display.show(:strain, fit.slack()))}"
-  elastic = "{display.show(:stress, last.stress)} ÷ {display.show(:stiffness, fit.stiffness)}"
+  lasting = permanent(fit, last, display)
   (ending, moral) = if subject.curve.after_break.is_empty() {
     ("The readings stop at", "A yield isn't guessed from beyond them.")
   } else {
@@ -124,14 +121,22 @@ fn missed_yield(subject: Subject, fit: Fit, line: Line, display: Display) -> Wor
     headline: "No yield",
     caption: "the line misses",
     story: "The offset line never meets the curve. {ending} reading {last.index + 1}, with a "
-      + "permanent strain of {lasting}, short of the {plain(subject.offset)}% offset. {moral}",
+      + "permanent strain of {lasting.answer}, short of the {plain(subject.offset)}% offset. {moral}",
     sums: [
       foot(subject, fit, line, display),
       gap("g = σ − E(ε − f)", last, line, display),
-      Sum("Permanent", "ε − ε₀ − σ ÷ E", "{corrected} − {elastic}", lasting),
+      lasting,
     ],
     readings: [last],
   }
+}
+
+pub fn permanent(fit: Fit, point: Point, display: Display) -> Sum {
+  lasting = display.show(:strain, fit.permanent_strain(point))
+  corrected =
+    "{display.show(:strain, point.strain)} − {bracketed(display.show(:strain, fit.slack()))}"
+  elastic = "{display.show(:stress, point.stress)} ÷ {display.show(:stiffness, fit.stiffness)}"
+  Sum("Permanent", "ε − ε₀ − σ ÷ E", "{corrected} − {elastic}", lasting)
 }
 
 fn unfitted(headline: Str, subject: Subject) -> Working {
@@ -144,7 +149,7 @@ fn unfitted(headline: Str, subject: Subject) -> Working {
   }
 }
 
-table describe(reason: NoFit) -> Str {
+pub table describe(reason: NoFit) -> Str {
   :too_few_readings   => "the window has fewer than two readings that count"
   :strain_is_constant => "the extension doesn't change inside the window"
   :not_rising         => "stress doesn't rise with strain inside the window"

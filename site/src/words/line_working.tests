@@ -1,4 +1,5 @@
 import ../rules/curve { Curve }
+import ../rules/ductility { Ductility }
 import ../rules/fixtures { continued, sound_pull, specimen_of, straight_rise, window }
 import ../rules/interpretation { interpret }
 
@@ -9,6 +10,7 @@ fn yield_of(pull: [(F64, F64)]) -> Working {
   subject = Subject {
     specimen,
     curve,
+    ductility: Ductility(specimen, curve),
     window: fitted,
     offset: 0.2,
     interpretation,

@@ -74,10 +74,8 @@ fn stress_sums(specimen: Specimen, point: Point, display: Display) -> List<Sum> 
 pub fn area_sum(section: Section, display: Display, name: Str = "Area", symbol: Str = "A") -> Sum {
   (formula, numbers) = match section {
     :round(diameter) => ("π × d² ÷ 4", "π × ({display.show_entry(:length, diameter)})² ÷ 4")
-    :flat(width, thickness) => (
-      "w × t",
-      "{display.show_entry(:length, width)} × {display.show_entry(:length, thickness)}",
-    )
+    :flat(width, thickness) =>
+      ("w × t", "{display.show_entry(:length, width)} × {display.show_entry(:length, thickness)}")
   }
 
   Sum(name, "{symbol} = {formula}", numbers, display.show(:area, section.area()))

@@ -1,9 +1,11 @@
 // Each result, with the arithmetic and the readings behind it.
 import ../rules/curve { Curve, Point }
+import ../rules/ductility { Ductility }
 import ../rules/interpretation { Interpretation }
 import ../rules/specimen { FitWindow, Specimen }
 import ../rules/verdict { Limits, Verdict }
 import ./display { Display }
+import ./elongation_working
 import ./line_working
 import ./reading_working
 import ./reduction_working
@@ -16,7 +18,8 @@ pub table Step | label: Str {
   stiffness    | "Stiffness"
   offset_yield | "Offset yield"
   peak         | "Peak strength"
-  reduction | "Reduction of area"
+  elongation   | "Elongation"
+  reduction    | "Reduction of area"
   verdict      | "Verdict"
 }
 
@@ -24,6 +27,7 @@ pub table Step | label: Str {
 pub data Subject {
   specimen: Specimen,
   curve: Curve,
+  ductility: Ductility,
   window: FitWindow,
   offset: F64,
   interpretation: Interpretation,
@@ -54,6 +58,7 @@ pub fn work_out(step: Step, subject: Subject, display: Display) -> Working {
     :stiffness => line_working.stiffness(subject, display)
     :offset_yield => line_working.offset_yield(subject, display)
     :peak => reading_working.peak(subject, display)
+    :elongation => elongation_working.elongation(subject, display)
     :reduction => reduction_working.reduction(subject, display)
     :verdict => verdict_working.against_limits(subject, display)
   }
