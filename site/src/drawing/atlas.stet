@@ -43,12 +43,14 @@ pub fn Atlas.layers(self, survey: Survey, limits: Limits) -> List<Layer> {
   paths.map((color, path) => Layer { verdict: color.0, shade: color.1, path })
 }
 
-// How far the figures are from their nearest limit, as a share of it. The peak is left out, since
-// it's the same for every window.
+// How far the figures are from their nearest limit, as a share of it. Those that are the same for
+// every window are left out.
 fn margin(figures: Figures, limits: Limits) -> F64? {
   var margins = List<F64>()
   for criterion, limit in limits {
-    if criterion != :least_peak and figures.tested_by(criterion) is some(figure) {
+    is_fixed = criterion is :least_peak | :least_reduction
+      or (criterion == :least_elongation and figures.elongation?.basis is some(:measured))
+    if not is_fixed and figures.tested_by(criterion, limit) is some(figure) {
       margins.push((figure / limit - 1.0).abs())
     }
   }

@@ -3,7 +3,7 @@ import json { Json }
 import ./interpretation { Offset, usual_offset }
 import ./plausible { Strictness }
 import ./specimen { Change, Specimen }
-import ./verdict { Criterion, Limits, Megapascals }
+import ./verdict { Criterion, Limit, Limits }
 
 // Sister specimens, which are held to the same limits. `chosen` is the one that's being worked on.
 pub data Batch is Json {
@@ -22,6 +22,10 @@ pub type Bench { pub readonly batches: List<Batch>, pub readonly chosen: Size = 
   claim every batch in @batches {
     every specimen in batch.specimens { specimen.pins_fit() }
   }
+  // So is saved work with a limit that its field would refuse.
+  claim every batch in @batches {
+    every criterion, limit in batch.limits { criterion.takes(limit) }
+  }
 
 pub Bench is Json
 
@@ -31,12 +35,13 @@ pub type Edit =
   | add_batch(Specimen)
   | add_sister(Specimen)
   | change_specimen(Size, Change)
-  | set_limit(Criterion, Megapascals?)
+  | set_limit(Criterion, Limit?)
   | set_offset(Offset)
   | set_strictness(Strictness)
 
 pub fn Bench.new(take batches: List<Batch>) -> Bench {
   require batches.all(batch => batch.specimens.all(specimen => specimen.pins_fit()))
+  require batches.all(batch => batch.limits.all((criterion, limit) => criterion.takes(limit)))
 
   Bench { batches }
 }
@@ -62,6 +67,7 @@ spec fn keeps_readings(before: [Batch], after: [Batch]) -> Bool {
 
 pub fn Bench.apply(edit self, wanted: Edit) {
   require if wanted is :add_batch(added) | :add_sister(added) { added.pins_fit() }
+  require if wanted is :set_limit(criterion, some(limit)) { criterion.takes(limit) }
   claim keeps_readings(old @batches, @batches)
 
   // A new specimen goes on the bench just as it was pasted, and is opened.

@@ -54,3 +54,11 @@ test "whichever number is damaged, saved work is refused or else each pin can be
     }
   }
 }
+
+test "saved work with a reduction limit of over 100% is refused" {
+  var bench = two_batches()
+  bench.apply(:set_limit(:least_reduction, 100.0))
+  saved = json.encode(bench)
+  expect json.try_decode<Bench>(saved) == bench
+  expect json.try_decode<Bench>(saved.replace(`reduction",100`, `reduction",101`)) is none
+}

@@ -1,5 +1,6 @@
 // Works the test out again for every plausible window, to see whether they agree on the verdict.
 import ./curve { Curve, Point }
+import ./ductility { Ductility }
 import ./fit { Fit }
 import ./interpretation { Offset, interpret, usual_offset }
 import ./plausible { Standard, Strictness, is_plausible }
@@ -72,10 +73,15 @@ spec fn has_no_repeats(trials: [Trial]) -> Bool {
   }
 }
 
-pub fn Survey.new(curve: Curve, offset: Offset, strictness: Strictness) -> Survey {
+pub fn Survey.new(
+  curve: Curve,
+  ductility: Ductility,
+  offset: Offset,
+  strictness: Strictness,
+) -> Survey {
   // The map promises just the figures that choosing the window would give.
   claim every trial in result.trials {
-    identical(trial.figures, Figures(curve, interpret(curve, trial.window, offset)))
+    identical(trial.figures, Figures(curve, ductility, interpret(curve, trial.window, offset)))
   }
 
   // Every plausible window between two of the ends is on the map, just once, and no other is.
@@ -99,12 +105,23 @@ pub fn Survey.new(curve: Curve, offset: Offset, strictness: Strictness) -> Surve
   standard = Standard(rise, strictness)
   is_sampled = rise.size > most_ends
   ends: List<Point> = if is_sampled { sample_ends(rise) } else { rise }
-  Survey { standard, trials: try_windows(curve, offset, standard, ends), ends, is_sampled }
+  Survey {
+    standard,
+    trials: try_windows(curve, ductility, offset, standard, ends),
+    ends,
+    is_sampled,
+  }
 }
 
-fn try_windows(curve: Curve, offset: Offset, standard: Standard, ends: [Point]) -> List<Trial> {
+fn try_windows(
+  curve: Curve,
+  ductility: Ductility,
+  offset: Offset,
+  standard: Standard,
+  ends: [Point],
+) -> List<Trial> {
   claim every trial in result {
-    identical(trial.figures, Figures(curve, interpret(curve, trial.window, offset)))
+    identical(trial.figures, Figures(curve, ductility, interpret(curve, trial.window, offset)))
   }
 
   claim misses_none(result, curve, standard, ends, (0, ends.size))
@@ -121,7 +138,7 @@ fn try_windows(curve: Curve, offset: Offset, standard: Standard, ends: [Point]) 
       interpretation = interpret(curve, window, offset)
       fit = interpretation.fit() else continue
       if standard.objection(curve.within(window), fit) is not none { continue }
-      figures = Figures(curve, interpretation)
+      figures = Figures(curve, ductility, interpretation)
       trials.push(Trial { column, row, window, figures, doubt: doubt(fit) })
     }
   }
@@ -204,23 +221,26 @@ pub proof fn standings_are_unanimous(survey: Survey, limits: Limits, verdict: Ve
 // ends on an excluded reading.
 pub proof fn no_window_belies_the_standing(
   curve: Curve,
+  ductility: Ductility,
   offset: Offset,
   strictness: Strictness,
   limits: Limits,
   verdict: Verdict,
   other: FitWindow,
 ) {
-  claim if Survey(curve, offset, strictness) returns survey
+  claim if Survey(curve, ductility, offset, strictness) returns survey
       and is_plausible_between(curve, survey.standard, other.first, other.last) {
     match survey.tally(limits).standing(verdict) {
-      :survives => judge(Figures(curve, interpret(curve, other, offset)), limits) == verdict
-      :overruled => judge(Figures(curve, interpret(curve, other, offset)), limits) != verdict
+      :survives =>
+        judge(Figures(curve, ductility, interpret(curve, other, offset)), limits) == verdict
+      :overruled =>
+        judge(Figures(curve, ductility, interpret(curve, other, offset)), limits) != verdict
       :unopposed => false
       else => true
     }
   }
 
-  if Survey(curve, offset, strictness) returns survey
+  if Survey(curve, ductility, offset, strictness) returns survey
       and not survey.is_sampled
       and is_plausible_between(curve, survey.standard, other.first, other.last) {
     standings_are_unanimous(survey, limits, verdict)
@@ -243,6 +263,8 @@ pub fn with_suggested_window(take specimen: Specimen) -> Specimen {
   claim identical(result.recording, specimen.recording)
   claim result.dimensions == specimen.dimensions and identical(result.excluded, specimen.excluded)
 
-  window = Survey(Curve(specimen), usual_offset, :usual).suggestion() else specimen.window
+  curve = Curve(specimen)
+  survey = Survey(curve, Ductility(specimen, curve), usual_offset, :usual)
+  window = survey.suggestion() else specimen.window
   Specimen { ..specimen, window }
 }

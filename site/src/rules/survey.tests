@@ -1,4 +1,6 @@
-import ./fixtures { brittle, continued, ductile, indexes, specimen_of, window }
+import ./fixtures {
+  brittle, continued, ductile, figures_of, indexes, specimen_of, survey_of, window,
+}
 import ./plausible { Objection }
 import ./specimen { Reading, Recording }
 import ./units { ForceUnit }
@@ -19,7 +21,7 @@ test "the rise ends at the knee, or at the peak if there's no knee" {
 }
 
 test "the plausible windows are those of five or more readings on the straight part" {
-  survey = Survey(Curve(ductile()), 0.2, :usual)
+  survey = survey_of(ductile(), 0.2, :usual)
   expect survey.trials.map(trial => trial.window)
     == [window(1, 5), window(1, 6), window(2, 6), window(1, 7), window(2, 7), window(3, 7)]
 }
@@ -33,13 +35,13 @@ test "each kind of implausible window is named" {
 }
 
 test "no window ends on an excluded reading" {
-  survey = Survey(Curve(Specimen { ..ductile(), excluded: Set.of([2]) }), 0.2, :usual)
+  survey = survey_of(Specimen { ..ductile(), excluded: Set.of([2]) }, 0.2, :usual)
   expect indexes(survey.ends) == [0, 1, 3, 4, 5, 6, 7, 8]
 }
 
 test "a long rise is sampled" {
-  expect not Survey(Curve(ramp(120)), 0.2, :usual).is_sampled
-  survey = Survey(Curve(ramp(239)), 0.2, :usual)
+  expect not survey_of(ramp(120), 0.2, :usual).is_sampled
+  survey = survey_of(ramp(239), 0.2, :usual)
   expect survey.is_sampled and indexes(survey.ends) == List.filled_by(120, i => Int(i) * 2)
 }
 
@@ -50,7 +52,7 @@ test "the sample has windows on the rise that follows a preload" {
     pull = continued(pull, 100, step)
   }
 
-  trials = Survey(Curve(specimen_of(pull)), 0.2, :usual).trials
+  trials = survey_of(specimen_of(pull), 0.2, :usual).trials
   expect trials.any(trial => 200 <= trial.window.first and trial.window.last <= 300)
 }
 
@@ -70,7 +72,7 @@ test "however the load goes up and down, each reading is near one that the map t
   }
 
   curve = Curve(specimen_of(pull))
-  ends = Survey(curve, 0.2, :usual).ends
+  ends = survey_of(specimen_of(pull), 0.2, :usual).ends
   expect ends.size <= 120
   for point in curve.points {
     // The shortest plausible window rises by 60 MPa.
@@ -81,7 +83,7 @@ test "however the load goes up and down, each reading is near one that the map t
 
 test "the suggestion avoids a reading that's slightly off" {
   pairs = List.filled_by(8, i => (F64(i) / 10.0, F64(i) * 100.0 + (if i == 2 { 3.0 } else { 0.0 })))
-  expect Survey(Curve(specimen_of(pairs)), 0.2, :usual).suggestion() == window(3, 7)
+  expect survey_of(specimen_of(pairs), 0.2, :usual).suggestion() == window(3, 7)
 }
 
 test "one dissenter contests a verdict" {
@@ -92,28 +94,25 @@ test "one dissenter contests a verdict" {
 
 test "nonsense gives finite figures, and no yield over the peak" (more: List<(i8, i8)>) {
   pairs: List<(F64, F64)> = [(0.0, 0.0), (0.1, 1.0)]
-  curve = Curve(specimen_of(pairs + more.map(((x, y)) => (F64(x) / 10.0, F64(y)))))
-  chosen = Survey(curve, 0.2, :lenient).suggestion() else return
-  figures = Figures(curve, interpret(curve, chosen, 0.2))
+  specimen = specimen_of(pairs + more.map(((x, y)) => (F64(x) / 10.0, F64(y))))
+  chosen = survey_of(specimen, 0.2, :lenient).suggestion() else return
+  figures = figures_of(specimen, chosen)
   if figures.yield_strength is some(strength) {
     expect strength.is_finite() and figures.peak is some(peak) and strength <= peak
   }
 }
 
 // The same pull, given as pairs of millimeters and pounds, recorded in lbf and in kip.
-fn in_both_units(pull: [(F64, F64)]) -> List<Curve> {
+fn in_both_units(pull: [(F64, F64)]) -> List<Specimen> {
   [(ForceUnit.pound, 1.0), (ForceUnit.kip, 1000.0)].map(((force_unit, size)) => {
     readings = pull.map(((extension, pounds)) => Reading { force: pounds / size, extension })
-    Curve(Specimen {
-      ..specimen_of(pull),
-      recording: Frozen.of(Recording { readings, force_unit }),
-    })
+    Specimen { ..specimen_of(pull), recording: Frozen.of(Recording { readings, force_unit }) }
   })
 }
 
 test "a step that loses just 10% of the peak isn't a break, in lbf or in kip" {
-  for curve in in_both_units(continued([(0.0, 0.0)], 10, (0.05, 210.0)) + [(0.9, 1890.0)]) {
-    expect interpret(curve, window(0, 10), 0.2) is :yields(_, _, _)
+  for specimen in in_both_units(continued([(0.0, 0.0)], 10, (0.05, 210.0)) + [(0.9, 1890.0)]) {
+    expect interpret(Curve(specimen), window(0, 10), 0.2) is :yields(_, _, _)
   }
 }
 
@@ -125,10 +124,11 @@ test "a pull in even steps, which is full of ties, has one break and one map in 
   set_time_limit(120s)
   (count, pounds) = (each(10, 20, 40), F64(step))
   rise = List.filled_by(count + 1, at => (F64(at) * (0.01 + 0.0001 * F64(at)), F64(at) * pounds))
-  curves = in_both_units(continued(rise, 1, (0.5, -pounds * F64(count / 10))))
-  expect curves[0].points.size == curves[1].points.size
+  both = in_both_units(continued(rise, 1, (0.5, -pounds * F64(count / 10))))
+  expect Curve(both[0]).points.size == Curve(both[1]).points.size
   strictness = each(Strictness.all)
-  maps = curves.map(curve => Survey(curve, 0.2, strictness).trials.map(trial => trial.window))
+  maps =
+    both.map(specimen => survey_of(specimen, 0.2, strictness).trials.map(trial => trial.window))
   expect maps[0] == maps[1]
 }
 
@@ -137,6 +137,6 @@ test "a long pull in even steps has one knee and one sample in any unit" (step: 
     (F64(at) * (0.001 + 1e-7 * F64(bend) * F64(at)), F64(at * step))
   })
 
-  samples = in_both_units(rise).map(curve => indexes(sample_ends(find_rise(curve))))
+  samples = in_both_units(rise).map(specimen => indexes(sample_ends(find_rise(Curve(specimen)))))
   expect samples[0] == samples[1]
 }

@@ -1,8 +1,10 @@
-// Holds the figures against the technician's limits. Everything here is in unrounded megapascals,
-// and no rule imports the display's settings, so neither units nor rounding can reach a verdict.
+// Holds the figures against the technician's limits. Everything here is in unrounded megapascals or
+// percent, and no rule imports the display's settings, so neither units nor rounding can reach a
+// verdict.
 import json { Json }
 import ./curve { Curve }
 import ./doubt { is_doubtful, is_in_doubt }
+import ./ductility { Ductility, Elongation }
 import ./interpretation { Interpretation, Offset, interpret }
 import ./specimen { FitWindow }
 
@@ -11,18 +13,29 @@ import ./specimen { FitWindow }
 // units that the limit happened to be typed in.
 pub const tie = 1e-6
 
-pub type Megapascals = F64 where 0.001 <= it <= 1e7
+// A limit on ductility is in percent, and any other is in megapascals.
+pub type Limit = F64 where 0.001 <= it <= 1e7
 
-pub table Criterion | label: Str           | is_minimum: Bool {
-  least_yield       | "Yield at least"     | true
-  most_yield        | "Yield at most"      | false
-  least_peak        | "Peak at least"      | true
-  least_stiffness   | "Stiffness at least" | true
+pub table Criterion | label: Str            | is_minimum: Bool {
+  least_yield       | "Yield at least"      | true
+  most_yield        | "Yield at most"       | false
+  least_peak        | "Peak at least"       | true
+  least_stiffness   | "Stiffness at least"  | true
+  least_elongation  | "Elongation at least" | true
+  least_reduction   | "Reduction at least"  | true
 }
 
 pub Criterion is Json
 
-pub type Limits = Map<Criterion, Megapascals>
+pub fn Criterion.takes(self, limit: Limit) -> Bool {
+  match self {
+    :least_elongation => 0.01 <= limit <= 1000.0
+    :least_reduction => 0.01 <= limit <= 100.0
+    else => true
+  }
+}
+
+pub type Limits = Map<Criterion, Limit>
 
 // A doubtful yield is shown, but no limit is held against it.
 pub data Figures {
@@ -30,6 +43,8 @@ pub data Figures {
   yield_strength: F64?,
   is_yield_doubtful: Bool = false,
   peak: F64?,
+  elongation: Elongation? = none,
+  reduction: F64? = none,
 }
 
 // A verdict is undecided if a figure that it needs is missing or doubtful, or if there are no
@@ -40,7 +55,7 @@ pub table Verdict | label: Str {
   undecided       | "No verdict"
 }
 
-pub fn Figures.new(curve: Curve, interpretation: Interpretation) -> Figures {
+pub fn Figures.new(curve: Curve, ductility: Ductility, interpretation: Interpretation) -> Figures {
   claim (result.yield_strength is not none) == (interpretation is :yields(_, _, _))
   claim result.is_yield_doubtful
     == (interpretation is :yields(_, _, crossing) and is_in_doubt(curve, crossing))
@@ -54,18 +69,31 @@ pub fn Figures.new(curve: Curve, interpretation: Interpretation) -> Figures {
       and identical(result.yield_strength, some(crossing.stress))
   }
 
+  claim identical(result.elongation, ductility.elongation(curve, interpretation.fit()))
+  claim identical(
+    result.reduction,
+    if ductility.reduction is :gives(percent) { some(percent) } else { none },
+  )
+
   Figures {
     stiffness: interpretation.fit()?.stiffness,
     yield_strength: interpretation.crossing()?.stress,
     is_yield_doubtful: interpretation.crossing() is some(crossing) and is_doubtful(curve, crossing),
     peak: curve.peak?.stress,
+    elongation: ductility.elongation(curve, interpretation.fit()),
+    reduction: ductility.reduction.figure(),
   }
 }
 
 // No choice of window can credit a specimen with a strength that it never showed.
-pub proof fn strengths_were_reached(curve: Curve, window: FitWindow, offset: Offset) {
+pub proof fn strengths_were_reached(
+  curve: Curve,
+  ductility: Ductility,
+  window: FitWindow,
+  offset: Offset,
+) {
   claim if interpret(curve, window, offset) returns interpretation {
-    figures = Figures(curve, interpretation)
+    figures = Figures(curve, ductility, interpretation)
     if figures.peak is some(peak) {
       (any point in curve.points { point.stress == peak })
         and (every point in curve.points { point.stress <= peak })
@@ -76,16 +104,22 @@ pub proof fn strengths_were_reached(curve: Curve, window: FitWindow, offset: Off
   }
 }
 
-pub fn Figures.tested_by(self, criterion: Criterion) -> F64? {
+// A lower bound that falls short of its limit counts as missing.
+pub fn Figures.tested_by(self, criterion: Criterion, limit: F64) -> F64? {
   match criterion {
     :least_yield | :most_yield => if @is_yield_doubtful { none } else { @yield_strength }
     :least_peak => @peak
     :least_stiffness => @stiffness
+    :least_elongation => {
+      found = try @elongation
+      if found.basis != :lower_bound or found.percent >= limit - tie { found.percent } else { none }
+    }
+    :least_reduction => @reduction
   }
 }
 
 pub fn Criterion.check(self, figures: Figures, limit: F64) -> Verdict {
-  figure = figures.tested_by(self) else return :undecided
+  figure = figures.tested_by(self, limit) else return :undecided
   is_met = if @is_minimum { figure >= limit - tie } else { figure <= limit + tie }
   if is_met { :pass } else { :failed }
 }
@@ -107,7 +141,9 @@ pub fn judge(figures: Figures, limits: Limits) -> Verdict {
       and reaches(firm_yield, limits.get(:least_yield))
       and stays_under(firm_yield, limits.get(:most_yield))
       and reaches(figures.peak, limits.get(:least_peak))
-      and reaches(figures.stiffness, limits.get(:least_stiffness)))
+      and reaches(figures.stiffness, limits.get(:least_stiffness))
+      and reaches(figures.elongation?.percent, limits.get(:least_elongation))
+      and reaches(figures.reduction, limits.get(:least_reduction)))
 
   // One broken limit fails the specimen, whatever else is missing.
   claim (result == :failed)
@@ -120,17 +156,19 @@ pub fn judge(figures: Figures, limits: Limits) -> Verdict {
 }
 
 pub proof fn a_missing_figure_breaks_no_limit(figures: Figures, criterion: Criterion, limit: F64) {
-  claim (criterion.check(figures, limit) == :undecided) == (figures.tested_by(criterion) is none)
+  claim (criterion.check(figures, limit) == :undecided)
+    == (figures.tested_by(criterion, limit) is none)
 }
 
 // In any window, a doubtful yield is judged as a missing one is, and any other yield is judged.
 pub proof fn a_doubtful_yield_decides_nothing(
   curve: Curve,
+  ductility: Ductility,
   interpretation: Interpretation,
   limits: Limits,
   limit: F64,
 ) {
-  spec figures = Figures(curve, interpretation)
+  spec figures = Figures(curve, ductility, interpretation)
   claim if interpretation is :yields(_, _, crossing) {
     if is_in_doubt(curve, crossing) {
       judge(figures, limits) == judge(Figures { ..figures, yield_strength: none }, limits)
@@ -146,6 +184,7 @@ pub proof fn a_doubtful_yield_decides_nothing(
 // fall, however it was logged.
 pub proof fn a_sheer_fall_meets_and_breaks_no_limit(
   curve: Curve,
+  ductility: Ductility,
   window: FitWindow,
   offset: Offset,
   criterion: Criterion,
@@ -160,7 +199,7 @@ pub proof fn a_sheer_fall_meets_and_breaks_no_limit(
       and every point in curve.points {
         point.index <= peak.index or (point.stress < peak.stress and point.strain == peak.strain)
       } {
-    criterion.check(Figures(curve, interpretation), limit) == :undecided
+    criterion.check(Figures(curve, ductility, interpretation), limit) == :undecided
   }
 
   prove every one in curve.points {

@@ -1,10 +1,11 @@
-import ./fixtures { ductile, specimen_of, straight_rise, window }
+import ./ductility { Basis }
+import ./fixtures { ductile, figures_of, necked_pull, specimen_of, stalled, straight_rise, window }
 import ./specimen { Reading, Recording, Specimen }
 import ./units { ForceUnit, LengthUnit }
 
 const steel = Figures { stiffness: 200_000.0, yield_strength: 350.0, peak: 500.0 }
 
-fn judged(figures: Figures, limits: [(Criterion, Megapascals)]) -> Verdict {
+fn judged(figures: Figures, limits: [(Criterion, Limit)]) -> Verdict {
   judge(figures, Map.of(limits, limit => limit))
 }
 
@@ -34,8 +35,7 @@ test "a pull gets the same hairline verdicts, whatever units it was recorded in"
   })
 
   recording = Frozen.of(Recording { readings, force_unit, extension_unit })
-  curve = Curve(Specimen { ..ductile(), recording })
-  figures = Figures(curve, interpret(curve, window(1, 7), 0.2))
+  figures = figures_of(Specimen { ..ductile(), recording }, window(1, 7))
   strength = 1150.0 / 3.0
   expect judged(figures, [(:least_yield, strength), (:most_yield, strength)]) == :pass
   expect judged(figures, [(:least_peak, 500.0), (:least_stiffness, 100_000.0)]) == :pass
@@ -49,14 +49,13 @@ test "a break decides nothing, however its force pauses or bounces and its gauge
   fall: List<(i8, u8)>,
 ) {
   logged = fall.map(((tremor, left)) => (0.5 + F64(tremor) / 1000.0, F64(left) * 3.9))
-  curve = Curve(specimen_of(straight_rise() + logged))
-  figures = Figures(curve, interpret(curve, each(window(0, 10), window(3, 7)), each(0.05, 0.2)))
+  specimen = specimen_of(straight_rise() + logged)
+  figures = figures_of(specimen, each(window(0, 10), window(3, 7)), offset: each(0.05, 0.2))
   expect judged(figures, [(each(Criterion.least_yield, :most_yield), 395.0)]) == :undecided
 }
 
 fn after_the_rise(rest: [(F64, F64)]) -> Figures {
-  curve = Curve(specimen_of(straight_rise() + rest))
-  Figures(curve, interpret(curve, window(0, 10), 0.2))
+  figures_of(specimen_of(straight_rise() + rest), window(0, 10))
 }
 
 test "a curve that stops just short hasn't gone on, however far its gauge flies at the break" {
@@ -96,7 +95,22 @@ test "exactly 0.5% more strain is enough, from any strain and in any recorded un
   }
 
   specimen.dimensions.gauge_length = gauge
-  curve = Curve(specimen)
-  figures = Figures(curve, interpret(curve, window(0, 10), 0.2))
+  figures = figures_of(specimen, window(0, 10))
   expect judged(figures, [(:least_yield, 395.0)]) == if further == 50 { :pass } else { :undecided }
+}
+
+test "a millionth of a point is allowed, and a lower bound that's any shorter is missing" {
+  (basis, short) =
+    each((Basis.at_the_break, Verdict.failed), (:measured, :failed), (:lower_bound, :undecided))
+  figures = Figures { ..steel, elongation: Elongation { percent: 20.0, basis }, reduction: 40.0 }
+  expect judged(figures, [(:least_elongation, 20.0000009), (:least_reduction, 40.0000009)]) == :pass
+  expect judged(figures, [(:least_elongation, 20.0000011)]) == short
+  expect judged(figures, [(:least_reduction, 40.0000011)]) == :failed
+}
+
+test "a bar that would pass never fails because its gauge or its logging stopped early" {
+  at = each(10..16)
+  pull = each(stalled(necked_pull(), at), necked_pull()[..at + 1] + [])
+  figures = figures_of(specimen_of(pull), each(window(0, 10), window(3, 7), window(6, 12)))
+  expect judged(figures, [(:least_elongation, 19.0)]) == :undecided
 }

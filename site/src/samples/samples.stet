@@ -1,7 +1,7 @@
 // The invented tests that the page opens with. Each is awkward in its own way.
 import ../rules/bench { Batch, Bench }
 import ../rules/specimen { Dimensions, FitWindow, Specimen }
-import ../rules/verdict { Limits, Megapascals }
+import ../rules/verdict { Limit, Limits }
 import ./machine { Metal, State, harden, load, record, snap, with_slack }
 
 const bar = Dimensions { section: :round(10.0), gauge_length: 50.0 }
@@ -18,7 +18,7 @@ fn invent(name: Str, dimensions: Dimensions, pull: [State], fitted: (Size, Size)
   Specimen { name, recording, dimensions, window, is_invented: true }
 }
 
-fn at_least(yield_strength: Megapascals, peak: Megapascals) -> Limits {
+fn at_least(yield_strength: Limit, peak: Limit) -> Limits {
   var limits: Limits = Map()
   limits[:least_yield] = yield_strength
   limits[:least_peak] = peak

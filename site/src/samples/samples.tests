@@ -1,16 +1,17 @@
 // Each invented test has to show what its note says.
 import ../rules/curve { Curve }
 import ../rules/faults { Fault, find_faults }
+import ../rules/fixtures { survey_of }
 import ../rules/interpretation { interpret }
-import ../rules/survey { Survey, Tally, with_suggested_window }
+import ../rules/survey { Tally, with_suggested_window }
 
 fn tally_of(batch: Batch, at: Int = 0) -> Tally {
-  Survey(Curve(batch.specimens[at]), batch.offset, batch.strictness).tally(batch.limits)
+  survey_of(batch.specimens[at], batch.offset, batch.strictness).tally(batch.limits)
 }
 
 test "every specimen opens on a plausible window" {
   for specimen in invented_bench().batches.flat_map(batch => batch.specimens) {
-    expect Survey(Curve(specimen), 0.2, :usual).trials.any(trial => trial.window == specimen.window)
+    expect survey_of(specimen, 0.2, :usual).trials.any(trial => trial.window == specimen.window)
   }
 }
 

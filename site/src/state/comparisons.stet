@@ -1,5 +1,6 @@
 // The other interpretations that the open one is compared with.
 import ../rules/curve { Curve }
+import ../rules/ductility { Ductility }
 import ../rules/interpretation { Interpretation, Offset, interpret }
 import ../rules/specimen { Specimen }
 import ../rules/verdict { Figures }
@@ -10,7 +11,8 @@ pub data Worked { curve: Curve, interpretation: Interpretation, figures: Figures
 fn work_through(specimen: Specimen, offset: Offset) -> Worked {
   curve = Curve(specimen)
   interpretation = interpret(curve, specimen.window, offset)
-  Worked { figures: Figures(curve, interpretation), curve, interpretation }
+  figures = Figures(curve, Ductility(specimen, curve), interpretation)
+  Worked { figures, curve, interpretation }
 }
 
 // There's one for each of the open specimen's pins.

@@ -31,11 +31,11 @@ pub live ductility = Ductility(@specimen, @curve)
 pub live window = @dragged else @specimen.window
 pub live interpretation = interpret(@curve, @window, @offset)
 pub live slack = @interpretation.slack()
-pub live figures = Figures(@curve, @interpretation)
+pub live figures = Figures(@curve, @ductility, @interpretation)
 pub live own_verdict = judge(@figures, @limits)
 
 pub live strictness = @batch.strictness
-pub live survey = Survey(@curve, @offset, @strictness)
+pub live survey = Survey(@curve, @ductility, @offset, @strictness)
 pub live tally = @survey.tally(@limits)
 pub live suggestion = @survey.suggestion()
 pub live objection = @survey.standard.objection(@curve.within(@window), @interpretation.fit())

@@ -4,10 +4,11 @@ import ../rules/curve { point_at }
 import ../state/focus
 import ../state/prefs
 import ../state/work
+import ../words/verdict_working { quantity_of }
 
 pub view Guides(frame: Frame) {
   for criterion, limit in work.limits {
-    if criterion == :least_stiffness or not frame.stress.has(limit) { continue }
+    if quantity_of(criterion) != :stress or not frame.stress.has(limit) { continue }
     <div
       class="guide across limit-line"
       class.far={focus.zoom == :whole}

@@ -1,6 +1,6 @@
 // The panels in which a technician says what was pulled, and what it has to meet.
 import ../rules/interpretation { Offset }
-import ../rules/verdict { Criterion, Megapascals }
+import ../rules/verdict { Criterion, Limit }
 import ../state/work
 import ../words/verdict_working { quantity_of }
 import ./fields { AmountField, DimensionFields, PieceFields, refuse }
@@ -52,9 +52,17 @@ view Limits() {
 
 fn set_limit(criterion: Criterion, amount: F64?) {
   typed = amount else return work.apply(:set_limit(criterion, none))
-  limit =
-    Megapascals.of(typed) else return refuse(criterion.label, "a figure from 1 kPa to 10,000 GPa")
-  work.apply(:set_limit(criterion, limit))
+  if Limit.of(typed) is some(limit) and criterion.takes(limit) {
+    work.apply(:set_limit(criterion, limit))
+  } else {
+    refuse(criterion.label, valid_limit(criterion))
+  }
+}
+
+table valid_limit(criterion: Criterion) -> Str {
+  :least_elongation => "a figure from 0.01% to 1000%"
+  :least_reduction  => "a figure from 0.01% to 100%"
+  else              => "a figure from 1 kPa to 10,000 GPa"
 }
 
 fn set_offset(strain: F64?) {

@@ -6,8 +6,7 @@ import ../words/working { Step }
 import ./readings { ExcludeButton }
 
 pub view Steps() {
-  live is_marked = work.ductility.elongation(work.curve, work.interpretation.fit()) is some(found)
-    and found.basis != :at_the_break
+  live is_marked = work.figures.elongation?.basis is some(:lower_bound | :measured)
 
   <tabs.Tabs
     id="steps"

@@ -86,7 +86,7 @@ pub view WindowMap(atlas: Atlas) {
 
 view Readout(window: FitWindow) {
   interpretation = interpret(work.curve, window, work.offset)
-  figures = Figures(work.curve, interpretation)
+  figures = Figures(work.curve, work.ductility, interpretation)
   verdict = judge(figures, work.limits)
 
   "Readings {span_of(window)} · "

@@ -1,7 +1,7 @@
 // How numbers are shown. This is the only place where a figure is converted or rounded.
 import json { Json }
 import ../rules/ductility { Basis, Elongation }
-import ../rules/verdict { Criterion, Figures, Megapascals, tie }
+import ../rules/verdict { Criterion, Figures, Limit, tie }
 
 pub table System | label: Str {
   metric         | "SI"
@@ -29,6 +29,7 @@ pub proof fn the_units_are_true_to_size() {
   spec ksi = 1000.0 * 0.45359237 * 9.80665 / (25.4 * 25.4)
 
   claim si.amount(:length, 1.0) == 1.0 and us.amount(:length, 1.0) == 25.4
+  claim si.amount(:percent, 1.0) == 1.0 and us.amount(:percent, 1.0) == 1.0
   claim si.amount(:stress, 1.0) == 1.0 and (us.amount(:stress, 1.0) - ksi).abs() <= 1e-14
   claim si.amount(:stiffness, 1.0) == 1000.0
     and (us.amount(:stiffness, 1.0) - 1000.0 * ksi).abs() <= 1e-11
@@ -63,13 +64,21 @@ pub proof fn a_tie_passes_in_any_units(
   display: Display,
   quantity: Quantity,
   criterion: Criterion,
-  figure: Megapascals,
+  figure: Limit,
+  basis: Basis,
 ) {
-  require quantity is :stress | :stiffness
+  require quantity is :stress | :stiffness | :percent
 
   spec limit = display.amount(quantity, figure / display.unit_size(quantity))
-  claim criterion.check(Figures { stiffness: figure, yield_strength: figure, peak: figure }, limit)
-    == :pass
+  spec figures = Figures {
+    stiffness: figure,
+    yield_strength: figure,
+    peak: figure,
+    elongation: Elongation { percent: figure, basis },
+    reduction: figure,
+  }
+
+  claim criterion.check(figures, limit) == :pass
 }
 
 pub fn Display.number(self, quantity: Quantity, value: F64) -> Text {
@@ -94,7 +103,7 @@ pub fn Display.show_elongation(self, elongation: Elongation) -> Text {
   marked(@show(:percent, elongation.percent), elongation.basis)
 }
 
-fn marked(elongation: Str, basis: Basis) -> Text {
+pub fn marked(elongation: Str, basis: Basis) -> Text {
   match basis {
     :at_the_break => elongation
     :lower_bound => "at least {elongation}"

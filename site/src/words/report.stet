@@ -1,7 +1,7 @@
 // The whole working as plain text, so that another technician can repeat it.
 import ../rules/faults { find_faults }
 import ../rules/survey { Survey }
-import ../rules/verdict { Figures, judge }
+import ../rules/verdict { judge }
 import ./display { Display }
 import ./judgment { describe_faults, describe_objection, opinion }
 import ./working { Step, Subject, span_of, work_out }
@@ -10,7 +10,7 @@ pub fn write(subject: Subject, survey: Survey, display: Display) -> Text {
   var parts: List<Text> = [choices(subject, survey)]
   for step in Step.all { parts.push(section(step, subject, display)) }
 
-  verdict = judge(Figures(subject.curve, subject.interpretation), subject.limits)
+  verdict = judge(subject.figures(), subject.limits)
   (title, detail) = opinion(survey.tally(subject.limits), verdict, subject.limits)
   parts.push("{title} ({survey.standard.strictness.name} standard)\n{detail}\n")
   if describe_faults(find_faults(subject.curve)) is some(warning) { parts.push("{warning}\n") }

@@ -36,7 +36,7 @@ test "whatever was pasted, the working can be written, and its verdict ignores t
     inspected: 0,
   }
 
-  text = write(subject, Survey(curve, offset, :lenient), display)
+  text = write(subject, Survey(curve, ductility, offset, :lenient), display)
   expect not text.contains("NaN") and not text.contains("inf")
-  expect text.contains("Verdict: {judge(Figures(curve, interpretation), limits).label} (")
+  expect text.contains("Verdict: {judge(subject.figures(), limits).label} (")
 }

@@ -1,17 +1,21 @@
 // The working for the verdict.
 import ../rules/curve { Point }
 import ../rules/verdict { Criterion, Figures, Verdict, judge }
-import ./display { Display, Quantity }
+import ./display { Display, Quantity, marked }
 import ./working { Step, Subject, Sum, Working, work_out }
 
-pub fn quantity_of(criterion: Criterion) -> Quantity {
-  if criterion == :least_stiffness { :stiffness } else { :stress }
+pub table quantity_of(criterion: Criterion) -> Quantity {
+  :least_yield or :most_yield or :least_peak => :stress
+  :least_stiffness                           => :stiffness
+  :least_elongation or :least_reduction      => :percent
 }
 
 table step_behind(criterion: Criterion) -> Step {
   :least_yield or :most_yield => :offset_yield
   :least_peak                 => :peak
   :least_stiffness            => :stiffness
+  :least_elongation           => :elongation
+  :least_reduction            => :reduction
 }
 
 table describe(verdict: Verdict) -> Str {
@@ -21,7 +25,7 @@ table describe(verdict: Verdict) -> Str {
 }
 
 spec fn findings(subject: Subject, criteria: [Criterion]) -> [Verdict?] {
-  figures = Figures(subject.curve, subject.interpretation)
+  figures = subject.figures()
   criteria
     .filter(criterion => subject.limits.has(criterion))
     .map(criterion => some(criterion.check(figures, subject.limits.get(criterion) else 0.0)))
@@ -38,11 +42,10 @@ pub proof fn the_display_changes_no_verdict(subject: Subject, one: Display, othe
 }
 
 pub fn against_limits(subject: Subject, display: Display) -> Working {
-  claim result.headline
-    == judge(Figures(subject.curve, subject.interpretation), subject.limits).label
+  claim result.headline == judge(subject.figures(), subject.limits).label
   claim result.sums.map(sum => sum.finding) == findings(subject, Criterion.all)
 
-  figures = Figures(subject.curve, subject.interpretation)
+  figures = subject.figures()
   overall = judge(figures, subject.limits)
   if subject.limits.is_empty() {
     return Working {
@@ -57,12 +60,16 @@ pub fn against_limits(subject: Subject, display: Display) -> Working {
     limit = subject.limits.get(criterion) else continue
     step = step_behind(criterion)
     if overall != :pass and criterion.check(figures, limit) == overall {
-      lack = if figures.is_yield_doubtful { "doubtful" } else { "no" }
-      caption = "{if overall == :failed { "on" } else { lack }} {step.label.lower_ascii()}"
+      cause = if overall == :failed { "on" } else { lack(step, figures) }
+      caption = "{cause} {step.label.lower_ascii()}"
     }
 
     sums.push(comparison(criterion, figures, limit, display))
-    readings.extend(work_out(step, subject, display).readings)
+
+    // No reading is behind an elongation that was measured on the pieces.
+    if step != :elongation or subject.ductility.gain is :blank {
+      readings.extend(work_out(step, subject, display).readings)
+    }
   }
 
   Working {
@@ -75,12 +82,24 @@ pub fn against_limits(subject: Subject, display: Display) -> Working {
   }
 }
 
+fn lack(step: Step, figures: Figures) -> Text {
+  match step {
+    :offset_yield if figures.is_yield_doubtful => "doubtful"
+    :elongation if figures.elongation is not none => "unsettled"
+    else => "no"
+  }
+}
+
 fn comparison(criterion: Criterion, figures: Figures, limit: F64, display: Display) -> Sum {
   claim result.finding == some(criterion.check(figures, limit))
   claim (result.answer == "Met") == (result.finding == some(:pass))
 
   quantity = quantity_of(criterion)
-  (found, bound) = match figures.tested_by(criterion) {
+  (found, bound) = match figures.tested_by(criterion, limit) {
+    _ if criterion == :least_elongation and figures.elongation is some(elongation) => {
+      (figure, least) = display.compare(quantity, elongation.percent, limit)
+      (marked(figure, elongation.basis), least)
+    }
     some(figure) => display.compare(quantity, figure, limit)
     none if step_behind(criterion) == :offset_yield and figures.is_yield_doubtful =>
       (display.show_yield(figures), display.show_entry(quantity, limit))

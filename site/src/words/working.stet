@@ -3,7 +3,7 @@ import ../rules/curve { Curve, Point }
 import ../rules/ductility { Ductility }
 import ../rules/interpretation { Interpretation }
 import ../rules/specimen { FitWindow, Specimen }
-import ../rules/verdict { Limits, Verdict }
+import ../rules/verdict { Figures, Limits, Verdict }
 import ./display { Display }
 import ./elongation_working
 import ./line_working
@@ -45,6 +45,8 @@ pub data Working {
   sums: List<Sum> = [],
   readings: List<Point> = [],
 }
+
+pub fn Subject.figures(self) -> Figures { Figures(@curve, @ductility, @interpretation) }
 
 pub fn Sum.new(name: Str, formula: Str, numbers: Str, answer: Str) -> Sum {
   Sum { name, formula, numbers, answer }
