@@ -54,6 +54,7 @@
 .map-key .near::before { background: linear-gradient(90deg, var(--fail) 50%, var(--pass) 0); opacity: 0.5; }
 .map-key .blank::before { border: 1px solid #3a4d62; }
 .readout { overflow: hidden; text-align: center; text-overflow: ellipsis; white-space: nowrap; }
+.readout.long { min-height: 2lh; white-space: normal; }
 
 .spread { display: grid; gap: 6px; margin-top: 4px; }
 .histogram { position: relative; height: 64px; margin-bottom: 14px; padding-top: 16px; border-bottom: 1px solid #3a4d62; }

@@ -1,7 +1,9 @@
 // Verdicts on elongation and reduction of area.
-import test_tabs { BrowserTab, css }
-import ../rules/fixtures { necked_pull, paused_break, slipped, stalled }
-import ./helpers { card, count_dots, enter, figures, headline, open_judged, open_pull, select }
+import test_tabs { BrowserTab, css, open_blank_tab }
+import ../rules/fixtures { necked_pull, paused_break, slipped, specimen_of, stalled }
+import ./helpers {
+  add_sister, card, count_dots, enter, figures, headline, open_judged, open_pull, select,
+}
 
 with test_tabs
 
@@ -115,4 +117,129 @@ test "each limit on ductility has its own range, and isn't drawn as a stress" {
   enter(tab, "Yield at least", "400")
   expect tab.value(label) == "0.01"
     and tab.texts(css(".limit-line")) == ["Yield at least 400.0 MPa"]
+}
+
+fn outcomes(tab: BrowserTab, list: Str) -> List<Text> { tab.texts(css(".{list} .outcome")) }
+
+test "a lower bound passes or decides nothing, while a pin that has the break still fails" {
+  set_time_limit(120s)
+  tab = open_limited(necked_pull(), "21")
+  tab.click("Pin this one")
+  tab.click("Exclude reading 18")
+  expect judged(tab) == ["20.00%", "at least", "No verdict"]
+  expect outcomes(tab, "specimens") == ["413.6 MPa · at least 20.00% No verdict"]
+  expect outcomes(tab, "pins") == ["413.6 MPa · 20.00% Fail"]
+  enter(tab, "Peak at least", "501")
+  expect card(tab, :verdict) == ["Fail", "on peak strength"]
+  enter(tab, "Peak at least", "")
+  enter(tab, "Elongation at least", "20")
+  expect judged(tab) == ["20.00%", "at least", "Pass"]
+  enter(tab, "Elongation at least", "")
+  expect tab.texts(css(".outcome")) == ["413.6 MPa No verdict", "413.6 MPa No verdict"]
+}
+
+test "a pin that keeps a spike has no elongation, and each sister goes by her own curve" {
+  set_time_limit(120s)
+  var pull = necked_pull()
+  pull[13].1 = 560.0
+  tab = open_limited(stalled(necked_pull(), 14), "20")
+  add_sister(tab, specimen_of(pull))
+  tab.click("Pin this one")
+  tab.click("Exclude reading 14")
+  expect outcomes(tab, "pins") == ["413.6 MPa · No elongation No verdict"]
+  expect outcomes(tab, "specimens")
+    == ["413.6 MPa · at least 11.75% No verdict", "413.6 MPa · 20.00% Pass"]
+}
+
+test "a final gauge length decides for its own specimen's pins and windows, and not for a sister" {
+  set_time_limit(120s)
+  tab = open_limited(necked_pull(), "19")
+  add_sister(tab, specimen_of(necked_pull()))
+  tab.click(css(".specimens .name", text: "Specimen 1"))
+  tab.click("Pin this one")
+  enter(tab, "Final gauge length", "118")
+  expect judged(tab) == ["18.00%", "measured", "Fail"] and votes(tab) == ["Fail 28"]
+  expect outcomes(tab, "pins") == ["413.6 MPa · 18.00% (measured) Fail"]
+  for name in ["Specimen 2", "Specimen 1"] {
+    tab.click(css(".specimens .name", text: name))
+    expect outcomes(tab, "specimens")
+      == ["413.6 MPa · 18.00% (measured) Fail", "413.6 MPa · 20.00% Pass"]
+  }
+
+  enter(tab, "Final gauge length", "100")
+  expect judged(tab) == ["0%", "measured", "Fail"]
+  enter(tab, "Final gauge length", "99")
+  expect judged(tab) == ["No figure", "check the lengths", "No verdict"]
+  expect tab.value("Final gauge length") == "99"
+  enter(tab, "Final gauge length", "")
+  expect judged(tab) == ["20.00%", "at reading 17", "Pass"]
+}
+
+// It rises at 200 GPa to reading 5, and then at 100 GPa to reading 9.
+const kinked: List<(F64, F64)> = [
+  (0.0, 0.0), (0.05, 100.0), (0.1, 200.0), (0.15, 300.0), (0.2, 400.0), (0.25, 450.0),
+  (0.3, 500.0), (0.35, 550.0), (0.4, 600.0), (1.0, 610.0), (3.31, 620.0), (4.0, 0.0),
+]
+
+// Its map has a column for each of readings 1 to 7, and a row for each of 9 down to 3.
+fn try_kinked_window(tab: BrowserTab, first: F64, last: F64) -> Text {
+  box = tab.bounding_box(css(".cells"))
+  tab.point_at(css(".cells"), (first - 0.5) / 7.0 * box.width, (9.5 - last) / 7.0 * box.height)
+  readout = tab.texts(css(".readout"))[0]
+  tab.pointer_down()
+  tab.pointer_up()
+  readout
+}
+
+test "an elongation can depend on the line, until the pieces are measured" {
+  set_time_limit(120s)
+  tab = open_limited(kinked, "2.95")
+  expect try_kinked_window(tab, 1.0, 5.0) == "Readings 1–5 · 601.7 MPa · 3.000% · Pass"
+  expect judged(tab) == ["3.000%", "at reading 11", "Pass"]
+  expect try_kinked_window(tab, 5.0, 9.0) == "Readings 5–9 · 603.4 MPa · 2.890% · Fail"
+  expect judged(tab) == ["2.890%", "at reading 11", "Fail"] and votes(tab) == ["Pass 1", "Fail 1"]
+  expect tab.texts(css(".opinion strong")) == ["It depends on the line"]
+  enter(tab, "Final gauge length", "103")
+  expect judged(tab) == ["3.000%", "measured", "Pass"]
+  expect try_kinked_window(tab, 1.0, 5.0) == "Readings 1–5 · 601.7 MPa · 3.000% (measured) · Pass"
+  expect tab.texts(css(".opinion strong")) == ["The pass survives"]
+}
+
+// This is just what the page saved before it knew of ductility.
+const earlier_bench = `{"batches":[{"name":"Specimen 1","note":"","specimens":[{`
+  + `"name":"Specimen 1","recording":{"readings":[{"force":0,"extension":0},`
+  + `{"force":400,"extension":0.02},{"force":800,"extension":0.04},`
+  + `{"force":1200,"extension":0.06},{"force":1600,"extension":0.08},`
+  + `{"force":2000,"extension":0.1},{"force":2400,"extension":0.12},`
+  + `{"force":2800,"extension":0.14},{"force":3200,"extension":0.16},`
+  + `{"force":3600,"extension":0.18},{"force":4000,"extension":0.2},`
+  + `{"force":4100,"extension":0.3},{"force":4200,"extension":0.6},{"force":4600,"extension":5},`
+  + `{"force":5000,"extension":12},{"force":4600,"extension":18},{"force":4200,"extension":20.21},`
+  + `{"force":0,"extension":23}],"force_unit":"newton","extension_unit":"millimeter"},`
+  + `"dimensions":{"section":{"flat":[5,2]},"gauge_length":100},"window":{"first":0,"last":10},`
+  + `"excluded":[14],"pins":[{"letter":"a","window":{"first":0,"last":10},"excluded":[]}],`
+  + `"is_overlaid":true,"is_invented":false}],"chosen":0,"limits":[["least_yield",395],`
+  + `["least_peak",480],["most_yield",450],["least_stiffness",190000]],`
+  + `"offset":0.2,"strictness":"usual"}],"chosen":0}`
+
+test "earlier work opens as it was with nothing measured, and the new entries outlast a reload" {
+  set_time_limit(120s)
+  entries = [
+    ("Final gauge length", "118"), ("Final width", "4"), ("Final thickness", "1.5"),
+    ("Elongation at least", "17.5"), ("Reduction at least", "40"),
+  ]
+  tab = open_blank_tab()
+  tab.store(:local, "bench", earlier_bench)
+  tab.visit("/")
+  expect figures(tab) == ["200.0 GPa", "413.6 MPa", "460.0 MPa", "Fail"]
+    and votes(tab) == ["Fail 28"]
+  expect outcomes(tab, "pins") == ["413.6 MPa Pass"]
+  for (label, text) in entries {
+    expect tab.value(label) == ""
+    enter(tab, label, text)
+  }
+
+  tab.reload()
+  for (label, text) in entries { expect tab.value(label) == text }
+  expect outcomes(tab, "pins") == ["413.6 MPa · 18.00% (measured) Pass"]
 }

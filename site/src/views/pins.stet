@@ -56,12 +56,12 @@ view PinRow(pin: Pin, figures: Figures) {
   </li>
 }
 
-// A yield and a verdict, for a row of a list.
+// The main figures and a verdict, for a row of a list.
 pub view Outcome(figures: Figures) {
   verdict = judge(figures, work.limits)
 
   <span class="outcome">
-    "{prefs.display.show_yield(figures)} "
+    "{prefs.display.summarize(figures, work.limits)} "
     <b class="inked is-{verdict.name}">{verdict.label}</b>
   </span>
 }

@@ -75,7 +75,7 @@ pub view WindowMap(atlas: Atlas) {
       </ul>
     </div>
   </div>
-  <p class="note readout">
+  <p class="note readout" class.long={work.limits.has(:least_elongation)}>
     if @hovered is some(window) {
       <Readout window={window}/>
     } else {
@@ -90,7 +90,7 @@ view Readout(window: FitWindow) {
   verdict = judge(figures, work.limits)
 
   "Readings {span_of(window)} · "
-  "{prefs.display.show_yield(figures)} · "
+  "{prefs.display.summarize(figures, work.limits)} · "
   <b class="inked is-{verdict.name}">{verdict.label}</b>
   if work.survey.standard.objection(work.curve.within(window), interpretation.fit())
       is some(objection) {

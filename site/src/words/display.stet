@@ -1,7 +1,7 @@
 // How numbers are shown. This is the only place where a figure is converted or rounded.
 import json { Json }
 import ../rules/ductility { Basis, Elongation }
-import ../rules/verdict { Criterion, Figures, Limit, tie }
+import ../rules/verdict { Criterion, Figures, Limit, Limits, tie }
 
 pub table System | label: Str {
   metric         | "SI"
@@ -109,6 +109,13 @@ pub fn marked(elongation: Str, basis: Basis) -> Text {
     :lower_bound => "at least {elongation}"
     :measured => "{elongation} (measured)"
   }
+}
+
+// What a pin, a sister or the map's readout shows before its verdict.
+pub fn Display.summarize(self, figures: Figures, limits: Limits) -> Text {
+  if not limits.has(:least_elongation) { return @show_yield(figures) }
+  elongation = figures.elongation.map(found => @show_elongation(found)) else "No elongation"
+  "{@show_yield(figures)} · {elongation}"
 }
 
 pub fn Display.ratio(self, value: F64) -> Text { significant(value, @digits) }
