@@ -4,7 +4,7 @@ import ./rules/bench { Bench }
 import ./rules/fixtures { bowed, brittle, ductile, specimen_of, straight_rise }
 import ./rules/specimen { Specimen }
 import ./views/helpers {
-  add_sister, enter, headline, open_and_paste, open_judged, open_with, select, window_span,
+  add_sister, card, enter, headline, open_and_paste, open_judged, open_with, select, window_span,
 }
 import ./words/working { Step }
 
@@ -130,6 +130,21 @@ test "the page fits a phone, a tablet and a laptop" {
   }
 }
 
+test "no result in the top row is cut off, and a lower bound keeps its mark, at any width" {
+  set_time_limit(120s)
+  tab = open_tab("/")
+  tab.type("Test", "Stopped too soon")
+  for width in [360, 800, 1000, 1260, 1380] {
+    tab.resize(width, 800)
+    expect tab.is_visible("at least")
+    for step in Step.all {
+      for part in [".step-name", "strong"] {
+        expect not tab.overflows_horizontally(css(".step.step-{step.name} {part}"))
+      }
+    }
+  }
+}
+
 // Half of it is a straight rise at 100 GPa, and the rest is a plateau at 400 MPa.
 fn longest_pull() -> Specimen {
   specimen_of(List.filled_by(20_000, at => (F64(at) / 25_000.0, min(F64(at) / 25.0, 400.0))))
@@ -139,6 +154,7 @@ test "the longest pull that's allowed can be worked on and saved" {
   set_time_limit(120s)
   tab = open_and_paste(longest_pull())
   expect headline(tab, :offset_yield) == "400.0 MPa"
+  expect card(tab, :elongation) == ["0.4000%", "at least"]
   enter(tab, "Yield at least", "399")
   expect tab.has_text(
     css(".opinion"),

@@ -53,7 +53,7 @@
     "steps steps steps" auto
     "setup chart opinion" auto
     "setup arithmetic opinion" minmax(218px, 1fr)
-    "readings readings readings" auto / 262px minmax(0, 1.8fr) minmax(340px, 1fr);
+    "readings readings readings" auto / 274px minmax(0, 1.8fr) minmax(340px, 1fr);
   gap: 10px;
 }
 
@@ -97,6 +97,11 @@
 @media (min-width: 900px) and (min-height: 600px) {
   :root { scroll-padding-top: 96px; }
   .console .steps { position: sticky; top: 6px; z-index: 5; background: var(--console); box-shadow: 0 0 0 6px var(--console); }
+}
+
+/* Here the results take two rows. */
+@media (900px <= width < 1000px) and (min-height: 600px) {
+  :root { scroll-padding-top: 176px; }
 }
 
 @media (max-width: 1379px) {

@@ -1,6 +1,7 @@
 /* The specimens, and the fields for what a technician enters. */
 .setup { display: flex; flex-direction: column; gap: 10px; }
 .setup .panel { gap: 6px; }
+.setup .field + h2 { margin-top: 6px; }
 .setup .panel:last-child { flex: 1; }
 .note { color: var(--dim); font-size: 12.5px; line-height: 1.45; }
 
@@ -20,6 +21,7 @@
   flex: 1;
   flex-wrap: wrap;
   align-items: baseline;
+  justify-content: start;
   gap: 0 6px;
   padding: 4px 6px;
   border-radius: 6px;
@@ -29,7 +31,7 @@
 
 .choices .plain:hover { background: var(--muted); }
 .choices .plain[aria-pressed="true"] { background: #45d4ff1c; color: var(--curve); }
-.outcome { margin-left: auto; color: var(--foreground); font: 11.5px var(--mono); }
+.outcome { margin-left: auto; color: var(--foreground); font: 11.5px var(--mono); text-align: right; }
 .outcome b { white-space: nowrap; }
 .specimens input { flex: none; }
 .specimens input:checked { border-color: var(--ink); background-color: var(--ink); }

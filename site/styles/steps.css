@@ -6,7 +6,7 @@
 
 .steps {
   display: grid;
-  grid-template-columns: repeat(9, minmax(0, 1fr));
+  grid-template-columns: repeat(7, minmax(0, 1fr)) repeat(2, minmax(0, 1.25fr));
   gap: 10px;
   width: auto;
   height: auto;
@@ -70,11 +70,25 @@
   .sums .formula { text-align: right; }
 }
 
+@media (max-width: 1379px) {
+  .steps { gap: 6px; }
+  .step { padding-inline: 8px; }
+}
+
+@media (max-width: 1259px) {
+  .step-name::before { display: none; }
+}
+
+@media (800px <= width < 1000px) {
+  .steps { grid-template-columns: repeat(5, minmax(0, 1fr)); }
+  .steps > :last-child { grid-column: span 2; }
+}
+
 @media (max-width: 799px) {
   .steps { grid-template-columns: repeat(3, minmax(0, 1fr)); gap: 5px; }
   .step { padding: 5px 7px; }
   .step-name { font-size: 11px; }
-  .step-name::before, .step small { display: none; }
+  .step small { display: none; }
 
   /* These captions have to stay. They sit on the card's edge, so the row keeps its height. */
   .step { position: relative; }

@@ -16,8 +16,6 @@ pub view Setup() {
         dimensions={work.specimen.dimensions}
         on.change={work.change(:measure(value))}
       />
-    </section>
-    <section class="panel" aria-label="Broken pieces">
       <h2>"Broken pieces"</h2>
       <PieceFields
         pieces={work.specimen.pieces}
