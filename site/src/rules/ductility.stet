@@ -14,6 +14,10 @@ pub type Basis = at_the_break | lower_bound | measured
 pub data Elongation { percent: F64, basis: Basis }
 
 pub fn Ductility.new(specimen: Specimen, curve: Curve) -> Ductility {
+  claim if find_faults(curve) returns faults { result.ending == find_ending(curve, faults) }
+  claim identical(result.gain, measure_elongation(specimen.dimensions, specimen.pieces))
+  claim identical(result.reduction, measure_reduction(specimen.dimensions, specimen.pieces))
+
   Ductility {
     ending: find_ending(curve, find_faults(curve)),
     gain: measure_elongation(specimen.dimensions, specimen.pieces),
@@ -23,6 +27,13 @@ pub fn Ductility.new(specimen: Specimen, curve: Curve) -> Ductility {
 
 // The elongation that's judged, in a window that has this fit.
 pub fn Ductility.elongation(self, curve: Curve, fit: Fit?) -> Elongation? {
+  // The curve has a say only while there's no final gauge length, even one that's impossible.
+  claim match @gain {
+    :blank => identical(result, curve_elongation(curve, @ending, fit))
+    :impossible => result is none
+    :gives(percent) => identical(result, some(Elongation { percent, basis: :measured }))
+  }
+
   match @gain {
     :blank => curve_elongation(curve, @ending, fit)
     :impossible => none

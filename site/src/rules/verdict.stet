@@ -6,7 +6,7 @@ import ./curve { Curve }
 import ./doubt { is_doubtful, is_in_doubt }
 import ./ductility { Ductility, Elongation }
 import ./interpretation { Interpretation, Offset, interpret }
-import ./specimen { FitWindow }
+import ./specimen { FitWindow, Specimen }
 
 // A figure within one pascal of its limit meets it, as does one within a millionth of a percentage
 // point. Without this, an exact tie would be settled by the last bit of a conversion, and so by the
@@ -207,4 +207,73 @@ pub proof fn a_sheer_fall_meets_and_breaks_no_limit(
       if one.strain == other.strain { one.strain - other.strain == 0.0 }
     }
   }
+}
+
+// In any window of any curve, and so for any pin or sister, a specimen with a lower bound fails
+// just if it would with no elongation at all.
+pub proof fn a_lower_bound_fails_nothing(figures: Figures, limits: Limits) {
+  claim if figures.elongation is some(found) and found.basis == :lower_bound {
+    (judge(figures, limits) == :failed)
+      == (judge(Figures { ..figures, elongation: none }, limits) == :failed)
+  }
+}
+
+// Any other figure that's short of its limit breaks it, and a missing one doesn't.
+pub proof fn too_little_ductility_fails(figures: Figures, limit: F64) {
+  claim (Criterion.least_elongation.check(figures, limit) == :failed)
+    == (figures.elongation is some(found)
+      and found.basis != :lower_bound
+      and not (found.percent >= limit - 1e-6))
+  claim (Criterion.least_reduction.check(figures, limit) == :failed)
+    == (figures.reduction is some(percent) and not (percent >= limit - 1e-6))
+}
+
+// Whatever the rule, a bar isn't failed for stretch that nobody recorded: if the readings stop
+// before a break, or the gauge stands still from before the break to the end.
+pub proof fn unrecorded_stretch_fails_nothing(
+  specimen: Specimen,
+  curve: Curve,
+  interpretation: Interpretation,
+  limit: F64,
+  stuck_at: F64,
+) {
+  require specimen.pieces.gauge_length is none
+  require curve.after_break.is_empty()
+    or (curve.points.size >= 2
+      and every point in curve.points[curve.points.size - 2..] + curve.after_break {
+        point.strain == stuck_at
+      })
+
+  claim if Ductility(specimen, curve) returns ductility {
+    Criterion.least_elongation.check(Figures(curve, ductility, interpretation), limit) != :failed
+  }
+}
+
+// Once a final gauge length is entered, no window or exclusion changes the elongation that's
+// judged. Nor can any change the reduction of area.
+pub proof fn the_pieces_outrank_the_curve(
+  specimen: Specimen,
+  other: Specimen,
+  first: Interpretation,
+  second: Interpretation,
+) {
+  require identical(other.dimensions, specimen.dimensions)
+  require identical(other.pieces, specimen.pieces)
+
+  claim if Curve(specimen) returns curve
+      and Curve(other) returns other_curve
+      and Ductility(specimen, curve) returns ductility
+      and Ductility(other, other_curve) returns other_ductility {
+    (one, two) = (Figures(curve, ductility, first), Figures(other_curve, other_ductility, second))
+    (specimen.pieces.gauge_length is none or identical(one.elongation, two.elongation))
+      and identical(one.reduction, two.reduction)
+  }
+}
+
+// Without a limit on ductility, it has no say in the verdict.
+pub proof fn unlimited_ductility_decides_nothing(figures: Figures, limits: Limits) {
+  require not limits.has(:least_elongation) and not limits.has(:least_reduction)
+
+  claim judge(figures, limits)
+    == judge(Figures { ..figures, elongation: none, reduction: none }, limits)
 }
