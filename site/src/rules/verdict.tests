@@ -1,6 +1,6 @@
 import ./ductility { Basis }
 import ./fixtures { ductile, figures_of, necked_pull, specimen_of, stalled, straight_rise, window }
-import ./specimen { Reading, Recording, Specimen }
+import ./specimen { Pieces, Reading, Recording, Specimen }
 import ./units { ForceUnit, LengthUnit }
 
 const steel = Figures { stiffness: 200_000.0, yield_strength: 350.0, peak: 500.0 }
@@ -113,4 +113,12 @@ test "a bar that would pass never fails because its gauge or its logging stopped
   pull = each(stalled(necked_pull(), at), necked_pull()[..at + 1] + [])
   figures = figures_of(specimen_of(pull), each(window(0, 10), window(3, 7), window(6, 12)))
   expect judged(figures, [(:least_elongation, 19.0)]) == :undecided
+}
+
+test "whatever the pieces measure, the stiffness, the yield and the peak stay" (pieces: Pieces) {
+  var specimen = specimen_of(necked_pull())
+  before = figures_of(specimen, window(0, 10))
+  specimen.apply(:measure_pieces(pieces))
+  after = figures_of(specimen, window(0, 10))
+  expect after == Figures { ..before, elongation: after.elongation, reduction: after.reduction }
 }

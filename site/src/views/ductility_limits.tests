@@ -205,6 +205,20 @@ test "an elongation can depend on the line, until the pieces are measured" {
   expect tab.texts(css(".opinion strong")) == ["The pass survives"]
 }
 
+test "the map is dim near a limit on the curve's elongation, and ignores a measured figure" {
+  set_time_limit(120s)
+  tab = open_limited(kinked, "2.999")
+  expect tab.count(css(".cells .is-pass.shade-0, .cells .is-failed.shade-3")) == 2
+  for (label, text) in [
+    ("Final gauge length", "102.999"), ("Final width", "4"), ("Final thickness", "1.5"),
+    ("Reduction at least", "40"), ("Stiffness at least", "99"),
+  ] {
+    enter(tab, label, text)
+  }
+
+  expect tab.count(css(".cells .is-pass.shade-0, .cells .is-pass.shade-3")) == 2
+}
+
 // This is just what the page saved before it knew of ductility.
 const earlier_bench = `{"batches":[{"name":"Specimen 1","note":"","specimens":[{`
   + `"name":"Specimen 1","recording":{"readings":[{"force":0,"extension":0},`
