@@ -1,7 +1,8 @@
-import ./fixtures { necked_pull, slipped, specimen_of, stalled, window }
+import ./fixtures { necked_pull, slipped, specimen_of, stalled, survey_of, window }
 import ./interpretation { interpret }
 import ./specimen { Pieces, Reading, Recording }
 import ./units { LengthUnit }
+import ./verdict { Limits }
 
 fn elongation_of(specimen: Specimen) -> Elongation? {
   curve = Curve(specimen)
@@ -18,7 +19,7 @@ fn excluding(pull: [(F64, F64)], indexes: [Int]) -> Specimen {
   Specimen { ..specimen_of(pull), excluded: Set.of(indexes) }
 }
 
-test "neither the slack nor the recorded unit changes the elongation" {
+test "neither the slack nor the recorded unit changes the elongation, or its verdict" {
   (extension_unit, slack) = (each(LengthUnit.all), each(0.0, 0.05, -0.05))
   readings = necked_pull().map(((percent, stress)) => Reading {
     force: stress * 10.0,
@@ -26,7 +27,14 @@ test "neither the slack nor the recorded unit changes the elongation" {
   })
 
   recording = Frozen.of(Recording { readings, extension_unit })
-  expect gives(Specimen { ..specimen_of(necked_pull()), recording }, 20.0, :at_the_break)
+  specimen = Specimen { ..specimen_of(necked_pull()), recording }
+  expect gives(specimen, 20.0, :at_the_break)
+
+  var limits: Limits = Map()
+  limits[:least_elongation] = 20.0
+  expect survey_of(specimen, 0.2, :usual).tally(limits).passed == 28
+  limits[:least_elongation] = 20.01
+  expect survey_of(specimen, 0.2, :usual).tally(limits).failed == 28
 }
 
 test "a curve that ends to the left of its line has stretched by 0%" {
