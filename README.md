@@ -124,6 +124,22 @@ These measurements belong to one specimen, and are saved and undone like its dim
 
 "Elongation at least" takes 0.01% to 1000%, and "Reduction at least" takes 0.01% to 100%. A figure within a millionth of a percentage point meets its limit. A lower bound that reaches its limit meets it, and one that falls short counts as a missing figure. While elongation has a limit, pins, sisters and the map's readout show it too.
 
+### Round before judging
+
+This tick box starts clear. Sisters share it, and it's saved and undone like a limit. While it's ticked, each figure is rounded once, to the nearest step, and then held against its limit, in every window, pin and sister.
+
+| Figure | Step |
+|-|-|
+| Yield and peak | 1 MPa, or 0.1 ksi against a limit in ksi |
+| Elongation | 0.5% |
+| Reduction of area | 1% |
+
+- Stiffness isn't rounded, and nor is any limit.
+- A figure within one pascal of halfway, or a millionth of a percentage point, goes to the even number of steps. Rounding can fail a specimen as well as pass one.
+- A lower bound is rounded too, and stays a lower bound. A doubtful yield stays doubtful.
+- **A limit is in ksi if it was entered in US units**, with up to six decimals. Any other is in MPa, as those of the invented tests are. Each limit goes by its own unit, and the units on show have no say, since switching them never changes a verdict. To change a step, enter the limit again in the other units. The page tells the unit from the saved limit itself, which is then exactly such a figure in ksi, so this holds for earlier work too.
+- The results and the histogram's bars keep their figures as found. The verdict is marked "rounded", and its working gives each figure as found and as rounded, with its step. The map is dim where a rounded figure is near its limit.
+
 ## Its rules
 
 | Rule | Proved | Only tested |
