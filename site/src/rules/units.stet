@@ -15,5 +15,8 @@ pub table LengthUnit | symbol: Str | millimeters: F64 {
   inch               | "in"        | 25.4
 }
 
+// In megapascals.
+pub const ksi = 6.894757293168361
+
 pub ForceUnit is Json
 pub LengthUnit is Json

@@ -1,6 +1,7 @@
 // How numbers are shown. This is the only place where a figure is converted or rounded.
 import json { Json }
 import ../rules/ductility { Basis, Elongation }
+import ../rules/units
 import ../rules/verdict { Criterion, Figures, Limit, Limits, tie }
 
 pub table System | label: Str {
@@ -16,7 +17,7 @@ pub table Quantity | metric: Str | metric_size: F64 | customary: Str | customary
   force            | "N"         | 1.0              | "kip"          | 4448.2216152605
   length           | "mm"        | 1.0              | "in"           | 25.4
   area             | "mm²"       | 1.0              | "in²"          | 645.16
-  stress           | "MPa"       | 1.0              | "ksi"          | 6.894757293168361
+  stress           | "MPa"       | 1.0              | "ksi"          | units.ksi
   stiffness        | "GPa"       | 1000.0           | "Msi"          | 6894.757293168361
   strain           | "%"         | 0.01             | "%"            | 0.01
   percent          | "%"         | 1.0              | "%"            | 1.0

@@ -1,3 +1,5 @@
+import ../rules/rounding { step_for_strength }
+
 expect significant(239.586, 4) == "239.6"
 expect significant(188_651.0, 3) == "189000"
 expect significant(9.996, 3) == "10.0"
@@ -25,4 +27,11 @@ test "rounding never puts a figure on its limit, or across it" {
   expect display.compare(:stress, 243.0, 243.0) == ("243 MPa", "243 MPa")
   expect display.compare(:stress, 566.1, 515.0) == ("570 MPa", "515 MPa")
   expect display.compare(:stress, 240.00001, 240.00002) == ("240.00001 MPa", "240.00002 MPa")
+}
+
+type Millionths = Int where 1000 <= it <= 1_000_000_000
+
+test "a limit that's typed in ksi, with up to six decimals, is known for one" (limit: Millionths) {
+  typed = read_back("{limit / 1_000_000}.{(limit % 1_000_000).zero_pad(6)}")
+  expect step_for_strength(Display { system: :customary }.amount(:stress, typed)) == :tenth_of_ksi
 }

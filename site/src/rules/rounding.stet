@@ -1,0 +1,31 @@
+// Rounds a figure as a certificate does. This is part of a specification, and has nothing to do
+// with how figures are displayed.
+import ./units { ksi }
+import ./verdict { tie }
+
+// A step is one of so many `parts` of a unit, whose size is in megapascals or percent.
+pub table RoundingStep | unit_size: F64 | parts: F64 {
+  megapascal           | 1.0            | 1.0
+  tenth_of_ksi         | ksi            | 10.0
+  half_percent         | 1.0            | 2.0
+  whole_percent        | 1.0            | 1.0
+}
+
+// This converts as a typed limit does, so a figure that's rounded onto its limit equals it.
+pub fn RoundingStep.times(self, count: F64) -> F64 { count / @parts * @unit_size }
+
+// Goes to the nearest step, or from halfway to the even number of steps.
+pub fn RoundingStep.round(self, figure: F64) -> F64 {
+  below = (figure / @times(1.0)).floor()
+  past_halfway = figure - @times(below + 0.5)
+  is_odd = (below / 2.0).floor() * 2.0 != below
+  goes_up = if past_halfway.abs() <= tie { is_odd } else { past_halfway > 0.0 }
+  @times(if goes_up { below + 1.0 } else { below })
+}
+
+// A limit that was typed in ksi is kept as just that figure times the size of a ksi, which would
+// take some 16 digits to type in megapascals. So the limit itself tells its unit, even in work that
+// was saved before that mattered, and the units on show have no say.
+pub fn step_for_strength(limit: F64) -> RoundingStep {
+  if (limit / ksi).round_to(6) * ksi == limit { :tenth_of_ksi } else { :megapascal }
+}
