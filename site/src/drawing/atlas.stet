@@ -2,7 +2,7 @@
 import ../rules/curve { Point }
 import ../rules/specimen { FitWindow }
 import ../rules/survey { Survey }
-import ../rules/verdict { Figures, Limits, Verdict, judge }
+import ../rules/verdict { Figures, Specification, Verdict, judge }
 
 const shades = 4
 
@@ -29,28 +29,30 @@ fn bordered(ends: [Point], used: [Int]) -> List<Point>? {
   ends[max(low - border, 0)..min(high + border + 1, ends.size)]
 }
 
-pub fn Atlas.layers(self, survey: Survey, limits: Limits) -> List<Layer> {
-  widest = survey.trials.filter_map(trial => margin(trial.figures, limits)).max() else 1.0
+pub fn Atlas.layers(self, survey: Survey, specification: Specification) -> List<Layer> {
+  widest = survey.trials.filter_map(trial => margin(trial.figures, specification)).max() else 1.0
   var paths = Map<(Verdict, Int), Text>()
   for trial in survey.trials {
-    share = ((margin(trial.figures, limits) else widest) / widest).sqrt()
+    share = ((margin(trial.figures, specification) else widest) / widest).sqrt()
     shade = (share * F64(shades)).floor().to_int_clamped(0, shades - 1)
     x = position(@columns, trial.window.first)
     y = @rows.size - 1 - position(@rows, trial.window.last)
-    paths.get_or_insert((judge(trial.figures, limits), shade), "").add("M{x} {y}h.88v.88h-.88z")
+    paths.get_or_insert((judge(trial.figures, specification), shade), "")
+      .add("M{x} {y}h.88v.88h-.88z")
   }
 
   paths.map((color, path) => Layer { verdict: color.0, shade: color.1, path })
 }
 
-// How far the figures are from their nearest limit, as a share of it. Those that are the same for
-// every window are left out.
-fn margin(figures: Figures, limits: Limits) -> F64? {
+// How far the judged figures are from their nearest limit, as a share of it. Those that are the
+// same for every window are left out.
+fn margin(figures: Figures, specification: Specification) -> F64? {
   var margins = List<F64>()
-  for criterion, limit in limits {
+  for criterion, limit in specification.limits {
     is_fixed = criterion is :least_peak | :least_reduction
       or (criterion == :least_elongation and figures.elongation?.basis is some(:measured))
-    if not is_fixed and figures.tested_by(criterion, limit) is some(figure) {
+    if not is_fixed
+        and figures.tested_by(criterion, limit, specification.is_rounded) is some(figure) {
       margins.push((figure / limit - 1.0).abs())
     }
   }

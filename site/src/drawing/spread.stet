@@ -1,7 +1,7 @@
 // A histogram of the yields that the plausible windows give.
 import ../rules/specimen { FitWindow }
 import ../rules/survey { Survey }
-import ../rules/verdict { Figures, Limits, Verdict, judge }
+import ../rules/verdict { Figures, Specification, Verdict, judge }
 import ./span { Span }
 
 const bins = 50
@@ -18,19 +18,19 @@ pub data Spread {
 }
 
 // There's none if no plausible window gives a yield.
-pub fn Spread.of(survey: Survey, limits: Limits) -> Spread? {
+pub fn Spread.of(survey: Survey, specification: Specification) -> Spread? {
   findings = survey.trials.filter_map(trial => Finding {
     window: trial.window,
     strength: try trial.figures.yield_strength,
     figures: trial.figures,
-    verdict: judge(trial.figures, limits),
+    verdict: judge(trial.figures, specification),
   })
 
   lowest = try findings.min_by(finding => finding.strength)
   highest = try findings.max_by(finding => finding.strength)
   nearby = Span.around([lowest.strength, highest.strength]).padded(2.0, 2.0)
   var near_limits = List<F64>()
-  for limit in [limits.get(:least_yield), limits.get(:most_yield)] {
+  for limit in [specification.limits.get(:least_yield), specification.limits.get(:most_yield)] {
     if limit is some(strength) and nearby.has(strength) { near_limits.push(strength) }
   }
 

@@ -3,7 +3,7 @@ import json { Json }
 import ./interpretation { Offset, usual_offset }
 import ./plausible { Strictness }
 import ./specimen { Change, Specimen }
-import ./verdict { Criterion, Limit, Limits }
+import ./verdict { Criterion, Limit, Limits, Specification }
 
 // Sister specimens, which are held to the same limits. `chosen` is the one that's being worked on.
 pub data Batch is Json {
@@ -12,6 +12,8 @@ pub data Batch is Json {
   specimens: List<Specimen>,
   chosen: Size = 0,
   limits: Limits = Map(),
+  // Whether figures are rounded before they're judged.
+  is_rounded: Bool = false,
   offset: Offset = usual_offset,
   strictness: Strictness = :usual,
 } where chosen < specimens.size
@@ -36,6 +38,7 @@ pub type Edit =
   | add_sister(Specimen)
   | change_specimen(Size, Change)
   | set_limit(Criterion, Limit?)
+  | round_before_judging(Bool)
   | set_offset(Offset)
   | set_strictness(Strictness)
 
@@ -49,6 +52,10 @@ pub fn Bench.new(take batches: List<Batch>) -> Bench {
 pub fn Bench.batch(self) -> read Batch { @batches[@chosen] }
 
 pub fn Batch.specimen(self) -> read Specimen { @specimens[@chosen] }
+
+pub fn Batch.specification(self) -> Specification {
+  Specification { limits: @limits, is_rounded: @is_rounded }
+}
 
 pub fn Bench.unused_name(self) -> Text {
   names = @batches.flat_map(batch => batch.specimens.map(specimen => specimen.name))
@@ -87,6 +94,12 @@ pub fn Bench.apply(edit self, wanted: Edit) {
   claim every at, before in old @batches {
     (after, is_open) = (@batches[at], at == old @chosen)
     after.offset == (if is_open and wanted is :set_offset(offset) { offset } else { before.offset })
+      and after.is_rounded
+        == (if is_open and wanted is :round_before_judging(is_ticked) {
+          is_ticked
+        } else {
+          before.is_rounded
+        })
       and after.strictness
         == (if is_open and wanted is :set_strictness(strictness) {
           strictness
@@ -118,6 +131,7 @@ pub fn Bench.apply(edit self, wanted: Edit) {
     :change_specimen(at, change) => @batches[@chosen].specimens[at].apply(change)
     :set_limit(criterion, some(limit)) => @batches[@chosen].limits[criterion] = limit
     :set_limit(criterion, none) => _ = @batches[@chosen].limits.swap_remove(criterion)
+    :round_before_judging(is_ticked) => @batches[@chosen].is_rounded = is_ticked
     :set_offset(offset) => @batches[@chosen].offset = offset
     :set_strictness(strictness) => @batches[@chosen].strictness = strictness
   }

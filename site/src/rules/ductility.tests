@@ -2,7 +2,7 @@ import ./fixtures { necked_pull, slipped, specimen_of, stalled, survey_of, windo
 import ./interpretation { interpret }
 import ./specimen { Pieces, Reading, Recording }
 import ./units { LengthUnit }
-import ./verdict { Limits }
+import ./verdict { Limits, Specification }
 
 fn elongation_of(specimen: Specimen) -> Elongation? {
   curve = Curve(specimen)
@@ -32,9 +32,9 @@ test "neither the slack nor the recorded unit changes the elongation, or its ver
 
   var limits: Limits = Map()
   limits[:least_elongation] = 20.0
-  expect survey_of(specimen, 0.2, :usual).tally(limits).passed == 28
+  expect survey_of(specimen, 0.2, :usual).tally(Specification { limits }).passed == 28
   limits[:least_elongation] = 20.01
-  expect survey_of(specimen, 0.2, :usual).tally(limits).failed == 28
+  expect survey_of(specimen, 0.2, :usual).tally(Specification { limits }).failed == 28
 }
 
 test "a curve that ends to the left of its line has stretched by 0%" {

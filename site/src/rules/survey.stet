@@ -7,7 +7,7 @@ import ./plausible { Standard, Strictness, is_plausible }
 import ./rise { find_rise, top_stress }
 import ./sample { most_ends, sample_ends }
 import ./specimen { FitWindow, Specimen }
-import ./verdict { Figures, Limits, Verdict, judge }
+import ./verdict { Figures, Specification, Verdict, judge }
 
 // A plausible window, which runs from `ends[column]` to `ends[row]` of its survey.
 pub data Trial { column: Size, row: Size, window: FitWindow, figures: Figures, doubt: F64 }
@@ -159,16 +159,17 @@ pub fn Survey.suggestion(self) -> FitWindow? {
   FitWindow { first: @ends[0].index, last: @ends[@ends.size - 1].index }
 }
 
-pub fn Survey.tally(self, limits: Limits) -> Tally {
-  claim result.passed == @trials.count(trial => judge(trial.figures, limits) == :pass)
-  claim result.failed == @trials.count(trial => judge(trial.figures, limits) == :failed)
-  claim result.undecided == @trials.count(trial => judge(trial.figures, limits) == :undecided)
+pub fn Survey.tally(self, specification: Specification) -> Tally {
+  claim result.passed == @trials.count(trial => judge(trial.figures, specification) == :pass)
+  claim result.failed == @trials.count(trial => judge(trial.figures, specification) == :failed)
+  claim result.undecided
+    == @trials.count(trial => judge(trial.figures, specification) == :undecided)
   claim result.passed + result.failed + result.undecided == @trials.size
   claim result.is_sampled == @is_sampled
 
   var tally = Tally { passed: 0, failed: 0, undecided: 0, is_sampled: @is_sampled }
   for trial in @trials {
-    match judge(trial.figures, limits) {
+    match judge(trial.figures, specification) {
       :pass => tally.passed += 1
       :failed => tally.failed += 1
       :undecided => tally.undecided += 1
@@ -205,15 +206,19 @@ pub fn Tally.standing(self, verdict: Verdict) -> Standing {
 }
 
 // A verdict is called safe just if there are windows, all of them were asked, and none disagrees.
-pub proof fn standings_are_unanimous(survey: Survey, limits: Limits, verdict: Verdict) {
-  claim (survey.tally(limits).standing(verdict) == :survives)
+pub proof fn standings_are_unanimous(
+  survey: Survey,
+  specification: Specification,
+  verdict: Verdict,
+) {
+  claim (survey.tally(specification).standing(verdict) == :survives)
     == (not survey.is_sampled
       and not survey.trials.is_empty()
-      and every trial in survey.trials { judge(trial.figures, limits) == verdict })
+      and every trial in survey.trials { judge(trial.figures, specification) == verdict })
 
   // And it's called overruled only if none agrees.
-  claim if survey.tally(limits).standing(verdict) == :overruled {
-    every trial in survey.trials { judge(trial.figures, limits) != verdict }
+  claim if survey.tally(specification).standing(verdict) == :overruled {
+    every trial in survey.trials { judge(trial.figures, specification) != verdict }
   }
 }
 
@@ -224,17 +229,17 @@ pub proof fn no_window_belies_the_standing(
   ductility: Ductility,
   offset: Offset,
   strictness: Strictness,
-  limits: Limits,
+  specification: Specification,
   verdict: Verdict,
   other: FitWindow,
 ) {
   claim if Survey(curve, ductility, offset, strictness) returns survey
       and is_plausible_between(curve, survey.standard, other.first, other.last) {
-    match survey.tally(limits).standing(verdict) {
+    match survey.tally(specification).standing(verdict) {
       :survives =>
-        judge(Figures(curve, ductility, interpret(curve, other, offset)), limits) == verdict
+        judge(Figures(curve, ductility, interpret(curve, other, offset)), specification) == verdict
       :overruled =>
-        judge(Figures(curve, ductility, interpret(curve, other, offset)), limits) != verdict
+        judge(Figures(curve, ductility, interpret(curve, other, offset)), specification) != verdict
       :unopposed => false
       else => true
     }
@@ -243,7 +248,7 @@ pub proof fn no_window_belies_the_standing(
   if Survey(curve, ductility, offset, strictness) returns survey
       and not survey.is_sampled
       and is_plausible_between(curve, survey.standard, other.first, other.last) {
-    standings_are_unanimous(survey, limits, verdict)
+    standings_are_unanimous(survey, specification, verdict)
 
     // The map has a window with just the same readings that count.
     (column, row) = (curve.position(other.first), curve.position(other.last + 1) - 1)

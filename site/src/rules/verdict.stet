@@ -1,11 +1,12 @@
-// Holds the figures against the technician's limits. Everything here is in unrounded megapascals or
-// percent, and no rule imports the display's settings, so neither units nor rounding can reach a
-// verdict.
+// Holds the figures against the technician's limits. Everything here is in megapascals or percent,
+// and is rounded only if the specification says so. No rule imports the display's settings, so
+// neither its units nor its rounding can reach a verdict.
 import json { Json }
 import ./curve { Curve }
 import ./doubt { is_doubtful, is_in_doubt }
 import ./ductility { Ductility, Elongation }
 import ./interpretation { Interpretation, Offset, interpret }
+import ./rounding { RoundingStep, step_for_strength }
 import ./specimen { FitWindow, Specimen }
 
 // A figure within one pascal of its limit meets it, as does one within a millionth of a percentage
@@ -37,6 +38,9 @@ pub fn Criterion.takes(self, limit: Limit) -> Bool {
 
 pub type Limits = Map<Criterion, Limit>
 
+// All that a verdict goes by. If it `is_rounded`, figures are rounded before they're judged.
+pub data Specification { limits: Limits, is_rounded: Bool = false }
+
 // A doubtful yield is shown, but no limit is held against it.
 pub data Figures {
   stiffness: F64?,
@@ -60,7 +64,7 @@ pub fn Figures.new(curve: Curve, ductility: Ductility, interpretation: Interpret
   claim result.is_yield_doubtful
     == (interpretation is :yields(_, _, crossing) and is_in_doubt(curve, crossing))
 
-  // Each figure that's judged is the very number that was worked out, with no rounding.
+  // Each figure is the very number that was worked out, with no rounding.
   claim identical(result.peak, curve.peak?.stress)
   claim match interpretation {
     :unfitted(_) => result.stiffness is none
@@ -104,60 +108,110 @@ pub proof fn strengths_were_reached(
   }
 }
 
-// A lower bound that falls short of its limit counts as missing.
-pub fn Figures.tested_by(self, criterion: Criterion, limit: F64) -> F64? {
+pub fn Criterion.rounding_step(self, limit: F64) -> RoundingStep? {
+  match self {
+    :least_yield | :most_yield | :least_peak => step_for_strength(limit)
+    :least_stiffness => none
+    :least_elongation => RoundingStep.half_percent
+    :least_reduction => RoundingStep.whole_percent
+  }
+}
+
+// The figure that a limit is about, as it was found, even if it's doubtful or a lower bound.
+pub fn Figures.found_for(self, criterion: Criterion) -> F64? {
   match criterion {
-    :least_yield | :most_yield => if @is_yield_doubtful { none } else { @yield_strength }
+    :least_yield | :most_yield => @yield_strength
     :least_peak => @peak
     :least_stiffness => @stiffness
-    :least_elongation => {
-      found = try @elongation
-      if found.basis != :lower_bound or found.percent >= limit - tie { found.percent } else { none }
-    }
+    :least_elongation => @elongation?.percent
     :least_reduction => @reduction
   }
 }
 
-pub fn Criterion.check(self, figures: Figures, limit: F64) -> Verdict {
-  figure = figures.tested_by(self, limit) else return :undecided
+// The figure that's held against a limit. A doubtful yield counts as missing, and so does a lower
+// bound that falls short.
+pub fn Figures.tested_by(self, criterion: Criterion, limit: F64, is_rounded: Bool) -> F64? {
+  var figure = try @found_for(criterion)
+  if is_rounded and criterion.rounding_step(limit) is some(step) { figure = step.round(figure) }
+  match criterion {
+    :least_yield | :most_yield if @is_yield_doubtful => none
+    :least_elongation if @elongation?.basis is some(:lower_bound) => if figure >= limit - tie {
+      figure
+    } else {
+      none
+    }
+    else => figure
+  }
+}
+
+pub fn Criterion.check(self, figures: Figures, limit: F64, is_rounded: Bool) -> Verdict {
+  figure = figures.tested_by(self, limit, is_rounded) else return :undecided
   is_met = if @is_minimum { figure >= limit - tie } else { figure <= limit + tie }
   if is_met { :pass } else { :failed }
 }
 
-spec fn reaches(figure: F64?, limit: F64?) -> Bool {
-  if limit is some(least) { figure is some(value) and value >= least - 1e-6 } else { true }
+// README.md's table of steps. It's kept apart from the code's, so that one slip can't change both.
+spec fn as_judged(found: F64, criterion: Criterion, limit: F64, is_rounded: Bool) -> F64 {
+  match criterion {
+    _ if not is_rounded => found
+    :least_stiffness => found
+    :least_elongation => RoundingStep.half_percent.round(found)
+    :least_reduction => RoundingStep.whole_percent.round(found)
+    else => step_for_strength(limit).round(found)
+  }
 }
 
-spec fn stays_under(figure: F64?, limit: F64?) -> Bool {
-  if limit is some(most) { figure is some(value) and value <= most + 1e-6 } else { true }
+spec fn reaches(figure: F64?, criterion: Criterion, specification: Specification) -> Bool {
+  least = specification.limits.get(criterion) else return true
+  figure is some(found)
+    and as_judged(found, criterion, least, specification.is_rounded) >= least - 1e-6
 }
 
-pub fn judge(figures: Figures, limits: Limits) -> Verdict {
+spec fn stays_under(figure: F64?, criterion: Criterion, specification: Specification) -> Bool {
+  most = specification.limits.get(criterion) else return true
+  figure is some(found)
+    and as_judged(found, criterion, most, specification.is_rounded) <= most + 1e-6
+}
+
+pub fn judge(figures: Figures, specification: Specification) -> Verdict {
   spec firm_yield = if figures.is_yield_doubtful { none } else { figures.yield_strength }
 
   // Nothing passes on a figure that's missing, doubtful or out of bounds, and all else passes.
   claim (result == :pass)
-    == (not limits.is_empty()
-      and reaches(firm_yield, limits.get(:least_yield))
-      and stays_under(firm_yield, limits.get(:most_yield))
-      and reaches(figures.peak, limits.get(:least_peak))
-      and reaches(figures.stiffness, limits.get(:least_stiffness))
-      and reaches(figures.elongation?.percent, limits.get(:least_elongation))
-      and reaches(figures.reduction, limits.get(:least_reduction)))
+    == (not specification.limits.is_empty()
+      and reaches(firm_yield, :least_yield, specification)
+      and stays_under(firm_yield, :most_yield, specification)
+      and reaches(figures.peak, :least_peak, specification)
+      and reaches(figures.stiffness, :least_stiffness, specification)
+      and reaches(figures.elongation?.percent, :least_elongation, specification)
+      and reaches(figures.reduction, :least_reduction, specification))
 
   // One broken limit fails the specimen, whatever else is missing.
-  claim (result == :failed)
-    == (any criterion, limit in limits { criterion.check(figures, limit) == :failed })
+  claim (result == :failed) == (any criterion, limit in specification.limits {
+    criterion.check(figures, limit, specification.is_rounded) == :failed
+  })
 
-  if limits.any((criterion, limit) => criterion.check(figures, limit) == :failed) { return :failed }
+  Specification { limits, is_rounded } = specification
+  if limits.any((criterion, limit) => criterion.check(figures, limit, is_rounded) == :failed) {
+    return :failed
+  }
+
   if limits.is_empty() { return :undecided }
-  if limits.all((criterion, limit) => criterion.check(figures, limit) == :pass) { return :pass }
+  if limits.all((criterion, limit) => criterion.check(figures, limit, is_rounded) == :pass) {
+    return :pass
+  }
+
   :undecided
 }
 
-pub proof fn a_missing_figure_breaks_no_limit(figures: Figures, criterion: Criterion, limit: F64) {
-  claim (criterion.check(figures, limit) == :undecided)
-    == (figures.tested_by(criterion, limit) is none)
+pub proof fn a_missing_figure_breaks_no_limit(
+  figures: Figures,
+  criterion: Criterion,
+  limit: F64,
+  is_rounded: Bool,
+) {
+  claim (criterion.check(figures, limit, is_rounded) == :undecided)
+    == (figures.tested_by(criterion, limit, is_rounded) is none)
 }
 
 // In any window, a doubtful yield is judged as a missing one is, and any other yield is judged.
@@ -165,16 +219,20 @@ pub proof fn a_doubtful_yield_decides_nothing(
   curve: Curve,
   ductility: Ductility,
   interpretation: Interpretation,
-  limits: Limits,
+  specification: Specification,
   limit: F64,
+  is_rounded: Bool,
 ) {
   spec figures = Figures(curve, ductility, interpretation)
   claim if interpretation is :yields(_, _, crossing) {
     if is_in_doubt(curve, crossing) {
-      judge(figures, limits) == judge(Figures { ..figures, yield_strength: none }, limits)
+      judge(figures, specification)
+        == judge(Figures { ..figures, yield_strength: none }, specification)
     } else {
       every criterion: Criterion {
-        if criterion is :least_yield | :most_yield { criterion.check(figures, limit) != :undecided }
+        if criterion is :least_yield | :most_yield {
+          criterion.check(figures, limit, is_rounded) != :undecided
+        }
       }
     }
   }
@@ -189,6 +247,7 @@ pub proof fn a_sheer_fall_meets_and_breaks_no_limit(
   offset: Offset,
   criterion: Criterion,
   limit: F64,
+  is_rounded: Bool,
 ) {
   require criterion is :least_yield | :most_yield
 
@@ -199,7 +258,7 @@ pub proof fn a_sheer_fall_meets_and_breaks_no_limit(
       and every point in curve.points {
         point.index <= peak.index or (point.stress < peak.stress and point.strain == peak.strain)
       } {
-    criterion.check(Figures(curve, ductility, interpretation), limit) == :undecided
+    criterion.check(Figures(curve, ductility, interpretation), limit, is_rounded) == :undecided
   }
 
   prove every one in curve.points {
@@ -211,21 +270,22 @@ pub proof fn a_sheer_fall_meets_and_breaks_no_limit(
 
 // In any window of any curve, and so for any pin or sister, a specimen with a lower bound fails
 // just if it would with no elongation at all.
-pub proof fn a_lower_bound_fails_nothing(figures: Figures, limits: Limits) {
+pub proof fn a_lower_bound_fails_nothing(figures: Figures, specification: Specification) {
   claim if figures.elongation is some(found) and found.basis == :lower_bound {
-    (judge(figures, limits) == :failed)
-      == (judge(Figures { ..figures, elongation: none }, limits) == :failed)
+    (judge(figures, specification) == :failed)
+      == (judge(Figures { ..figures, elongation: none }, specification) == :failed)
   }
 }
 
 // Any other figure that's short of its limit breaks it, and a missing one doesn't.
-pub proof fn too_little_ductility_fails(figures: Figures, limit: F64) {
-  claim (Criterion.least_elongation.check(figures, limit) == :failed)
+pub proof fn too_little_ductility_fails(figures: Figures, limit: F64, is_rounded: Bool) {
+  claim (Criterion.least_elongation.check(figures, limit, is_rounded) == :failed)
     == (figures.elongation is some(found)
       and found.basis != :lower_bound
-      and not (found.percent >= limit - 1e-6))
-  claim (Criterion.least_reduction.check(figures, limit) == :failed)
-    == (figures.reduction is some(percent) and not (percent >= limit - 1e-6))
+      and not (as_judged(found.percent, :least_elongation, limit, is_rounded) >= limit - 1e-6))
+  claim (Criterion.least_reduction.check(figures, limit, is_rounded) == :failed)
+    == (figures.reduction is some(percent)
+      and not (as_judged(percent, :least_reduction, limit, is_rounded) >= limit - 1e-6))
 }
 
 // Whatever the rule, a bar isn't failed for stretch that nobody recorded: if the readings stop
@@ -235,6 +295,7 @@ pub proof fn unrecorded_stretch_fails_nothing(
   curve: Curve,
   interpretation: Interpretation,
   limit: F64,
+  is_rounded: Bool,
   stuck_at: F64,
 ) {
   require specimen.pieces.gauge_length is none
@@ -245,7 +306,8 @@ pub proof fn unrecorded_stretch_fails_nothing(
       })
 
   claim if Ductility(specimen, curve) returns ductility {
-    Criterion.least_elongation.check(Figures(curve, ductility, interpretation), limit) != :failed
+    Criterion.least_elongation.check(Figures(curve, ductility, interpretation), limit, is_rounded)
+      != :failed
   }
 }
 
@@ -271,9 +333,10 @@ pub proof fn the_pieces_outrank_the_curve(
 }
 
 // Without a limit on ductility, it has no say in the verdict.
-pub proof fn unlimited_ductility_decides_nothing(figures: Figures, limits: Limits) {
-  require not limits.has(:least_elongation) and not limits.has(:least_reduction)
+pub proof fn unlimited_ductility_decides_nothing(figures: Figures, specification: Specification) {
+  require not specification.limits.has(:least_elongation)
+    and not specification.limits.has(:least_reduction)
 
-  claim judge(figures, limits)
-    == judge(Figures { ..figures, elongation: none, reduction: none }, limits)
+  claim judge(figures, specification)
+    == judge(Figures { ..figures, elongation: none, reduction: none }, specification)
 }

@@ -1,12 +1,16 @@
 import ./ductility { Basis }
 import ./fixtures { ductile, figures_of, necked_pull, specimen_of, stalled, straight_rise, window }
 import ./specimen { Pieces, Reading, Recording, Specimen }
-import ./units { ForceUnit, LengthUnit }
+import ./units { ForceUnit, LengthUnit, ksi }
 
 const steel = Figures { stiffness: 200_000.0, yield_strength: 350.0, peak: 500.0 }
 
 fn judged(figures: Figures, limits: [(Criterion, Limit)]) -> Verdict {
-  judge(figures, Map.of(limits, limit => limit))
+  judge(figures, Specification { limits: Map.of(limits, limit => limit) })
+}
+
+fn judged_rounded(figures: Figures, limits: [(Criterion, Limit)]) -> Verdict {
+  judge(figures, Specification { limits: Map.of(limits, limit => limit), is_rounded: true })
 }
 
 test "each limit is held against its own figure, and a tie passes" {
@@ -121,4 +125,49 @@ test "whatever the pieces measure, the stiffness, the yield and the peak stay" (
   specimen.apply(:measure_pieces(pieces))
   after = figures_of(specimen, window(0, 10))
   expect after == Figures { ..before, elongation: after.elongation, reduction: after.reduction }
+}
+
+test "each figure has its own step, which can pass it or fail it, and no limit is rounded" {
+  figures = Figures {
+    stiffness: 199_999.8,
+    yield_strength: 354.8,
+    peak: 510.4,
+    elongation: Elongation { percent: 19.3, basis: :at_the_break },
+    reduction: 39.6,
+  }
+
+  (criterion, limit, as_found, as_rounded) = each(
+    (Criterion.least_yield, 355.0, Verdict.failed, Verdict.pass),
+    (:least_yield, 355.1, :failed, :failed),
+    (:most_yield, 354.9, :pass, :failed),
+    (:most_yield, 355.0, :pass, :pass),
+    (:least_peak, 510.0, :pass, :pass),
+    (:least_peak, 510.1, :pass, :failed),
+    (:least_stiffness, 200_000.0, :failed, :failed),
+    (:least_stiffness, 199_999.8, :pass, :pass),
+    (:least_elongation, 19.5, :failed, :pass),
+    (:least_elongation, 19.6, :failed, :failed),
+    (:least_reduction, 40.0, :failed, :pass),
+    (:least_reduction, 40.1, :failed, :failed),
+  )
+  expect judged(figures, [(criterion, limit)]) == as_found
+  expect judged_rounded(figures, [(criterion, limit)]) == as_rounded
+}
+
+// 413.4 MPa is 59.96 ksi, and 510.1 MPa is 73.98 ksi.
+test "a strength is rounded in the unit of each limit" {
+  figures = Figures { ..steel, yield_strength: 413.4, peak: 510.1 }
+  expect judged_rounded(figures, [(:least_yield, 60.0 * ksi), (:most_yield, 413.0)]) == :pass
+  expect judged_rounded(figures, [(:least_peak, 74.0 * ksi)]) == :pass
+  expect judged_rounded(figures, [(:least_yield, 413.3)]) == :failed
+  expect judged_rounded(figures, [(:most_yield, 59.99 * ksi)]) == :failed
+}
+
+test "a rounded lower bound still fails nothing, and a doubtful yield still decides nothing" {
+  (percent, limit, verdict) =
+    each((19.8, 20.0, Verdict.pass), (19.8, 20.5, :undecided), (20.2, 20.1, :undecided))
+  elongation = Elongation { percent, basis: :lower_bound }
+  expect judged_rounded(Figures { ..steel, elongation }, [(:least_elongation, limit)]) == verdict
+  doubtful = Figures { ..steel, is_yield_doubtful: true }
+  expect judged_rounded(doubtful, [(:least_yield, each(350.0, 351.0))]) == :undecided
 }

@@ -6,7 +6,7 @@ import ../rules/interpretation { interpret }
 import ../rules/survey { Tally, with_suggested_window }
 
 fn tally_of(batch: Batch, at: Int = 0) -> Tally {
-  survey_of(batch.specimens[at], batch.offset, batch.strictness).tally(batch.limits)
+  survey_of(batch.specimens[at], batch.offset, batch.strictness).tally(batch.specification())
 }
 
 test "every specimen opens on a plausible window" {

@@ -38,7 +38,7 @@ pub live subject = Subject {
   window: work.window,
   offset: work.offset,
   interpretation: work.interpretation,
-  limits: work.limits,
+  specification: work.specification,
   inspected: @inspected,
 }
 

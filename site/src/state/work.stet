@@ -26,17 +26,18 @@ pub live batch = @bench.batch()
 pub live specimen = @batch.specimen()
 pub live offset = @batch.offset
 pub live limits = @batch.limits
+pub live specification = @batch.specification()
 pub live curve = Curve(@specimen)
 pub live ductility = Ductility(@specimen, @curve)
 pub live window = @dragged else @specimen.window
 pub live interpretation = interpret(@curve, @window, @offset)
 pub live slack = @interpretation.slack()
 pub live figures = Figures(@curve, @ductility, @interpretation)
-pub live own_verdict = judge(@figures, @limits)
+pub live own_verdict = judge(@figures, @specification)
 
 pub live strictness = @batch.strictness
 pub live survey = Survey(@curve, @ductility, @offset, @strictness)
-pub live tally = @survey.tally(@limits)
+pub live tally = @survey.tally(@specification)
 pub live suggestion = @survey.suggestion()
 pub live objection = @survey.standard.objection(@curve.within(@window), @interpretation.fit())
 

@@ -58,7 +58,7 @@ view PinRow(pin: Pin, figures: Figures) {
 
 // The main figures and a verdict, for a row of a list.
 pub view Outcome(figures: Figures) {
-  verdict = judge(figures, work.limits)
+  verdict = judge(figures, work.specification)
 
   <span class="outcome">
     "{prefs.display.summarize(figures, work.limits)} "

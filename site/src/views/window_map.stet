@@ -18,7 +18,7 @@ pub view WindowMap(atlas: Atlas) {
   // Where the pointer is, as shares of the map's width and height.
   var hover: (F64, F64)? = none
 
-  live layers = atlas.layers(work.survey, work.limits)
+  live layers = atlas.layers(work.survey, work.specification)
   live hovered = if @hover is some((across, down)) { atlas.window_at(across, down) } else { none }
 
   fn begin(event: PointerEvent) {
@@ -87,7 +87,7 @@ pub view WindowMap(atlas: Atlas) {
 view Readout(window: FitWindow) {
   interpretation = interpret(work.curve, window, work.offset)
   figures = Figures(work.curve, work.ductility, interpretation)
-  verdict = judge(figures, work.limits)
+  verdict = judge(figures, work.specification)
 
   "Readings {span_of(window)} · "
   "{prefs.display.summarize(figures, work.limits)} · "

@@ -5,7 +5,7 @@ import ../state/prefs
 import ../state/work
 
 pub view YieldSpread() {
-  live found = Spread.of(work.survey, work.limits)
+  live found = Spread.of(work.survey, work.specification)
 
   spread = @found else return
 

@@ -59,8 +59,8 @@ pub fn Display.amount(self, quantity: Quantity, typed: F64) -> F64 {
   typed * @unit_size(quantity)
 }
 
-// The last bit of a conversion never settles a tie: a figure meets a limit that equals it in the
-// units that the limit is typed in.
+// The last bit of a conversion never settles a tie: a figure that's judged as found meets a limit
+// that equals it in the units that the limit is typed in.
 pub proof fn a_tie_passes_in_any_units(
   display: Display,
   quantity: Quantity,
@@ -79,7 +79,7 @@ pub proof fn a_tie_passes_in_any_units(
     reduction: figure,
   }
 
-  claim criterion.check(figures, limit) == :pass
+  claim criterion.check(figures, limit, false) == :pass
 }
 
 pub fn Display.number(self, quantity: Quantity, value: F64) -> Text {

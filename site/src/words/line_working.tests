@@ -2,6 +2,7 @@ import ../rules/curve { Curve }
 import ../rules/ductility { Ductility }
 import ../rules/fixtures { continued, sound_pull, specimen_of, straight_rise, window }
 import ../rules/interpretation { interpret }
+import ../rules/verdict { Specification }
 
 fn yield_of(pull: [(F64, F64)]) -> Working {
   specimen = specimen_of(pull)
@@ -14,7 +15,7 @@ fn yield_of(pull: [(F64, F64)]) -> Working {
     window: fitted,
     offset: 0.2,
     interpretation,
-    limits: Map(),
+    specification: Specification { limits: Map() },
     inspected: 0,
   }
 

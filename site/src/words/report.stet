@@ -10,8 +10,9 @@ pub fn write(subject: Subject, survey: Survey, display: Display) -> Text {
   var parts: List<Text> = [choices(subject, survey)]
   for step in Step.all { parts.push(section(step, subject, display)) }
 
-  verdict = judge(subject.figures(), subject.limits)
-  (title, detail) = opinion(survey.tally(subject.limits), verdict, subject.limits)
+  verdict = judge(subject.figures(), subject.specification)
+  (title, detail) =
+    opinion(survey.tally(subject.specification), verdict, subject.specification.limits)
   parts.push("{title} ({survey.standard.strictness.name} standard)\n{detail}\n")
   if describe_faults(find_faults(subject.curve)) is some(warning) { parts.push("{warning}\n") }
   parts.join("\n")

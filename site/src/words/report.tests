@@ -3,13 +3,13 @@ import ../rules/ductility { Ductility }
 import ../rules/fixtures { window }
 import ../rules/interpretation { Offset, interpret }
 import ../rules/specimen { Dimensions, Pieces, Recording, Specimen }
-import ../rules/verdict { Limits }
+import ../rules/verdict { Specification }
 
 test "whatever was pasted, the working can be written, and its verdict ignores the display" (
   recording: Recording,
   dimensions: Dimensions,
   pieces: Pieces,
-  limits: Limits,
+  specification: Specification,
   offset: Offset,
   display: Display,
 ) {
@@ -32,11 +32,11 @@ test "whatever was pasted, the working can be written, and its verdict ignores t
     window: whole,
     offset,
     interpretation,
-    limits,
+    specification,
     inspected: 0,
   }
 
   text = write(subject, Survey(curve, ductility, offset, :lenient), display)
   expect not text.contains("NaN") and not text.contains("inf")
-  expect text.contains("Verdict: {judge(subject.figures(), limits).label} (")
+  expect text.contains("Verdict: {judge(subject.figures(), specification).label} (")
 }

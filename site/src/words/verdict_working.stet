@@ -1,6 +1,6 @@
 // The working for the verdict.
 import ../rules/curve { Point }
-import ../rules/verdict { Criterion, Figures, Verdict, judge }
+import ../rules/verdict { Criterion, Figures, Specification, Verdict, judge }
 import ./display { Display, Quantity, marked }
 import ./working { Step, Subject, Sum, Working, work_out }
 
@@ -25,10 +25,11 @@ table describe(verdict: Verdict) -> Str {
 }
 
 spec fn findings(subject: Subject, criteria: [Criterion]) -> [Verdict?] {
+  Specification { limits, is_rounded } = subject.specification
   figures = subject.figures()
   criteria
-    .filter(criterion => subject.limits.has(criterion))
-    .map(criterion => some(criterion.check(figures, subject.limits.get(criterion) else 0.0)))
+    .filter(criterion => limits.has(criterion))
+    .map(criterion => some(criterion.check(figures, limits.get(criterion) else 0.0, is_rounded)))
 }
 
 // Whatever the units and the rounding, she reads the same verdict, and the same finding on each
@@ -42,12 +43,13 @@ pub proof fn the_display_changes_no_verdict(subject: Subject, one: Display, othe
 }
 
 pub fn against_limits(subject: Subject, display: Display) -> Working {
-  claim result.headline == judge(subject.figures(), subject.limits).label
+  claim result.headline == judge(subject.figures(), subject.specification).label
   claim result.sums.map(sum => sum.finding) == findings(subject, Criterion.all)
 
   figures = subject.figures()
-  overall = judge(figures, subject.limits)
-  if subject.limits.is_empty() {
+  Specification { limits, is_rounded } = subject.specification
+  overall = judge(figures, subject.specification)
+  if limits.is_empty() {
     return Working {
       headline: overall.label,
       caption: "enter a limit",
@@ -57,14 +59,14 @@ pub fn against_limits(subject: Subject, display: Display) -> Working {
 
   var sums = List<Sum>(), readings = List<Point>(), caption = "every limit is met"
   for criterion in Criterion.all {
-    limit = subject.limits.get(criterion) else continue
+    limit = limits.get(criterion) else continue
     step = step_behind(criterion)
-    if overall != :pass and criterion.check(figures, limit) == overall {
+    if overall != :pass and criterion.check(figures, limit, is_rounded) == overall {
       cause = if overall == :failed { "on" } else { lack(step, figures) }
       caption = "{cause} {step.label.lower_ascii()}"
     }
 
-    sums.push(comparison(criterion, figures, limit, display))
+    sums.push(comparison(criterion, figures, limit, is_rounded, display))
 
     // No reading is behind an elongation that was measured on the pieces.
     if step != :elongation or subject.ductility.gain is :blank {
@@ -90,12 +92,18 @@ fn lack(step: Step, figures: Figures) -> Text {
   }
 }
 
-fn comparison(criterion: Criterion, figures: Figures, limit: F64, display: Display) -> Sum {
-  claim result.finding == some(criterion.check(figures, limit))
+fn comparison(
+  criterion: Criterion,
+  figures: Figures,
+  limit: F64,
+  is_rounded: Bool,
+  display: Display,
+) -> Sum {
+  claim result.finding == some(criterion.check(figures, limit, is_rounded))
   claim (result.answer == "Met") == (result.finding == some(:pass))
 
   quantity = quantity_of(criterion)
-  (found, bound) = match figures.tested_by(criterion, limit) {
+  (found, bound) = match figures.tested_by(criterion, limit, is_rounded) {
     _ if criterion == :least_elongation and figures.elongation is some(elongation) => {
       (figure, least) = display.compare(quantity, elongation.percent, limit)
       (marked(figure, elongation.basis), least)
@@ -106,6 +114,6 @@ fn comparison(criterion: Criterion, figures: Figures, limit: F64, display: Displ
     none => ("none", display.show_entry(quantity, limit))
   }
 
-  finding = criterion.check(figures, limit)
+  finding = criterion.check(figures, limit, is_rounded)
   Sum { ..Sum(criterion.label, bound, "found {found}", describe(finding)), finding }
 }

@@ -3,7 +3,7 @@ import ../rules/curve { Curve, Point }
 import ../rules/ductility { Ductility }
 import ../rules/interpretation { Interpretation }
 import ../rules/specimen { FitWindow, Specimen }
-import ../rules/verdict { Figures, Limits, Verdict }
+import ../rules/verdict { Figures, Specification, Verdict }
 import ./display { Display }
 import ./elongation_working
 import ./line_working
@@ -31,7 +31,7 @@ pub data Subject {
   window: FitWindow,
   offset: F64,
   interpretation: Interpretation,
-  limits: Limits,
+  specification: Specification,
   inspected: Size,
 }
 
