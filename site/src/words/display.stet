@@ -1,4 +1,4 @@
-// How numbers are shown. This is the only place where a figure is converted or rounded.
+// How numbers are shown. Only here is a figure converted, or rounded for display.
 import json { Json }
 import ../rules/ductility { Basis, Elongation }
 import ../rules/units
@@ -90,13 +90,16 @@ pub fn Display.show(self, quantity: Quantity, value: F64) -> Text {
   @with_unit(quantity, @number(quantity, value))
 }
 
-fn Display.with_unit(self, quantity: Quantity, number: Str) -> Text {
+pub fn Display.with_unit(self, quantity: Quantity, number: Str) -> Text {
   space = if quantity is :strain | :percent { "" } else { " " }
   "{number}{space}{@unit(quantity)}"
 }
 
 pub fn Display.show_yield(self, figures: Figures) -> Text {
-  strength = @show(:stress, figures.yield_strength else return "No yield")
+  marked_yield(@show(:stress, figures.yield_strength else return "No yield"), figures)
+}
+
+pub fn marked_yield(strength: Str, figures: Figures) -> Text {
   if figures.is_yield_doubtful { "{strength} (doubtful)" } else { strength }
 }
 

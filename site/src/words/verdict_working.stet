@@ -1,7 +1,8 @@
 // The working for the verdict.
 import ../rules/curve { Point }
 import ../rules/verdict { Criterion, Figures, Specification, Verdict, judge }
-import ./display { Display, Quantity, marked }
+import ./display { Display, Quantity, marked, marked_yield }
+import ./rounded_figures { Rounded }
 import ./working { Step, Subject, Sum, Working, work_out }
 
 pub table quantity_of(criterion: Criterion) -> Quantity {
@@ -77,10 +78,20 @@ pub fn against_limits(subject: Subject, display: Display) -> Working {
   Working {
     headline: overall.label,
     caption,
-    story: "A pass needs every limit to be met. Figures are compared before they're rounded, and get "
-      + "extra digits here if that's what it takes to see which side they're on.",
+    story: "A pass needs every limit to be met. {method(is_rounded)}",
     sums,
     readings,
+  }
+}
+
+fn method(is_rounded: Bool) -> Text {
+  if is_rounded {
+    "Rounded figures were judged: each goes to its nearest step, or from halfway to the even one. "
+      + "A strength's step is in the units that its limit was entered in. Stiffness and limits "
+      + "aren't rounded."
+  } else {
+    "Figures are compared before they're rounded, and get extra digits here if that's what it "
+      + "takes to see which side they're on."
   }
 }
 
@@ -103,17 +114,30 @@ fn comparison(
   claim (result.answer == "Met") == (result.finding == some(:pass))
 
   quantity = quantity_of(criterion)
-  (found, bound) = match figures.tested_by(criterion, limit, is_rounded) {
-    _ if criterion == :least_elongation and figures.elongation is some(elongation) => {
-      (figure, least) = display.compare(quantity, elongation.percent, limit)
-      (marked(figure, elongation.basis), least)
+  (found, bound) = match (figures.found_for(criterion), criterion.rounding_step(limit)) {
+    (none, _) => ("none", display.show_entry(quantity, limit))
+    (some(figure), some(step)) if is_rounded => {
+      shown = Rounded(display, quantity, step, figure, limit)
+      (before, after) =
+        (mark(shown.found, criterion, figures), mark(shown.rounded, criterion, figures))
+      ("{before}, rounded to {after} in steps of {shown.step}", shown.limit)
     }
-    some(figure) => display.compare(quantity, figure, limit)
-    none if step_behind(criterion) == :offset_yield and figures.is_yield_doubtful =>
+    _ if step_behind(criterion) == :offset_yield and figures.is_yield_doubtful =>
       (display.show_yield(figures), display.show_entry(quantity, limit))
-    none => ("none", display.show_entry(quantity, limit))
+    (some(figure), _) => {
+      (shown, bound) = display.compare(quantity, figure, limit)
+      ("{mark(shown, criterion, figures)}{if is_rounded { ", not rounded" } else { "" }}", bound)
+    }
   }
 
   finding = criterion.check(figures, limit, is_rounded)
   Sum { ..Sum(criterion.label, bound, "found {found}", describe(finding)), finding }
+}
+
+fn mark(figure: Str, criterion: Criterion, figures: Figures) -> Text {
+  match step_behind(criterion) {
+    :offset_yield => marked_yield(figure, figures)
+    :elongation if figures.elongation is some(elongation) => marked(figure, elongation.basis)
+    else => figure
+  }
 }
