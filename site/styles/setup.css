@@ -12,6 +12,7 @@
 .field .muted { flex: none; font-size: 11.5px; }
 .field .segmented { width: 100%; }
 .field .segmented button { flex: 1; padding-inline: 0; }
+.tick-box { margin-top: 4px; font-size: 13px; font-weight: 400; }
 
 .choices { display: grid; gap: 2px; margin: 0; padding: 0; }
 .choices li { display: flex; align-items: center; gap: 4px; min-width: 0; margin: 0; }

@@ -22,6 +22,7 @@
 .steps [role="tab"]::after { content: none; }
 
 .step {
+  position: relative;
   display: grid;
   padding: 7px 12px;
   border: 1px solid var(--edge);
@@ -48,6 +49,7 @@
 .step small { overflow: hidden; color: var(--dim); font-size: 11.5px; font-weight: 400; text-overflow: ellipsis; }
 .step .doubt { color: var(--fit); font-weight: 600; }
 .step .basis { color: var(--ink); font-weight: 600; }
+.step .rounded { position: absolute; top: 7px; right: 8px; color: var(--ink); font-size: 11.5px; font-weight: 600; }
 
 [aria-selected="true"] > .step {
   border-color: var(--ink);
@@ -89,8 +91,8 @@
   .step { padding: 5px 7px; }
   .step-name { font-size: 11px; }
   .step small { display: none; }
+  .step .rounded { top: 5px; right: 5px; font-size: 11px; }
 
   /* These captions have to stay. They sit on the card's edge, so the row keeps its height. */
-  .step { position: relative; }
   .step :is(.doubt, .basis) { display: block; position: absolute; bottom: -6px; left: 4px; padding-inline: 3px; border-radius: 4px; background: var(--panel); line-height: 1.1; }
 }

@@ -67,6 +67,20 @@ pub fn necked_pull() -> List<(F64, F64)> {
   ]
 }
 
+// Its 18 readings rise at 200 GPa, yield on a plateau at this stress and peak at 500 MPa. It breaks
+// after reading 17, with a permanent strain of 19.8%.
+pub fn plateau_pull(plateau: F64) -> List<(F64, F64)> {
+  List.filled_by(11, at => (F64(at) * 15.0 / 1000.0, F64(at) * 30.0)) + [
+    (0.3, plateau),
+    (0.6, plateau),
+    (5.0, 460.0),
+    (12.0, 500.0),
+    (18.0, 460.0),
+    (20.01, 420.0),
+    (23.0, 0.0),
+  ]
+}
+
 // The gauge reads `jump` percent more, from the index `from` on.
 pub fn slipped(pull: [(F64, F64)], from: Int, jump: F64) -> List<(F64, F64)> {
   pull[..from] + pull[from..].map(((percent, stress)) => (percent + jump, stress))

@@ -2,7 +2,8 @@
 import test_tabs { BrowserTab, css, open_blank_tab }
 import ../rules/fixtures { necked_pull, paused_break, slipped, specimen_of, stalled }
 import ./helpers {
-  add_sister, card, count_dots, enter, figures, headline, open_judged, open_pull, select,
+  add_sister, card, count_dots, enter, figures, headline, open_judged, open_pull, outcomes, select,
+  votes,
 }
 
 with test_tabs
@@ -15,8 +16,6 @@ fn open_limited(pull: [(F64, F64)], least: Str) -> BrowserTab {
 
 // The elongation, its caption and the verdict.
 fn judged(tab: BrowserTab) -> List<Text> { card(tab, :elongation) + [headline(tab, :verdict)] }
-
-fn votes(tab: BrowserTab) -> List<Text> { tab.texts(css(".votes li")) }
 
 test "20% meets a limit of 20 and not 20.01, in every window, with any slack and in either units" {
   set_time_limit(120s)
@@ -118,8 +117,6 @@ test "each limit on ductility has its own range, and isn't drawn as a stress" {
   expect tab.value(label) == "0.01"
     and tab.texts(css(".limit-line")) == ["Yield at least 400.0 MPa"]
 }
-
-fn outcomes(tab: BrowserTab, list: Str) -> List<Text> { tab.texts(css(".{list} .outcome")) }
 
 test "a lower bound passes or decides nothing, while a pin that has the break still fails" {
   set_time_limit(120s)

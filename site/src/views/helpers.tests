@@ -79,6 +79,10 @@ pub fn figures(tab: BrowserTab) -> List<Text> {
   [Step.stiffness, :offset_yield, :peak, :verdict].map(step => headline(tab, step))
 }
 
+pub fn votes(tab: BrowserTab) -> List<Text> { tab.texts(css(".votes li")) }
+
+pub fn outcomes(tab: BrowserTab, list: Str) -> List<Text> { tab.texts(css(".{list} .outcome")) }
+
 pub fn path_of(tab: BrowserTab, selector: Str) -> Text {
   tab.attribute(css(selector), "d") else panic("that isn't a path")
 }

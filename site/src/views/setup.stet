@@ -45,6 +45,14 @@ view Limits() {
       amount={work.offset / 100.0}
       on.change={set_offset(value)}
     />
+    <label class="tick-box">
+      <input
+        type="checkbox"
+        checked={work.specification.is_rounded}
+        on.change={work.apply(:round_before_judging(checked))}
+      />
+      "Round before judging"
+    </label>
   </section>
 }
 

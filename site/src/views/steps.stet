@@ -30,6 +30,9 @@ pub view Steps() {
         >
           {working.caption}
         </small>
+        if step == :verdict and work.specification.is_rounded {
+          <span class="rounded">"rounded"</span>
+        }
       </span>
     }
   </tabs.Tabs>
@@ -42,7 +45,13 @@ pub view Arithmetic() {
       if focus.step is :stress | :strain {
         <ExcludeButton index={focus.inspected}>" reading {focus.inspected + 1}"</ExcludeButton>
       }
-      <small class="muted">"Rounded for display only"</small>
+      <small class="muted">
+        if focus.step == :verdict and work.specification.is_rounded {
+          "Rounded before judging"
+        } else {
+          "Rounded for display only"
+        }
+      </small>
     </header>
     <p class="story">
       {focus.working.story}
