@@ -81,6 +81,12 @@ pub fn plateau_pull(plateau: F64) -> List<(F64, F64)> {
   ]
 }
 
+// It rises at 200 GPa to reading 5, and then at 100 GPa to reading 9.
+pub const kinked: List<(F64, F64)> = [
+  (0.0, 0.0), (0.05, 100.0), (0.1, 200.0), (0.15, 300.0), (0.2, 400.0), (0.25, 450.0),
+  (0.3, 500.0), (0.35, 550.0), (0.4, 600.0), (1.0, 610.0), (3.31, 620.0), (4.0, 0.0),
+]
+
 // The gauge reads `jump` percent more, from the index `from` on.
 pub fn slipped(pull: [(F64, F64)], from: Int, jump: F64) -> List<(F64, F64)> {
   pull[..from] + pull[from..].map(((percent, stress)) => (percent + jump, stress))

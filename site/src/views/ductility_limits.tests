@@ -1,9 +1,9 @@
 // Verdicts on elongation and reduction of area.
 import test_tabs { BrowserTab, css, open_blank_tab }
-import ../rules/fixtures { necked_pull, paused_break, slipped, specimen_of, stalled }
+import ../rules/fixtures { kinked, necked_pull, paused_break, slipped, specimen_of, stalled }
 import ./helpers {
   add_sister, card, count_dots, enter, figures, headline, open_judged, open_pull, outcomes, select,
-  votes,
+  try_kinked_window, votes,
 }
 
 with test_tabs
@@ -170,22 +170,6 @@ test "a final gauge length decides for its own specimen's pins and windows, and 
   expect tab.value("Final gauge length") == "99"
   enter(tab, "Final gauge length", "")
   expect judged(tab) == ["20.00%", "at reading 17", "Pass"]
-}
-
-// It rises at 200 GPa to reading 5, and then at 100 GPa to reading 9.
-const kinked: List<(F64, F64)> = [
-  (0.0, 0.0), (0.05, 100.0), (0.1, 200.0), (0.15, 300.0), (0.2, 400.0), (0.25, 450.0),
-  (0.3, 500.0), (0.35, 550.0), (0.4, 600.0), (1.0, 610.0), (3.31, 620.0), (4.0, 0.0),
-]
-
-// Its map has a column for each of readings 1 to 7, and a row for each of 9 down to 3.
-fn try_kinked_window(tab: BrowserTab, first: F64, last: F64) -> Text {
-  box = tab.bounding_box(css(".cells"))
-  tab.point_at(css(".cells"), (first - 0.5) / 7.0 * box.width, (9.5 - last) / 7.0 * box.height)
-  readout = tab.texts(css(".readout"))[0]
-  tab.pointer_down()
-  tab.pointer_up()
-  readout
 }
 
 test "an elongation can depend on the line, until the pieces are measured" {

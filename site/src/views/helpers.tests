@@ -83,6 +83,17 @@ pub fn votes(tab: BrowserTab) -> List<Text> { tab.texts(css(".votes li")) }
 
 pub fn outcomes(tab: BrowserTab, list: Str) -> List<Text> { tab.texts(css(".{list} .outcome")) }
 
+// The kinked pull's map has a column for each of readings 1 to 7, and a row for each of 9 down
+// to 3.
+pub fn try_kinked_window(tab: BrowserTab, first: F64, last: F64) -> Text {
+  box = tab.bounding_box(css(".cells"))
+  tab.point_at(css(".cells"), (first - 0.5) / 7.0 * box.width, (9.5 - last) / 7.0 * box.height)
+  readout = tab.texts(css(".readout"))[0]
+  tab.pointer_down()
+  tab.pointer_up()
+  readout
+}
+
 pub fn path_of(tab: BrowserTab, selector: Str) -> Text {
   tab.attribute(css(selector), "d") else panic("that isn't a path")
 }

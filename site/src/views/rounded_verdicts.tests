@@ -1,7 +1,11 @@
 // Verdicts while "Round before judging" is ticked.
-import test_tabs { BrowserTab, css, open_tab }
-import ../rules/fixtures { paused_break, plateau_pull, specimen_of }
-import ./helpers { card, enter, figures, headline, open_judged, open_pull, paste, select, votes }
+import test_tabs { BrowserTab, css, open_blank_tab, open_tab }
+import ../rules/fixtures { kinked, paused_break, plateau_pull, specimen_of }
+import ../words/working { Step }
+import ./helpers {
+  add_sister, card, enter, figures, headline, open_judged, open_pull, open_with, outcomes, paste,
+  select, try_kinked_window, votes,
+}
 
 with test_tabs
 
@@ -178,4 +182,112 @@ test "the verdict's mark stays in sight at any width" {
     tab.resize(width, 800)
     expect tab.is_visible("rounded") and not tab.overflows_horizontally(css("html"))
   }
+}
+
+test "the map's cells, readout and extremes are judged as the open window is" {
+  set_time_limit(120s)
+  tab = open_with(specimen_of(kinked))
+  enter(tab, "Elongation at least", "3")
+  expect tab.texts(css(".opinion strong")) == ["It depends on the line"]
+  expect tab.count(css(".cells .is-failed, .histogram .is-failed, .extremes .is-failed")) == 3
+  tab.click(box)
+  expect tab.texts(css(".opinion strong")) == ["The pass survives"] and votes(tab) == ["Pass 2"]
+  expect tab.count(css(".second-opinion .is-failed")) == 0
+
+  // Both are now right on the limit, so both are dim.
+  expect tab.count(css(".cells path")) == 1 and tab.count(css(".cells .is-pass.shade-0")) == 1
+  select(tab, :verdict)
+  expect try_kinked_window(tab, 1.0, 5.0) == "Readings 1–5 · 601.7 MPa · 3.000% · Pass"
+  expect sums(tab) == ["3%", "found 3.000%, rounded to 3.0% in steps of 0.5%", "Met"]
+  expect try_kinked_window(tab, 5.0, 9.0) == "Readings 5–9 · 603.4 MPa · 2.890% · Pass"
+  expect sums(tab) == ["3%", "found 2.890%, rounded to 3.0% in steps of 0.5%", "Met"]
+}
+
+test "pins and sisters share the box, and it outlasts a reload" {
+  set_time_limit(120s)
+  tab = open_limited("Yield at least", "355")
+  tab.click("Pin this one")
+  add_sister(tab, specimen_of(plateau_pull(354.8)))
+  add_sister(tab, specimen_of(plateau_pull(354.4)))
+  tab.click(css(".specimens .name", text: "Specimen 1"))
+  expect tab.texts(css(".outcome b")) == ["Fail", "Fail", "Fail", "Fail"]
+  tab.click(box)
+  for _ in 0..2 {
+    expect outcomes(tab, "specimens") == ["354.8 MPa Pass", "354.8 MPa Pass", "354.4 MPa Fail"]
+    expect outcomes(tab, "pins") == ["354.8 MPa Pass"]
+    tab.reload()
+  }
+
+  tab.click(css(".specimens .name", text: "Specimen 3"))
+  select(tab, :verdict)
+  expect tab.is_checked(box)
+  expect sums(tab)
+    == ["355 MPa", "found 354.4 MPa, rounded to 354 MPa in steps of 1 MPa", "Not met"]
+}
+
+test "the box stays clear in every other test, and in a new one" {
+  set_time_limit(120s)
+  tab = open_tab("/")
+  tab.click(box)
+  paste(tab, specimen_of(plateau_pull(354.8)))
+  tab.click("Work it out")
+  expect not tab.is_checked(box)
+  tab.reload()
+  for name in ["Slipping gauge", "Stopped too soon", "Specimen 1", "Borderline stainless"] {
+    tab.type("Test", name)
+    expect tab.is_checked(box) == (name == "Borderline stainless")
+    expect tab.is_visible("rounded") == tab.is_checked(box)
+  }
+}
+
+// What's shown of the readings, the figures and the windows, apart from their verdicts.
+fn worked_out(tab: BrowserTab) -> List<Text> {
+  windows = votes(tab).sum(vote => vote.cut_last(' ').1?.to_int() else panic("a vote has a count"))
+  Step.all.filter(step => step != :verdict).flat_map(step => card(tab, step))
+    + tab.texts(css(".readings td, .sums dd, .window-bar .badge, .extremes b, .marker"))
+    + ["{windows} plausible windows"]
+}
+
+test "ticking the box changes no reading, figure or plausibility, and saves nothing else" {
+  set_time_limit(120s)
+  tab = open_tab("/")
+  enter(tab, "Elongation at least", "52")
+  (shown, saved) = (worked_out(tab), tab.stored(:local, "bench") else "")
+  expect either_way(tab) == ("Fail", "Pass") and worked_out(tab) == shown
+  expect (tab.stored(:local, "bench") else "").replace(`"is_rounded":true`, `"is_rounded":false`)
+    == saved
+}
+
+// This is just what the page saved before it could round. The yield's limit was entered as 60 ksi.
+const earlier_bench = `{"batches":[{"name":"Specimen 1","note":"","specimens":[{`
+  + `"name":"Specimen 1","recording":{"readings":[{"force":0,"extension":0},`
+  + `{"force":300,"extension":0.015},{"force":600,"extension":0.03},`
+  + `{"force":900,"extension":0.045},{"force":1200,"extension":0.06},`
+  + `{"force":1500,"extension":0.075},{"force":1800,"extension":0.09},`
+  + `{"force":2100,"extension":0.105},{"force":2400,"extension":0.12},`
+  + `{"force":2700,"extension":0.135},{"force":3000,"extension":0.15},`
+  + `{"force":4136,"extension":0.3},{"force":4136,"extension":0.6},{"force":4600,"extension":5},`
+  + `{"force":5000,"extension":12},{"force":4600,"extension":18},{"force":4200,"extension":20.01},`
+  + `{"force":0,"extension":23}],"force_unit":"newton","extension_unit":"millimeter"},`
+  + `"dimensions":{"section":{"flat":[5,2]},"gauge_length":100},"pieces":{"gauge_length":119.8},`
+  + `"window":{"first":0,"last":10},"excluded":[],`
+  + `"pins":[{"letter":"a","window":{"first":0,"last":10},"excluded":[]}],`
+  + `"is_overlaid":true,"is_invented":false}],"chosen":0,`
+  + `"limits":[["least_yield",413.6854375901016],["least_elongation",20]],`
+  + `"offset":0.2,"strictness":"usual"}],"chosen":0}`
+
+test "earlier work opens as it was with the box clear, and its limit in ksi is known for one" {
+  set_time_limit(120s)
+  tab = open_blank_tab()
+  tab.store(:local, "bench", earlier_bench)
+  tab.visit("/")
+  expect figures(tab) == ["200.0 GPa", "413.6 MPa", "500.0 MPa", "Fail"]
+    and votes(tab) == ["Fail 28"]
+  expect outcomes(tab, "pins") == ["413.6 MPa · 19.80% (measured) Fail"]
+  expect either_way(tab) == ("Fail", "Pass")
+  select(tab, :verdict)
+  expect sums(tab)[..2] == [
+    "413.6854 MPa = 60 ksi",
+    "found 413.6 MPa = 59.99 ksi, rounded to 60.0 ksi in steps of 0.1 ksi",
+  ]
 }
