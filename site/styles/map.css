@@ -63,6 +63,11 @@
 .rule { position: absolute; inset-block: 0; border-left: 1px dashed; color: var(--dim); font: 11px / 14px var(--mono); }
 .rule span { position: absolute; left: 4px; white-space: nowrap; }
 .rule.flipped span { right: 5px; left: auto; }
+
+/* A second limit's label gets a row of its own, since the two can be close. */
+.histogram:has(.limit + .limit) { margin-top: 14px; }
+.rule.limit + .limit { top: -14px; }
+
 .rule.own { inset-block: 16px -15px; border-left: 2px solid; color: var(--bright); }
 .rule.own span { bottom: 0; }
 .extremes { display: flex; flex-wrap: wrap; justify-content: space-between; gap: 4px; }

@@ -94,6 +94,11 @@ pub fn try_kinked_window(tab: BrowserTab, first: F64, last: F64) -> Text {
   readout
 }
 
+pub fn are_apart(tab: BrowserTab, one: Str, other: Str) -> Bool {
+  (a, b) = (tab.bounding_box(one), tab.bounding_box(other))
+  a.x + a.width <= b.x or b.x + b.width <= a.x or a.y + a.height <= b.y or b.y + b.height <= a.y
+}
+
 pub fn path_of(tab: BrowserTab, selector: Str) -> Text {
   tab.attribute(css(selector), "d") else panic("that isn't a path")
 }

@@ -1,8 +1,8 @@
-import test_tabs { BrowserTab, css }
+import test_tabs { BrowserTab, css, open_tab }
 import ../rules/curve { Curve }
 import ../rules/fixtures { bowed, finely_logged, slipped, sound_pull, specimen_of }
 import ./helpers {
-  count_dots, enter, figures, headline, open_judged, open_with, path_of, window_span,
+  are_apart, count_dots, enter, figures, headline, open_judged, open_with, path_of, window_span,
 }
 
 with test_tabs
@@ -96,6 +96,26 @@ test "the histogram places each yield and the limit, and its extremes can be tri
   expect window_span(tab) == "2–6" and tab.attribute(css(".rule.own"), "style") == "left: 95.45%;"
   tab.click("Lowest 566.7 MPa")
   expect window_span(tab) == "1–5"
+}
+
+test "the histogram's limit is rounded as the chart's is, and has its unit" {
+  tab = open_tab("/")
+  expect tab.texts(css(".rule.limit")) == ["limit 240.0 MPa"]
+  tab.click("US")
+  expect tab.texts(css(".rule.limit")) == ["limit 34.81 ksi"]
+  tab.type("Rounding", "2")
+  expect tab.texts(css(".rule.limit")) == ["limit 35 ksi"]
+}
+
+test "two limits that are close keep their labels apart" {
+  set_time_limit(120s)
+  tab = open_tab("/")
+  enter(tab, "Yield at most", "241.5")
+  expect are_apart(
+    tab,
+    css(".rule span", text: "limit 240.0 MPa"),
+    css(".rule span", text: "limit 241.5 MPa"),
+  )
 }
 
 test "a curve with no straight part has no map, and doesn't claim to be safe" {

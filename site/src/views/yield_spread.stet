@@ -22,7 +22,7 @@ pub view YieldSpread() {
       </svg>
       for at, limit in spread.limits key at {
         <Rule class="limit" percent={spread.span.percent(limit)}>
-          "limit {prefs.display.entry(:stress, limit)}"
+          "limit {prefs.display.show(:stress, limit)}"
         </Rule>
       }
       if work.figures.yield_strength is some(own) and spread.span.has(own) {
