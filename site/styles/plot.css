@@ -55,6 +55,7 @@
 
 .marker {
   position: absolute;
+  z-index: 1;
   width: 16px;
   height: 16px;
   border: 2px solid var(--ink);
@@ -66,7 +67,7 @@
 
 .marker span {
   position: absolute;
-  top: 24px;
+  top: calc(24px + var(--drop, 0px));
   left: -2px;
   padding: 1px 5px;
   border-radius: 4px;
@@ -77,8 +78,16 @@
 }
 
 .marker:is(.above, .flipped) span { top: -22px; }
-.marker.below span { top: 28px; }
+.marker.below span { top: max(28px, 24px + var(--drop, 0px)); }
 .marker.flipped span { right: 12px; left: auto; }
+
+/* The yield's label drops under the limits' if it's on their side, or if the chart is narrow. */
+.chart .plot { container-type: size; }
+.limit-line.far ~ .marker.flipped span { --drop: calc(var(--clearance, 0) * 1cqh); }
+
+@container (max-width: 520px) {
+  .marker span { --drop: calc(var(--clearance, 0) * 1cqh); }
+}
 
 .guide { position: absolute; color: var(--dim); font: 10.5px / 16px var(--mono); }
 .guide span { position: absolute; white-space: nowrap; }
@@ -86,7 +95,7 @@
 .guide.down { inset-block: 0; border-left: 1px dashed; }
 .guide.reading { color: var(--bright); }
 .guide.limit-line { border-color: #8da2b877; }
-.limit-line span { bottom: 1px; left: 6px; }
+.limit-line span { z-index: 1; bottom: 1px; left: 6px; -webkit-text-stroke: 4px var(--screen); paint-order: stroke; pointer-events: none; }
 .limit-line.far span { right: 6px; left: auto; }
 .limit-line .under { top: 0; }
 .slack-band { inset-block: 0; border-inline: 1px solid #ffc75a66; background: #ffc75a1c; color: var(--fit); }

@@ -59,6 +59,17 @@ pub fn Frame.has(self, point: Point) -> Bool {
   @strain.has(point.strain) and @stress.has(point.stress)
 }
 
+// How far down a label has to go, to get from under this stress to under the limits in its way. A
+// label and a limit's own take up to 22% of the height, on the smallest chart.
+pub fn Frame.clearance(self, stress: F64, limits: [F64]) -> F64 {
+  var drop = 0.0
+  for below in limits.map(limit => @y(limit) - @y(stress)).sorted() {
+    if drop < below < drop + 22.0 { drop = below }
+  }
+
+  drop
+}
+
 fn Frame.place(self, strain: F64, stress: F64) -> Text {
   "{@x(strain).to_fixed(2)} {@y(stress).to_fixed(2)}"
 }

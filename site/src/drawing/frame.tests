@@ -29,3 +29,8 @@ test "a frame makes room for a stronger sister" {
   small.make_room(Curve(ductile()).points, 0.0, true)
   expect Curve(ductile()).points.all(point => small.has(point))
 }
+
+test "a label clears each limit that's in its way, and no other" {
+  expect frame.clearance(400.0, []) == 0.0 and frame.clearance(400.0, [450.0, 250.0]) == 0.0
+  expect frame.clearance(400.0, [250.0, 100.0, 350.0]).is_near(30.0, 1e-9)
+}

@@ -7,7 +7,7 @@ import ../state/focus { Zoom }
 import ../state/prefs
 import ../state/work
 import ../words/display { plain }
-import ./guides { Guides }
+import ./guides { Guides, drawn_limits }
 import ./plot { Axis, Glow, Grid, Marker }
 import ./specimens { sister_inks }
 import ./window_bar { WindowBar }
@@ -137,6 +137,7 @@ view Landmarks(frame: Frame) {
     <Marker
       class="offset"
       class.below={has_company}
+      style.--clearance={frame.clearance(crossing.stress, drawn_limits(frame).values()).round_to(2)}
       frame={frame}
       strain={crossing.strain}
       stress={crossing.stress}

@@ -1,6 +1,6 @@
-import test_tabs { BrowserTab, css }
+import test_tabs { BrowserTab, css, open_tab }
 import ../rules/fixtures { ductile }
-import ./helpers { count_dots, enter, open_with, path_of, select }
+import ./helpers { are_apart, count_dots, enter, open_with, path_of, select }
 
 with test_tabs
 
@@ -47,4 +47,26 @@ test "a limit's label is rounded as other figures are, and has its unit" {
   expect tab.texts(css(".limit-line")) == ["Yield at least 34.81 ksi"]
   tab.type("Rounding", "2")
   expect tab.texts(css(".limit-line")) == ["Yield at least 35 ksi"]
+}
+
+fn expect_limits_uncovered(tab: BrowserTab) {
+  labels = tab.texts(css(".limit-line span"))
+  expect not labels.is_empty()
+  for label in labels {
+    expect are_apart(tab, css(".marker.offset span"), css(".limit-line span", text: label))
+  }
+}
+
+test "a yield that's just over its limits doesn't cover their labels, at any width or zoom" {
+  set_time_limit(120s)
+  tab = open_tab("/")
+  tab.type("Test", "Stopped too soon")
+  expect tab.is_visible("Yield at least 85.00 MPa") and tab.is_visible("Yield 92.39 MPa")
+  for (width, height) in [(320, 570), (360, 800), (430, 930), (820, 1180), (1380, 800)] {
+    tab.resize(width, height)
+    for zoom in ["Whole pull", "Knee"] {
+      tab.click(zoom)
+      expect_limits_uncovered(tab)
+    }
+  }
 }

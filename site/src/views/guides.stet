@@ -1,14 +1,20 @@
 // Marks on the chart that show the limits, and what the selected step does.
 import ../drawing/frame { Frame }
 import ../rules/curve { point_at }
+import ../rules/verdict { Limits }
 import ../state/focus
 import ../state/prefs
 import ../state/work
 import ../words/verdict_working { quantity_of }
 
+pub fn drawn_limits(frame: Frame) -> Limits {
+  work.limits.filter(
+    (criterion, limit) => quantity_of(criterion) == :stress and frame.stress.has(limit)
+  )
+}
+
 pub view Guides(frame: Frame) {
-  for criterion, limit in work.limits {
-    if quantity_of(criterion) != :stress or not frame.stress.has(limit) { continue }
+  for criterion, limit in drawn_limits(frame) {
     <div
       class="guide across limit-line"
       class.far={focus.zoom == :whole}
