@@ -82,6 +82,8 @@ pub fn Bench.apply(edit self, wanted: Edit) {
     identical(@batch().specimen(), added)
   }
 
+  claim if wanted is :add_batch(_) { not @batch().is_rounded }
+
   // No edit reaches a specimen that it doesn't name, so the others keep every choice.
   claim every b, batch in old @batches {
     every s, before in batch.specimens {

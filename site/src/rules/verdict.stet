@@ -6,7 +6,7 @@ import ./curve { Curve }
 import ./doubt { is_doubtful, is_in_doubt }
 import ./ductility { Ductility, Elongation }
 import ./interpretation { Interpretation, Offset, interpret }
-import ./rounding { RoundingStep, step_for_strength }
+import ./rounding { RoundingStep, moves_half_a_step_at_most, step_for_strength }
 import ./specimen { FitWindow, Specimen }
 
 // A figure within one pascal of its limit meets it, as does one within a millionth of a percentage
@@ -212,6 +212,58 @@ pub proof fn a_missing_figure_breaks_no_limit(
 ) {
   claim (criterion.check(figures, limit, is_rounded) == :undecided)
     == (figures.tested_by(criterion, limit, is_rounded) is none)
+}
+
+// With the box clear, a limit is broken just if a firm figure, as it was found, is beyond it.
+pub proof fn unrounded_figures_are_judged_as_found(
+  figures: Figures,
+  criterion: Criterion,
+  limit: F64,
+) {
+  spec firm = match criterion {
+    :least_yield | :most_yield => if figures.is_yield_doubtful {
+      none
+    } else {
+      figures.yield_strength
+    }
+    :least_peak => figures.peak
+    :least_stiffness => figures.stiffness
+    :least_elongation => if figures.elongation?.basis is some(:lower_bound) {
+      none
+    } else {
+      figures.elongation?.percent
+    }
+    :least_reduction => figures.reduction
+  }
+
+  claim (criterion.check(figures, limit, false) == :failed)
+    == (firm is some(found)
+      and not (if criterion == :most_yield {
+        found <= limit + 1e-6
+      } else {
+        found >= limit - 1e-6
+      }))
+}
+
+// Whatever the rule, rounding only matters to a figure that's right by its limit: it can't pass a
+// bar that's well short, or fail one that's well clear. It never matters to the stiffness.
+pub proof fn rounding_decides_only_close_calls(
+  figures: Figures,
+  criterion: Criterion,
+  limit: Limit,
+) {
+  claim if criterion.check(figures, limit, true) != criterion.check(figures, limit, false) {
+    criterion != :least_stiffness
+      and figures.found_for(criterion) is some(found)
+      and (not (found.abs() <= 1e7)
+        or (found - limit).abs() <= if criterion == :least_elongation { 0.25001 } else { 0.50001 })
+  }
+
+  if figures.found_for(criterion) is some(found)
+      and found.abs() <= 1e7
+      and criterion.rounding_step(limit) is some(step) {
+    moves_half_a_step_at_most(step, found)
+  }
 }
 
 // In any window, a doubtful yield is judged as a missing one is, and any other yield is judged.
