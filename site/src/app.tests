@@ -162,6 +162,12 @@ test "the longest pull that's allowed can be worked on and saved" {
   )
   enter(tab, "Width", "10")
   expect headline(tab, :stiffness) == "50.00 GPa"
+  enter(tab, "Elongation at least", "0.5")
+  enter(tab, "Yield at least", "200")
+  expect headline(tab, :verdict) == "No verdict"
+  tab.click("Round before judging")
+  expect headline(tab, :verdict) == "Pass"
+    and tab.has_text(css(".opinion"), "sampled windows agree")
   tab.reload()
   expect headline(tab, :offset_yield) == "200.0 MPa"
   select(tab, :stiffness)
