@@ -11,7 +11,7 @@ It runs in the browser with no server, and saves your work there. All its tabs s
 
 ## Using it
 
-1. Open one of six invented tests, or **paste readings**: 5 to 20,000 lines of force and extension. Enter the dimensions and your limits.
+1. Open one of six invented tests, or **paste readings**: 5 to 20,000 lines of force and extension. Enter the dimensions and your limits, and tick **Round before judging** if your specification says to.
 2. **Select a result** in the top row, to see its arithmetic and light the readings behind it.
 3. **Drag the gold window** by either end or by its middle, or use the slider under the chart. Escape abandons a drag, and Ctrl+Z undoes a change.
 4. **Read the map.** Each cell is a plausible window, colored by its verdict. Click one to try it.
@@ -150,15 +150,16 @@ This tick box starts clear. Sisters share it, and it's saved and undone like a l
 | The fall at a break never gives a yield. | The curve ends just where "The break" says, and in any window a yield lies between two readings before that. Whatever the rule, the stress never comes back to where it broke, and a last step from half of the peak to nothing is a break, for a peak of 1 kPa or more. | That the rule finds real breaks, on generated pulls that break in 1 to 150 steps. That pins and sisters use that curve, that the readings after it are shown, and that a fall which the rule misses gets the caution. |
 | A doubtful yield never passes or fails a specimen. | In any window, a yield is doubtful just when "A doubtful yield" says so. The verdict is then the one that no yield would give, and any other yield is held against its limits. Whatever the rule, a yield after the peak meets and breaks no limit if all the rest of the curve is lower than the peak and at its strain. | That pins and sisters are judged by their own curves, that exactly 0.5 is enough in each unit, and the marks and the explanation. |
 | The curve's elongation follows its rule. | It's the permanent strain at the last reading, by the window's own fit, and never under 0%. There's none just when there's no line, or a slip or a spike was found. It's a lower bound just when there's no break, or the last reading is one of three in a row with the same strain. | Finding the slips and spikes. The working, its marks and advice, and the line on the chart. |
-| An elongation that's only a lower bound never fails a specimen. | With a lower bound, a specimen fails just if it would with no elongation. Any other elongation or reduction that's short of its limit fails it. Whatever the rule, a curve's figure breaks no limit if the curve has no break, or if the gauge stands still from its last two readings on. | That pins and sisters are judged by their own curves. |
+| An elongation that's only a lower bound never fails a specimen. | With a lower bound, a specimen fails just if it would with no elongation. Any other elongation or reduction that's short of its limit, after any rounding, fails it. Whatever the rule, a curve's figure breaks no limit if the curve has no break, or if the gauge stands still from its last two readings on. | That pins and sisters are judged by their own curves. |
 | Once a final gauge length is entered, no window or exclusion changes the elongation that's judged. | It then depends on the dimensions and the pieces alone, as the reduction of area always does. Both are as "The broken pieces" says, and pieces that are too short don't fall back on the curve. | That pins and the map are given the current measurements. |
 | Measuring the pieces changes no reading, stiffness, yield or peak, and no other specimen. | It changes nothing else that's kept for that specimen, or for another. Only a switch between round and flat changes the measurements, and that clears just the neck's. | That the stiffness, yield and peak then come out the same. What the fields take and refuse, saving, and undoing. |
 | A slipped gauge is pointed out. | Nothing. | That a jump planted on a generated pull gets one warning, and that yielding, a plateau, slack, slight noise and a change in the rate of logging aren't called slips. That a planted spike or dropout gets one, and the least slip, dropout and spike that do. |
 | Under any text, a column's unit is one that its heading gives without contradiction, or one that you picked. | Brackets in a cell over a column count, however high they stand, apart from those in a setting, and a lone pair over a column that has its own. The column gets a unit exactly when all that count spell it, or with no brackets one of its words does, and none of its words is another unit. That holds at the first guess and on each change of column. Bare numbers start at N and mm. A known unit in brackets on a line that doesn't split, and isn't a setting, holds back a column with no brackets. A sheet is taken only once both columns have a unit, and it's recorded in just those. | Splitting a line into cells, and telling a setting or a lone pair from headings. That an unknown unit on a line that doesn't split stops a guess too. Splitting a heading into words, and telling which are ratios, other units or written-out names. The guess of columns, and what the dialog does and shows. |
 | A specimen is added only with the dimensions that you left in the dialog. | It goes on the bench with the dimensions that the dialog hands over. | That those are what the fields show, in either units, and that a blank or refused one holds the specimen back. |
 | A pin never ends beyond its specimen's readings. | No edit or removal leaves such a pin on the bench. A specimen that's added is checked as the page runs. | That saved work with one is reported as unreadable, and that sound work from earlier releases still opens. |
-| Units and rounding never change a verdict. | The verdict's working has the same verdict, and the same finding on each limit, under any units and rounding. A typed limit or length is converted by its unit's true size, and an exact tie passes in either system. The compiler checks that the rules and the work can't read the display's settings (package.stet), and that their controls save nothing else. | That the page shows a hairline verdict unchanged, on the pins and in the map's count too. That a pull gets the same verdicts in any units that it's recorded in, and the same break and map in lbf as in kip. The digits shown, and the download. |
-| A verdict follows from the limits. | It's a pass exactly when there's a limit, and every limited figure exists, isn't doubtful and meets its limit. Those figures are the fit's slope, the crossing's stress, the highest reading that counts, the elongation and the reduction of area. No yield is over the peak. Without a limit on ductility, neither of its figures has a say. A batch keeps its limits and offset as they were set, and a specimen its dimensions, window and pins. | That each control's change reaches the right specimen, and that the page judges it, its pins and its sisters by the current settings. |
+| Switching units or the display's rounding never changes a verdict. | The verdict's working has the same verdict, and the same finding on each limit, under any units and number of figures, with "Round before judging" ticked or clear. A typed limit or length is converted by its unit's true size, and with the box clear an exact tie passes in either system. The compiler checks that the rules and the work can't read the display's settings (package.stet), and that their controls save nothing else. | That the page shows a hairline verdict unchanged, on the pins and in the map's count too. That a pull gets the same verdicts in any units that it's recorded in, and the same break and map in lbf as in kip. The digits shown, and the download. |
+| A verdict follows from the limits. | It's a pass exactly when there's a limit, and every limited figure exists, isn't doubtful and meets its limit, after rounding if the box is ticked. Those figures are the fit's slope, the crossing's stress, the highest reading that counts, the elongation and the reduction of area. No yield is over the peak. Without a limit on ductility, neither of its figures has a say. A batch keeps its limits, tick box and offset as they were set, and a specimen its dimensions, window and pins. | That each control's change reaches the right specimen, and that the page judges it, its pins and its sisters by the current settings. |
+| Figures are rounded before judging only while the box is ticked. | With it clear, a limit is met or broken by the figure as found. With it ticked, each figure but the stiffness is rounded once, by its own step, and no limit is. For a figure of up to 10,000 GPa or 10,000,000%, that moves it by half a step at most, give or take about the allowance for a tie. So it changes a finding only within half a megapascal or half a point of the limit, or a quarter for elongation, with the same allowance. The rules above on doubtful yields and lower bounds hold either way, as does the map's count. Ticking changes no specimen, limit, offset or standard, and no other test's box. A new test's box is clear. | That a figure lands on a whole step, and from halfway on an even one, against a model in whole numbers. Telling a limit in ksi from one in MPa, on generated limits in ksi and on every limit of up to 5000 MPa with two decimals. That the page then shows the same figures and plausible windows, and judges pins, sisters and the map's cells as it does the open window. The working, the mark, saving and undoing. |
 | The map can be trusted. | The knee follows its rule. A sample has as many levels of stress as fit in 120 readings, and every reading of the rise is within six levels of a sampled one before it. The map has every plausible window between the readings that it tries, once, and no other, each with the figures that choosing it would give. A verdict "survives" exactly when the map isn't sampled, there are such windows, and all of them agree. If the finding is that it survives, that no plausible window agrees or that none is plausible, no window at all shows otherwise. | That a sample's levels are fine enough, the words for each finding, how the windows are drawn, and which is suggested. |
 
 The proofs stop here:
