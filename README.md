@@ -142,32 +142,44 @@ This tick box starts clear. Sisters share it, and it's saved and undone like a l
 
 ## Its rules
 
+Each rule says which part of it is proved for every input, and which is only tested. These limits apply to them all:
+
+- **No proof says that the readings are sound.** A wrong line in a sheet, or a break or a fault that the page misses, can give a wrong verdict that every window agrees with. REVIEWS.md has examples.
+- **The page around the rules is only tested.** That covers what it draws, explains and downloads, saving and undoing, and what its fields take. It also covers that a control's change is made to the right specimen, and that pins, sisters and the map are given their own curves and the current settings.
+- The proofs follow the formulas as a computer rounds them. That the figures are close to exact arithmetic is only tested, against answers worked out separately.
+- That the page never crashes is only tested. The ranges of readings, dimensions, limits and windows are checked as it runs.
+
+### Readings and saved work
+
 | Rule | Proved | Only tested |
 |-|-|-|
-| Raw readings are never altered. | From the first reading down, every line that has cells becomes a row, and every row a reading, in order and with the row's numbers. No edit to the bench changes a reading. Removing a specimen takes just that one, and leaves the others as they were. | Finding the first reading, splitting a line into cells and reading their numbers, saving, and undoing. |
-| Excluded points stay visible and restorable. | Excluding or restoring affects just the readings named, and nothing else does either, but recalling a pin. No edit reaches another specimen. Each reading is just once, and in order, among the used, excluded or after-break points, with its own stress and strain. An excluded one is never used. | That the chart and the table show them. One that's out of view is drawn on the chart's edge. |
-| Yield is where the offset line first meets the curve. If it never does, there's no yield, and the page says why. | There's a line exactly when the window's readings have a rising least-squares fit, and it's that fit, moved by the offset. There's a yield exactly when the curve comes down onto it, from the window's start on. It's the first such place, interpolated between two readings. | The explanation, and that rounding errors stay small, against answers worked out separately. |
-| The fall at a break never gives a yield. | The curve ends just where "The break" says, and in any window a yield lies between two readings before that. Whatever the rule, the stress never comes back to where it broke, and a last step from half of the peak to nothing is a break, for a peak of 1 kPa or more. | That the rule finds real breaks, on generated pulls that break in 1 to 150 steps. That pins and sisters use that curve, that the readings after it are shown, and that a fall which the rule misses gets the caution. |
-| A doubtful yield never passes or fails a specimen. | In any window, a yield is doubtful just when "A doubtful yield" says so. The verdict is then the one that no yield would give, and any other yield is held against its limits. Whatever the rule, a yield after the peak meets and breaks no limit if all the rest of the curve is lower than the peak and at its strain. | That pins and sisters are judged by their own curves, that exactly 0.5 is enough in each unit, and the marks and the explanation. |
-| The curve's elongation follows its rule. | It's the permanent strain at the last reading, by the window's own fit, and never under 0%. There's none just when there's no line, or a slip or a spike was found. It's a lower bound just when there's no break, or the last reading is one of three in a row with the same strain. | Finding the slips and spikes. The working, its marks and advice, and the line on the chart. |
-| An elongation that's only a lower bound never fails a specimen. | With a lower bound, a specimen fails just if it would with no elongation. Any other elongation or reduction that's short of its limit, after any rounding, fails it. Whatever the rule, a curve's figure breaks no limit if the curve has no break, or if the gauge stands still from its last two readings on. | That pins and sisters are judged by their own curves. |
-| Once a final gauge length is entered, no window or exclusion changes the elongation that's judged. | It then depends on the dimensions and the pieces alone, as the reduction of area always does. Both are as "The broken pieces" says, and pieces that are too short don't fall back on the curve. | That pins and the map are given the current measurements. |
-| Measuring the pieces changes no reading, stiffness, yield or peak, and no other specimen. | It changes nothing else that's kept for that specimen, or for another. Only a switch between round and flat changes the measurements, and that clears just the neck's. | That the stiffness, yield and peak then come out the same. What the fields take and refuse, saving, and undoing. |
-| A slipped gauge is pointed out. | Nothing. | That a jump planted on a generated pull gets one warning, and that yielding, a plateau, slack, slight noise and a change in the rate of logging aren't called slips. That a planted spike or dropout gets one, and the least slip, dropout and spike that do. |
-| Under any text, a column's unit is one that its heading gives without contradiction, or one that you picked. | Brackets in a cell over a column count, however high they stand, apart from those in a setting, and a lone pair over a column that has its own. The column gets a unit exactly when all that count spell it, or with no brackets one of its words does, and none of its words is another unit. That holds at the first guess and on each change of column. Bare numbers start at N and mm. A known unit in brackets on a line that doesn't split, and isn't a setting, holds back a column with no brackets. A sheet is taken only once both columns have a unit, and it's recorded in just those. | Splitting a line into cells, and telling a setting or a lone pair from headings. That an unknown unit on a line that doesn't split stops a guess too. Splitting a heading into words, and telling which are ratios, other units or written-out names. The guess of columns, and what the dialog does and shows. |
-| A specimen is added only with the dimensions that you left in the dialog. | It goes on the bench with the dimensions that the dialog hands over. | That those are what the fields show, in either units, and that a blank or refused one holds the specimen back. |
-| A pin never ends beyond its specimen's readings. | No edit or removal leaves such a pin on the bench. A specimen that's added is checked as the page runs. | That saved work with one is reported as unreadable, and that sound work from earlier releases still opens. |
-| Switching units or the display's rounding never changes a verdict. | The verdict's working has the same verdict, and the same finding on each limit, under any units and number of figures, with "Round before judging" ticked or clear. A typed limit or length is converted by its unit's true size, and with the box clear an exact tie passes in either system. The compiler checks that the rules and the work can't read the display's settings (package.stet), and that their controls save nothing else. | That the page shows a hairline verdict unchanged, on the pins and in the map's count too. That a pull gets the same verdicts in any units that it's recorded in, and the same break and map in lbf as in kip. The digits shown, and the download. |
-| A verdict follows from the limits. | It's a pass exactly when there's a limit, and every limited figure exists, isn't doubtful and meets its limit, after rounding if the box is ticked. Those figures are the fit's slope, the crossing's stress, the highest reading that counts, the elongation and the reduction of area. No yield is over the peak. Without a limit on ductility, neither of its figures has a say. A batch keeps its limits, tick box and offset as they were set, and a specimen its dimensions, window and pins. | That each control's change reaches the right specimen, and that the page judges it, its pins and its sisters by the current settings. |
-| Figures are rounded before judging only while the box is ticked. | With it clear, a limit is met or broken by the figure as found. With it ticked, each figure but the stiffness is rounded once, by its own step, and no limit is. For a figure of up to 10,000 GPa or 10,000,000%, that moves it by half a step at most, give or take about the allowance for a tie. So it changes a finding only within half a megapascal or half a point of the limit, or a quarter for elongation, with the same allowance. The rules above on doubtful yields and lower bounds hold either way, as does the map's count. Ticking changes no specimen, limit, offset or standard, and no other test's box. A new test's box is clear. | That a figure lands on a whole step, and from halfway on an even one, against a model in whole numbers. Telling a limit in ksi from one in MPa, on generated limits in ksi and on every limit of up to 5000 MPa with two decimals. That the page then shows the same figures and plausible windows, and judges pins, sisters and the map's cells as it does the open window. The working, the mark, saving and undoing. |
-| The map can be trusted. | The knee follows its rule. A sample has as many levels of stress as fit in 120 readings, and every reading of the rise is within six levels of a sampled one before it. The map has every plausible window between the readings that it tries, once, and no other, each with the figures that choosing it would give. A verdict "survives" exactly when the map isn't sampled, there are such windows, and all of them agree. If the finding is that it survives, that no plausible window agrees or that none is plausible, no window at all shows otherwise. | That a sample's levels are fine enough, the words for each finding, how the windows are drawn, and which is suggested. |
+| Raw readings are never altered. | If a sheet is taken, every line with cells, from the first reading down, becomes a reading, in order. No later edit changes a reading. Removing a specimen leaves the others as they were. | Finding the first reading, splitting a line into cells, and reading their numbers. Only the two chosen columns have to hold numbers, so a summary such as "Maximum,5000,23" can become a reading. |
+| Excluded points stay visible and restorable. | Excluding or restoring affects just the readings named. Nothing else changes the exclusions, apart from recalling a pin, and no edit reaches another specimen. Each reading is either used, excluded or after the break, and has its own stress and strain. An excluded one is never used. | That the chart and the table show them. One that's out of view is drawn on the chart's edge. |
+| In a sheet with headings or a title, a column's unit is one that its heading gives without contradiction, or one that you picked. | A column gets a unit just when all its brackets give that unit, or with no brackets one of its words does, and no word names another. That holds on each change of column too. Brackets count however far above the readings they are, with the exceptions in "Units in headings". A known unit in brackets on a line that doesn't split, and isn't a setting, makes the page ask about a column with no brackets. Bare numbers start at N and mm. A sheet is taken only once both columns have a unit, and is recorded in those. | Telling headings from titles, settings and remarks. Splitting a heading into words, and telling which name other units. That an unknown unit on a line that doesn't split makes it ask too. The guess of columns. |
+| A specimen is added only with the dimensions that you left in the dialog. | It's added with the dimensions that the dialog hands over. | That those are what the fields show, in either units, and that a blank or refused one holds the specimen back. |
+| A pin never ends beyond its specimen's readings. | No edit or removal leaves such a pin. A specimen that's added is checked as the page runs. | That saved work with one is reported as unreadable, and that sound work from earlier releases still opens. |
 
-The proofs stop here:
+### Figures
 
-- They're about calls that return. That nothing panics is only tested, and the ranges of readings, dimensions, limits and windows are checked as the page runs.
-- They follow the formulas as a computer rounds them, and don't say how far a figure is from what exact arithmetic would give.
-- On a sampled map, a plausible window that begins or ends between the sampled readings isn't tried, and could disagree.
-- None says what the page draws.
+| Rule | Proved | Only tested |
+|-|-|-|
+| Yield is where the offset line first meets the curve. If it never does, there's no yield, and the page says why. | There's a line just when the window's least-squares fit rises, and it's that fit, moved by the offset. There's a yield just when the curve comes down onto it, from the window's start on. It's at the first such place, between two readings, and is never over the peak. | The explanation. |
+| The fall at a break never gives a yield. | This is proved only for the breaks that the page recognizes. The curve ends just where "The break" says, and every yield comes before that. The stress never climbs back to where the curve ended. A last step from half of the peak or more to nothing is always a break, for a peak of 1 kPa or more. | That it recognizes real breaks, on generated pulls that break in 1 to 150 steps. Those that it misses can give a yield, and "A doubtful yield" lists the ones that can give a verdict too. |
+| A slipped gauge is pointed out. | Nothing. | That a jump either way on the straight rise of a generated pull gets one warning, as a spike or a dropout does. That yielding, a plateau, slack, slight noise and a change in the rate of logging get none. Later slips can be missed: a forward one once the curve has bent over, and a backward one during necking or at the curve's last reading. |
+| The curve's elongation follows its rule. | It's the permanent strain at the curve's last reading, by the window's own fit, and never under 0%. There's none just when there's no line, or a slip or a spike was found. It's a lower bound just when no break was found, or the last reading is one of three in a row with the same extension. | Finding the slips and spikes. |
+| Once a final gauge length is entered, no window or exclusion changes the elongation that's judged. | It then depends on the dimensions and the pieces alone, as the reduction of area always does. Both are as "The broken pieces" says, and pieces that are too short don't fall back on the curve. | |
+| Measuring the pieces changes no reading, stiffness, yield or peak, and no other specimen. | It changes nothing else that's kept for any specimen. The only other edit that changes the measurements is a switch between round and flat, which clears just the neck's. | That the stiffness, yield and peak then come out the same. |
+
+### Verdicts
+
+| Rule | Proved | Only tested |
+|-|-|-|
+| A verdict follows from the limits. | It's a pass just when there's a limit, and every figure with a limit exists, isn't doubtful and meets it. One broken limit is a fail. The figures judged are those worked out above, with the highest reading that isn't excluded as the peak. Elongation and reduction of area have no say without a limit on one of them. Limits, the tick box, the offset, dimensions, windows and pins stay as you set them. | |
+| A doubtful yield never passes or fails a specimen. | A yield is doubtful just when "A doubtful yield" says so, and the verdict is then the same as with no yield. Any other yield is judged. If the force only falls after the peak, and the specimen stretches no further, a yield in that fall meets and breaks no limit. | That exactly 0.5 points of further strain is enough in each unit. |
+| An elongation that's only a lower bound never fails a specimen. | With a lower bound, a specimen fails only if it would with no elongation. So the curve's figure fails nothing if no break was found, or if the gauge stands still from the curve's last two readings on. An elongation that isn't a lower bound, or a reduction of area, fails if it's short of its limit after any rounding. | |
+| Switching units or the display's rounding never changes a verdict. | The verdict, and the finding on each limit, are the same in any units and to any number of figures, with "Round before judging" ticked or clear. US units are converted by their true sizes. With the box clear, a figure that equals its limit passes in either system. The compiler also checks that the rules and the saved work can't read the display's settings, and that their controls save nothing else. | That each field converts by the right unit. That a pull gets the same verdicts in any units that it's recorded in, and the same break and map in lbf as in kip. |
+| Figures are rounded before judging only while the box is ticked. | With it clear, figures are judged as found. With it ticked, no limit or stiffness is rounded, and any other figure moves by at most half of its step. So the box can only change a finding that's within 0.5 MPa of its limit, or 0.25 points for elongation, or 0.5 for reduction of area. Those bounds hold up to 10,000 GPa or 10,000,000%, give or take 0.00001. The other rules here hold either way. Ticking changes no specimen, limit, offset or standard, and no other test's box. A new test's box is clear. | The rounding itself: that a figure lands on the nearest step, and from halfway on the even one. Telling a limit in ksi from one in MPa, on generated limits in ksi and on every limit of up to 5000 MPa with two decimals. That ticking leaves the figures and plausible windows on the page as they were. |
+| The map shows what each plausible window would give. | It has every plausible window between the readings that it tries, once, and no other. Each has the figures that choosing it would give, and their verdicts are counted correctly. A verdict "survives" just when the map isn't sampled, has windows, and they all agree, and no plausible window can then give another verdict. "No plausible window agrees" and "No window is plausible" are as certain. The knee comes from the steepest of a fixed set of straight stretches. A sample follows the load through as many levels of stress as fit in 120 readings. | That a sample is fine enough. A plausible window that begins or ends between the sampled readings isn't tried, and could disagree. Which window is suggested. |
 
 ## The code
 
