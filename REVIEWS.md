@@ -53,3 +53,50 @@ README.md doesn't name these:
 - **A pull that stops while the force is still rising fails on its peak.** Readings 1–14 fail "Peak at least 470" at 460.0 MPa, and "The fail survives". Only the peak's working says that the specimen may be stronger. An elongation that's cut short gives no verdict.
 - **Ctrl+Z in a field undoes only its text, until the focus leaves.** In "Borderline stainless", enter 230 for "Yield at least", and press Enter and Ctrl+Z. The field reads 240, and the yield of 239.8 MPa still passes.
 - **Entering a limit again changes its step only if the digits differ from those shown.** In "Borderline stainless" in US units, typing 34.80906 over 34.80906 keeps steps of 1 MPa.
+
+## 2027-01-08, of 143a298
+
+I looked where the review above didn't: how the knee is found on coarse or noisy pulls, touch and interrupted drags, fields in English and German, ticks in the table, files, and pulls with holds, loops and odd tails. I didn't try its three bugs again, and the code hasn't changed since.
+
+These were sound: dragging straight after typing a limit, Ctrl+Z in the paste dialog, an unloading loop, readings after the break, and a tab that comes back by Back or from being frozen after another has saved. With seven sisters of 20,000 readings, no step took much over two seconds. Six of them fit in storage, and the page says when it can't save.
+
+The specimen and "the pull" are as above.
+
+### Bugs, worst first
+
+**1. The hardening after yield is taken for the elastic line, and a weak specimen's pass "survives".**
+
+Paste one of the rises below, then (2500, 0.3), then (2500 + 150k − 2k², k) for k = 1 to 35, and then (5000, 38) and (0, 39). Enter "Yield at least 300". Every rise is the same 200 GPa line up to (2400, 0.12), so the yield is about 250 MPa, and fails.
+
+| The rise | What the page did |
+|-|-|
+| 49 readings, (0, 0), (50, 0.0025), … (2400, 0.12) | 200.0 GPa, 250.5 MPa and "The fail survives", which is right. |
+| The same, with each extension rounded to 0.01 mm, halves up | It picks readings 51–57, from 1% to 7% of strain, and calls them "Plausible". It gives 1.340 GPa, **359.0 MPa, Pass, and "The pass survives"**, with no warning. |
+| The same, unrounded, but 3 µm under and over by turns | The same wrong pass. |
+| 4 even readings | The same wrong pass, from readings 6–12. |
+| 6 even readings | 250.5 MPa and Fail, but "It depends on the line", with 6 of 9 windows passing. With 7 readings, the fail survives. |
+
+On the second row, setting the window to readings 1–49 by hand gives 250.6 MPa and Fail, and the page answers "No plausible window agrees". The window that it picks also gives an elongation of 19.52% for 37.75%, which fails "Elongation at least 30".
+
+The right answer is a fail, with "No window is plausible" where the rise is too rough or too short. No technician would fit a line that starts beyond the yield. README.md says that a plausible window ends by the knee, which is "the 0.2% yield of the curve's steepest straight stretch". On the last row, readings 1–6 are exactly straight, and the page itself calls them plausible, yet it puts the knee at reading 15 and 357.2 MPa. A smooth pull of 329 readings, like annealed stainless, also passed wrongly, with a gauge that reads to 0.01 mm or has 2 µm of random noise.
+
+**2. After an interrupted touch on the slider, the page shows one window, and pins and saves another.**
+
+On a touch screen, open "Borderline stainless", whose window is 9–40 and fails. Drag the slider's "Last reading" to 61, and have the touch interrupted, as an incoming call does (`tab.cancel_touch()`).
+
+The page stays at 9–61, 242.5 MPa and Pass, even a minute later, and the download says so too. But Undo is disabled, and a reload gives 9–40 and Fail. "Pin this one" pins "9–40, 239.8 MPa, Fail", and the pass vanishes.
+
+The right answer is to abandon the drag, as the chart and the map do, or else to keep it. A pin should be of the window that's on show.
+
+### For the owner to decide
+
+Unless it says otherwise, a verdict below comes with "The pass survives" or "The fail survives", and no warning.
+
+- **One wild extension near the break passes on elongation.** Put (4400, 50) after the pull's reading 16. The page gives a plain 49.78%, which meets 22, though the next reading is back at 20.01 mm. README.md says that late slips can be missed.
+- **The crosshead can be chosen over the extensometer.** Under `Time (s),Crosshead extension (mm),Load (N),Extensometer (mm)`, with the crosshead 1 mm further for each 5000 N, the pull's stiffness is 40.00 GPa, and fails 190. The dialog shows the column that it took, and asks nothing.
+- **A load cell that wasn't zeroed, or that tops out, settles the verdict.** With 400 N added to every reading, even the first and the last, the pull meets "Peak at least 510" at 540.0 MPa. With four readings in a row capped at 4600 N, it fails 470.
+- **A pasted specimen is lost by one Undo too many,** if another test is then opened, since that clears Redo.
+- **Scrolling a phone from the slider moves the window, and saves it.** In "Borderline stainless", one upward swipe changed 9–40 and Fail to 9–87 and Pass. It's marked "Not straight", and can be undone.
+- **Round and then Flat replaces the thickness with the width.** The pull's 5 by 2 becomes 5 by 5, and its peak 200.0 MPa. The paste dialog does the same.
+- **Ticks are dropped when another list is shown.** Tick readings 3 and 12, and choose "Behind this result". "Exclude ticked" then excludes just one, and going back to "All" instead shows 3 clear.
+- **Files.** A UTF-16 file, such as a spreadsheet's "Unicode text", is refused with "This needs at least 5 lines". Of two files that are dropped together, only the last is read, and the page doesn't say so.
