@@ -81,6 +81,31 @@ pub fn plateau_pull(plateau: F64) -> List<(F64, F64)> {
   ]
 }
 
+// It rises at 200 GPa to 240 MPa, in this many readings.
+pub fn even_rise(count: Size) -> List<(F64, F64)> {
+  List.filled_by(count, at => (F64(at) * 0.12 / F64(count - 1), F64(at) * 240.0 / F64(count - 1)))
+}
+
+// The even rise of 49 readings, from a gauge that reads to 0.01 mm.
+pub fn coarse_rise() -> List<(F64, F64)> {
+  List.filled_by(49, at => (F64((at + 2) / 4) / 100.0, F64(at) * 5.0))
+}
+
+// The same rise, from a gauge that reads 0.003 mm under and over by turns.
+pub fn jittery_rise() -> List<(F64, F64)> {
+  List.filled_by(49, at => (F64(at) / 400.0 + (if at % 2 == 0 { -0.003 } else { 0.003 }), F64(at) * 5.0))
+}
+
+// After one of those rises, it yields at about 250 MPa, and hardens smoothly to over twice that.
+pub fn hardened(rise: [(F64, F64)]) -> List<(F64, F64)> {
+  hardening = List.filled_by(35, at => {
+    percent = F64(at + 1)
+    (percent, 250.0 + 15.0 * percent - 0.2 * percent * percent)
+  })
+
+  rise + [(0.3, 250.0)] + hardening + [(38.0, 500.0), (39.0, 0.0)]
+}
+
 // It rises at 200 GPa to reading 5, and then at 100 GPa to reading 9.
 pub const kinked: List<(F64, F64)> = [
   (0.0, 0.0), (0.05, 100.0), (0.1, 200.0), (0.15, 300.0), (0.2, 400.0), (0.25, 450.0),
