@@ -93,7 +93,10 @@ pub fn coarse_rise() -> List<(F64, F64)> {
 
 // The same rise, from a gauge that reads 0.003 mm under and over by turns.
 pub fn jittery_rise() -> List<(F64, F64)> {
-  List.filled_by(49, at => (F64(at) / 400.0 + (if at % 2 == 0 { -0.003 } else { 0.003 }), F64(at) * 5.0))
+  List.filled_by(
+    49,
+    at => (F64(at) / 400.0 + (if at % 2 == 0 { -0.003 } else { 0.003 }), F64(at) * 5.0),
+  )
 }
 
 // After one of those rises, it yields at about 250 MPa, and hardens smoothly to over twice that.
