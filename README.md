@@ -48,7 +48,7 @@ Force can be in N, kN, kgf, lbf or kip, and extension in mm, µm or in.
 - Sisters share their limits, offset and standard of plausibility. A pin keeps a window and its exclusions, and is judged by the current dimensions, broken pieces, offset and limits. A specimen can have eight.
 - An apparent slip in either direction, dropout or spike is pointed out, on the page and in the download. The warning excludes nothing and changes no figure, except that a slip or a spike leaves the curve with no elongation.
 
-A window is **plausible** if it has at least five readings, ends by the knee, and meets a row of this table. The knee is the 0.2% yield of the curve's steepest straight stretch, or else its peak, and its stress is that of the highest reading up to there. This is the page's own yardstick, and isn't from a testing standard.
+A window is **plausible** if it has at least five readings, ends by the knee, and meets a row of this table. The knee is the 0.2% yield of the curve's first rise or its steepest straight stretch, whichever is steeper, or else its peak. Its stress is that of the highest reading up to there. This is the page's own yardstick, and isn't from a testing standard.
 
 | Standard | Rise in stress, as a share of the knee's | R² |
 |-|-|-|
@@ -57,6 +57,14 @@ A window is **plausible** if it has at least five readings, ends by the knee, an
 | Strict | 30% | 0.999 |
 
 With up to 120 readings before the knee, every window is tried. With more, windows begin and end at up to 120 readings, which follow the load up and down through evenly spaced stresses. The page then speaks only of the sampled windows. It never says that a verdict survives on a sample.
+
+### The first rise
+
+The **first rise** begins at the last reading before the force reaches a tenth of the peak. Pivot a ruler 0.2% of strain to the left of that reading, and swing it down onto the curve. The first rise ends where it touches, counting only readings that stretch further than all before them.
+
+It needn't be straight or have five readings, so a rough or short rise still sets the knee, and the hardening lies beyond that. A new specimen opens on the plausible window whose slope is surest. If there's none, the page says so, and opens on the first rise of the readings up to the knee.
+
+The limit is that the ruler has to touch the elastic rise. That takes a yield of over a tenth of the peak, slack that's taken up by then, a reading near the top of the rise, no slip on it, and a gauge that's out by far less than 0.2% of strain. It's tested up to 0.01%, which is a gauge that reads to 0.01 mm over 50 mm. On a curve that bends gradually, a window in the bend before the knee can still be plausible, and gives a higher yield.
 
 ### The break
 
@@ -179,7 +187,8 @@ Each rule says which part of it is proved for every input, and which is only tes
 | An elongation that's only a lower bound never fails a specimen. | With a lower bound, a specimen fails only if it would with no elongation. So the curve's figure fails nothing if no break was found, or if the gauge stands still from the curve's last two readings on. An elongation that isn't a lower bound, or a reduction of area, fails if it's short of its limit after any rounding. | |
 | Switching units or the display's rounding never changes a verdict. | The verdict, and the finding on each limit, are the same in any units and to any number of figures, with "Round before judging" ticked or clear. US units are converted by their true sizes. With the box clear, a figure that equals its limit passes in either system. The compiler also checks that the rules and the saved work can't read the display's settings, and that their controls save nothing else. | That each field converts by the right unit. That a pull gets the same verdicts in any units that it's recorded in, and the same break and map in lbf as in kip. |
 | Figures are rounded before judging only while the box is ticked. | With it clear, figures are judged as found. With it ticked, no limit or stiffness is rounded, and any other figure moves by at most half of its step. So the box can only change a finding that's within 0.5 MPa of its limit, or 0.25 points for elongation, or 0.5 for reduction of area. Those bounds hold up to 10,000 GPa or 10,000,000%, give or take 0.00001. The other rules here hold either way. Ticking changes no specimen, limit, offset or standard, and no other test's box. A new test's box is clear. | The rounding itself: that a figure lands on the nearest step, and from halfway on the even one. Telling a limit in ksi from one in MPa, on generated limits in ksi and on every limit of up to 5000 MPa with two decimals. That ticking leaves the figures and plausible windows on the page as they were. |
-| The map shows what each plausible window would give. | It has every plausible window between the readings that it tries, once, and no other. Each has the figures that choosing it would give, and their verdicts are counted correctly. A verdict "survives" just when the map isn't sampled, has windows, and they all agree, and no plausible window can then give another verdict. "No plausible window agrees" and "No window is plausible" are as certain. The knee comes from the steepest of a fixed set of straight stretches. A sample follows the load through as many levels of stress as fit in 120 readings. | That a sample is fine enough. A plausible window that begins or ends between the sampled readings isn't tried, and could disagree. Which window is suggested. |
+| The map shows what each plausible window would give. | It has every plausible window between the readings that it tries, once, and no other. Each has the figures that choosing it would give, and their verdicts are counted correctly. A verdict "survives" just when the map isn't sampled, has windows, and they all agree, and no plausible window can then give another verdict. "No plausible window agrees" and "No window is plausible" are as certain. The knee comes from the steepest of the first rise and a fixed set of straight stretches. A sample follows the load through as many levels of stress as fit in 120 readings. | That a sample is fine enough. A plausible window that begins or ends between the sampled readings isn't tried, and could disagree. Which window is suggested. |
+| A rough or short elastic rise doesn't make the hardening plausible. | No plausible window ends beyond the knee, and the knee never comes from a line that's gentler than the first rise's. | Finding the first rise. That on generated pulls within its limit, with 3 to 61 readings on the rise, the knee and every window that's offered end before the hardening, and the opening yield is within 10% of the true one. |
 
 ## The code
 

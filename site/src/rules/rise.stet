@@ -10,14 +10,17 @@ const probe_levels = 40
 const levels_in_probe = 6
 const least_probe_straightness = 0.99
 
-// The readings up to the knee, which is where the usual offset from the steepest straight stretch
-// meets the curve. If it never does, they go up to the peak. No choice of window affects this.
+// The ruler's pivot is this much strain to the left of the first rise, so noise can't tilt it far.
+const pivot_strain = 0.002
+
+// The readings up to the knee, which is where the usual offset from the elastic stretch meets the
+// curve. If it never does, they go up to the peak. No choice of window affects this.
 pub fn find_rise(curve: Curve) -> [Point] {
   claim result.size <= curve.points.size and identical(result, curve.points[..result.size])
   claim if curve.peak is some(peak) {
     to_peak = curve.points[..curve.position(peak.index + 1)]
-    knee = if find_steepest(curve, to_peak) is some(steepest) {
-      interpret(curve, steepest, 0.2).crossing()
+    knee = if find_elastic(curve, to_peak) is some(elastic) {
+      interpret(curve, elastic, 0.2).crossing()
     } else {
       none
     }
@@ -31,9 +34,54 @@ pub fn find_rise(curve: Curve) -> [Point] {
 
   peak = curve.peak else return curve.points
   to_peak = curve.points[..curve.position(peak.index + 1)]
-  steepest = find_steepest(curve, to_peak) else return to_peak
-  knee = interpret(curve, steepest, usual_offset).crossing() else return to_peak
+  elastic = find_elastic(curve, to_peak) else return to_peak
+  knee = interpret(curve, elastic, usual_offset).crossing() else return to_peak
   curve.points[..min(curve.position(knee.after.index), to_peak.size)]
+}
+
+// On a rough or short rise, the only straight stretches are in the hardening. So the first rise
+// takes their place if it's steeper, however crooked it is.
+fn find_elastic(curve: Curve, points: [Point]) -> FitWindow? {
+  claim if find_steepest(curve, points) returns steepest and find_first_rise(points) returns rise {
+    (result == steepest or result == rise)
+      and slope_of(curve, result) >= slope_of(curve, steepest)
+      and slope_of(curve, result) >= slope_of(curve, rise)
+  }
+
+  straight = find_steepest(curve, points)
+  first_rise = find_first_rise(points)
+  if slope_of(curve, first_rise) > slope_of(curve, straight) { first_rise } else { straight }
+}
+
+// It's zero if there's no stretch, or no line through it.
+fn slope_of(curve: Curve, stretch: FitWindow?) -> F64 {
+  claim result == match stretch {
+    some(chosen) if least_squares.has_rising_line(curve.within(chosen)) =>
+      least_squares.slope(curve.within(chosen))
+    else => 0.0
+  }
+
+  window = stretch else return 0.0
+  (Fit(curve.within(window)) catch _ { return 0.0 }).stiffness
+}
+
+// This runs from just under a tenth of the top stress, which is clear of most slack, to where a
+// ruler that's swung down onto the curve first touches it.
+pub fn find_first_rise(points: [Point]) -> FitWindow? {
+  tenth = top_stress(points) / 10.0
+  loaded = try points.find_where(point => find_level(point, tenth, 10) >= 1)
+  start = max(loaded - 1, 0)
+  foot = points[start]
+  var touched: Size? = none, steepest = 0.0, furthest = foot.strain
+  for point in points[start + 1..] {
+    // A gauge that stops or jumps back would make the hardening look steep.
+    if point.strain <= furthest { continue }
+    furthest = point.strain
+    slope = (point.stress - foot.stress) / (point.strain - foot.strain + pivot_strain)
+    if slope > steepest { (touched, steepest) = (point.index, slope) }
+  }
+
+  FitWindow { first: foot.index, last: try touched }
 }
 
 // The slope of a stretch that's straight, and otherwise zero.

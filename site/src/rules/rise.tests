@@ -1,9 +1,38 @@
 import random
 import ../samples/machine { Metal, State, load, with_slack }
-import ./fixtures { figures_of, specimen_of, survey_of }
+import ./fixtures {
+  coarse_rise, even_rise, figures_of, hardened, slipped, specimen_of, stalled, survey_of, window,
+}
 import ./plausible { Strictness }
 import ./specimen { Specimen }
 import ./survey { with_suggested_window }
+
+fn first_rise_of(pull: [(F64, F64)]) -> FitWindow? {
+  find_first_rise(Curve(specimen_of(pull)).points)
+}
+
+// The peak is 530 MPa, and the even rise's reading 12 is the first to reach a tenth of it.
+test "the first rise runs from just under a tenth of the peak to where the ruler touches" {
+  expect first_rise_of(hardened(even_rise(49))) == window(10, 48)
+  expect first_rise_of(hardened(even_rise(2))) == window(0, 1)
+}
+
+test "travel with no load comes before the first rise, and the opening window" {
+  pull = [(0.0, 0.0), (5.0, 0.0)] + slipped(hardened(coarse_rise()), 0, 10.0)
+  expect first_rise_of(pull) == window(12, 48)
+  expect with_suggested_window(specimen_of(pull)).window == window(6, 48)
+}
+
+test "a gauge that stops or drops off after the yield doesn't lengthen the first rise" {
+  pull = hardened(coarse_rise())
+  expect first_rise_of(each(stalled(pull, 49), slipped(stalled(pull, 60), 61, -11.0)))
+    == window(10, 46)
+}
+
+test "there's no first rise if the gauge never moves, or the force never rises" {
+  expect first_rise_of(stalled(even_rise(9), 0)) is none
+  expect first_rise_of([(0.0, 0.0), (1.0, 0.0), (2.0, -5.0)]) is none
+}
 
 // In gigapascals and megapascals.
 type Stiffness = Int where 60 <= it <= 210

@@ -4,7 +4,7 @@ import ./ductility { Ductility }
 import ./fit { Fit }
 import ./interpretation { Offset, interpret, usual_offset }
 import ./plausible { Standard, Strictness, is_plausible }
-import ./rise { find_rise, top_stress }
+import ./rise { find_first_rise, find_rise, top_stress }
 import ./sample { most_ends, sample_ends }
 import ./specimen { FitWindow, Specimen }
 import ./verdict { Figures, Specification, Verdict, judge }
@@ -152,9 +152,11 @@ fn doubt(fit: Fit) -> F64 {
   max(1.0 / fit.straightness() - 1.0, 1e-12) / F64(fit.count - 2)
 }
 
-// The plausible window whose slope is surest, or else the whole rise. The limits play no part.
+// The plausible window whose slope is surest, or else the first rise, or else all that comes before
+// the knee. The limits play no part.
 pub fn Survey.suggestion(self) -> FitWindow? {
   if @trials.min_by(trial => trial.doubt) is some(surest) { return surest.window }
+  if find_first_rise(@ends) is some(first_rise) { return first_rise }
   if @ends.size < 2 { return none }
   FitWindow { first: @ends[0].index, last: @ends[@ends.size - 1].index }
 }

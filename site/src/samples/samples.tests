@@ -15,6 +15,15 @@ test "every specimen opens on a plausible window" {
   }
 }
 
+test "the knees and the maps stay as they are" {
+  specimens = invented_bench().batches.flat_map(batch => batch.specimens)
+  surveys = specimens.map(specimen => survey_of(specimen, 0.2, :usual))
+  expect surveys.map(survey => Int(survey.standard.knee_index))
+    == [98, 98, 98, 86, 84, 74, 87, 80, 78]
+  expect surveys.map(survey => Int(survey.trials.size))
+    == [572, 694, 544, 377, 1724, 981, 2485, 2105, 202]
+}
+
 test "one stainless bar is borderline, and its sisters fall on either side" {
   batch = borderline()
   expect tally_of(batch).passed > 100 and tally_of(batch).failed > 100

@@ -107,7 +107,8 @@ view Plausibility() {
       <li>"is straight, with R² of at least {work.strictness.least_straightness}"</li>
     </ul>
     <p class="note">
-      "The knee is the 0.2% yield of the curve's steepest straight stretch, or else its peak. "
+      "The knee is the 0.2% yield of the curve's first rise or its steepest straight stretch, "
+      "whichever is steeper, or else its peak. "
       "This is the page's own yardstick, and isn't from a testing standard."
     </p>
   </menus.Popover>
