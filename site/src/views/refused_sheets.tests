@@ -1,0 +1,52 @@
+// Sheets that would give a wrong verdict if the paste dialog took them.
+import test_tabs { BrowserTab, css, open_tab }
+import ../rules/fixtures { plateau_pull }
+import ./helpers { paste_text }
+
+with test_tabs
+
+// The pull has 18 readings, and a peak of 500 MPa.
+fn timed_sheet(time: fn(Int) -> Text) -> Text {
+  pull = plateau_pull(354.8)
+  lines = List.filled_by(pull.size, at => "{time(at)},{(pull[at].1 * 10.0).round()},{pull[at].0}")
+  "Time (s),Force (N),Extension (mm)\n{lines.join("\n")}"
+}
+
+fn refuses(tab: BrowserTab, text: Str, reason: Str) -> Bool {
+  tab.type("Force and extension", text)
+  tab.is_disabled("Work it out")
+    and tab.count(css(".preview")) == 0
+    and tab.has_text(css("dialog .danger"), reason)
+}
+
+fn takes(tab: BrowserTab, text: Str, count: Int) -> Bool {
+  tab.type("Force and extension", text)
+  not tab.is_disabled("Work it out")
+    and tab.texts(css(".preview figcaption")) == ["Peak 500.0 MPa"]
+    and tab.has_text(css("dialog .note"), "Found {count} readings")
+}
+
+fn open_dialog() -> BrowserTab {
+  tab = open_tab("/")
+  paste_text(tab, "0,0")
+  tab
+}
+
+test "a summary among the readings is refused by its number" {
+  set_time_limit(120s)
+  (tab, sheet) = (open_dialog(), timed_sheet(at => "{at}"))
+  expect takes(tab, sheet, 18)
+  for summary in ["Maximum,5000,23", "Total,46996,80.135", ",46996,80.135"] {
+    expect refuses(tab, "{sheet}\n{summary}", "Line 20 doesn't read like the others: “{summary}”")
+  }
+
+  expect refuses(tab, sheet.replace("(mm)\n", "(mm)\nRange,10000,25\n"), "Line 2 doesn't read")
+}
+
+test "a column of clock times or specimen names is taken" {
+  set_time_limit(120s)
+  (tab, clocked) = (open_dialog(), timed_sheet(at => "12:00:{at.zero_pad(2)}"))
+  expect takes(tab, clocked, 18)
+  expect refuses(tab, "{clocked}\nMaximum,5000,23", "Line 20 doesn't read")
+  expect takes(tab, timed_sheet(_ => "Bar A"), 18)
+}
