@@ -18,7 +18,8 @@ pub type Problem =
   | no_force_unit(heading: Text)
   | no_extension_unit(heading: Text)
 
-pub data Row { line_number: Int, text: Text, cells: List<Measured?> }
+// A row `is_labeled` if it begins with a word or an empty cell.
+pub data Row { line_number: Int, text: Text, cells: List<Measured?>, is_labeled: Bool }
 
 pub data Sheet { headings: Headings, lines_above: Int, rows: List<Row> }
 
@@ -43,11 +44,18 @@ fn read_lines(lines: [Str]) -> Sheet fails Problem {
       and identical(result.rows, spoken.rows(lines, first, spoken.cells(lines[first]).size))
   }
 
+  // A sheet that's taken has a label on most of its rows, or on none.
+  claim if succeeds {
+    labeled = result.rows.count(row => row.is_labeled)
+    labeled == 0 or labeled > result.rows.size - labeled
+  }
+
   dialect = guess_dialect(lines)
   start = lines.find_where(line => dialect.is_reading(line)) else fail Problem.too_few_rows
   width = dialect.cells(lines[start]).size
   rows = dialect.rows(lines, start, width)
   if rows.size < least_rows { fail Problem.too_few_rows }
+  if find_summary(rows) is some(row) { fail Problem.unreadable(row.line_number, row.text) }
   if rows.size > most_rows { fail Problem.too_many_rows }
   if dialect.find_damaged(lines[..start]) is some(at) { fail Problem.unreadable(at + 1, lines[at]) }
   if dialect.find_doubtful(lines[start..]) is some(number) { fail Problem.doubtful_comma(number) }
@@ -73,10 +81,22 @@ fn Dialect.rows(self, lines: [Str], start: Size, width: Size) -> List<Row> fails
     cells = @cells(lines[at])
     if cells.is_empty() { continue }
     if cells.size != width { fail Problem.unreadable(at + 1, lines[at]) }
-    rows.push(Row { line_number: at + 1, text: lines[at], cells: cells.map(cell => @number(cell)) })
+    rows.push(Row {
+      line_number: at + 1,
+      text: lines[at],
+      cells: cells.map(cell => @number(cell)),
+      is_labeled: cells[0].is_empty() or begins_with_word(cells[0]),
+    })
   }
 
   rows
+}
+
+// A line such as "Total,46996,80.135" has a reading's numbers, and only its label gives it away.
+// Where most rows have a label, they're the specimen's name or the like.
+fn find_summary(rows: [Row]) -> read Row? {
+  if rows.count(row => row.is_labeled) * 2 > rows.size { return none }
+  rows.first_where(row => row.is_labeled)
 }
 
 pub fn Sheet.recording(self, columns: Columns) -> Recording fails Problem {
@@ -151,17 +171,25 @@ fn Dialect.find_damaged(self, lines: [Str]) -> Size? {
   for at, line in reverse lines {
     cells = @cells(line)
     if cells.is_empty() { continue }
-    if is_label(cells[0]) or cells.all(cell => @number(cell) is none) { break }
+    if is_setting_name(cells[0]) or cells.all(cell => @number(cell) is none) { break }
     first = at
   }
 
   first
 }
 
-// It begins with a word, as a setting such as "Diameter,10" does.
-fn is_label(cell: Str) -> Bool {
-  start = cell.replace("−", "-").bytes.first_where(byte => byte.is_digit() or byte >= 'A')
-  start is some(byte) and not byte.is_digit() and cell.lower_ascii() is not "nan" | "n/a" | "#n/a"
+// A setting such as "Diameter,10" begins with one of these, but a damaged reading doesn't.
+fn is_setting_name(cell: Str) -> Bool {
+  begins_with_word(cell) and cell.lower_ascii() is not "nan" | "n/a" | "#n/a"
+}
+
+// It has a letter before any digit. All that's beyond ASCII counts as letters, but for a minus
+// sign.
+fn begins_with_word(cell: Str) -> Bool {
+  start = cell.replace("−", "-")
+    .lower_ascii().bytes
+    .first_where(byte => byte is '0'..='9' | 'a'..='z' | 128..=255)
+  start is some(byte) and not byte.is_digit()
 }
 
 fn Dialect.cells(self, line: Str) -> List<Text> {
