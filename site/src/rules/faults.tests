@@ -1,7 +1,9 @@
+import random
 import ../samples/machine { Metal, State, harden, load, record, with_slack }
 import ../words/judgment { describe_faults }
 import ./fixtures {
-  brittle, continued, ductile, slipped, slow_break, sound_pull, specimen_of, straight_rise,
+  brittle, continued, ductile, figures_of, slipped, slow_break, sound_pull, specimen_of,
+  straight_rise, window,
 }
 import ./specimen { Dimensions, Specimen }
 
@@ -97,11 +99,13 @@ fn Pull.states(self) -> List<State> {
 }
 
 // The machine adds noise to every reading.
-fn Pull.faults(self, states: [State]) -> List<Fault> {
+fn Pull.specimen(self, states: [State]) -> Specimen {
   dimensions = Dimensions { section: :round(10.0), gauge_length: 50.0 }
   recording = Frozen.of(record(states, dimensions, @seed))
-  find_faults(Curve(Specimen { name: "Drawn", recording, dimensions }))
+  Specimen { name: "Drawn", recording, dimensions }
 }
+
+fn Pull.faults(self, states: [State]) -> List<Fault> { find_faults(Curve(@specimen(states))) }
 
 test "a gauge that jumps either way on the rise gets one warning, with its reading and direction" (
   pull: Pull,
@@ -157,4 +161,91 @@ test "a sound pull has no slip, however its rate of logging changes" (
 
   // A peak that's logged coarsely enough is one high reading, just as a spike is.
   expect pull.faults(logged + states[at..]).all(fault => fault.kind == :spike)
+}
+
+// A place from the yield to the last reading before the break, in percent of the way.
+type LatePlace = Int where 0 <= it <= 100
+
+fn Pull.late(self, place: LatePlace) -> Int {
+  @steps + 1 + (@states().size - 4 - @steps) * place / 100
+}
+
+type Mishap = slips_back | drops_off | reads_wild_just_before
+
+// In percent of the gauge length.
+type LongJump = Int where 2 <= it <= 50
+
+test "a gauge that jumps back anywhere before the break is pointed out, and gives no elongation" (
+  pull: Pull,
+  place: LatePlace,
+  mishap: Mishap,
+  jump: LongJump,
+) {
+  set_time_limit(120s)
+  (at, length) = (pull.late(place), F64(jump) / 100.0)
+  var states = pull.states()
+  match mishap {
+    :slips_back => for edit state in states[at..] { state.strain -= length }
+    :drops_off => for edit state in states[at..] { state.strain = -length }
+    :reads_wild_just_before => states[at - 1].strain += length
+  }
+
+  expect pull.faults(states).has(Fault { kind: :backward_slip, index: at })
+  specimen = pull.specimen(states)
+  expect figures_of(specimen, window(0, pull.steps / 2)).elongation is none
+}
+
+// The share of the load that comes off, in percent, and the readings that it takes.
+type Relief = Int where 1 <= it <= 100
+
+test "springing back as the load comes off is no slip" (
+  pull: Pull,
+  place: LatePlace,
+  relief: Relief,
+  count: Stride,
+  is_reloaded: Bool,
+) {
+  set_time_limit(120s)
+  (states, at) = (pull.states(), pull.late(place))
+  top = states[at]
+
+  // A bar that has stretched is longer and thinner, so it springs back further.
+  stiffness = pull.alloy.stiffness / (1.0 + top.strain).powi(2)
+  unloading = List.filled_by(count, step => {
+    lost = top.stress * F64(relief) / 100.0 * F64(step + 1) / F64(count)
+    State { strain: top.strain - lost / stiffness, stress: top.stress - lost }
+  })
+
+  var logged = states[..at + 1] + unloading
+  if is_reloaded { logged.extend(unloading.reversed() + states[at..]) }
+  expect pull.faults(logged).all(fault => fault.kind != :backward_slip)
+}
+
+test "nothing that the gauge does once the specimen has snapped is a slip" (
+  pull: Pull,
+  percents: List<i8>,
+) {
+  states = pull.states()
+  idle = percents.map(percent => State { strain: F64(percent) / 100.0, stress: 0.0 })
+  expect pull.faults(states[..states.size - 2] + idle).is_empty()
+}
+
+// In millionths of the gauge length. Over 50 mm, the most is 3 µm of noise, or steps of 0.01 mm.
+type Noise = Int where 1 <= it <= 60
+type Resolution = Int where 1 <= it <= 200
+
+test "a noisy or coarse gauge doesn't slip back" (
+  pull: Pull,
+  noise: Noise,
+  resolution: Resolution,
+) {
+  set_time_limit(120s)
+  var rng = random.new(pull.seed), states = pull.states()
+  for edit state in states {
+    millionths = state.strain * 1e6 + F64(noise) * rng.normal()
+    state.strain = (millionths / F64(resolution)).round() * F64(resolution) / 1e6
+  }
+
+  expect faults_of(states.map(state => (state.strain * 100.0, state.stress)))
+    .all(fault => fault.kind != :backward_slip)
 }
