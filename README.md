@@ -98,6 +98,17 @@ These falls can still pass for a yield, and so give a verdict, unless you exclud
 
 These are readings that stand over 10% of the peak clear of the reading on each side. One that lasts for 2 to 10 readings, or is so tall that it passes for the break, also needs two steady readings on each side. So the page misses a longer one, and one that's right at an end of the pull. A very coarsely logged peak can pass for a spike. Until it's excluded, a spike can move the knee, and so change which windows are plausible.
 
+### A backward slip
+
+A step is a **backward slip** if its strain goes back further than noise and springing back can account for together. That holds anywhere on the curve, up to its last reading. Both are measured on the rise, which here is all the readings up to the knee.
+
+- Noise is five of the rise's median steps, or 2% of its whole strain, or ten times as far as a quarter of its steps go back, whichever is most. Steps in which the gauge stands still aren't counted.
+- Springing back is five times the rise's strain, times the share of its load that the step loses. A load under 10% of the peak counts as 10%.
+
+A jump back can itself pass for the start of the final fall. So that fall's first step counts too, if it loses no more than 10% of the peak and the next step isn't another such jump. Nothing else after the break counts.
+
+So the page misses a smaller jump, one that's spread over many readings, and one that comes as the force lets go. A rise with few readings or much slack hides longer jumps. One wild extension is pointed out by the jump back from it, so the reading to exclude is then the one before. It's missed if the specimen snaps straight after it.
+
 ### A forward slip
 
 A step is a **forward slip** if the curve rises about as steeply on both sides of it, and the step is too long for that slope.
@@ -175,7 +186,7 @@ Each rule says which part of it is proved for every input, and which is only tes
 |-|-|-|
 | Yield is where the offset line first meets the curve. If it never does, there's no yield, and the page says why. | There's a line just when the window's least-squares fit rises, and it's that fit, moved by the offset. There's a yield just when the curve comes down onto it, from the window's start on. It's at the first such place, between two readings, and is never over the peak. | The explanation. |
 | The fall at a break never gives a yield. | This is proved only for the breaks that the page recognizes. The curve ends just where "The break" says, and every yield comes before that. The stress never climbs back to where the curve ended. A last step from half of the peak or more to nothing is always a break, for a peak of 1 kPa or more. | That it recognizes real breaks, on generated pulls that break in 1 to 150 steps. Those that it misses can give a yield, and "A doubtful yield" lists the ones that can give a verdict too. |
-| A slipped gauge is pointed out. | Nothing. | That a jump either way on the straight rise of a generated pull gets one warning, as a spike or a dropout does. That yielding, a plateau, slack, slight noise and a change in the rate of logging get none. Later slips can be missed: a forward one once the curve has bent over, and a backward one during necking or at the curve's last reading. |
+| A slipped gauge is pointed out. | Nothing. | That a jump either way on the straight rise of a generated pull gets one warning, as a spike or a dropout does. That a jump back of 2% of strain or more is pointed out anywhere from the yield to the break. That yielding, a plateau, slack, slight noise, a coarse gauge, unloading, a change in the rate of logging and whatever follows a snap aren't taken for slips. A forward slip can be missed once the curve has bent over. |
 | The curve's elongation follows its rule. | It's the permanent strain at the curve's last reading, by the window's own fit, and never under 0%. There's none just when there's no line, or a slip or a spike was found. It's a lower bound just when no break was found, or the last reading is one of three in a row with the same extension. | Finding the slips and spikes. |
 | Once a final gauge length is entered, no window or exclusion changes the elongation that's judged. | It then depends on the dimensions and the pieces alone, as the reduction of area always does. Both are as "The broken pieces" says, and pieces that are too short don't fall back on the curve. | |
 | Measuring the pieces changes no reading, stiffness, yield or peak, and no other specimen. | It changes nothing else that's kept for any specimen. The only other edit that changes the measurements is a switch between round and flat, which clears just the neck's. | That the stiffness, yield and peak then come out the same. |

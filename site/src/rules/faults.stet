@@ -3,6 +3,7 @@
 import ./curve { Curve, Point }
 import ./fit { Fit }
 import ./rise { find_rise, top_stress }
+import ./verdict { tie }
 
 pub type Kind = backward_slip | forward_slip | dropout | spike
 
@@ -11,14 +12,22 @@ pub data Fault { kind: Kind, index: Size }
 // A spike or a dropout, and how many readings it lasts.
 data Glitch { kind: Kind, length: Size }
 
+// How far a sound gauge's strain can go back: by `noise` in any step, and by `spring` more if all
+// of the load comes off. A load under `least_load` counts as that much.
+data Play { noise: F64, spring: F64, least_load: F64 }
+
 // A glitch in force has to be this share of the highest stress, and may last this many readings.
 const least_jump = 0.1
 const longest_glitch = 10
 
-// A backward slip has to be this many of the rise's ordinary steps, and this share of its whole
-// strain.
+// A backward slip has to be this many of the rise's ordinary steps, this share of its whole strain,
+// and this many of its jitters.
 const least_slip_steps = 5.0
 const least_slip_share = 0.02
+const least_slip_jitters = 10.0
+
+// A bar that has hardened springs back further than it rose, but not by this many times.
+const rises_in_spring = 5.0
 
 // A forward slip has to add this much strain. It's judged by a stretch on either side, which rises
 // by this share of the highest stress.
@@ -40,8 +49,17 @@ pub fn find_faults(curve: Curve) -> List<Fault> {
     }
   }
 
-  slips = find_slips(sound, least_backward_slip(find_rise(curve)))
-  (faults + slips).sorted_by(fault => fault.index)
+  play = Play(find_rise(curve), top_stress(sound) * least_jump)
+  faults.extend(find_slips(sound, play))
+
+  // A jump back under load can pass for the start of the final fall, so the curve ends just before
+  // it. But if the next step is another, the gauge is recoiling from a break.
+  end = curve.points.size
+  if play.jumps_under_load(record, end, jump) and not play.jumps_under_load(record, end + 1, jump) {
+    faults.push(Fault { kind: :backward_slip, index: record[end].index })
+  }
+
+  faults.sorted_by(fault => fault.index)
 }
 
 fn lone_glitch(points: [Point], at: Size, jump: F64) -> Glitch? {
@@ -74,14 +92,12 @@ fn stands_out(before: Point, run: [Point], after: Point, jump: F64) -> Glitch? {
 }
 
 // The points have no glitch among them, since a spike would stretch every yardstick here.
-fn find_slips(points: [Point], least_backward: F64) -> List<Fault> {
-  jump = top_stress(points) * least_jump
+fn find_slips(points: [Point], play: Play) -> List<Fault> {
   height = top_stress(points) * stretch_share
   var slips = List<Fault>()
-  for at in 1..points.size - 1 {
+  for at in 1..points.size {
     (before, point) = (points[at - 1], points[at])
-    if point.strain < before.strain - least_backward
-        and point.stress > before.stress - jump / 10.0 {
+    if play.jumps_back(before, point) {
       slips.push(Fault { kind: :backward_slip, index: point.index })
     } else if slips_forward(points, at, height) {
       slips.push(Fault { kind: :forward_slip, index: point.index })
@@ -91,12 +107,40 @@ fn find_slips(points: [Point], least_backward: F64) -> List<Fault> {
   slips
 }
 
-fn least_backward_slip(rise: [Point]) -> F64 {
-  if rise.size < 2 { return F64.infinity() }
-  steps =
-    List.filled_by(rise.size - 1, at => (rise[at + 1].strain - rise[at].strain).abs()).sorted()
+fn Play.new(rise: [Point], least_load: F64) -> Play {
+  if rise.size < 2 {
+    return Play { noise: F64.infinity(), spring: 0.0, least_load }
+  }
+
+  // A coarse gauge stands still at most readings, which says nothing of how far it can flicker.
+  steps = List
+    .filled_by(rise.size - 1, at => rise[at + 1].strain - rise[at].strain)
+    .filter(step => step != 0.0)
+  if steps.is_empty() { return Play { noise: 0.0, spring: 0.0, least_load } }
+
+  ordinary = steps.map(step => step.abs()).sorted()[steps.size / 2]
+  jitter = -steps.sorted()[steps.size / 4]
   whole = (rise[rise.size - 1].strain - rise[0].strain).abs()
-  max(steps[steps.size / 2] * least_slip_steps, whole * least_slip_share)
+  Play {
+    noise: max(
+      max(ordinary * least_slip_steps, whole * least_slip_share),
+      jitter * least_slip_jitters,
+    ),
+    spring: whole * rises_in_spring,
+    least_load,
+  }
+}
+
+fn Play.jumps_back(self, before: Point, point: Point) -> Bool {
+  lost = before.stress - point.stress
+  sprung = if lost > 0.0 { @spring * lost / max(before.stress, @least_load) } else { 0.0 }
+  point.strain < before.strain - @noise - sprung
+}
+
+// Whether the step to this reading jumps back, and loses no more than `jump` of its stress.
+fn Play.jumps_under_load(self, record: [Point], at: Int, jump: F64) -> Bool {
+  (some(before), some(point)) = (record.get(at - 1), record.get(at)) else return false
+  before.stress - point.stress <= jump + tie and @jumps_back(before, point)
 }
 
 // Many sound steps are long. A slip is one that the slope on both sides of it can't account for.

@@ -2,8 +2,8 @@ import random
 import ../samples/machine { Metal, State, harden, load, record, with_slack }
 import ../words/judgment { describe_faults }
 import ./fixtures {
-  brittle, continued, ductile, figures_of, slipped, slow_break, sound_pull, specimen_of,
-  straight_rise, window,
+  brittle, continued, ductile, figures_of, plateau_pull, slipped, slow_break, sound_pull,
+  specimen_of, straight_rise, window,
 }
 import ./specimen { Dimensions, Specimen }
 
@@ -33,6 +33,37 @@ test "on a finely logged rise, a backward slip has to be over 2% of its strain" 
   pull = continued([(0.0, 0.0)], 1000, (0.001, 1.0))
   expect faults_of(slipped(pull, 500, -0.021)) == [Fault { kind: :backward_slip, index: 500 }]
   expect faults_of(slipped(pull, 500, -0.020)).is_empty()
+}
+
+test "on a jittery rise, a backward slip has to be over ten of its steps back" {
+  // The steps go 0.011% forward and 0.009% back by turns.
+  pull = List.filled_by(201, at => (F64(at) * 0.001 + F64(at % 2) * 0.01, F64(at) * 2.0))
+  expect faults_of(slipped(pull, 100, -0.082)) == [Fault { kind: :backward_slip, index: 100 }]
+  expect faults_of(slipped(pull, 100, -0.080)).is_empty()
+}
+
+test "losing a share of the load allows for that share of five rises" {
+  // The step advances by 6% and loses 8% of the load. Five rises are 1.5%, and five steps 0.075%.
+  pull = plateau_pull(354.8)
+  expect faults_of(slipped(pull, 15, -6.196)) == [Fault { kind: :backward_slip, index: 15 }]
+  expect faults_of(slipped(pull, 15, -6.194)).is_empty()
+}
+
+test "the first step of the final fall is a slip only if it loses up to 10% of the peak" {
+  necked = plateau_pull(354.8)[..17]
+  expect faults_of(necked + [(10.0, 370.0), (0.0, 0.0)])
+    == [Fault { kind: :backward_slip, index: 17 }]
+  expect faults_of(necked + [(10.0, 369.0), (0.0, 0.0)]).is_empty()
+}
+
+test "a gauge that recoils all through a finely logged break hasn't slipped" {
+  expect faults_of(continued(plateau_pull(354.8)[..17], 14, (-1.0, -30.0))).is_empty()
+}
+
+test "a coarse gauge that flickers by one count hasn't slipped" {
+  var stairs = List.filled_by(200, at => (F64(at / 20) * 0.02, F64(at) * 2.0))
+  stairs[101].0 -= 0.02
+  expect faults_of(stairs).is_empty()
 }
 
 test "a dropout or a spike has to stand out by over 10% of the highest stress" {
@@ -172,7 +203,7 @@ fn Pull.late(self, place: LatePlace) -> Int {
 
 type Mishap = slips_back | drops_off | reads_wild_just_before
 
-// In percent of the gauge length.
+// How far the extension goes back between two readings, in percent of the gauge length.
 type LongJump = Int where 2 <= it <= 50
 
 test "a gauge that jumps back anywhere before the break is pointed out, and gives no elongation" (
@@ -182,8 +213,9 @@ test "a gauge that jumps back anywhere before the break is pointed out, and give
   jump: LongJump,
 ) {
   set_time_limit(120s)
-  (at, length) = (pull.late(place), F64(jump) / 100.0)
+  at = pull.late(place)
   var states = pull.states()
+  length = F64(jump) / 100.0 + (states[at].strain - states[at - 1].strain)
   match mishap {
     :slips_back => for edit state in states[at..] { state.strain -= length }
     :drops_off => for edit state in states[at..] { state.strain = -length }
