@@ -50,3 +50,20 @@ test "a column of clock times or specimen names is taken" {
   expect refuses(tab, "{clocked}\nMaximum,5000,23", "Line 20 doesn't read")
   expect takes(tab, timed_sheet(_ => "Bar A"), 18)
 }
+
+// The pull with four decimals after a comma, and this mark between thousands.
+fn german_sheet(thousands: Str, separator: Str) -> Text {
+  lines = plateau_pull(354.8).map(((percent, stress)) => {
+    force = (stress * 10.0).round().to_int_clamped(0, 5000).with_commas().replace(",", thousands)
+    "{force}{separator}{percent.to_fixed(4).replace(".", ",")}"
+  })
+
+  "Force (N){separator}Extension (mm)\n{lines.join("\n")}"
+}
+
+test "points between thousands are refused beside decimal commas" {
+  set_time_limit(120s)
+  (tab, separator) = (open_dialog(), each(";", "\t"))
+  expect takes(tab, german_sheet("", separator), 18)
+  expect refuses(tab, german_sheet(".", separator), "Line 6 doesn't read like the others: “1.200")
+}
