@@ -347,3 +347,46 @@ test "numbers with commas come back as they were meant, unless they could mean t
     expect read(text) fails Problem.doubtful_comma(_)
   }
 }
+
+// How a sheet may write twelve hundred newtons, and six hundredths of a millimeter.
+table Force                | text: Str | needs: Str {
+  plain                    | "1200"    | ""
+  point                    | "1200.0"  | "."
+  comma                    | "1200,0"  | ","
+  comma_grouped            | "1,200.0" | "."
+  point_grouped            | "1.200"   | "."
+  point_grouped_with_comma | "1.200,0" | ".,"
+}
+
+table Extension | text: Str | needs: Str {
+  point         | "0.0600"  | "."
+  comma         | "0,0600"  | ","
+  short_comma   | "0,060"   | ","
+}
+
+// Each run of lines is written in its own way.
+type RunLength = Int where 5 <= it <= 45
+type Runs = List<(Force, Extension, RunLength)> where 1 <= it.size <= 3
+
+test "a sheet that needs both decimal marks is refused at a line, and any other is read whole" (
+  runs: Runs,
+) {
+  set_time_limit(120s)
+  lead = each("", "7|", "7,5|", "Bar A|")
+  lines = runs.flat_map(
+    ((force, extension, length)) => List.filled(length, "{lead}{force.text}|{extension.text}")
+  )
+  headings = "{if lead == "" { "" } else { "Time|" }}Force|Extension"
+  text = "{headings}\n{lines.join("\n")}".replace("|", each(";", "\t"))
+  needs = runs.map(((force, extension, _)) => force.needs + extension.needs).join("")
+  if needs.has('.') and needs.has(',') {
+    expect refused_line(text) is some(number) and 2 <= number <= lines.size + 1
+  } else {
+    expect read(text).readings == runs.flat_map(((force, _, length)) => {
+      List.filled(length, Reading {
+        force: if force == :point_grouped { 1.2 } else { 1200.0 },
+        extension: 0.06,
+      })
+    })
+  }
+}
