@@ -26,6 +26,7 @@ pub data Sheet { headings: Headings, lines_above: Int, rows: List<Row> }
 type Separator = tab | semicolon | spaces | comma
 
 // `has_points` says that the decimal mark is a point, so a comma can only group thousands.
+// Otherwise it's a comma, and no number has a point.
 data Dialect { separator: Separator, has_points: Bool }
 
 pub fn Sheet.new(text: Str) -> Sheet fails Problem {
@@ -148,21 +149,28 @@ fn guess_dialect(lines: [Str]) -> Dialect {
   filled = lines.filter(line => not line.is_blank())
   middle = filled[filled.size / 2..min(filled.size / 2 + 20, filled.size)]
   separator = Separator.all.min_by(separator => {
-    middle.count(line => not Dialect { separator, has_points: line.has('.') }.is_reading(line))
+    middle.count(line => not Dialect { separator, has_points: true }.is_reading(line))
   }) else panic("there are four")
 
   pointed = Dialect { separator, has_points: true }
   has_points = filled.any(line => {
-    line.has('.')
-      and pointed.is_reading(line)
-      and pointed.cells(line).any(cell => cell.has('.') and pointed.number(cell) is not none)
+    if not line.has('.') { return false }
+    numbers = pointed.cells(line).filter(cell => pointed.number(cell) is not none)
+    numbers.size >= 2 and numbers.any(number => number.has('.'))
   })
 
   Dialect { separator, has_points }
 }
 
 fn Dialect.is_reading(self, line: Str) -> Bool {
-  @cells(line).count(cell => @number(cell) is not none) >= 2
+  @cells(line).count(cell => looks_like_number(cell)) >= 2
+}
+
+// Either decimal mark will do. So a reading that has the wrong one is refused by its line, and
+// isn't dropped as a heading.
+fn looks_like_number(cell: Str) -> Bool {
+  read_number(cell, true) is not none
+    or (cell.has(',') and read_number(cell.replace(".", ""), false) is not none)
 }
 
 // The first of any damaged readings that end these lines, which would otherwise pass for headings.
@@ -171,7 +179,7 @@ fn Dialect.find_damaged(self, lines: [Str]) -> Size? {
   for at, line in reverse lines {
     cells = @cells(line)
     if cells.is_empty() { continue }
-    if is_setting_name(cells[0]) or cells.all(cell => @number(cell) is none) { break }
+    if is_setting_name(cells[0]) or not cells.any(cell => looks_like_number(cell)) { break }
     first = at
   }
 
@@ -211,10 +219,13 @@ fn split_quoted(line: Str, separator: csv.Separator) -> List<Text> {
   rows.flat_map(row => row.map(cell => Text(cell.trim())))
 }
 
-fn Dialect.number(self, cell: Str) -> Measured? {
+fn Dialect.number(self, cell: Str) -> Measured? { read_number(cell, @has_points) }
+
+fn read_number(cell: Str, has_points: Bool) -> Measured? {
   if cell.starts_with(",") or cell.ends_with(",") { return none }
-  if @has_points and cell.has(',') and not is_grouped_in_thousands(cell) { return none }
-  spelled = cell.replace("−", "-").replace(",", if @has_points { "" } else { "." })
+  if has_points and cell.has(',') and not is_grouped_in_thousands(cell) { return none }
+  if not has_points and cell.has('.') { return none }
+  spelled = cell.replace("−", "-").replace(",", if has_points { "" } else { "." })
   Measured.of(try spelled.to_float())
 }
 
