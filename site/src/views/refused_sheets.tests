@@ -1,7 +1,7 @@
 // Sheets that would give a wrong verdict if the paste dialog took them.
 import test_tabs { BrowserTab, css, open_tab }
-import ../rules/fixtures { plateau_pull }
-import ./helpers { paste_text }
+import ../rules/fixtures { plateau_pull, specimen_of }
+import ./helpers { as_text, figures, headline, open_pull, paste_text }
 
 with test_tabs
 
@@ -66,4 +66,30 @@ test "points between thousands are refused beside decimal commas" {
   (tab, separator) = (open_dialog(), each(";", "\t"))
   expect takes(tab, german_sheet("", separator), 18)
   expect refuses(tab, german_sheet(".", separator), "Line 6 doesn't read like the others: “1.200")
+}
+
+fn negated(pull: [(F64, F64)]) -> List<(F64, F64)> {
+  pull.map(((percent, stress)) => (-percent, -stress))
+}
+
+test "a pull with negative signs is refused, even if it ends on a positive force" {
+  set_time_limit(120s)
+  (tab, pull) = (open_dialog(), negated(plateau_pull(354.8)))
+  for last in [(-23.0, 0.0), (-23.0, 0.2)] {
+    expect refuses(tab, as_text(specimen_of(pull[..17] + [last])), "takes tension as positive")
+  }
+}
+
+test "negative readings after the break are taken" {
+  set_time_limit(120s)
+  tab = open_dialog()
+  expect takes(tab, as_text(specimen_of(plateau_pull(354.8) + List.filled(30, (23.0, -0.5)))), 48)
+  tab.click("Work it out")
+  expect figures(tab)[..3] == ["200.0 GPa", "354.8 MPa", "500.0 MPa"]
+  expect headline(tab, :elongation) == "19.80%"
+}
+
+test "a saved specimen still opens, though its sheet would be refused" {
+  tab = open_pull(negated(plateau_pull(354.8)))
+  expect tab.is_visible("18 readings, 0 excluded")
 }
