@@ -115,6 +115,11 @@ pub fn Sheet.recording(self, columns: Columns) -> Recording fails Problem {
       and columns.extension_unit == some(result.extension_unit)
   }
 
+  // What's taken is a pull: on the whole, its force is tension.
+  claim if succeeds {
+    not (result.readings.sum(reading => F64(reading.force)) < 0.0)
+  }
+
   // And a sheet that has both units and all of its numbers is taken.
   claim succeeds
     == (columns.force != columns.extension
