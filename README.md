@@ -28,6 +28,8 @@ From the first reading down, a line that begins with a word or an empty cell is 
 
 A point is always a decimal mark, so "1.000" is one. A comma groups thousands if any reading has a point, and is otherwise a decimal mark. If every comma could be either, as in "1,500", the sheet is refused, unless semicolons part its columns. A sheet whose readings would need both marks as decimal marks, as "1.200;0,0600" does, is refused at a line. Points between thousands still pass for decimal marks if no comma gives them away, as in "1.200;60".
 
+Tension is positive. A sheet is refused if its chosen force column adds up to less than zero, and no sign is ever flipped. A few negative readings are fine. Specimens that are already saved still open, whatever their sheets were like.
+
 ### Units in headings
 
 Force can be in N, kN, kgf, lbf or kip, and extension in mm, µm or in.
@@ -177,6 +179,7 @@ Each rule says which part of it is proved for every input, and which is only tes
 | Raw readings are never altered. | If a sheet is taken, every line with cells, from the first reading down, becomes a reading, in order. Either most of those lines were found to begin with a word or an empty cell, or none was. No later edit changes a reading. Removing a specimen leaves the others as they were. | Finding the first reading, splitting a line into cells, reading their numbers, and telling which begin with a word or an empty cell. That a sheet in mixed number formats is refused, or read whole with one decimal mark. Only the two chosen columns have to hold numbers. |
 | Excluded points stay visible and restorable. | Excluding or restoring affects just the readings named. Nothing else changes the exclusions, apart from recalling a pin, and no edit reaches another specimen. Each reading is either used, excluded or after the break, and has its own stress and strain. An excluded one is never used. | That the chart and the table show them. One that's out of view is drawn on the chart's edge. |
 | In a sheet with headings or a title, a column's unit is one that its heading gives without contradiction, or one that you picked. | A column gets a unit just when all its brackets give that unit, or with no brackets one of its words does, and no word names another. That holds on each change of column too. Brackets count however far above the readings they are, with the exceptions in "Units in headings". A known unit in brackets on a line that doesn't split, and isn't a setting, makes the page ask about a column with no brackets. Bare numbers start at N and mm. A sheet is taken only once both columns have a unit, and is recorded in those. | Telling headings from titles, settings and remarks. Splitting a heading into words, and telling which name other units. That an unknown unit on a line that doesn't split makes it ask too. The guess of columns. |
+| A pull with negative signs is refused. | A sheet that has two columns, their units and all of their numbers is taken just when its force doesn't add up to less than zero. | That the dialog says why. |
 | A specimen is added only with the dimensions that you left in the dialog. | It's added with the dimensions that the dialog hands over. | That those are what the fields show, in either units, and that a blank or refused one holds the specimen back. |
 | A pin never ends beyond its specimen's readings. | No edit or removal leaves such a pin. A specimen that's added is checked as the page runs. | That saved work with one is reported as unreadable, and that sound work from earlier releases still opens. |
 

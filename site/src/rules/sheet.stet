@@ -15,6 +15,7 @@ pub type Problem =
   | unreadable(line_number: Int, text: Text)
   | doubtful_comma(number: Text)
   | same_column
+  | negative_force
   | no_force_unit(heading: Text)
   | no_extension_unit(heading: Text)
 
@@ -120,14 +121,15 @@ pub fn Sheet.recording(self, columns: Columns) -> Recording fails Problem {
     not (result.readings.sum(reading => F64(reading.force)) < 0.0)
   }
 
-  // And a sheet that has both units and all of its numbers is taken.
+  // And a pull that has both units and all of its numbers is taken.
   claim succeeds
     == (columns.force != columns.extension
       and columns.force_unit is not none
       and columns.extension_unit is not none
-      and every row in @rows {
+      and (every row in @rows {
         row.number(columns.force) is not none and row.number(columns.extension) is not none
       })
+      and not (@rows.sum(row => F64(row.number(columns.force) else 0.0)) < 0.0))
 
   if columns.force == columns.extension { fail Problem.same_column }
   force_unit = columns.force_unit else fail Problem.no_force_unit(@headings.over(columns.force))
@@ -140,6 +142,7 @@ pub fn Sheet.recording(self, columns: Columns) -> Recording fails Problem {
     readings.push(Reading { force, extension })
   }
 
+  if readings.sum(reading => F64(reading.force)) < 0.0 { fail Problem.negative_force }
   Recording { readings, force_unit, extension_unit }
 }
 

@@ -321,11 +321,22 @@ test "the longest pull is read, and a longer one is refused" {
   expect read("1 2\n".repeat(20_001)) fails Problem.too_many_rows
 }
 
-test "any readings come back exactly as they were written" (more: List<Reading>) {
+test "any readings come back exactly as they were written, unless their force adds up to under 0" (
+  more: List<Reading>,
+) {
   readings = List.filled(5, Reading { force: 0.0, extension: 0.0 }) + more
   separator = each("\t", ",", ";", " ")
   text = readings.map(reading => "{reading.force}{separator}{reading.extension}").join("\n")
-  expect read(text).readings == readings
+  if more.sum(reading => F64(reading.force)) < 0.0 {
+    expect read(text) fails Problem.negative_force
+  } else {
+    expect read(text).readings == readings
+  }
+}
+
+test "only the chosen force column has to add up to tension" {
+  expect first_of("Cell B,Extension,Load", "-5,-2,1") == (1.0, -2.0)
+  expect read("Cell B,Extension,Load\n{"5,2,-1\n".repeat(5)}") fails Problem.negative_force
 }
 
 test "numbers with commas come back as they were meant, unless they could mean two things" (
