@@ -163,6 +163,26 @@ This tick box starts clear. Sisters share it, and it's saved and undone like a l
 - **A limit is in ksi if it was entered in US units**, with up to six decimals. Any other is in MPa, as those of the invented tests are. Each limit goes by its own unit, and the units on show have no say, since switching them never changes a verdict. To change a step, enter the limit again in the other units. The page tells the unit from the saved limit itself, which is then exactly such a figure in ksi, so this holds for earlier work too.
 - The results and the histogram's bars keep their figures as found. The verdict is marked "rounded", and its working gives each figure as found and as rounded, with its step. The map is dim where a rounded figure is near its limit.
 
+## Other limits
+
+These can give a wrong verdict, with no warning:
+
+- A pull that stops while the force is still rising can fail on its peak. Only the peak's working says that the specimen may be stronger.
+- A load cell that wasn't zeroed, or that tops out, is taken at its word.
+- A column headed "Crosshead extension" can be chosen over an "Extensometer" one. The dialog shows which it took.
+
+These can lose work, or change it unawares:
+
+- After an interrupted touch on the window's slider, the page shows and downloads the new window, but pins and saves the earlier one.
+- Scrolling a phone from the slider moves the window, and saves it.
+- A change in another tab, even opening a test, clears the undo history, so a removed specimen can't then be brought back. Opening a test also clears Redo, which loses a pasted specimen that was undone.
+- Saved work that can't be read is all set aside, with no way back to it.
+- Ctrl+Z in a field undoes only its text, and not the limit or dimension, until the focus leaves.
+- Entering a limit again changes its step of rounding only if the digits differ from those shown.
+- Choosing Round and then Flat replaces the thickness with the width.
+- Ticks in the table of readings are dropped when another list is shown.
+- A UTF-16 file is refused as having too few lines. Of several files that are dropped together, only the last is read.
+
 ## Its rules
 
 Each rule says which part of it is proved for every input, and which is only tested. These limits apply to them all:
