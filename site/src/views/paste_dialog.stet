@@ -194,8 +194,9 @@ fn explain(problem: Problem) -> Text {
     :doubtful_comma(number) => "The page can't tell whether “{number}” is {number.replace(",", "")} or {number.replace(",", ".")}. "
       + "Paste the readings with another decimal place, or without commas for thousands."
     :same_column => "Force and extension have to be different columns."
-    :negative_force => "The force column adds up to less than zero, and this page takes tension as positive. "
-      + "Change the signs in your sheet, or pick another column."
+    :negative_force =>
+      "The force column adds up to less than zero, and this page takes tension as positive. "
+        + "Change the signs in your sheet, or pick another column."
     :no_force_unit(heading) => ask_for_unit("force", heading)
     :no_extension_unit(heading) => ask_for_unit("extension", heading)
   }
