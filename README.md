@@ -104,12 +104,12 @@ These are readings that stand over 10% of the peak clear of the reading on each 
 
 A step is a **backward slip** if its strain goes back further than noise and springing back can account for together. That holds anywhere on the curve, up to its last reading. Both are measured on the rise, which here is all the readings up to the knee.
 
-- Noise is five of the rise's median steps, or 2% of its whole strain, or ten times as far as a quarter of its steps go back, whichever is most. Steps in which the gauge stands still aren't counted.
+- Noise is five of the rise's ordinary steps, or 2% of its whole strain if that's more. An ordinary step is the median of those in which the gauge moves. If a tenth of them, and at least three, go back by more than that, it's how far they all go.
 - Springing back is five times the rise's strain, times the share of its load that the step loses. A load under 10% of the peak counts as 10%.
 
 A jump back can itself pass for the start of the final fall. So that fall's first step counts too, if it loses no more than 10% of the peak and the next step isn't another such jump. Nothing else after the break counts.
 
-So the page misses a smaller jump, one that's spread over many readings, and one that comes as the force lets go. A rise with few readings or much slack hides longer jumps. One wild extension is pointed out by the jump back from it, so the reading to exclude is then the one before. It's missed if the specimen snaps straight after it.
+So the page misses a smaller jump, one that's spread over many readings, and one that comes as the force lets go. A rise with few readings or much slack hides longer jumps, and noise that's far worse than the rise's can pass for one. One wild extension is pointed out by the jump back from it, so the reading to exclude is then the one before. It's missed if the specimen snaps straight after it.
 
 ### A forward slip
 

@@ -20,11 +20,10 @@ data Play { noise: F64, spring: F64, least_load: F64 }
 const least_jump = 0.1
 const longest_glitch = 10
 
-// A backward slip has to be this many of the rise's ordinary steps, this share of its whole strain,
-// and this many of its jitters.
+// A backward slip has to be this many of the rise's ordinary steps, and this share of its whole
+// strain.
 const least_slip_steps = 5.0
 const least_slip_share = 0.02
-const least_slip_jitters = 10.0
 
 // A bar that has hardened springs back further than it rose, but not by this many times.
 const rises_in_spring = 5.0
@@ -118,14 +117,12 @@ fn Play.new(rise: [Point], least_load: F64) -> Play {
     .filter(step => step != 0.0)
   if steps.is_empty() { return Play { noise: 0.0, spring: 0.0, least_load } }
 
-  ordinary = steps.map(step => step.abs()).sorted()[steps.size / 2]
-  jitter = -steps.sorted()[steps.size / 4]
+  // On a noisy gauge, going back is ordinary too. One or two steps back may be slips themselves.
+  jitter = -(steps.sorted().get(max(steps.size / 10, 2)) else 0.0)
+  ordinary = max(steps.map(step => step.abs()).sorted()[steps.size / 2], jitter)
   whole = (rise[rise.size - 1].strain - rise[0].strain).abs()
   Play {
-    noise: max(
-      max(ordinary * least_slip_steps, whole * least_slip_share),
-      jitter * least_slip_jitters,
-    ),
+    noise: max(ordinary * least_slip_steps, whole * least_slip_share),
     spring: whole * rises_in_spring,
     least_load,
   }

@@ -35,11 +35,19 @@ test "on a finely logged rise, a backward slip has to be over 2% of its strain" 
   expect faults_of(slipped(pull, 500, -0.020)).is_empty()
 }
 
-test "on a jittery rise, a backward slip has to be over ten of its steps back" {
-  // The steps go 0.011% forward and 0.009% back by turns.
-  pull = List.filled_by(201, at => (F64(at) * 0.001 + F64(at % 2) * 0.01, F64(at) * 2.0))
-  expect faults_of(slipped(pull, 100, -0.082)) == [Fault { kind: :backward_slip, index: 100 }]
-  expect faults_of(slipped(pull, 100, -0.080)).is_empty()
+test "on a jittery rise, a backward slip has to be over five of its steps back" {
+  // The steps are 0.002%, but every fifth reading is 0.01% too high, and so goes back by 0.008%.
+  pull = List.filled_by(
+    201,
+    at => (F64(at) * 0.002 + (if at % 5 == 2 { 0.01 } else { 0.0 }), F64(at) * 4.0),
+  )
+  expect faults_of(slipped(pull, 100, -0.043)) == [Fault { kind: :backward_slip, index: 100 }]
+  expect faults_of(slipped(pull, 100, -0.041)).is_empty()
+}
+
+test "two slips on a short rise don't pass for jitter" {
+  pull = slipped(slipped(straight_rise(), 4, -0.5), 7, -0.5)
+  expect faults_of(pull).map(fault => Int(fault.index)) == [4, 7]
 }
 
 test "losing a share of the load allows for that share of five rises" {
@@ -266,18 +274,27 @@ test "nothing that the gauge does once the specimen has snapped is a slip" (
 type Noise = Int where 1 <= it <= 60
 type Resolution = Int where 1 <= it <= 200
 
+fn Pull.slips_back(self, noise: Noise, resolution: Resolution) -> Bool {
+  var rng = random.new(@seed), states = @states()
+  for edit state in states {
+    millionths = state.strain * 1e6 + F64(noise) * rng.normal()
+    state.strain = (millionths / F64(resolution)).round() * F64(resolution) / 1e6
+  }
+
+  faults = faults_of(states.map(state => (state.strain * 100.0, state.stress)))
+  faults.any(fault => fault.kind == :backward_slip)
+}
+
 test "a noisy or coarse gauge doesn't slip back" (
   pull: Pull,
   noise: Noise,
   resolution: Resolution,
 ) {
   set_time_limit(120s)
-  var rng = random.new(pull.seed), states = pull.states()
-  for edit state in states {
-    millionths = state.strain * 1e6 + F64(noise) * rng.normal()
-    state.strain = (millionths / F64(resolution)).round() * F64(resolution) / 1e6
-  }
+  expect not pull.slips_back(noise, resolution)
+}
 
-  expect faults_of(states.map(state => (state.strain * 100.0, state.stress)))
-    .all(fault => fault.kind != :backward_slip)
+test "nor does one whose noise is about as large as its steps" {
+  pull = Pull { alloy: :steel, steps: 120, plateau: 0, slack: 0, seed: -2168436943669 }
+  expect not pull.slips_back(34, 1)
 }
