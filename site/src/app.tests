@@ -4,7 +4,7 @@ import ./rules/bench { Bench }
 import ./rules/fixtures { bowed, brittle, ductile, specimen_of, straight_rise }
 import ./rules/specimen { Specimen }
 import ./views/helpers {
-  add_sister, card, enter, headline, open_and_paste, open_judged, open_with, select, window_span,
+  add_sister, card, enter, headline, open_and_paste, open_pull, open_with, select, window_span,
 }
 import ./words/working { Step }
 
@@ -101,7 +101,7 @@ test "damaged saved work is reported" {
 }
 
 test "saved work whose pin ends beyond the readings is reported" {
-  tab = open_judged(specimen_of(straight_rise()))
+  tab = open_pull(straight_rise(), limit: ("Yield at least", "395"))
   tab.click("Pin this one")
   pin = `"letter":"a","window":{"first":0,"last":`
   damaged = (tab.stored(:local, "bench") else "").replace("{pin}10", "{pin}99")

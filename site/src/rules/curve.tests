@@ -34,7 +34,8 @@ test "a fall that takes several readings is all after the break" {
 }
 
 test "a steep fall is a break, however small its steps" {
-  expect indexes(Curve(slow_break()).after_break) == List.filled_by(12, at => 11 + Int(at))
+  expect indexes(Curve(specimen_of(slow_break())).after_break)
+    == List.filled_by(12, at => 11 + Int(at))
 }
 
 test "a fall with no advance in strain is a break" {

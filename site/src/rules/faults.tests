@@ -88,7 +88,8 @@ test "a coarsely logged peak or break isn't a long spike" {
     (0.0, 0.0), (0.2, 350.0), (1.0, 350.0), (5.0, 450.0), (10.0, 500.0), (15.0, 470.0),
     (20.0, 380.0),
   ])
-  expect find_faults(Curve(each(by_hand, brittle(), ductile(), slow_break()))).is_empty()
+  expect find_faults(Curve(each(by_hand, brittle(), ductile(), specimen_of(slow_break()))))
+    .is_empty()
 }
 
 test "a plateau isn't a slip, even if it's as steep on both sides of a step" {

@@ -45,11 +45,11 @@ pub fn continued(pull: [(F64, F64)], steps: Size, step: (F64, F64)) -> List<(F64
 pub fn straight_rise() -> List<(F64, F64)> { continued([(0.0, 0.0)], 10, (0.05, 100.0)) }
 
 // It breaks while it's still straight, and loses only 8% of its peak at each reading.
-pub fn slow_break() -> Specimen { specimen_of(continued(straight_rise(), 12, (0.001, -80.0))) }
+pub fn slow_break() -> List<(F64, F64)> { continued(straight_rise(), 12, (0.001, -80.0)) }
 
 // It breaks while it's still straight, and 550 MPa is logged twice on the way down.
-pub fn paused_break() -> Specimen {
-  specimen_of(straight_rise() + [800.0, 550.0, 550.0, 300.0, 0.0].map(stress => (0.5, stress)))
+pub fn paused_break() -> List<(F64, F64)> {
+  straight_rise() + [800.0, 550.0, 550.0, 300.0, 0.0].map(stress => (0.5, stress))
 }
 
 // It rises at 200 GPa to 400 MPa, and yields at 413.6 MPa.

@@ -1,14 +1,13 @@
 // What the page makes of the ways in which a pull can end.
-import test_tabs { css, open_blank_tab }
-import ../rules/fixtures {
-  continued, ductile, paused_break, slow_break, specimen_of, straight_rise,
-}
-import ./helpers { add_sister, count_dots, enter, figures, headline, open_judged, select }
+import test_tabs { css }
+import ../rules/fixtures { continued, ductile, paused_break, slow_break, straight_rise }
+import ./helpers { add_sister, count_dots, enter, figures, headline, open_pull, open_saved, select }
 
 with test_tabs
 
 test "a brittle break has no yield, however fast it was logged" {
-  tab = open_judged(each(slow_break(), specimen_of(continued(straight_rise(), 100, (0.0, -10.0)))))
+  pull = each(slow_break(), continued(straight_rise(), 100, (0.0, -10.0)))
+  tab = open_pull(pull, limit: ("Yield at least", "395"))
   expect figures(tab) == ["200.0 GPa", "No yield", "1000 MPa", "No verdict"]
   expect tab.has_text(css(".story"), "The specimen broke or was unloaded after reading 11,")
   expect tab.texts(css(".opinion strong")) == ["No window settles it"]
@@ -17,14 +16,14 @@ test "a brittle break has no yield, however fast it was logged" {
 test "a yield that comes before a slow break still counts" {
   necked =
     straight_rise() + [(0.52, 900.0), (1.0, 900.0), (5.0, 950.0), (8.0, 900.0), (10.0, 820.0)]
-  tab = open_judged(specimen_of(continued(necked, 10, (0.001, -80.0))))
+  tab = open_pull(continued(necked, 10, (0.001, -80.0)), limit: ("Yield at least", "395"))
   expect figures(tab) == ["200.0 GPa", "900.0 MPa", "1000 MPa", "Pass"]
   expect tab.texts(css(".use"))[15..] == [""] + List.filled(10, Text("After the break"))
 }
 
 test "a yield on a fall that one repeated force hides comes with a caution" {
   paused = continued(straight_rise(), 45, (0.0, -10.0)) + [(0.5, 550.0)]
-  tab = open_judged(specimen_of(continued(paused, 55, (0.0, -10.0))))
+  tab = open_pull(continued(paused, 55, (0.0, -10.0)), limit: ("Yield at least", "395"))
   expect figures(tab) == ["200.0 GPa", "600.0 MPa", "1000 MPa", "No verdict"]
   caution = "The force is already down from its peak at reading 11. If the specimen was breaking "
     + "or being unloaded, this isn't a yield, so exclude the readings of that fall."
@@ -34,14 +33,14 @@ test "a yield on a fall that one repeated force hides comes with a caution" {
 }
 
 test "a brittle bar doesn't pass because one force was logged twice as it broke" {
-  tab = open_judged(paused_break())
+  tab = open_pull(paused_break(), limit: ("Yield at least", "395"))
   expect figures(tab) == ["200.0 GPa", "600.0 MPa", "1000 MPa", "No verdict"]
   expect tab.texts(css(".use"))[13..] == ["", "After the break", "After the break"]
   expect tab.texts(css(".opinion strong, .votes li")) == ["No window settles it", "No verdict 28"]
 }
 
 test "a doubtful yield keeps its working, says why, and is marked wherever it's shown" {
-  tab = open_judged(paused_break())
+  tab = open_pull(paused_break(), limit: ("Yield at least", "395"))
   why =
     "The curve doesn't go on for another 0.5% of strain after reading 13, so this yield is doubtful"
   expect tab.texts(css(".step.step-offset_yield > *")) == ["Offset yield", "600.0 MPa", "doubtful"]
@@ -61,7 +60,7 @@ test "a doubtful yield keeps its working, says why, and is marked wherever it's 
 
 test "a doubtful yield decides nothing on a pin or a sister, but other limits still do" {
   set_time_limit(120s)
-  tab = open_judged(paused_break())
+  tab = open_pull(paused_break(), limit: ("Yield at least", "395"))
   tab.click("Pin this one")
   expect tab.texts(css(".pins .outcome")) == ["600.0 MPa (doubtful) No verdict"]
   for (field, limit, verdict) in [
@@ -83,7 +82,10 @@ test "a doubtful yield decides nothing on a pin or a sister, but other limits st
 }
 
 test "a yield after the peak counts while the curve goes on, and a pin goes by its own exclusions" {
-  tab = open_judged(specimen_of(straight_rise() + [(0.52, 900.0), (0.7, 900.0), (1.2, 900.0)]))
+  tab = open_pull(
+    straight_rise() + [(0.52, 900.0), (0.7, 900.0), (1.2, 900.0)],
+    limit: ("Yield at least", "395"),
+  )
   expect figures(tab) == ["200.0 GPa", "900.0 MPa", "1000 MPa", "Pass"]
   expect tab.has_text(css(".story"), "Reading 12 is above it and reading 13 isn't")
   expect tab.has_text(css(".story"), "already down from its peak")
@@ -95,7 +97,7 @@ test "a yield after the peak counts while the curve goes on, and a pin goes by i
 }
 
 test "a slight fall at the last reading isn't a break" {
-  tab = open_judged(specimen_of(straight_rise() + [(0.5, 999.0)]))
+  tab = open_pull(straight_rise() + [(0.5, 999.0)], limit: ("Yield at least", "395"))
   expect figures(tab) == ["200.0 GPa", "No yield", "1000 MPa", "No verdict"]
   expect tab.has_text(css(".story"), "The readings stop at reading 12,")
 }
@@ -114,9 +116,7 @@ const first_release_bench = `{"batches":[{"name":"Specimen 1","note":"","specime
   + `"offset":0.2,"strictness":"usual"}],"chosen":0}`
 
 test "work that's already saved opens, and its unloading gives no yield as a pin or a sister" {
-  tab = open_blank_tab()
-  tab.store(:local, "bench", first_release_bench)
-  tab.visit("/")
+  tab = open_saved(first_release_bench)
   expect figures(tab) == ["200.0 GPa", "No yield", "1000 MPa", "No verdict"]
   expect tab.texts(css(".pins .outcome")) == ["No yield No verdict"]
   expect tab.texts(css(".specimens .outcome")) == ["No yield No verdict"]

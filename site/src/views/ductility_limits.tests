@@ -1,18 +1,12 @@
 // Verdicts on elongation and reduction of area.
-import test_tabs { BrowserTab, css, open_blank_tab }
+import test_tabs { BrowserTab, css }
 import ../rules/fixtures { kinked, necked_pull, paused_break, slipped, specimen_of, stalled }
 import ./helpers {
-  add_sister, card, count_dots, enter, figures, headline, open_judged, open_pull, outcomes, select,
+  add_sister, card, count_dots, enter, figures, headline, open_pull, open_saved, outcomes, select,
   try_kinked_window, votes,
 }
 
 with test_tabs
-
-fn open_limited(pull: [(F64, F64)], least: Str) -> BrowserTab {
-  tab = open_pull(pull)
-  enter(tab, "Elongation at least", least)
-  tab
-}
 
 // The elongation, its caption and the verdict.
 fn judged(tab: BrowserTab) -> List<Text> { card(tab, :elongation) + [headline(tab, :verdict)] }
@@ -31,7 +25,7 @@ test "20% meets a limit of 20 and not 20.01, in every window, with any slack and
 }
 
 test "a bar that snaps while it's straight has 0%, and fails" {
-  tab = open_limited(necked_pull()[..11] + [(0.5, 0.0)], "20")
+  tab = open_pull(necked_pull()[..11] + [(0.5, 0.0)], limit: ("Elongation at least", "20"))
   expect judged(tab) == ["0%", "at reading 11", "Fail"]
   expect card(tab, :verdict) == ["Fail", "on elongation"]
 }
@@ -43,12 +37,12 @@ test "a stopped gauge gives no verdict, but two readings alike aren't a stopped 
     (14, "11.75%", "at least", "No verdict"),
     (16, "20.00%", "at reading 17", "Fail"),
   )
-  tab = open_limited(stalled(necked_pull(), from), "21")
+  tab = open_pull(stalled(necked_pull(), from), limit: ("Elongation at least", "21"))
   expect judged(tab) == [figure, mark, verdict] and votes(tab) == ["{verdict} 28"]
 }
 
 test "a slip gives no verdict, until the pieces are measured" {
-  tab = open_limited(slipped(necked_pull(), 6, 0.1), "20")
+  tab = open_pull(slipped(necked_pull(), 6, 0.1), limit: ("Elongation at least", "20"))
   expect tab.has_text(css(".fault"), "At reading 7 the extension jumps forward")
   expect card(tab, :verdict) == ["No verdict", "no elongation"]
   enter(tab, "Final gauge length", "121")
@@ -61,14 +55,14 @@ test "a slip gives no verdict, until the pieces are measured" {
 test "a spike gives no verdict, until it's excluded" {
   var pull = necked_pull()
   pull[13].1 = 560.0
-  tab = open_limited(pull, "20")
+  tab = open_pull(pull, limit: ("Elongation at least", "20"))
   expect judged(tab) == ["No figure", "the force spikes", "No verdict"]
   tab.click("Exclude reading 14")
   expect judged(tab) == ["20.00%", "at reading 17", "Pass"]
 }
 
 test "the verdict's working marks a lower bound, and shows which side of its limit it's on" {
-  tab = open_limited(stalled(necked_pull(), 14), "12")
+  tab = open_pull(stalled(necked_pull(), 14), limit: ("Elongation at least", "12"))
   tab.type("Rounding", "2")
   select(tab, :verdict)
   expect card(tab, :verdict) == ["No verdict", "unsettled elongation"]
@@ -96,7 +90,7 @@ test "the reduction is held against its limit once the whole neck is measured" {
 }
 
 test "a doubtful yield doesn't make a missing reduction doubtful" {
-  tab = open_judged(paused_break())
+  tab = open_pull(paused_break(), limit: ("Yield at least", "395"))
   enter(tab, "Reduction at least", "40")
   expect card(tab, :verdict) == ["No verdict", "no reduction of area"]
 }
@@ -120,7 +114,7 @@ test "each limit on ductility has its own range, and isn't drawn as a stress" {
 
 test "a lower bound passes or decides nothing, while a pin that has the break still fails" {
   set_time_limit(120s)
-  tab = open_limited(necked_pull(), "21")
+  tab = open_pull(necked_pull(), limit: ("Elongation at least", "21"))
   tab.click("Pin this one")
   tab.click("Exclude reading 18")
   expect judged(tab) == ["20.00%", "at least", "No verdict"]
@@ -139,7 +133,7 @@ test "a pin that keeps a spike has no elongation, and each sister goes by her ow
   set_time_limit(120s)
   var pull = necked_pull()
   pull[13].1 = 560.0
-  tab = open_limited(stalled(necked_pull(), 14), "20")
+  tab = open_pull(stalled(necked_pull(), 14), limit: ("Elongation at least", "20"))
   add_sister(tab, specimen_of(pull))
   tab.click("Pin this one")
   tab.click("Exclude reading 14")
@@ -150,7 +144,7 @@ test "a pin that keeps a spike has no elongation, and each sister goes by her ow
 
 test "a final gauge length decides for its own specimen's pins and windows, and not for a sister" {
   set_time_limit(120s)
-  tab = open_limited(necked_pull(), "19")
+  tab = open_pull(necked_pull(), limit: ("Elongation at least", "19"))
   add_sister(tab, specimen_of(necked_pull()))
   tab.click(css(".specimens .name", text: "Specimen 1"))
   tab.click("Pin this one")
@@ -174,7 +168,7 @@ test "a final gauge length decides for its own specimen's pins and windows, and 
 
 test "an elongation can depend on the line, until the pieces are measured" {
   set_time_limit(120s)
-  tab = open_limited(kinked, "2.95")
+  tab = open_pull(kinked, limit: ("Elongation at least", "2.95"))
   expect try_kinked_window(tab, 1.0, 5.0) == "Readings 1–5 · 601.7 MPa · 3.000% · Pass"
   expect judged(tab) == ["3.000%", "at reading 11", "Pass"]
   expect try_kinked_window(tab, 5.0, 9.0) == "Readings 5–9 · 603.4 MPa · 2.890% · Fail"
@@ -188,7 +182,7 @@ test "an elongation can depend on the line, until the pieces are measured" {
 
 test "the map is dim near a limit on the curve's elongation, and ignores a measured figure" {
   set_time_limit(120s)
-  tab = open_limited(kinked, "2.999")
+  tab = open_pull(kinked, limit: ("Elongation at least", "2.999"))
   expect tab.count(css(".cells .is-pass.shade-0, .cells .is-failed.shade-3")) == 2
   for (label, text) in [
     ("Final gauge length", "102.999"), ("Final width", "4"), ("Final thickness", "1.5"),
@@ -223,9 +217,7 @@ test "earlier work opens as it was with nothing measured, and the new entries ou
     ("Final gauge length", "118"), ("Final width", "4"), ("Final thickness", "1.5"),
     ("Elongation at least", "17.5"), ("Reduction at least", "40"),
   ]
-  tab = open_blank_tab()
-  tab.store(:local, "bench", earlier_bench)
-  tab.visit("/")
+  tab = open_saved(earlier_bench)
   expect figures(tab) == ["200.0 GPa", "413.6 MPa", "460.0 MPa", "Fail"]
     and votes(tab) == ["Fail 28"]
   expect outcomes(tab, "pins") == ["413.6 MPa Pass"]

@@ -3,15 +3,11 @@ import test_tabs { BrowserTab, css, open_blank_tab, open_tab, wait }
 import ../rules/bench { Bench }
 import ../rules/fixtures { specimen_of, straight_rise }
 import ../rules/specimen { Dimensions }
-import ./helpers { as_text, headline, paste }
+import ./helpers { as_text, headline, open_dialog, paste }
 
 with test_tabs
 
-fn open_dialog() -> BrowserTab {
-  tab = open_tab("/")
-  paste(tab, specimen_of(straight_rise()))
-  tab
-}
+fn the_rise() -> Text { as_text(specimen_of(straight_rise())) }
 
 fn field(label: Str) -> Text { css("dialog [aria-label='{label}']") }
 
@@ -24,7 +20,7 @@ fn press_work_it_out(tab: BrowserTab) {
 }
 
 test "a refused thickness adds no specimen, until it's mended" {
-  tab = open_dialog()
+  tab = open_dialog(the_rise())
   tab.type(field("Thickness"), "2,5")
   press_work_it_out(tab)
   expect tab.stored(:local, "bench") is none
@@ -47,7 +43,7 @@ test "whichever dimension is refused, and however she leaves it, only what she m
     ("Flat", "Thickness", Dimensions { section: :flat(5.0, 7.5), gauge_length: 100.0 }),
     ("Flat", "Gauge length", Dimensions { section: :flat(5.0, 2.0), gauge_length: 7.5 }),
   )
-  tab = open_dialog()
+  tab = open_dialog(the_rise())
   tab.click(css("dialog button", text: section))
   for typed in ["0", "", "2,5", "3 mm", "-3", "100001"] {
     tab.type(field(label), typed)
@@ -65,7 +61,7 @@ test "whichever dimension is refused, and however she leaves it, only what she m
 }
 
 test "each refused field is named, but a round section needs no thickness" {
-  tab = open_dialog()
+  tab = open_dialog(the_rise())
   tab.type(field("Thickness"), "0")
   tab.type(field("Gauge length"), "")
   expect tab.count(css("dialog .danger")) == 2
@@ -80,7 +76,7 @@ test "a decimal comma is still a length where her language has one" {
   tab = open_blank_tab()
   tab.set_language("de")
   tab.visit("/")
-  paste(tab, specimen_of(straight_rise()))
+  paste(tab, the_rise())
   tab.type(field("Thickness"), "2,5")
   expect added_dimensions(tab).section == :flat(5.0, 2.5)
 }
@@ -90,7 +86,7 @@ test "showing a length in other units doesn't change it, even if another tab swi
   tab = open_tab("/")
   tab.click("US")
   tab.click("Paste readings")
-  tab.paste("Force and extension", as_text(specimen_of(straight_rise())))
+  tab.paste("Force and extension", the_rise())
   tab.type(field("Gauge length"), "2")
   expect tab.value(field("Diameter")) == "0.3937008"
   if each(false, true) {

@@ -2,19 +2,55 @@
 import json
 import test_tabs { BrowserTab, css, open_blank_tab, open_tab }
 import ../rules/bench { Batch, Bench }
-import ../rules/fixtures { specimen_of }
-import ../rules/specimen { FitWindow, Specimen }
+import ../rules/fixtures { specimen_of, window }
+import ../rules/specimen { Specimen }
 import ../rules/survey { with_suggested_window }
 import ../words/working { Step }
+
+// Opens the page with just this specimen saved, which is quicker than pasting it. A `limit` is a
+// field's label, and what to enter there.
+pub fn open_with(specimen: Specimen, limit: (Str, Str)? = none) -> BrowserTab {
+  open_alone(with_suggested_window(specimen), limit)
+}
+
+// The same, with readings 1 to 11 as the window in place of the suggested one.
+pub fn open_pull(pull: [(F64, F64)], limit: (Str, Str)? = none) -> BrowserTab {
+  open_alone(Specimen { ..specimen_of(pull), window: window(0, 10) }, limit)
+}
+
+fn open_alone(specimen: Specimen, limit: (Str, Str)?) -> BrowserTab {
+  named = Specimen { ..specimen, name: "Specimen 1" }
+  tab = open_saved(json.encode(Bench([Batch { name: named.name, specimens: [named] }])))
+  if limit is some((label, text)) { enter(tab, label, text) }
+  tab
+}
+
+pub fn open_saved(bench: Str) -> BrowserTab {
+  tab = open_blank_tab()
+  tab.store(:local, "bench", bench)
+  tab.visit("/")
+  tab
+}
+
+// Opens a fresh page, and leaves this text in its paste dialog.
+pub fn open_dialog(text: Str) -> BrowserTab {
+  tab = open_tab("/")
+  paste(tab, text)
+  tab
+}
+
+pub fn open_and_paste(specimen: Specimen) -> BrowserTab {
+  tab = open_dialog(as_text(specimen))
+  tab.click("Work it out")
+  tab
+}
 
 pub fn as_text(specimen: Specimen) -> Text {
   specimen.recording.readings.map(reading => "{reading.force}\t{reading.extension}").join("\n")
 }
 
-// Fills in the dialog with one of the fixtures, whose figures are worked out by hand.
-pub fn paste(tab: BrowserTab, specimen: Specimen) { paste_text(tab, as_text(specimen)) }
-
-pub fn paste_text(tab: BrowserTab, text: Str) {
+// Fills in the dialog with this text, and with the fixtures' dimensions.
+pub fn paste(tab: BrowserTab, text: Str) {
   tab.click("Paste readings")
   tab.paste("Force and extension", text)
   tab.click(css("dialog button", text: "Flat"))
@@ -23,38 +59,8 @@ pub fn paste_text(tab: BrowserTab, text: Str) {
   tab.type(css("dialog [aria-label='Gauge length']"), "100")
 }
 
-// Opens the page with just this specimen saved, which is quicker than pasting it.
-pub fn open_with(specimen: Specimen) -> BrowserTab { open_saved(with_suggested_window(specimen)) }
-
-// The same, with readings 1 to 11 as the window, and the one limit of a 395 MPa yield.
-pub fn open_judged(specimen: Specimen) -> BrowserTab {
-  tab = open_saved(Specimen { ..specimen, window: FitWindow { first: 0, last: 10 } })
-  enter(tab, "Yield at least", "395")
-  tab
-}
-
-// The same window, with no limit.
-pub fn open_pull(pull: [(F64, F64)]) -> BrowserTab {
-  open_saved(Specimen { ..specimen_of(pull), window: FitWindow { first: 0, last: 10 } })
-}
-
-fn open_saved(specimen: Specimen) -> BrowserTab {
-  named = Specimen { ..specimen, name: "Specimen 1" }
-  tab = open_blank_tab()
-  tab.store(:local, "bench", json.encode(Bench([Batch { name: named.name, specimens: [named] }])))
-  tab.visit("/")
-  tab
-}
-
-pub fn open_and_paste(specimen: Specimen) -> BrowserTab {
-  tab = open_tab("/")
-  paste(tab, specimen)
-  tab.click("Work it out")
-  tab
-}
-
 pub fn add_sister(tab: BrowserTab, specimen: Specimen) {
-  paste(tab, specimen)
+  paste(tab, as_text(specimen))
   tab.click(css("dialog [type=checkbox]"))
   tab.click("Work it out")
 }

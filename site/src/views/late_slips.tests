@@ -8,12 +8,6 @@ with test_tabs
 // It has an elongation of 19.8%.
 fn the_pull() -> List<(F64, F64)> { plateau_pull(354.8) }
 
-fn open_against(limit: Str, pull: [(F64, F64)]) -> BrowserTab {
-  tab = open_pull(pull)
-  enter(tab, "Elongation at least", limit)
-  tab
-}
-
 fn ductility(tab: BrowserTab) -> (Text, Text) {
   (headline(tab, :elongation), headline(tab, :verdict))
 }
@@ -28,7 +22,7 @@ test "a jump back in necking or at the last reading leaves no elongation, until 
   set_time_limit(120s)
   (pull, reading) =
     each((slipped(the_pull(), 15, -10.0), 16), (the_pull()[..17] + [(0.0, 420.0), (0.0, 0.0)], 18))
-  tab = open_against("19", pull)
+  tab = open_pull(pull, limit: ("Elongation at least", "19"))
   expect points_out(tab, reading) and ductility(tab) == ("No figure", "No verdict")
   expect figures(tab)[..3] == ["200.0 GPa", "354.8 MPa", "500.0 MPa"]
   enter(tab, "Final gauge length", "120")
@@ -37,7 +31,10 @@ test "a jump back in necking or at the last reading leaves no elongation, until 
 
 test "one wild extension near the break leaves no elongation, until it's excluded" {
   set_time_limit(120s)
-  tab = open_against("22", the_pull()[..16] + [(50.0, 440.0)] + the_pull()[16..])
+  tab = open_pull(
+    the_pull()[..16] + [(50.0, 440.0)] + the_pull()[16..],
+    limit: ("Elongation at least", "22"),
+  )
   expect points_out(tab, 18) and ductility(tab) == ("No figure", "No verdict")
   tab.click("Show it")
   expect tab.has_text(css(".step.step-strain"), "at reading 18")
@@ -50,9 +47,9 @@ test "a gauge that drops off after the break, or springs back in an unloading, h
   unloading: List<(F64, F64)> = [
     (4.98, 420.0), (4.96, 380.0), (4.94, 340.0), (4.96, 380.0), (4.98, 420.0), (5.01, 460.0),
   ]
-  tab = open_against(
-    "22",
+  tab = open_pull(
     each(the_pull()[..17] + [(0.0, 0.0)], the_pull()[..14] + unloading + the_pull()[14..]),
+    limit: ("Elongation at least", "22"),
   )
   expect tab.count(css(".fault")) == 0 and ductility(tab) == ("19.80%", "Fail")
 }

@@ -1,6 +1,6 @@
 import test_tabs { BrowserTab, css, open_tab }
 import ../rules/fixtures { ductile, specimen_of, straight_rise }
-import ./helpers { as_text, headline, open_and_paste, paste, paste_text, select }
+import ./helpers { as_text, headline, open_and_paste, open_dialog, select }
 
 with test_tabs
 
@@ -11,8 +11,7 @@ test "pasted readings become a test of their own" {
 }
 
 test "a sister joins the open test" {
-  tab = open_tab("/")
-  paste(tab, ductile())
+  tab = open_dialog(as_text(ductile()))
   tab.type("Name", " Bar 4 ")
   tab.click("Add as a sister of Bar 1")
   tab.click("Work it out")
@@ -22,8 +21,7 @@ test "a sister joins the open test" {
 
 test "a bad line is named, and mending it keeps the units that were chosen" {
   set_time_limit(120s)
-  tab = open_tab("/")
-  paste(tab, ductile())
+  tab = open_dialog(as_text(ductile()))
   tab.type("Force unit", "kilonewton")
   tab.type("Force and extension", "{as_text(ductile())}\n12O\t9")
   expect tab.has_text(css("dialog .danger"), "Line 14 doesn't read")
@@ -33,15 +31,13 @@ test "a bad line is named, and mending it keeps the units that were chosen" {
 }
 
 test "a comma that could mean two things is named" {
-  tab = open_tab("/")
-  paste_text(tab, "0\t0\n500\t5\n1,000\t10\n1,500\t15\n2,000\t20")
+  tab = open_dialog("0\t0\n500\t5\n1,000\t10\n1,500\t15\n2,000\t20")
   expect tab.has_text(css("dialog .danger"), "whether “1,000” is 1000 or 1.000.")
     and tab.is_disabled("Work it out")
 }
 
 test "one column can't be both force and extension" {
-  tab = open_tab("/")
-  paste(tab, ductile())
+  tab = open_dialog(as_text(ductile()))
   tab.type("Force column", "1")
   expect tab.has_text(css("dialog .danger"), "different columns") and tab.is_disabled("Work it out")
   tab.click("Cancel")
@@ -61,12 +57,6 @@ test "a Latin-1 file keeps its micrometers" {
 const two_columns = "0,0\n100,0.05\n200,0.1\n300,0.15\n400,0.2\n500,0.25"
 const three_columns = "0,0,0\n1,100,0.05\n2,200,0.1\n3,300,0.15\n4,400,0.2\n5,500,0.25"
 
-fn open_sheet(headings: Str, rows: Str) -> BrowserTab {
-  tab = open_tab("/")
-  paste_text(tab, "{headings}\n{rows}")
-  tab
-}
-
 fn is_held_back(tab: BrowserTab, heading: Str) -> Bool {
   tab.is_disabled("Work it out")
     and tab.count(css(".preview")) == 0
@@ -74,7 +64,7 @@ fn is_held_back(tab: BrowserTab, heading: Str) -> Bool {
 }
 
 test "a heading's kgf is converted, and stays in the table" {
-  tab = open_sheet("Load (kgf),Extension (mm)", two_columns)
+  tab = open_dialog("Load (kgf),Extension (mm)\n{two_columns}")
   tab.click("Work it out")
   expect headline(tab, :peak) == "490.3 MPa"
   tab.reload()
@@ -84,14 +74,14 @@ test "a heading's kgf is converted, and stays in the table" {
 }
 
 test "units that stand three lines above the readings are used" {
-  tab = open_sheet("Load (kN),Extension (in)\nCh1,Ch2\n-----,-----", two_columns)
+  tab = open_dialog("Load (kN),Extension (in)\nCh1,Ch2\n-----,-----\n{two_columns}")
   expect (tab.value("Force unit"), tab.value("Extension unit")) == ("kilonewton", "inch")
   tab.click("Work it out")
   expect (headline(tab, :stiffness), headline(tab, :peak)) == ("787.4 GPa", "50000 MPa")
 }
 
 test "units that can't be matched to a column hold the sheet back, by their line" {
-  tab = open_sheet("Load (kN) Extension (in)\nCh1,Ch2", two_columns)
+  tab = open_dialog("Load (kN) Extension (in)\nCh1,Ch2\n{two_columns}")
   expect is_held_back(tab, "Load (kN) Extension (in) Ch1")
   tab.type("Force unit", "kilonewton")
   tab.type("Extension unit", "inch")
@@ -100,7 +90,7 @@ test "units that can't be matched to a column hold the sheet back, by their line
 
 test "a unit that the page doesn't know holds the sheet back, until she picks one" {
   (unit, peak) = each(("newton", "50.00 MPa"), ("kilogram_force", "490.3 MPa"))
-  tab = open_sheet("Force (daN),Extension (mm)", two_columns)
+  tab = open_dialog("Force (daN),Extension (mm)\n{two_columns}")
   expect is_held_back(tab, "Force (daN)") and tab.value("Force unit") == ""
   tab.type("Force unit", unit)
   expect tab.texts(css(".preview figcaption")) == ["Peak {peak}"]
@@ -109,7 +99,7 @@ test "a unit that the page doesn't know holds the sheet back, until she picks on
 }
 
 test "neither seconds nor percent are taken for millimeters" {
-  tab = open_sheet("Time (s),Load (N),Strain (%)", three_columns)
+  tab = open_dialog("Time (s),Load (N),Strain (%)\n{three_columns}")
   expect is_held_back(tab, "Time (s)")
   tab.type("Extension column", "2")
   expect is_held_back(tab, "Strain (%)")
@@ -120,7 +110,9 @@ test "neither seconds nor percent are taken for millimeters" {
 
 test "whichever column she picks, from whichever other, the unit is that column's own" {
   set_time_limit(120s)
-  tab = open_sheet("Load (kN),Ext (µm),Cell [lbf],Stroke [in],Time (s)", "1,2,3,4,5\n".repeat(5))
+  tab = open_dialog(
+    "Load (kN),Ext (µm),Cell [lbf],Stroke [in],Time (s)\n" + "1,2,3,4,5\n".repeat(5)
+  )
   units = [("kilonewton", ""), ("", "micrometer"), ("pound", ""), ("", "inch"), ("", "")]
 
   // This goes from each column to each other.
@@ -133,7 +125,7 @@ test "whichever column she picks, from whichever other, the unit is that column'
 }
 
 test "another column ends the hold, but one with no unit doesn't keep the one that she picked" {
-  tab = open_sheet("Force (daN),Extension (mm),Cell A in N,Cell B", "1,2,300,4\n".repeat(5))
+  tab = open_dialog("Force (daN),Extension (mm),Cell A in N,Cell B\n" + "1,2,300,4\n".repeat(5))
   tab.type("Force column", "2")
   expect tab.texts(css(".preview figcaption")) == ["Peak 30.00 MPa"]
   tab.type("Force unit", "kilonewton")
@@ -146,7 +138,7 @@ test "another column ends the hold, but one with no unit doesn't keep the one th
 }
 
 test "a column that names its unit without brackets doesn't keep the last one's" {
-  tab = open_sheet("Load,Stroke,Extensometer\nkN,mm,µm", three_columns)
+  tab = open_dialog("Load,Stroke,Extensometer\nkN,mm,µm\n{three_columns}")
   expect tab.value("Extension unit") == "micrometer"
   tab.type("Extension column", "1")
   expect tab.value("Extension unit") == "millimeter"
@@ -154,7 +146,7 @@ test "a column that names its unit without brackets doesn't keep the last one's"
 
 test "each unknown unit has to be picked, and a pick lasts until the headings change" {
   set_time_limit(120s)
-  tab = open_sheet("Force (daN),Extension (cm)", two_columns)
+  tab = open_dialog("Force (daN),Extension (cm)\n{two_columns}")
   tab.type("Force unit", "newton")
   expect is_held_back(tab, "Extension (cm)")
   tab.type("Extension unit", "millimeter")
@@ -178,7 +170,7 @@ test "a unit that a heading doesn't give, or contradicts, is asked for" {
     ("Load,Extension", "Load", ("", "")),
     ("Load cell (kN),Instron\nLoad,Extension\nN,mm", "Load cell (kN) Load N", ("", "millimeter")),
   )
-  tab = open_sheet(headings, the_rise())
+  tab = open_dialog("{headings}\n{the_rise()}")
   expect units_showing(tab) == units and is_held_back(tab, named)
   if units.0 == "" { tab.type("Force unit", "newton") }
   if units.1 == "" { tab.type("Extension unit", "millimeter") }
@@ -188,7 +180,7 @@ test "a unit that a heading doesn't give, or contradicts, is asked for" {
 
 test "bare numbers ask for no unit, and a title or a column of times above them asks for both" {
   set_time_limit(120s)
-  tab = open_sheet("", the_rise())
+  tab = open_dialog("\n{the_rise()}")
   expect tab.texts(css(".preview figcaption")) == ["Peak 1000 MPa"]
   tab.type("Force and extension", "Bar 7\n{the_rise()}")
   expect units_showing(tab) == ("", "") and tab.is_disabled("Work it out")
@@ -203,7 +195,7 @@ test "bare numbers ask for no unit, and a title or a column of times above them 
 }
 
 test "bare numbers keep the unit that she picked, on a change of column" {
-  tab = open_sheet("", three_columns)
+  tab = open_dialog("\n{three_columns}")
   tab.type("Force unit", "kilonewton")
   tab.type("Force column", "2")
   expect units_showing(tab) == ("kilonewton", "millimeter")

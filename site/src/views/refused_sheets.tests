@@ -1,7 +1,7 @@
 // Sheets that would give a wrong verdict if the paste dialog took them.
-import test_tabs { BrowserTab, css, open_tab }
+import test_tabs { BrowserTab, css }
 import ../rules/fixtures { plateau_pull, specimen_of }
-import ./helpers { as_text, figures, headline, open_pull, paste_text }
+import ./helpers { as_text, figures, headline, open_dialog, open_pull }
 
 with test_tabs
 
@@ -26,15 +26,9 @@ fn takes(tab: BrowserTab, text: Str, count: Int) -> Bool {
     and tab.has_text(css("dialog .note"), "Found {count} readings")
 }
 
-fn open_dialog() -> BrowserTab {
-  tab = open_tab("/")
-  paste_text(tab, "0,0")
-  tab
-}
-
 test "a summary among the readings is refused by its number" {
   set_time_limit(120s)
-  (tab, sheet) = (open_dialog(), timed_sheet(at => "{at}"))
+  (tab, sheet) = (open_dialog("0,0"), timed_sheet(at => "{at}"))
   expect takes(tab, sheet, 18)
   for summary in ["Maximum,5000,23", "Total,46996,80.135", ",46996,80.135"] {
     expect refuses(tab, "{sheet}\n{summary}", "Line 20 doesn't read like the others: “{summary}”")
@@ -45,7 +39,7 @@ test "a summary among the readings is refused by its number" {
 
 test "a column of clock times or specimen names is taken" {
   set_time_limit(120s)
-  (tab, clocked) = (open_dialog(), timed_sheet(at => "12:00:{at.zero_pad(2)}"))
+  (tab, clocked) = (open_dialog("0,0"), timed_sheet(at => "12:00:{at.zero_pad(2)}"))
   expect takes(tab, clocked, 18)
   expect refuses(tab, "{clocked}\nMaximum,5000,23", "Line 20 doesn't read")
   expect takes(tab, timed_sheet(_ => "Bar A"), 18)
@@ -63,7 +57,7 @@ fn german_sheet(thousands: Str, separator: Str) -> Text {
 
 test "points between thousands are refused beside decimal commas" {
   set_time_limit(120s)
-  (tab, separator) = (open_dialog(), each(";", "\t"))
+  (tab, separator) = (open_dialog("0,0"), each(";", "\t"))
   expect takes(tab, german_sheet("", separator), 18)
   expect refuses(tab, german_sheet(".", separator), "Line 6 doesn't read like the others: “1.200")
 }
@@ -74,7 +68,7 @@ fn negated(pull: [(F64, F64)]) -> List<(F64, F64)> {
 
 test "a pull with negative signs is refused, even if it ends on a positive force" {
   set_time_limit(120s)
-  (tab, pull) = (open_dialog(), negated(plateau_pull(354.8)))
+  (tab, pull) = (open_dialog("0,0"), negated(plateau_pull(354.8)))
   for last in [(-23.0, 0.0), (-23.0, 0.2)] {
     expect refuses(tab, as_text(specimen_of(pull[..17] + [last])), "takes tension as positive")
   }
@@ -82,7 +76,7 @@ test "a pull with negative signs is refused, even if it ends on a positive force
 
 test "negative readings after the break are taken" {
   set_time_limit(120s)
-  tab = open_dialog()
+  tab = open_dialog("0,0")
   expect takes(tab, as_text(specimen_of(plateau_pull(354.8) + List.filled(30, (23.0, -0.5)))), 48)
   tab.click("Work it out")
   expect figures(tab)[..3] == ["200.0 GPa", "354.8 MPa", "500.0 MPa"]

@@ -1,23 +1,15 @@
 // Verdicts while "Round before judging" is ticked.
-import test_tabs { BrowserTab, css, open_blank_tab, open_tab }
+import test_tabs { BrowserTab, css, open_tab }
 import ../rules/fixtures { kinked, paused_break, plateau_pull, specimen_of }
 import ../words/working { Step }
 import ./helpers {
-  add_sister, card, enter, figures, headline, open_judged, open_pull, open_with, outcomes, paste,
-  select, try_kinked_window, votes,
+  add_sister, as_text, card, enter, figures, headline, open_pull, open_saved, open_with, outcomes,
+  paste, select, try_kinked_window, votes,
 }
 
 with test_tabs
 
 const box = "Round before judging"
-
-// The pull yields at 354.8 MPa.
-fn open_limited(label: Str, limit: Str) -> BrowserTab {
-  tab = open_pull(plateau_pull(354.8))
-  enter(tab, label, limit)
-  select(tab, :verdict)
-  tab
-}
 
 fn sums(tab: BrowserTab) -> List<Text> { tab.texts(css(".sums dd")) }
 
@@ -31,7 +23,8 @@ fn either_way(tab: BrowserTab) -> (Text, Text) {
 
 test "354.8 MPa meets 355 once it's rounded, in every window, until that's undone" {
   set_time_limit(120s)
-  tab = open_limited("Yield at least", "355")
+  tab = open_pull(plateau_pull(354.8), limit: ("Yield at least", "355"))
+  select(tab, :verdict)
   expect card(tab, :verdict) == ["Fail", "on offset yield"] and votes(tab) == ["Fail 28"]
   expect tab.is_visible("Rounded for display only")
   tab.click(box)
@@ -56,7 +49,8 @@ test "354.8 MPa meets 355 once it's rounded, in every window, until that's undon
 
 test "rounding can fail a yield" {
   set_time_limit(120s)
-  expect either_way(open_limited("Yield at most", "354.9")) == ("Pass", "Fail")
+  tab = open_pull(plateau_pull(354.8), limit: ("Yield at most", "354.9"))
+  expect either_way(tab) == ("Pass", "Fail")
 }
 
 test "a peak is rounded too" {
@@ -70,7 +64,8 @@ test "a peak is rounded too" {
 
 test "stiffness isn't rounded" {
   set_time_limit(120s)
-  tab = open_limited("Stiffness at least", "200")
+  tab = open_pull(plateau_pull(354.8), limit: ("Stiffness at least", "200"))
+  select(tab, :verdict)
   enter(tab, "Gauge length", "99.9")
   expect either_way(tab) == ("Fail", "Fail")
   expect sums(tab) == ["200 GPa", "found 199.8 GPa, not rounded", "Not met"]
@@ -80,7 +75,7 @@ test "against a limit in ksi, 59.99 ksi is judged as 60.0" {
   set_time_limit(120s)
   tab = open_tab("/")
   tab.click("US")
-  paste(tab, specimen_of(plateau_pull(413.6)))
+  paste(tab, as_text(specimen_of(plateau_pull(413.6))))
   for (label, inches) in [
     ("Width", "0.19685"), ("Thickness", "0.07874"), ("Gauge length", "3.937"),
   ] {
@@ -121,7 +116,8 @@ test "the step goes by the limit, whichever units are on show when the box is ti
 
 test "a lower bound is rounded, and stays a lower bound" {
   set_time_limit(120s)
-  tab = open_limited("Elongation at least", "20")
+  tab = open_pull(plateau_pull(354.8), limit: ("Elongation at least", "20"))
+  select(tab, :verdict)
   tab.click(box)
   expect sums(tab) == ["20%", "found 19.80%, rounded to 20.0% in steps of 0.5%", "Met"]
   tab.click("Exclude reading 18")
@@ -136,7 +132,7 @@ test "a lower bound is rounded, and stays a lower bound" {
 
 test "a doubtful yield stays doubtful" {
   set_time_limit(120s)
-  tab = open_judged(paused_break())
+  tab = open_pull(paused_break(), limit: ("Yield at least", "395"))
   expect either_way(tab) == ("No verdict", "No verdict")
   select(tab, :verdict)
   expect card(tab, :verdict) == ["No verdict", "doubtful offset yield", "rounded"]
@@ -146,7 +142,8 @@ test "a doubtful yield stays doubtful" {
 
 test "an elongation that's halfway goes to the even number of steps" {
   set_time_limit(120s)
-  tab = open_limited("Elongation at least", "20")
+  tab = open_pull(plateau_pull(354.8), limit: ("Elongation at least", "20"))
+  select(tab, :verdict)
   tab.click(box)
   for (limit, length, found, rounded, verdict) in [
     ("20", "119.75", "19.75%", "20.0%", "Pass"),
@@ -164,7 +161,8 @@ test "an elongation that's halfway goes to the even number of steps" {
 
 test "so does a reduction of area" {
   set_time_limit(120s)
-  tab = open_limited("Reduction at least", "40")
+  tab = open_pull(plateau_pull(354.8), limit: ("Reduction at least", "40"))
+  select(tab, :verdict)
   tab.click(box)
   enter(tab, "Final width", "4")
   expect sums(tab) == ["40%", "found none", "Can't tell"]
@@ -205,7 +203,8 @@ test "the map's cells, readout and extremes are judged as the open window is" {
 
 test "pins and sisters share the box, and it outlasts a reload" {
   set_time_limit(120s)
-  tab = open_limited("Yield at least", "355")
+  tab = open_pull(plateau_pull(354.8), limit: ("Yield at least", "355"))
+  select(tab, :verdict)
   tab.click("Pin this one")
   add_sister(tab, specimen_of(plateau_pull(354.8)))
   add_sister(tab, specimen_of(plateau_pull(354.4)))
@@ -229,7 +228,7 @@ test "the box stays clear in every other test, and in a new one" {
   set_time_limit(120s)
   tab = open_tab("/")
   tab.click(box)
-  paste(tab, specimen_of(plateau_pull(354.8)))
+  paste(tab, as_text(specimen_of(plateau_pull(354.8))))
   tab.click("Work it out")
   expect not tab.is_checked(box)
   tab.reload()
@@ -278,9 +277,7 @@ const earlier_bench = `{"batches":[{"name":"Specimen 1","note":"","specimens":[{
 
 test "earlier work opens as it was with the box clear, and its limit in ksi is known for one" {
   set_time_limit(120s)
-  tab = open_blank_tab()
-  tab.store(:local, "bench", earlier_bench)
-  tab.visit("/")
+  tab = open_saved(earlier_bench)
   expect figures(tab) == ["200.0 GPa", "413.6 MPa", "500.0 MPa", "Fail"]
     and votes(tab) == ["Fail 28"]
   expect outcomes(tab, "pins") == ["413.6 MPa · 19.80% (measured) Fail"]

@@ -2,16 +2,10 @@ import test_tabs { BrowserTab, css, open_tab }
 import ../rules/curve { Curve }
 import ../rules/fixtures { bowed, finely_logged, slipped, sound_pull, specimen_of }
 import ./helpers {
-  are_apart, count_dots, enter, figures, headline, open_judged, open_with, path_of, window_span,
+  are_apart, count_dots, enter, figures, headline, open_pull, open_with, path_of, window_span,
 }
 
 with test_tabs
-
-fn open_bowed(limit: Str) -> BrowserTab {
-  tab = open_with(bowed())
-  enter(tab, "Yield at least", limit)
-  tab
-}
 
 // The map has a column for each of readings 1 to 4, and a row for each of 7 down to 3.
 fn point_at_window(tab: BrowserTab, first: Int, last: Int) {
@@ -24,7 +18,7 @@ fn point_at_window(tab: BrowserTab, first: Int, last: Int) {
 }
 
 test "the map and the count show which windows pass" {
-  tab = open_bowed("567.5")
+  tab = open_with(bowed(), limit: ("Yield at least", "567.5"))
   expect tab.texts(css(".votes li")) == ["Pass 2", "Fail 1"]
   expect tab.texts(css(".opinion > *")) == [
     "It depends on the line",
@@ -37,7 +31,7 @@ test "the map and the count show which windows pass" {
 }
 
 test "a verdict survives only if every window agrees" {
-  tab = open_bowed("566")
+  tab = open_with(bowed(), limit: ("Yield at least", "566"))
   expect tab.texts(css(".opinion strong")) == ["The pass survives"]
   enter(tab, "Yield at least", "568.2")
   expect tab.texts(css(".opinion strong")) == ["It depends on the line"]
@@ -59,7 +53,7 @@ test "a sampled map doesn't speak for a plausible window between its samples" {
 }
 
 test "a stricter standard drops the bent windows" {
-  tab = open_bowed("567.5")
+  tab = open_with(bowed(), limit: ("Yield at least", "567.5"))
   tab.click("Usual standard")
   tab.click("Strict")
   expect tab.texts(css(".votes li")) == ["Fail 1"]
@@ -71,7 +65,7 @@ test "a stricter standard drops the bent windows" {
 }
 
 test "pointing at a cell previews it, and clicking takes it" {
-  tab = open_bowed("567.5")
+  tab = open_with(bowed(), limit: ("Yield at least", "567.5"))
   point_at_window(tab, 2, 6)
   expect tab.texts(css(".readout")) == ["Readings 2–6 · 568.4 MPa · Pass"]
   expect window_span(tab) == "1–5"
@@ -86,7 +80,7 @@ test "pointing at a cell previews it, and clicking takes it" {
 }
 
 test "the histogram places each yield and the limit, and its extremes can be tried" {
-  tab = open_bowed("567.5")
+  tab = open_with(bowed(), limit: ("Yield at least", "567.5"))
 
   // The yields are at 4.5%, 80.3% and 95.5% of a span that has a twentieth added at each end.
   expect path_of(tab, ".histogram .is-failed") == "M4 100V7h1.6V100z"
@@ -142,7 +136,10 @@ test "a glitch that decides the verdict is pointed out, until it's excluded" {
 test "a spike is pointed out, even if it's over twice the peak or lasts for two readings" {
   (stress, length) = each((1000.0, 1), (600.0, 2))
   spike = List.filled(length, (5.1, stress))
-  tab = open_judged(specimen_of(sound_pull() + spike + [(5.2, 450.0), (6.0, 445.0)]))
+  tab = open_pull(
+    sound_pull() + spike + [(5.2, 450.0), (6.0, 445.0)],
+    limit: ("Yield at least", "395"),
+  )
   enter(tab, "Peak at least", "500")
   expect headline(tab, :verdict) == "Pass"
   expect tab.texts(css(".fault"))
@@ -150,14 +147,14 @@ test "a spike is pointed out, even if it's over twice the peak or lasts for two 
 }
 
 test "a sound pull gets no warning" {
-  tab = open_judged(specimen_of(sound_pull()))
+  tab = open_pull(sound_pull(), limit: ("Yield at least", "395"))
   expect figures(tab) == ["200.0 GPa", "413.6 MPa", "450.0 MPa", "Pass"]
   expect tab.count(css(".fault")) == 0
 }
 
 test "a forward slip is pointed out on the page and in the download, and changes no figure" {
   (jump, strength, verdict) = each((0.25, "256.0 MPa", "Fail"), (0.1, "410.2 MPa", "Pass"))
-  tab = open_judged(specimen_of(slipped(sound_pull(), 13, jump)))
+  tab = open_pull(slipped(sound_pull(), 13, jump), limit: ("Yield at least", "395"))
   expect figures(tab) == ["200.0 GPa", strength, "450.0 MPa", verdict]
   warning = "At reading 14 the extension jumps forward under load, so the gauge may have slipped."
   expect tab.texts(css(".fault")) == ["{warning} Show it"]
