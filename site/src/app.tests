@@ -1,10 +1,9 @@
-import json
-import test_tabs { BrowserTab, css, open_tab, wait }
-import ./rules/bench { Bench }
+import test_tabs { css, open_tab, wait }
 import ./rules/fixtures { bowed, brittle, ductile, specimen_of, straight_rise }
 import ./rules/specimen { Specimen }
 import ./views/helpers {
-  add_sister, card, enter, headline, open_and_paste, open_pull, open_with, select, window_span,
+  add_sister, card, download, enter, headline, open_and_paste, open_pull, open_specimen, open_with,
+  saved_bench, select, window_span,
 }
 import ./words/working { Step }
 
@@ -47,22 +46,18 @@ test "removing a sister leaves the others" {
   expect not tab.is_visible("Remove Bar 3")
 }
 
-fn saved_specimens(tab: BrowserTab) -> List<Specimen> {
-  json.decode<Bench>(tab.stored(:local, "bench") else "").batch().specimens
-}
-
 test "removing a sister from between two others, and undoing that, alters nothing that's saved" {
   tab = open_with(ductile())
   add_sister(tab, brittle())
   add_sister(tab, bowed())
-  tab.click(css(".specimens .name", text: "Specimen 2"))
-  before = saved_specimens(tab)
+  open_specimen(tab, "Specimen 2")
+  before = saved_bench(tab).batch().specimens
   expect before.map(specimen => specimen.recording)
     == [ductile().recording, brittle().recording, bowed().recording]
   tab.click("Remove Specimen 2")
-  expect saved_specimens(tab) == [before[0], before[2]]
+  expect saved_bench(tab).batch().specimens == [before[0], before[2]]
   tab.click("Undo")
-  expect saved_specimens(tab) == before
+  expect saved_bench(tab).batch().specimens == before
 }
 
 test "whichever control she drags, nothing is saved after Escape" {
@@ -114,8 +109,7 @@ test "the download has the choices, the working and the second opinion" {
   tab = open_with(ductile())
   tab.click("Exclude reading 9")
   enter(tab, "Yield at least", "381")
-  tab.click("Download the working")
-  lines = tab.downloads()[0].text().lines().map(line => Text(line))
+  lines = download(tab).lines().map(line => Text(line))
   expect lines[..4] == ["Specimen 1", "Readings: 13", "Excluded: 9", "Window: 2–8 (Plausible)"]
   expect lines.has("Offset yield: 380.8 MPa (at 0.2% offset)")
   expect lines.has("  Yield at least: 381 MPa | found 380.8 MPa | Not met")
@@ -180,8 +174,10 @@ test "the longest pull that's allowed can be worked on and saved" {
 
 test "readings that aren't a pull get no yield, at every step and zoom" {
   (across, up) = each((0.0, 0.0), (0.0, 10.0), (0.1, 0.0), (-0.1, -10.0), (-0.1, 10.0))
-  tab = open_with(specimen_of(List.filled_by(8, at => (F64(at) * across, F64(at) * up))))
-  enter(tab, "Yield at least", "1")
+  tab = open_with(
+    specimen_of(List.filled_by(8, at => (F64(at) * across, F64(at) * up))),
+    limit: ("Yield at least", "1"),
+  )
   for step in Step.all { select(tab, step) }
   tab.click("Whole pull")
   expect (headline(tab, :offset_yield), headline(tab, :verdict)) == ("No yield", "No verdict")
@@ -200,6 +196,5 @@ test "random use doesn't break the page, or alter a reading" {
   set_time_limit(120s)
   tab = open_with(ductile())
   tab.run_random_steps(120)
-  saved = json.decode<Bench>(tab.stored(:local, "bench") else "")
-  expect saved.batches[0].specimens[0].recording == ductile().recording
+  expect saved_bench(tab).batches[0].specimens[0].recording == ductile().recording
 }

@@ -1,7 +1,10 @@
 // What the page makes of the ways in which a pull can end.
 import test_tabs { css }
 import ../rules/fixtures { continued, ductile, paused_break, slow_break, straight_rise }
-import ./helpers { add_sister, count_dots, enter, figures, headline, open_pull, open_saved, select }
+import ./helpers {
+  add_sister, card, count_dots, download, enter, figures, headline, open_pull, open_saved, outcomes,
+  select, standing, sums, tells, votes,
+}
 
 with test_tabs
 
@@ -9,8 +12,8 @@ test "a brittle break has no yield, however fast it was logged" {
   pull = each(slow_break(), continued(straight_rise(), 100, (0.0, -10.0)))
   tab = open_pull(pull, limit: ("Yield at least", "395"))
   expect figures(tab) == ["200.0 GPa", "No yield", "1000 MPa", "No verdict"]
-  expect tab.has_text(css(".story"), "The specimen broke or was unloaded after reading 11,")
-  expect tab.texts(css(".opinion strong")) == ["No window settles it"]
+  expect tells(tab, "The specimen broke or was unloaded after reading 11,")
+  expect standing(tab) == "No window settles it"
 }
 
 test "a yield that comes before a slow break still counts" {
@@ -27,31 +30,29 @@ test "a yield on a fall that one repeated force hides comes with a caution" {
   expect figures(tab) == ["200.0 GPa", "600.0 MPa", "1000 MPa", "No verdict"]
   caution = "The force is already down from its peak at reading 11. If the specimen was breaking "
     + "or being unloaded, this isn't a yield, so exclude the readings of that fall."
-  expect tab.has_text(css(".story"), caution)
-  tab.click("Download the working")
-  expect tab.downloads()[0].text().contains(caution)
+  expect tells(tab, caution)
+  expect download(tab).contains(caution)
 }
 
 test "a brittle bar doesn't pass because one force was logged twice as it broke" {
   tab = open_pull(paused_break(), limit: ("Yield at least", "395"))
   expect figures(tab) == ["200.0 GPa", "600.0 MPa", "1000 MPa", "No verdict"]
   expect tab.texts(css(".use"))[13..] == ["", "After the break", "After the break"]
-  expect tab.texts(css(".opinion strong, .votes li")) == ["No window settles it", "No verdict 28"]
+  expect standing(tab) == "No window settles it" and votes(tab) == ["No verdict 28"]
 }
 
 test "a doubtful yield keeps its working, says why, and is marked wherever it's shown" {
   tab = open_pull(paused_break(), limit: ("Yield at least", "395"))
   why =
     "The curve doesn't go on for another 0.5% of strain after reading 13, so this yield is doubtful"
-  expect tab.texts(css(".step.step-offset_yield > *")) == ["Offset yield", "600.0 MPa", "doubtful"]
-  expect tab.has_text(css(".story"), why) and tab.texts(css(".answer")).last() == "600.0 MPa"
+  expect card(tab, :offset_yield) == ["600.0 MPa", "doubtful"]
+  expect tells(tab, why) and tab.texts(css(".answer")).last() == "600.0 MPa"
   expect tab.texts(css(".marker.offset")) == ["Yield 600.0 MPa (doubtful)"]
   expect tab.texts(css(".extremes b")) == ["600.0 MPa (doubtful)", "600.0 MPa (doubtful)"]
   select(tab, :verdict)
-  expect tab.texts(css(".step.step-verdict small")) == ["doubtful offset yield"]
-  expect tab.texts(css(".sums dd")) == ["395 MPa", "found 600.0 MPa (doubtful)", "Can't tell"]
-  tab.click("Download the working")
-  report = tab.downloads()[0].text()
+  expect card(tab, :verdict) == ["No verdict", "doubtful offset yield"]
+  expect sums(tab) == ["395 MPa", "found 600.0 MPa (doubtful)", "Can't tell"]
+  report = download(tab)
   expect report.contains("Offset yield: 600.0 MPa (doubtful)") and report.contains(why)
   expect report.contains("Verdict: No verdict")
   tab.resize(360, 800)
@@ -62,7 +63,7 @@ test "a doubtful yield decides nothing on a pin or a sister, but other limits st
   set_time_limit(120s)
   tab = open_pull(paused_break(), limit: ("Yield at least", "395"))
   tab.click("Pin this one")
-  expect tab.texts(css(".pins .outcome")) == ["600.0 MPa (doubtful) No verdict"]
+  expect outcomes(tab, "pins") == ["600.0 MPa (doubtful) No verdict"]
   for (field, limit, verdict) in [
     ("Yield at least", "700", "No verdict"),
     ("Peak at least", "1001", "Fail"),
@@ -71,14 +72,13 @@ test "a doubtful yield decides nothing on a pin or a sister, but other limits st
     ("Yield at most", "500", "No verdict"),
   ] {
     enter(tab, field, limit)
-    expect headline(tab, :verdict) == verdict and tab.texts(css(".votes li")) == ["{verdict} 28"]
-    expect tab.texts(css(".pins .outcome")) == ["600.0 MPa (doubtful) {verdict}"]
+    expect headline(tab, :verdict) == verdict and votes(tab) == ["{verdict} 28"]
+    expect outcomes(tab, "pins") == ["600.0 MPa (doubtful) {verdict}"]
   }
 
   add_sister(tab, ductile())
   enter(tab, "Peak at least", "")
-  expect tab.texts(css(".specimens .outcome"))
-    == ["600.0 MPa (doubtful) No verdict", "383.3 MPa Pass"]
+  expect outcomes(tab, "specimens") == ["600.0 MPa (doubtful) No verdict", "383.3 MPa Pass"]
 }
 
 test "a yield after the peak counts while the curve goes on, and a pin goes by its own exclusions" {
@@ -87,8 +87,8 @@ test "a yield after the peak counts while the curve goes on, and a pin goes by i
     limit: ("Yield at least", "395"),
   )
   expect figures(tab) == ["200.0 GPa", "900.0 MPa", "1000 MPa", "Pass"]
-  expect tab.has_text(css(".story"), "Reading 12 is above it and reading 13 isn't")
-  expect tab.has_text(css(".story"), "already down from its peak")
+  expect tells(tab, "Reading 12 is above it and reading 13 isn't")
+  expect tells(tab, "already down from its peak")
   expect not tab.screen().contains("doubtful")
   tab.click("Pin this one")
   tab.click("Exclude reading 14")
@@ -99,7 +99,7 @@ test "a yield after the peak counts while the curve goes on, and a pin goes by i
 test "a slight fall at the last reading isn't a break" {
   tab = open_pull(straight_rise() + [(0.5, 999.0)], limit: ("Yield at least", "395"))
   expect figures(tab) == ["200.0 GPa", "No yield", "1000 MPa", "No verdict"]
-  expect tab.has_text(css(".story"), "The readings stop at reading 12,")
+  expect tells(tab, "The readings stop at reading 12,")
 }
 
 // This is just what the first release of the page saved.
@@ -118,8 +118,8 @@ const first_release_bench = `{"batches":[{"name":"Specimen 1","note":"","specime
 test "work that's already saved opens, and its unloading gives no yield as a pin or a sister" {
   tab = open_saved(first_release_bench)
   expect figures(tab) == ["200.0 GPa", "No yield", "1000 MPa", "No verdict"]
-  expect tab.texts(css(".pins .outcome")) == ["No yield No verdict"]
-  expect tab.texts(css(".specimens .outcome")) == ["No yield No verdict"]
+  expect outcomes(tab, "pins") == ["No yield No verdict"]
+  expect outcomes(tab, "specimens") == ["No yield No verdict"]
   expect count_dots(tab, ".after-break") == 7
   cells = tab.texts(css(".readings td")).filter(cell => not cell.is_blank())
   expect cells[cells.size - 8..cells.size - 1]

@@ -1,6 +1,6 @@
 import test_tabs { BrowserTab, css, open_tab }
 import ../rules/fixtures { ductile }
-import ./helpers { are_apart, count_dots, enter, open_with, path_of, select }
+import ./helpers { are_apart, count_dots, open_with, path_of, select }
 
 with test_tabs
 
@@ -28,8 +28,7 @@ fn place_of_zero(tab: BrowserTab, axis: Str) -> Text {
 }
 
 test "guides mark the limits, and the reading that's being worked" {
-  tab = open_with(ductile())
-  enter(tab, "Yield at least", "380")
+  tab = open_with(ductile(), limit: ("Yield at least", "380"))
   expect tab.attribute(css(".limit-line"), "style") == "top: 12.56%;"
   select(tab, :stress)
   expect tab.attribute(css(".guide.reading"), "style") == "top: 19.19%;"
@@ -40,8 +39,7 @@ test "guides mark the limits, and the reading that's being worked" {
 }
 
 test "a limit's label is rounded as other figures are, and has its unit" {
-  tab = open_with(ductile())
-  enter(tab, "Yield at least", "240")
+  tab = open_with(ductile(), limit: ("Yield at least", "240"))
   expect tab.texts(css(".limit-line")) == ["Yield at least 240.0 MPa"]
   tab.click("US")
   expect tab.texts(css(".limit-line")) == ["Yield at least 34.81 ksi"]

@@ -1,15 +1,13 @@
 // Verdicts on elongation and reduction of area.
-import test_tabs { BrowserTab, css }
+import test_tabs { css }
 import ../rules/fixtures { kinked, necked_pull, paused_break, slipped, specimen_of, stalled }
 import ./helpers {
-  add_sister, card, count_dots, enter, figures, headline, open_pull, open_saved, outcomes, select,
-  try_kinked_window, votes,
+  add_sister, card, click_there, count_dots, enter, figures, headline, judged_elongation,
+  kinked_map, open_pull, open_saved, open_specimen, outcomes, point_at_window, select, standing,
+  sums, votes,
 }
 
 with test_tabs
-
-// The elongation, its caption and the verdict.
-fn judged(tab: BrowserTab) -> List<Text> { card(tab, :elongation) + [headline(tab, :verdict)] }
 
 test "20% meets a limit of 20 and not 20.01, in every window, with any slack and in either units" {
   set_time_limit(120s)
@@ -19,14 +17,15 @@ test "20% meets a limit of 20 and not 20.01, in every window, with any slack and
     tab.click(system)
     for (limit, verdict) in [("20", "Pass"), ("20.01", "Fail")] {
       enter(tab, "Elongation at least", limit)
-      expect judged(tab) == ["20.00%", "at reading 17", verdict] and votes(tab) == ["{verdict} 28"]
+      expect judged_elongation(tab) == ["20.00%", "at reading 17", verdict]
+        and votes(tab) == ["{verdict} 28"]
     }
   }
 }
 
 test "a bar that snaps while it's straight has 0%, and fails" {
   tab = open_pull(necked_pull()[..11] + [(0.5, 0.0)], limit: ("Elongation at least", "20"))
-  expect judged(tab) == ["0%", "at reading 11", "Fail"]
+  expect judged_elongation(tab) == ["0%", "at reading 11", "Fail"]
   expect card(tab, :verdict) == ["Fail", "on elongation"]
 }
 
@@ -38,7 +37,7 @@ test "a stopped gauge gives no verdict, but two readings alike aren't a stopped 
     (16, "20.00%", "at reading 17", "Fail"),
   )
   tab = open_pull(stalled(necked_pull(), from), limit: ("Elongation at least", "21"))
-  expect judged(tab) == [figure, mark, verdict] and votes(tab) == ["{verdict} 28"]
+  expect judged_elongation(tab) == [figure, mark, verdict] and votes(tab) == ["{verdict} 28"]
 }
 
 test "a slip gives no verdict, until the pieces are measured" {
@@ -46,9 +45,9 @@ test "a slip gives no verdict, until the pieces are measured" {
   expect tab.has_text(css(".fault"), "At reading 7 the extension jumps forward")
   expect card(tab, :verdict) == ["No verdict", "no elongation"]
   enter(tab, "Final gauge length", "121")
-  expect judged(tab) == ["21.00%", "measured", "Pass"]
+  expect judged_elongation(tab) == ["21.00%", "measured", "Pass"]
   select(tab, :verdict)
-  expect tab.texts(css(".sums dd")) == ["20%", "found 21.00% (measured)", "Met"]
+  expect sums(tab) == ["20%", "found 21.00% (measured)", "Met"]
   expect count_dots(tab, ".lit") == 0
 }
 
@@ -56,9 +55,9 @@ test "a spike gives no verdict, until it's excluded" {
   var pull = necked_pull()
   pull[13].1 = 560.0
   tab = open_pull(pull, limit: ("Elongation at least", "20"))
-  expect judged(tab) == ["No figure", "the force spikes", "No verdict"]
+  expect judged_elongation(tab) == ["No figure", "the force spikes", "No verdict"]
   tab.click("Exclude reading 14")
-  expect judged(tab) == ["20.00%", "at reading 17", "Pass"]
+  expect judged_elongation(tab) == ["20.00%", "at reading 17", "Pass"]
 }
 
 test "the verdict's working marks a lower bound, and shows which side of its limit it's on" {
@@ -66,9 +65,9 @@ test "the verdict's working marks a lower bound, and shows which side of its lim
   tab.type("Rounding", "2")
   select(tab, :verdict)
   expect card(tab, :verdict) == ["No verdict", "unsettled elongation"]
-  expect tab.texts(css(".sums dd")) == ["12%", "found at least 11.8%", "Can't tell"]
+  expect sums(tab) == ["12%", "found at least 11.8%", "Can't tell"]
   enter(tab, "Elongation at least", "11.75")
-  expect tab.texts(css(".sums dd")) == ["11.75%", "found at least 11.75%", "Met"]
+  expect sums(tab) == ["11.75%", "found at least 11.75%", "Met"]
 }
 
 test "the reduction is held against its limit once the whole neck is measured" {
@@ -117,14 +116,14 @@ test "a lower bound passes or decides nothing, while a pin that has the break st
   tab = open_pull(necked_pull(), limit: ("Elongation at least", "21"))
   tab.click("Pin this one")
   tab.click("Exclude reading 18")
-  expect judged(tab) == ["20.00%", "at least", "No verdict"]
+  expect judged_elongation(tab) == ["20.00%", "at least", "No verdict"]
   expect outcomes(tab, "specimens") == ["413.6 MPa · at least 20.00% No verdict"]
   expect outcomes(tab, "pins") == ["413.6 MPa · 20.00% Fail"]
   enter(tab, "Peak at least", "501")
   expect card(tab, :verdict) == ["Fail", "on peak strength"]
   enter(tab, "Peak at least", "")
   enter(tab, "Elongation at least", "20")
-  expect judged(tab) == ["20.00%", "at least", "Pass"]
+  expect judged_elongation(tab) == ["20.00%", "at least", "Pass"]
   enter(tab, "Elongation at least", "")
   expect tab.texts(css(".outcome")) == ["413.6 MPa No verdict", "413.6 MPa No verdict"]
 }
@@ -146,38 +145,43 @@ test "a final gauge length decides for its own specimen's pins and windows, and 
   set_time_limit(120s)
   tab = open_pull(necked_pull(), limit: ("Elongation at least", "19"))
   add_sister(tab, specimen_of(necked_pull()))
-  tab.click(css(".specimens .name", text: "Specimen 1"))
+  open_specimen(tab, "Specimen 1")
   tab.click("Pin this one")
   enter(tab, "Final gauge length", "118")
-  expect judged(tab) == ["18.00%", "measured", "Fail"] and votes(tab) == ["Fail 28"]
+  expect judged_elongation(tab) == ["18.00%", "measured", "Fail"] and votes(tab) == ["Fail 28"]
   expect outcomes(tab, "pins") == ["413.6 MPa · 18.00% (measured) Fail"]
   for name in ["Specimen 2", "Specimen 1"] {
-    tab.click(css(".specimens .name", text: name))
+    open_specimen(tab, name)
     expect outcomes(tab, "specimens")
       == ["413.6 MPa · 18.00% (measured) Fail", "413.6 MPa · 20.00% Pass"]
   }
 
   enter(tab, "Final gauge length", "100")
-  expect judged(tab) == ["0%", "measured", "Fail"]
+  expect judged_elongation(tab) == ["0%", "measured", "Fail"]
   enter(tab, "Final gauge length", "99")
-  expect judged(tab) == ["No figure", "check the lengths", "No verdict"]
+  expect judged_elongation(tab) == ["No figure", "check the lengths", "No verdict"]
   expect tab.value("Final gauge length") == "99"
   enter(tab, "Final gauge length", "")
-  expect judged(tab) == ["20.00%", "at reading 17", "Pass"]
+  expect judged_elongation(tab) == ["20.00%", "at reading 17", "Pass"]
 }
 
 test "an elongation can depend on the line, until the pieces are measured" {
   set_time_limit(120s)
   tab = open_pull(kinked, limit: ("Elongation at least", "2.95"))
-  expect try_kinked_window(tab, 1.0, 5.0) == "Readings 1–5 · 601.7 MPa · 3.000% · Pass"
-  expect judged(tab) == ["3.000%", "at reading 11", "Pass"]
-  expect try_kinked_window(tab, 5.0, 9.0) == "Readings 5–9 · 603.4 MPa · 2.890% · Fail"
-  expect judged(tab) == ["2.890%", "at reading 11", "Fail"] and votes(tab) == ["Pass 1", "Fail 1"]
-  expect tab.texts(css(".opinion strong")) == ["It depends on the line"]
+  expect point_at_window(tab, kinked_map, 1, 5) == "Readings 1–5 · 601.7 MPa · 3.000% · Pass"
+  click_there(tab)
+  expect judged_elongation(tab) == ["3.000%", "at reading 11", "Pass"]
+  expect point_at_window(tab, kinked_map, 5, 9) == "Readings 5–9 · 603.4 MPa · 2.890% · Fail"
+  click_there(tab)
+  expect judged_elongation(tab) == ["2.890%", "at reading 11", "Fail"]
+    and votes(tab) == ["Pass 1", "Fail 1"]
+  expect standing(tab) == "It depends on the line"
   enter(tab, "Final gauge length", "103")
-  expect judged(tab) == ["3.000%", "measured", "Pass"]
-  expect try_kinked_window(tab, 1.0, 5.0) == "Readings 1–5 · 601.7 MPa · 3.000% (measured) · Pass"
-  expect tab.texts(css(".opinion strong")) == ["The pass survives"]
+  expect judged_elongation(tab) == ["3.000%", "measured", "Pass"]
+  expect point_at_window(tab, kinked_map, 1, 5)
+    == "Readings 1–5 · 601.7 MPa · 3.000% (measured) · Pass"
+  click_there(tab)
+  expect standing(tab) == "The pass survives"
 }
 
 test "the map is dim near a limit on the curve's elongation, and ignores a measured figure" {

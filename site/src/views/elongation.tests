@@ -1,7 +1,7 @@
 // The elongation and its working, as the page shows them.
 import test_tabs { BrowserTab, css }
 import ../rules/fixtures { necked_pull, slipped, stalled }
-import ./helpers { card, enter, open_pull, path_of, select }
+import ./helpers { card, download, enter, open_pull, path_of, select, tells }
 
 with test_tabs
 
@@ -12,8 +12,6 @@ fn open_working(pull: [(F64, F64)]) -> BrowserTab {
   select(tab, :elongation)
   tab
 }
-
-fn tells(tab: BrowserTab, words: Str) -> Bool { tab.has_text(css(".story"), words) }
 
 // The whole pull's frame has strains from −0.69% to 23.92%, and stresses from −20 to 560 MPa.
 test "selecting the elongation lights the last reading, with a line down at the fitted slope" {
@@ -36,8 +34,7 @@ test "a lower bound is marked and explained, on the page and in the download" {
   expect card(tab, :elongation) == [figure, "at least"]
   expect tab.texts(css(".answer")) == ["at least {figure}"]
   expect tells(tab, reason) and tells(tab, advice)
-  tab.click("Download the working")
-  expect tab.downloads()[0].text().contains("\nElongation: {figure} (at least)\n")
+  expect download(tab).contains("\nElongation: {figure} (at least)\n")
 }
 
 test "a slip leaves no figure and no line, until the pieces give a figure" {
@@ -62,8 +59,7 @@ test "the working shows both figures, and says when the pieces are too short" {
   expect card(tab, :elongation) == ["18.00%", "measured"]
   expect tab.texts(css(".sums dt, .answer")) == ["From the curve", "20.00%", "Measured", "18.00%"]
   expect tab.texts(css(".numbers"))[1] == "(118 mm − 100 mm) ÷ 100 mm"
-  tab.click("Download the working")
-  expect tab.downloads()[0].text().contains("\nElongation: 18.00% (measured)\n")
+  expect download(tab).contains("\nElongation: 18.00% (measured)\n")
   enter(tab, "Final gauge length", "99")
   expect card(tab, :elongation) == ["No figure", "check the lengths"]
   expect tells(tab, "shorter than the gauge length") and tells(tab, "Measure both lengths again")

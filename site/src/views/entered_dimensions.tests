@@ -1,9 +1,7 @@
-import json
 import test_tabs { BrowserTab, css, open_blank_tab, open_tab, wait }
-import ../rules/bench { Bench }
 import ../rules/fixtures { specimen_of, straight_rise }
 import ../rules/specimen { Dimensions }
-import ./helpers { as_text, headline, open_dialog, paste }
+import ./helpers { as_text, click_there, headline, open_dialog, paste, saved_bench }
 
 with test_tabs
 
@@ -15,8 +13,7 @@ fn field(label: Str) -> Text { css("dialog [aria-label='{label}']") }
 fn press_work_it_out(tab: BrowserTab) {
   (button, footer) = (tab.bounding_box("Work it out"), tab.bounding_box(css("dialog footer")))
   tab.point_at(css("dialog footer"), button.x - footer.x + 10.0, button.y - footer.y + 10.0)
-  tab.pointer_down()
-  tab.pointer_up()
+  click_there(tab)
 }
 
 test "a refused thickness adds no specimen, until it's mended" {
@@ -32,7 +29,7 @@ test "a refused thickness adds no specimen, until it's mended" {
 
 fn added_dimensions(tab: BrowserTab) -> Dimensions {
   press_work_it_out(tab)
-  json.decode<Bench>(tab.stored(:local, "bench") else "").batch().specimen().dimensions
+  saved_bench(tab).batch().specimen().dimensions
 }
 
 test "whichever dimension is refused, and however she leaves it, only what she mends it to is added" {

@@ -59,11 +59,24 @@ pub fn paste(tab: BrowserTab, text: Str) {
   tab.type(css("dialog [aria-label='Gauge length']"), "100")
 }
 
+pub fn retype(tab: BrowserTab, text: Str) { tab.type("Force and extension", text) }
+
+// Whether the dialog adds nothing, shows no preview, and has these words in its reason.
+pub fn is_held_back(tab: BrowserTab, reason: Str) -> Bool {
+  tab.is_disabled("Work it out")
+    and tab.count(css(".preview")) == 0
+    and tab.has_text(css("dialog .danger"), reason)
+}
+
+pub fn preview(tab: BrowserTab) -> Text { only_text(tab, ".preview figcaption") }
+
 pub fn add_sister(tab: BrowserTab, specimen: Specimen) {
   paste(tab, as_text(specimen))
   tab.click(css("dialog [type=checkbox]"))
   tab.click("Work it out")
 }
+
+pub fn open_specimen(tab: BrowserTab, name: Str) { tab.click(css(".specimens .name", text: name)) }
 
 pub fn enter(tab: BrowserTab, field: Str, text: Str) {
   tab.type(field, text)
@@ -72,32 +85,77 @@ pub fn enter(tab: BrowserTab, field: Str, text: Str) {
 
 pub fn select(tab: BrowserTab, step: Step) { tab.click(css(".step.step-{step.name}")) }
 
-pub fn headline(tab: BrowserTab, step: Step) -> Text {
-  tab.texts(css(".step.step-{step.name} strong"))[0]
+pub fn download(tab: BrowserTab) -> Text {
+  tab.click("Download the working")
+  (tab.downloads().last() else panic("nothing was downloaded")).text()
 }
 
-// A result's headline and its caption.
+pub fn saved_bench(tab: BrowserTab) -> Bench {
+  json.decode<Bench>(tab.stored(:local, "bench") else "")
+}
+
+fn only_text(tab: BrowserTab, selector: Str) -> Text {
+  [text] = tab.texts(css(selector)) else panic("the page hasn't just one {selector}")
+  text
+}
+
+pub fn headline(tab: BrowserTab, step: Step) -> Text {
+  only_text(tab, ".step.step-{step.name} strong")
+}
+
+// What a result has under its name: its headline, its caption and any mark.
 pub fn card(tab: BrowserTab, step: Step) -> List<Text> {
-  tab.texts(css(".step.step-{step.name} > *"))[1..]
+  texts = tab.texts(css(".step.step-{step.name} > *"))
+  expect texts[0] == step.label
+  texts[1..]
 }
 
 pub fn figures(tab: BrowserTab) -> List<Text> {
   [Step.stiffness, :offset_yield, :peak, :verdict].map(step => headline(tab, step))
 }
 
+// The elongation, its caption and the verdict.
+pub fn judged_elongation(tab: BrowserTab) -> List<Text> {
+  card(tab, :elongation) + [headline(tab, :verdict)]
+}
+
+// Whether the selected result's working says this.
+pub fn tells(tab: BrowserTab, words: Str) -> Bool { tab.has_text(css(".story"), words) }
+
+pub fn sums(tab: BrowserTab) -> List<Text> { tab.texts(css(".sums dd")) }
+
+// The title over the map, which says how the verdict stands up.
+pub fn standing(tab: BrowserTab) -> Text { only_text(tab, ".opinion strong") }
+
 pub fn votes(tab: BrowserTab) -> List<Text> { tab.texts(css(".votes li")) }
 
 pub fn outcomes(tab: BrowserTab, list: Str) -> List<Text> { tab.texts(css(".{list} .outcome")) }
 
-// The kinked pull's map has a column for each of readings 1 to 7, and a row for each of 9 down
-// to 3.
-pub fn try_kinked_window(tab: BrowserTab, first: F64, last: F64) -> Text {
+pub fn window_span(tab: BrowserTab) -> Text {
+  only_text(tab, ".window-span").replace("Readings ", "")
+}
+
+// The first and last readings that a fixture's map has a column for, and a row for.
+pub data MapLayout { columns: (Int, Int), rows: (Int, Int) }
+
+pub const bowed_map = MapLayout { columns: (1, 4), rows: (3, 7) }
+pub const kinked_map = MapLayout { columns: (1, 7), rows: (3, 9) }
+
+// Points at a window's cell, and gives the map's readout.
+pub fn point_at_window(tab: BrowserTab, map: MapLayout, first: Int, last: Int) -> Text {
   box = tab.bounding_box(css(".cells"))
-  tab.point_at(css(".cells"), (first - 0.5) / 7.0 * box.width, (9.5 - last) / 7.0 * box.height)
-  readout = tab.texts(css(".readout"))[0]
+  (across, up) = (share_along(map.columns, first), share_along(map.rows, last))
+  tab.point_at(css(".cells"), across * box.width, (1.0 - up) * box.height)
+  only_text(tab, ".readout")
+}
+
+fn share_along(side: (Int, Int), reading: Int) -> F64 {
+  (F64(reading - side.0) + 0.5) / F64(side.1 - side.0 + 1)
+}
+
+pub fn click_there(tab: BrowserTab) {
   tab.pointer_down()
   tab.pointer_up()
-  readout
 }
 
 pub fn are_apart(tab: BrowserTab, one: Str, other: Str) -> Bool {
@@ -111,8 +169,4 @@ pub fn path_of(tab: BrowserTab, selector: Str) -> Text {
 
 pub fn count_dots(tab: BrowserTab, class: Str) -> Int {
   path_of(tab, ".traces .dots{class}").bytes.count(byte => byte == 'M')
-}
-
-pub fn window_span(tab: BrowserTab) -> Text {
-  tab.texts(css(".window-span"))[0].replace("Readings ", "")
 }

@@ -1,6 +1,8 @@
 import test_tabs { BrowserTab, css, open_tab }
 import ../rules/fixtures { ductile, specimen_of, straight_rise }
-import ./helpers { as_text, headline, open_and_paste, open_dialog, select }
+import ./helpers {
+  as_text, headline, is_held_back, open_and_paste, open_dialog, preview, retype, select,
+}
 
 with test_tabs
 
@@ -23,23 +25,21 @@ test "a bad line is named, and mending it keeps the units that were chosen" {
   set_time_limit(120s)
   tab = open_dialog(as_text(ductile()))
   tab.type("Force unit", "kilonewton")
-  tab.type("Force and extension", "{as_text(ductile())}\n12O\t9")
-  expect tab.has_text(css("dialog .danger"), "Line 14 doesn't read")
-    and tab.is_disabled("Work it out")
-  tab.type("Force and extension", as_text(ductile()))
-  expect tab.texts(css(".preview figcaption")) == ["Peak 500000 MPa"]
+  retype(tab, "{as_text(ductile())}\n12O\t9")
+  expect is_held_back(tab, "Line 14 doesn't read")
+  retype(tab, as_text(ductile()))
+  expect preview(tab) == "Peak 500000 MPa"
 }
 
 test "a comma that could mean two things is named" {
   tab = open_dialog("0\t0\n500\t5\n1,000\t10\n1,500\t15\n2,000\t20")
-  expect tab.has_text(css("dialog .danger"), "whether “1,000” is 1000 or 1.000.")
-    and tab.is_disabled("Work it out")
+  expect is_held_back(tab, "whether “1,000” is 1000 or 1.000.")
 }
 
 test "one column can't be both force and extension" {
   tab = open_dialog(as_text(ductile()))
   tab.type("Force column", "1")
-  expect tab.has_text(css("dialog .danger"), "different columns") and tab.is_disabled("Work it out")
+  expect is_held_back(tab, "different columns")
   tab.click("Cancel")
   expect tab.value("Diameter") == "10"
 }
@@ -56,12 +56,6 @@ test "a Latin-1 file keeps its micrometers" {
 
 const two_columns = "0,0\n100,0.05\n200,0.1\n300,0.15\n400,0.2\n500,0.25"
 const three_columns = "0,0,0\n1,100,0.05\n2,200,0.1\n3,300,0.15\n4,400,0.2\n5,500,0.25"
-
-fn is_held_back(tab: BrowserTab, heading: Str) -> Bool {
-  tab.is_disabled("Work it out")
-    and tab.count(css(".preview")) == 0
-    and tab.has_text(css("dialog .danger"), "“{heading}”")
-}
 
 test "a heading's kgf is converted, and stays in the table" {
   tab = open_dialog("Load (kgf),Extension (mm)\n{two_columns}")
@@ -82,27 +76,27 @@ test "units that stand three lines above the readings are used" {
 
 test "units that can't be matched to a column hold the sheet back, by their line" {
   tab = open_dialog("Load (kN) Extension (in)\nCh1,Ch2\n{two_columns}")
-  expect is_held_back(tab, "Load (kN) Extension (in) Ch1")
+  expect is_held_back(tab, "“Load (kN) Extension (in) Ch1”")
   tab.type("Force unit", "kilonewton")
   tab.type("Extension unit", "inch")
-  expect tab.texts(css(".preview figcaption")) == ["Peak 50000 MPa"]
+  expect preview(tab) == "Peak 50000 MPa"
 }
 
 test "a unit that the page doesn't know holds the sheet back, until she picks one" {
   (unit, peak) = each(("newton", "50.00 MPa"), ("kilogram_force", "490.3 MPa"))
   tab = open_dialog("Force (daN),Extension (mm)\n{two_columns}")
-  expect is_held_back(tab, "Force (daN)") and tab.value("Force unit") == ""
+  expect is_held_back(tab, "“Force (daN)”") and tab.value("Force unit") == ""
   tab.type("Force unit", unit)
-  expect tab.texts(css(".preview figcaption")) == ["Peak {peak}"]
+  expect preview(tab) == "Peak {peak}"
   tab.click("Work it out")
   expect headline(tab, :peak) == peak
 }
 
 test "neither seconds nor percent are taken for millimeters" {
   tab = open_dialog("Time (s),Load (N),Strain (%)\n{three_columns}")
-  expect is_held_back(tab, "Time (s)")
+  expect is_held_back(tab, "“Time (s)”")
   tab.type("Extension column", "2")
-  expect is_held_back(tab, "Strain (%)")
+  expect is_held_back(tab, "“Strain (%)”")
   tab.type("Extension unit", "millimeter")
   tab.click("Work it out")
   expect headline(tab, :stiffness) == "20.00 GPa"
@@ -127,14 +121,14 @@ test "whichever column she picks, from whichever other, the unit is that column'
 test "another column ends the hold, but one with no unit doesn't keep the one that she picked" {
   tab = open_dialog("Force (daN),Extension (mm),Cell A in N,Cell B\n" + "1,2,300,4\n".repeat(5))
   tab.type("Force column", "2")
-  expect tab.texts(css(".preview figcaption")) == ["Peak 30.00 MPa"]
+  expect preview(tab) == "Peak 30.00 MPa"
   tab.type("Force unit", "kilonewton")
   tab.type("Force column", "3")
-  expect is_held_back(tab, "Cell B")
+  expect is_held_back(tab, "“Cell B”")
   tab.type("Force unit", "kilonewton")
-  expect tab.texts(css(".preview figcaption")) == ["Peak 400.0 MPa"]
+  expect preview(tab) == "Peak 400.0 MPa"
   tab.type("Force column", "0")
-  expect is_held_back(tab, "Force (daN)")
+  expect is_held_back(tab, "“Force (daN)”")
 }
 
 test "a column that names its unit without brackets doesn't keep the last one's" {
@@ -148,12 +142,12 @@ test "each unknown unit has to be picked, and a pick lasts until the headings ch
   set_time_limit(120s)
   tab = open_dialog("Force (daN),Extension (cm)\n{two_columns}")
   tab.type("Force unit", "newton")
-  expect is_held_back(tab, "Extension (cm)")
+  expect is_held_back(tab, "“Extension (cm)”")
   tab.type("Extension unit", "millimeter")
-  tab.type("Force and extension", "Force (daN),Extension (cm)\n{two_columns}\n600,0.3")
-  expect tab.texts(css(".preview figcaption")) == ["Peak 60.00 MPa"]
-  tab.type("Force and extension", "Force (MN),Extension (mm)\n{two_columns}")
-  expect is_held_back(tab, "Force (MN)")
+  retype(tab, "Force (daN),Extension (cm)\n{two_columns}\n600,0.3")
+  expect preview(tab) == "Peak 60.00 MPa"
+  retype(tab, "Force (MN),Extension (mm)\n{two_columns}")
+  expect is_held_back(tab, "“Force (MN)”")
 }
 
 fn the_rise() -> Text { as_text(specimen_of(straight_rise())).replace("\t", ",") }
@@ -171,7 +165,7 @@ test "a unit that a heading doesn't give, or contradicts, is asked for" {
     ("Load cell (kN),Instron\nLoad,Extension\nN,mm", "Load cell (kN) Load N", ("", "millimeter")),
   )
   tab = open_dialog("{headings}\n{the_rise()}")
-  expect units_showing(tab) == units and is_held_back(tab, named)
+  expect units_showing(tab) == units and is_held_back(tab, "“{named}”")
   if units.0 == "" { tab.type("Force unit", "newton") }
   if units.1 == "" { tab.type("Extension unit", "millimeter") }
   tab.click("Work it out")
@@ -181,17 +175,16 @@ test "a unit that a heading doesn't give, or contradicts, is asked for" {
 test "bare numbers ask for no unit, and a title or a column of times above them asks for both" {
   set_time_limit(120s)
   tab = open_dialog("\n{the_rise()}")
-  expect tab.texts(css(".preview figcaption")) == ["Peak 1000 MPa"]
-  tab.type("Force and extension", "Bar 7\n{the_rise()}")
-  expect units_showing(tab) == ("", "") and tab.is_disabled("Work it out")
-  expect tab.has_text(css("dialog .danger"), "No heading gives a unit of force")
+  expect preview(tab) == "Peak 1000 MPa"
+  retype(tab, "Bar 7\n{the_rise()}")
+  expect units_showing(tab) == ("", "") and is_held_back(tab, "No heading gives a unit of force")
   tab.type("Force unit", "newton")
   tab.type("Extension unit", "millimeter")
-  expect tab.texts(css(".preview figcaption")) == ["Peak 1000 MPa"]
-  tab.type("Force and extension", "Time,Load,Position\n{three_columns}")
-  expect units_showing(tab) == ("", "") and is_held_back(tab, "Load")
-  tab.type("Force and extension", "Load,Extension\nN,mm\n{the_rise()}")
-  expect tab.texts(css(".preview figcaption")) == ["Peak 1000 MPa"]
+  expect preview(tab) == "Peak 1000 MPa"
+  retype(tab, "Time,Load,Position\n{three_columns}")
+  expect units_showing(tab) == ("", "") and is_held_back(tab, "“Load”")
+  retype(tab, "Load,Extension\nN,mm\n{the_rise()}")
+  expect preview(tab) == "Peak 1000 MPa"
 }
 
 test "bare numbers keep the unit that she picked, on a change of column" {

@@ -1,7 +1,7 @@
 // Entering the measurements of the broken pieces.
 import test_tabs { BrowserTab, css }
 import ../rules/fixtures { ductile }
-import ./helpers { add_sister, enter, figures, open_with }
+import ./helpers { add_sister, enter, figures, open_specimen, open_with }
 
 with test_tabs
 
@@ -52,7 +52,7 @@ test "the paste dialog doesn't ask for them, and a sister starts with none" {
   add_sister(tab, ductile())
   expect entries(tab) == ["", "", ""]
   enter(tab, "Final width", "3")
-  tab.click(css(".specimens .name", text: "Specimen 1"))
+  open_specimen(tab, "Specimen 1")
   expect entries(tab) == ["127", "4", "1.5"]
 }
 

@@ -1,6 +1,6 @@
 import test_tabs { css }
 import ../rules/fixtures { bowed, ductile }
-import ./helpers { add_sister, enter, headline, open_with, path_of, window_span }
+import ./helpers { add_sister, enter, headline, open_with, outcomes, path_of, window_span }
 
 with test_tabs
 
@@ -15,7 +15,7 @@ test "a pin keeps its line as the window moves, and is judged by the latest limi
   tab.click("Pin this one")
   enter(tab, "Yield at least", "567.5")
   expect tab.texts(css(".pins .name")) == ["A 1–5", "B 2–6"]
-  expect tab.texts(css(".pins .outcome")) == ["566.7 MPa Fail", "568.4 MPa Pass"]
+  expect outcomes(tab, "pins") == ["566.7 MPa Fail", "568.4 MPa Pass"]
   tab.click("Unpin A")
   tab.reload()
   expect tab.texts(css(".pins .name")) == ["B 2–6"]
@@ -27,7 +27,7 @@ test "recalling a pin brings back its window and its exclusions" {
   tab.click("Pin this one")
   tab.click("Restore all")
   tab.press_in("First reading", "right")
-  expect tab.texts(css(".pins .outcome")) == ["380.8 MPa No verdict"]
+  expect outcomes(tab, "pins") == ["380.8 MPa No verdict"]
   tab.click(css(".pins .plain"))
   expect (window_span(tab), headline(tab, :offset_yield)) == ("2–8", "380.8 MPa")
 }
@@ -38,6 +38,6 @@ test "a pin follows the latest dimensions and offset, and a sister the offset al
   tab.click("Pin this one")
   enter(tab, "Width", "10")
   enter(tab, "Yield offset", "0.1")
-  expect tab.texts(css(".pins .outcome")) == ["183.8 MPa No verdict"]
-  expect tab.texts(css(".specimens .outcome")) == ["367.6 MPa No verdict", "183.8 MPa No verdict"]
+  expect outcomes(tab, "pins") == ["183.8 MPa No verdict"]
+  expect outcomes(tab, "specimens") == ["367.6 MPa No verdict", "183.8 MPa No verdict"]
 }

@@ -1,6 +1,6 @@
 import test_tabs { css }
 import ../rules/fixtures { bowed, ductile }
-import ./helpers { add_sister, count_dots, headline, open_with, select }
+import ./helpers { add_sister, count_dots, headline, open_specimen, open_with, select }
 
 with test_tabs
 
@@ -42,7 +42,7 @@ test "excluding everything leaves no results, and loses nothing" {
 test "a removed specimen's ticks don't pass to the one that takes its place" {
   tab = open_with(ductile())
   add_sister(tab, bowed())
-  tab.click(css(".specimens .name", text: "Specimen 1"))
+  open_specimen(tab, "Specimen 1")
   tab.click("Select 3")
   tab.click("Pin this one")
   expect tab.is_checked("Select 3")
@@ -53,7 +53,7 @@ test "a removed specimen's ticks don't pass to the one that takes its place" {
 test "however another specimen comes to be open, it has no ticks" {
   tab = open_with(ductile())
   add_sister(tab, bowed())
-  tab.click(css(".specimens .name", text: "Specimen 1"))
+  open_specimen(tab, "Specimen 1")
   for way in ["Remove Specimen 1", "Undo", "Undo", "Redo", "Redo"] {
     tab.click("Select 3")
     tab.click(way)

@@ -1,7 +1,9 @@
 // Sheets that would give a wrong verdict if the paste dialog took them.
 import test_tabs { BrowserTab, css }
 import ../rules/fixtures { plateau_pull, specimen_of }
-import ./helpers { as_text, figures, headline, open_dialog, open_pull }
+import ./helpers {
+  as_text, figures, headline, is_held_back, open_dialog, open_pull, preview, retype,
+}
 
 with test_tabs
 
@@ -12,17 +14,10 @@ fn timed_sheet(time: fn(Int) -> Text) -> Text {
   "Time (s),Force (N),Extension (mm)\n{lines.join("\n")}"
 }
 
-fn refuses(tab: BrowserTab, text: Str, reason: Str) -> Bool {
-  tab.type("Force and extension", text)
-  tab.is_disabled("Work it out")
-    and tab.count(css(".preview")) == 0
-    and tab.has_text(css("dialog .danger"), reason)
-}
-
 fn takes(tab: BrowserTab, text: Str, count: Int) -> Bool {
-  tab.type("Force and extension", text)
+  retype(tab, text)
   not tab.is_disabled("Work it out")
-    and tab.texts(css(".preview figcaption")) == ["Peak 500.0 MPa"]
+    and preview(tab) == "Peak 500.0 MPa"
     and tab.has_text(css("dialog .note"), "Found {count} readings")
 }
 
@@ -31,17 +26,20 @@ test "a summary among the readings is refused by its number" {
   (tab, sheet) = (open_dialog("0,0"), timed_sheet(at => "{at}"))
   expect takes(tab, sheet, 18)
   for summary in ["Maximum,5000,23", "Total,46996,80.135", ",46996,80.135"] {
-    expect refuses(tab, "{sheet}\n{summary}", "Line 20 doesn't read like the others: “{summary}”")
+    retype(tab, "{sheet}\n{summary}")
+    expect is_held_back(tab, "Line 20 doesn't read like the others: “{summary}”")
   }
 
-  expect refuses(tab, sheet.replace("(mm)\n", "(mm)\nRange,10000,25\n"), "Line 2 doesn't read")
+  retype(tab, sheet.replace("(mm)\n", "(mm)\nRange,10000,25\n"))
+  expect is_held_back(tab, "Line 2 doesn't read")
 }
 
 test "a column of clock times or specimen names is taken" {
   set_time_limit(120s)
   (tab, clocked) = (open_dialog("0,0"), timed_sheet(at => "12:00:{at.zero_pad(2)}"))
   expect takes(tab, clocked, 18)
-  expect refuses(tab, "{clocked}\nMaximum,5000,23", "Line 20 doesn't read")
+  retype(tab, "{clocked}\nMaximum,5000,23")
+  expect is_held_back(tab, "Line 20 doesn't read")
   expect takes(tab, timed_sheet(_ => "Bar A"), 18)
 }
 
@@ -59,7 +57,8 @@ test "points between thousands are refused beside decimal commas" {
   set_time_limit(120s)
   (tab, separator) = (open_dialog("0,0"), each(";", "\t"))
   expect takes(tab, german_sheet("", separator), 18)
-  expect refuses(tab, german_sheet(".", separator), "Line 6 doesn't read like the others: “1.200")
+  retype(tab, german_sheet(".", separator))
+  expect is_held_back(tab, "Line 6 doesn't read like the others: “1.200")
 }
 
 fn negated(pull: [(F64, F64)]) -> List<(F64, F64)> {
@@ -70,7 +69,8 @@ test "a pull with negative signs is refused, even if it ends on a positive force
   set_time_limit(120s)
   (tab, pull) = (open_dialog("0,0"), negated(plateau_pull(354.8)))
   for last in [(-23.0, 0.0), (-23.0, 0.2)] {
-    expect refuses(tab, as_text(specimen_of(pull[..17] + [last])), "takes tension as positive")
+    retype(tab, as_text(specimen_of(pull[..17] + [last])))
+    expect is_held_back(tab, "takes tension as positive")
   }
 }
 

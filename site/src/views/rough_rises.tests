@@ -1,13 +1,9 @@
 // What the page makes of a pull whose elastic rise is too rough or too short to be plausible.
-import test_tabs { BrowserTab, css }
+import test_tabs { BrowserTab }
 import ../rules/fixtures { coarse_rise, even_rise, hardened, jittery_rise, specimen_of }
-import ./helpers { headline, open_with, votes }
+import ./helpers { headline, open_with, standing, votes }
 
 with test_tabs
-
-fn judgment(tab: BrowserTab) -> (Text, Text) {
-  (headline(tab, :verdict), tab.texts(css(".opinion strong"))[0])
-}
 
 fn fit_up_to(tab: BrowserTab, last: Int) {
   tab.type("First reading", "1")
@@ -19,7 +15,7 @@ test "the hardening after a rough or short rise isn't plausible, and passes noth
   (rise, strength) =
     each((coarse_rise(), "250.6 MPa"), (jittery_rise(), "250.5 MPa"), (even_rise(4), "250.5 MPa"))
   tab = open_with(specimen_of(hardened(rise)), limit: ("Yield at least", "300"))
-  expect judgment(tab) == ("Fail", "No window is plausible")
+  expect headline(tab, :verdict) == "Fail" and standing(tab) == "No window is plausible"
   fit_up_to(tab, rise.size)
   expect (headline(tab, :offset_yield), headline(tab, :elongation)) == (strength, "37.75%")
 }
@@ -28,7 +24,9 @@ test "an even rise fails in every window, even if it has only six readings" {
   set_time_limit(120s)
   (count, failed) = each((6, "Fail 3"), (49, "Fail 780"))
   tab = open_with(specimen_of(hardened(even_rise(count))), limit: ("Yield at least", "300"))
-  expect judgment(tab) == ("Fail", "The fail survives") and votes(tab) == [failed]
+  expect headline(tab, :verdict) == "Fail"
+    and standing(tab) == "The fail survives"
+    and votes(tab) == [failed]
   expect headline(tab, :offset_yield) == "250.5 MPa"
 }
 
@@ -38,7 +36,7 @@ test "a pull with no straight stretch doesn't open on a line up to its peak" {
     (19.0, 0.0),
   ]
   tab = open_with(specimen_of(pull), limit: ("Yield at least", "300"))
-  expect judgment(tab) == ("Fail", "No window is plausible")
+  expect headline(tab, :verdict) == "Fail" and standing(tab) == "No window is plausible"
   fit_up_to(tab, 49)
   expect headline(tab, :offset_yield) == "252.0 MPa"
 }

@@ -3,15 +3,14 @@ import test_tabs { BrowserTab, css, open_tab }
 import ../rules/fixtures { kinked, paused_break, plateau_pull, specimen_of }
 import ../words/working { Step }
 import ./helpers {
-  add_sister, as_text, card, enter, figures, headline, open_pull, open_saved, open_with, outcomes,
-  paste, select, try_kinked_window, votes,
+  add_sister, as_text, card, click_there, download, enter, figures, headline, kinked_map, open_pull,
+  open_saved, open_specimen, open_with, outcomes, paste, point_at_window, select, standing, sums,
+  tells, votes,
 }
 
 with test_tabs
 
 const box = "Round before judging"
-
-fn sums(tab: BrowserTab) -> List<Text> { tab.texts(css(".sums dd")) }
 
 // The verdict with the box clear, and then with it ticked.
 fn either_way(tab: BrowserTab) -> (Text, Text) {
@@ -33,14 +32,13 @@ test "354.8 MPa meets 355 once it's rounded, in every window, until that's undon
     and votes(tab) == ["Pass 28"]
   found = "found 354.8 MPa, rounded to 355 MPa in steps of 1 MPa"
   expect sums(tab) == ["355 MPa", found, "Met"]
-  expect tab.has_text(css(".story"), "Rounded figures were judged")
+  expect tells(tab, "Rounded figures were judged")
   expect not tab.is_visible("Rounded for display only")
   tab.press("ctrl+z")
   expect not tab.is_checked(box) and tab.value("Yield at least") == "355"
   expect card(tab, :verdict) == ["Fail", "on offset yield"] and votes(tab) == ["Fail 28"]
   tab.click("Redo")
-  tab.click("Download the working")
-  text = tab.downloads()[0].text()
+  text = download(tab)
   expect text.contains("\nOffset yield: 354.8 MPa (") and text.contains("\nVerdict: Pass (")
   expect text.contains("Rounded figures were judged")
   expect text.contains("\n  Yield at least: 355 MPa | {found} | Met\n")
@@ -57,8 +55,7 @@ test "a peak is rounded too" {
   set_time_limit(120s)
   var pull = plateau_pull(354.8)
   pull[14].1 = 509.9
-  tab = open_pull(pull)
-  enter(tab, "Peak at least", "510")
+  tab = open_pull(pull, limit: ("Peak at least", "510"))
   expect either_way(tab) == ("Fail", "Pass") and headline(tab, :peak) == "509.9 MPa"
 }
 
@@ -184,20 +181,21 @@ test "the verdict's mark stays in sight at any width" {
 
 test "the map's cells, readout and extremes are judged as the open window is" {
   set_time_limit(120s)
-  tab = open_with(specimen_of(kinked))
-  enter(tab, "Elongation at least", "3")
-  expect tab.texts(css(".opinion strong")) == ["It depends on the line"]
+  tab = open_with(specimen_of(kinked), limit: ("Elongation at least", "3"))
+  expect standing(tab) == "It depends on the line"
   expect tab.count(css(".cells .is-failed, .histogram .is-failed, .extremes .is-failed")) == 3
   tab.click(box)
-  expect tab.texts(css(".opinion strong")) == ["The pass survives"] and votes(tab) == ["Pass 2"]
+  expect standing(tab) == "The pass survives" and votes(tab) == ["Pass 2"]
   expect tab.count(css(".second-opinion .is-failed")) == 0
 
   // Both are now right on the limit, so both are dim.
   expect tab.count(css(".cells path")) == 1 and tab.count(css(".cells .is-pass.shade-0")) == 1
   select(tab, :verdict)
-  expect try_kinked_window(tab, 1.0, 5.0) == "Readings 1–5 · 601.7 MPa · 3.000% · Pass"
+  expect point_at_window(tab, kinked_map, 1, 5) == "Readings 1–5 · 601.7 MPa · 3.000% · Pass"
+  click_there(tab)
   expect sums(tab) == ["3%", "found 3.000%, rounded to 3.0% in steps of 0.5%", "Met"]
-  expect try_kinked_window(tab, 5.0, 9.0) == "Readings 5–9 · 603.4 MPa · 2.890% · Pass"
+  expect point_at_window(tab, kinked_map, 5, 9) == "Readings 5–9 · 603.4 MPa · 2.890% · Pass"
+  click_there(tab)
   expect sums(tab) == ["3%", "found 2.890%, rounded to 3.0% in steps of 0.5%", "Met"]
 }
 
@@ -208,7 +206,7 @@ test "pins and sisters share the box, and it outlasts a reload" {
   tab.click("Pin this one")
   add_sister(tab, specimen_of(plateau_pull(354.8)))
   add_sister(tab, specimen_of(plateau_pull(354.4)))
-  tab.click(css(".specimens .name", text: "Specimen 1"))
+  open_specimen(tab, "Specimen 1")
   expect tab.texts(css(".outcome b")) == ["Fail", "Fail", "Fail", "Fail"]
   tab.click(box)
   for _ in 0..2 {
@@ -217,7 +215,7 @@ test "pins and sisters share the box, and it outlasts a reload" {
     tab.reload()
   }
 
-  tab.click(css(".specimens .name", text: "Specimen 3"))
+  open_specimen(tab, "Specimen 3")
   select(tab, :verdict)
   expect tab.is_checked(box)
   expect sums(tab)

@@ -1,25 +1,16 @@
-import test_tabs { BrowserTab, css, open_tab }
+import test_tabs { css, open_tab }
 import ../rules/curve { Curve }
 import ../rules/fixtures { bowed, finely_logged, slipped, sound_pull, specimen_of }
 import ./helpers {
-  are_apart, count_dots, enter, figures, headline, open_pull, open_with, path_of, window_span,
+  are_apart, bowed_map, click_there, count_dots, download, enter, figures, headline, open_pull,
+  open_with, path_of, point_at_window, standing, votes, window_span,
 }
 
 with test_tabs
 
-// The map has a column for each of readings 1 to 4, and a row for each of 7 down to 3.
-fn point_at_window(tab: BrowserTab, first: Int, last: Int) {
-  box = tab.bounding_box(css(".cells"))
-  tab.point_at(
-    css(".cells"),
-    (F64(first) - 0.5) / 4.0 * box.width,
-    (7.5 - F64(last)) / 5.0 * box.height,
-  )
-}
-
 test "the map and the count show which windows pass" {
   tab = open_with(bowed(), limit: ("Yield at least", "567.5"))
-  expect tab.texts(css(".votes li")) == ["Pass 2", "Fail 1"]
+  expect votes(tab) == ["Pass 2", "Fail 1"]
   expect tab.texts(css(".opinion > *")) == [
     "It depends on the line",
     "Your window gives a fail. Of the 3 plausible windows, 67% say otherwise.",
@@ -32,47 +23,41 @@ test "the map and the count show which windows pass" {
 
 test "a verdict survives only if every window agrees" {
   tab = open_with(bowed(), limit: ("Yield at least", "566"))
-  expect tab.texts(css(".opinion strong")) == ["The pass survives"]
+  expect standing(tab) == "The pass survives"
   enter(tab, "Yield at least", "568.2")
-  expect tab.texts(css(".opinion strong")) == ["It depends on the line"]
+  expect standing(tab) == "It depends on the line"
   enter(tab, "Yield at least", "569")
-  expect tab.texts(css(".opinion strong")) == ["The fail survives"]
+  expect standing(tab) == "The fail survives"
 }
 
 test "a sampled map doesn't speak for a plausible window between its samples" {
-  tab = open_with(specimen_of(finely_logged()))
-  enter(tab, "Yield at least", "246")
-  before = tab.texts(css(".opinion strong"))
+  tab = open_with(specimen_of(finely_logged()), limit: ("Yield at least", "246"))
+  expect standing(tab) == "The sampled windows agree"
   tab.type("Last reading", "162")
   tab.type("First reading", "109")
   expect tab.texts(css(".window-bar .badge")) == ["Plausible"] and headline(tab, :verdict) == "Pass"
-  expect before + tab.texts(css(".opinion strong"))
-    == ["The sampled windows agree", "No sampled window agrees"]
-  tab.click("Download the working")
-  expect tab.downloads()[0].text().contains("No sampled window agrees (usual standard)")
+  expect standing(tab) == "No sampled window agrees"
+  expect download(tab).contains("No sampled window agrees (usual standard)")
 }
 
 test "a stricter standard drops the bent windows" {
   tab = open_with(bowed(), limit: ("Yield at least", "567.5"))
   tab.click("Usual standard")
   tab.click("Strict")
-  expect tab.texts(css(".votes li")) == ["Fail 1"]
+  expect votes(tab) == ["Fail 1"]
   expect tab.texts(css(".plausibility li"))[1..3]
     == ["ends by the knee, at reading 7", "rises by at least 30% of the knee's 560.0 MPa"]
   tab.press("escape")
   tab.press_in("Last reading", "right")
-  expect tab.texts(css(".opinion strong")) == ["No plausible window agrees"]
+  expect standing(tab) == "No plausible window agrees"
 }
 
 test "pointing at a cell previews it, and clicking takes it" {
   tab = open_with(bowed(), limit: ("Yield at least", "567.5"))
-  point_at_window(tab, 2, 6)
-  expect tab.texts(css(".readout")) == ["Readings 2–6 · 568.4 MPa · Pass"]
+  expect point_at_window(tab, bowed_map, 2, 6) == "Readings 2–6 · 568.4 MPa · Pass"
   expect window_span(tab) == "1–5"
-  tab.pointer_down()
-  tab.pointer_up()
-  point_at_window(tab, 3, 4)
-  expect tab.has_text(css(".readout"), "Under 5 readings")
+  click_there(tab)
+  expect point_at_window(tab, bowed_map, 3, 4).contains("Under 5 readings")
   expect (window_span(tab), headline(tab, :verdict)) == ("2–6", "Pass")
   expect tab.attribute(css(".sight"), "style") == "left: 37.5%; top: 30%;"
   tab.reload()
@@ -113,9 +98,11 @@ test "two limits that are close keep their labels apart" {
 }
 
 test "a curve with no straight part has no map, and doesn't claim to be safe" {
-  tab = open_with(specimen_of([(0.0, 0.0), (0.1, 300.0), (0.2, 320.0), (0.3, 330.0), (0.9, 335.0)]))
-  enter(tab, "Peak at least", "100")
-  expect tab.texts(css(".opinion strong")) == ["No window is plausible"]
+  tab = open_with(
+    specimen_of([(0.0, 0.0), (0.1, 300.0), (0.2, 320.0), (0.3, 330.0), (0.9, 335.0)]),
+    limit: ("Peak at least", "100"),
+  )
+  expect standing(tab) == "No window is plausible"
 }
 
 test "a glitch that decides the verdict is pointed out, until it's excluded" {
@@ -124,8 +111,7 @@ test "a glitch that decides the verdict is pointed out, until it's excluded" {
 
   // Without a second reading after it, the spike would look just like a break.
   pairs.push((6.0, 640.0))
-  tab = open_with(specimen_of(pairs))
-  enter(tab, "Peak at least", "700")
+  tab = open_with(specimen_of(pairs), limit: ("Peak at least", "700"))
   expect headline(tab, :verdict) == "Pass"
     and tab.has_text(css(".fault"), "At reading 9 the force leaps")
   tab.click("Show it")
@@ -162,6 +148,5 @@ test "a forward slip is pointed out on the page and in the download, and changes
   tab.click("Show it")
   expect tab.texts(css(".sums dt")) == ["Extension", "Strain"]
   expect tab.has_text(css(".step.step-strain"), "at reading 14")
-  tab.click("Download the working")
-  expect tab.downloads()[0].text().lines().last() == warning
+  expect download(tab).lines().last() == warning
 }

@@ -1,23 +1,21 @@
 import test_tabs { css, open_tab }
 import ../rules/fixtures { brittle, ductile }
-import ./helpers { enter, headline, open_with, select }
+import ./helpers { card, enter, headline, open_specimen, open_with, retype, select, sums }
 
 with test_tabs
 
 test "halving the diameter quadruples the stresses, for that specimen alone" {
   tab = open_tab("/")
   tab.type("Rounding", "3")
-  tab.type("Diameter", "5")
-  tab.press("enter")
+  enter(tab, "Diameter", "5")
   expect tab.texts(css(".marker.offset")) == ["Yield 959 MPa"]
-  tab.click(css(".specimens .name", text: "Bar 2"))
+  open_specimen(tab, "Bar 2")
   expect tab.value("Diameter") == "10"
 }
 
 test "a length that no specimen has is refused" {
   tab = open_tab("/")
-  tab.type("Diameter", each("0", "-3", ""))
-  tab.press("enter")
+  enter(tab, "Diameter", each("0", "-3", ""))
   expect tab.has_text(css(".toast"), "“Diameter” needs a length")
   expect tab.value("Diameter") == "10"
 }
@@ -36,27 +34,24 @@ test "the verdict follows the limits, and its working names each one" {
   enter(tab, "Yield at least", "380")
   enter(tab, "Stiffness at least", "101")
   select(tab, :verdict)
-  expect tab.texts(css(".step.step-verdict > *")) == ["Verdict", "Fail", "on stiffness"]
-  expect tab.texts(css(".sums dd"))
-    == ["380 MPa", "found 383.3 MPa", "Met", "101 GPa", "found 100.0 GPa", "Not met"]
+  expect card(tab, :verdict) == ["Fail", "on stiffness"]
+  expect sums(tab) == ["380 MPa", "found 383.3 MPa", "Met", "101 GPa", "found 100.0 GPa", "Not met"]
   expect tab.texts(css(".answer.is-failed")) == ["Not met"]
   enter(tab, "Stiffness at least", "")
   expect headline(tab, :verdict) == "Pass"
 }
 
 test "a limit on a yield that doesn't exist gives no verdict" {
-  tab = open_with(brittle())
-  enter(tab, "Peak at least", "250")
+  tab = open_with(brittle(), limit: ("Peak at least", "250"))
   expect headline(tab, :verdict) == "Pass"
   enter(tab, "Yield at least", "1")
-  expect tab.texts(css(".step.step-verdict > *")) == ["Verdict", "No verdict", "no offset yield"]
+  expect card(tab, :verdict) == ["No verdict", "no offset yield"]
 }
 
 test "no units or rounding change a verdict that hangs by a hair" {
   set_time_limit(120s)
   (limit, verdict) = each(("383.33332", "Pass"), ("383.33334", "Fail"))
-  tab = open_with(ductile())
-  enter(tab, "Yield at least", limit)
+  tab = open_with(ductile(), limit: ("Yield at least", limit))
   tab.click("Pin this one")
   saved = tab.stored(:local, "bench")
   for system in ["US", "SI"] {
@@ -77,7 +72,7 @@ test "an exact tie in US units passes" {
   tab = open_tab("/")
   tab.click("US")
   tab.click("Paste readings")
-  tab.type("Force and extension", "lbf in\n0 0\n1000 0.001\n2000 0.002\n3000 0.003\n6300 0.1")
+  retype(tab, "lbf in\n0 0\n1000 0.001\n2000 0.002\n3000 0.003\n6300 0.1")
   tab.click("Work it out")
   tab.click("Flat")
   enter(tab, "Width", "0.3")

@@ -1,17 +1,16 @@
 import test_tabs { css }
 import ../rules/curve { Curve }
 import ../rules/fixtures { bowed, ductile, specimen_of }
-import ./helpers { add_sister, enter, headline, open_with, path_of, window_span }
+import ./helpers { add_sister, headline, open_specimen, open_with, outcomes, path_of, window_span }
 
 with test_tabs
 
 test "sisters share their limits, and each keeps its own window" {
-  tab = open_with(ductile())
-  enter(tab, "Yield at least", "400")
+  tab = open_with(ductile(), limit: ("Yield at least", "400"))
   add_sister(tab, bowed())
   tab.click("Highest 568.4 MPa")
-  tab.click(css(".specimens .name", text: "Specimen 1"))
-  expect tab.texts(css(".specimens .outcome")) == ["383.3 MPa Fail", "568.4 MPa Pass"]
+  open_specimen(tab, "Specimen 1")
+  expect outcomes(tab, "specimens") == ["383.3 MPa Fail", "568.4 MPa Pass"]
   expect (window_span(tab), headline(tab, :verdict)) == ("2–8", "Fail")
 }
 

@@ -1,6 +1,6 @@
 import test_tabs { css }
 import ../rules/fixtures { brittle, ductile, specimen_of }
-import ./helpers { count_dots, headline, open_with, select }
+import ./helpers { count_dots, headline, open_with, select, tells }
 
 with test_tabs
 
@@ -56,17 +56,14 @@ test "selecting the peak zooms out to light its reading" {
 test "a brittle specimen gets no yield, and is told why" {
   tab = open_with(brittle())
   expect headline(tab, :offset_yield) == "No yield" and tab.count(css(".marker.offset")) == 0
-  expect tab.has_text(
-    css(".story"),
-    "never meets the curve. The specimen broke or was unloaded after reading 7",
-  )
+  expect tells(tab, "never meets the curve. The specimen broke or was unloaded after reading 7")
 }
 
 test "a pull that was stopped gets no yield, and a warning about its peak" {
   tab = open_with(specimen_of([
     (0.0, 0.0), (0.1, 100.0), (0.2, 200.0), (0.3, 300.0), (0.4, 400.0), (0.6, 450.0),
   ]))
-  expect tab.has_text(css(".story"), "stop at reading 6, with a permanent strain of 0.1500%")
+  expect tells(tab, "stop at reading 6, with a permanent strain of 0.1500%")
   select(tab, :peak)
-  expect tab.has_text(css(".story"), "still rising")
+  expect tells(tab, "still rising")
 }

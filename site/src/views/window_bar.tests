@@ -1,6 +1,6 @@
 import test_tabs { css }
 import ../rules/fixtures { ductile }
-import ./helpers { headline, open_with, window_span }
+import ./helpers { headline, open_with, tells, window_span }
 
 with test_tabs
 
@@ -42,5 +42,5 @@ test "a window on the falling part has no line, and the page says why" {
   tab.type("Last reading", "12")
   tab.type("First reading", "11")
   expect (headline(tab, :stiffness), headline(tab, :offset_yield)) == ("No line", "No yield")
-  expect tab.has_text(css(".story"), "stress doesn't rise with strain")
+  expect tells(tab, "stress doesn't rise with strain")
 }
