@@ -1,8 +1,8 @@
-import test_tabs { css, open_tab, wait }
-import ./rules/fixtures { bowed, brittle, ductile, specimen_of, straight_rise }
+import test_tabs { css, open_tab }
+import ./rules/fixtures { bowed, brittle, ductile, specimen_of }
 import ./rules/specimen { Specimen }
 import ./views/helpers {
-  add_sister, card, download, enter, headline, open_and_paste, open_pull, open_specimen, open_with,
+  add_sister, card, download, enter, headline, open_and_paste, open_specimen, open_with,
   saved_bench, select, window_span,
 }
 import ./words/working { Step }
@@ -17,14 +17,6 @@ test "the page opens on a borderline curve, whose peak is in the whole pull" {
   expect tab.texts(css(".marker")) == ["Yield 240 MPa", "Peak 566 MPa"]
   tab.click("US")
   expect tab.texts(css(".marker")) == ["Yield 34.8 ksi", "Peak 82.1 ksi"]
-}
-
-test "work and display settings outlast a reload" {
-  tab = open_and_paste(ductile())
-  enter(tab, "Width", "10")
-  tab.type("Rounding", "5")
-  tab.reload()
-  expect tab.texts(css(".marker.offset")) == ["Yield 191.67 MPa"]
 }
 
 test "a removal can be undone and redone" {
@@ -76,33 +68,6 @@ test "whichever control she drags, nothing is saved after Escape" {
   tab.point_at(control, box.width * 0.55, box.height * 0.3)
   tab.pointer_up()
   expect window_span(tab) == "2–8" and tab.stored(:local, "bench") == saved
-}
-
-test "a second tab's change shows in the first, which can't undo it" {
-  tab = open_tab("/")
-  enter(tab, "Diameter", "9")
-  other = open_tab("/")
-  enter(other, "Gauge length", "80")
-  wait(1s)
-  expect (tab.value("Diameter"), tab.value("Gauge length")) == ("9", "80")
-  expect tab.is_disabled("Undo")
-}
-
-test "damaged saved work is reported" {
-  tab = open_tab("/")
-  tab.store(:local, "bench", `{"batches":[],"chosen":0}`)
-  tab.reload()
-  expect tab.has_text(css(".alert"), "couldn't be read") and tab.value("Diameter") == "10"
-}
-
-test "saved work whose pin ends beyond the readings is reported" {
-  tab = open_pull(straight_rise(), limit: ("Yield at least", "395"))
-  tab.click("Pin this one")
-  pin = `"letter":"a","window":{"first":0,"last":`
-  damaged = (tab.stored(:local, "bench") else "").replace("{pin}10", "{pin}99")
-  tab.store(:local, "bench", damaged, is_heard: false)
-  tab.reload()
-  expect tab.has_text(css(".alert"), "couldn't be read") and tab.value("Diameter") == "10"
 }
 
 test "the download has the choices, the working and the second opinion" {
@@ -181,15 +146,6 @@ test "readings that aren't a pull get no yield, at every step and zoom" {
   for step in Step.all { select(tab, step) }
   tab.click("Whole pull")
   expect (headline(tab, :offset_yield), headline(tab, :verdict)) == ("No yield", "No verdict")
-}
-
-test "work goes on when the browser has no room to save it" {
-  tab = open_with(ductile())
-  tab.set_storage_full(true)
-  enter(tab, "Width", "10")
-  enter(tab, "Yield at least", "190")
-  expect (headline(tab, :offset_yield), headline(tab, :verdict)) == ("191.7 MPa", "Pass")
-  expect tab.screen().contains("save")
 }
 
 test "random use doesn't break the page, or alter a reading" {

@@ -125,6 +125,10 @@ pub fn stalled(pull: [(F64, F64)], from: Int) -> List<(F64, F64)> {
   pull[..from] + pull[from..].map(((_, stress)) => (pull[from].0, stress))
 }
 
+pub fn negated(pull: [(F64, F64)]) -> List<(F64, F64)> {
+  pull.map(((percent, stress)) => (-percent, -stress))
+}
+
 // Its plausible windows are 0 to 4, 0 to 5 and 1 to 5. Python's statistics module puts their
 // yields at 566.67, 568.09 and 568.37 MPa.
 pub fn bowed() -> Specimen {

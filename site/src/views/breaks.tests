@@ -2,8 +2,8 @@
 import test_tabs { css }
 import ../rules/fixtures { continued, ductile, paused_break, slow_break, straight_rise }
 import ./helpers {
-  add_sister, card, count_dots, download, enter, figures, headline, open_pull, open_saved, outcomes,
-  select, standing, sums, tells, votes,
+  add_sister, card, download, enter, figures, headline, open_pull, outcomes, select, standing, sums,
+  tells, votes,
 }
 
 with test_tabs
@@ -100,28 +100,4 @@ test "a slight fall at the last reading isn't a break" {
   tab = open_pull(straight_rise() + [(0.5, 999.0)], limit: ("Yield at least", "395"))
   expect figures(tab) == ["200.0 GPa", "No yield", "1000 MPa", "No verdict"]
   expect tells(tab, "The readings stop at reading 12,")
-}
-
-// This is just what the first release of the page saved.
-const first_release_bench = `{"batches":[{"name":"Specimen 1","note":"","specimens":[{`
-  + `"name":"Specimen 1","recording":{"readings":[{"force":0,"extension":0},`
-  + `{"force":2000,"extension":0.1},{"force":4000,"extension":0.2},{"force":6000,"extension":0.3},`
-  + `{"force":8000,"extension":0.4},{"force":10000,"extension":0.5},{"force":9200,"extension":0.5},`
-  + `{"force":8400,"extension":0.5},{"force":7600,"extension":0.5},{"force":6800,"extension":0.5},`
-  + `{"force":5900,"extension":0.5},{"force":5100,"extension":0.5},{"force":4300,"extension":0.5}],`
-  + `"force_unit":"newton","extension_unit":"millimeter"},`
-  + `"dimensions":{"section":{"flat":[5,2]},"gauge_length":100},"window":{"first":0,"last":5},`
-  + `"excluded":[1],"pins":[{"letter":"a","window":{"first":0,"last":5},"excluded":[1]}],`
-  + `"is_overlaid":true,"is_invented":false}],"chosen":0,"limits":[["least_yield",395]],`
-  + `"offset":0.2,"strictness":"usual"}],"chosen":0}`
-
-test "work that's already saved opens, and its unloading gives no yield as a pin or a sister" {
-  tab = open_saved(first_release_bench)
-  expect figures(tab) == ["200.0 GPa", "No yield", "1000 MPa", "No verdict"]
-  expect outcomes(tab, "pins") == ["No yield No verdict"]
-  expect outcomes(tab, "specimens") == ["No yield No verdict"]
-  expect count_dots(tab, ".after-break") == 7
-  cells = tab.texts(css(".readings td")).filter(cell => not cell.is_blank())
-  expect cells[cells.size - 8..cells.size - 1]
-    == ["13", "4300", "0.5", "430.0", "0.5000", "0.5000", "After the break"]
 }

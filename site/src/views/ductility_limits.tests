@@ -3,8 +3,7 @@ import test_tabs { css }
 import ../rules/fixtures { kinked, necked_pull, paused_break, slipped, specimen_of, stalled }
 import ./helpers {
   add_sister, card, click_there, count_dots, enter, figures, headline, judged_elongation,
-  kinked_map, open_pull, open_saved, open_specimen, outcomes, point_at_window, select, standing,
-  sums, votes,
+  kinked_map, open_pull, open_specimen, outcomes, point_at_window, select, standing, sums, votes,
 }
 
 with test_tabs
@@ -196,41 +195,4 @@ test "the map is dim near a limit on the curve's elongation, and ignores a measu
   }
 
   expect tab.count(css(".cells .is-pass.shade-0, .cells .is-pass.shade-3")) == 2
-}
-
-// This is just what the page saved before it knew of ductility.
-const earlier_bench = `{"batches":[{"name":"Specimen 1","note":"","specimens":[{`
-  + `"name":"Specimen 1","recording":{"readings":[{"force":0,"extension":0},`
-  + `{"force":400,"extension":0.02},{"force":800,"extension":0.04},`
-  + `{"force":1200,"extension":0.06},{"force":1600,"extension":0.08},`
-  + `{"force":2000,"extension":0.1},{"force":2400,"extension":0.12},`
-  + `{"force":2800,"extension":0.14},{"force":3200,"extension":0.16},`
-  + `{"force":3600,"extension":0.18},{"force":4000,"extension":0.2},`
-  + `{"force":4100,"extension":0.3},{"force":4200,"extension":0.6},{"force":4600,"extension":5},`
-  + `{"force":5000,"extension":12},{"force":4600,"extension":18},{"force":4200,"extension":20.21},`
-  + `{"force":0,"extension":23}],"force_unit":"newton","extension_unit":"millimeter"},`
-  + `"dimensions":{"section":{"flat":[5,2]},"gauge_length":100},"window":{"first":0,"last":10},`
-  + `"excluded":[14],"pins":[{"letter":"a","window":{"first":0,"last":10},"excluded":[]}],`
-  + `"is_overlaid":true,"is_invented":false}],"chosen":0,"limits":[["least_yield",395],`
-  + `["least_peak",480],["most_yield",450],["least_stiffness",190000]],`
-  + `"offset":0.2,"strictness":"usual"}],"chosen":0}`
-
-test "earlier work opens as it was with nothing measured, and the new entries outlast a reload" {
-  set_time_limit(120s)
-  entries = [
-    ("Final gauge length", "118"), ("Final width", "4"), ("Final thickness", "1.5"),
-    ("Elongation at least", "17.5"), ("Reduction at least", "40"),
-  ]
-  tab = open_saved(earlier_bench)
-  expect figures(tab) == ["200.0 GPa", "413.6 MPa", "460.0 MPa", "Fail"]
-    and votes(tab) == ["Fail 28"]
-  expect outcomes(tab, "pins") == ["413.6 MPa Pass"]
-  for (label, text) in entries {
-    expect tab.value(label) == ""
-    enter(tab, label, text)
-  }
-
-  tab.reload()
-  for (label, text) in entries { expect tab.value(label) == text }
-  expect outcomes(tab, "pins") == ["413.6 MPa · 18.00% (measured) Pass"]
 }

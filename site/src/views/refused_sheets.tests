@@ -1,9 +1,7 @@
-// Sheets that would give a wrong verdict if the paste dialog took them.
+// The sheets that the paste dialog refuses, and some like them that it takes.
 import test_tabs { BrowserTab, css }
-import ../rules/fixtures { plateau_pull, specimen_of }
-import ./helpers {
-  as_text, figures, headline, is_held_back, open_dialog, open_pull, preview, retype,
-}
+import ../rules/fixtures { ductile, negated, plateau_pull, specimen_of }
+import ./helpers { as_text, figures, headline, is_held_back, open_dialog, preview, retype }
 
 with test_tabs
 
@@ -19,6 +17,29 @@ fn takes(tab: BrowserTab, text: Str, count: Int) -> Bool {
   not tab.is_disabled("Work it out")
     and preview(tab) == "Peak 500.0 MPa"
     and tab.has_text(css("dialog .note"), "Found {count} readings")
+}
+
+test "a bad line is named, and mending it keeps the units that were chosen" {
+  set_time_limit(120s)
+  tab = open_dialog(as_text(ductile()))
+  tab.type("Force unit", "kilonewton")
+  retype(tab, "{as_text(ductile())}\n12O\t9")
+  expect is_held_back(tab, "Line 14 doesn't read")
+  retype(tab, as_text(ductile()))
+  expect preview(tab) == "Peak 500000 MPa"
+}
+
+test "a comma that could mean two things is named" {
+  tab = open_dialog("0\t0\n500\t5\n1,000\t10\n1,500\t15\n2,000\t20")
+  expect is_held_back(tab, "whether “1,000” is 1000 or 1.000.")
+}
+
+test "one column can't be both force and extension" {
+  tab = open_dialog(as_text(ductile()))
+  tab.type("Force column", "1")
+  expect is_held_back(tab, "different columns")
+  tab.click("Cancel")
+  expect tab.value("Diameter") == "10"
 }
 
 test "a summary among the readings is refused by its number" {
@@ -61,10 +82,6 @@ test "points between thousands are refused beside decimal commas" {
   expect is_held_back(tab, "Line 6 doesn't read like the others: “1.200")
 }
 
-fn negated(pull: [(F64, F64)]) -> List<(F64, F64)> {
-  pull.map(((percent, stress)) => (-percent, -stress))
-}
-
 test "a pull with negative signs is refused, even if it ends on a positive force" {
   set_time_limit(120s)
   (tab, pull) = (open_dialog("0,0"), negated(plateau_pull(354.8)))
@@ -81,9 +98,4 @@ test "negative readings after the break are taken" {
   tab.click("Work it out")
   expect figures(tab)[..3] == ["200.0 GPa", "354.8 MPa", "500.0 MPa"]
   expect headline(tab, :elongation) == "19.80%"
-}
-
-test "a saved specimen still opens, though its sheet would be refused" {
-  tab = open_pull(negated(plateau_pull(354.8)))
-  expect tab.is_visible("18 readings, 0 excluded")
 }

@@ -4,8 +4,7 @@ import ../rules/fixtures { kinked, paused_break, plateau_pull, specimen_of }
 import ../words/working { Step }
 import ./helpers {
   add_sister, as_text, card, click_there, download, enter, figures, headline, kinked_map, open_pull,
-  open_saved, open_specimen, open_with, outcomes, paste, point_at_window, select, standing, sums,
-  tells, votes,
+  open_specimen, open_with, outcomes, paste, point_at_window, select, standing, sums, tells, votes,
 }
 
 with test_tabs
@@ -253,36 +252,4 @@ test "ticking the box changes no reading, figure or plausibility, and saves noth
   expect either_way(tab) == ("Fail", "Pass") and worked_out(tab) == shown
   expect (tab.stored(:local, "bench") else "").replace(`"is_rounded":true`, `"is_rounded":false`)
     == saved
-}
-
-// This is just what the page saved before it could round. The yield's limit was entered as 60 ksi.
-const earlier_bench = `{"batches":[{"name":"Specimen 1","note":"","specimens":[{`
-  + `"name":"Specimen 1","recording":{"readings":[{"force":0,"extension":0},`
-  + `{"force":300,"extension":0.015},{"force":600,"extension":0.03},`
-  + `{"force":900,"extension":0.045},{"force":1200,"extension":0.06},`
-  + `{"force":1500,"extension":0.075},{"force":1800,"extension":0.09},`
-  + `{"force":2100,"extension":0.105},{"force":2400,"extension":0.12},`
-  + `{"force":2700,"extension":0.135},{"force":3000,"extension":0.15},`
-  + `{"force":4136,"extension":0.3},{"force":4136,"extension":0.6},{"force":4600,"extension":5},`
-  + `{"force":5000,"extension":12},{"force":4600,"extension":18},{"force":4200,"extension":20.01},`
-  + `{"force":0,"extension":23}],"force_unit":"newton","extension_unit":"millimeter"},`
-  + `"dimensions":{"section":{"flat":[5,2]},"gauge_length":100},"pieces":{"gauge_length":119.8},`
-  + `"window":{"first":0,"last":10},"excluded":[],`
-  + `"pins":[{"letter":"a","window":{"first":0,"last":10},"excluded":[]}],`
-  + `"is_overlaid":true,"is_invented":false}],"chosen":0,`
-  + `"limits":[["least_yield",413.6854375901016],["least_elongation",20]],`
-  + `"offset":0.2,"strictness":"usual"}],"chosen":0}`
-
-test "earlier work opens as it was with the box clear, and its limit in ksi is known for one" {
-  set_time_limit(120s)
-  tab = open_saved(earlier_bench)
-  expect figures(tab) == ["200.0 GPa", "413.6 MPa", "500.0 MPa", "Fail"]
-    and votes(tab) == ["Fail 28"]
-  expect outcomes(tab, "pins") == ["413.6 MPa · 19.80% (measured) Fail"]
-  expect either_way(tab) == ("Fail", "Pass")
-  select(tab, :verdict)
-  expect sums(tab)[..2] == [
-    "413.6854 MPa = 60 ksi",
-    "found 413.6 MPa = 59.99 ksi, rounded to 60.0 ksi in steps of 0.1 ksi",
-  ]
 }

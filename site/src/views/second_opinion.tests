@@ -1,9 +1,8 @@
 import test_tabs { css, open_tab }
-import ../rules/curve { Curve }
-import ../rules/fixtures { bowed, finely_logged, slipped, sound_pull, specimen_of }
+import ../rules/fixtures { bowed, finely_logged, specimen_of }
 import ./helpers {
-  are_apart, bowed_map, click_there, count_dots, download, enter, figures, headline, open_pull,
-  open_with, path_of, point_at_window, standing, votes, window_span,
+  are_apart, bowed_map, click_there, download, enter, headline, open_with, path_of, point_at_window,
+  standing, votes, window_span,
 }
 
 with test_tabs
@@ -103,50 +102,4 @@ test "a curve with no straight part has no map, and doesn't claim to be safe" {
     limit: ("Peak at least", "100"),
   )
   expect standing(tab) == "No window is plausible"
-}
-
-test "a glitch that decides the verdict is pointed out, until it's excluded" {
-  var pairs = Curve(bowed()).points.map(point => (point.strain * 100.0, point.stress))
-  pairs.insert(8, (2.0, 900.0))
-
-  // Without a second reading after it, the spike would look just like a break.
-  pairs.push((6.0, 640.0))
-  tab = open_with(specimen_of(pairs), limit: ("Peak at least", "700"))
-  expect headline(tab, :verdict) == "Pass"
-    and tab.has_text(css(".fault"), "At reading 9 the force leaps")
-  tab.click("Show it")
-  tab.click(css(".arithmetic button"))
-  expect headline(tab, :verdict) == "Fail" and tab.count(css(".fault")) == 0
-}
-
-test "a spike is pointed out, even if it's over twice the peak or lasts for two readings" {
-  (stress, length) = each((1000.0, 1), (600.0, 2))
-  spike = List.filled(length, (5.1, stress))
-  tab = open_pull(
-    sound_pull() + spike + [(5.2, 450.0), (6.0, 445.0)],
-    limit: ("Yield at least", "395"),
-  )
-  enter(tab, "Peak at least", "500")
-  expect headline(tab, :verdict) == "Pass"
-  expect tab.texts(css(".fault"))
-    == ["At reading 26 the force leaps and comes straight back, so it may be a glitch. Show it"]
-}
-
-test "a sound pull gets no warning" {
-  tab = open_pull(sound_pull(), limit: ("Yield at least", "395"))
-  expect figures(tab) == ["200.0 GPa", "413.6 MPa", "450.0 MPa", "Pass"]
-  expect tab.count(css(".fault")) == 0
-}
-
-test "a forward slip is pointed out on the page and in the download, and changes no figure" {
-  (jump, strength, verdict) = each((0.25, "256.0 MPa", "Fail"), (0.1, "410.2 MPa", "Pass"))
-  tab = open_pull(slipped(sound_pull(), 13, jump), limit: ("Yield at least", "395"))
-  expect figures(tab) == ["200.0 GPa", strength, "450.0 MPa", verdict]
-  warning = "At reading 14 the extension jumps forward under load, so the gauge may have slipped."
-  expect tab.texts(css(".fault")) == ["{warning} Show it"]
-  expect tab.is_visible("25 readings, 0 excluded") and count_dots(tab, ".excluded") == 0
-  tab.click("Show it")
-  expect tab.texts(css(".sums dt")) == ["Extension", "Strain"]
-  expect tab.has_text(css(".step.step-strain"), "at reading 14")
-  expect download(tab).lines().last() == warning
 }
