@@ -3,7 +3,7 @@ import ./rules/fixtures { bowed, brittle, ductile, specimen_of }
 import ./rules/specimen { Specimen }
 import ./views/helpers {
   add_sister, card, download, enter, headline, open_and_paste, open_specimen, open_with,
-  saved_bench, select, window_span,
+  saved_bench, select, votes, window_span,
 }
 import ./words/working { Step }
 
@@ -28,6 +28,18 @@ test "a removal can be undone and redone" {
   expect tab.texts(css(".marker.offset")) == ["Yield 383.3 MPa"]
   tab.click("Redo")
   expect not tab.has_text(css("[aria-label=Test]"), "Specimen 1") and tab.is_disabled("Redo")
+}
+
+test "a limit can be undone, and redone from the keyboard" {
+  set_time_limit(120s)
+  tab = open_tab("/")
+  enter(tab, "Yield at least", "230")
+  expect headline(tab, :verdict) == "Pass"
+  tab.click("Undo")
+  expect tab.value("Yield at least") == "240" and headline(tab, :verdict) == "Fail"
+  tab.press("ctrl+shift+z")
+  expect tab.value("Yield at least") == "230" and headline(tab, :verdict) == "Pass"
+  expect votes(tab) == ["Pass 572"]
 }
 
 test "removing a sister leaves the others" {
@@ -79,6 +91,11 @@ test "the download has the choices, the working and the second opinion" {
   expect lines.has("Offset yield: 380.8 MPa (at 0.2% offset)")
   expect lines.has("  Yield at least: 381 MPa | found 380.8 MPa | Not met")
   expect lines.has("The fail survives (usual standard)")
+}
+
+test "the download says that a specimen is invented" {
+  expect download(open_tab("/"))
+    .starts_with("Bar 1 (invented)\nReadings: 223\nExcluded: none\nWindow: 9–40 (Plausible)\n")
 }
 
 test "the page fits a phone, a tablet and a laptop" {

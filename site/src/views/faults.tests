@@ -3,7 +3,8 @@ import test_tabs { BrowserTab, css }
 import ../rules/curve { Curve }
 import ../rules/fixtures { bowed, plateau_pull, slipped, sound_pull, specimen_of }
 import ./helpers {
-  count_dots, download, enter, figures, headline, judged_elongation, open_pull, open_with,
+  count_dots, download, enter, figures, headline, judged_elongation, open_pull, open_with, select,
+  set_window, tells, window_span,
 }
 
 with test_tabs
@@ -102,4 +103,21 @@ test "a gauge that drops off after the break, or springs back in an unloading, h
   tab = open_pull(pull, limit: ("Elongation at least", "22"))
   expect tab.count(css(".fault")) == 0
   expect judged_elongation(tab) == ["19.80%", "at reading {last}", "Fail"]
+}
+
+test "the warning names the first fault and counts the rest, but the elongation blames the slip" {
+  set_time_limit(120s)
+  var pull = slipped(the_pull(), 15, -10.0)
+  pull[5].1 = 0.0
+  tab = open_pull(pull, limit: ("Elongation at least", "19"))
+  set_window(tab, 1, 5)
+  warning = "At reading 6 the force drops and comes straight back, so the signal may have cut out. "
+    + "It's the first of 2 odd readings."
+  expect window_span(tab) == "1–5" and tab.texts(css(".fault")) == ["{warning} Show it"]
+  expect download(tab).ends_with("\n{warning}\n")
+  select(tab, :elongation)
+  expect tells(tab, "the gauge may have slipped at reading 16,")
+  expect judged_elongation(tab) == ["No figure", "the gauge slips", "No verdict"]
+  tab.click("Exclude reading 6")
+  expect points_out(tab, 16)
 }

@@ -135,6 +135,15 @@ pub fn window_span(tab: BrowserTab) -> Text {
   only_text(tab, ".window-span").replace("Readings ", "")
 }
 
+// Sets the window by its slider. Readings are counted from 1.
+pub fn set_window(tab: BrowserTab, first: Int, last: Int) {
+  tab.type("Last reading", "{last}")
+  tab.type("First reading", "{first}")
+}
+
+// What the window's bar says of how plausible it is.
+pub fn badge(tab: BrowserTab) -> Text { only_text(tab, ".window-bar .badge") }
+
 // The first and last readings that a fixture's map has a column for, and a row for.
 pub data MapLayout { columns: (Int, Int), rows: (Int, Int) }
 

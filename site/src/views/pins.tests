@@ -1,6 +1,8 @@
 import test_tabs { css }
-import ../rules/fixtures { bowed, ductile }
-import ./helpers { add_sister, enter, headline, open_with, outcomes, path_of, window_span }
+import ../rules/fixtures { bowed, ductile, plateau_pull }
+import ./helpers {
+  add_sister, enter, headline, open_pull, open_with, outcomes, path_of, set_window, window_span,
+}
 
 with test_tabs
 
@@ -40,4 +42,21 @@ test "a pin follows the latest dimensions and offset, and a sister the offset al
   enter(tab, "Yield offset", "0.1")
   expect outcomes(tab, "pins") == ["183.8 MPa No verdict"]
   expect outcomes(tab, "specimens") == ["367.6 MPa No verdict", "183.8 MPa No verdict"]
+}
+
+test "there's room for eight pins, and a letter that's freed is used again" {
+  set_time_limit(120s)
+  tab = open_pull(plateau_pull(354.8))
+  for first in 1..=8 {
+    set_window(tab, first, 11)
+    tab.click("Pin this one")
+  }
+
+  set_window(tab, 9, 11)
+  expect window_span(tab) == "9–11" and tab.is_disabled("Pin this one")
+  tab.click("Unpin C")
+  tab.click("Pin this one")
+  expect tab.texts(css(".pins .name"))
+    == ["A 1–11", "B 2–11", "D 4–11", "E 5–11", "F 6–11", "G 7–11", "H 8–11", "C 9–11"]
+  expect outcomes(tab, "pins") == List.filled(8, Text("354.8 MPa No verdict"))
 }

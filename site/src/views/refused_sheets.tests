@@ -1,7 +1,7 @@
 // The sheets that the paste dialog refuses, and some like them that it takes.
 import test_tabs { BrowserTab, css }
 import ../rules/fixtures { ductile, negated, plateau_pull, specimen_of }
-import ./helpers { as_text, figures, headline, is_held_back, open_dialog, preview, retype }
+import ./helpers { as_text, figures, headline, is_held_back, open_dialog, paste, preview, retype }
 
 with test_tabs
 
@@ -17,6 +17,15 @@ fn takes(tab: BrowserTab, text: Str, count: Int) -> Bool {
   not tab.is_disabled("Work it out")
     and preview(tab) == "Peak 500.0 MPa"
     and tab.has_text(css("dialog .note"), "Found {count} readings")
+}
+
+test "too few readings are refused, and so are too many" {
+  set_time_limit(120s)
+  tab = open_dialog(as_text(specimen_of(plateau_pull(354.8)[..4])))
+  expect is_held_back(tab, "This needs at least 5 lines, each with a force and an extension.")
+  tab.click("Cancel")
+  paste(tab, "1,2\n".repeat(20_001))
+  expect is_held_back(tab, "This page takes up to 20,000 readings for a specimen.")
 }
 
 test "a bad line is named, and mending it keeps the units that were chosen" {
@@ -89,6 +98,15 @@ test "a pull with negative signs is refused, even if it ends on a positive force
     retype(tab, as_text(specimen_of(pull[..17] + [last])))
     expect is_held_back(tab, "takes tension as positive")
   }
+}
+
+test "a missing unit is asked for before negative signs are refused" {
+  set_time_limit(120s)
+  pull = plateau_pull(354.8).map(((percent, stress)) => (percent, -stress))
+  tab = open_dialog("Load daN,Extension mm\n{as_text(specimen_of(pull)).replace("\t", ",")}")
+  expect is_held_back(tab, "can't take a unit of force from the heading “Load daN”")
+  tab.type("Force unit", "newton")
+  expect is_held_back(tab, "this page takes tension as positive")
 }
 
 test "negative readings after the break are taken" {

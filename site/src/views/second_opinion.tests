@@ -1,8 +1,8 @@
 import test_tabs { css, open_tab }
-import ../rules/fixtures { bowed, finely_logged, specimen_of }
+import ../rules/fixtures { bowed, finely_logged, plateau_pull, specimen_of }
 import ./helpers {
-  are_apart, bowed_map, click_there, download, enter, headline, open_with, path_of, point_at_window,
-  standing, votes, window_span,
+  are_apart, badge, bowed_map, click_there, download, enter, headline, open_pull, open_with,
+  path_of, point_at_window, set_window, standing, votes, window_span,
 }
 
 with test_tabs
@@ -32,9 +32,8 @@ test "a verdict survives only if every window agrees" {
 test "a sampled map doesn't speak for a plausible window between its samples" {
   tab = open_with(specimen_of(finely_logged()), limit: ("Yield at least", "246"))
   expect standing(tab) == "The sampled windows agree"
-  tab.type("Last reading", "162")
-  tab.type("First reading", "109")
-  expect tab.texts(css(".window-bar .badge")) == ["Plausible"] and headline(tab, :verdict) == "Pass"
+  set_window(tab, 109, 162)
+  expect badge(tab) == "Plausible" and headline(tab, :verdict) == "Pass"
   expect standing(tab) == "No sampled window agrees"
   expect download(tab).contains("No sampled window agrees (usual standard)")
 }
@@ -102,4 +101,14 @@ test "a curve with no straight part has no map, and doesn't claim to be safe" {
     limit: ("Peak at least", "100"),
   )
   expect standing(tab) == "No window is plausible"
+}
+
+test "the map asks for a limit, and a window that's past the knee is off it" {
+  set_time_limit(120s)
+  tab = open_pull(plateau_pull(354.8))
+  expect standing(tab) == "Enter a limit" and tab.texts(css(".map-key .yours")) == ["Your window"]
+  tab.click("Whole pull")
+  set_window(tab, 1, 15)
+  expect window_span(tab) == "1–15" and badge(tab) == "Past the knee"
+  expect tab.texts(css(".map-key .yours")) == ["Yours, off the map"]
 }

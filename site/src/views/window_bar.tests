@@ -1,6 +1,6 @@
 import test_tabs { css }
-import ../rules/fixtures { ductile }
-import ./helpers { headline, open_with, tells, window_span }
+import ../rules/fixtures { ductile, plateau_pull }
+import ./helpers { headline, open_pull, open_with, set_window, tells, window_span }
 
 with test_tabs
 
@@ -39,8 +39,19 @@ test "the window keeps two readings" {
 test "a window on the falling part has no line, and the page says why" {
   tab = open_with(ductile())
   tab.click("Whole pull")
-  tab.type("Last reading", "12")
-  tab.type("First reading", "11")
+  set_window(tab, 11, 12)
   expect (headline(tab, :stiffness), headline(tab, :offset_yield)) == ("No line", "No yield")
   expect tells(tab, "stress doesn't rise with strain")
+}
+
+test "a window with one reading that counts has no line, and leaves the strain uncorrected" {
+  set_time_limit(120s)
+  tab = open_pull(plateau_pull(354.8))
+  title = css(".chart .axis-bottom .axis-title")
+  set_window(tab, 1, 2)
+  expect tab.texts(title) == ["Strain less slack, %"]
+  tab.click("Exclude reading 2")
+  expect (headline(tab, :stiffness), headline(tab, :offset_yield)) == ("No line", "No yield")
+  expect tells(tab, "because the window has fewer than two readings that count")
+  expect tab.texts(title) == ["Uncorrected strain, %"]
 }
