@@ -1,8 +1,8 @@
 // The geometry of the chart. Places in a frame are percentages, from its top left corner.
 import ../rules/curve { Curve, Point }
 import ../rules/interpretation { usual_offset }
+import ../rules/knee { readings_to_knee }
 import ../rules/offset_yield { Line }
-import ../rules/rise { find_rise }
 import ./span { Span }
 
 pub data Frame { strain: Span, stress: Span }
@@ -16,15 +16,17 @@ pub fn Frame.whole(curve: Curve) -> Frame {
   }
 }
 
-// This closes in on the first rise. It ignores the window, so it holds still during a drag.
+// This closes in on the readings up to the knee. It ignores the window, so it holds still during a
+// drag.
 pub fn Frame.knee(curve: Curve, offset: F64) -> Frame {
-  rise = find_rise(curve)
-  knee = rise.last() else return Frame.whole(curve)
-  next = curve.points.get(rise.size) else knee
+  to_knee = readings_to_knee(curve)
+  last = to_knee.last() else return Frame.whole(curve)
+  next = curve.points.get(to_knee.size) else last
 
-  // It makes room for readings that were excluded from the rise, unless they're wildly far off.
-  sane = Span.around(rise.map(point => point.strain)).padded(1.0, 1.0)
-  early = curve.excluded.filter(point => point.index < next.index and sane.has(point.strain)) + rise
+  // It makes room for readings that were excluded from those, unless they're wildly far off.
+  sane = Span.around(to_knee.map(point => point.strain)).padded(1.0, 1.0)
+  early =
+    curve.excluded.filter(point => point.index < next.index and sane.has(point.strain)) + to_knee
   near = Span.around(early.map(point => point.strain)).padded(0.04, 0.28)
   further = max(offset - usual_offset, 0.0) / 100.0 * 1.2
   strain = Span { ..near, high: max(near.high + further, near.low + offset / 100.0 * 1.5) }

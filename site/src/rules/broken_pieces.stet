@@ -1,6 +1,6 @@
 // The figures that come from measuring the broken pieces. No reading has a say in them.
 import ./specimen { Dimensions, Pieces, Section }
-import ./verdict { tie }
+import ./tie { tie }
 
 // It's impossible for the pieces to be shorter than the gauge, or for the neck to have grown.
 pub type Measurement = blank | impossible | gives(percent: F64)

@@ -3,7 +3,7 @@ import ./final_fall {
   ends_in_a_snap, halved_for_good, is_cut_at_the_break, is_first_peak, step_in_final_fall,
 }
 import ./specimen { FitWindow, Reading, Specimen }
-import ./verdict { tie }
+import ./tie { tie }
 
 // Losing more than this share of the peak, in one step or in this much strain, isn't necking.
 const snap_share = 0.1
@@ -80,6 +80,19 @@ pub fn point_at(specimen: Specimen, index: Size) -> Point {
 // No reading can give more than this, which keeps sums of stresses far from overflowing.
 pub spec fn are_bounded(points: [Point]) -> Bool {
   every point in points { point.stress.abs() <= 1e24 and point.strain.is_finite() }
+}
+
+// The highest stress, or zero if none is higher.
+pub fn top_stress(points: [Point]) -> F64 {
+  claim if are_bounded(points) {
+    result >= 0.0
+      and (every point in points { point.stress <= result })
+      and (result == 0.0 or any point in points { point.stress == result })
+  }
+
+  var top = 0.0
+  for point in points { top = max(top, point.stress) }
+  top
 }
 
 spec fn indexes_of(points: [Point]) -> [Int] { points.map(point => Int(point.index)) }

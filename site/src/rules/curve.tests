@@ -2,7 +2,7 @@ import ./fixtures {
   brittle, continued, ductile, indexes, slow_break, specimen_of, straight_rise, window,
 }
 import ./interpretation { Offset, interpret }
-import ./specimen { Dimensions, Reading, Recording }
+import ./specimen { Dimensions, Recording }
 
 fn count_after_break(steps: Size, step: (F64, F64)) -> Int {
   Curve(specimen_of(continued(straight_rise(), steps, step))).after_break.size

@@ -1,9 +1,9 @@
 // Spots readings that look like trouble with the instruments. Every window can agree on a verdict
 // that comes from one of these, so the page points them out. It never excludes them by itself.
-import ./curve { Curve, Point }
+import ./curve { Curve, Point, top_stress }
 import ./fit { Fit }
-import ./rise { find_rise, top_stress }
-import ./verdict { tie }
+import ./knee { readings_to_knee }
+import ./tie { tie }
 
 pub type Kind = backward_slip | forward_slip | dropout | spike
 
@@ -48,7 +48,7 @@ pub fn find_faults(curve: Curve) -> List<Fault> {
     }
   }
 
-  play = Play(find_rise(curve), top_stress(sound) * least_jump)
+  play = Play(readings_to_knee(curve), top_stress(sound) * least_jump)
   faults.extend(find_slips(sound, play))
 
   // A jump back under load can pass for the start of the final fall, so the curve ends just before

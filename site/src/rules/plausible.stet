@@ -1,10 +1,9 @@
 // What makes a window one that another technician might reasonably have picked.
 import json { Json }
-import ./curve { Point }
+import ./curve { Point, top_stress }
 import ./fit { Fit }
 import ./least_squares
-import ./rise { top_stress }
-import ./verdict { tie }
+import ./tie { tie }
 
 pub const least_readings = 5
 
@@ -21,8 +20,12 @@ pub type Objection = too_few_readings | past_the_knee | too_short | not_straight
 
 pub data Standard { strictness: Strictness, knee_index: Size, knee_stress: F64 }
 
-pub fn Standard.new(rise: [Point], strictness: Strictness) -> Standard {
-  Standard { strictness, knee_index: rise.last()?.index else 0, knee_stress: top_stress(rise) }
+pub fn Standard.new(to_knee: [Point], strictness: Strictness) -> Standard {
+  Standard {
+    strictness,
+    knee_index: to_knee.last()?.index else 0,
+    knee_stress: top_stress(to_knee),
+  }
 }
 
 // README.md's rule for a window's readings. Its numbers are written out again, so that a slip in
@@ -55,6 +58,7 @@ pub fn Standard.objection(self, points: [Point], fit: Fit?) -> Objection? {
   (first, last) = (points[0], points[points.size - 1])
   if last.index > @knee_index { return :past_the_knee }
   if last.stress - first.stress < @strictness.least_span * @knee_stress - tie { return :too_short }
+
   line = fit else return :not_straight
   if line.straightness() >= @strictness.least_straightness { none } else { :not_straight }
 }

@@ -1,7 +1,7 @@
 // Rounds a figure as a certificate does. This is part of a specification, and has nothing to do
 // with how figures are displayed.
+import ./tie { tie }
 import ./units { ksi }
-import ./verdict { tie }
 
 // A step is one of so many `parts` of a unit, whose size is in megapascals or percent.
 pub table RoundingStep | unit_size: F64 | parts: F64 {

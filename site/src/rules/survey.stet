@@ -1,16 +1,16 @@
 // Works the test out again for every plausible window, to see whether they agree on the verdict.
-import ./curve { Curve, Point }
+import ./curve { Curve, Point, top_stress }
 import ./ductility { Ductility }
 import ./fit { Fit }
 import ./interpretation { Offset, interpret, usual_offset }
+import ./knee { find_first_rise, readings_to_knee }
 import ./plausible { Standard, Strictness, is_plausible }
-import ./rise { find_first_rise, find_rise, top_stress }
 import ./sample { most_ends, sample_ends }
 import ./specimen { FitWindow, Specimen }
 import ./verdict { Figures, Specification, Verdict, judge }
 
 // A plausible window, which runs from `ends[column]` to `ends[row]` of its survey.
-pub data Trial { column: Size, row: Size, window: FitWindow, figures: Figures, doubt: F64 }
+pub data Trial { column: Size, row: Size, window: FitWindow, figures: Figures, slope_variance: F64 }
 
 // `ends` are the readings at which windows were begun and ended.
 pub data Survey { standard: Standard, ends: List<Point>, is_sampled: Bool, trials: List<Trial> }
@@ -89,8 +89,9 @@ pub fn Survey.new(
   claim are_plausible(result.trials, curve, result.standard, result.ends)
   claim has_no_repeats(result.trials)
 
-  // The standard is the one that was asked for, and only a rise of over 120 readings is sampled.
-  spec to_knee = find_rise(curve)
+  // The standard is the one that was asked for, and the map is a sample just if over 120 readings
+  // come before the knee.
+  spec to_knee = readings_to_knee(curve)
   claim result.standard.strictness == strictness
     and result.standard.knee_index == (to_knee.last()?.index else 0)
     and identical(result.standard.knee_stress, top_stress(to_knee))
@@ -101,10 +102,10 @@ pub fn Survey.new(
     identical(result.ends[..], to_knee)
   }
 
-  rise = find_rise(curve)
-  standard = Standard(rise, strictness)
-  is_sampled = rise.size > most_ends
-  ends: List<Point> = if is_sampled { sample_ends(rise) } else { rise }
+  candidates = readings_to_knee(curve)
+  standard = Standard(candidates, strictness)
+  is_sampled = candidates.size > most_ends
+  ends: List<Point> = if is_sampled { sample_ends(candidates) } else { candidates }
   Survey {
     standard,
     trials: try_windows(curve, ductility, offset, standard, ends),
@@ -139,7 +140,7 @@ fn try_windows(
       fit = interpretation.fit() else continue
       if standard.objection(curve.within(window), fit) is not none { continue }
       figures = Figures(curve, ductility, interpretation)
-      trials.push(Trial { column, row, window, figures, doubt: doubt(fit) })
+      trials.push(Trial { column, row, window, figures, slope_variance: slope_variance(fit) })
     }
   }
 
@@ -148,14 +149,14 @@ fn try_windows(
 
 // The variance of a slope, relative to its square. The floor on the scatter means that among
 // perfect fits the longest is surest, and rounding errors have no say.
-fn doubt(fit: Fit) -> F64 {
+fn slope_variance(fit: Fit) -> F64 {
   max(1.0 / fit.straightness() - 1.0, 1e-12) / F64(fit.count - 2)
 }
 
 // The plausible window whose slope is surest, or else the first rise, or else all that comes before
 // the knee. The limits play no part.
 pub fn Survey.suggestion(self) -> FitWindow? {
-  if @trials.min_by(trial => trial.doubt) is some(surest) { return surest.window }
+  if @trials.min_by(trial => trial.slope_variance) is some(surest) { return surest.window }
   if find_first_rise(@ends) is some(first_rise) { return first_rise }
   if @ends.size < 2 { return none }
   FitWindow { first: @ends[0].index, last: @ends[@ends.size - 1].index }

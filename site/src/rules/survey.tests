@@ -1,23 +1,16 @@
-import ./fixtures {
-  brittle, continued, ductile, figures_of, indexes, specimen_of, survey_of, window,
-}
+import ./fixtures { continued, ductile, figures_of, indexes, specimen_of, survey_of, window }
 import ./plausible { Objection }
 import ./specimen { Reading, Recording }
 import ./units { ForceUnit }
 
 fn objection_to(specimen: Specimen, chosen: FitWindow) -> Objection? {
   curve = Curve(specimen)
-  Standard(find_rise(curve), :strict)
+  Standard(readings_to_knee(curve), :strict)
     .objection(curve.within(chosen), interpret(curve, chosen, 0.2).fit())
 }
 
 fn ramp(count: Int) -> Specimen {
   specimen_of(List.filled_by(count, i => (F64(i) / 1000.0, F64(i))))
-}
-
-test "the rise ends at the knee, or at the peak if there's no knee" {
-  expect find_rise(Curve(ductile())).size == 9
-  expect find_rise(Curve(brittle())).size == 7
 }
 
 test "the plausible windows are those of five or more readings on the straight part" {
@@ -137,6 +130,7 @@ test "a long pull in even steps has one knee and one sample in any unit" (step: 
     (F64(at) * (0.001 + 1e-7 * F64(bend) * F64(at)), F64(at * step))
   })
 
-  samples = in_both_units(rise).map(specimen => indexes(sample_ends(find_rise(Curve(specimen)))))
+  samples =
+    in_both_units(rise).map(specimen => indexes(sample_ends(readings_to_knee(Curve(specimen)))))
   expect samples[0] == samples[1]
 }

@@ -8,11 +8,7 @@ import ./ductility { Ductility, Elongation }
 import ./interpretation { Interpretation, Offset, interpret }
 import ./rounding { RoundingStep, moves_half_a_step_at_most, step_for_strength }
 import ./specimen { FitWindow, Specimen }
-
-// A figure within one pascal of its limit meets it, as does one within a millionth of a percentage
-// point. Without this, an exact tie would be settled by the last bit of a conversion, and so by the
-// units that the limit happened to be typed in.
-pub const tie = 1e-6
+import ./tie { tie }
 
 // A limit on ductility is in percent, and any other is in megapascals.
 pub type Limit = F64 where 0.001 <= it <= 1e7

@@ -1,6 +1,6 @@
 import ./ductility { Basis }
 import ./fixtures { ductile, figures_of, necked_pull, specimen_of, stalled, straight_rise, window }
-import ./specimen { Pieces, Reading, Recording, Specimen }
+import ./specimen { Pieces, Reading, Recording }
 import ./units { ForceUnit, LengthUnit, ksi }
 
 const steel = Figures { stiffness: 200_000.0, yield_strength: 350.0, peak: 500.0 }

@@ -1,6 +1,5 @@
 import test_tabs { BrowserTab, css, open_blank_tab, open_tab, wait }
 import ../rules/fixtures { specimen_of, straight_rise }
-import ../rules/specimen { Dimensions }
 import ./helpers { as_text, click_there, headline, open_dialog, paste, saved_bench }
 
 with test_tabs

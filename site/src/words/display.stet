@@ -1,8 +1,9 @@
 // How numbers are shown. Only here is a figure converted, or rounded for display.
 import json { Json }
 import ../rules/ductility { Basis, Elongation }
+import ../rules/tie { tie }
 import ../rules/units
-import ../rules/verdict { Criterion, Figures, Limit, Limits, tie }
+import ../rules/verdict { Criterion, Figures, Limit, Limits }
 
 pub table System | label: Str {
   metric         | "SI"

@@ -1,9 +1,10 @@
-// Finds the first rise of a curve, which is where anybody would look for a straight stretch.
-import ./curve { Curve, Point, are_bounded }
+// Finds the knee of a curve. Anybody would look for a straight stretch in the readings before it.
+import ./curve { Curve, Point, top_stress }
 import ./fit { Fit }
 import ./interpretation { interpret, usual_offset }
 import ./least_squares
 import ./specimen { FitWindow }
+import ./stress_levels { find_level, level_of }
 
 // The curve is probed in overlapping stretches, each about 15% of its height.
 const probe_levels = 40
@@ -15,7 +16,7 @@ const pivot_strain = 0.002
 
 // The readings up to the knee, which is where the usual offset from the elastic stretch meets the
 // curve. If it never does, they go up to the peak. No choice of window affects this.
-pub fn find_rise(curve: Curve) -> [Point] {
+pub fn readings_to_knee(curve: Curve) -> [Point] {
   claim result.size <= curve.points.size and identical(result, curve.points[..result.size])
   claim if curve.peak is some(peak) {
     to_peak = curve.points[..curve.position(peak.index + 1)]
@@ -42,10 +43,10 @@ pub fn find_rise(curve: Curve) -> [Point] {
 // On a rough or short rise, the only straight stretches are in the hardening. So the first rise
 // takes their place if it's steeper, however crooked it is.
 fn find_elastic(curve: Curve, points: [Point]) -> FitWindow? {
-  claim if find_steepest(curve, points) returns steepest and find_first_rise(points) returns rise {
-    (result == steepest or result == rise)
+  claim if find_steepest(curve, points) returns steepest and find_first_rise(points) returns first {
+    (result == steepest or result == first)
       and slope_of(curve, result) >= slope_of(curve, steepest)
-      and slope_of(curve, result) >= slope_of(curve, rise)
+      and slope_of(curve, result) >= slope_of(curve, first)
   }
 
   straight = find_steepest(curve, points)
@@ -65,8 +66,8 @@ fn slope_of(curve: Curve, stretch: FitWindow?) -> F64 {
   (Fit(curve.within(window)) catch _ { return 0.0 }).stiffness
 }
 
-// This runs from just under a tenth of the top stress, which is clear of most slack, to where a
-// ruler that's swung down onto the curve first touches it.
+// The first rise runs from just under a tenth of the top stress, which is clear of most slack, to
+// where a ruler that's swung down onto the curve first touches it.
 pub fn find_first_rise(points: [Point]) -> FitWindow? {
   tenth = top_stress(points) / 10.0
   loaded = try points.find_where(point => find_level(point, tenth, 10) >= 1)
@@ -139,10 +140,6 @@ fn find_steepest(curve: Curve, points: [Point]) -> FitWindow? {
   steepest
 }
 
-pub spec fn level_of(point: Point, step: F64, levels: Size) -> Int {
-  (point.stress / step + 1e-9).floor().to_int_clamped(0, levels)
-}
-
 spec fn reaches_new_level(points: [Point], at: Int, step: F64, levels: Size) -> Bool {
   0 <= at < points.size and every earlier in 0..at {
     level_of(points[earlier], step, levels) < level_of(points[at], step, levels)
@@ -178,21 +175,4 @@ fn spread_by_stress(points: [Point], levels: Size) -> List<Point> {
   }
 
   spread
-}
-
-// A reading that's exactly on a level has reached it, however its unit's conversion rounded.
-pub fn find_level(point: Point, step: F64, levels: Size) -> Int {
-  (point.stress / step + 1e-9).floor().to_int_clamped(0, levels)
-}
-
-pub fn top_stress(points: [Point]) -> F64 {
-  claim if are_bounded(points) {
-    result >= 0.0
-      and (every point in points { point.stress <= result })
-      and (result == 0.0 or any point in points { point.stress == result })
-  }
-
-  var top = 0.0
-  for point in points { top = max(top, point.stress) }
-  top
 }

@@ -1,11 +1,17 @@
 import random
 import ../samples/machine { Metal, State, load, with_slack }
 import ./fixtures {
-  coarse_rise, even_rise, figures_of, hardened, slipped, specimen_of, stalled, survey_of, window,
+  brittle, coarse_rise, ductile, even_rise, figures_of, hardened, slipped, specimen_of, stalled,
+  survey_of, window,
 }
 import ./plausible { Strictness }
 import ./specimen { Specimen }
 import ./survey { with_suggested_window }
+
+test "the readings go up to the knee, or to the peak if there's no knee" {
+  expect readings_to_knee(Curve(ductile())).size == 9
+  expect readings_to_knee(Curve(brittle())).size == 7
+}
 
 fn first_rise_of(pull: [(F64, F64)]) -> FitWindow? {
   find_first_rise(Curve(specimen_of(pull)).points)
