@@ -6,7 +6,7 @@ import ./specimen { FitWindow, Reading, Specimen }
 import ./tie { tie }
 
 // Losing more than this share of the peak, in one step or in this much strain, isn't necking.
-const snap_share = 0.1
+pub const snap_share = 0.1
 const snap_strain = 0.001
 
 // A reading as stress in megapascals, and as strain before any correction for slack.
