@@ -1,8 +1,9 @@
 // The geometry of the map of windows. A window's start runs across, and its end runs up.
 import ../rules/curve { Point }
+import ../rules/figures { Figures }
 import ../rules/specimen { FitWindow }
 import ../rules/survey { Survey }
-import ../rules/verdict { Figures, Specification, Verdict, judge }
+import ../rules/verdict { Specification, Verdict, judge }
 
 const shades = 4
 
@@ -52,7 +53,7 @@ fn margin(figures: Figures, specification: Specification) -> F64? {
     is_fixed = criterion is :least_peak | :least_reduction
       or (criterion == :least_elongation and figures.elongation?.basis is some(:measured))
     if not is_fixed
-        and figures.tested_by(criterion, limit, specification.is_rounded) is some(figure) {
+        and specification.requirement(criterion, limit).judged_figure(figures) is some(figure) {
       margins.push((figure / limit - 1.0).abs())
     }
   }

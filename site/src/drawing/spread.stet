@@ -1,7 +1,8 @@
 // A histogram of the yields that the plausible windows give.
+import ../rules/figures { Figures }
 import ../rules/specimen { FitWindow }
 import ../rules/survey { Survey }
-import ../rules/verdict { Figures, Specification, Verdict, judge }
+import ../rules/verdict { Specification, Verdict, judge }
 import ./span { Span }
 
 const bins = 50

@@ -1,9 +1,10 @@
 // All of a technician's work, and every way in which it can change.
 import json { Json }
+import ./criteria { Criterion, Limit, Limits }
 import ./interpretation { Offset, usual_offset }
 import ./plausible { Strictness }
 import ./specimen { Change, Specimen }
-import ./verdict { Criterion, Limit, Limits, Specification }
+import ./verdict { Specification }
 
 // Sister specimens, which are held to the same limits. `chosen` is the one that's being worked on.
 pub data Batch is Json {

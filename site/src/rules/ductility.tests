@@ -1,8 +1,9 @@
+import ./criteria { Limits }
 import ./fixtures { necked_pull, slipped, specimen_of, stalled, survey_of, window }
 import ./interpretation { interpret }
 import ./specimen { Pieces, Reading, Recording }
 import ./units { LengthUnit }
-import ./verdict { Limits, Specification }
+import ./verdict { Specification }
 
 fn elongation_of(specimen: Specimen) -> Elongation? {
   curve = Curve(specimen)

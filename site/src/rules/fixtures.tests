@@ -1,11 +1,11 @@
 // Specimens whose numbers are round enough to work out by hand.
 import ./curve { Curve, Point }
 import ./ductility { Ductility }
+import ./figures { Figures }
 import ./interpretation { Offset, interpret }
 import ./plausible { Strictness }
 import ./specimen { Dimensions, FitWindow, Reading, Recording, Specimen }
 import ./survey { Survey }
-import ./verdict { Figures }
 
 // It has 10 mm² and a 100 mm gauge, and is given as pairs of percent strain and megapascals.
 pub fn specimen_of(pairs: [(F64, F64)]) -> Specimen {

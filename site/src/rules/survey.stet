@@ -1,13 +1,14 @@
 // Works the test out again for every plausible window, to see whether they agree on the verdict.
 import ./curve { Curve, Point, top_stress }
 import ./ductility { Ductility }
+import ./figures { Figures }
 import ./fit { Fit }
 import ./interpretation { Offset, interpret, usual_offset }
 import ./knee { find_first_rise, readings_to_knee }
 import ./plausible { Standard, Strictness, is_plausible }
 import ./sample { most_ends, sample_ends }
 import ./specimen { FitWindow, Specimen }
-import ./verdict { Figures, Specification, Verdict, judge }
+import ./verdict { Specification, Verdict, judge }
 
 // A plausible window, which runs from `ends[column]` to `ends[row]` of its survey.
 pub data Trial { column: Size, row: Size, window: FitWindow, figures: Figures, slope_variance: F64 }

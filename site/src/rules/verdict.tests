@@ -1,6 +1,7 @@
-import ./ductility { Basis }
+import ./criteria { Limit }
+import ./ductility { Basis, Elongation }
 import ./fixtures { ductile, figures_of, necked_pull, specimen_of, stalled, straight_rise, window }
-import ./specimen { Pieces, Reading, Recording }
+import ./specimen { Pieces, Reading, Recording, Specimen }
 import ./units { ForceUnit, LengthUnit, ksi }
 
 const steel = Figures { stiffness: 200_000.0, yield_strength: 350.0, peak: 500.0 }

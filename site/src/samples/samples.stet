@@ -1,7 +1,7 @@
 // The invented tests that the page opens with. Each is awkward in its own way.
 import ../rules/bench { Batch, Bench }
+import ../rules/criteria { Limit, Limits }
 import ../rules/specimen { Dimensions, FitWindow, Specimen }
-import ../rules/verdict { Limit, Limits }
 import ./machine { Metal, State, harden, load, record, snap, with_slack }
 
 const bar = Dimensions { section: :round(10.0), gauge_length: 50.0 }

@@ -1,9 +1,9 @@
 // The other interpretations that the open one is compared with.
 import ../rules/curve { Curve }
 import ../rules/ductility { Ductility }
+import ../rules/figures { Figures }
 import ../rules/interpretation { Interpretation, Offset, interpret }
 import ../rules/specimen { Specimen }
-import ../rules/verdict { Figures }
 import ./work
 
 pub data Worked { curve: Curve, interpretation: Interpretation, figures: Figures }

@@ -4,10 +4,11 @@ import extra/undo
 import ../rules/bench { Bench, Edit }
 import ../rules/curve { Curve }
 import ../rules/ductility { Ductility }
+import ../rules/figures { Figures }
 import ../rules/interpretation { interpret }
 import ../rules/specimen { Change, FitWindow }
 import ../rules/survey { Survey }
-import ../rules/verdict { Figures, judge }
+import ../rules/verdict { judge }
 import ../samples/samples { invented_bench }
 
 var history = undo.History<Bench>.new(max_steps: 200)

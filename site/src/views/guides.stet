@@ -1,11 +1,11 @@
 // Marks on the chart that show the limits, and what the selected step does.
 import ../drawing/frame { Frame }
+import ../rules/criteria { Limits }
 import ../rules/curve { point_at }
-import ../rules/verdict { Limits }
 import ../state/focus
 import ../state/prefs
 import ../state/work
-import ../words/verdict_working { quantity_of }
+import ../words/limits { quantity_of }
 
 pub fn drawn_limits(frame: Frame) -> Limits {
   work.limits.filter(

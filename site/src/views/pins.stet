@@ -1,7 +1,8 @@
 // Pinned interpretations, to compare with the open one or to go back to.
 import icons { Icon }
+import ../rules/figures { Figures }
 import ../rules/specimen { Pin }
-import ../rules/verdict { Figures, judge }
+import ../rules/verdict { judge }
 import ../state/comparisons
 import ../state/focus
 import ../state/prefs

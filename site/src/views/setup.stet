@@ -1,8 +1,8 @@
 // The panels in which a technician says what was pulled, and what it has to meet.
+import ../rules/criteria { Criterion }
 import ../rules/interpretation { Offset }
-import ../rules/verdict { Criterion, Limit }
 import ../state/work
-import ../words/verdict_working { quantity_of }
+import ../words/limits { describe_range, quantity_of }
 import ./fields { AmountField, DimensionFields, PieceFields, refuse }
 import ./pins { Pins }
 import ./specimens { Specimens }
@@ -58,17 +58,11 @@ view Limits() {
 
 fn set_limit(criterion: Criterion, amount: F64?) {
   typed = amount else return work.apply(:set_limit(criterion, none))
-  if Limit.of(typed) is some(limit) and criterion.takes(limit) {
-    work.apply(:set_limit(criterion, limit))
+  if criterion.takes(typed) {
+    work.apply(:set_limit(criterion, typed))
   } else {
-    refuse(criterion.label, valid_limit(criterion))
+    refuse(criterion.label, describe_range(criterion))
   }
-}
-
-table valid_limit(criterion: Criterion) -> Str {
-  :least_elongation => "a figure from 0.01% to 1000%"
-  :least_reduction  => "a figure from 0.01% to 100%"
-  else              => "a figure from 1 kPa to 10,000 GPa"
 }
 
 fn set_offset(strain: F64?) {

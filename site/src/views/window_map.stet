@@ -2,9 +2,10 @@
 import ../drawing/atlas { Atlas, middle }
 import ../drawing/span { Tick }
 import ../rules/curve { Point }
+import ../rules/figures { Figures }
 import ../rules/interpretation { interpret }
 import ../rules/specimen { FitWindow }
-import ../rules/verdict { Figures, judge }
+import ../rules/verdict { judge }
 import ../state/prefs
 import ../state/work
 import ../words/display { Display, plain }

@@ -1,9 +1,11 @@
 // How numbers are shown. Only here is a figure converted, or rounded for display.
 import json { Json }
+import ../rules/criteria { Criterion, Limit, Limits }
 import ../rules/ductility { Basis, Elongation }
+import ../rules/figures { Figures }
 import ../rules/tie { tie }
 import ../rules/units
-import ../rules/verdict { Criterion, Figures, Limit, Limits }
+import ../rules/verdict { Requirement }
 
 pub table System | label: Str {
   metric         | "SI"
@@ -80,7 +82,7 @@ pub proof fn a_tie_passes_in_any_units(
     reduction: figure,
   }
 
-  claim criterion.check(figures, limit, false) == :pass
+  claim Requirement { criterion, limit, is_rounded: false }.check(figures) == :pass
 }
 
 pub fn Display.number(self, quantity: Quantity, value: F64) -> Text {

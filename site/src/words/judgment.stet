@@ -1,8 +1,9 @@
 // What the page says about a technician's window, and how far her verdict can be trusted.
+import ../rules/criteria { Limits }
 import ../rules/faults { Fault }
 import ../rules/plausible { Objection, least_readings }
 import ../rules/survey { Tally }
-import ../rules/verdict { Limits, Verdict }
+import ../rules/verdict { Verdict }
 import ./display { percent }
 
 pub fn describe_objection(objection: Objection) -> Text {

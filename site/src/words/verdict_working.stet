@@ -1,15 +1,12 @@
 // The working for the verdict.
+import ../rules/criteria { Criterion }
 import ../rules/curve { Point }
-import ../rules/verdict { Criterion, Figures, Specification, Verdict, judge }
-import ./display { Display, Quantity, marked, marked_yield }
+import ../rules/figures { Figures }
+import ../rules/verdict { Requirement, Specification, Verdict, judge }
+import ./display { Display, marked, marked_yield }
+import ./limits { quantity_of }
 import ./rounded_figures { Rounded }
 import ./working { Step, Subject, Sum, Working, work_out }
-
-pub table quantity_of(criterion: Criterion) -> Quantity {
-  :least_yield or :most_yield or :least_peak => :stress
-  :least_stiffness                           => :stiffness
-  :least_elongation or :least_reduction      => :percent
-}
 
 table step_behind(criterion: Criterion) -> Step {
   :least_yield or :most_yield => :offset_yield
@@ -28,9 +25,11 @@ table describe(verdict: Verdict) -> Str {
 spec fn findings(subject: Subject, criteria: [Criterion]) -> [Verdict?] {
   Specification { limits, is_rounded } = subject.specification
   figures = subject.figures()
-  criteria
-    .filter(criterion => limits.has(criterion))
-    .map(criterion => some(criterion.check(figures, limits.get(criterion) else 0.0, is_rounded)))
+  criteria.filter(criterion => limits.has(criterion)).map(criterion => {
+    some(
+      Requirement { criterion, limit: limits.get(criterion) else 0.0, is_rounded }.check(figures)
+    )
+  })
 }
 
 // Whatever the units and the rounding, she reads the same verdict, and the same finding on each
@@ -47,10 +46,9 @@ pub fn against_limits(subject: Subject, display: Display) -> Working {
   claim result.headline == judge(subject.figures(), subject.specification).label
   claim result.sums.map(sum => sum.finding) == findings(subject, Criterion.all)
 
-  figures = subject.figures()
-  Specification { limits, is_rounded } = subject.specification
-  overall = judge(figures, subject.specification)
-  if limits.is_empty() {
+  (figures, specification) = (subject.figures(), subject.specification)
+  overall = judge(figures, specification)
+  if specification.limits.is_empty() {
     return Working {
       headline: overall.label,
       caption: "enter a limit",
@@ -60,14 +58,15 @@ pub fn against_limits(subject: Subject, display: Display) -> Working {
 
   var sums = List<Sum>(), readings = List<Point>(), caption = "every limit is met"
   for criterion in Criterion.all {
-    limit = limits.get(criterion) else continue
+    limit = specification.limits.get(criterion) else continue
+    requirement = specification.requirement(criterion, limit)
     step = step_behind(criterion)
-    if overall != :pass and criterion.check(figures, limit, is_rounded) == overall {
+    if overall != :pass and requirement.check(figures) == overall {
       cause = if overall == :failed { "on" } else { lack(step, figures) }
       caption = "{cause} {step.label.lower_ascii()}"
     }
 
-    sums.push(comparison(criterion, figures, limit, is_rounded, display))
+    sums.push(comparison(requirement, figures, display))
 
     // No reading is behind an elongation that was measured on the pieces.
     if step != :elongation or subject.ductility.gain is :blank {
@@ -78,14 +77,14 @@ pub fn against_limits(subject: Subject, display: Display) -> Working {
   Working {
     headline: overall.label,
     caption,
-    story: "A pass needs every limit to be met. {method(is_rounded)}",
+    story: "A pass needs every limit to be met. {method(specification)}",
     sums,
     readings,
   }
 }
 
-fn method(is_rounded: Bool) -> Text {
-  if is_rounded {
+fn method(specification: Specification) -> Text {
+  if specification.is_rounded {
     "Rounded figures were judged: each goes to its nearest step, or from halfway to the even one. "
       + "A strength's step is in the units that its limit was entered in. Stiffness and limits "
       + "aren't rounded."
@@ -103,20 +102,15 @@ fn lack(step: Step, figures: Figures) -> Text {
   }
 }
 
-fn comparison(
-  criterion: Criterion,
-  figures: Figures,
-  limit: F64,
-  is_rounded: Bool,
-  display: Display,
-) -> Sum {
-  claim result.finding == some(criterion.check(figures, limit, is_rounded))
+fn comparison(requirement: Requirement, figures: Figures, display: Display) -> Sum {
+  claim result.finding == some(requirement.check(figures))
   claim (result.answer == "Met") == (result.finding == some(:pass))
 
+  Requirement { criterion, limit, is_rounded } = requirement
   quantity = quantity_of(criterion)
-  (found, bound) = match (figures.found_for(criterion), criterion.rounding_step(limit)) {
+  (found, bound) = match (figures.found_for(criterion), requirement.rounding_step()) {
     (none, _) => ("none", display.show_entry(quantity, limit))
-    (some(figure), some(step)) if is_rounded => {
+    (some(figure), some(step)) => {
       shown = Rounded(display, quantity, step, figure, limit)
       (before, after) =
         (mark(shown.found, criterion, figures), mark(shown.rounded, criterion, figures))
@@ -130,7 +124,7 @@ fn comparison(
     }
   }
 
-  finding = criterion.check(figures, limit, is_rounded)
+  finding = requirement.check(figures)
   Sum { ..Sum(criterion.label, bound, "found {found}", describe(finding)), finding }
 }
 

@@ -1,9 +1,10 @@
 // Each result, with the arithmetic and the readings behind it.
 import ../rules/curve { Curve, Point }
 import ../rules/ductility { Ductility }
+import ../rules/figures { Figures }
 import ../rules/interpretation { Interpretation }
 import ../rules/specimen { FitWindow, Specimen }
-import ../rules/verdict { Figures, Specification, Verdict }
+import ../rules/verdict { Specification, Verdict }
 import ./display { Display }
 import ./elongation_working
 import ./line_working
