@@ -99,18 +99,18 @@ pub fn Display.with_unit(self, quantity: Quantity, number: Str) -> Text {
 }
 
 pub fn Display.show_yield(self, figures: Figures) -> Text {
-  marked_yield(@show(:stress, figures.yield_strength else return "No yield"), figures)
+  mark_if_doubtful(@show(:stress, figures.yield_strength else return "No yield"), figures)
 }
 
-pub fn marked_yield(strength: Str, figures: Figures) -> Text {
+pub fn mark_if_doubtful(strength: Str, figures: Figures) -> Text {
   if figures.is_yield_doubtful { "{strength} (doubtful)" } else { strength }
 }
 
 pub fn Display.show_elongation(self, elongation: Elongation) -> Text {
-  marked(@show(:percent, elongation.percent), elongation.basis)
+  mark_with_basis(@show(:percent, elongation.percent), elongation.basis)
 }
 
-pub fn marked(elongation: Str, basis: Basis) -> Text {
+pub fn mark_with_basis(elongation: Str, basis: Basis) -> Text {
   match basis {
     :at_the_break => elongation
     :lower_bound => "at least {elongation}"

@@ -3,9 +3,8 @@ import ../rules/criteria { Criterion }
 import ../rules/curve { Point }
 import ../rules/figures { Figures }
 import ../rules/verdict { Requirement, Specification, Verdict, judge }
-import ./display { Display, marked, marked_yield }
-import ./limits { quantity_of }
-import ./rounded_figures { Rounded }
+import ./comparison { comparison }
+import ./display { Display }
 import ./working { Step, Subject, Sum, Working, work_out }
 
 table step_behind(criterion: Criterion) -> Step {
@@ -14,12 +13,6 @@ table step_behind(criterion: Criterion) -> Step {
   :least_stiffness            => :stiffness
   :least_elongation           => :elongation
   :least_reduction            => :reduction
-}
-
-table describe(verdict: Verdict) -> Str {
-  :pass      => "Met"
-  :failed    => "Not met"
-  :undecided => "Can't tell"
 }
 
 spec fn findings(subject: Subject, criteria: [Criterion]) -> [Verdict?] {
@@ -99,39 +92,5 @@ fn lack(step: Step, figures: Figures) -> Text {
     :offset_yield if figures.is_yield_doubtful => "doubtful"
     :elongation if figures.elongation is not none => "unsettled"
     else => "no"
-  }
-}
-
-fn comparison(requirement: Requirement, figures: Figures, display: Display) -> Sum {
-  claim result.finding == some(requirement.check(figures))
-  claim (result.answer == "Met") == (result.finding == some(:pass))
-
-  Requirement { criterion, limit, is_rounded } = requirement
-  quantity = quantity_of(criterion)
-  (found, bound) = match (figures.found_for(criterion), requirement.rounding_step()) {
-    (none, _) => ("none", display.show_entry(quantity, limit))
-    (some(figure), some(step)) => {
-      shown = Rounded(display, quantity, step, figure, limit)
-      (before, after) =
-        (mark(shown.found, criterion, figures), mark(shown.rounded, criterion, figures))
-      ("{before}, rounded to {after} in steps of {shown.step}", shown.limit)
-    }
-    _ if step_behind(criterion) == :offset_yield and figures.is_yield_doubtful =>
-      (display.show_yield(figures), display.show_entry(quantity, limit))
-    (some(figure), _) => {
-      (shown, bound) = display.compare(quantity, figure, limit)
-      ("{mark(shown, criterion, figures)}{if is_rounded { ", not rounded" } else { "" }}", bound)
-    }
-  }
-
-  finding = requirement.check(figures)
-  Sum { ..Sum(criterion.label, bound, "found {found}", describe(finding)), finding }
-}
-
-fn mark(figure: Str, criterion: Criterion, figures: Figures) -> Text {
-  match step_behind(criterion) {
-    :offset_yield => marked_yield(figure, figures)
-    :elongation if figures.elongation is some(elongation) => marked(figure, elongation.basis)
-    else => figure
   }
 }
