@@ -2,7 +2,7 @@
 import ./broken_pieces { Measurement, measure_elongation, measure_reduction }
 import ./curve { Curve }
 import ./ending { Ending, find_ending }
-import ./faults { find_faults }
+import ./faults { Fault }
 import ./fit { Fit }
 import ./specimen { Specimen }
 
@@ -13,13 +13,13 @@ pub type Basis = at_the_break | lower_bound | measured
 
 pub data Elongation { percent: F64, basis: Basis }
 
-pub fn Ductility.new(specimen: Specimen, curve: Curve) -> Ductility {
-  claim if find_faults(curve) returns faults { result.ending == find_ending(curve, faults) }
+pub fn Ductility.new(specimen: Specimen, curve: Curve, faults: [Fault]) -> Ductility {
+  claim result.ending == find_ending(curve, faults)
   claim identical(result.gain, measure_elongation(specimen.dimensions, specimen.pieces))
   claim identical(result.reduction, measure_reduction(specimen.dimensions, specimen.pieces))
 
   Ductility {
-    ending: find_ending(curve, find_faults(curve)),
+    ending: find_ending(curve, faults),
     gain: measure_elongation(specimen.dimensions, specimen.pieces),
     reduction: measure_reduction(specimen.dimensions, specimen.pieces),
   }

@@ -1,13 +1,12 @@
 import ./criteria { Limits }
-import ./fixtures { necked_pull, slipped, specimen_of, stalled, survey_of, window }
-import ./interpretation { interpret }
+import ./faults { find_faults }
+import ./fixtures { figures_of, necked_pull, slipped, specimen_of, stalled, survey_of, window }
 import ./specimen { Pieces, Reading, Recording }
 import ./units { LengthUnit }
 import ./verdict { Specification }
 
 fn elongation_of(specimen: Specimen) -> Elongation? {
-  curve = Curve(specimen)
-  Ductility(specimen, curve).elongation(curve, interpret(curve, window(0, 10), 0.2).fit())
+  figures_of(specimen, window(0, 10)).elongation
 }
 
 fn gives(specimen: Specimen, percent: F64, basis: Basis) -> Bool {

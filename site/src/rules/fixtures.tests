@@ -1,11 +1,11 @@
 // Specimens whose numbers are round enough to work out by hand.
-import ./curve { Curve, Point }
-import ./ductility { Ductility }
+import ./curve { Point }
 import ./figures { Figures }
-import ./interpretation { Offset, interpret }
+import ./interpretation { Offset }
 import ./plausible { Strictness }
 import ./specimen { Dimensions, FitWindow, Reading, Recording, Specimen }
 import ./survey { Survey }
+import ./worked { Worked }
 
 // It has 10 mm² and a 100 mm gauge, and is given as pairs of percent strain and megapascals.
 pub fn specimen_of(pairs: [(F64, F64)]) -> Specimen {
@@ -150,12 +150,15 @@ pub fn window(first: Size, last: Size) -> FitWindow { FitWindow { first, last } 
 
 pub fn indexes(points: [Point]) -> List<Int> { points.map(point => Int(point.index)) }
 
+pub fn worked_in(specimen: Specimen, fitted: FitWindow, offset: Offset = 0.2) -> Worked {
+  Worked(specimen, offset).in_window(fitted)
+}
+
 pub fn figures_of(specimen: Specimen, fitted: FitWindow, offset: Offset = 0.2) -> Figures {
-  curve = Curve(specimen)
-  Figures(curve, Ductility(specimen, curve), interpret(curve, fitted, offset))
+  worked_in(specimen, fitted, offset: offset).figures
 }
 
 pub fn survey_of(specimen: Specimen, offset: Offset, strictness: Strictness) -> Survey {
-  curve = Curve(specimen)
-  Survey(curve, Ductility(specimen, curve), offset, strictness)
+  worked = Worked(specimen, offset)
+  Survey(worked.curve, worked.ductility, offset, strictness)
 }

@@ -9,6 +9,7 @@ import ./plausible { Standard, Strictness, is_plausible }
 import ./sample { most_ends, sample_ends }
 import ./specimen { FitWindow, Specimen }
 import ./verdict { Specification, Verdict, judge }
+import ./worked { Worked }
 
 // A plausible window, which runs from `ends[column]` to `ends[row]` of its survey.
 pub data Trial { column: Size, row: Size, window: FitWindow, figures: Figures, slope_variance: F64 }
@@ -272,8 +273,8 @@ pub fn with_suggested_window(take specimen: Specimen) -> Specimen {
   claim identical(result.recording, specimen.recording)
   claim result.dimensions == specimen.dimensions and identical(result.excluded, specimen.excluded)
 
-  curve = Curve(specimen)
-  survey = Survey(curve, Ductility(specimen, curve), usual_offset, :usual)
+  worked = Worked(specimen, usual_offset)
+  survey = Survey(worked.curve, worked.ductility, usual_offset, :usual)
   window = survey.suggestion() else specimen.window
   Specimen { ..specimen, window }
 }

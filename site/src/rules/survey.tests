@@ -1,12 +1,13 @@
-import ./fixtures { continued, ductile, figures_of, indexes, specimen_of, survey_of, window }
+import ./fixtures {
+  continued, ductile, figures_of, indexes, specimen_of, survey_of, window, worked_in,
+}
 import ./plausible { Objection }
 import ./specimen { Reading, Recording }
 import ./units { ForceUnit }
 
 fn objection_to(specimen: Specimen, chosen: FitWindow) -> Objection? {
-  curve = Curve(specimen)
-  Standard(readings_to_knee(curve), :strict)
-    .objection(curve.within(chosen), interpret(curve, chosen, 0.2).fit())
+  worked = worked_in(specimen, chosen)
+  worked.objection(Standard(readings_to_knee(worked.curve), :strict))
 }
 
 fn ramp(count: Int) -> Specimen {

@@ -3,6 +3,7 @@ import ./criteria { Criterion, Limit }
 import ./curve { Curve }
 import ./doubt { is_in_doubt }
 import ./ductility { Ductility }
+import ./faults { Fault }
 import ./figures { Figures }
 import ./interpretation { Interpretation, Offset, interpret }
 import ./rounding { moves_half_a_step_at_most }
@@ -148,6 +149,7 @@ pub proof fn too_little_ductility_fails(figures: Figures, requirement: Requireme
 pub proof fn unrecorded_stretch_fails_nothing(
   specimen: Specimen,
   curve: Curve,
+  faults: [Fault],
   interpretation: Interpretation,
   requirement: Requirement,
   stuck_at: F64,
@@ -160,7 +162,7 @@ pub proof fn unrecorded_stretch_fails_nothing(
         point.strain == stuck_at
       })
 
-  claim if Ductility(specimen, curve) returns ductility {
+  claim if Ductility(specimen, curve, faults) returns ductility {
     requirement.check(Figures(curve, ductility, interpretation)) != :failed
   }
 }
@@ -170,6 +172,8 @@ pub proof fn unrecorded_stretch_fails_nothing(
 pub proof fn the_pieces_outrank_the_curve(
   specimen: Specimen,
   other: Specimen,
+  faults: [Fault],
+  other_faults: [Fault],
   first: Interpretation,
   second: Interpretation,
 ) {
@@ -178,8 +182,8 @@ pub proof fn the_pieces_outrank_the_curve(
 
   claim if Curve(specimen) returns curve
       and Curve(other) returns other_curve
-      and Ductility(specimen, curve) returns ductility
-      and Ductility(other, other_curve) returns other_ductility {
+      and Ductility(specimen, curve, faults) returns ductility
+      and Ductility(other, other_curve, other_faults) returns other_ductility {
     (one, two) = (Figures(curve, ductility, first), Figures(other_curve, other_ductility, second))
     (specimen.pieces.gauge_length is none or identical(one.elongation, two.elongation))
       and identical(one.reduction, two.reduction)

@@ -32,12 +32,7 @@ live knee_frame = with_sisters(Frame.knee(work.curve, work.offset), :knee)
 pub live frame = if @zoom == :knee { @knee_frame } else { @whole_frame }
 
 pub live subject = Subject {
-  specimen: work.specimen,
-  curve: work.curve,
-  ductility: work.ductility,
-  window: work.window,
-  offset: work.offset,
-  interpretation: work.interpretation,
+  worked: work.worked,
   specification: work.specification,
   inspected: @inspected,
 }
@@ -47,7 +42,7 @@ pub live working = @workings[Int(@step)]
 
 // This goes by the saved window's slack, so that the frame holds still during a drag.
 fn with_sisters(take own: Frame, kind: Zoom) -> Frame {
-  own_slack = comparisons.sisters[work.batch.chosen].interpretation.slack()
+  own_slack = work.settled.interpretation.slack()
   for at, sister in comparisons.sisters {
     if not comparisons.is_overlaid(at) { continue }
     own.make_room(sister.curve.points, sister.interpretation.slack() - own_slack, kind == :whole)

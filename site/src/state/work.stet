@@ -2,13 +2,10 @@
 import storage
 import extra/undo
 import ../rules/bench { Bench, Edit }
-import ../rules/curve { Curve }
-import ../rules/ductility { Ductility }
-import ../rules/figures { Figures }
-import ../rules/interpretation { interpret }
 import ../rules/specimen { Change, FitWindow }
 import ../rules/survey { Survey }
 import ../rules/verdict { judge }
+import ../rules/worked { Worked }
 import ../samples/samples { invented_bench }
 
 var history = undo.History<Bench>.new(max_steps: 200)
@@ -28,19 +25,27 @@ pub live specimen = @batch.specimen()
 pub live offset = @batch.offset
 pub live limits = @batch.limits
 pub live specification = @batch.specification()
-pub live curve = Curve(@specimen)
-pub live ductility = Ductility(@specimen, @curve)
+
+// The open specimen in its saved window. A drag changes neither this nor the values taken from it.
+pub live settled = Worked(@specimen, @offset)
+pub live curve = @settled.curve
+pub live faults = @settled.faults
+pub live ductility = @settled.ductility
+
 pub live window = @dragged else @specimen.window
-pub live interpretation = interpret(@curve, @window, @offset)
+pub live worked = @settled.in_window(@window)
+pub live interpretation = @worked.interpretation
 pub live slack = @interpretation.slack()
-pub live figures = Figures(@curve, @ductility, @interpretation)
+pub live figures = @worked.figures
 pub live own_verdict = judge(@figures, @specification)
 
 pub live strictness = @batch.strictness
+
+// This reads the curve and not `settled`, so that saving a window doesn't redo the whole map.
 pub live survey = Survey(@curve, @ductility, @offset, @strictness)
 pub live tally = @survey.tally(@specification)
 pub live suggestion = @survey.suggestion()
-pub live objection = @survey.standard.objection(@curve.within(@window), @interpretation.fit())
+pub live objection = @worked.objection(@survey.standard)
 
 pub fn apply(wanted: Edit) {
   var next = copy @bench

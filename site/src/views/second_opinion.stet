@@ -3,7 +3,6 @@ import icons { Icon }
 import widgets/floating
 import widgets/menus
 import ../drawing/atlas { Atlas }
-import ../rules/faults { find_faults }
 import ../rules/plausible { Strictness, least_readings }
 import ../rules/verdict { Verdict }
 import ../state/focus
@@ -45,17 +44,16 @@ view Opinion() {
 }
 
 view FaultWarning() {
-  live found = find_faults(work.curve)
-
-  warning = describe_faults(@found) else return
+  warning = describe_faults(work.faults) else return
+  first = work.faults[0]
 
   <p class="fault">
     "{warning} "
     <button
       class="link"
       on.click={focus.go_to(
-        @found[0].index,
-        if @found[0].kind is :backward_slip | :forward_slip { :strain } else { :stress },
+        first.index,
+        if first.kind is :backward_slip | :forward_slip { :strain } else { :stress },
       )}
     >
       "Show it"

@@ -2,8 +2,6 @@
 import ../drawing/atlas { Atlas, middle }
 import ../drawing/span { Tick }
 import ../rules/curve { Point }
-import ../rules/figures { Figures }
-import ../rules/interpretation { interpret }
 import ../rules/specimen { FitWindow }
 import ../rules/verdict { judge }
 import ../state/prefs
@@ -86,15 +84,13 @@ pub view WindowMap(atlas: Atlas) {
 }
 
 view Readout(window: FitWindow) {
-  interpretation = interpret(work.curve, window, work.offset)
-  figures = Figures(work.curve, work.ductility, interpretation)
-  verdict = judge(figures, work.specification)
+  worked = work.settled.in_window(window)
+  verdict = judge(worked.figures, work.specification)
 
   "Readings {span_of(window)} · "
-  "{prefs.display.summarize(figures, work.limits)} · "
+  "{prefs.display.summarize(worked.figures, work.limits)} · "
   <b class="inked is-{verdict.name}">{verdict.label}</b>
-  if work.survey.standard.objection(work.curve.within(window), interpretation.fit())
-      is some(objection) {
+  if worked.objection(work.survey.standard) is some(objection) {
     " · {describe_objection(objection)}"
   }
 }

@@ -2,21 +2,22 @@
 import ../rules/curve { point_at }
 import ../rules/ductility { curve_elongation }
 import ../rules/faults { Fault }
+import ../rules/worked { Worked }
 import ./display { Display }
 import ./line_working { describe, permanent }
-import ./working { Subject, Sum, Working }
+import ./working { Sum, Working }
 
-pub fn elongation(subject: Subject, display: Display) -> Working {
-  var working = from_curve(subject, display)
-  length = subject.specimen.pieces.gauge_length else {
-    if subject.interpretation is :unfitted(_) or subject.ductility.ending is not :broke {
+pub fn elongation(worked: Worked, display: Display) -> Working {
+  var working = from_curve(worked, display)
+  length = worked.specimen.pieces.gauge_length else {
+    if worked.interpretation is :unfitted(_) or worked.ductility.ending is not :broke {
       working.story += " To settle it, measure the final gauge length on the broken pieces."
     }
 
     return working
   }
 
-  (headline, caption, story) = match subject.ductility.gain.figure() {
+  (headline, caption, story) = match worked.ductility.gain.figure() {
     some(percent) => (
       display.show(:percent, percent),
       "measured",
@@ -29,22 +30,22 @@ pub fn elongation(subject: Subject, display: Display) -> Working {
     )
   }
 
-  first = display.show_entry(:length, subject.specimen.dimensions.gauge_length)
+  first = display.show_entry(:length, worked.specimen.dimensions.gauge_length)
   numbers = "({display.show_entry(:length, length)} − {first}) ÷ {first}"
   working.sums.push(Sum("Measured", "(Lᵤ − L₀) ÷ L₀", numbers, headline))
   Working { ..working, headline, caption, story: "{story} {working.story}" }
 }
 
-fn from_curve(subject: Subject, display: Display) -> Working {
-  (curve, ending) = (subject.curve, subject.ductility.ending)
-  if ending is :disturbed(fault) { return disturbed(subject, fault) }
-  fit = match subject.interpretation {
+fn from_curve(worked: Worked, display: Display) -> Working {
+  (curve, ending) = (worked.curve, worked.ductility.ending)
+  if ending is :disturbed(fault) { return disturbed(worked, fault) }
+  fit = match worked.interpretation {
     :never_meets(fit, _) | :yields(fit, _, _) => fit
     :unfitted(reason) => return Working {
       headline: "No figure",
       caption: "move the window",
       story: "The curve gives no elongation without a fitted line, and {describe(reason)}.",
-      readings: curve.within(subject.window),
+      readings: curve.within(worked.window),
     }
   }
 
@@ -72,7 +73,7 @@ fn from_curve(subject: Subject, display: Display) -> Working {
   }
 }
 
-fn disturbed(subject: Subject, fault: Fault) -> Working {
+fn disturbed(worked: Worked, fault: Fault) -> Working {
   trouble = if fault.kind == :spike {
     "the force spikes at reading {fault.index + 1}, and a spike can pass for the break. Exclude it if it's a glitch"
   } else {
@@ -83,6 +84,6 @@ fn disturbed(subject: Subject, fault: Fault) -> Working {
     headline: "No figure",
     caption: if fault.kind == :spike { "the force spikes" } else { "the gauge slips" },
     story: "The curve gives no elongation, because {trouble}.",
-    readings: [point_at(subject.specimen, fault.index)],
+    readings: [point_at(worked.specimen, fault.index)],
   }
 }

@@ -1,14 +1,15 @@
 // The working for the results that depend on where the line is drawn.
 import ../rules/curve { Point, point_at }
-import ../rules/doubt { going_on_strain, is_doubtful, is_down_from_peak }
+import ../rules/doubt { going_on_strain, is_down_from_peak }
 import ../rules/fit { Fit, NoFit }
 import ../rules/offset_yield { Crossing, Line }
+import ../rules/worked { Worked }
 import ./display { Display, plain }
-import ./working { Subject, Sum, Working, span_of }
+import ./working { Sum, Working, span_of }
 
-pub fn slack(subject: Subject, display: Display) -> Working {
-  fit = subject.interpretation.fit() else return unfitted("No line", subject)
-  example = point_at(subject.specimen, subject.inspected)
+pub fn slack(worked: Worked, inspected: Size, display: Display) -> Working {
+  fit = worked.interpretation.fit() else return unfitted("No line", worked)
+  example = point_at(worked.specimen, inspected)
   zero = display.show(:strain, fit.slack())
   elastic = "{display.show(:stress, fit.mean_stress)} ÷ {display.show(:stiffness, fit.stiffness)}"
   Working {
@@ -31,18 +32,18 @@ pub fn slack(subject: Subject, display: Display) -> Working {
         display.show(:strain, example.strain - fit.slack()),
       ),
     ],
-    readings: subject.curve.within(subject.window) + [example],
+    readings: worked.fitted() + [example],
   }
 }
 
-pub fn stiffness(subject: Subject, display: Display) -> Working {
-  fit = subject.interpretation.fit() else return unfitted("No line", subject)
+pub fn stiffness(worked: Worked, display: Display) -> Working {
+  fit = worked.interpretation.fit() else return unfitted("No line", worked)
   products = display.show(:stress, fit.products)
   squares = display.ratio(fit.strain_squares)
   slope = display.show(:stiffness, fit.stiffness)
   Working {
     headline: slope,
-    caption: "readings {span_of(subject.window)}",
+    caption: "readings {span_of(worked.window)}",
     story: "This is the slope of the least-squares line through the {fit.count} readings in your "
       + "window. It's the one step that takes judgment, and the yield inherits it.",
     sums: [
@@ -51,20 +52,20 @@ pub fn stiffness(subject: Subject, display: Display) -> Working {
       Sum("Squares", "S = Σ(ε − εₘ)²", "over {fit.count} readings", squares),
       Sum("Stiffness", "E = P ÷ S", "{products} ÷ {squares}", slope),
     ],
-    readings: subject.curve.within(subject.window),
+    readings: worked.fitted(),
   }
 }
 
-pub fn offset_yield(subject: Subject, display: Display) -> Working {
-  match subject.interpretation {
-    :unfitted(_) => unfitted("No yield", subject)
-    :never_meets(fit, line) => missed_yield(subject, fit, line, display)
-    :yields(fit, line, crossing) => found_yield(subject, fit, line, crossing, display)
+pub fn offset_yield(worked: Worked, display: Display) -> Working {
+  match worked.interpretation {
+    :unfitted(_) => unfitted("No yield", worked)
+    :never_meets(fit, line) => missed_yield(worked, fit, line, display)
+    :yields(fit, line, crossing) => found_yield(worked, fit, line, crossing, display)
   }
 }
 
 fn found_yield(
-  subject: Subject,
+  worked: Worked,
   fit: Fit,
   line: Line,
   crossing: Crossing,
@@ -76,17 +77,17 @@ fn found_yield(
   numbers = "{from} + ({to} − {bracketed(from)}) × {display.ratio(crossing.share)}"
   Working {
     headline: strength,
-    caption: if is_doubtful(subject.curve, crossing) {
+    caption: if worked.figures.is_yield_doubtful {
       "doubtful"
     } else {
-      "at {plain(subject.offset)}% offset"
+      "at {plain(worked.offset)}% offset"
     },
-    story: "The fitted line is moved {plain(subject.offset)}% to the right. Reading {before.index + 1} "
+    story: "The fitted line is moved {plain(worked.offset)}% to the right. Reading {before.index + 1} "
       + "is above it and reading {after.index + 1} isn't, so the curve meets it between those two."
-      + caution(subject, crossing)
-      + explain_doubt(subject, crossing),
+      + caution(worked, crossing)
+      + explain_doubt(worked, crossing),
     sums: [
-      foot(subject, fit, line, display),
+      foot(worked, fit, line, display),
       gap("g₁ = σ₁ − E(ε₁ − f)", before, line, display),
       gap("g₂ = σ₂ − E(ε₂ − f)", after, line, display),
       Sum("Yield", "σ₁ + (σ₂ − σ₁) × g₁/(g₁ − g₂)", numbers, strength),
@@ -95,23 +96,23 @@ fn found_yield(
   }
 }
 
-fn caution(subject: Subject, crossing: Crossing) -> Text {
-  if not is_down_from_peak(subject.curve, crossing) { return "" }
-  peak = subject.curve.peak else panic("a yield has readings")
+fn caution(worked: Worked, crossing: Crossing) -> Text {
+  if not is_down_from_peak(worked.curve, crossing) { return "" }
+  peak = worked.curve.peak else panic("a yield has readings")
   " The force is already down from its peak at reading {peak.index + 1}. If the specimen was "
     + "breaking or being unloaded, this isn't a yield, so exclude the readings of that fall."
 }
 
-fn explain_doubt(subject: Subject, crossing: Crossing) -> Text {
-  if not is_doubtful(subject.curve, crossing) { return "" }
+fn explain_doubt(worked: Worked, crossing: Crossing) -> Text {
+  if not worked.figures.is_yield_doubtful { return "" }
   " The curve doesn't go on for another {plain(going_on_strain * 100.0)}% of strain after reading "
     + "{crossing.after.index + 1}, so this yield is doubtful, and can't pass or fail the specimen."
 }
 
-fn missed_yield(subject: Subject, fit: Fit, line: Line, display: Display) -> Working {
-  last = subject.curve.points.last() else panic("a fit has readings")
+fn missed_yield(worked: Worked, fit: Fit, line: Line, display: Display) -> Working {
+  last = worked.curve.points.last() else panic("a fit has readings")
   lasting = permanent(fit, last, display)
-  (ending, moral) = if subject.curve.after_break.is_empty() {
+  (ending, moral) = if worked.curve.after_break.is_empty() {
     ("The readings stop at", "A yield isn't guessed from beyond them.")
   } else {
     ("The specimen broke or was unloaded after", "The fall that follows isn't a yield.")
@@ -121,12 +122,8 @@ fn missed_yield(subject: Subject, fit: Fit, line: Line, display: Display) -> Wor
     headline: "No yield",
     caption: "the line misses",
     story: "The offset line never meets the curve. {ending} reading {last.index + 1}, with a "
-      + "permanent strain of {lasting.answer}, short of the {plain(subject.offset)}% offset. {moral}",
-    sums: [
-      foot(subject, fit, line, display),
-      gap("g = σ − E(ε − f)", last, line, display),
-      lasting,
-    ],
+      + "permanent strain of {lasting.answer}, short of the {plain(worked.offset)}% offset. {moral}",
+    sums: [foot(worked, fit, line, display), gap("g = σ − E(ε − f)", last, line, display), lasting],
     readings: [last],
   }
 }
@@ -139,13 +136,13 @@ pub fn permanent(fit: Fit, point: Point, display: Display) -> Sum {
   Sum("Permanent", "ε − ε₀ − σ ÷ E", "{corrected} − {elastic}", lasting)
 }
 
-fn unfitted(headline: Str, subject: Subject) -> Working {
-  :unfitted(reason) = subject.interpretation else panic("the window has a fit")
+fn unfitted(headline: Str, worked: Worked) -> Working {
+  :unfitted(reason) = worked.interpretation else panic("the window has a fit")
   Working {
     headline,
     caption: "move the window",
     story: "No line can be fitted, because {describe(reason)}. Without one there's no slack, stiffness or yield.",
-    readings: subject.curve.within(subject.window),
+    readings: worked.fitted(),
   }
 }
 
@@ -160,8 +157,8 @@ fn means(fit: Fit, display: Display) -> Sum {
   Sum("Means", "εₘ, σₘ", "over {fit.count} readings", both)
 }
 
-fn foot(subject: Subject, fit: Fit, line: Line, display: Display) -> Sum {
-  numbers = "{display.show(:strain, fit.slack())} + {plain(subject.offset)}%"
+fn foot(worked: Worked, fit: Fit, line: Line, display: Display) -> Sum {
+  numbers = "{display.show(:strain, fit.slack())} + {plain(worked.offset)}%"
   Sum("Line's foot", "f = ε₀ + offset", numbers, display.show(:strain, line.foot))
 }
 

@@ -1,25 +1,7 @@
-import ../rules/curve { Curve }
-import ../rules/ductility { Ductility }
-import ../rules/fixtures { continued, sound_pull, specimen_of, straight_rise, window }
-import ../rules/interpretation { interpret }
-import ../rules/verdict { Specification }
+import ../rules/fixtures { continued, sound_pull, specimen_of, straight_rise, window, worked_in }
 
 fn yield_of(pull: [(F64, F64)]) -> Working {
-  specimen = specimen_of(pull)
-  (curve, fitted) = (Curve(specimen), window(0, 10))
-  interpretation = interpret(curve, fitted, 0.2)
-  subject = Subject {
-    specimen,
-    curve,
-    ductility: Ductility(specimen, curve),
-    window: fitted,
-    offset: 0.2,
-    interpretation,
-    specification: Specification { limits: Map() },
-    inspected: 0,
-  }
-
-  offset_yield(subject, Display {})
+  offset_yield(worked_in(specimen_of(pull), window(0, 10)), Display {})
 }
 
 fn has_caution(working: Working) -> Bool { working.story.contains("this isn't a yield") }

@@ -1,23 +1,24 @@
 // The working for the results that come from a single reading.
 import ../rules/curve { Point, point_at }
 import ../rules/specimen { Section, Specimen }
+import ../rules/worked { Worked }
 import ./display { Display }
-import ./working { Subject, Sum, Working }
+import ./working { Sum, Working }
 
-pub fn stress(subject: Subject, display: Display) -> Working {
-  point = point_at(subject.specimen, subject.inspected)
+pub fn stress(worked: Worked, inspected: Size, display: Display) -> Working {
+  point = point_at(worked.specimen, inspected)
   Working {
     headline: display.show(:stress, point.stress),
     caption: "at reading {point.index + 1}",
     story: "Each force is divided by the area that the specimen had before the pull.",
-    sums: stress_sums(subject.specimen, point, display),
+    sums: stress_sums(worked.specimen, point, display),
     readings: [point],
   }
 }
 
-pub fn strain(subject: Subject, display: Display) -> Working {
-  specimen = subject.specimen
-  point = point_at(specimen, subject.inspected)
+pub fn strain(worked: Worked, inspected: Size, display: Display) -> Working {
+  specimen = worked.specimen
+  point = point_at(specimen, inspected)
   raw = specimen.recording.readings[point.index].extension.without_exponent()
   extension = display.show(:length, specimen.millimeters(point.index))
   gauge = display.show_entry(:length, specimen.dimensions.gauge_length)
@@ -38,8 +39,8 @@ pub fn strain(subject: Subject, display: Display) -> Working {
   }
 }
 
-pub fn peak(subject: Subject, display: Display) -> Working {
-  curve = subject.curve
+pub fn peak(worked: Worked, display: Display) -> Working {
+  curve = worked.curve
   point = curve.peak else return Working {
     headline: "No peak",
     caption: "no readings",
@@ -55,7 +56,7 @@ pub fn peak(subject: Subject, display: Display) -> Working {
     headline: display.show(:stress, point.stress),
     caption: "at reading {point.index + 1}",
     story,
-    sums: stress_sums(subject.specimen, point, display),
+    sums: stress_sums(worked.specimen, point, display),
     readings: [point],
   }
 }

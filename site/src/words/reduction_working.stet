@@ -1,12 +1,13 @@
 // The working for the reduction of area.
-import ../rules/broken_pieces { find_neck, measure_reduction }
+import ../rules/broken_pieces { find_neck }
 import ../rules/specimen { Section }
+import ../rules/worked { Worked }
 import ./display { Display }
 import ./reading_working { area_sum }
-import ./working { Subject, Sum, Working }
+import ./working { Sum, Working }
 
-pub fn reduction(subject: Subject, display: Display) -> Working {
-  (dimensions, pieces) = (subject.specimen.dimensions, subject.specimen.pieces)
+pub fn reduction(worked: Worked, display: Display) -> Working {
+  (dimensions, pieces) = (worked.specimen.dimensions, worked.specimen.pieces)
   neck = find_neck(dimensions.section, pieces) else return Working {
     headline: "No figure",
     caption: "measure the neck",
@@ -16,7 +17,7 @@ pub fn reduction(subject: Subject, display: Display) -> Working {
 
   before = area_sum(dimensions.section, display)
   after = area_sum(neck, display, name: "Neck", symbol: "Aᵤ")
-  percent = measure_reduction(dimensions, pieces).figure() else return Working {
+  percent = worked.figures.reduction else return Working {
     headline: "No figure",
     caption: "check the neck",
     story: "The neck's area is larger than the original, which no pull can cause. "

@@ -1,7 +1,5 @@
-import ../rules/curve { Curve }
-import ../rules/ductility { Ductility }
-import ../rules/fixtures { window }
-import ../rules/interpretation { Offset, interpret }
+import ../rules/fixtures { survey_of, window }
+import ../rules/interpretation { Offset }
 import ../rules/specimen { Dimensions, Pieces, Recording, Specimen }
 import ../rules/verdict { Specification }
 
@@ -22,21 +20,8 @@ test "whatever was pasted, the working can be written, and its verdict ignores t
     window: whole,
   }
 
-  curve = Curve(specimen)
-  ductility = Ductility(specimen, curve)
-  interpretation = interpret(curve, whole, offset)
-  subject = Subject {
-    specimen,
-    curve,
-    ductility,
-    window: whole,
-    offset,
-    interpretation,
-    specification,
-    inspected: 0,
-  }
-
-  text = write(subject, Survey(curve, ductility, offset, :lenient), display)
+  subject = Subject { worked: Worked(specimen, offset), specification, inspected: 0 }
+  text = write(subject, survey_of(specimen, offset, :lenient), display)
   expect not text.contains("NaN") and not text.contains("inf")
-  expect text.contains("Verdict: {judge(subject.figures(), specification).label} (")
+  expect text.contains("Verdict: {judge(subject.worked.figures, specification).label} (")
 }

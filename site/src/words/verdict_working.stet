@@ -17,7 +17,7 @@ table step_behind(criterion: Criterion) -> Step {
 
 spec fn findings(subject: Subject, criteria: [Criterion]) -> [Verdict?] {
   Specification { limits, is_rounded } = subject.specification
-  figures = subject.figures()
+  figures = subject.worked.figures
   criteria.filter(criterion => limits.has(criterion)).map(criterion => {
     some(
       Requirement { criterion, limit: limits.get(criterion) else 0.0, is_rounded }.check(figures)
@@ -36,10 +36,10 @@ pub proof fn the_display_changes_no_verdict(subject: Subject, one: Display, othe
 }
 
 pub fn against_limits(subject: Subject, display: Display) -> Working {
-  claim result.headline == judge(subject.figures(), subject.specification).label
+  claim result.headline == judge(subject.worked.figures, subject.specification).label
   claim result.sums.map(sum => sum.finding) == findings(subject, Criterion.all)
 
-  (figures, specification) = (subject.figures(), subject.specification)
+  (figures, specification) = (subject.worked.figures, subject.specification)
   overall = judge(figures, specification)
   if specification.limits.is_empty() {
     return Working {
@@ -62,7 +62,7 @@ pub fn against_limits(subject: Subject, display: Display) -> Working {
     sums.push(comparison(requirement, figures, display))
 
     // No reading is behind an elongation that was measured on the pieces.
-    if step != :elongation or subject.ductility.gain is :blank {
+    if step != :elongation or subject.worked.ductility.gain is :blank {
       readings.extend(work_out(step, subject, display).readings)
     }
   }

@@ -1,10 +1,8 @@
 // Each result, with the arithmetic and the readings behind it.
-import ../rules/curve { Curve, Point }
-import ../rules/ductility { Ductility }
-import ../rules/figures { Figures }
-import ../rules/interpretation { Interpretation }
-import ../rules/specimen { FitWindow, Specimen }
+import ../rules/curve { Point }
+import ../rules/specimen { FitWindow }
 import ../rules/verdict { Specification, Verdict }
+import ../rules/worked { Worked }
 import ./display { Display }
 import ./elongation_working
 import ./line_working
@@ -24,17 +22,9 @@ pub table Step | label: Str {
   verdict      | "Verdict"
 }
 
-// Stress and strain are worked for the one reading that's `inspected`.
-pub data Subject {
-  specimen: Specimen,
-  curve: Curve,
-  ductility: Ductility,
-  window: FitWindow,
-  offset: F64,
-  interpretation: Interpretation,
-  specification: Specification,
-  inspected: Size,
-}
+// What the working explains: a window's figures, the specification that they're judged by, and the
+// one reading that's `inspected`, whose stress and strain are worked.
+pub data Subject { worked: Worked, specification: Specification, inspected: Size }
 
 // One line of arithmetic, in symbols and then in numbers. A comparison with a limit has a finding.
 pub data Sum { name: Text, formula: Text, numbers: Text, answer: Text, finding: Verdict? = none }
@@ -47,22 +37,21 @@ pub data Working {
   readings: List<Point> = [],
 }
 
-pub fn Subject.figures(self) -> Figures { Figures(@curve, @ductility, @interpretation) }
-
 pub fn Sum.new(name: Str, formula: Str, numbers: Str, answer: Str) -> Sum {
   Sum { name, formula, numbers, answer }
 }
 
 pub fn work_out(step: Step, subject: Subject, display: Display) -> Working {
+  (worked, inspected) = (subject.worked, subject.inspected)
   match step {
-    :stress => reading_working.stress(subject, display)
-    :strain => reading_working.strain(subject, display)
-    :slack => line_working.slack(subject, display)
-    :stiffness => line_working.stiffness(subject, display)
-    :offset_yield => line_working.offset_yield(subject, display)
-    :peak => reading_working.peak(subject, display)
-    :elongation => elongation_working.elongation(subject, display)
-    :reduction => reduction_working.reduction(subject, display)
+    :stress => reading_working.stress(worked, inspected, display)
+    :strain => reading_working.strain(worked, inspected, display)
+    :slack => line_working.slack(worked, inspected, display)
+    :stiffness => line_working.stiffness(worked, display)
+    :offset_yield => line_working.offset_yield(worked, display)
+    :peak => reading_working.peak(worked, display)
+    :elongation => elongation_working.elongation(worked, display)
+    :reduction => reduction_working.reduction(worked, display)
     :verdict => verdict_working.against_limits(subject, display)
   }
 }
