@@ -4,11 +4,11 @@ import widgets/dialog
 import widgets/toasts
 import ../drawing/frame { Frame }
 import ../rules/curve { Curve }
-import ../rules/headings { Columns, Headings, guess_columns }
-import ../rules/sheet { Problem, Sheet, least_rows, most_rows }
 import ../rules/specimen { Dimensions, Recording, Specimen }
 import ../rules/survey { with_suggested_window }
 import ../rules/units { ForceUnit, LengthUnit }
+import ../sheets/headings { Columns, Headings, guess_columns }
+import ../sheets/sheet { Problem, Sheet, least_rows, most_rows }
 import ../state/prefs
 import ../state/work
 import ./entered_dimensions { Entered, EnteredFields }
@@ -191,7 +191,7 @@ fn explain(problem: Problem) -> Text {
     :too_many_rows => "This page takes up to {most_rows.with_commas()} readings for a specimen."
     :unreadable(number, line) =>
       "Line {number} doesn't read like the others: “{line.first_bytes(60)}”. Mend it or delete it."
-    :doubtful_comma(number) => "The page can't tell whether “{number}” is {number.replace(",", "")} or {number.replace(",", ".")}. "
+    :ambiguous_comma(number) => "The page can't tell whether “{number}” is {number.replace(",", "")} or {number.replace(",", ".")}. "
       + "Paste the readings with another decimal place, or without commas for thousands."
     :same_column => "Force and extension have to be different columns."
     :negative_force =>

@@ -1,48 +1,67 @@
-import ./headings { guess_columns }
-import ./units { ForceUnit, LengthUnit }
+import ./helpers { first_of, read }
+import ./sheet { Sheet }
 
-// She picks N or mm wherever she's asked for a unit.
-fn read(text: Str) -> Recording {
-  sheet = Sheet(text)
-  guess = guess_columns(sheet.headings)
-  sheet.recording(Columns {
-    ..guess,
-    force_unit: guess.force_unit else :newton,
-    extension_unit: guess.extension_unit else :millimeter,
-  })
+// The ways in which a cell can give a unit, which stands where the star is.
+table Wording | text: Str {
+  silent      | "Channel"
+  alone       | "*"
+  spaced      | "Channel *"
+  leading     | "* channel 2"
+  slashed     | "Channel / *"
+  after_comma | "Channel, *."
+  after_in    | "Channel in *"
+  only_in     | "in *"
+  underscored | "Channel_in_*"
+  round       | "Channel (*)"
+  square      | "Channel in [*]"
 }
 
-fn first_of(heading: Str, line: Str) -> (F64, F64) {
-  reading = read("{heading}\n{"{line}\r\n".repeat(5)}").readings[0]
-  (reading.force, reading.extension)
+// The page knows just the first three of each.
+const forces: List<Text> = ["N", "kN", "lbf", "daN", "kg", "N/mm2"]
+const lengths: List<Text> = ["mm", "µm", "in.", "cm", "%", "mm/min"]
+
+type Choice = Int where 0 <= it < 6
+data Cell { wording: Wording, unit: Choice }
+data Heading { upper: Cell, lower: Cell }
+
+// The unit that both cells agree on, if the page knows it.
+fn Heading.meant(self, choices: [Text]) -> Text? {
+  given = [@upper, @lower].filter(cell => cell.wording != :silent).map(cell => cell.unit)
+  first = try given.first()
+  if first < 3 and given.all(unit => unit == first) {
+    choices[first].replace(".", "")
+  } else {
+    none
+  }
 }
 
-test "the usual separators and decimal marks are read" {
-  line = each(
-    "1234.5\t0.25",
-    "1234.5,0.25",
-    "1234.5, 0.25",
-    " 1234.5   0.25 ",
-    "1234,5;0,25",
-    "1234,5 0,25",
-    "1,234.5\t0.25",
-    `"1,234.5","0.25"`,
-    `"1234,5","0,25"`,
-    "1.2345E+03\t2.5e-1\t",
+fn line_of(force: Cell, length: Cell) -> Text {
+  "{force.wording.text.replace("*", forces[force.unit])}\t{length.wording.text.replace("*", lengths[length.unit])}"
+}
+
+fn headings_of(text: Str) -> Headings { Sheet("{text}\n{"1\t2\n".repeat(5)}").headings }
+
+fn units_of(columns: Columns) -> (Text?, Text?) {
+  (
+    columns.force_unit.map(unit => Text(unit.symbol)),
+    columns.extension_unit.map(unit => Text(unit.symbol)),
   )
-  expect first_of("", line) == (1234.5, 0.25)
 }
 
-expect first_of("", "100,2") == (100.0, 2.0) and first_of("", "100, 2") == (100.0, 2.0)
+test "a column has just the unit that its heading agrees on, whatever was showing" (
+  force: Heading,
+  length: Heading,
+  showing: (ForceUnit?, LengthUnit?),
+) {
+  headings =
+    headings_of("{line_of(force.upper, length.upper)}\n{line_of(force.lower, length.lower)}")
+  meant = (force.meant(forces), length.meant(lengths))
+  expect units_of(guess_columns(headings)) == meant
 
-test "1,000 N isn't read as 1 N, when nothing shows what the comma is" {
-  expect read("N\tµm\n0\t0\n500\t5\n1,000\t10\n1,500\t15\n2,000\t20") fails Problem.doubtful_comma(
-    "1,000"
-  )
-}
-
-test "a point in a setting doesn't turn decimal commas into thousands" {
-  expect first_of("Version;1.2\nLoad (kN);Extension (mm)", "1,500;1,250") == (1.5, 1.25)
+  var columns = Columns { force: 1, force_unit: showing.0, extension: 0, extension_unit: showing.1 }
+  columns.choose_force(0, headings)
+  columns.choose_extension(1, headings)
+  expect units_of(columns) == meant
 }
 
 test "headings choose the columns and the units" {
@@ -243,161 +262,3 @@ test "only a sheet of bare numbers gets the usual units" {
 
 expect first_of("Time (s),Load,Extension", "3,1,2") == (1.0, 2.0)
 expect units_read("Axial load (daN) Extension", " ") is none
-
-test "a damaged line is refused by its number" {
-  line = each("1O0\t0.5", "100", "1\t2\t3", "1,5\t0.5", "0,012\t0.5", "NaN\t1", "1e99\t1", "End")
-  text = "Force\tExtension\n1\t0.1\n\n{line}\n{"2\t0.2\n".repeat(5)}"
-  expect read(text) fails Problem.unreadable(4, _)
-}
-
-test "a damaged first reading isn't dropped as a heading" {
-  expect read("Force\tExtension\n1O0\t0.1\n{"200\t0.2\n".repeat(5)}") fails Problem.unreadable(2, _)
-}
-
-fn refused_line(text: Str) -> Int? {
-  _ = read(text) catch problem {
-    return if problem is :unreadable(number, _) { number } else { none }
-  }
-
-  none
-}
-
-test "the first damaged reading is refused by its number, wherever it is" {
-  line =
-    each("1O0|0.5", "100|O.5", "100", "100|", "|0.5", "-|0.5", "100|n/a", "NaN|0.5", "1e99|0.5")
-  (heading, sound, damaged) = (each("", "Force|Extension"), each(0..3), each(1, 2))
-  text = "{heading}\n{"1|0.1\n".repeat(sound)}{"{line}\n".repeat(damaged)}{"2|0.2\n".repeat(9)}"
-  expect refused_line(text.replace("|", each("\t", ",", " "))) == sound + 2
-}
-
-// What a line may have in a first column that's neither force nor extension.
-table Lead  | text: Str    | is_word_or_empty: Bool {
-  seconds   | "0.5"        | false
-  signed    | "−2"         | false
-  clock     | "12:00:01"   | false
-  bracketed | "[12:00:01]" | false
-  date      | "2027-01-08" | false
-  name      | "Bar 7"      | true
-  total     | "Total"      | true
-  remark    | "# max"      | true
-  sigma     | "Σ"          | true
-  missing   | "n/a"        | true
-  empty     | ""           | true
-}
-
-type Leads = List<Lead> where it.size <= 12
-
-test "a line that begins with a word or an empty cell is refused, unless most of them do" (
-  above: Leads,
-  usual: Lead,
-  below: Leads,
-) {
-  set_time_limit(120s)
-  leads = above + List.filled(6, usual) + below
-  lines = List.filled_by(leads.size, at => "{leads[at].text}|{at}|0.5")
-  text = "Time|Force|Extension\n{lines.join("\n")}".replace("|", each(",", "\t", ";"))
-  is_usual =
-    leads.count(lead => lead.is_word_or_empty) > leads.count(lead => not lead.is_word_or_empty)
-  match leads.find_where(lead => lead.is_word_or_empty) {
-    some(at) if not is_usual => expect refused_line(text) == at + 2
-    else => expect read(text).readings.map(reading => F64(reading.force))
-      == List.filled_by(leads.size, at => F64(at))
-  }
-}
-
-test "a setting, a title or a date just above the readings isn't a damaged one" {
-  line = each("Diameter,10", "# L0,50", "Ø,10", "304 stainless", "2027-01-08,12:00", "---,---")
-  expect first_of(line, "1,2") == (1.0, 2.0)
-}
-
-test "there have to be enough rows" {
-  expect read(
-    each("", "hello", "1\n2\n3\n4\n5\n6", "1 2\n3 4\n5 6\n7 8")
-  ) fails Problem.too_few_rows
-}
-
-test "the longest pull is read, and a longer one is refused" {
-  expect read("1 2\n".repeat(20_000)).readings.size == 20_000
-  expect read("1 2\n".repeat(20_001)) fails Problem.too_many_rows
-}
-
-test "any readings come back exactly as they were written, unless their force adds up to under 0" (
-  more: List<Reading>,
-) {
-  readings = List.filled(5, Reading { force: 0.0, extension: 0.0 }) + more
-  separator = each("\t", ",", ";", " ")
-  text = readings.map(reading => "{reading.force}{separator}{reading.extension}").join("\n")
-  if more.sum(reading => F64(reading.force)) < 0.0 {
-    expect read(text) fails Problem.negative_force
-  } else {
-    expect read(text).readings == readings
-  }
-}
-
-test "only the chosen force column has to add up to tension" {
-  expect first_of("Cell B,Extension,Load", "-5,-2,1") == (1.0, -2.0)
-  expect read("Cell B,Extension,Load\n{"5,2,-1\n".repeat(5)}") fails Problem.negative_force
-}
-
-test "numbers with commas come back as they were meant, unless they could mean two things" (
-  more: List<u16>,
-  has_decimals: Bool,
-) {
-  thousandths = [1500, 2000, 2500, 3000, 3500].map(n => Int(n)) + more.map(n => Int(n))
-  (is_decimal, setting) = (each(false, true), each("", "Version\t1.2", "Diameter\t9,5"))
-  lines = thousandths.map(n => {
-    force = if is_decimal { "{n / 1000},{(n % 1000).zero_pad(3)}" } else { n.with_commas() }
-    "{force}\t7{if not has_decimals { "" } else if is_decimal { ",0" } else { ".0" }}"
-  })
-
-  text = "{setting}\n{lines.join("\n")}"
-  if has_decimals or (is_decimal and thousandths.any(n => n < 1000)) {
-    expect read(text).readings.map(reading => F64(reading.force))
-      == thousandths.map(n => F64(n) / if is_decimal { 1000.0 } else { 1.0 })
-  } else {
-    expect read(text) fails Problem.doubtful_comma(_)
-  }
-}
-
-// How a sheet may write twelve hundred newtons, and six hundredths of a millimeter.
-table Force                | text: Str | needs: Str {
-  plain                    | "1200"    | ""
-  point                    | "1200.0"  | "."
-  comma                    | "1200,0"  | ","
-  comma_grouped            | "1,200.0" | "."
-  point_grouped            | "1.200"   | "."
-  point_grouped_with_comma | "1.200,0" | ".,"
-}
-
-table Extension | text: Str | needs: Str {
-  point         | "0.0600"  | "."
-  comma         | "0,0600"  | ","
-  short_comma   | "0,060"   | ","
-}
-
-// Each run of lines is written in its own way.
-type RunLength = Int where 5 <= it <= 45
-type Runs = List<(Force, Extension, RunLength)> where 1 <= it.size <= 3
-
-test "a sheet that needs both decimal marks is refused at a line, and any other is read whole" (
-  runs: Runs,
-) {
-  set_time_limit(120s)
-  lead = each("", "7|", "7,5|", "Bar A|")
-  lines = runs.flat_map(
-    ((force, extension, length)) => List.filled(length, "{lead}{force.text}|{extension.text}")
-  )
-  headings = "{if lead == "" { "" } else { "Time|" }}Force|Extension"
-  text = "{headings}\n{lines.join("\n")}".replace("|", each(";", "\t"))
-  needs = runs.map(((force, extension, _)) => force.needs + extension.needs).join("")
-  if needs.has('.') and needs.has(',') {
-    expect refused_line(text) is some(number) and 2 <= number <= lines.size + 1
-  } else {
-    expect read(text).readings == runs.flat_map(((force, _, length)) => {
-      List.filled(length, Reading {
-        force: if force == :point_grouped { 1.2 } else { 1200.0 },
-        extension: 0.06,
-      })
-    })
-  }
-}

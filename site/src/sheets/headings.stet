@@ -1,7 +1,7 @@
 // Guesses from a sheet's headings what its columns are. The technician can correct each guess.
+import ../rules/units { ForceUnit, LengthUnit }
 import ./bare_units { bare_words, is_other_force, is_other_length, symbol_for }
 import ./brackets { has_brackets, has_opening, held_at, in_brackets, opens_at }
-import ./units { ForceUnit, LengthUnit }
 
 // A line that stands above the readings, and isn't blank.
 pub data Line { text: Text, cells: List<Text> }
