@@ -1,6 +1,6 @@
 // Steps that the tests of reading a sheet share.
 import ../rules/specimen { Recording }
-import ./headings { Columns, guess_columns }
+import ./columns { Columns, guess_columns }
 import ./sheet { Sheet }
 
 // She picks N or mm wherever she's asked for a unit.

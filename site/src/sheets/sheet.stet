@@ -1,8 +1,10 @@
 // Reads pasted text as columns of numbers. A line that can't be read is refused, and never
 // skipped or guessed at, since either would alter the readings.
 import ../rules/specimen { Measured, Reading, Recording }
-import ./headings { Columns, Headings, Line }
+import ./columns { Columns }
+import ./headings { Headings }
 import ./labels { find_damaged, find_summary, is_label }
+import ./line_roles { Line }
 import ./numbers { DecimalMark, find_ambiguous_comma, guess_decimal_mark }
 import ./separators { Separator, guess_separator, with_plain_line_ends }
 

@@ -7,7 +7,8 @@ import ../rules/curve { Curve }
 import ../rules/specimen { Dimensions, Recording, Specimen }
 import ../rules/survey { with_suggested_window }
 import ../rules/units { ForceUnit, LengthUnit }
-import ../sheets/headings { Columns, Headings, guess_columns }
+import ../sheets/columns { Columns, guess_columns }
+import ../sheets/headings { Headings }
 import ../sheets/sheet { Problem, Sheet, least_rows, most_rows }
 import ../state/prefs
 import ../state/work
