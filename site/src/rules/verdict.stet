@@ -96,14 +96,10 @@ pub fn judge(figures: Figures, specification: Specification) -> Verdict {
     Requirement { criterion, limit, is_rounded: specification.is_rounded }.check(figures) == :failed
   })
 
-  var overall: Verdict = if specification.limits.is_empty() { :undecided } else { :pass }
-  for criterion, limit in specification.limits {
-    match specification.requirement(criterion, limit).check(figures) {
-      :failed => return :failed
-      :undecided => overall = :undecided
-      :pass => {}
-    }
-  }
+  findings = specification.limits.map((criterion, limit) => {
+    specification.requirement(criterion, limit).check(figures)
+  })
 
-  overall
+  if findings.has(:failed) { return :failed }
+  if findings.is_empty() or findings.has(:undecided) { :undecided } else { :pass }
 }
