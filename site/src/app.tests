@@ -2,12 +2,46 @@ import test_tabs { css, open_tab }
 import ./rules/fixtures { bowed, brittle, ductile, specimen_of }
 import ./rules/specimen { Specimen }
 import ./views/helpers {
-  add_sister, card, download, enter, headline, open_and_paste, open_specimen, open_with,
-  saved_bench, select, votes, window_span,
+  add_sister, card, download, enter, figures, headline, open_and_paste, open_dialog, open_specimen,
+  open_with, saved_bench, select, standing, votes, window_span,
 }
 import ./words/working { Step }
 
 with test_tabs
+
+test "README.md's example runs as it's shown there" {
+  set_time_limit(120s)
+  tab = open_dialog("""
+    Force (N),Extension (mm)
+    0,0
+    300,0.015
+    600,0.03
+    900,0.045
+    1200,0.06
+    1500,0.075
+    1800,0.09
+    2100,0.105
+    2400,0.12
+    2700,0.135
+    3000,0.15
+    3548,0.3
+    3548,0.6
+    4600,5
+    5000,12
+    4600,18
+    4200,20.01
+    0,23
+    """)
+  tab.click("Work it out")
+  enter(tab, "Yield at least", "350")
+  expect window_span(tab) == "1–11" and headline(tab, :elongation) == "19.80%"
+  expect figures(tab) == ["200.0 GPa", "354.8 MPa", "500.0 MPa", "Pass"]
+  expect standing(tab) == "The pass survives" and votes(tab) == ["Pass 28"]
+  enter(tab, "Yield at least", "355")
+  expect headline(tab, :verdict) == "Fail"
+  tab.click("Round before judging")
+  expect headline(tab, :verdict) == "Pass"
+}
 
 test "the page opens on a borderline curve, whose peak is in the whole pull" {
   tab = open_tab("/")
