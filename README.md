@@ -39,7 +39,7 @@ The page opens on the first of six invented tests, each of which is awkward in i
    ```
 
 2. Choose **Flat**, and enter a width of 5 mm, a thickness of 2 mm and a gauge length of 100 mm. Click **Work it out**.
-3. Type 350 under **Yield at least**, and press Enter.
+3. Type 350 in the field **Yield at least**, and press Enter.
 
 The page picks readings 1–11 as the window, and the top row shows these results.
 
